@@ -1,0 +1,46 @@
+// Reads the group's tables, which have a row on each line and | between cells.
+import ./letters
+import ./words
+
+// A line that can't be read, and what's wrong with it.
+pub data Mistake { line: Int, message: Text }
+
+pub data Row { line: Int, text: Str }
+
+// Returns the lines, apart from blank ones and comments, which start with #.
+pub fn rows(text: Str) -> List<Row> {
+  var found = List<Row>()
+  for index, line in text.lines() {
+    trimmed = line.trim()
+    if trimmed.is_empty() or trimmed.starts_with("#") { continue }
+    found.push(Row { line: index + 1, text: trimmed })
+  }
+
+  found
+}
+
+pub fn Row.mistake(self, message: Str) -> Mistake { Mistake { line: @line, message } }
+
+// Returns the spelling of a word in this row. It fails unless a story could hold `text` as one
+// word, since nothing would ever match it.
+pub fn Row.spelling(self, text: Str) -> Text {
+  if not is_one_word(text) { fail @mistake("\"{text}\" isn't one word") }
+  letters.spelling(text)
+}
+
+fn is_one_word(text: Str) -> Bool {
+  // An ending such as 'r is only a word when it follows a letter.
+  spaced = if letters.spelling(text).starts_with("'") { "a{text}" } else { " {text}" }
+  var is_whole = false
+  words.each_word(spaced, word => {
+    if word.start == 1 and word.end == spaced.size { is_whole = true }
+  })
+
+  is_whole
+}
+
+expect rows("# a comment\r\n\n a | b \r\nc")
+  == [Row { line: 3, text: "a | b" }, Row { line: 4, text: "c" }]
+
+expect ["tŷ", "mam-gu", "'r", "’n"].all(is_one_word)
+expect not ["", "'", "ar ôl", "mae'r", "-gu", "ci,", "\u{302}a"].any(is_one_word)
