@@ -1,5 +1,6 @@
 // Reads the group's tables, which have a row on each line and | between cells.
 import ./letters
+import ./openings { Openings }
 import ./words
 
 // A line that can't be read, and what's wrong with it.
@@ -32,7 +33,7 @@ fn is_one_word(text: Str) -> Bool {
   // An ending such as 'r is only a word when it follows a letter.
   spaced = if letters.spelling(text).starts_with("'") { "a{text}" } else { " {text}" }
   var is_whole = false
-  words.each_word(spaced, word => {
+  words.each_word(spaced, Openings.empty(), word => {
     if word.start == 1 and word.end == spaced.size { is_whole = true }
   })
 

@@ -6,14 +6,14 @@
 import masks { bitmask_x64, clear_first_set_bit, first_set_bit }
 import unicode
 import ./letters
+import ./openings { Openings, window_size }
 
 // A block is the characters that start in its first 60 bytes. The masks cover 64, which is enough
 // to see whether a letter follows a three-byte apostrophe at the block's end.
 const block_size = 60
-const window_size = 64
 
-// `start` and `end` are byte offsets.
-pub data Word { start: Size, end: Size }
+// `start` and `end` are byte offsets. If `may_have_changed` is false, no change explains the word.
+pub data Word { start: Size, end: Size, may_have_changed: Bool }
 
 // What a block needs to know about the byte before it. Each field is 0 or 1.
 data Carry { letter: u64 = 0, in_word: u64 = 0 }
@@ -52,6 +52,9 @@ inline fn letter_mask(window: [u8], rest: Str, curly: u64, carry: Carry) -> u64 
 
 inline fn has_bit(mask: u64, at: Int) -> Bool { ((mask >> at) & 1) == 1 }
 
+// Returns true if `mask` has the lowest bit that's set in `bits`.
+inline fn has_lowest_of(mask: u64, bits: u64) -> Bool { (mask & bits & ~(bits -% 1)) != 0 }
+
 // Finds the edges in the first block of `rest`. `window` is its first bytes, padded with zeros.
 inline fn find_edges(window: [u8], rest: Str, carry: Carry) -> Edges {
   require window.size == window_size
@@ -82,9 +85,9 @@ inline fn find_edges(window: [u8], rest: Str, carry: Carry) -> Edges {
 }
 
 // Calls `visit` with each word of the text, in order.
-pub simd fn each_word(text: Str, visit: fn(Word)) {
+pub simd fn each_word(text: Str, openings: Openings, visit: fn(Word)) {
   var at: Size = 0, carry = Carry {}, padded = [u8(0); window_size]
-  var start: Size = 0
+  var start: Size = 0, may_have_changed = false
 
   // A word at the very end of the text ends in the padding, which may take one more block.
   while at <= text.size {
@@ -96,18 +99,21 @@ pub simd fn each_word(text: Str, visit: fn(Word)) {
 
     window = if rest.size < window_size { padded[..] } else { rest.bytes[..window_size] }
     edges = find_edges(window, rest, carry)
+    changed = openings.mask(window)
 
     // Starts and ends alternate, so each end is followed by the start of the next word, if any.
     var starts = edges.starts, ends = edges.ends
     if carry.in_word == 0 {
       start = at + first_set_bit(starts)
+      may_have_changed = has_lowest_of(changed, starts)
       starts = clear_first_set_bit(starts)
     }
 
     while ends != 0 {
-      visit(Word { start, end: at + first_set_bit(ends) })
+      visit(Word { start, end: at + first_set_bit(ends), may_have_changed })
       ends = clear_first_set_bit(ends)
       start = at + first_set_bit(starts)
+      may_have_changed = has_lowest_of(changed, starts)
       starts = clear_first_set_bit(starts)
     }
 

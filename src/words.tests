@@ -2,13 +2,13 @@ import ./plain_scan { Piece, plain_words, text_of }
 
 fn words_of(text: Str) -> List<Text> {
   var found = List<Text>()
-  each_word(text, word => found.push(text[word.start..word.end]))
+  each_word(text, Openings.empty(), word => found.push(text[word.start..word.end]))
   found
 }
 
 fn expect_plain_edges(text: Str) {
   var found = List<(Int, Int)>()
-  each_word(text, word => found.push((word.start, word.end)))
+  each_word(text, Openings.empty(), word => found.push((word.start, word.end)))
   expect found == plain_words(text).map(word => (word.start, word.end))
 }
 

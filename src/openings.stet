@@ -1,0 +1,52 @@
+// A filter for the openings that a change might have made. It may pass a word that no change
+// explains, but it never stops one that a change does explain.
+//
+// It goes by a word's first two bytes, since the c of chath might have changed and that of cath
+// can't have. A byte's low five bits stand for its letter in either case, and second letters fall
+// into eight groups, so that each lookup is a shuffle of 32 bytes.
+import masks { bitmask_x64 }
+
+// `mask` looks at the byte after each of its 64.
+pub const window_size = 65
+
+// Letters that aren't listed share the eighth group.
+const groups: List<Text> = ["h", "aeiouy", "w", "l", "r", "df", "gn"]
+const group_bits = make_group_bits()
+
+fn slot(byte: u8) -> Int { Int(byte & 31) }
+
+fn make_group_bits() -> [u8; 32] {
+  var bits = [u8(0x80); 32]
+  for group, members in groups {
+    for letter in members.bytes { bits[slot(letter)] = u8(1) << group }
+  }
+
+  bits
+}
+
+// For each first letter, this has a bit for each group that follows it in some changed form.
+pub type Openings { seconds: [u8; 32] }
+
+// Passes only the words that `mask` always passes.
+pub fn Openings.empty() -> Openings { Openings { seconds: [0; 32] } }
+
+// Makes the filter pass the word with this spelling, however it is printed.
+pub fn Openings.add(edit self, changed: Str) {
+  match changed.bytes {
+    [] => {}
+    [first] => @seconds[slot(first)] = 0xff  // Anything may follow a word of one letter.
+    [first, second, ..] => @seconds[slot(first)] |= group_bits[slot(second)]
+  }
+}
+
+// Sets bit k if a word that starts at byte k might have changed. Only the low 62 bits are valid.
+pub inline fn Openings.mask(self, window: [u8]) -> u64 {
+  require window.size == window_size
+
+  seconds = @seconds
+  listed = bitmask_x64(k => (seconds[slot(window[k])] & group_bits[slot(window[k + 1])]) != 0)
+
+  // An accent on either of the first two letters makes the bytes differ from the spelling's.
+  high = bitmask_x64(k => window[k] >= 0x80)
+  listed | high | (high >> 1) | (high >> 2)
+}

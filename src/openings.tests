@@ -1,0 +1,49 @@
+import ./changes
+import ./dictionary
+import ./forms
+import ./language { Language }
+import ./letters
+import ./words
+
+fn flagged(text: Str, openings: Openings) -> List<Text> {
+  var found = List<Text>()
+  words.each_word(text, openings, word => {
+    if word.may_have_changed { found.push(text[word.start..word.end]) }
+  })
+
+  found
+}
+
+test "only the openings that a change could make are flagged" {
+  known = dictionary.parse("cath | cat\ngardd | garden\ngo | quite")
+  openings = Language(known, changes.parse("soft | c>g g> | y\naspirate | c>ch | a")).openings
+
+  expect flagged("cath Gath CHATH sut ardd glaw o, ci", openings) == ["Gath", "CHATH", "ardd", "o"]
+}
+
+// Few letters, so that changes often apply, with each way to store an accent.
+table Letter | text: Str {
+  a          | "a"
+  g          | "g"
+  capital_h  | "H"
+  s          | "s"
+  roofed     | "â"
+  decomposed | "a\u{302}"
+  kelvin     | "\u{212a}"
+}
+
+type Letters = List<Letter> where it.size <= 2
+
+fn written(some_letters: [Letter]) -> Text { some_letters.map(letter => letter.text).join("") }
+
+test "a changed word is always flagged" (from: Letters, to: Letters, rest: Letters, indent: u8) {
+  (form, printed) = (written(from + rest), written(to + rest))
+  if form == "" or printed == "" or letters.spelling(form) == letters.spelling(printed) { return }
+
+  known = dictionary.parse("{form} | a meaning")
+  all_changes = changes.parse("any | {written(from)}>{written(to)} |")
+  expect forms.trace_back(letters.spelling(printed), known, all_changes).size == 1
+
+  text = " ".repeat(indent % 64) + printed + each("", " ", "'r", ".")
+  expect flagged(text, Language(known, all_changes).openings).first() == printed
+}
