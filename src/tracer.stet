@@ -6,8 +6,10 @@ import ./letters
 import ./words
 
 // A word's possible forms, likeliest first. `cue` is the word before, if that calls for the change
-// of one of them. Any other word before would leave the order as it is with none.
-pub data Gloss { word: Text, cue: Text?, forms: List<Candidate> }
+// of one of them. Any other word before would leave the order as it is with none. The first
+// `likeliest` forms fit equally well.
+pub data Gloss { word: Text, cue: Text?, forms: List<Candidate>, likeliest: Size }
+  where likeliest <= forms.size and (likeliest > 0 or forms.is_empty())
 
 // A position in a Tracer's glosses.
 pub type GlossId = Size
@@ -88,6 +90,9 @@ fn Tracer.add_gloss(
   candidates: [Candidate],
   language: Language,
 ) -> GlossId {
-  @glosses.push(Gloss { word, cue, forms: forms.rank(candidates, cue, language.changes) })
+  changes = language.changes
+  ranked = forms.rank(candidates, cue, changes)
+  likeliest = ranked.count(form => form.fit(cue, changes) == ranked[0].fit(cue, changes))
+  @glosses.push(Gloss { word, cue, forms: ranked, likeliest })
   @glosses.size - 1
 }

@@ -1,0 +1,59 @@
+// What one reader knows, and how each word of a story stands with them.
+import ./rows
+import ./tracer { Gloss }
+
+// Holds spellings: dictionary forms, and any names or other words that the dictionary lacks.
+pub type Reader { pub readonly known: Set<Text> }
+
+// Reads words that are separated by spaces or lines.
+pub fn parse(text: Str) -> Reader {
+  var known = Set<Text>()
+  for row in rows.rows(text) {
+    for word in row.text.words() { known.add(row.spelling(word)) }
+  }
+
+  Reader { known }
+}
+
+// A glossary has its sections in this order.
+pub table Standing | heading: Str {
+  new              | "New words"
+  untraced         | "Not in the dictionary"
+  probably_known   | "Probably known"
+  known            | "Known"
+}
+
+// Returns what the reader has to learn for this word to count as known: a form that ties for
+// likeliest, or the word itself if it has no forms. Returns none if it counts already.
+pub fn Reader.to_learn(self, gloss: Gloss) -> Text? {
+  claim (result is none)
+    == if gloss.forms.is_empty() {
+      @known.has(gloss.word)
+    } else {
+      every at in 0..gloss.likeliest { @known.has(gloss.forms[at].form) }
+    }
+
+  claim if result is some(word) { not @known.has(word) }
+
+  if gloss.forms.is_empty() {
+    return if @known.has(gloss.word) { none } else { gloss.word }
+  }
+
+  gloss.forms[..gloss.likeliest].first_where(each => not @known.has(each.form))?.form
+}
+
+pub fn Reader.standing(self, gloss: Gloss) -> Standing {
+  // A glossary leaves out known words, so a word is only that if it can't be new to the reader.
+  claim (result == :known)
+    == if gloss.forms.is_empty() {
+      @known.has(gloss.word)
+    } else {
+      every candidate in gloss.forms { @known.has(candidate.form) }
+    }
+
+  if @to_learn(gloss) is not none {
+    return if gloss.forms.is_empty() { :untraced } else { :new }
+  }
+
+  if gloss.forms.all(candidate => @known.has(candidate.form)) { :known } else { :probably_known }
+}

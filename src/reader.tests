@@ -1,0 +1,23 @@
+import ./forms { Candidate }
+
+fn law(likeliest: Size) -> Gloss {
+  candidates = [Candidate { form: "glaw", change: 0 }, Candidate { form: "llaw", change: 1 }]
+  Gloss { word: "law", cue: none, forms: candidates.list(), likeliest }
+}
+
+expect parse("# Unit 1\nCi cath\n\n’r ci").known == Set.of(["ci", "cath", "'r"])
+expect parse("ci\nci, cath") fails rows.Mistake { line: 2, message: "\"ci,\" isn't one word" }
+
+test "a word counts as known when each of its likeliest forms is" {
+  expect parse("glaw llaw").standing(law(likeliest: 2)) == :known
+  expect parse("glaw").standing(law(likeliest: 1)) == :probably_known
+  expect parse("llaw").standing(law(likeliest: 1)) == :new
+  expect parse("glaw").to_learn(law(likeliest: 2)) == "llaw"
+  expect parse("law").standing(law(likeliest: 2)) == :new
+}
+
+test "a word with no forms is known if the reader lists it" {
+  name = Gloss { word: "siân", cue: none, forms: [], likeliest: 0 }
+  expect parse("Siân").standing(name) == :known
+  expect parse("Sian").standing(name) == :untraced
+}
