@@ -1,0 +1,57 @@
+// How much of a story a reader knows, and the reading order that follows from it.
+import ./reader { Reader }
+import ./tracer { Gloss, GlossId, Use }
+
+// `words` and `known` count every repeat. `to_learn` counts cath, gath and chath as one.
+pub data Score { words: Size, known: Size, to_learn: Size } where known <= words
+
+pub fn Score.of(found: [Use], glosses: [Gloss], reader: Reader) -> Score {
+  var counts = Map<GlossId, Int>()
+  for use in found { counts.increment(use.gloss) }
+
+  var known = 0, to_learn = Set<Text>()
+  for gloss, count in counts {
+    if reader.to_learn(glosses[gloss]) is some(word) { to_learn.add(word) } else { known += count }
+  }
+
+  Score { words: found.size, known, to_learn: to_learn.size }
+}
+
+// Returns the share that's known in tenths of a percent, rounded down.
+pub fn Score.per_mille(self) -> Int {
+  claim 0 <= result <= 1000
+
+  // Nobody is told that they know all of a story when they don't.
+  claim (result == 1000) == (@words > 0 and @known == @words)
+
+  if @words == 0 { 0 } else { Int(i128(@known) * 1000 / @words) }
+}
+
+pub fn Score.percent(self) -> Text { "{@per_mille() / 10}.{@per_mille() % 10}%" }
+
+pub data Scored { story: Text, score: Score }
+
+// Says whether the reader knows a strictly larger share of `a` than of `b`.
+spec fn is_better_known(a: Score, b: Score) -> Bool { a.known * b.words > b.known * a.words }
+
+// A story with no words has nothing to offer, so it goes last.
+fn comes_before(a: Score, b: Score) -> Bool {
+  if a.words == 0 or b.words == 0 { return a.words > b.words }
+
+  (a_share, b_share) = (i128(a.known) * b.words, i128(b.known) * a.words)
+  a_share > b_share or (a_share == b_share and a.to_learn < b.to_learn)
+}
+
+// Puts the best-known stories first, and then those with less to learn. Ties keep their order.
+pub fn reading_order(stories: [Scored]) -> List<Scored> {
+  claim is_permutation(result, stories)
+  claim every later in 0..result.size {
+    every earlier in 0..later {
+      not is_better_known(result[later].score, result[earlier].score)
+    }
+  }
+
+  var ordered = copy stories
+  ordered.sort_with((a, b) => comes_before(a.score, b.score))
+  ordered
+}

@@ -1,0 +1,35 @@
+import ./changes
+import ./dictionary
+import ./language { Language }
+import ./reader
+import ./tracer { Tracer }
+
+test "repeats count toward the share, and a form is learned once" {
+  welsh = Language(dictionary.parse("cath | cat\ny | the"), changes.parse("any | c>g c>ch | y"))
+  var tracer = Tracer()
+  found = tracer.read("Y gath, y cath, chath Mot.", welsh)
+  expect Score.of(found, tracer.glosses, reader.parse("y"))
+    == Score { words: 6, known: 2, to_learn: 2 }
+}
+
+expect Score { words: 3, known: 2, to_learn: 1 }.percent() == "66.6%"
+expect Score { words: 100_000, known: 99_999, to_learn: 1 }.percent() == "99.9%"
+expect Score { words: 0, known: 0, to_learn: 0 }.percent() == "0.0%"
+
+fn scored(story: Str, known: Size, words: Size, to_learn: Size) -> Scored {
+  Scored { story, score: Score { words, known, to_learn } }
+}
+
+test "the order goes by the exact share, then by what there is to learn" {
+  stories = [
+    scored("empty", 0, 0, 0),
+    scored("all new", 0, 5, 5),
+    scored("half, more to learn", 5, 10, 5),
+    scored("half", 50, 100, 2),
+    scored("half again", 2, 4, 2),
+    scored("just over half", 50_001, 100_000, 900),
+  ]
+
+  expect reading_order(stories).map(each => each.story)
+    == ["just over half", "half", "half again", "half, more to learn", "all new", "empty"]
+}
