@@ -29,6 +29,10 @@ pub fn Score.per_mille(self) -> Int {
 
 pub fn Score.percent(self) -> Text { "{@per_mille() / 10}.{@per_mille() % 10}%" }
 
+pub fn Score.summary(self) -> Text {
+  "{@percent()} known ({@known} of {@words.with_noun("word", "words")}), {@to_learn} to learn"
+}
+
 pub data Scored { story: Text, score: Score }
 
 // Says whether the reader knows a strictly larger share of `a` than of `b`.

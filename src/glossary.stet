@@ -1,0 +1,67 @@
+// Writes a story's glossary.
+import printf
+import ./language { Language }
+import ./places { Place }
+import ./reader { Reader, Standing }
+import ./tracer { Gloss, GlossId, Use }
+
+// Returns where each gloss is used, in the order of first use.
+fn places_by_gloss(story: Str, found: [Use]) -> Map<GlossId, List<Place>> {
+  var by_gloss = Map<GlossId, List<Place>>(), place = Place {}, at: Size = 0
+  for use in found {
+    place = place.after(story[at..use.start])
+    at = use.start
+    by_gloss.get_or_insert(use.gloss, []).push(place)
+  }
+
+  by_gloss
+}
+
+// Returns a section for each standing that has any words. Known words are left out unless
+// `with_known` is true.
+pub fn sections(
+  story: Str,
+  found: [Use],
+  glosses: [Gloss],
+  language: Language,
+  reader: Reader,
+  with_known: Bool,
+) -> Text {
+  var bodies = List.filled(Standing.all.size, Text())
+  for id, used_at in places_by_gloss(story, found) {
+    standing = reader.standing(glosses[id])
+    if standing is :known and not with_known { continue }
+
+    edit body = bodies[Int(standing)]
+    add_heading(edit body, glosses[id], used_at)
+    add_forms(edit body, glosses[id], language)
+  }
+
+  var out = ""
+  for standing in Standing.all {
+    body = bodies[Int(standing)]
+    if not body.is_empty() { out.add("\n{standing.heading}\n{body}") }
+  }
+
+  out
+}
+
+fn add_heading(edit out: Text, gloss: Gloss, used_at: [Place]) {
+  out.add("  {gloss.word}")
+  if gloss.cue is some(cue) { out.add(" (after {cue})") }
+  out.add("  ×{used_at.size} at")
+  for place in used_at { out.add(" {place.line}:{place.column}") }
+  out.push('\n')
+}
+
+// Adds a line for each sense of each form, with a star on the likeliest.
+fn add_forms(edit out: Text, gloss: Gloss, language: Language) {
+  for index, candidate in gloss.forms {
+    star = if index < gloss.likeliest { "*" } else { " " }
+    for sense in language.dictionary.senses[candidate.form] {
+      var line = "    {star} {sense.written}: {sense.meaning}"
+      if candidate.change is some(at) { line.add("  [{language.changes[at].label()}]") }
+      out.add("{printf.replace_control_chars(line)}\n")
+    }
+  }
+}

@@ -1,0 +1,47 @@
+import ./changes
+import ./dictionary
+import ./reader
+import ./tracer { Tracer }
+
+fn glossary_of(story: Str, known: Str, with_known: Bool = false) -> Text {
+  welsh = Language(
+    dictionary.parse(
+      "dant | tooth\nnant | stream\nnant | brook\nTŷ | a\u{1b}house\ny | the\nfy | my"
+    ),
+    changes.parse("nasal | d>n | fy"),
+  )
+
+  var tracer = Tracer()
+  found = tracer.read(story, welsh)
+  sections(story, found, tracer.glosses, welsh, reader.parse(known), with_known)
+}
+
+test "a word has an entry for each order of its forms, and every entry shows them all" {
+  expect glossary_of("Ŵ, y nant.\nFy nant, y Nant", known: "y fy nant") == """
+
+    New words
+      nant (after fy)  ×1 at 2:4
+        * dant: tooth  [nasal d>n]
+          nant: stream
+          nant: brook
+
+    Not in the dictionary
+      ŵ  ×1 at 1:1
+
+    Probably known
+      nant  ×2 at 1:6 2:12
+        * nant: stream
+        * nant: brook
+          dant: tooth  [nasal d>n]
+
+    """
+}
+
+test "known words are listed only on request" {
+  expect glossary_of("y", known: "y") == ""
+  expect glossary_of("y", known: "y", with_known: true) == "\nKnown\n  y  ×1 at 1:1\n    * y: the\n"
+}
+
+test "a meaning can't send codes to the terminal" {
+  expect glossary_of("tŷ", known: "").ends_with("* Tŷ: a\u{fffd}house\n")
+}

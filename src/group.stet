@@ -1,0 +1,41 @@
+// Reads a learners' group's folder: dictionary.txt, changes.txt, readers/NAME.txt and stories/.
+import io
+import ./changes
+import ./dictionary
+import ./language { Language }
+import ./reader { Reader }
+import ./rows { Mistake }
+
+// A mistake in one of the group's files. `file` is its name within the folder.
+pub data BadFile { file: Text, mistake: Mistake }
+
+// Drops any byte-order mark, which isn't a column of the first line.
+fn read_text(path: Path) -> Text {
+  text = io.read_text(path)
+  if text.strip_prefix("\u{feff}") is some(rest) { rest } else { text }
+}
+
+pub fn read_language(folder: Path) -> Language {
+  forms = dictionary.parse(read_text("{folder}/dictionary.txt")) catch Mistake(mistake) {
+    fail BadFile { file: "dictionary.txt", mistake }
+  }
+
+  table_of_changes = changes.parse(read_text("{folder}/changes.txt")) catch Mistake(mistake) {
+    fail BadFile { file: "changes.txt", mistake }
+  }
+
+  Language(forms, table_of_changes)
+}
+
+pub fn read_reader(folder: Path, name: Str) -> Reader {
+  reader.parse(read_text("{folder}/readers/{name}.txt")) catch Mistake(mistake) {
+    fail BadFile { file: "readers/{name}.txt", mistake }
+  }
+}
+
+// Returns the stories' file names, sorted. Hidden files, which systems leave about, aren't stories.
+pub fn story_names(folder: Path) -> List<Text> {
+  io.list_names("{folder}/stories").filter(name => not name.starts_with("."))
+}
+
+pub fn read_story(folder: Path, name: Str) -> Text { read_text("{folder}/stories/{name}") }
