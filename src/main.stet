@@ -3,14 +3,16 @@ import cli
 import io
 import printf
 import system
+import unicode
 import ./glossary
 import ./group
-import ./score { Score }
+import ./score { Score, Scored }
 import ./tracer { Tracer }
 
 // Traces the words of Welsh stories to their dictionary forms. GROUP is a folder that holds
 // dictionary.txt, changes.txt, readers/READER.txt and stories/.
 type Command =
+  | order(group: cli.File, reader: Text)  // list the stories, best known first
   // print a glossary for each story, or just those named
   | glossary(group: cli.File, reader: Text, story: List<Text>, GlossaryOptions)
 
@@ -42,8 +44,37 @@ fn print_glossaries(folder: Path, reader_name: Str, chosen: [Text], with_known: 
   }
 }
 
+fn print_order(folder: Path, reader_name: Str) {
+  language = group.read_language(folder)
+  reader = group.read_reader(folder, reader_name)
+  var tracer = Tracer(), stories = List<Scored>()
+  for name in group.story_names(folder) {
+    found = tracer.read(group.read_story(folder, name), language)
+    stories.push(Scored { story: name, score: Score.of(found, tracer.glosses, reader) })
+  }
+
+  print(order_table(score.reading_order(stories)))
+}
+
+fn order_table(stories: [Scored]) -> Text {
+  var lines: List<List<Text>> = [["#", "Known", "Words", "To learn", "Story"]]
+  for index, each in stories {
+    name = printf.replace_control_chars(each.story)
+    lines.push([
+      "{index + 1}",
+      each.score.percent(),
+      "{each.score.words}",
+      "{each.score.to_learn}",
+      name,
+    ])
+  }
+
+  unicode.format_table(lines, [:right, :right, :right, :right, :left])
+}
+
 fn run(command: Command) {
   match command {
+    :order(folder, reader) => print_order(folder.path(), reader)
     :glossary(folder, reader, stories, options) =>
       print_glossaries(folder.path(), reader, stories, options.all)
   }

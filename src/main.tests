@@ -50,6 +50,21 @@ test "glossary takes one story, and lists known words with --all" with scenarios
   })
 }
 
+test "order puts the best-known story first, and an empty one last" with scenarios {
+  with_group(() => {
+    write_file("g/stories/1.txt", "")
+    expect run_command("order g ann") == CommandResult {
+      stdout: """
+        #   Known  Words  To learn  Story
+        1  100.0%      2         0  b.txt
+        2    0.0%      2         2  a.txt
+        3    0.0%      0         0  1.txt
+
+        """,
+    }
+  })
+}
+
 fn refusal(exit_code: u8, message: Str) -> CommandResult {
   CommandResult { exit_code, stderr: "darllen: {message}\n" }
 }

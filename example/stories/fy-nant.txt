@@ -1,0 +1,1 @@
+Mae fy nant yn brifo. Dw i'n mynd at y deintydd wrth y nant.
