@@ -1,5 +1,7 @@
 // These tests run the real main on a simulated machine.
+import sim
 import server/scenarios { CommandResult, run_command, start_command, write_file }
+import ./model { Group, Rule }
 
 fn with_group(scene: fn()) {
   scenarios.run(main, autostart: false, () => {
@@ -95,5 +97,118 @@ test "a reader of the output who goes away ends the tool with 141" with scenario
     process = start_command("glossary g ann")
     process.close_output()
     expect process.wait_for_exit(1m) == 141
+  })
+}
+
+// The generated groups draw on a few words that collide with each other under these changes.
+const pairs: List<(Text, Text)> = [
+  ("c", "g"),
+  ("g", ""),
+  ("d", "n"),
+  ("t", "d"),
+  ("ll", "l"),
+  ("c", "ch"),
+  ("", "h"),
+  ("g", "ng"),
+]
+
+const cues: List<Text> = ["y", "fy", "'i", "â", "dan"]
+
+const forms: List<Text> = [
+  "y", "fy", "'i", "â", "can", "cân", "gan", "tan", "dan", "llaw", "glaw", "go", "ŵy", "gŵr",
+  "mam-gu",
+]
+
+const printed: List<Text> = [
+  "y",
+  "Y",
+  "fy",
+  "a'i",
+  "a’i",
+  "Â",
+  "a\u{302}",
+  "can",
+  "gan",
+  "Gân",
+  "ga\u{302}n",
+  "CHAN",
+  "an",
+  "ân",
+  "ngan",
+  "dan",
+  "nan",
+  "law",
+  "l\u{ad}aw",
+  "o",
+  "hŵy",
+  "Hw\u{302}y",
+  "ŵr",
+  "mam-gu",
+  "sut",
+]
+
+const gaps: List<Text> = [
+  " ",
+  " ",
+  " ",
+  " ",
+  " ",
+  "\n",
+  "\r\n",
+  "\n\n",
+  ", ",
+  " ‘",
+  " — ",
+  "\u{a0}",
+]
+
+fn some_of(words: [Text]) -> List<Text> { words.filter(_ => Sim.below(3) != 0) }
+
+fn any_group() -> Group {
+  rules = pairs
+    .filter(_ => Sim.below(4) != 0)
+    .map(((from, to)) => Rule { name: "change", from, to, cues: some_of(cues) })
+  Group { forms: some_of(forms), rules, known: some_of(forms + ["sut", "law"]) }
+}
+
+fn any_story() -> Text {
+  List.filled_by(Sim.below(60), _ => sim.one_of(printed) + sim.one_of(gaps)).join("")
+}
+
+fn write_group(made: Group, stories: [Text]) {
+  write_file("g/dictionary.txt", made.forms.map(form => "{form} | meaning").join("\n"))
+  lines = made.rules.map(rule => "{rule.name} | {rule.from}>{rule.to} | {rule.cues.join(" ")}")
+  write_file("g/changes.txt", lines.join("\n"))
+  write_file("g/readers/ann.txt", made.known.join(" "))
+  for index, story in stories { write_file("g/stories/{index}", story) }
+}
+
+test "glossaries match the model" (with_known: Bool, _seed: u32) with scenarios {
+  (made, first, second) = (any_group(), any_story(), any_story())
+  expected = made.glossary("0", first, with_known) + "\n" + made.glossary("1", second, with_known)
+  scenarios.run(main, autostart: false, () => {
+    write_group(made, [first, second])
+    expect run_command("glossary g ann {if with_known { "--all" } else { "" }}")
+      == CommandResult { stdout: expected }
+  })
+}
+
+test "the order matches the model" (_seed: u32) with scenarios {
+  made = any_group()
+  stories = List.filled_by(4, _ => any_story())
+  var ranked = List.filled_by(stories.size, at => (at, made.counts(stories[at])))
+  ranked.sort_by(((_, counts)) => {
+    (if counts.words == 0 { 1.0 } else { -F64(counts.known) / F64(counts.words) }, counts.to_learn)
+  })
+
+  expected = List.filled_by(ranked.size, at => {
+    (name, counts) = ranked[at]
+    "{at + 1} {counts.percent()} {counts.words} {counts.to_learn} {name}"
+  })
+
+  scenarios.run(main, autostart: false, () => {
+    write_group(made, stories)
+    output = run_command("order g ann").stdout
+    expect output.lines()[1..].map(line => line.words().list().join(" ")) == expected
   })
 }

@@ -1,0 +1,105 @@
+// A slow model of the whole command, which uses none of the program's code. It works forward, by
+// making every change to every form, where the program works back from the word.
+import unicode
+import ./plain_scan { PlainWord, plain_words }
+
+pub data Rule { name: Text, from: Text, to: Text, cues: List<Text> }
+
+// The forms and the known words are in lower case, with composed accents.
+pub data Group { forms: List<Text>, rules: List<Rule>, known: List<Text> }
+
+// `grade` is 0 for a change that's called for, 1 for no change, and 2 for any other change.
+data Reading { form: Text, note: Text, grade: Int }
+
+data Entry { word: Text, cue: Text?, readings: List<Reading> }
+
+fn key(word: PlainWord) -> Text {
+  unicode.nfc(unicode.lower(word.text)).replace("’", "'").replace("‘", "'").replace("\u{ad}", "")
+}
+
+fn Group.entry(self, word: Text, before: Text) -> Entry {
+  var readings = List<Reading>()
+  if @forms.has(word) { readings.push(Reading { form: word, note: "", grade: 1 }) }
+  for rule in @rules {
+    for form in @forms {
+      if not form.starts_with(rule.from) or rule.to + form[rule.from.size..] != word { continue }
+      note = "  [{rule.name} {rule.from}>{rule.to}]"
+      readings.push(Reading { form, note, grade: if rule.cues.has(before) { 0 } else { 2 } })
+    }
+  }
+
+  readings.sort_by(reading => reading.grade)
+  Entry {
+    word,
+    cue: if readings.any(reading => reading.grade == 0) { before } else { none },
+    readings,
+  }
+}
+
+fn Group.entries(self, story: Str) -> List<(Entry, PlainWord)> {
+  found = plain_words(story)
+  List.filled_by(found.size, at => {
+    gap = if at == 0 { "." } else { story[found[at - 1].end..found[at].start] }
+    is_next = unicode.trim(gap) == "" and gap.count("\n") < 2
+    (@entry(key(found[at]), if is_next { key(found[at - 1]) } else { "" }), found[at])
+  })
+}
+
+fn Entry.is_likeliest(self, reading: Reading) -> Bool { reading.grade == @readings[0].grade }
+
+fn Group.to_learn(self, entry: Entry) -> Text? {
+  likeliest = entry.readings.filter(each => entry.is_likeliest(each)).map(each => each.form)
+  needed: List<Text> = if likeliest.is_empty() { [entry.word] } else { likeliest }
+  needed.first_where(form => not @known.has(form))
+}
+
+fn Group.section(self, entry: Entry) -> Text {
+  if @to_learn(entry) is not none {
+    return if entry.readings.is_empty() { "Not in the dictionary" } else { "New words" }
+  }
+
+  if entry.readings.all(each => @known.has(each.form)) { "Known" } else { "Probably known" }
+}
+
+pub data Counts { words: Int, known: Int, to_learn: Int }
+
+pub fn Group.counts(self, story: Str) -> Counts {
+  all = @entries(story)
+  unknown = all.filter_map(((entry, _)) => @to_learn(entry))
+  Counts { words: all.size, known: all.size - unknown.size, to_learn: Set.of(unknown).size }
+}
+
+pub fn Counts.percent(self) -> Text {
+  tenths = if @words == 0 { 0 } else { 1000 * @known / @words }
+  "{tenths / 10}.{tenths % 10}%"
+}
+
+// Every form's meaning is "meaning".
+pub fn Group.glossary(self, name: Str, story: Str, with_known: Bool) -> Text {
+  counts = @counts(story)
+  noun = if counts.words == 1 { "word" } else { "words" }
+  var out = "== {name}: {counts.percent()} known ({counts.known} of {counts.words} {noun}), "
+  out.add("{counts.to_learn} to learn\n")
+
+  all = @entries(story)
+  for section in ["New words", "Not in the dictionary", "Probably known", "Known"] {
+    if section == "Known" and not with_known { continue }
+    var listed = List<Entry>()
+    for (entry, _) in all {
+      if @section(entry) == section { listed.push_unique(entry) }
+    }
+
+    if not listed.is_empty() { out.add("\n{section}\n") }
+    for entry in listed {
+      places = all.filter(each => each.0 == entry).map(each => "{each.1.line}:{each.1.column}")
+      after = if entry.cue is some(cue) { " (after {cue})" } else { "" }
+      out.add("  {entry.word}{after}  ×{places.size} at {places.join(" ")}\n")
+      for reading in entry.readings {
+        star = if entry.is_likeliest(reading) { "*" } else { " " }
+        out.add("    {star} {reading.form}: meaning{reading.note}\n")
+      }
+    }
+  }
+
+  out
+}
