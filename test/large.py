@@ -1,0 +1,87 @@
+#!/usr/bin/env python3
+"""Runs the built program, $PROGRAM, on a large library, and compares it with a regex scan.
+
+It writes the folder `group` where it runs. An argument sets the number of stories, for timing.
+"""
+import itertools
+import os
+import random
+import re
+import subprocess
+import sys
+import time
+from pathlib import Path
+
+STORIES = int(sys.argv[1]) if len(sys.argv) > 1 else 1000
+WORDS_PER_STORY = 1000
+SOFT = {"p": "b", "t": "d", "c": "g", "b": "f", "d": "dd", "g": "", "m": "f", "ll": "l", "rh": "r"}
+WORD = re.compile(r"(?:(?<=[^\W\d_])['’])?[^\W\d_]+(?:-[^\W\d_]+)*")
+
+rng = random.Random(1)
+
+
+def any_form(syllables):
+    consonants = "b c ch d f g gw h ll m n p rh s t".split()
+    vowels = "a e i o u w y".split() * 8 + ["â", "ŵ", "ŷ"]
+    return "".join(rng.choice(consonants) + rng.choice(vowels) for _ in range(syllables))
+
+
+def softened(form):
+    return next((SOFT[old] + form[len(old):] for old in SOFT if form.startswith(old)), form)
+
+
+def write_group(folder):
+    """Returns the stories by name. Their words follow Zipf's law, as a real library's do."""
+    lengths = [1] * 60 + [2] * 3000 + [3] * 50_000
+    forms = list(dict.fromkeys(["y", "yn", "i", "'r"] + [any_form(n) for n in lengths]))
+    (folder / "readers").mkdir(parents=True)
+    (folder / "stories").mkdir()
+    (folder / "dictionary.txt").write_text("".join(f"{form} | meaning\n" for form in forms), "utf-8")
+    pairs = " ".join(f"{old}>{new}" for old, new in SOFT.items())
+    (folder / "changes.txt").write_text(f"soft | {pairs} | y yn i 'r\n", "utf-8")
+    (folder / "readers/ann.txt").write_text("\n".join(forms[:5000]), "utf-8")
+
+    weights = list(itertools.accumulate(1 / rank for rank in range(1, len(forms) + 1)))
+    stories = {}
+    for number in range(STORIES):
+        chosen = rng.choices(forms, cum_weights=weights, k=WORDS_PER_STORY)
+        shapes = rng.choices([str, softened, str.title], [15, 4, 1], k=WORDS_PER_STORY)
+        gaps = rng.choices([" ", ", ", ".\n", "’r "], [30, 2, 2, 1], k=WORDS_PER_STORY)
+        text = "".join(shape(form) + gap for form, shape, gap in zip(chosen, shapes, gaps))
+        stories[f"{number}.txt"] = text
+        (folder / "stories" / f"{number}.txt").write_text(text, "utf-8")
+    return stories
+
+
+def run(*arguments):
+    start = time.monotonic()
+    output = subprocess.run([os.environ["PROGRAM"], *arguments], check=True, stdout=subprocess.PIPE)
+    print(f"{' '.join(arguments)}: {time.monotonic() - start:.2f} s")
+    return output.stdout.decode()
+
+
+def check_order(stories):
+    rows = [line.split() for line in run("order", "group", "ann").splitlines()[1:]]
+    counts = [(name, len(WORD.findall(text))) for name, text in stories.items()]
+    assert sorted((row[4], int(row[2])) for row in rows) == sorted(counts)
+    shares = [float(row[1].rstrip("%")) for row in rows]
+    assert shares == sorted(shares, reverse=True)
+
+
+def check_one_long_line(stories):
+    text = " ".join(stories.values()).replace("\n", " ")
+    Path("group/stories/long").write_text(text, "utf-8")
+    listed = {}
+    output = run("glossary", "group", "ann", "long", "--all")
+    for word, count, places in re.findall(r"^  (\S+).*  ×(\d+) at (.*)$", output, re.MULTILINE):
+        assert int(count) == len(places.split())
+        listed.update((place, word) for place in places.split())
+    assert listed == {
+        f"1:{word.start() + 1}": word[0].lower().replace("’", "'") for word in WORD.finditer(text)
+    }
+
+
+library = write_group(Path("group"))
+check_order(library)
+assert len(re.findall("^== ", run("glossary", "group", "ann"), re.MULTILINE)) == STORIES
+check_one_long_line(library)
