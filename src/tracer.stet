@@ -3,7 +3,8 @@
 import ./forms { Candidate }
 import ./language { Language }
 import ./letters
-import ./words
+import ./word_cache { ShortWord, WordCache }
+import ./words { Word }
 
 // A word's possible forms, likeliest first. `cue` is the word before, if that calls for the change
 // of one of them. Any other word before would leave the order as it is with none. The first
@@ -20,23 +21,24 @@ pub data Use { gloss: GlossId, start: Size }
 // A word's gloss with no cue, and whether the word is itself a cue for any change.
 data Entry { gloss: GlossId, is_cue: Bool }
 
+const no_entry = Entry { gloss: 0, is_cue: false }
+
 pub type Tracer {
   pub readonly glosses: List<Gloss>,
-  by_print: Map<Text, Entry>,
+  by_print: WordCache<Entry>,
   by_spelling: Map<Text, Entry>,
   by_cue_and_word: Map<(GlossId, GlossId), GlossId>,
 }
 
 pub fn Tracer.new() -> Tracer {
-  Tracer { glosses: [], by_print: Map(), by_spelling: Map(), by_cue_and_word: Map() }
+  Tracer { glosses: [], by_print: WordCache(no_entry), by_spelling: Map(), by_cue_and_word: Map() }
 }
 
 // Returns the story's words in order. Pass the same language each time.
 pub fn Tracer.read(edit self, story: Str, language: Language) -> List<Use> {
-  var found = List<Use>(), previous = Entry { gloss: 0, is_cue: false }, previous_end: Size = 0
+  var found = List<Use>(), previous = no_entry, previous_end: Size = 0
   words.each_word(story, language.openings, word => {
-    printed = story[word.start..word.end]
-    entry = @by_print.get(printed) else @add_print(printed, word.may_have_changed, language)
+    entry = @entry(story, word, language)
     has_cue = word.may_have_changed and previous.is_cue and joins(story[previous_end..word.start])
     gloss = if has_cue { @gloss_after(previous.gloss, entry.gloss, language) } else { entry.gloss }
     found.push(Use { gloss, start: word.start })
@@ -52,11 +54,18 @@ fn joins(gap: Str) -> Bool {
   gap == " " or (gap.char_list().all(c => c.is_space()) and gap.count("\n") <= 1)
 }
 
-fn Tracer.add_print(edit self, printed: Str, may_have_changed: Bool, language: Language) -> Entry {
-  word = letters.spelling(printed)
-  entry = @by_spelling.get(word) else @add_spelling(word, may_have_changed, language)
-  @by_print[printed] = entry
+inline fn Tracer.entry(edit self, story: Str, word: Word, language: Language) -> Entry {
+  short = ShortWord.at(story, word.start, word.end) else return @look_up(story, word, language)
+  if @by_print.get(short) is some(entry) { return entry }
+
+  entry = @look_up(story, word, language)
+  @by_print.add(short, entry)
   entry
+}
+
+fn Tracer.look_up(edit self, story: Str, word: Word, language: Language) -> Entry {
+  spelled = letters.spelling(story[word.start..word.end])
+  @by_spelling.get(spelled) else @add_spelling(spelled, word.may_have_changed, language)
 }
 
 fn Tracer.add_spelling(edit self, word: Str, may_have_changed: Bool, language: Language) -> Entry {
@@ -91,6 +100,8 @@ fn Tracer.add_gloss(
   language: Language,
 ) -> GlossId {
   changes = language.changes
+
+  // allow(slow-guard): the check loops over one word's few forms, once for each gloss.
   ranked = forms.rank(candidates, cue, changes)
   likeliest = ranked.count(form => form.fit(cue, changes) == ranked[0].fit(cue, changes))
   @glosses.push(Gloss { word, cue, forms: ranked, likeliest })
