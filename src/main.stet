@@ -6,7 +6,7 @@ import system
 import unicode
 import ./glossary
 import ./group
-import ./score { Score, Scored }
+import ./score { Scored, Scorer }
 import ./tracer { Tracer }
 
 // Traces the words of Welsh stories to their dictionary forms. GROUP is a folder that holds
@@ -33,11 +33,11 @@ fn print_glossaries(folder: Path, reader_name: Str, chosen: [Text], with_known: 
   language = group.read_language(folder)
   reader = group.read_reader(folder, reader_name)
   names = if chosen.is_empty() { group.story_names(folder) } else { chosen.list() }
-  var tracer = Tracer()
+  var tracer = Tracer(), scorer = Scorer()
   for index, name in names {
     story = group.read_story(folder, name)
     found = tracer.read(story, language)
-    summary = Score.of(found, tracer.glosses, reader).summary()
+    summary = scorer.score(found, tracer.glosses, reader).summary()
     entries = glossary.sections(story, found, tracer.glosses, language, reader, with_known)
     gap = if index == 0 { "" } else { "\n" }
     print("{gap}== {printf.replace_control_chars(name)}: {summary}\n{entries}")
@@ -47,10 +47,10 @@ fn print_glossaries(folder: Path, reader_name: Str, chosen: [Text], with_known: 
 fn print_order(folder: Path, reader_name: Str) {
   language = group.read_language(folder)
   reader = group.read_reader(folder, reader_name)
-  var tracer = Tracer(), stories = List<Scored>()
+  var tracer = Tracer(), scorer = Scorer(), stories = List<Scored>()
   for name in group.story_names(folder) {
     found = tracer.read(group.read_story(folder, name), language)
-    stories.push(Scored { story: name, score: Score.of(found, tracer.glosses, reader) })
+    stories.push(Scored { story: name, score: scorer.score(found, tracer.glosses, reader) })
   }
 
   print(order_table(score.reading_order(stories)))

@@ -1,20 +1,40 @@
 // How much of a story a reader knows, and the reading order that follows from it.
 import ./reader { Reader }
-import ./tracer { Gloss, GlossId, Use }
+import ./tracer { Gloss, Use }
 
 // `words` and `known` count every repeat. `to_learn` counts cath, gath and chath as one.
 pub data Score { words: Size, known: Size, to_learn: Size } where known <= words
 
-pub fn Score.of(found: [Use], glosses: [Gloss], reader: Reader) -> Score {
-  var counts = Map<GlossId, Int>()
-  for use in found { counts.increment(use.gloss) }
+// Scores one story after another, for one reader and one Tracer, and asks about each gloss once.
+// A lesson is a form or a word that the reader has to learn.
+pub type Scorer {
+  lesson_by_gloss: List<Size?>,  // A position in `last_story_by_lesson`, or none if it's known.
+  last_story_by_lesson: Map<Text, Int>,
+  story: Int,  // Counts from 1.
+}
 
-  var known = 0, to_learn = Set<Text>()
-  for gloss, count in counts {
-    if reader.to_learn(glosses[gloss]) is some(word) { to_learn.add(word) } else { known += count }
+pub fn Scorer.new() -> Scorer {
+  Scorer { lesson_by_gloss: [], last_story_by_lesson: Map(), story: 0 }
+}
+
+pub fn Scorer.score(edit self, found: [Use], glosses: [Gloss], reader: Reader) -> Score {
+  for gloss in glosses[@lesson_by_gloss.size..] {
+    lesson = reader.to_learn(gloss).map(word => @last_story_by_lesson.position_or_insert(word, 0))
+    @lesson_by_gloss.push(lesson)
   }
 
-  Score { words: found.size, known, to_learn: to_learn.size }
+  @story += 1
+  var known = 0, to_learn = 0
+  for use in found {
+    if @lesson_by_gloss[use.gloss] is some(lesson) {
+      last_story = replace(edit @last_story_by_lesson.value_at(lesson), @story)
+      to_learn += Int(last_story != @story)
+    } else {
+      known += 1
+    }
+  }
+
+  Score { words: found.size, known, to_learn }
 }
 
 // Returns the share that's known in tenths of a percent, rounded down.

@@ -6,10 +6,14 @@ import ./tracer { Tracer }
 
 test "repeats count toward the share, and a form is learned once" {
   welsh = Language(dictionary.parse("cath | cat\ny | the"), changes.parse("any | c>g c>ch | y"))
-  var tracer = Tracer()
-  found = tracer.read("Y gath, y cath, chath Mot.", welsh)
-  expect Score.of(found, tracer.glosses, reader.parse("y"))
-    == Score { words: 6, known: 2, to_learn: 2 }
+  ann = reader.parse("y")
+  var tracer = Tracer(), scorer = Scorer()
+  first = tracer.read("Y gath, y cath, chath Mot.", welsh)
+  expect scorer.score(first, tracer.glosses, ann) == Score { words: 6, known: 2, to_learn: 2 }
+
+  // What one story has to teach is still new in the next.
+  second = tracer.read("gath Smot", welsh)
+  expect scorer.score(second, tracer.glosses, ann) == Score { words: 2, known: 0, to_learn: 2 }
 }
 
 expect Score { words: 3, known: 2, to_learn: 1 }.percent() == "66.6%"
