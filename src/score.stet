@@ -55,8 +55,11 @@ pub fn Score.summary(self) -> Text {
 
 pub data Scored { story: Text, score: Score }
 
-// Says whether the reader knows a strictly larger share of `a` than of `b`.
-spec fn is_better_known(a: Score, b: Score) -> Bool { a.known * b.words > b.known * a.words }
+// Says whether the reader knows a strictly larger share of `a` than of `b`. A story with no
+// words has a share of 0.
+spec fn is_better_known(a: Score, b: Score) -> Bool {
+  a.known * max(b.words, 1) > b.known * max(a.words, 1)
+}
 
 // A story with no words has nothing to offer, so it goes last.
 fn comes_before(a: Score, b: Score) -> Bool {
