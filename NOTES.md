@@ -20,3 +20,27 @@
    accented letters included.
 5. No word that may be new to me is missing from a story's glossary.
 6. The reading order has every story once, and never puts a story ahead of one that I know more of.
+
+## Other rules
+
+- Case, the shape of an apostrophe (`'`, `’` or `‘`), soft hyphens and the way that an accent is
+  stored don't matter. The accent itself does: tan isn't tân. A glossary heads each entry with the
+  word in lower case.
+- A letter of any script is part of a word. A digit isn't.
+- A column is one character. A combining accent, a soft hyphen or a leading byte-order mark takes
+  none. Lines end with LF or CR LF.
+- The word before only counts across spaces and at most one line's end. It's matched as it's printed,
+  so a table has to list ddau as well as dau.
+- A change replaces a form's opening as the table spells it, once. It doesn't treat ch or ll as one
+  letter unless the table does.
+- Forms that fit equally well follow the table's order, and all of them get a star.
+- A word gets a separate entry for each word before it that calls for one of its changes. Within a
+  section, entries are in order of first use.
+- The known share counts repeats, and is rounded down. "To learn" counts each form once, however it's
+  changed, and each word that the dictionary lacks. Where unknown forms tie, it counts the first.
+- Stories with equal shares go by fewest to learn, and then by name. A story with no words goes last.
+- Each form, known word and word in the table's last column has to be a single word. A phrase such as
+  ar ôl is reported as a mistake, since it could never match.
+- Everything in stories/ is a story, unless its name starts with a dot. One that can't be read, or a
+  folder there, stops the run. `glossary` will have printed the stories before it.
+- Control characters in a meaning, a change's name or a story's name are printed as U+FFFD.

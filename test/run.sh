@@ -27,6 +27,15 @@ echo 'Y gath' > g/stories/a.txt
 expect_exit 0 "$PROGRAM" glossary g ann
 expect_text out '* cath: cat  [soft c>g]'
 
+# README.md shows this order.
+expect_exit 0 "$PROGRAM" order "$(dirname "$0")/../example" ann
+diff - out <<'END'
+#  Known  Words  To learn  Story
+1  90.6%     32         3  y-gath.txt
+2  66.6%     15         5  fy-nant.txt
+3  47.7%     44        21  mam-gu.txt
+END
+
 expect_exit 2 "$PROGRAM" glossary g ../dictionary
 
 if [ -w /dev/full ]; then
