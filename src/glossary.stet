@@ -27,6 +27,9 @@ pub fn sections(
   reader: Reader,
   with_known: Bool,
 ) -> Text {
+  // `found` has to be this story's words.
+  require if found.last() is some(last) { last.start < story.size }
+
   var bodies = List.filled(Standing.all.size, Text())
   for id, used_at in places_by_gloss(story, found) {
     standing = reader.standing(glosses[id])
