@@ -4,10 +4,9 @@ import io
 import printf
 import system
 import unicode
-import ./glossary
 import ./group
-import ./score { Scored, Scorer }
-import ./tracer { Tracer }
+import ./library { OutputLost }
+import ./score { Scored }
 
 // Traces the words of Welsh stories to their dictionary forms. GROUP is a folder that holds
 // dictionary.txt, changes.txt, readers/READER.txt and stories/.
@@ -23,37 +22,18 @@ data GlossaryOptions {
 Command is cli.Cli
 GlossaryOptions is cli.Cli
 
-type OutputLost { cause: io.Error }
-
-fn print(text: Str) {
-  io.write_stdout(text) catch cause { fail OutputLost { cause } }
-}
-
 fn print_glossaries(folder: Path, reader_name: Str, chosen: [Text], with_known: Bool) {
   language = group.read_language(folder)
   reader = group.read_reader(folder, reader_name)
   names = if chosen.is_empty() { group.story_names(folder) } else { chosen.list() }
-  var tracer = Tracer(), scorer = Scorer()
-  for index, name in names {
-    story = group.read_story(folder, name)
-    found = tracer.read(story, language)
-    summary = scorer.score(found, tracer.glosses, reader).summary()
-    entries = glossary.sections(story, found, tracer.glosses, language, reader, with_known)
-    gap = if index == 0 { "" } else { "\n" }
-    print("{gap}== {printf.replace_control_chars(name)}: {summary}\n{entries}")
-  }
+  library.print_glossaries(folder, names, language, reader, with_known)
 }
 
 fn print_order(folder: Path, reader_name: Str) {
   language = group.read_language(folder)
   reader = group.read_reader(folder, reader_name)
-  var tracer = Tracer(), scorer = Scorer(), stories = List<Scored>()
-  for name in group.story_names(folder) {
-    found = tracer.read(group.read_story(folder, name), language)
-    stories.push(Scored { story: name, score: scorer.score(found, tracer.glosses, reader) })
-  }
-
-  print(order_table(score.reading_order(stories)))
+  stories = library.scores(folder, group.story_names(folder), language, reader)
+  library.print(order_table(score.reading_order(stories)))
 }
 
 fn order_table(stories: [Scored]) -> Text {

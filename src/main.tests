@@ -92,6 +92,18 @@ test "a file that can't be read is named" with scenarios {
   })
 }
 
+test "of many stories, the first that can't be read is named" with scenarios {
+  with_group(() => {
+    for number in 10..90 { write_file("g/stories/{number}", "y") }
+    for number in [41, 42, 80] { write_file("g/stories/{number}", [0xff]) }
+    stopped = refusal(2, "g/stories/41: it isn't UTF-8 text")
+    expect run_command("order g ann") == stopped
+
+    earlier = List.filled_by(31, at => "== {10 + at}: 100.0% known (1 of 1 word), 0 to learn\n")
+    expect run_command("glossary g ann") == CommandResult { ..stopped, stdout: earlier.join("\n") }
+  })
+}
+
 test "a reader of the output who goes away ends the tool with 141" with scenarios {
   with_group(() => {
     process = start_command("glossary g ann")
