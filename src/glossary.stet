@@ -1,17 +1,17 @@
 // Writes a story's glossary.
 import printf
 import ./language { Language }
-import ./places { Place }
+import ./places { Place, Places }
 import ./reader { Reader, Standing }
 import ./tracer { Gloss, GlossId, Use }
+import ./words { Scan }
 
 // Returns where each gloss is used, in the order of first use.
-fn places_by_gloss(story: Str, found: [Use]) -> Map<GlossId, List<Place>> {
-  var by_gloss = Map<GlossId, List<Place>>(), place = Place {}, at: Size = 0
+fn places_by_gloss(scan: Scan, found: [Use]) -> Map<GlossId, List<Place>> {
+  var by_gloss = Map<GlossId, List<Place>>(), places = Places()
+  places.measure(scan.blocks)
   for use in found {
-    place = place.after(story[at..use.start])
-    at = use.start
-    by_gloss.get_or_insert(use.gloss, []).push(place)
+    by_gloss.get_or_insert(use.gloss, []).push(places.of_word(scan.blocks, use.start))
   }
 
   by_gloss
@@ -20,7 +20,7 @@ fn places_by_gloss(story: Str, found: [Use]) -> Map<GlossId, List<Place>> {
 // Returns a section for each standing that has any words. Known words are left out unless
 // `with_known` is true.
 pub fn sections(
-  story: Str,
+  scan: Scan,
   found: [Use],
   glosses: [Gloss],
   language: Language,
@@ -28,10 +28,10 @@ pub fn sections(
   with_known: Bool,
 ) -> Text {
   // `found` has to be this story's words.
-  require if found.last() is some(last) { last.start < story.size }
+  require if found.last() is some(last) { last.start < scan.folded.size }
 
   var bodies = List.filled(Standing.all.size, Text())
-  for id, used_at in places_by_gloss(story, found) {
+  for id, used_at in places_by_gloss(scan, found) {
     standing = reader.standing(glosses[id])
     if standing is :known and not with_known { continue }
 

@@ -13,7 +13,7 @@ fn glossary_of(story: Str, known: Str, with_known: Bool = false) -> Text {
 
   var tracer = Tracer()
   found = tracer.read(story, welsh)
-  sections(story, found, tracer.glosses, welsh, reader.parse(known), with_known)
+  sections(tracer.scan, found, tracer.glosses, welsh, reader.parse(known), with_known)
 }
 
 test "a word has an entry for each order of its forms, and every entry shows them all" {

@@ -69,7 +69,9 @@ pub fn print_glossaries(
         story = group.read_story(folder, names[index])
         found = desk.tracer.read(story, language)
         summary = desk.scorer.score(found, desk.tracer.glosses, reader).summary()
-        entries = glossary.sections(story, found, desk.tracer.glosses, language, reader, with_known)
+        entries = glossary.sections(
+          desk.tracer.scan, found, desk.tracer.glosses, language, reader, with_known,
+        )
         gap = if index == 0 { "" } else { "\n" }
         "{gap}== {printf.replace_control_chars(names[index])}: {summary}\n{entries}"
       }),

@@ -6,8 +6,8 @@
 // into eight groups, so that each lookup is a shuffle of 32 bytes.
 import masks { bitmask_x64 }
 
-// `mask` looks at the byte after each of its 64.
-pub const window_size = 65
+// `mask` looks at the two bytes after each of its 64.
+const window_size = 66
 
 // Letters that aren't listed share the eighth group.
 const groups: List<Text> = ["h", "aeiouy", "w", "l", "r", "df", "gn"]
@@ -39,14 +39,16 @@ pub fn Openings.add(edit self, changed: Str) {
   }
 }
 
-// Sets bit k if a word that starts at byte k might have changed. Only the low 62 bits are valid.
+// Sets bit k if a word that starts at byte k might have changed.
 pub inline fn Openings.mask(self, window: [u8]) -> u64 {
   require window.size == window_size
 
   seconds = @seconds
-  listed = bitmask_x64(k => (seconds[slot(window[k])] & group_bits[slot(window[k + 1])]) != 0)
+  bitmask_x64(k => {
+    listed = seconds[slot(window[k])] & group_bits[slot(window[k + 1])]
 
-  // An accent on either of the first two letters makes the bytes differ from the spelling's.
-  high = bitmask_x64(k => window[k] >= 0x80)
-  listed | high | (high >> 1) | (high >> 2)
+    // An accent on either of the first two letters makes the bytes differ from the spelling's.
+    accented = (window[k] | window[k + 1] | window[k + 2]) & 0x80
+    (listed | accented) != 0
+  })
 }

@@ -3,12 +3,13 @@ import ./dictionary
 import ./forms
 import ./language { Language }
 import ./letters
-import ./words
+import ./words { Scan }
 
 fn flagged(text: Str, openings: Openings) -> List<Text> {
-  var found = List<Text>()
-  words.each_word(text, openings, word => {
-    if word.may_have_changed { found.push(text[word.start..word.end]) }
+  var scan = Scan(), found = List<Text>()
+  scan.read(text, openings)
+  scan.each_start(start => {
+    if scan.may_have_changed(start) { found.push(scan.printed(text, start).utf8_lossy()) }
   })
 
   found

@@ -1,7 +1,7 @@
 // Reads the group's tables, which have a row on each line and | between cells.
 import ./letters
 import ./openings { Openings }
-import ./words
+import ./words { Scan }
 
 // A line that can't be read, and what's wrong with it.
 pub data Mistake { line: Int, message: Text }
@@ -32,9 +32,10 @@ pub fn Row.spelling(self, text: Str) -> Text {
 fn is_one_word(text: Str) -> Bool {
   // An ending such as 'r is only a word when it follows a letter.
   spaced = if letters.spelling(text).starts_with("'") { "a{text}" } else { " {text}" }
-  var is_whole = false
-  words.each_word(spaced, Openings.empty(), word => {
-    if word.start == 1 and word.end == spaced.size { is_whole = true }
+  var scan = Scan(), is_whole = false
+  scan.read(spaced, Openings.empty()) catch _ { panic("a Str is UTF-8") }
+  scan.each_start(start => {
+    if scan.span(spaced, start) == (1, spaced.size) { is_whole = true }
   })
 
   is_whole

@@ -4,7 +4,7 @@ import ./forms { Candidate }
 import ./language { Language }
 import ./letters
 import ./word_cache { ShortWord, WordCache }
-import ./words { Word }
+import ./words { Scan }
 
 // A word's possible forms, likeliest first. `cue` is the word before, if that calls for the change
 // of one of them. Any other word before would leave the order as it is with none. The first
@@ -23,7 +23,11 @@ data Entry { gloss: GlossId, is_cue: Bool }
 
 const no_entry = Entry { gloss: 0, is_cue: false }
 
+// `start` and `end` are byte offsets. If `may_have_changed` is false, no change explains the word.
+data Word { start: Size, end: Size, may_have_changed: Bool }
+
 pub type Tracer {
+  pub readonly scan: Scan,  // Of the latest story.
   pub readonly glosses: List<Gloss>,
   by_print: WordCache<Entry>,
   by_spelling: Map<Text, Entry>,
@@ -31,19 +35,32 @@ pub type Tracer {
 }
 
 pub fn Tracer.new() -> Tracer {
-  Tracer { glosses: [], by_print: WordCache(no_entry), by_spelling: Map(), by_cue_and_word: Map() }
+  Tracer {
+    scan: Scan(),
+    glosses: [],
+    by_print: WordCache(no_entry),
+    by_spelling: Map(),
+    by_cue_and_word: Map(),
+  }
 }
 
 // Returns the story's words in order. Pass the same language each time.
 pub fn Tracer.read(edit self, story: Str, language: Language) -> List<Use> {
   var found = List<Use>(), previous = no_entry, previous_end: Size = 0
-  words.each_word(story, language.openings, word => {
+  var all = List<Word>()
+  @scan.read(story, language.openings) catch _ { panic("a Str is UTF-8") }
+  @scan.each_start(at => {
+    (start, end) = @scan.span(story, at)
+    all.push(Word { start, end, may_have_changed: @scan.may_have_changed(at) })
+  })
+
+  for word in all {
     entry = @entry(story, word, language)
     has_cue = word.may_have_changed and previous.is_cue and joins(story[previous_end..word.start])
     gloss = if has_cue { @gloss_after(previous.gloss, entry.gloss, language) } else { entry.gloss }
     found.push(Use { gloss, start: word.start })
     (previous, previous_end) = (entry, word.end)
-  })
+  }
 
   found
 }

@@ -1,123 +1,226 @@
-// Finds the words of a text, a block at a time, with one bit of a mask for each byte.
+// Finds the words of a text, a block at a time, with one bit of a mask for each byte. The same pass
+// checks that the text is UTF-8, and makes a folded copy of it, in which most words are spelled.
 //
 // A word is a run of letters, each with any marks that follow it. A hyphen between two letters is
 // part of the word, as in mam-gu. An apostrophe between two letters starts a new word, so mae'r is
-// mae and 'r.
+// mae and 'r. A word's `start` is the offset of its first byte, or of a curly apostrophe's last.
+import hint
 import masks { bitmask_x64, clear_first_set_bit, first_set_bit }
 import unicode
+import cpu/simd512
 import ./letters
-import ./openings { Openings, window_size }
+import ./openings { Openings }
 
-// A block is the characters that start in its first 60 bytes. The masks cover 64, which is enough
-// to see whether a letter follows a three-byte apostrophe at the block's end.
-const block_size = 60
+pub const block_size = 64
 
-// `start` and `end` are byte offsets. If `may_have_changed` is false, no change explains the word.
-pub data Word { start: Size, end: Size, may_have_changed: Bool }
+// A window is a block, with the two bytes on each side of it.
+const margin = 2
+const window_size = block_size + 2 * margin
 
-// What a block needs to know about the byte before it. Each field is 0 or 1.
-data Carry { letter: u64 = 0, in_word: u64 = 0 }
+// In the folded text, a word runs up to the next byte that's below this one.
+pub const lowest_in_word: u8 = '-'
 
-// Where words start and end in one block of `size` bytes. An end is the byte after a word.
-data Edges { starts: u64, ends: u64, size: Size, carry: Carry }
+// In the folded text, this replaces the first byte of a letter that the scan can't spell. It never
+// occurs in UTF-8, so such a word matches no spelling.
+pub const unspelled: u8 = 0xff
 
-// Returns the bytes of the window's letters and marks. `curly` has the curly apostrophes.
-inline fn letter_mask(window: [u8], rest: Str, curly: u64, carry: Carry) -> u64 {
-  require window.size == window_size
+// `changed` has the openings that might have changed, and `columns` the characters that take room.
+pub data Block { starts: u64 = 0, changed: u64 = 0, line_ends: u64 = 0, columns: u64 = 0 }
 
-  var found = bitmask_x64(k => ((window[k] | 0x20) -% 'a') < 26)
-  leads = bitmask_x64(k => window[k] >= 0xc0) & ~curly
-  if leads == 0 { return found }
+// `folded` has each byte of a word where the text has it, and zeros between words. ASCII, Latin-1,
+// ŵ and ŷ are in lower case, and apostrophes are straight. It only grows, so that it can be reused,
+// and it has at least a block of zeros after the text.
+pub type Scan { pub readonly blocks: List<Block>, pub readonly folded: List<u8> }
 
-  // U+00C0 to U+017F, which include â, ï, ŵ and ŷ, are all letters except for × and ÷.
-  signs = bitmask_x64(k => window[k] == 0xc3) & (bitmask_x64(k => (window[k] | 0x20) == 0xb7) >> 1)
-  latin = bitmask_x64(k => (window[k] -% 0xc3) < 3) & ~signs
-  found |= latin | (latin <<% 1)
+pub data NotUtf8 {}
 
-  // The rest are rare, and are looked up in order, since a mark depends on what's before it.
-  var others = leads & ~latin
-  while others != 0 {
-    at = first_set_bit(others)
-    (c, size) = rest.bytes.decode_char(at) else panic("a lead byte of a Str starts a character")
-    follows_letter = has_bit((found <<% 1) | carry.letter, at)
-    if unicode.is_letter(c) or (follows_letter and letters.is_mark(c)) {
-      found |= ((u64(1) << size) - 1) <<% at
+pub fn Scan.new() -> Scan { Scan { blocks: [], folded: [] } }
+
+pub fn Scan.read(edit self, text: [u8], openings: Openings) {
+  // There's always a byte of padding, where a character that's cut off shows.
+  count = text.size / block_size + 1
+  size = count * block_size
+  @blocks.truncate(count)
+  @blocks.grow_to(count, Block {})
+  @folded.grow_to(size + block_size, 0)
+  @folded[size..size + block_size].fill(0)
+  scan_blocks(text, openings, edit @blocks, edit @folded[..size])
+}
+
+// The bytes of a block's letters, and those that have to continue a character. Each `_over` has the
+// ones that fall in the next block. `unspelled` and `marks` have only a character's first byte.
+data Letters {
+  all: u64,
+  all_over: u64,
+  trails: u64,
+  trails_over: u64,
+  unspelled: u64 = 0,
+  marks: u64 = 0,
+}
+
+simd fn scan_blocks(text: [u8], openings: Openings, edit blocks: [Block], edit folded: [u8]) {
+  require folded.size == blocks.size * block_size
+
+  simd512.enable()
+  var padded = [u8(0); window_size], misplaced: u64 = 0, in_word_before: u64 = 0
+  var before = Letters { all: 0, all_over: 0, trails: 0, trails_over: 0 }
+  for index, edit block in blocks {
+    at = index * block_size
+    is_inside = at >= margin and at + block_size + margin <= text.size
+    if not is_inside { pad(text, at, edit padded) }
+    window = if is_inside { text[at - margin..at + block_size + margin] } else { padded[..] }
+    (here, next) = (window[margin..], window[margin + 1..])
+
+    // Nearly all Welsh is ASCII, Latin-1's letters, ŵ, ŷ and the punctuation from U+2000 to U+203F.
+    ascii = bitmask_x64(k => ((here[k] | 0x20) -% 'a') < 26)
+    latin = bitmask_x64(k => is_latin_1_letter(here[k], next[k]) | is_roofed(here[k], next[k]))
+    punctuation = bitmask_x64(k => (here[k] == 0xe2) & (next[k] == 0x80))
+    var found = Letters {
+      all: ascii | latin | (latin <<% 1) | before.all_over,
+      all_over: latin >> 63,
+      trails: ((latin | punctuation) <<% 1) | (punctuation <<% 2) | before.trails_over,
+      trails_over: ((latin | punctuation) >> 63) | (punctuation >> 62),
     }
 
-    others = clear_first_set_bit(others)
+    others = bitmask_x64(k => here[k] >= 0xc0) & ~(latin | punctuation)
+    if others != 0 {
+      found = found.with_others(text[at..], others, before.all >> 63)
+    }
+
+    trails = bitmask_x64(k => (here[k] & 0xc0) == 0x80)
+    misplaced |= trails ^ found.trails
+
+    hyphens = bitmask_x64(k => here[k] == '-')
+    straight = bitmask_x64(k => here[k] == '\'')
+    curly = bitmask_x64(k => is_curly(window[k], window[k + 1], here[k]))
+    after_letter = ((hyphens | straight) & shifted(found.all, before.all, 1))
+      | (curly & shifted(found.all, before.all, 3))
+    var before_letter = found.all >> 1
+    if (after_letter >> 63) == 1 and is_letter_at(text, at + block_size) {
+      before_letter |= u64(1) << 63
+    }
+
+    joiners = after_letter & before_letter
+    in_word = found.all | joiners
+    block = Block {
+      starts: (in_word & ~shifted(in_word, in_word_before, 1)) | (joiners & ~hyphens),
+      changed: openings.mask(here),
+      line_ends: bitmask_x64(k => here[k] == '\n'),
+      columns: ~(trails | found.marks),
+    }
+
+    fold(window, in_word, found.unspelled, edit folded[at..at + block_size])
+    (before, in_word_before) = (found, in_word)
+  }
+
+  if misplaced != 0 { fail NotUtf8 {} }
+}
+
+// Copies the window for the block at `at`, with zeros for whatever is outside the text.
+fn pad(text: [u8], at: Size, edit window: [u8; window_size]) {
+  (from, to) = (max(at - margin, 0), min(at + block_size + margin, text.size))
+  window.fill(0)
+  window[from + margin - at..to + margin - at].copy_from(text[from..to])
+}
+
+// Moves a mask on by `bytes`, and fills the gap from the mask of the block before.
+inline fn shifted(mask: u64, before: u64, bytes: Int) -> u64 {
+  (mask <<% bytes) | (before >> (block_size - bytes))
+}
+
+// U+00C0 to U+00FF, which include â and ï, are all letters except for × and ÷.
+inline fn is_latin_1_letter(first: u8, second: u8) -> Bool {
+  (first == 0xc3) & ((second | 0x20) != 0xb7)
+}
+
+// Ŵ, ŵ, Ŷ and ŷ are C5 B4 to C5 B7.
+inline fn is_roofed(first: u8, second: u8) -> Bool { (first == 0xc5) & ((second & 0xfc) == 0xb4) }
+
+// ‘ and ’ are E2 80 98 and E2 80 99.
+inline fn is_curly(first: u8, second: u8, third: u8) -> Bool {
+  (first == 0xe2) & (second == 0x80) & ((third | 1) == 0x99)
+}
+
+fn is_letter_at(text: [u8], at: Size) -> Bool {
+  text.decode_char(at) is some((c, _)) and unicode.is_letter(c)
+}
+
+// Adds the characters that start at the bits of `leads`. They're looked up in order, since a mark
+// depends on what's before it. `letter_before` is 1 if the block comes straight after a letter.
+fn Letters.with_others(self, rest: [u8], leads: u64, letter_before: u64) -> Letters {
+  hint.no_inline()
+  var found = self, left = leads
+  while left != 0 {
+    at = first_set_bit(left)
+    (c, size) = rest.decode_char(at) else fail NotUtf8 {}
+    (lead, bytes) = (u64(1) << at, (u64(1) << size) - 1)
+    (inside, over) = (bytes <<% at, (bytes >> 1) >> (63 - at))
+    found.trails |= inside & ~lead
+    found.trails_over |= over
+
+    is_letter = unicode.is_letter(c)
+    is_mark = not is_letter and letters.is_mark(c)
+    if is_mark { found.marks |= lead }
+    if is_letter or (is_mark and (((found.all <<% 1) | letter_before) & lead) != 0) {
+      found.all |= inside
+      found.all_over |= over
+      found.unspelled |= lead
+    }
+
+    left = clear_first_set_bit(left)
   }
 
   found
 }
 
-inline fn has_bit(mask: u64, at: Int) -> Bool { ((mask >> at) & 1) == 1 }
+inline fn fold(window: [u8], in_word: u64, unspelled_leads: u64, edit out: [u8]) {
+  require window.size == window_size, out.size == block_size
 
-// Returns true if `mask` has the lowest bit that's set in `bits`.
-inline fn has_lowest_of(mask: u64, bits: u64) -> Bool { (mask & bits & ~(bits -% 1)) != 0 }
+  var row = [u8(0); block_size]
+  for k in 0..block_size {
+    (before, byte) = (window[k + 1], window[k + 2])
+    is_capital = ((byte -% 'A') < 26) | ((before == 0xc3) & ((byte -% 0x80) < 31))
+    lower = if is_capital { byte | 0x20 } else if is_roofed(before, byte) { byte | 1 } else { byte }
+    spelled = if is_curly(window[k], before, byte) { '\'' } else { lower }
+    row[k] = if ((in_word >> k) & 1) == 1 { spelled } else { 0 }
+  }
 
-// Finds the edges in the first block of `rest`. `window` is its first bytes, padded with zeros.
-inline fn find_edges(window: [u8], rest: Str, carry: Carry) -> Edges {
-  require window.size == window_size
+  for k in 0..block_size { out[k] = row[k] }
 
-  // ‘ and ’ are E2 80 98 and E2 80 99.
-  curly = bitmask_x64(k => window[k] == 0xe2)
-    & (bitmask_x64(k => window[k] == 0x80) >> 1)
-    & (bitmask_x64(k => (window[k] | 1) == 0x99) >> 2)
-  letter = letter_mask(window, rest, curly, carry)
-  after_letter = (letter <<% 1) | carry.letter
-  between_letters = after_letter & (letter >> 1)
-
-  hyphens = bitmask_x64(k => window[k] == '-') & between_letters
-  inner_curly = curly & after_letter & (letter >> 3)
-  apostrophes = (bitmask_x64(k => window[k] == '\'') & between_letters) | inner_curly
-  in_word = letter | hyphens | apostrophes | (inner_curly <<% 1) | (inner_curly <<% 2)
-  after_word = (in_word <<% 1) | carry.in_word
-
-  char_starts = ~bitmask_x64(k => (window[k] & 0xc0) == 0x80)
-  size = block_size + first_set_bit(char_starts >> block_size)
-  in_block = (u64(1) << size) - 1
-  Edges {
-    starts: ((in_word & ~after_word) | apostrophes) & in_block,
-    ends: ((after_word & ~in_word) | apostrophes) & in_block,
-    size,
-    carry: Carry { letter: (after_letter >> size) & 1, in_word: (after_word >> size) & 1 },
+  var left = unspelled_leads
+  while left != 0 {
+    out[first_set_bit(left)] = unspelled
+    left = clear_first_set_bit(left)
   }
 }
 
-// Calls `visit` with each word of the text, in order.
-pub simd fn each_word(text: Str, openings: Openings, visit: fn(Word)) {
-  var at: Size = 0, carry = Carry {}, padded = [u8(0); window_size]
-  var start: Size = 0, may_have_changed = false
-
-  // A word at the very end of the text ends in the padding, which may take one more block.
-  while at <= text.size {
-    rest = text[at..]
-    if rest.size < window_size {
-      padded.fill(0)
-      padded[..rest.size].copy_from(rest.bytes)
+// Calls `visit` with the start of each word, in order.
+pub inline fn Scan.each_start(self, visit: fn(Size)) {
+  for index, block in @blocks {
+    var left = block.starts
+    while left != 0 {
+      visit(index * block_size + first_set_bit(left))
+      left = clear_first_set_bit(left)
     }
-
-    window = if rest.size < window_size { padded[..] } else { rest.bytes[..window_size] }
-    edges = find_edges(window, rest, carry)
-    changed = openings.mask(window)
-
-    // Starts and ends alternate, so each end is followed by the start of the next word, if any.
-    var starts = edges.starts, ends = edges.ends
-    if carry.in_word == 0 {
-      start = at + first_set_bit(starts)
-      may_have_changed = has_lowest_of(changed, starts)
-      starts = clear_first_set_bit(starts)
-    }
-
-    while ends != 0 {
-      visit(Word { start, end: at + first_set_bit(ends), may_have_changed })
-      ends = clear_first_set_bit(ends)
-      start = at + first_set_bit(starts)
-      may_have_changed = has_lowest_of(changed, starts)
-      starts = clear_first_set_bit(starts)
-    }
-
-    at += edges.size
-    carry = edges.carry
   }
+}
+
+// If this returns false, no change explains the word.
+pub inline fn Scan.may_have_changed(self, start: Size) -> Bool {
+  ((@blocks[start / block_size].changed >> (start % block_size)) & 1) == 1
+}
+
+// Returns the offsets of a word's first byte in the scanned text, and of the byte after its last.
+pub fn Scan.span(self, text: [u8], start: Size) -> (Size, Size) {
+  var end = start + 1
+  while @folded[end] >= lowest_in_word { end += 1 }
+  is_curly = @folded[start] == '\'' and text[start] != '\''
+  (if is_curly { start - 2 } else { start }, end)
+}
+
+pub fn Scan.printed(self, text: [u8], start: Size) -> [u8] {
+  from text
+
+  (first, end) = @span(text, start)
+  text[first..end]
 }

@@ -1,14 +1,31 @@
 import ./plain_scan { Piece, plain_words, text_of }
 
+fn scanned(text: [u8]) -> Scan {
+  // What an earlier text left behind mustn't matter.
+  var scan = Scan()
+  scan.read("x".repeat(300), Openings.empty())
+  scan.read(text, Openings.empty())
+  scan
+}
+
 fn words_of(text: Str) -> List<Text> {
+  scan = scanned(text)
   var found = List<Text>()
-  each_word(text, Openings.empty(), word => found.push(text[word.start..word.end]))
+  scan.each_start(start => found.push(scan.printed(text, start).utf8_lossy()))
   found
 }
 
+// Also expects each word's folded bytes to be its spelling, unless they say that they aren't.
 fn expect_plain_edges(text: Str) {
+  scan = scanned(text)
   var found = List<(Int, Int)>()
-  each_word(text, Openings.empty(), word => found.push((word.start, word.end)))
+  scan.each_start(start => {
+    (first, end) = scan.span(text, start)
+    found.push((first, end))
+    folded = scan.folded[start..end]
+    expect folded.has(unspelled) or folded == letters.spelling(text[first..end]).bytes
+  })
+
   expect found == plain_words(text).map(word => (word.start, word.end))
 }
 
@@ -26,7 +43,7 @@ test "awkward text has the plain scan's words" (indent: u8, pieces: List<Piece>)
 
 test "every pair of characters is read rightly at every place near a block's end" {
   pair = each(Piece.all).text + each(Piece.all).text
-  for lead in 52..=65 {
+  for lead in 52..=69 {
     expect_plain_edges("a".repeat(lead) + pair)
     expect_plain_edges("a".repeat(lead) + pair + "ŵ")
   }
@@ -40,4 +57,34 @@ test "every character up to U+2100 is read rightly, inside a word and alone" {
   }
 
   expect_plain_edges(text)
+}
+
+expect scanned("Â’R TŶ, Mam-gu -").folded[..20] == "â\0\0'r\0tŷ\0\0mam-gu\0\0".bytes
+
+fn expect_checked(bytes: [u8]) {
+  is_accepted = {
+    _ = scanned(bytes)
+    true
+  } catch NotUtf8(_) {
+    false
+  }
+
+  expect is_accepted == (bytes.utf8() is not none)
+}
+
+test "any bytes are refused unless they're UTF-8" (indent: u8, bytes: List<u8>) {
+  expect_checked(concat([" ".repeat(indent % 64), bytes]))
+}
+
+const awkward_bytes: List<u8> = ['a', 0x80, 0x97, 0xb4, 0xc0, 0xc3, 0xc5, 0xe2, 0xed, 0xf0, 0xff]
+
+test "broken characters are refused near a block's end, and at the text's" {
+  (first, second) = (each(awkward_bytes), each(awkward_bytes))
+  for third in awkward_bytes {
+    for lead in 61..=63 {
+      text = concat(["a".repeat(lead), [first, second, third]])
+      expect_checked(text)
+      expect_checked(text + [0x80])
+    }
+  }
 }
