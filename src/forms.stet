@@ -32,14 +32,13 @@ fn undo(change: Change, word: Str) -> Text? {
 pub fn trace_back(word: Str, dictionary: Dictionary, changes: [Change]) -> List<Candidate> {
   // A form is suggested exactly when it's in the dictionary and it gives the word.
   claim every candidate: Candidate {
-    result.has(candidate)
-      == (dictionary.senses.has(candidate.form) and explains(candidate, word, changes))
+    result.has(candidate) == (dictionary.has(candidate.form) and explains(candidate, word, changes))
   }
 
   var found = List<Candidate>()
-  if dictionary.senses.has(word) { found.push(Candidate { form: word, change: none }) }
+  if dictionary.has(word) { found.push(Candidate { form: word, change: none }) }
   for at, change in changes {
-    if undo(change, word) is some(form) and dictionary.senses.has(form) {
+    if undo(change, word) is some(form) and dictionary.has(form) {
       found.push(Candidate { form, change: at })
     }
   }

@@ -61,10 +61,10 @@ fn add_heading(edit out: Text, gloss: Gloss, used_at: [Place]) {
 fn add_forms(edit out: Text, gloss: Gloss, language: Language) {
   for index, candidate in gloss.forms {
     star = if index < gloss.likeliest { "*" } else { " " }
-    for sense in language.dictionary.senses[candidate.form] {
-      var line = "    {star} {sense.written}: {sense.meaning}"
-      if candidate.change is some(at) { line.add("  [{language.changes[at].label()}]") }
-      out.add("{printf.replace_control_chars(line)}\n")
+    form = language.dictionary.forms.number_of(candidate.form) else panic("a candidate is a form")
+    label = if candidate.change is some(at) { "  [{language.changes[at].label()}]" } else { "" }
+    for sense in language.dictionary.senses_of(form).lines() {
+      out.add("    {star} {sense}{printf.replace_control_chars(label)}\n")
     }
   }
 }

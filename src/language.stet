@@ -12,7 +12,8 @@ pub type Language {
 pub fn Language.new(take dictionary: Dictionary, take changes: List<Change>) -> Language {
   // The changes alone aren't enough, because one that drops a letter leaves whatever came next.
   var openings = Openings.empty()
-  for form, _ in dictionary.senses {
+  for id in 0..dictionary.forms.count() {
+    form = dictionary.forms.at(id)
     for change in changes {
       if form.strip_prefix(change.from) is some(rest) { openings.add(change.to + rest) }
     }

@@ -1,4 +1,5 @@
 // Says which characters make up a word, and when two printed words are the same word.
+import printf
 import unicode
 
 const soft_hyphen = "\u{ad}"
@@ -17,6 +18,37 @@ pub fn spelling(word: Str) -> Text {
 
   plain = word.replace("’", "'").replace("‘", "'").replace(soft_hyphen, "")
   unicode.nfc(unicode.lower_simple(unicode.nfd(plain)))
+}
+
+// A quick test that most of a dictionary passes. If it does, the text is one word, and is its own
+// spelling.
+pub fn is_plain(text: Str) -> Bool {
+  for c in text.chars {
+    if c is not 'a'..='z' | 'à'..='ö' | 'ø'..='ÿ' | 'ŵ' | 'ŷ' { return false }
+  }
+
+  not text.is_empty()
+}
+
+// A quick test for ASCII and accented Latin letters. Text that passes has no control characters.
+pub fn is_plainly_printable(text: Str) -> Bool {
+  var is_doubtful = false
+  for byte in text.bytes {
+    is_doubtful |= (byte < ' ') | (byte == 0x7f) | (byte == 0xc2) | (byte > 0xc5)
+  }
+
+  not is_doubtful
+}
+
+test "the quick tests only pass what the full ones would" {
+  for code in 0..0x2100 {
+    text = "{Char.of(u32(code)) else panic("there are no surrogates this low")}"
+    if is_plain(text) {
+      expect spelling(text) == text and text.char_list().all(unicode.is_letter)
+    }
+
+    if is_plainly_printable(text) { expect printf.replace_control_chars(text) == text }
+  }
 }
 
 expect spelling("Nghaerdydd") == "nghaerdydd"

@@ -25,6 +25,7 @@ pub fn Row.mistake(self, message: Str) -> Mistake { Mistake { line: @line, messa
 // Returns the spelling of a word in this row. It fails unless a story could hold `text` as one
 // word, since nothing would ever match it.
 pub fn Row.spelling(self, text: Str) -> Text {
+  if letters.is_plain(text) { return text }
   if not is_one_word(text) { fail @mistake("\"{text}\" isn't one word") }
   letters.spelling(text)
 }
