@@ -30,13 +30,13 @@ pub type Openings { seconds: [u8; 32] }
 // Passes only the words that `mask` always passes.
 pub fn Openings.empty() -> Openings { Openings { seconds: [0; 32] } }
 
-// Makes the filter pass the word with this spelling, however it is printed.
-pub fn Openings.add(edit self, changed: Str) {
-  match changed.bytes {
-    [] => {}
-    [first] => @seconds[slot(first)] = 0xff  // Anything may follow a word of one letter.
-    [first, second, ..] => @seconds[slot(first)] |= group_bits[slot(second)]
-  }
+// Makes the filter pass the word that's spelled `opening + rest`, however it is printed.
+pub inline fn Openings.add(edit self, opening: [u8], rest: [u8]) {
+  first = opening.first() else rest.first() else return
+  second = if opening.size > 1 { opening.get(1) } else { rest.get(1 - opening.size) }
+
+  // Anything may follow a word of one letter.
+  @seconds[slot(first)] |= if second is some(byte) { group_bits[slot(byte)] } else { 0xff }
 }
 
 // Sets bit k if a word that starts at byte k might have changed.

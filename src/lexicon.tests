@@ -1,0 +1,53 @@
+import sim
+import ./changes
+import ./dictionary
+import ./forms
+import ./tracer { Gloss }
+
+// Few letters, so that words often have several forms.
+fn any_word() -> Text {
+  List.filled_by(1 + Sim.below(3), _ => sim.one_of(["a", "g", "ŵ"])).join("")
+}
+
+test "an entry says what tracing the word back would" (_seed: u32) {
+  welsh = Language(
+    dictionary.parse(List.filled_by(Sim.below(20), _ => "{any_word()} | a meaning").join("\n")),
+    changes.parse("any | g> a>ŵ ga>g >a | y"),
+  )
+
+  ann = reader.parse(List.filled_by(Sim.below(30), _ => any_word()).join(" "))
+  lexicon = Lexicon(welsh, ann)
+  for _ in 0..40 {
+    word = any_word()
+    entry = lexicon.find(try Key.of(word))
+    found = forms.trace_back(word, welsh.dictionary, welsh.changes)
+    expect entry.standing
+      == ann.standing(Gloss { word, cue: none, forms: found, likeliest: found.size })
+    match found {
+      [] => expect entry.kind == :formless
+      [only] => {
+        expect entry.kind == if only.change is none { Kind.as_printed } else { :changed }
+        expect welsh.dictionary.forms.at(entry.lesson) == only.form
+        expect entry.label == (only.change else -1) + 1
+      }
+      else => expect entry.kind == :traced
+    }
+  }
+}
+
+test "words that crowd the end of the table are all found" {
+  var lexicon = Lexicon.with_room(0, true)
+  all = List.filled_by(200, at => Key { low: u64(at + 1), high: 0 })
+  for at, key in all {
+    lexicon.add(key, Entry { lesson: u32(at), kind: :changed, standing: :new })
+  }
+
+  for at, key in all { expect lexicon.find(key).lesson == at }
+  expect lexicon.find(Key { low: 999, high: 0 }) == stranger
+}
+
+test "changes that make too many words leave it empty" {
+  welsh = Language(dictionary.parse("ci | dog"), changes.parse("any | >a >b >c |"))
+  expect Lexicon(welsh, reader.parse(""), words_per_form: 3).is_complete
+  expect not Lexicon(welsh, reader.parse(""), words_per_form: 2).is_complete
+}
