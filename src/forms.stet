@@ -84,3 +84,7 @@ pub fn rank(candidates: [Candidate], before: Text?, changes: [Change]) -> List<C
 
   candidates.sorted_by(candidate => candidate.fit(before, changes).rank)
 }
+
+// A word's possible forms, likeliest first. The first `likeliest` of them fit equally well.
+pub data Gloss { word: Text, forms: List<Candidate>, likeliest: Size }
+  where likeliest <= forms.size and (likeliest > 0 or forms.is_empty())

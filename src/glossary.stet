@@ -1,43 +1,33 @@
 // Writes a story's glossary.
 import printf
+import ./cues { CueId, no_cue }
+import ./forms { Candidate, Gloss }
+import ./keys { Key }
 import ./language { Language }
 import ./places { Place, Places }
-import ./reader { Reader, Standing }
-import ./tracer { Gloss, GlossId, Use }
-import ./words { Scan }
+import ./reader { Standing }
+import ./tracer { Study, Tracer, Use }
 
-// Returns where each gloss is used, in the order of first use.
-fn places_by_gloss(scan: Scan, found: [Use]) -> Map<GlossId, List<Place>> {
-  var by_gloss = Map<GlossId, List<Place>>(), places = Places()
-  places.measure(scan.blocks)
-  for use in found {
-    by_gloss.get_or_insert(use.gloss, []).push(places.of_word(scan.blocks, use.start))
+// Returns a section for each standing that has any words, for the story that the tracer read last.
+pub fn sections(tracer: Tracer, study: Study) -> Text {
+  var entries = Map<(Key, CueId), (Use, List<Place>)>(), places = Places()
+  places.measure(tracer.scan.blocks)
+  for use in tracer.uses() {
+    if use.entry.standing is :known and study.purpose is not :full_glossary { continue }
+    place = places.of_word(tracer.scan.blocks, use.start)
+    entries.get_or_insert((use.key, use.cue), (use, [])).1.push(place)
   }
 
-  by_gloss
-}
-
-// Returns a section for each standing that has any words. Known words are left out unless
-// `with_known` is true.
-pub fn sections(
-  scan: Scan,
-  found: [Use],
-  glosses: [Gloss],
-  language: Language,
-  reader: Reader,
-  with_known: Bool,
-) -> Text {
-  // `found` has to be this story's words.
-  require if found.last() is some(last) { last.start < scan.folded.size }
-
   var bodies = List.filled(Standing.all.size, Text())
-  for id, used_at in places_by_gloss(scan, found) {
-    standing = reader.standing(glosses[id])
-    if standing is :known and not with_known { continue }
-
-    edit body = bodies[Int(standing)]
-    add_heading(edit body, glosses[id], used_at)
-    add_forms(edit body, glosses[id], language)
+  for _, (use, used_at) in entries {
+    gloss = gloss_of(use, tracer, study.language)
+    edit body = bodies[Int(use.entry.standing)]
+    body.add("  {gloss.word}")
+    if use.cue != no_cue { body.add(" (after {study.language.cues.spelling(use.cue)})") }
+    body.add("  ×{used_at.size} at")
+    for place in used_at { body.add(" {place.line}:{place.column}") }
+    body.push('\n')
+    add_forms(edit body, gloss, study.language)
   }
 
   var out = ""
@@ -49,12 +39,15 @@ pub fn sections(
   out
 }
 
-fn add_heading(edit out: Text, gloss: Gloss, used_at: [Place]) {
-  out.add("  {gloss.word}")
-  if gloss.cue is some(cue) { out.add(" (after {cue})") }
-  out.add("  ×{used_at.size} at")
-  for place in used_at { out.add(" {place.line}:{place.column}") }
-  out.push('\n')
+fn gloss_of(use: Use, tracer: Tracer, language: Language) -> Gloss {
+  if use.entry.kind is :traced { return tracer.glosses.all[use.gloss].gloss }
+  if use.entry.kind is :formless {
+    return Gloss { word: use.key.spelling(), forms: [], likeliest: 0 }
+  }
+
+  change = Size.of(Int(use.entry.label) - 1)
+  only = Candidate { form: language.dictionary.forms.at(use.entry.lesson), change }
+  Gloss { word: use.key.spelling(), forms: [only], likeliest: 1 }
 }
 
 // Adds a line for each sense of each form, with a star on the likeliest.

@@ -1,7 +1,6 @@
 import ./changes
 import ./dictionary
 import ./reader
-import ./tracer { Tracer }
 
 fn glossary_of(story: Str, known: Str, with_known: Bool = false) -> Text {
   welsh = Language(
@@ -11,9 +10,10 @@ fn glossary_of(story: Str, known: Str, with_known: Bool = false) -> Text {
     changes.parse("nasal | d>n | fy"),
   )
 
+  study = Study(welsh, reader.parse(known), if with_known { :full_glossary } else { :glossary })
   var tracer = Tracer()
-  found = tracer.read(story, welsh)
-  sections(tracer.scan, found, tracer.glosses, welsh, reader.parse(known), with_known)
+  tracer.read(story, study)
+  sections(tracer, study)
 }
 
 test "a word has an entry for each order of its forms, and every entry shows them all" {

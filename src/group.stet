@@ -5,6 +5,7 @@ import ./dictionary
 import ./language { Language }
 import ./reader { Reader }
 import ./rows { Mistake }
+import ./words { NotUtf8 }
 
 // A mistake in one of the group's files. `file` is its name within the folder.
 pub data BadFile { file: Text, mistake: Mistake }
@@ -38,4 +39,12 @@ pub fn story_names(folder: Path) -> List<Text> {
   io.list_names("{folder}/stories").filter(name => not name.starts_with("."))
 }
 
-pub fn read_story(folder: Path, name: Str) -> Text { read_text("{folder}/stories/{name}") }
+// Passes `scan` the story's bytes, without any byte-order mark. It's left to check that they're
+// text.
+pub fn read_story(folder: Path, name: Str, scan: fn([u8]) fails NotUtf8) {
+  path: Path = "{folder}/stories/{name}"
+  bytes = io.read(path)
+  scan(bytes.strip_prefix("\u{feff}") else bytes[..]) catch NotUtf8(_) {
+    fail io.error(path, :not_utf8)
+  }
+}

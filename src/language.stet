@@ -1,5 +1,6 @@
 // A dictionary and a table of changes, with what's worked out from them once for every story.
 import ./changes { Change }
+import ./cues { Cues }
 import ./dictionary { Dictionary, FormId }
 import ./openings { Openings }
 
@@ -7,6 +8,7 @@ import ./openings { Openings }
 pub type Language {
   pub readonly dictionary: Dictionary,
   pub readonly changes: List<Change>,
+  pub readonly cues: Cues,
   pub readonly openings: Openings,
   pub readonly changed_count: Size,
   forms_by_first_byte: List<List<u32>>,
@@ -20,6 +22,7 @@ pub fn Language.new(take dictionary: Dictionary, take changes: List<Change>) -> 
 
   var made = Language {
     dictionary,
+    cues: Cues(changes),
     changes,
     openings: Openings.empty(),
     changed_count: 0,

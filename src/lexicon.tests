@@ -1,8 +1,7 @@
 import sim
 import ./changes
 import ./dictionary
-import ./forms
-import ./tracer { Gloss }
+import ./forms { Gloss }
 
 // Few letters, so that words often have several forms.
 fn any_word() -> Text {
@@ -21,8 +20,7 @@ test "an entry says what tracing the word back would" (_seed: u32) {
     word = any_word()
     entry = lexicon.find(try Key.of(word))
     found = forms.trace_back(word, welsh.dictionary, welsh.changes)
-    expect entry.standing
-      == ann.standing(Gloss { word, cue: none, forms: found, likeliest: found.size })
+    expect entry.standing == ann.standing(Gloss { word, forms: found, likeliest: found.size })
     match found {
       [] => expect entry.kind == :formless
       [only] => {

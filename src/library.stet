@@ -4,16 +4,19 @@ import io
 import printf
 import ./glossary
 import ./group
-import ./language { Language }
-import ./reader { Reader }
-import ./score { Scored, Scorer }
-import ./tracer { Tracer }
+import ./score { Score, Scored, Scorer }
+import ./tracer { Study, Tracer }
 
 // Handing out work costs a few microseconds, which is too much to pay for each story's score.
 const stories_per_batch = 16
 
 // What a core keeps from one story to the next.
 type Desk { tracer: Tracer, scorer: Scorer }
+
+fn Desk.read(edit self, folder: Path, name: Str, study: Study) -> Score {
+  group.read_story(folder, name, story => @tracer.read(story, study))
+  @scorer.score(@tracer, study)
+}
 
 // The desks that no core is using. There are never more desks than cores.
 port type Shelf { spare: List<Desk> = [] }
@@ -31,7 +34,7 @@ fn at_a_desk<R: Owned, E>(work: fn(edit Desk) -> R fails E) -> R fails E {
   result
 }
 
-pub fn scores(folder: Path, names: [Text], language: Language, reader: Reader) -> List<Scored> {
+pub fn scores(folder: Path, names: [Text], study: Study) -> List<Scored> {
   // Unlike a map, a fold always fails with the first story that can't be read.
   with Desks = Shelf {} {
     cores.fold(
@@ -39,8 +42,7 @@ pub fn scores(folder: Path, names: [Text], language: Language, reader: Reader) -
       :in_order,
       List<Scored>(),
       batch => at_a_desk((edit desk) => batch.map(name => {
-        found = desk.tracer.read(group.read_story(folder, name), language)
-        Scored { story: name, score: desk.scorer.score(found, desk.tracer.glosses, reader) }
+        Scored { story: name, score: desk.read(folder, name, study) }
       })),
       (edit all, take batch) => all.append(batch),
     )
@@ -53,25 +55,15 @@ pub fn print(text: [u8]) {
   io.write_stdout(text) catch cause { fail OutputLost { cause } }
 }
 
-pub fn print_glossaries(
-  folder: Path,
-  names: [Text],
-  language: Language,
-  reader: Reader,
-  with_known: Bool,
-) {
+pub fn print_glossaries(folder: Path, names: [Text], study: Study) {
   with Desks = Shelf {} {
     cores.fold(
       List.filled_by(names.size, index => index),
       :in_order,
       (),
       index => at_a_desk((edit desk) => {
-        story = group.read_story(folder, names[index])
-        found = desk.tracer.read(story, language)
-        summary = desk.scorer.score(found, desk.tracer.glosses, reader).summary()
-        entries = glossary.sections(
-          desk.tracer.scan, found, desk.tracer.glosses, language, reader, with_known,
-        )
+        summary = desk.read(folder, names[index], study).summary()
+        entries = glossary.sections(desk.tracer, study)
         gap = if index == 0 { "" } else { "\n" }
         "{gap}== {printf.replace_control_chars(names[index])}: {summary}\n{entries}"
       }),

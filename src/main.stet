@@ -7,6 +7,7 @@ import unicode
 import ./group
 import ./library { OutputLost }
 import ./score { Scored }
+import ./tracer { Purpose, Study }
 
 // Traces the words of Welsh stories to their dictionary forms. GROUP is a folder that holds
 // dictionary.txt, changes.txt, readers/READER.txt and stories/.
@@ -22,17 +23,19 @@ data GlossaryOptions {
 Command is cli.Cli
 GlossaryOptions is cli.Cli
 
+fn read_study(folder: Path, reader_name: Str, purpose: Purpose) -> Study {
+  Study(group.read_language(folder), group.read_reader(folder, reader_name), purpose)
+}
+
 fn print_glossaries(folder: Path, reader_name: Str, chosen: [Text], with_known: Bool) {
-  language = group.read_language(folder)
-  reader = group.read_reader(folder, reader_name)
+  study = read_study(folder, reader_name, if with_known { :full_glossary } else { :glossary })
   names = if chosen.is_empty() { group.story_names(folder) } else { chosen.list() }
-  library.print_glossaries(folder, names, language, reader, with_known)
+  library.print_glossaries(folder, names, study)
 }
 
 fn print_order(folder: Path, reader_name: Str) {
-  language = group.read_language(folder)
-  reader = group.read_reader(folder, reader_name)
-  stories = library.scores(folder, group.story_names(folder), language, reader)
+  study = read_study(folder, reader_name, :score)
+  stories = library.scores(folder, group.story_names(folder), study)
   library.print(order_table(score.reading_order(stories)))
 }
 

@@ -124,11 +124,11 @@ const pairs: List<(Text, Text)> = [
   ("g", "ng"),
 ]
 
-const cues: List<Text> = ["y", "fy", "'i", "â", "dan"]
+const cues: List<Text> = ["y", "fy", "'i", "â", "dan", "llongyfarchiadau"]
 
 const forms: List<Text> = [
   "y", "fy", "'i", "â", "can", "cân", "gan", "tan", "dan", "llaw", "glaw", "go", "ŵy", "gŵr",
-  "mam-gu",
+  "mam-gu", "canolbwyntiwyd", "ganolbwyntiwyd", "cyfarwyddiadau", "llongyfarchiadau", "gλ",
 ]
 
 const printed: List<Text> = [
@@ -157,6 +157,18 @@ const printed: List<Text> = [
   "ŵr",
   "mam-gu",
   "sut",
+  "Siân",
+  "Sia\u{302}n",
+  "ganolbwyntiwyd",
+  "nganolbwyntiwyd",
+  "hganolbwyntiwyd",
+  "chyfarwyddiadau",
+  "longyfarchiadau",
+  "Llongyfarchiadau",
+  "hllongyfarchiadau",
+  "Llanfairpwllgwyngyll",
+  "llanfairpwllgwyngyllgogerych",
+  "Λ",
 ]
 
 const gaps: List<Text> = [
@@ -180,7 +192,11 @@ fn any_group() -> Group {
   rules = pairs
     .filter(_ => Sim.below(4) != 0)
     .map(((from, to)) => Rule { name: "change", from, to, cues: some_of(cues) })
-  Group { forms: some_of(forms), rules, known: some_of(forms + ["sut", "law"]) }
+  Group {
+    forms: some_of(forms),
+    rules,
+    known: some_of(forms + ["sut", "law", "siân", "llanfairpwllgwyngyll"]),
+  }
 }
 
 fn any_story() -> Text {

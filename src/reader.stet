@@ -1,6 +1,6 @@
 // What one reader knows, and how each word of a story stands with them.
+import ./forms { Gloss }
 import ./rows
-import ./tracer { Gloss }
 
 // Holds spellings: dictionary forms, and any names or other words that the dictionary lacks.
 pub type Reader { pub readonly known: Set<Text> }

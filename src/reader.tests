@@ -2,7 +2,7 @@ import ./forms { Candidate }
 
 fn law(likeliest: Size) -> Gloss {
   candidates = [Candidate { form: "glaw", change: 0 }, Candidate { form: "llaw", change: 1 }]
-  Gloss { word: "law", cue: none, forms: candidates.list(), likeliest }
+  Gloss { word: "law", forms: candidates.list(), likeliest }
 }
 
 expect parse("# Unit 1\nCi cath\n\n’r ci").known == Set.of(["ci", "cath", "'r"])
@@ -17,7 +17,7 @@ test "a word counts as known when each of its likeliest forms is" {
 }
 
 test "a word with no forms is known if the reader lists it" {
-  name = Gloss { word: "siân", cue: none, forms: [], likeliest: 0 }
+  name = Gloss { word: "siân", forms: [], likeliest: 0 }
   expect parse("Siân").standing(name) == :known
   expect parse("Sian").standing(name) == :untraced
 }

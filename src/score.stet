@@ -1,40 +1,57 @@
 // How much of a story a reader knows, and the reading order that follows from it.
-import ./reader { Reader }
-import ./tracer { Gloss, Use }
+import ./keys { Key, no_key }
+import ./tracer { Study, Tracer }
 
 // `words` and `known` count every repeat. `to_learn` counts cath, gath and chath as one.
 pub data Score { words: Size, known: Size, to_learn: Size } where known <= words
 
-// Scores one story after another, for one reader and one Tracer, and asks about each gloss once.
-// A lesson is a form or a word that the reader has to learn.
-pub type Scorer {
-  lesson_by_gloss: List<Size?>,  // A position in `last_story_by_lesson`, or none if it's known.
-  last_story_by_lesson: Map<Text, Int>,
-  story: Int,  // Counts from 1.
-}
+// Scores one story after another. A lesson is a form or a word that the reader has to learn. Its
+// lists are only scratch space.
+pub type Scorer { is_met: List<u8> = [], strangers: List<Key> = [], slots: List<u32> = [] }
 
-pub fn Scorer.new() -> Scorer {
-  Scorer { lesson_by_gloss: [], last_story_by_lesson: Map(), story: 0 }
-}
+pub fn Scorer.new() -> Scorer { Scorer {} }
 
-pub fn Scorer.score(edit self, found: [Use], glosses: [Gloss], reader: Reader) -> Score {
-  for gloss in glosses[@lesson_by_gloss.size..] {
-    lesson = reader.to_learn(gloss).map(word => @last_story_by_lesson.position_or_insert(word, 0))
-    @lesson_by_gloss.push(lesson)
-  }
+// Scores the story that the tracer read last.
+pub fn Scorer.score(edit self, tracer: Tracer, study: Study) -> Score {
+  found = tracer.uses()
+  lessons = study.language.dictionary.forms.count() + tracer.glosses.all.size
+  @is_met.grow_to(lessons + 2, 0)
+  @strangers.grow_to(found.size, no_key)
 
-  @story += 1
-  var known = 0, to_learn = 0
+  // This loop has no branch on the word. One that has no numbered lesson marks a spare one.
+  edit is_met = @is_met[..]
+  edit strangers = @strangers[..]
+  var unknown = 0, to_learn = 0, stranger_count = 0
+  is_met[0] = 1
   for use in found {
-    if @lesson_by_gloss[use.gloss] is some(lesson) {
-      last_story = replace(edit @last_story_by_lesson.value_at(lesson), @story)
-      to_learn += Int(last_story != @story)
-    } else {
-      known += 1
-    }
+    is_unknown = (use.entry.standing == :new) | (use.entry.standing == :untraced)
+    is_stranger = use.entry.kind == :formless
+    lesson = (Int(use.entry.lesson) + 1) * Int(is_unknown & (not is_stranger))
+    to_learn += 1 - Int(replace(edit is_met[lesson], 1))
+    unknown += Int(is_unknown)
+    strangers[stranger_count] = use.key
+    stranger_count += Int(is_unknown & is_stranger)
   }
 
-  Score { words: found.size, known, to_learn }
+  for use in found { is_met[Int(use.entry.lesson) + 1] = 0 }
+  to_learn += count_distinct(strangers[..stranger_count], edit @slots)
+  Score { words: tracer.word_count, known: tracer.word_count - unknown, to_learn }
+}
+
+// `slots` becomes a hash table of positions in `all`, each plus 1.
+fn count_distinct(all: [Key], edit slots: List<u32>) -> Size {
+  size = 8 << all.size.bit_width()
+  slots.clear()
+  slots.grow_to(size, 0)
+  var count = 0
+  for position, key in all {
+    var at = Int(key.hash().mul_high(u64(size)))
+    while slots[at] != 0 and not all[slots[at] - 1].matches(key) { at = (at + 1) & (size - 1) }
+    count += Int(slots[at] == 0)
+    slots[at] = u32(position + 1)
+  }
+
+  count
 }
 
 // Returns the share that's known in tenths of a percent, rounded down.

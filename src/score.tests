@@ -2,18 +2,17 @@ import ./changes
 import ./dictionary
 import ./language { Language }
 import ./reader
-import ./tracer { Tracer }
 
 test "repeats count toward the share, and a form is learned once" {
   welsh = Language(dictionary.parse("cath | cat\ny | the"), changes.parse("any | c>g c>ch | y"))
-  ann = reader.parse("y")
+  study = Study(welsh, reader.parse("y"), :score)
   var tracer = Tracer(), scorer = Scorer()
-  first = tracer.read("Y gath, y cath, chath Mot.", welsh)
-  expect scorer.score(first, tracer.glosses, ann) == Score { words: 6, known: 2, to_learn: 2 }
+  tracer.read("Y gath, y cath, chath Mot.", study)
+  expect scorer.score(tracer, study) == Score { words: 6, known: 2, to_learn: 2 }
 
   // What one story has to teach is still new in the next.
-  second = tracer.read("gath Smot", welsh)
-  expect scorer.score(second, tracer.glosses, ann) == Score { words: 2, known: 0, to_learn: 2 }
+  tracer.read("gath Smot", study)
+  expect scorer.score(tracer, study) == Score { words: 2, known: 0, to_learn: 2 }
 }
 
 expect Score { words: 3, known: 2, to_learn: 1 }.percent() == "66.6%"

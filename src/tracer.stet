@@ -1,126 +1,218 @@
-// Traces every word of a story. A Tracer remembers its answers, so that most words cost one lookup,
-// and it can be used for one story after another.
-import ./forms { Candidate }
+// Traces every word of a story. Most are looked up in the lexicon, in short loops with no branch on
+// the word, and the few that need more are set aside for loops of their own. A Tracer can be used
+// for one story after another.
+import hint
+import ./cues { CueId, no_cue }
+import ./glosses { GlossId, Glosses }
+import ./keys { Key, no_key }
 import ./language { Language }
 import ./letters
-import ./word_cache { ShortWord, WordCache }
+import ./lexicon { Entry, Lexicon, stranger, to_trace }
+import ./reader { Reader }
 import ./words { Scan }
 
-// A word's possible forms, likeliest first. `cue` is the word before, if that calls for the change
-// of one of them. Any other word before would leave the order as it is with none. The first
-// `likeliest` forms fit equally well.
-pub data Gloss { word: Text, cue: Text?, forms: List<Candidate>, likeliest: Size }
-  where likeliest <= forms.size and (likeliest > 0 or forms.is_empty())
+// What a story is traced for. A score doesn't need a word's cue unless it has several forms, and
+// only a full glossary needs known words.
+pub type Purpose = score | glossary | full_glossary
 
-// A position in a Tracer's glosses.
-pub type GlossId = Size
+// All that tracing reads, which is the same for every story.
+pub type Study {
+  pub readonly language: Language,
+  pub readonly reader: Reader,
+  pub readonly purpose: Purpose,
+  lexicon: Lexicon,
+}
 
-// One word of a story, and the byte where it starts.
-pub data Use { gloss: GlossId, start: Size }
+pub fn Study.new(take language: Language, take reader: Reader, purpose: Purpose) -> Study {
+  Study { lexicon: Lexicon(language, reader), language, reader, purpose }
+}
 
-// A word's gloss with no cue, and whether the word is itself a cue for any change.
-data Entry { gloss: GlossId, is_cue: Bool }
+// One word of a story. `cue` is the word before, if that calls for one of its changes. A :traced
+// word has a `gloss`, and its entry has that gloss's lesson and standing.
+pub data Use { start: Size, key: Key, entry: Entry, cue: CueId = no_cue, gloss: GlossId = 0 }
 
-const no_entry = Entry { gloss: 0, is_cue: false }
+const no_use = Use { start: 0, key: no_key, entry: stranger }
 
-// `start` and `end` are byte offsets. If `may_have_changed` is false, no change explains the word.
-data Word { start: Size, end: Size, may_have_changed: Bool }
+// What's known of a word whose spelling the scan can't give. `cue` is its own CueId.
+data Unusual { key: Key, entry: Entry, cue: CueId }
 
+// How many words' slots are fetched from memory before the first is read.
+const batch_size = 128
+
+// The lists only grow. The first `count` of `found` are the latest story's.
 pub type Tracer {
-  pub readonly scan: Scan,  // Of the latest story.
-  pub readonly glosses: List<Gloss>,
-  by_print: WordCache<Entry>,
-  by_spelling: Map<Text, Entry>,
-  by_cue_and_word: Map<(GlossId, GlossId), GlossId>,
+  pub readonly scan: Scan,
+  pub readonly glosses: Glosses,
+  pub readonly word_count: Size = 0,
+  starts: List<Size> = [],
+  found: List<Use> = [],
+  count: Size = 0,
+  unusual_words: Map<List<u8>, Unusual> = Map(),
 }
 
-pub fn Tracer.new() -> Tracer {
-  Tracer {
-    scan: Scan(),
-    glosses: [],
-    by_print: WordCache(no_entry),
-    by_spelling: Map(),
-    by_cue_and_word: Map(),
+pub fn Tracer.new() -> Tracer { Tracer { scan: Scan(), glosses: Glosses() } }
+
+// Returns the latest story's words in order. Known ones may be left out, except for a full
+// glossary.
+pub fn Tracer.uses(self) -> [Use] { @found[..@count] }
+
+// Pass the same study each time.
+pub simd fn Tracer.read(edit self, story: [u8], study: Study) {
+  @scan.read(story, study.language.openings)
+  @starts.clear()
+  @scan.each_start(start => @starts.push(start))
+  @word_count = @starts.size
+
+  @count = 0
+  var guesses: [Guess; batch_size] = [Guess { key: no_key, slot: 0 }; batch_size]
+  var missed = [u8(0); batch_size], unsettled = [u8(0); batch_size]
+  for first in 0..@starts.size by batch_size {
+    size = min(batch_size, @starts.size - first)
+    @found.grow_to(@count + size, no_use)
+    guess(@scan.folded, @starts[first..first + size], study.lexicon, edit guesses[..size])
+    counts = check(
+      guesses[..size],
+      @starts[first..first + size],
+      study,
+      edit @found[@count..@count + size],
+      edit missed,
+      edit unsettled,
+    )
+
+    for at in missed[..counts.missed] { @look_again(@count + at, story, study) }
+    for at in unsettled[..counts.unsettled] { @settle(@count + at, story, study) }
+    @count += counts.kept
   }
 }
 
-// Returns the story's words in order. Pass the same language each time.
-pub fn Tracer.read(edit self, story: Str, language: Language) -> List<Use> {
-  var found = List<Use>(), previous = no_entry, previous_end: Size = 0
-  var all = List<Word>()
-  @scan.read(story, language.openings) catch _ { panic("a Str is UTF-8") }
-  @scan.each_start(at => {
-    (start, end) = @scan.span(story, at)
-    all.push(Word { start, end, may_have_changed: @scan.may_have_changed(at) })
-  })
+data Guess { key: Key, slot: Size }
 
-  for word in all {
-    entry = @entry(story, word, language)
-    has_cue = word.may_have_changed and previous.is_cue and joins(story[previous_end..word.start])
-    gloss = if has_cue { @gloss_after(previous.gloss, entry.gloss, language) } else { entry.gloss }
-    found.push(Use { gloss, start: word.start })
-    (previous, previous_end) = (entry, word.end)
+inline fn guess(folded: [u8], starts: [Size], lexicon: Lexicon, edit guesses: [Guess]) {
+  require guesses.size == starts.size
+
+  for at, start in starts {
+    key = Key.at(folded, start)
+    slot = lexicon.guess(key)
+    lexicon.slots.prefetch(slot)
+    guesses[at] = Guess { key, slot }
+  }
+}
+
+data Counts { kept: Size, missed: Size, unsettled: Size }
+
+// Fills `found` with the words that are wanted. Of those, `missed` gets the positions of the ones
+// whose guess was wrong, and `unsettled` of the others whose entry isn't the whole answer.
+inline fn check(
+  guesses: [Guess],
+  starts: [Size],
+  study: Study,
+  edit found: [Use],
+  edit missed: [u8; batch_size],
+  edit unsettled: [u8; batch_size],
+) -> Counts {
+  require guesses.size <= batch_size, starts.size == guesses.size, found.size == guesses.size
+
+  (slots, purpose) = (study.lexicon.slots[..], study.purpose)
+  var kept: Size = 0, missed_count: Size = 0, unsettled_count: Size = 0
+  for at, guessed in guesses {
+    invariant kept <= at and missed_count <= at and unsettled_count <= at
+
+    slot = slots[guessed.slot]
+    is_right = slot.key.matches(guessed.key)
+    found[kept] = Use { start: starts[at], key: guessed.key, entry: slot.entry }
+    missed[missed_count] = u8(kept)
+    unsettled[unsettled_count] = u8(kept)
+    missed_count += Int(not is_right)
+    unsettled_count += Int(is_right & is_unsettled(slot.entry, purpose))
+    kept += Int((not is_right) | is_wanted(slot.entry, purpose))
   }
 
-  found
+  Counts { kept, missed: missed_count, unsettled: unsettled_count }
+}
+
+inline fn is_wanted(entry: Entry, purpose: Purpose) -> Bool {
+  (entry.standing != :known) | (purpose == :full_glossary)
+}
+
+inline fn is_unsettled(entry: Entry, purpose: Purpose) -> Bool {
+  needs_cue = (entry.kind == :changed) & (purpose != :score)
+  is_wanted(entry, purpose) & ((entry.kind == :traced) | needs_cue)
+}
+
+// Finds the entry of a word that wasn't in the slot that was guessed.
+inline fn Tracer.look_again(edit self, at: Size, story: [u8], study: Study) {
+  key = @found[at].key
+  if key.is_spelling() and study.lexicon.is_complete {
+    @found[at].entry = study.lexicon.find(key)
+  } else {
+    unusual = @look_up_printed(@found[at].start, story, study)
+    (@found[at].key, @found[at].entry) = (unusual.key, unusual.entry)
+  }
+
+  if is_unsettled(@found[at].entry, study.purpose) { @settle(at, story, study) }
+}
+
+fn Tracer.look_up_printed(edit self, start: Size, story: [u8], study: Study) -> Unusual {
+  hint.no_inline()
+  printed = @scan.printed(story, start)
+  if @unusual_words.get(printed) is some(answer) { return answer }
+
+  spelled = letters.spelling(printed.utf8() else panic("the scan checked the text"))
+  (key, entry) = if Key.of(spelled) is some(short) and study.lexicon.is_complete {
+    (short, study.lexicon.find(short))
+  } else {
+    (@glosses.numbered_key(spelled), to_trace)
+  }
+
+  answer = Unusual { key, entry, cue: study.language.cues.id_of(spelled) }
+  @unusual_words[printed] = answer
+  answer
+}
+
+// Finds a word's cue, and its gloss if it's :traced.
+simd fn Tracer.settle(edit self, at: Size, story: [u8], study: Study) {
+  Use { start, key, entry, .. } = @found[at]
+  language = study.language
+  may_have_changed = @scan.may_have_changed(start)
+  cue = if may_have_changed { @cue_before(start, story, study) } else { no_cue }
+  if entry.kind is :changed {
+    @found[at].cue = cue * u32(Int(language.cues.calls_for(cue, entry.label - 1)))
+    return
+  }
+
+  alone = @glosses.alone(key, may_have_changed, language, study.reader)
+  gloss = @glosses.after(cue, alone, language, study.reader)
+  judged = @glosses.all[gloss]
+  @found[at] = Use {
+    start,
+    key,
+    entry: Entry { lesson: judged.lesson, kind: :traced, standing: judged.standing },
+    cue: if gloss == alone { no_cue } else { cue },
+    gloss,
+  }
+}
+
+inline fn Tracer.cue_before(edit self, start: Size, story: [u8], study: Study) -> CueId {
+  before = @scan.start_before(start) else return no_cue
+  key = Key.at(@scan.folded, before)
+  end = if key.is_spelling() { before + key.size() } else { @scan.span(story, before).1 }
+  if not joins(story[end..@scan.first_byte(story, start)]) { return no_cue }
+
+  if key.is_spelling() { return study.language.cues.id_of_key(key) }
+  @look_up_printed(before, story, study).cue
 }
 
 // A word only affects the next across spaces and a line's end. Punctuation, a number or a blank
 // line comes between them.
-fn joins(gap: Str) -> Bool {
-  gap == " " or (gap.char_list().all(c => c.is_space()) and gap.count("\n") <= 1)
-}
+inline fn joins(gap: [u8]) -> Bool {
+  if gap.size == 1 { return Char(gap[0]).is_space() }
 
-inline fn Tracer.entry(edit self, story: Str, word: Word, language: Language) -> Entry {
-  short = ShortWord.at(story, word.start, word.end) else return @look_up(story, word, language)
-  if @by_print.get(short) is some(entry) { return entry }
-
-  entry = @look_up(story, word, language)
-  @by_print.add(short, entry)
-  entry
-}
-
-fn Tracer.look_up(edit self, story: Str, word: Word, language: Language) -> Entry {
-  spelled = letters.spelling(story[word.start..word.end])
-  @by_spelling.get(spelled) else @add_spelling(spelled, word.may_have_changed, language)
-}
-
-fn Tracer.add_spelling(edit self, word: Str, may_have_changed: Bool, language: Language) -> Entry {
-  worth_trying = if may_have_changed { language.changes[..] } else { language.changes[..0] }
-  candidates = forms.trace_back(word, language.dictionary, worth_trying)
-  entry = Entry {
-    gloss: @add_gloss(word, none, candidates, language),
-    is_cue: language.changes.any(change => change.cues.has(word)),
+  var at = 0, line_ends = 0
+  while gap.decode_char(at) is some((c, size)) {
+    if not c.is_space() { return false }
+    line_ends += Int(c == '\n')
+    at += size
   }
 
-  @by_spelling[word] = entry
-  entry
-}
-
-// Returns the gloss for `word` when it follows `cue`.
-fn Tracer.gloss_after(edit self, cue: GlossId, word: GlossId, language: Language) -> GlossId {
-  if @by_cue_and_word.get((cue, word)) is some(gloss) { return gloss }
-
-  before = @glosses[cue].word
-  alone = @glosses[word]
-  matters = alone.forms.any(form => form.fit(before, language.changes) is :called_for)
-  gloss = if matters { @add_gloss(alone.word, before, alone.forms, language) } else { word }
-  @by_cue_and_word[(cue, word)] = gloss
-  gloss
-}
-
-fn Tracer.add_gloss(
-  edit self,
-  word: Str,
-  cue: Text?,
-  candidates: [Candidate],
-  language: Language,
-) -> GlossId {
-  changes = language.changes
-
-  // allow(slow-guard): the check loops over one word's few forms, once for each gloss.
-  ranked = forms.rank(candidates, cue, changes)
-  likeliest = ranked.count(form => form.fit(cue, changes) == ranked[0].fit(cue, changes))
-  @glosses.push(Gloss { word, cue, forms: ranked, likeliest })
-  @glosses.size - 1
+  line_ends <= 1
 }

@@ -1,19 +1,29 @@
 import ./changes
 import ./dictionary
+import ./reader
 
-fn small_language() -> Language {
-  Language(
+fn small_study() -> Study {
+  welsh = Language(
     dictionary.parse("dant | tooth\nnant | stream\ncath | cat"),
     changes.parse("nasal | d>n | fy\nsoft | c>g | y 'r"),
   )
+
+  Study(welsh, reader.parse(""), :glossary)
 }
 
 // Returns the gloss of the story's last word, as its cue and its forms.
 fn last_gloss(story: Str) -> Text {
+  study = small_study()
   var tracer = Tracer()
-  last = tracer.read(story, small_language()).last() else panic("the story has no words")
-  gloss = tracer.glosses[last.gloss]
-  "{gloss.cue else "-"}: {gloss.forms.map(candidate => candidate.form).join(" ")}"
+  tracer.read(story, study)
+  last = tracer.uses().last() else panic("the story has no words")
+  found: Text = match last.entry.kind {
+    :formless => ""
+    :as_printed | :changed => study.language.dictionary.forms.at(last.entry.lesson)
+    :traced => tracer.glosses.all[last.gloss].gloss.forms.map(each => each.form).join(" ")
+  }
+
+  "{if last.cue == no_cue { "-" } else { study.language.cues.spelling(last.cue) }}: {found}"
 }
 
 expect last_gloss("Fy nant") == "fy: dant nant"
@@ -30,7 +40,8 @@ test "a cue reaches across spaces and one line's end, and nothing else" {
 
 test "stories share glosses, but a cue doesn't carry over from one to the next" {
   var tracer = Tracer()
-  first = tracer.read("nant fy", small_language())
-  second = tracer.read("  Nant", small_language())
-  expect second == [Use { gloss: first[0].gloss, start: 2 }]
+  tracer.read("nant fy", small_study())
+  first = tracer.uses()[0]
+  tracer.read("  Nant", small_study())
+  expect tracer.uses() == [Use { ..first, start: 2 }]
 }

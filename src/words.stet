@@ -214,8 +214,25 @@ pub inline fn Scan.may_have_changed(self, start: Size) -> Bool {
 pub fn Scan.span(self, text: [u8], start: Size) -> (Size, Size) {
   var end = start + 1
   while @folded[end] >= lowest_in_word { end += 1 }
+  (@first_byte(text, start), end)
+}
+
+pub inline fn Scan.first_byte(self, text: [u8], start: Size) -> Size {
   is_curly = @folded[start] == '\'' and text[start] != '\''
-  (if is_curly { start - 2 } else { start }, end)
+  if is_curly { start - 2 } else { start }
+}
+
+// Returns the start of the word before this one, if there is one.
+pub inline fn Scan.start_before(self, start: Size) -> Size? {
+  var index = start / block_size
+  var earlier = @blocks[index].starts & ((u64(1) << (start % block_size)) - 1)
+  while earlier == 0 {
+    if index == 0 { return none }
+    index -= 1
+    earlier = @blocks[index].starts
+  }
+
+  index * block_size + earlier.bit_width() - 1
 }
 
 pub fn Scan.printed(self, text: [u8], start: Size) -> [u8] {
