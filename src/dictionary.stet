@@ -7,6 +7,9 @@ import ./spellings { Spellings }
 // A form's number in the dictionary.
 pub type FormId = Size
 
+// How many zeros follow the last sense, so that any sense can be read this many bytes at a time.
+pub const padding = 32
+
 // A form may have several rows, as de does for south and right. `senses` has a line for each, and
 // `ends` has a 0 and then the end of each form's lines.
 pub type Dictionary { pub readonly forms: Spellings, senses: Text, ends: List<Size> }
@@ -16,6 +19,20 @@ pub fn Dictionary.has(self, form: Str) -> Bool { @forms.number_of(form) is not n
 // Returns a line such as "Mai: May" for each of the form's senses. They're safe to print.
 pub inline fn Dictionary.senses_of(self, form: FormId) -> Str {
   @senses[@ends[form]..@ends[form + 1]]
+}
+
+// Returns bytes that start with `senses_of(form)` and go on for at least `padding` more, and how
+// many of them are the senses.
+pub inline fn Dictionary.padded_senses_of(self, form: FormId) -> ([u8], Size) {
+  (@senses.bytes[@ends[form]..], @ends[form + 1] - @ends[form])
+}
+
+// These two are hints that a form's senses will be needed, to be given in this order. They accept
+// any number.
+pub inline fn Dictionary.prefetch_form(self, form: Size) { @ends.prefetch(form) }
+
+pub inline fn Dictionary.prefetch_senses(self, form: Size) {
+  if @ends.get(form) is some(start) { @senses.bytes.prefetch(start) }
 }
 
 // One row of the dictionary. `written` is the form as the row has it, with any capitals.
@@ -42,13 +59,14 @@ pub fn parse(text: Str) -> Dictionary {
   if not all.is_sorted_by(sense => sense.form) { all.sort_by_int(sense => sense.form) }
 
   var senses = "", ends = List<Size>.filled(forms.count() + 1, 0), first = 0
-  senses.reserve(text.size)
+  senses.reserve(text.size + padding)
   for at, sense in all {
     if sense.form != all[first].form { first = at }
     if not all[first..at].has(sense) { add_line(edit senses, sense) }
     ends[sense.form + 1] = senses.size
   }
 
+  senses.add("\0".repeat(padding))
   Dictionary { forms, senses, ends }
 }
 

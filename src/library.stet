@@ -2,7 +2,7 @@
 import cores
 import io
 import printf
-import ./glossary
+import ./glossary { Writer }
 import ./group
 import ./score { Score, Scored, Scorer }
 import ./tracer { Study, Tracer }
@@ -11,7 +11,7 @@ import ./tracer { Study, Tracer }
 const stories_per_batch = 16
 
 // What a core keeps from one story to the next.
-type Desk { tracer: Tracer, scorer: Scorer }
+type Desk { tracer: Tracer, scorer: Scorer, writer: Writer }
 
 fn Desk.read(edit self, folder: Path, name: Str, study: Study) -> Score {
   group.read_story(folder, name, story => @tracer.read(story, study))
@@ -27,8 +27,9 @@ pub fn Shelf.take_desk(edit self) -> Desk? { @spare.pop() }
 
 pub fn Shelf.put_back(edit self, take desk: Desk) { @spare.push(desk) }
 
-fn at_a_desk<R: Owned, E>(work: fn(edit Desk) -> R fails E) -> R fails E {
-  var desk = Desks.take_desk() else Desk { tracer: Tracer(), scorer: Scorer() }
+fn at_a_desk<R: Owned, E>(study: Study, work: fn(edit Desk) -> R fails E) -> R fails E {
+  var desk = Desks.take_desk()
+    else Desk { tracer: Tracer(), scorer: Scorer(), writer: Writer(study.language) }
   result = work(edit desk)
   Desks.put_back(desk)
   result
@@ -41,7 +42,7 @@ pub fn scores(folder: Path, names: [Text], study: Study) -> List<Scored> {
       names.chunks(stories_per_batch).list(),
       :in_order,
       List<Scored>(),
-      batch => at_a_desk((edit desk) => batch.map(name => {
+      batch => at_a_desk(study, (edit desk) => batch.map(name => {
         Scored { story: name, score: desk.read(folder, name, study) }
       })),
       (edit all, take batch) => all.append(batch),
@@ -61,11 +62,11 @@ pub fn print_glossaries(folder: Path, names: [Text], study: Study) {
       List.filled_by(names.size, index => index),
       :in_order,
       (),
-      index => at_a_desk((edit desk) => {
+      index => at_a_desk(study, (edit desk) => {
         summary = desk.read(folder, names[index], study).summary()
-        entries = glossary.sections(desk.tracer, study)
         gap = if index == 0 { "" } else { "\n" }
-        "{gap}== {printf.replace_control_chars(names[index])}: {summary}\n{entries}"
+        title = "{gap}== {printf.replace_control_chars(names[index])}: {summary}\n"
+        desk.writer.write(title, desk.tracer, study)
       }),
       (edit _, take text) => print(text),
     )
