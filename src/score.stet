@@ -35,7 +35,7 @@ pub fn Scorer.score(edit self, tracer: Tracer, study: Study) -> Score {
 
   for use in found { is_met[Int(use.entry.lesson) + 1] = 0 }
   to_learn += count_distinct(strangers[..stranger_count], edit @slots)
-  Score { words: tracer.word_count, known: tracer.word_count - unknown, to_learn }
+  Score { words: tracer.word_count(), known: tracer.word_count() - unknown, to_learn }
 }
 
 // `slots` becomes a hash table of positions in `all`, each plus 1.

@@ -9,6 +9,7 @@ import ./language { Language }
 import ./letters
 import ./lexicon { Entry, Lexicon, stranger, to_trace }
 import ./reader { Reader }
+import ./sieve { Sieve, Sifted }
 import ./words { Scan }
 
 // What a story is traced for. A score doesn't need a word's cue unless it has several forms, and
@@ -21,10 +22,13 @@ pub type Study {
   pub readonly reader: Reader,
   pub readonly purpose: Purpose,
   lexicon: Lexicon,
+  sieve: Sieve,
 }
 
 pub fn Study.new(take language: Language, take reader: Reader, purpose: Purpose) -> Study {
-  Study { lexicon: Lexicon(language, reader), language, reader, purpose }
+  lexicon = Lexicon(language, reader)
+  sieve = if purpose is :full_glossary { Sieve.empty() } else { Sieve.of_known(lexicon) }
+  Study { language, reader, purpose, lexicon, sieve }
 }
 
 // One word of a story. `cue` is the word before, if that calls for one of its changes. A :traced
@@ -43,14 +47,17 @@ const batch_size = 128
 pub type Tracer {
   pub readonly scan: Scan,
   pub readonly glosses: Glosses,
-  pub readonly word_count: Size = 0,
-  starts: List<Size> = [],
+  sifted: Sifted,
   found: List<Use> = [],
   count: Size = 0,
   unusual_words: Map<List<u8>, Unusual> = Map(),
 }
 
-pub fn Tracer.new() -> Tracer { Tracer { scan: Scan(), glosses: Glosses() } }
+pub fn Tracer.new() -> Tracer {
+  Tracer { scan: Scan(), glosses: Glosses(), sifted: Sifted() }
+}
+
+pub fn Tracer.word_count(self) -> Size { @sifted.word_count }
 
 // Returns the latest story's words in order. Known ones may be left out, except for a full
 // glossary.
@@ -59,20 +66,19 @@ pub fn Tracer.uses(self) -> [Use] { @found[..@count] }
 // Pass the same study each time.
 pub simd fn Tracer.read(edit self, story: [u8], study: Study) {
   @scan.read(story, study.language.openings)
-  @starts.clear()
-  @scan.each_start(start => @starts.push(start))
-  @word_count = @starts.size
+  @sifted.sift(@scan, study.sieve)
 
   @count = 0
   var guesses: [Guess; batch_size] = [Guess { key: no_key, slot: 0 }; batch_size]
   var missed = [u8(0); batch_size], unsettled = [u8(0); batch_size]
-  for first in 0..@starts.size by batch_size {
-    size = min(batch_size, @starts.size - first)
+  for first in 0..@sifted.starts().size by batch_size {
+    starts = @sifted.starts()[first..].first_items(batch_size)
+    size = starts.size
     @found.grow_to(@count + size, no_use)
-    guess(@scan.folded, @starts[first..first + size], study.lexicon, edit guesses[..size])
+    guess(@scan.folded, starts, study.lexicon, edit guesses[..size])
     counts = check(
       guesses[..size],
-      @starts[first..first + size],
+      starts,
       study,
       edit @found[@count..@count + size],
       edit missed,

@@ -24,6 +24,10 @@ pub const lowest_in_word: u8 = '-'
 // occurs in UTF-8, so such a word matches no spelling.
 pub const unspelled: u8 = 0xff
 
+// How far the folded text goes on after its last block, so that eight bytes can be read at any
+// 16-bit offset from any block, with no check.
+pub const overhang = 0xffff + 8
+
 // `changed` has the openings that might have changed, and `columns` the characters that take room.
 pub data Block { starts: u64 = 0, changed: u64 = 0, line_ends: u64 = 0, columns: u64 = 0 }
 
@@ -42,7 +46,7 @@ pub fn Scan.read(edit self, text: [u8], openings: Openings) {
   size = count * block_size
   @blocks.truncate(count)
   @blocks.grow_to(count, Block {})
-  @folded.grow_to(size + block_size, 0)
+  @folded.grow_to(size + overhang, 0)
   @folded[size..size + block_size].fill(0)
   scan_blocks(text, openings, edit @blocks, edit @folded[..size])
 }
