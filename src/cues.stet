@@ -46,6 +46,12 @@ pub inline fn Cues.calls_for(self, id: CueId, change: Size) -> Bool {
   ((@words.value_at(id).calls[change / 64] >> (change % 64)) & 1) == 1
 }
 
+// `changes` has bit `at % 64` for the change at each of some positions. If this returns false, the
+// cue calls for none of them.
+pub inline fn Cues.may_call_for(self, id: CueId, changes: u64) -> Bool {
+  @words.value_at(id).calls.any(bits => (bits & changes) != 0)
+}
+
 test "cues are alike if they call for the same changes" {
   cues = Cues(changes.parse("soft | c>g t>d | dy ei am\naspirate | c>ch | ei"))
   (dy, ei) = (cues.id_of("dy"), cues.id_of("ei"))

@@ -32,7 +32,10 @@ pub inline fn Dictionary.padded_senses_of(self, form: FormId) -> ([u8], Size) {
 pub inline fn Dictionary.prefetch_form(self, form: Size) { @ends.prefetch(form) }
 
 pub inline fn Dictionary.prefetch_senses(self, form: Size) {
-  if @ends.get(form) is some(start) { @senses.bytes.prefetch(start) }
+  if @ends.get(form) is some(start) {
+    @senses.bytes.prefetch(start)
+    @senses.bytes.prefetch(start + padding - 1)
+  }
 }
 
 // One row of the dictionary. `written` is the form as the row has it, with any capitals.

@@ -70,7 +70,7 @@ pub simd fn Writer.write(edit self, title: Str, tracer: Tracer, study: Study) ->
       listing = @listings[position]
       use = found[listing.first]
       end = if use.entry.kind is :traced {
-        @page.put(@page.put(end, "  "), tracer.glosses.all[use.gloss].gloss.word)
+        @page.put(@page.put(end, "  "), tracer.glosses.all[use.gloss].word)
       } else {
         @page.put_word(end, use.key)
       }
@@ -86,9 +86,7 @@ pub simd fn Writer.write(edit self, title: Str, tracer: Tracer, study: Study) ->
       if use.entry.kind is :traced {
         @forms_by_gloss.grow_to(use.gloss + 1, "")
         edit lines = @forms_by_gloss[use.gloss]
-        if lines.is_empty() {
-          lines = form_lines(tracer.glosses.all[use.gloss].gloss, language)
-        }
+        if lines.is_empty() { lines = form_lines(tracer.glosses.all[use.gloss], language) }
 
         end = @page.put(end, lines)
       } else if use.entry.kind is not :formless {

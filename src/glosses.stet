@@ -1,5 +1,6 @@
 // Traces back the words that the lexicon can't answer for, and remembers the answers.
-import ./cues { CueId, no_cue }
+import hint
+import ./cues { CueId }
 import ./forms { Candidate, Gloss }
 import ./keys { Key }
 import ./language { Language }
@@ -9,35 +10,52 @@ import ./spellings { Spellings }
 // A position in `Glosses.all`.
 pub type GlossId = u32
 
+// What each use of a gloss needs, apart from it so that it's seldom far from the processor.
+//
 // `lesson` is what the reader has to learn, if the standing says that there's anything. It's a
-// FormId, or a larger number of its own for a word with no forms.
-pub data Judged { gloss: Gloss, standing: Standing, lesson: u32 }
+// FormId, or a larger number of its own for a word with no forms. `changes` has bit `at % 64` for
+// the change at each position that one of the forms has had.
+pub data Verdict { standing: Standing, lesson: u32, changes: u64 }
 
 // Pass the same language and reader to every call.
 pub type Glosses {
-  pub readonly all: List<Judged>,
-  by_word: Map<Key, GlossId>,
-  by_likeness_and_word: Map<(CueId, GlossId), GlossId>,
+  pub readonly all: List<Gloss> = [],
+  pub readonly verdicts: List<Verdict> = [],
+  by_word: List<GlossId?> = [],
+  by_likeness_and_word: Map<(CueId, GlossId), GlossId> = Map(),
   numbered_words: Spellings,
 }
 
-pub fn Glosses.new() -> Glosses {
-  Glosses { all: [], by_word: Map(), by_likeness_and_word: Map(), numbered_words: Spellings() }
+pub fn Glosses.new() -> Glosses { Glosses { numbered_words: Spellings() } }
+
+// Returns a number for `Key.numbered`, for a spelling of any length.
+pub fn Glosses.number(edit self, word: Str) -> Size { @numbered_words.add(word) }
+
+// Returns the word's gloss when it has no cue. `serial` is a small number that only this word has.
+pub inline fn Glosses.alone(
+  edit self,
+  serial: Size,
+  key: Key,
+  may_have_changed: Bool,
+  language: Language,
+  reader: Reader,
+) -> GlossId {
+  @by_word.grow_to(serial + 1, none)
+  if @by_word[serial] is some(id) { return id }
+
+  id = @trace_back(key, may_have_changed, language, reader)
+  @by_word[serial] = id
+  id
 }
 
-// Returns a key for a spelling of any length.
-pub fn Glosses.numbered_key(edit self, word: Str) -> Key { Key.numbered(@numbered_words.add(word)) }
-
-// Returns the word's gloss when it has no cue.
-pub fn Glosses.alone(
+fn Glosses.trace_back(
   edit self,
   key: Key,
   may_have_changed: Bool,
   language: Language,
   reader: Reader,
 ) -> GlossId {
-  if @by_word.get(key) is some(id) { return id }
-
+  hint.no_inline()
   word: Text = if key.number() is some(number) {
     @numbered_words.at(number)
   } else {
@@ -46,9 +64,7 @@ pub fn Glosses.alone(
 
   worth_trying = if may_have_changed { language.changes[..] } else { language.changes[..0] }
   candidates = forms.trace_back(word, language.dictionary, worth_trying)
-  id = @add(word, none, candidates, language, reader)
-  @by_word[key] = id
-  id
+  @add(word, none, candidates, language, reader)
 }
 
 // Returns the gloss for `word` when it follows `cue`. That's `word` itself if the cue calls for
@@ -60,16 +76,14 @@ pub fn Glosses.after(
   language: Language,
   reader: Reader,
 ) -> GlossId {
-  if cue == no_cue { return word }
+  if not language.cues.may_call_for(cue, @verdicts[word].changes) { return word }
 
   likeness = language.cues.likeness(cue)
   if @by_likeness_and_word.get((likeness, word)) is some(id) { return id }
 
   var id = word
-  if @all[word].gloss.forms.any(
-    form => form.change is some(at) and language.cues.calls_for(cue, at)
-  ) {
-    alone = @all[word].gloss
+  if @all[word].forms.any(form => form.change is some(at) and language.cues.calls_for(cue, at)) {
+    alone = @all[word]
     id = @add(alone.word, language.cues.spelling(likeness), alone.forms, language, reader)
   }
 
@@ -95,6 +109,12 @@ fn Glosses.add(
   all_forms = language.dictionary.forms
   form = if reader.to_learn(gloss) is some(spelling) { all_forms.number_of(spelling) } else { none }
   lesson = u32(form else (all_forms.count() + @all.size))
-  @all.push(Judged { standing: reader.standing(gloss), lesson, gloss })
+  var made: u64 = 0
+  for candidate in candidates {
+    if candidate.change is some(at) { made |= u64(1) << (at % 64) }
+  }
+
+  @verdicts.push(Verdict { standing: reader.standing(gloss), lesson, changes: made })
+  @all.push(gloss)
   u32(@all.size - 1)
 }

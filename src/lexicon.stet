@@ -10,13 +10,11 @@ pub type Kind = formless | as_printed | changed | traced
 
 // A word that's :as_printed or :changed has one form, and `lesson` is its FormId. `label` is the
 // change's position plus 1, or 0 for none. Of a :traced word, the table only says whether it's
-// :known.
+// :known, and `lesson` is a number of the word's own, which is below `traced_count`.
 pub data Entry { lesson: u32 = 0, label: u16 = 0, kind: Kind, standing: Standing }
 
 // A word that isn't in a complete table.
 pub const stranger = Entry { kind: :formless, standing: :untraced }
-
-pub const to_trace = Entry { kind: :traced, standing: :new }
 
 pub data Slot { key: Key, entry: Entry }
 
@@ -35,6 +33,7 @@ const usual_words_per_form = 16
 pub type Lexicon {
   pub readonly is_complete: Bool,
   pub readonly slots: List<Slot>,
+  pub readonly traced_count: Size = 0,
   tags: List<u8>,
   homes: Size,
 }
@@ -95,8 +94,13 @@ fn Lexicon.with_room(words: Size, is_complete: Bool) -> Lexicon {
 inline fn Lexicon.add(edit self, key: Key, entry: Entry) {
   at = @position(key)
   if @tags[at] != 0 {
-    is_known = @slots[at].entry.standing is :known and entry.standing is :known
-    @slots[at].entry = Entry { kind: :traced, standing: if is_known { :known } else { :new } }
+    edit shared = @slots[at].entry
+    if shared.kind is not :traced {
+      shared = Entry { lesson: u32(@traced_count), kind: :traced, standing: shared.standing }
+      @traced_count += 1
+    }
+
+    if entry.standing is not :known { shared.standing = :new }
     return
   }
 
@@ -138,11 +142,25 @@ pub inline fn Lexicon.find(self, key: Key) -> Entry {
   if @tags[at] == 0 { stranger } else { @slots[at].entry }
 }
 
-// Returns the slot that most likely has the key, with no branch and without reading any slot. If
-// there's no likely one, it returns the first, which is cheap to read since it's read so often.
-pub inline fn Lexicon.guess(self, key: Key) -> Size {
+// Where a search for a key starts, and the tag that it looks for.
+pub type Probe { home: Size, tag: u8 }
+
+pub const no_probe = Probe { home: 0, tag: 0 }
+
+// Also starts to fetch the tags that `guess` will read.
+pub inline fn Lexicon.probe(self, key: Key) -> Probe {
   hash = key.hash()
   home = @home(hash)
-  matching = @tagged(home, tag_of(hash))
-  (home + first_set_bit(matching)) * Int(matching != 0)
+  @tags.prefetch(home)
+  @tags.prefetch(home + group_size - 1)
+  Probe { home, tag: tag_of(hash) }
+}
+
+// Returns the slot that most likely has the key, with no branch, and starts to fetch it. If there's
+// no likely one, it returns the first, which is cheap to read since it's read so often.
+pub inline fn Lexicon.guess(self, probe: Probe) -> Size {
+  matching = @tagged(probe.home, probe.tag)
+  slot = (probe.home + first_set_bit(matching)) * Int(matching != 0)
+  @slots.prefetch(slot)
+  slot
 }

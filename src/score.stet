@@ -7,33 +7,34 @@ pub data Score { words: Size, known: Size, to_learn: Size } where known <= words
 
 // Scores one story after another. A lesson is a form or a word that the reader has to learn. Its
 // lists are only scratch space.
-pub type Scorer { is_met: List<u8> = [], strangers: List<Key> = [], slots: List<u32> = [] }
+pub type Scorer { met: List<u64> = [], strangers: List<Key> = [], slots: List<u32> = [] }
 
 pub fn Scorer.new() -> Scorer { Scorer {} }
 
 // Scores the story that the tracer read last.
-pub fn Scorer.score(edit self, tracer: Tracer, study: Study) -> Score {
+pub simd fn Scorer.score(edit self, tracer: Tracer, study: Study) -> Score {
   found = tracer.uses()
   lessons = study.language.dictionary.forms.count() + tracer.glosses.all.size
-  @is_met.grow_to(lessons + 2, 0)
+  @met.clear()
+  @met.grow_to(lessons / 64 + 1, 0)
   @strangers.grow_to(found.size, no_key)
 
-  // This loop has no branch on the word. One that has no numbered lesson marks a spare one.
-  edit is_met = @is_met[..]
+  // This loop has no branch on the word. `met` has a bit for each numbered lesson.
+  edit met = @met[..]
   edit strangers = @strangers[..]
   var unknown = 0, to_learn = 0, stranger_count = 0
-  is_met[0] = 1
   for use in found {
     is_unknown = (use.entry.standing == :new) | (use.entry.standing == :untraced)
     is_stranger = use.entry.kind == :formless
-    lesson = (Int(use.entry.lesson) + 1) * Int(is_unknown & (not is_stranger))
-    to_learn += 1 - Int(replace(edit is_met[lesson], 1))
+    bit = u64(Int(is_unknown & (not is_stranger))) << (use.entry.lesson % 64)
+    edit bits = met[use.entry.lesson / 64]
+    to_learn += Int((bit & ~bits) != 0)
+    bits |= bit
     unknown += Int(is_unknown)
     strangers[stranger_count] = use.key
     stranger_count += Int(is_unknown & is_stranger)
   }
 
-  for use in found { is_met[Int(use.entry.lesson) + 1] = 0 }
   to_learn += count_distinct(strangers[..stranger_count], edit @slots)
   Score { words: tracer.word_count(), known: tracer.word_count() - unknown, to_learn }
 }

@@ -7,7 +7,7 @@ import ./glosses { GlossId, Glosses }
 import ./keys { Key, no_key }
 import ./language { Language }
 import ./letters
-import ./lexicon { Entry, Lexicon, stranger, to_trace }
+import ./lexicon { Entry, Lexicon, Probe, no_probe, stranger }
 import ./reader { Reader }
 import ./sieve { Sieve, Sifted }
 import ./words { Scan }
@@ -69,80 +69,81 @@ pub simd fn Tracer.read(edit self, story: [u8], study: Study) {
   @sifted.sift(@scan, study.sieve)
 
   @count = 0
-  var guesses: [Guess; batch_size] = [Guess { key: no_key, slot: 0 }; batch_size]
-  var missed = [u8(0); batch_size], unsettled = [u8(0); batch_size]
+  var batch = Batch {}
   for first in 0..@sifted.starts().size by batch_size {
     starts = @sifted.starts()[first..].first_items(batch_size)
-    size = starts.size
-    @found.grow_to(@count + size, no_use)
-    guess(@scan.folded, starts, study.lexicon, edit guesses[..size])
-    counts = check(
-      guesses[..size],
-      starts,
-      study,
-      edit @found[@count..@count + size],
-      edit missed,
-      edit unsettled,
-    )
-
-    for at in missed[..counts.missed] { @look_again(@count + at, story, study) }
-    for at in unsettled[..counts.unsettled] { @settle(@count + at, story, study) }
+    @found.grow_to(@count + starts.size, no_use)
+    batch.guess(@scan.folded, starts, study.lexicon)
+    counts = batch.check(starts, study, edit @found[@count..@count + starts.size])
+    for at in batch.chosen[..counts.missed] { @look_again(@count + at, story, study) }
+    unsettled = batch.choose_unsettled(@found[@count..@count + counts.kept], study.purpose)
+    for at in batch.chosen[..unsettled] { @settle(@count + at, story, study) }
     @count += counts.kept
   }
 }
 
-data Guess { key: Key, slot: Size }
+// Words that are looked up together. Each loop over them starts to fetch what the next will read.
+type Batch {
+  keys: [Key; batch_size] = [no_key; batch_size],
+  probes: [Probe; batch_size] = [no_probe; batch_size],
+  slots: [Size; batch_size] = [0; batch_size],
+  chosen: [u8; batch_size] = [0; batch_size],  // The positions of words that need more work.
+}
 
-inline fn guess(folded: [u8], starts: [Size], lexicon: Lexicon, edit guesses: [Guess]) {
-  require guesses.size == starts.size
+inline fn Batch.guess(edit self, folded: [u8], starts: [Size], lexicon: Lexicon) {
+  require starts.size <= batch_size
 
   for at, start in starts {
     key = Key.at(folded, start)
-    slot = lexicon.guess(key)
-    lexicon.slots.prefetch(slot)
-    guesses[at] = Guess { key, slot }
+    (@keys[at], @probes[at]) = (key, lexicon.probe(key))
   }
+
+  for at in 0..starts.size { @slots[at] = lexicon.guess(@probes[at]) }
 }
 
-data Counts { kept: Size, missed: Size, unsettled: Size }
+data Counts { kept: Size, missed: Size }
 
-// Fills `found` with the words that are wanted. Of those, `missed` gets the positions of the ones
-// whose guess was wrong, and `unsettled` of the others whose entry isn't the whole answer.
-inline fn check(
-  guesses: [Guess],
-  starts: [Size],
-  study: Study,
-  edit found: [Use],
-  edit missed: [u8; batch_size],
-  edit unsettled: [u8; batch_size],
-) -> Counts {
-  require guesses.size <= batch_size, starts.size == guesses.size, found.size == guesses.size
+// Fills `found` with the words that are wanted. It chooses those whose guess was wrong.
+inline fn Batch.check(edit self, starts: [Size], study: Study, edit found: [Use]) -> Counts {
+  require starts.size <= batch_size, found.size == starts.size
 
   (slots, purpose) = (study.lexicon.slots[..], study.purpose)
-  var kept: Size = 0, missed_count: Size = 0, unsettled_count: Size = 0
-  for at, guessed in guesses {
-    invariant kept <= at and missed_count <= at and unsettled_count <= at
+  var kept: Size = 0, missed: Size = 0
+  for at, start in starts {
+    invariant kept <= at and missed <= at
 
-    slot = slots[guessed.slot]
-    is_right = slot.key.matches(guessed.key)
-    found[kept] = Use { start: starts[at], key: guessed.key, entry: slot.entry }
-    missed[missed_count] = u8(kept)
-    unsettled[unsettled_count] = u8(kept)
-    missed_count += Int(not is_right)
-    unsettled_count += Int(is_right & is_unsettled(slot.entry, purpose))
-    kept += Int((not is_right) | is_wanted(slot.entry, purpose))
+    (key, slot) = (@keys[at], slots[@slots[at]])
+    is_wrong = not slot.key.matches(key)
+    found[kept] = Use { start, key, entry: slot.entry }
+    @chosen[missed] = u8(kept)
+    missed += Int(is_wrong)
+    kept += Int(is_wrong | is_wanted(slot.entry, purpose))
   }
 
-  Counts { kept, missed: missed_count, unsettled: unsettled_count }
+  Counts { kept, missed }
+}
+
+// Chooses the words whose entry isn't the whole answer, and returns how many there are.
+inline fn Batch.choose_unsettled(edit self, found: [Use], purpose: Purpose) -> Size {
+  require found.size <= batch_size
+
+  var unsettled: Size = 0
+  for at, use in found {
+    invariant unsettled <= at
+
+    @chosen[unsettled] = u8(at)
+    unsettled += Int(needs_cue(use.entry, purpose))
+  }
+
+  unsettled
 }
 
 inline fn is_wanted(entry: Entry, purpose: Purpose) -> Bool {
   (entry.standing != :known) | (purpose == :full_glossary)
 }
 
-inline fn is_unsettled(entry: Entry, purpose: Purpose) -> Bool {
-  needs_cue = (entry.kind == :changed) & (purpose != :score)
-  is_wanted(entry, purpose) & ((entry.kind == :traced) | needs_cue)
+inline fn needs_cue(entry: Entry, purpose: Purpose) -> Bool {
+  (entry.kind == :traced) | ((entry.kind == :changed) & (purpose != :score))
 }
 
 // Finds the entry of a word that wasn't in the slot that was guessed.
@@ -154,8 +155,6 @@ inline fn Tracer.look_again(edit self, at: Size, story: [u8], study: Study) {
     unusual = @look_up_printed(@found[at].start, story, study)
     (@found[at].key, @found[at].entry) = (unusual.key, unusual.entry)
   }
-
-  if is_unsettled(@found[at].entry, study.purpose) { @settle(at, story, study) }
 }
 
 fn Tracer.look_up_printed(edit self, start: Size, story: [u8], study: Study) -> Unusual {
@@ -167,7 +166,9 @@ fn Tracer.look_up_printed(edit self, start: Size, story: [u8], study: Study) -> 
   (key, entry) = if Key.of(spelled) is some(short) and study.lexicon.is_complete {
     (short, study.lexicon.find(short))
   } else {
-    (@glosses.numbered_key(spelled), to_trace)
+    number = @glosses.number(spelled)
+    lesson = u32(study.lexicon.traced_count + number)
+    (Key.numbered(number), Entry { lesson, kind: :traced, standing: :new })
   }
 
   answer = Unusual { key, entry, cue: study.language.cues.id_of(spelled) }
@@ -186,13 +187,13 @@ simd fn Tracer.settle(edit self, at: Size, story: [u8], study: Study) {
     return
   }
 
-  alone = @glosses.alone(key, may_have_changed, language, study.reader)
+  alone = @glosses.alone(entry.lesson, key, may_have_changed, language, study.reader)
   gloss = @glosses.after(cue, alone, language, study.reader)
-  judged = @glosses.all[gloss]
+  verdict = @glosses.verdicts[gloss]
   @found[at] = Use {
     start,
     key,
-    entry: Entry { lesson: judged.lesson, kind: :traced, standing: judged.standing },
+    entry: Entry { lesson: verdict.lesson, kind: :traced, standing: verdict.standing },
     cue: if gloss == alone { no_cue } else { cue },
     gloss,
   }

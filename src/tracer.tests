@@ -20,7 +20,7 @@ fn last_gloss(story: Str) -> Text {
   found: Text = match last.entry.kind {
     :formless => ""
     :as_printed | :changed => study.language.dictionary.forms.at(last.entry.lesson)
-    :traced => tracer.glosses.all[last.gloss].gloss.forms.map(each => each.form).join(" ")
+    :traced => tracer.glosses.all[last.gloss].forms.map(each => each.form).join(" ")
   }
 
   "{if last.cue == no_cue { "-" } else { study.language.cues.spelling(last.cue) }}: {found}"
