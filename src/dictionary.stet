@@ -39,16 +39,21 @@ pub inline fn Dictionary.prefetch_senses(self, form: Size) {
 }
 
 // One row of the dictionary. `written` is the form as the row has it, with any capitals.
-data Sense { form: FormId, written: Str, meaning: Str }
+data Sense { written: Str, meaning: Str }
 
-pub fn parse(text: Str) -> Dictionary {
-  var forms = Spellings(), all = List<Sense>()
-  most = text.count("\n") + 1
+// Returns none if there's no | in the row.
+inline fn Sense.of(row: Str) -> Sense? {
+  (written, meaning) = row.cut('|')
+  Sense { written: written.trim(), meaning: (try meaning).trim() }
+}
+
+pub simd fn parse(text: Str) -> Dictionary {
+  var forms = Spellings(), all = List<(FormId, Str)>()
+  most = text.bytes.count(byte => byte == '|')
   forms.reserve(most)
   all.reserve(most)
   for row in rows.rows(text) {
-    (before, some(after)) = row.text.cut('|') else fail row.mistake("expected FORM | MEANING")
-    (written, meaning) = (before.trim(), after.trim())
+    Sense { written, meaning } = Sense.of(row.text) else fail row.mistake("expected FORM | MEANING")
     if meaning.is_empty() { fail row.mistake("the meaning is missing") }
     form = if letters.is_plain(written) {
       forms.add(written)
@@ -56,17 +61,21 @@ pub fn parse(text: Str) -> Dictionary {
       forms.add(row.spelling(written))
     }
 
-    all.push(Sense { form, written, meaning })
+    all.push((form, row.text))
   }
 
-  if not all.is_sorted_by(sense => sense.form) { all.sort_by_int(sense => sense.form) }
+  if not all.is_sorted_by(row => row.0) { all.sort_by_int(row => row.0) }
 
-  var senses = "", ends = List<Size>.filled(forms.count() + 1, 0), first = 0
+  var senses = "", ends = List<Size>.filled(forms.count() + 1, 0), of_form = List<Sense>()
   senses.reserve(text.size + padding)
-  for at, sense in all {
-    if sense.form != all[first].form { first = at }
-    if not all[first..at].has(sense) { add_line(edit senses, sense) }
-    ends[sense.form + 1] = senses.size
+  for (form, row) in all {
+    sense = Sense.of(row) else panic("the row was read above")
+    if ends[form + 1] == 0 { of_form.clear() }
+    if of_form.has(sense) { continue }
+
+    of_form.push(sense)
+    add_line(edit senses, sense)
+    ends[form + 1] = senses.size
   }
 
   senses.add("\0".repeat(padding))

@@ -5,7 +5,35 @@ import printf
 import ./glossary { Writer }
 import ./group
 import ./score { Score, Scored, Scorer }
-import ./tracer { Study, Tracer }
+import ./tracer { Purpose, Study, Tracer }
+
+type Part = study | names
+type Opened { study: Study? = none, names: List<Text> = [] }
+
+// Reads the group's tables while another core lists its stories, unless some are chosen. A mistake
+// in a table is reported ahead of a failure to list.
+pub fn open(folder: Path, reader: Str, purpose: Purpose, chosen: [Text]) -> (Study, List<Text>) {
+  if not chosen.is_empty() { return (read_study(folder, reader, purpose), chosen.list()) }
+
+  Opened { study, names } = take cores.fold(
+    Part.all,
+    :in_order,
+    Opened {},
+    part => match part {
+      :study => Opened { study: read_study(folder, reader, purpose) }
+      :names => Opened { names: group.story_names(folder) }
+    },
+    (edit all, take part) => {
+      if part.study is none { all.names = take part.names } else { all.study = take part.study }
+    },
+  )
+
+  (study else panic("the fold read every part"), names)
+}
+
+fn read_study(folder: Path, reader: Str, purpose: Purpose) -> Study {
+  Study(group.read_language(folder), group.read_reader(folder, reader), purpose)
+}
 
 // Handing out work costs a few microseconds, which is too much to pay for each story's score.
 const stories_per_batch = 16

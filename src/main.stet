@@ -1,13 +1,12 @@
 // The darllen command: its arguments, its output and its exit codes.
 import cli
 import io
-import printf
 import system
-import unicode
 import ./group
 import ./library { OutputLost }
+import ./order_table
 import ./score { Scored }
-import ./tracer { Purpose, Study }
+import ./tracer { Purpose }
 
 // Traces the words of Welsh stories to their dictionary forms. GROUP is a folder that holds
 // dictionary.txt, changes.txt, readers/READER.txt and stories/.
@@ -23,36 +22,21 @@ data GlossaryOptions {
 Command is cli.Cli
 GlossaryOptions is cli.Cli
 
-fn read_study(folder: Path, reader_name: Str, purpose: Purpose) -> Study {
-  Study(group.read_language(folder), group.read_reader(folder, reader_name), purpose)
-}
-
 fn print_glossaries(folder: Path, reader_name: Str, chosen: [Text], with_known: Bool) {
-  study = read_study(folder, reader_name, if with_known { :full_glossary } else { :glossary })
-  names = if chosen.is_empty() { group.story_names(folder) } else { chosen.list() }
+  purpose: Purpose = if with_known { :full_glossary } else { :glossary }
+  (study, names) = library.open(folder, reader_name, purpose, chosen)
   library.print_glossaries(folder, names, study)
 }
 
 fn print_order(folder: Path, reader_name: Str) {
-  study = read_study(folder, reader_name, :score)
-  stories = library.scores(folder, group.story_names(folder), study)
-  library.print(order_table(score.reading_order(stories)))
+  stories = score_all(folder, reader_name)
+  library.print(order_table.of(score.reading_order(stories)))
 }
 
-fn order_table(stories: [Scored]) -> Text {
-  var lines: List<List<Text>> = [["#", "Known", "Words", "To learn", "Story"]]
-  for index, each in stories {
-    name = printf.replace_control_chars(each.story)
-    lines.push([
-      "{index + 1}",
-      each.score.percent(),
-      "{each.score.words}",
-      "{each.score.to_learn}",
-      name,
-    ])
-  }
-
-  unicode.format_table(lines, [:right, :right, :right, :right, :left])
+// The study is dropped on return, so that the table can have its memory.
+fn score_all(folder: Path, reader_name: Str) -> List<Scored> {
+  (study, names) = library.open(folder, reader_name, :score, chosen: [])
+  library.scores(folder, names, study)
 }
 
 fn run(command: Command) {

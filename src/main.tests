@@ -92,6 +92,13 @@ test "a file that can't be read is named" with scenarios {
   })
 }
 
+test "a mistake in a table is reported ahead of a missing folder" with scenarios {
+  with_group(() => {
+    write_file("h/dictionary.txt", "cath")
+    expect run_command("order h ann") == refusal(1, "dictionary.txt:1: expected FORM | MEANING")
+  })
+}
+
 test "of many stories, the first that can't be read is named" with scenarios {
   with_group(() => {
     for number in 10..90 { write_file("g/stories/{number}", "y") }
@@ -189,9 +196,15 @@ const gaps: List<Text> = [
 fn some_of(words: [Text]) -> List<Text> { words.filter(_ => Sim.below(3) != 0) }
 
 fn any_group() -> Group {
-  rules = pairs
-    .filter(_ => Sim.below(4) != 0)
-    .map(((from, to)) => Rule { name: "change", from, to, cues: some_of(cues) })
+  // This many prefixes are too many for the lexicon, so that every word is traced back.
+  prefixes = List.filled_by(sim.one_of([0, 0, 17]), at => (Text(), "a".repeat(at) + "n"))
+  rules = (pairs.filter(_ => Sim.below(4) != 0) + prefixes).map(((from, to)) => Rule {
+    name: "change",
+    from,
+    to,
+    cues: some_of(cues),
+  })
+
   Group {
     forms: some_of(forms),
     rules,

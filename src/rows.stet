@@ -8,16 +8,20 @@ pub data Mistake { line: Int, message: Text }
 
 pub data Row { line: Int, text: Str }
 
-// Returns the lines, apart from blank ones and comments, which start with #.
-pub fn rows(text: Str) -> List<Row> {
-  var found = List<Row>()
-  for index, line in text.lines() {
-    trimmed = line.trim()
-    if trimmed.is_empty() or trimmed.starts_with("#") { continue }
-    found.push(Row { line: index + 1, text: trimmed })
-  }
+pub type Rows { rest: Str?, line: Int = 0 }
 
-  found
+// Goes through the lines, apart from blank ones and comments, which start with #.
+pub fn rows(text: Str) -> Rows { Rows { rest: text.trim_prefix("\u{feff}") } }
+
+pub Rows is Iterator {
+  fn next(edit self) -> Row? {
+    loop {
+      (line, rest) = (try @rest).cut('\n')
+      (@rest, @line) = (rest, @line + 1)
+      text = line.trim()
+      if not text.is_empty() and text[0] != '#' { return Row { line: @line, text } }
+    }
+  }
 }
 
 pub fn Row.mistake(self, message: Str) -> Mistake { Mistake { line: @line, message } }
@@ -42,7 +46,7 @@ fn is_one_word(text: Str) -> Bool {
   is_whole
 }
 
-expect rows("# a comment\r\n\n a | b \r\nc")
+expect rows("# a comment\r\n\n a | b \r\nc").list()
   == [Row { line: 3, text: "a | b" }, Row { line: 4, text: "c" }]
 
 expect ["tŷ", "mam-gu", "'r", "’n"].all(is_one_word)
