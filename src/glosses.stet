@@ -1,5 +1,4 @@
 // Traces back the words that the lexicon can't answer for, and remembers the answers.
-import hint
 import ./cues { CueId }
 import ./forms { Candidate, Gloss }
 import ./keys { Key }
@@ -55,7 +54,6 @@ fn Glosses.trace_back(
   language: Language,
   reader: Reader,
 ) -> GlossId {
-  hint.no_inline()
   word: Text = if key.number() is some(number) {
     @numbered_words.at(number)
   } else {

@@ -3,7 +3,6 @@
 //
 // Each `put` takes the offset where the page ends, and returns where it ends afterward. That keeps
 // the offset in a register.
-import hint
 import masks { bitmask_x32, first_set_bit }
 import ./dictionary { padding }
 import ./keys { Key }
@@ -38,10 +37,7 @@ inline fn Page.room(edit self, end: Size, size: Size) -> edit [u8] {
   @bytes[end..end + size]
 }
 
-fn Page.grow(edit self, size: Size) {
-  hint.no_inline()
-  @bytes.grow_to(size + 4096, 0)
-}
+fn Page.grow(edit self, size: Size) { @bytes.grow_to(size + 4096, 0) }
 
 pub fn Page.put(edit self, end: Size, text: [u8]) -> Size {
   @room(end, text.size).copy_from(text)

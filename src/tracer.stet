@@ -1,7 +1,6 @@
 // Traces every word of a story. Most are looked up in the lexicon, in short loops with no branch on
 // the word, and the few that need more are set aside for loops of their own. A Tracer can be used
 // for one story after another.
-import hint
 import ./cues { CueId, no_cue }
 import ./glosses { GlossId, Glosses }
 import ./keys { Key, no_key }
@@ -158,7 +157,6 @@ inline fn Tracer.look_again(edit self, at: Size, story: [u8], study: Study) {
 }
 
 fn Tracer.look_up_printed(edit self, start: Size, story: [u8], study: Study) -> Unusual {
-  hint.no_inline()
   printed = @scan.printed(story, start)
   if @unusual_words.get(printed) is some(answer) { return answer }
 

@@ -4,7 +4,6 @@
 // A word is a run of letters, each with any marks that follow it. A hyphen between two letters is
 // part of the word, as in mam-gu. An apostrophe between two letters starts a new word, so mae'r is
 // mae and 'r. A word's `start` is the offset of its first byte, or of a curly apostrophe's last.
-import hint
 import masks { bitmask_x64, clear_first_set_bit, first_set_bit }
 import unicode
 import cpu/simd512
@@ -152,7 +151,6 @@ fn is_letter_at(text: [u8], at: Size) -> Bool {
 // Adds the characters that start at the bits of `leads`. They're looked up in order, since a mark
 // depends on what's before it. `letter_before` is 1 if the block comes straight after a letter.
 fn Letters.with_others(self, rest: [u8], leads: u64, letter_before: u64) -> Letters {
-  hint.no_inline()
   var found = self, left = leads
   while left != 0 {
     at = first_set_bit(left)
