@@ -4,13 +4,16 @@ import ./cues { no_cue }
 import ./forms { Gloss }
 import ./language { Language }
 import ./page { Page, Pieces }
-import ./places { Places }
+import ./places { Place, Places }
 import ./reader { Standing }
 import ./tracer { Study, Tracer, Use }
+import ./words { Block }
 
-// The uses of one word with one cue. They're positions in the story's uses, chained by
-// `Writer.next`.
+// The uses of one word with one cue. `first` and `last` are positions in the story's uses.
 data Listing { first: u32, last: u32, count: u32 }
+
+// Where a use is, and the position of the next one in its listing.
+data Link { place: Place, next: u32 = 0 }
 
 // Writes one glossary after another, for one Tracer and one Study.
 pub type Writer {
@@ -19,8 +22,8 @@ pub type Writer {
   forms_by_gloss: List<Text> = [],  // Each is empty until it's needed.
   places: Places,
   page: Page,
-  slots: List<u32> = [],
-  next: List<u32> = [],
+  slots: List<u32> = [],   // A hash table of positions in `listings`, each plus 1.
+  links: List<Link> = [],  // One for each use.
   listings: List<Listing> = [],
   by_standing: List<List<u32>>,
 }
@@ -52,9 +55,8 @@ const lookahead = 8
 // Returns `title`, and then a section for each standing that has any words, for the story that the
 // tracer read last.
 pub simd fn Writer.write(edit self, title: Str, tracer: Tracer, study: Study) -> List<u8> {
-  (found, blocks, language) = (tracer.uses(), tracer.scan.blocks[..], study.language)
-  @gather(found, language)
-  @places.measure(blocks)
+  (found, language) = (tracer.uses(), study.language)
+  @gather(found, tracer.scan.blocks, language)
   var end = @page.put(0, title)
   for standing in Standing.all {
     section = @by_standing[Int(standing)][..]
@@ -78,8 +80,8 @@ pub simd fn Writer.write(edit self, title: Str, tracer: Tracer, study: Study) ->
       end = @page.put_count(@page.put_piece(end, @afters, use.cue), listing.count)
       var at = listing.first
       for _ in 0..listing.count {
-        end = @page.put_place(end, @places.of_word(blocks, found[at].start))
-        at = @next[at]
+        end = @page.put_place(end, @links[at].place)
+        at = @links[at].next
       }
 
       end = @page.put_line_end(end)
@@ -100,42 +102,55 @@ pub simd fn Writer.write(edit self, title: Str, tracer: Tracer, study: Study) ->
 }
 
 // Makes a listing for each word and cue, and sorts them by standing, in the order of first use.
-inline fn Writer.gather(edit self, found: [Use], language: Language) {
-  // This is a hash table of positions in `listings`, each plus 1.
-  size = 4 << found.size.bit_width()
-  @slots.clear()
-  @slots.grow_to(size, 0)
-  @next.grow_to(found.size, 0)
-  @listings.grow_to(found.size, Listing { first: 0, last: 0, count: 0 })
+inline fn Writer.gather(edit self, found: [Use], blocks: [Block], language: Language) {
+  @places.measure(blocks)
+  @links.grow_to(found.size, Link { place: Place { line: 1, column: 1 } })
+  @listings.clear()
   for edit section in @by_standing { section.clear() }
 
-  edit slots = @slots[..]
-  edit next = @next[..]
-  edit listings = @listings[..]
-  var count = 0
+  // A long story repeats itself, so its table starts no larger than a usual one's.
+  @clear_slots(4 << min(found.size.bit_width(), 12))
   for position, use in found {
-    var at = Int((use.key.hash() ^ (u64(use.cue) <<% 54)).mul_high(u64(size)))
-    while slots[at] != 0 and not is_listed_with(use, found[listings[slots[at] - 1].first]) {
-      at = (at + 1) & (size - 1)
-    }
-
-    if slots[at] == 0 {
-      language.dictionary.prefetch_form(use.entry.lesson)
-      listings[count] = Listing { first: u32(position), last: u32(position), count: 1 }
-      @by_standing[Int(use.entry.standing)].push(u32(count))
-      count += 1
-      slots[at] = u32(count)
-    } else {
-      edit listing = listings[slots[at] - 1]
-      next[listing.last] = u32(position)
+    @links[position].place = @places.of_word(blocks, use.start)
+    at = @slot_of(use, found)
+    if @slots[at] != 0 {
+      edit listing = @listings[@slots[at] - 1]
+      @links[listing.last].next = u32(position)
       listing.last = u32(position)
       listing.count += 1
+      continue
     }
+
+    language.dictionary.prefetch_form(use.entry.lesson)
+    @by_standing[Int(use.entry.standing)].push(u32(@listings.size))
+    @listings.push(Listing { first: u32(position), last: u32(position), count: 1 })
+    @slots[at] = u32(@listings.size)
+    if 4 * @listings.size > @slots.size { @grow_slots(found) }
   }
 }
 
-inline fn is_listed_with(use: Use, other: Use) -> Bool {
-  use.key.matches(other.key) & (use.cue == other.cue)
+fn Writer.clear_slots(edit self, size: Size) {
+  @slots.clear()
+  @slots.grow_to(size, 0)
+}
+
+fn Writer.grow_slots(edit self, found: [Use]) {
+  @clear_slots(2 * @slots.size)
+  for index in 0..@listings.size {
+    @slots[@slot_of(found[@listings[index].first], found)] = u32(index + 1)
+  }
+}
+
+// Returns the slot that has the use's listing, or else the empty one where it belongs.
+inline fn Writer.slot_of(self, use: Use, found: [Use]) -> Size {
+  var at = Int((use.key.hash() ^ (u64(use.cue) <<% 54)).mul_high(u64(@slots.size)))
+  while @slots[at] != 0 {
+    listed = found[@listings[@slots[at] - 1].first]
+    if use.key.matches(listed.key) & (use.cue == listed.cue) { break }
+    at = (at + 1) & (@slots.size - 1)
+  }
+
+  at
 }
 
 // Returns a line for each sense of each form, with a star on the likeliest.

@@ -46,3 +46,13 @@ test "known words are listed only on request" {
 test "a meaning can't send codes to the terminal" {
   expect glossary_of("tŷ", known: "").ends_with("* Tŷ: a\u{fffd}house\n")
 }
+
+test "a story with thousands of different words lists each once" {
+  all = List.filled_by(
+    4200,
+    at => Text.from_chars("{at}".char_list().map(c => Char(u8(Int(c) + 0xb0)))),
+  )
+  listed = glossary_of((all + all).join("\n"), known: "")
+  expect listed.lines()[2..].map(line => "{line}")
+    == List.filled_by(4200, at => "  {all[at]}  ×2 at {at + 1}:1 {at + 4201}:1")
+}

@@ -84,7 +84,21 @@ pub inline fn Page.put_place(edit self, end: Size, place: Place) -> Size {
 }
 
 fn Page.put_far_place(edit self, end: Size, place: Place) -> Size {
-  @put(end, " {place.line}:{place.column}")
+  edit room = @room(end, 48)
+  room[0] = ' '
+  colon = write_number(edit room, 1, place.line)
+  room[colon] = ':'
+  end + write_number(edit room, colon + 1, place.column)
+}
+
+fn write_number(edit room: [u8], at: Size, number: Size) -> Size {
+  if number < numerals.size { return write_numeral(edit room, at, number) }
+
+  // The last four digits keep their leading zeros.
+  end = write_number(edit room, at, number / numerals.size)
+  digits = numerals[number % numerals.size]
+  room.store_le32(end, (digits << (digits.leading_zeros() / 8 * 8)) | 0x3030_3030)
+  end + 4
 }
 
 // Each number's digits, with the first in the low byte.
@@ -132,7 +146,7 @@ pub inline fn Page.put_senses(
 }
 
 test "numbers of every length are written in full" {
-  numbers = [1, 9, 10, 99, 100, 999, 1000, 9999, 10_000, 12_345_678_901]
+  numbers = [1, 9, 10, 99, 100, 999, 1000, 9999, 10_000, 10_203, 12_345_678_901]
   (line, column) = (each(numbers), each(numbers))
   var page = Page()
   end = page.put_place(page.put_count(0, line), Place { line, column })
