@@ -2,6 +2,7 @@
 import printf
 import ./cues { no_cue }
 import ./forms { Gloss }
+import ./glosses { GlossId }
 import ./language { Language }
 import ./page { Page, Pieces }
 import ./places { Place, Places }
@@ -15,11 +16,16 @@ data Listing { first: u32, last: u32, count: u32 }
 // Where a use is, and the position of the next one in its listing.
 data Link { place: Place, next: u32 = 0 }
 
+data Span { start: Size = 0, end: Size = 0 }
+
+// The lines that follow each gloss's heading. A gloss's span is empty until it's needed.
+type GlossLines { text: Text = "", spans: List<Span> = [] }
+
 // Writes one glossary after another, for one Tracer and one Study.
 pub type Writer {
-  afters: Pieces,                   // By CueId.
-  labels: Pieces,                   // By an Entry's label.
-  forms_by_gloss: List<Text> = [],  // Each is empty until it's needed.
+  afters: Pieces,  // By CueId.
+  labels: Pieces,  // By an Entry's label.
+  gloss_lines: GlossLines = GlossLines {},
   places: Places,
   page: Page,
   slots: List<u32> = [],   // A hash table of positions in `listings`, each plus 1.
@@ -56,6 +62,7 @@ const lookahead = 8
 // tracer read last.
 pub simd fn Writer.write(edit self, title: Str, tracer: Tracer, study: Study) -> List<u8> {
   (found, language) = (tracer.uses(), study.language)
+  @gloss_lines.spans.grow_to(tracer.glosses.all.size + 1, Span {})
   @gather(found, tracer.scan.blocks, language)
   var end = @page.put(0, title)
   for standing in Standing.all {
@@ -66,12 +73,13 @@ pub simd fn Writer.write(edit self, title: Str, tracer: Tracer, study: Study) ->
 
     end = @page.put(end, "\n{standing.heading}\n")
     for index, position in section {
-      ahead = @listings[section[min(index + lookahead, section.size - 1)]]
-      language.dictionary.prefetch_senses(found[ahead.first].entry.lesson)
+      ahead = found[@listings[section[min(index + lookahead, section.size - 1)]].first]
+      language.dictionary.prefetch_senses(ahead.entry.lesson)
+      @gloss_lines.text.bytes.prefetch(@gloss_lines.spans[ahead.gloss].start)
 
       listing = @listings[position]
       use = found[listing.first]
-      end = if use.entry.kind is :traced {
+      end = if use.key.number() is not none {
         @page.put(@page.put(end, "  "), tracer.glosses.all[use.gloss].word)
       } else {
         @page.put_word(end, use.key)
@@ -86,11 +94,8 @@ pub simd fn Writer.write(edit self, title: Str, tracer: Tracer, study: Study) ->
 
       end = @page.put_line_end(end)
       if use.entry.kind is :traced {
-        @forms_by_gloss.grow_to(use.gloss + 1, "")
-        edit lines = @forms_by_gloss[use.gloss]
-        if lines.is_empty() { lines = form_lines(tracer.glosses.all[use.gloss], language) }
-
-        end = @page.put(end, lines)
+        span = @gloss_lines.span_of(use.gloss, tracer, language)
+        end = @page.put(end, @gloss_lines.text.bytes[span.start..span.end])
       } else if use.entry.kind is not :formless {
         (senses, size) = language.dictionary.padded_senses_of(use.entry.lesson)
         end = @page.put_senses(end, senses, size, @labels, use.entry.label)
@@ -122,6 +127,7 @@ inline fn Writer.gather(edit self, found: [Use], blocks: [Block], language: Lang
     }
 
     language.dictionary.prefetch_form(use.entry.lesson)
+    @gloss_lines.spans.prefetch(use.gloss)
     @by_standing[Int(use.entry.standing)].push(u32(@listings.size))
     @listings.push(Listing { first: u32(position), last: u32(position), count: 1 })
     @slots[at] = u32(@listings.size)
@@ -153,9 +159,18 @@ inline fn Writer.slot_of(self, use: Use, found: [Use]) -> Size {
   at
 }
 
-// Returns a line for each sense of each form, with a star on the likeliest.
-fn form_lines(gloss: Gloss, language: Language) -> Text {
-  var out = ""
+inline fn GlossLines.span_of(edit self, id: GlossId, tracer: Tracer, language: Language) -> Span {
+  if @spans[id].end == 0 {
+    start = @text.size
+    add_forms(edit @text, tracer.glosses.all[id], language)
+    @spans[id] = Span { start, end: @text.size }
+  }
+
+  @spans[id]
+}
+
+// Adds a line for each sense of each form, with a star on the likeliest.
+fn add_forms(edit out: Text, gloss: Gloss, language: Language) {
   for index, candidate in gloss.forms {
     star = if index < gloss.likeliest { "*" } else { " " }
     form = language.dictionary.forms.number_of(candidate.form) else panic("a candidate is a form")
@@ -163,6 +178,4 @@ fn form_lines(gloss: Gloss, language: Language) -> Text {
       out.add("    {star} {sense}{line_end(language, candidate.change)}")
     }
   }
-
-  out
 }

@@ -11,6 +11,11 @@ import ./places { Place }
 // How many bytes are copied at once.
 const stride = padding
 
+// These are stored as numbers, since copying a few bytes is a call.
+const spaces = "  ".bytes.load_le64_padded()
+const at_word = " at".bytes.load_le64_padded()
+const star = "    * ".bytes.load_le64_padded()
+
 // Texts in one buffer, which has a stride of zeros at its end. `ends` starts with a 0.
 pub type Pieces { bytes: List<u8>, ends: List<Size> }
 
@@ -56,7 +61,7 @@ pub inline fn Page.put_piece(edit self, end: Size, pieces: Pieces, number: Size)
 // Puts "  cath".
 pub inline fn Page.put_word(edit self, end: Size, word: Key) -> Size {
   edit room = @room(end, 18)
-  room[..2].copy_from("  ")
+  room.store_le16(0, u16.wrap(spaces))
   room.store_le64(2, word.low)
   room.store_le64(10, word.high)
   end + 2 + word.size()
@@ -68,7 +73,7 @@ pub inline fn Page.put_count(edit self, end: Size, count: Size) -> Size {
 
   edit room = @room(end, 16)
   size = write_numeral(edit room, 0, count)
-  room[size..size + 3].copy_from(" at")
+  room.store_le64(size, at_word)
   end + size + 3
 }
 
@@ -127,7 +132,7 @@ pub inline fn Page.put_senses(
 ) -> Size {
   var end = start, at: Size = 0
   while at < size {
-    @room(end, 8).copy_from("    *   ")
+    @room(end, 8).store_le64(0, star)
     end += 6
     loop {
       part = senses[at..at + stride]
