@@ -27,7 +27,6 @@ pub type Writer {
   labels: Pieces,  // By an Entry's label.
   gloss_lines: GlossLines = GlossLines {},
   places: Places,
-  page: Page,
   slots: List<u32> = [],   // A hash table of positions in `listings`, each plus 1.
   links: List<Link> = [],  // One for each use.
   listings: List<Listing> = [],
@@ -44,7 +43,6 @@ pub fn Writer.new(language: Language) -> Writer {
       line_end(language, Size.of(label - 1))
     })),
     places: Places(),
-    page: Page(),
     by_standing: List.filled(Standing.all.size, List<u32>()),
   }
 }
@@ -58,20 +56,26 @@ fn line_end(language: Language, change: Size?) -> Text {
 // How many listings ahead a form's senses are fetched from memory.
 const lookahead = 8
 
-// Returns `title`, and then a section for each standing that has any words, for the story that the
-// tracer read last.
-pub simd fn Writer.write(edit self, title: Str, tracer: Tracer, study: Study) -> List<u8> {
+// Writes `title`, and then a section for each standing that has any words, for the story that the
+// tracer read last. Returns where the page ends.
+pub simd fn Writer.write(
+  edit self,
+  title: Str,
+  tracer: Tracer,
+  study: Study,
+  edit page: Page,
+) -> Size {
   (found, language) = (tracer.uses(), study.language)
   @gloss_lines.spans.grow_to(tracer.glosses.all.size + 1, Span {})
   @gather(found, tracer.scan.blocks, language)
-  var end = @page.put(0, title)
+  var end = page.put(0, title)
   for standing in Standing.all {
     section = @by_standing[Int(standing)][..]
     if section.is_empty() or (standing is :known and study.purpose is not :full_glossary) {
       continue
     }
 
-    end = @page.put(end, "\n{standing.heading}\n")
+    end = page.put(end, "\n{standing.heading}\n")
     for index, position in section {
       ahead = found[@listings[section[min(index + lookahead, section.size - 1)]].first]
       language.dictionary.prefetch_senses(ahead.entry.lesson)
@@ -80,30 +84,30 @@ pub simd fn Writer.write(edit self, title: Str, tracer: Tracer, study: Study) ->
       listing = @listings[position]
       use = found[listing.first]
       end = if use.key.number() is not none {
-        @page.put(@page.put(end, "  "), tracer.glosses.all[use.gloss].word)
+        page.put(page.put(end, "  "), tracer.glosses.all[use.gloss].word)
       } else {
-        @page.put_word(end, use.key)
+        page.put_word(end, use.key)
       }
 
-      end = @page.put_count(@page.put_piece(end, @afters, use.cue), listing.count)
+      end = page.put_count(page.put_piece(end, @afters, use.cue), listing.count)
       var at = listing.first
       for _ in 0..listing.count {
-        end = @page.put_place(end, @links[at].place)
+        end = page.put_place(end, @links[at].place)
         at = @links[at].next
       }
 
-      end = @page.put_line_end(end)
+      end = page.put_line_end(end)
       if use.entry.kind is :traced {
         span = @gloss_lines.span_of(use.gloss, tracer, language)
-        end = @page.put(end, @gloss_lines.text.bytes[span.start..span.end])
+        end = page.put(end, @gloss_lines.text.bytes[span.start..span.end])
       } else if use.entry.kind is not :formless {
         (senses, size) = language.dictionary.padded_senses_of(use.entry.lesson)
-        end = @page.put_senses(end, senses, size, @labels, use.entry.label)
+        end = page.put_senses(end, senses, size, @labels, use.entry.label)
       }
     }
   }
 
-  @page.up_to(end).list()
+  end
 }
 
 // Makes a listing for each word and cue, and sorts them by standing, in the order of first use.

@@ -13,8 +13,9 @@ fn glossary_of(story: Str, known: Str, with_known: Bool = false) -> Text {
   study = Study(welsh, reader.parse(known), if with_known { :full_glossary } else { :glossary })
   var tracer = Tracer()
   tracer.read(story, study)
-  var writer = Writer(study.language)
-  writer.write("", tracer, study).utf8_lossy()
+  var writer = Writer(study.language), page = Page()
+  end = writer.write("", tracer, study, edit page)
+  page.up_to(end).utf8_lossy()
 }
 
 test "a word has an entry for each order of its forms, and every entry shows them all" {

@@ -4,6 +4,7 @@ import io
 import printf
 import ./glossary { Writer }
 import ./group
+import ./page { Page }
 import ./score { Score, Scored, Scorer }
 import ./tracer { Purpose, Study, Tracer }
 
@@ -46,14 +47,19 @@ fn Desk.read(edit self, folder: Path, name: Str, study: Study) -> Score {
   @scorer.score(@tracer, study)
 }
 
-// The desks that no core is using. There are never more desks than cores.
-port type Shelf { spare: List<Desk> = [] }
+// The desks and pages that aren't in use. There are never more desks than cores. A page leaves its
+// desk to wait for its turn to be printed.
+port type Shelf { spare: List<Desk> = [], pages: List<Page> = [] }
 
 locked port Desks = Shelf
 
 pub fn Shelf.take_desk(edit self) -> Desk? { @spare.pop() }
 
 pub fn Shelf.put_back(edit self, take desk: Desk) { @spare.push(desk) }
+
+pub fn Shelf.take_page(edit self) -> Page { @pages.pop() else Page() }
+
+pub fn Shelf.put_back_page(edit self, take page: Page) { @pages.push(page) }
 
 fn at_a_desk<R: Owned, E>(study: Study, work: fn(edit Desk) -> R fails E) -> R fails E {
   var desk = Desks.take_desk()
@@ -94,9 +100,15 @@ pub fn print_glossaries(folder: Path, names: [Text], study: Study) {
         summary = desk.read(folder, names[index], study).summary()
         gap = if index == 0 { "" } else { "\n" }
         title = "{gap}== {printf.replace_control_chars(names[index])}: {summary}\n"
-        desk.writer.write(title, desk.tracer, study)
+        var page = Desks.take_page()
+        end = desk.writer.write(title, desk.tracer, study, edit page)
+        (page, end)
       }),
-      (edit _, take text) => print(text),
+      (edit _, take written) => {
+        (page, end) = take written
+        print(page.up_to(end))
+        Desks.put_back_page(page)
+      },
     )
   }
 }

@@ -53,9 +53,10 @@ def write_group(folder):
     return stories
 
 
-def run(*arguments):
+def run(*arguments, cores=4):
     start = time.monotonic()
-    output = subprocess.run([os.environ["PROGRAM"], *arguments], check=True, stdout=subprocess.PIPE)
+    command, settings = [os.environ["PROGRAM"], *arguments], {**os.environ, "STET_CORES": str(cores)}
+    output = subprocess.run(command, env=settings, check=True, stdout=subprocess.PIPE)
     print(f"{' '.join(arguments)}: {time.monotonic() - start:.2f} s")
     return output.stdout.decode()
 
@@ -84,4 +85,6 @@ def check_one_long_line(stories):
 library = write_group(Path("group"))
 check_order(library)
 assert len(re.findall("^== ", run("glossary", "group", "ann"), re.MULTILINE)) == STORIES
+for each in ["order", "glossary"]:
+    assert run(each, "group", "ann") == run(each, "group", "ann", cores=1)
 check_one_long_line(library)
