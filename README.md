@@ -53,24 +53,38 @@ usual Welsh ones. *Mae'r* is two words, `mae` and `'r`, while *mam-gu* is one.
 
 ## What's proved, and what's tested
 
+Nearly every word is looked up in a table, the lexicon, that's made from the dictionary and the
+changes. A word is traced back if it has several forms or is over 15 bytes long.
+
 Proved, for every input:
-- Tracing a word through a table of changes finds exactly the dictionary forms that give that word,
-  as it stands or by one change.
+- Tracing a word back through a table of changes finds exactly the forms that the dictionary says it
+  has and that give that word, as it stands or by one change.
 - Ranking loses no form and adds none, and puts them in the order that's described above.
-- A traced word is classed as known, and so can be left out of a glossary, exactly when the reader
-  knows all of its forms, or lists the word itself if it has none.
+- A word that's traced back is classed as known, and so can be left out of a glossary, exactly when
+  the reader knows all of its forms, or lists the word itself if it has none.
 - Given the stories' counts, the order has each story once, and never puts one ahead of a story with
   a larger known share. The share is 100.0% only if every word was counted as known.
 
 Only tested:
-- The SIMD scan finds the same words as a plain scan, at every place near a block's edge.
-- The mask of openings, which decides whether the changes are tried on a word, never skips a word
-  that has changed.
-- Reading the files, ignoring case, finding the word before, caching, counting, positions and the
-  printed text. Both commands are compared with a slow model on generated groups, and the built
-  program's counts and positions with a regular expression's on a million words.
+- The lexicon gives the same form and class as tracing the word back would. Most of a glossary rests
+  on this, including which words are left out as known.
+- The SIMD scan finds the same words and places as a plain scan, at every place near a block's edge,
+  and refuses just the text that isn't UTF-8.
+- The mask of openings never skips a word that has changed. It decides whether the word before is
+  looked at, and whether the changes are tried on a word that's traced back.
+- The sieve, which counts short known words without looking them up, drops no other word.
+- Reading the files, looking a form up, ignoring case, finding the word before, caching, counting,
+  positions and the printed text. Both commands are compared with a slow model on generated groups,
+  and the built program's counts and positions with a regular expression's on a million words.
 
 Indexes and sums that aren't proved safe are checked at run time.
 
-On one core, a library of 15 million words (80 MB) with a 50,000-form dictionary takes about a second
-to order, and about four to write every glossary. The scan itself reads about 1 GB a second.
+## Speed
+
+`darllen` uses every core, or as many as `STET_CORES` says. On four, a library of 30 million words
+(181 MB) with a 50,000-form dictionary takes about 0.25 s and 28 MB to order, and about 0.6 s and
+35 MB to write every glossary (513 MB, not counting the time to store it).
+`slow/time.sh FOLDER tmp/darllen` makes such a library and times both commands.
+
+Stories in other scripts take several times as long, and so does a table of changes that makes more
+than 16 words of each form, since every word is then traced back.
