@@ -198,7 +198,10 @@ fn some_of(words: [Text]) -> List<Text> { words.filter(_ => Sim.below(3) != 0) }
 fn any_group() -> Group {
   // This many prefixes are too many for the lexicon, so that every word is traced back.
   prefixes = List.filled_by(sim.one_of([0, 0, 17]), at => (Text(), "a".repeat(at) + "n"))
-  rules = (pairs.filter(_ => Sim.below(4) != 0) + prefixes).map(((from, to)) => Rule {
+
+  // These fit no form, and push the others past the 64 changes that one word of bits can hold.
+  idle = List.filled_by(sim.one_of([0, 0, 60, 130]), at => ("x".repeat(at + 1), Text()))
+  rules = (idle + pairs.filter(_ => Sim.below(4) != 0) + prefixes).map(((from, to)) => Rule {
     name: "change",
     from,
     to,

@@ -15,6 +15,18 @@ test "repeats count toward the share, and a form is learned once" {
   expect scorer.score(tracer, study) == Score { words: 2, known: 0, to_learn: 2 }
 }
 
+test "unlisted words that differ in only two letters are each one to learn" {
+  // The two letters fall in a key's low half, across its middle, in its high half or past its end.
+  (opening, ending) =
+    each(("", "llanfairpwll"), ("llanfai", ""), ("llanfair", ""), ("n".repeat(15), ""))
+  letters = "abcdefgh".char_list()
+  story = letters.flat_map(a => letters.map(b => "{opening}{a}{b}{ending} ")).join("")
+  study = Study(Language(dictionary.parse(""), changes.parse("")), reader.parse(""), :score)
+  var tracer = Tracer(), scorer = Scorer()
+  tracer.read(story + story, study)
+  expect scorer.score(tracer, study) == Score { words: 128, known: 0, to_learn: 64 }
+}
+
 expect Score { words: 3, known: 2, to_learn: 1 }.percent() == "66.6%"
 expect Score { words: 100_000, known: 99_999, to_learn: 1 }.percent() == "99.9%"
 expect Score { words: 0, known: 0, to_learn: 0 }.percent() == "0.0%"

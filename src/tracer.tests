@@ -2,18 +2,20 @@ import ./changes
 import ./dictionary
 import ./reader
 
-fn small_study() -> Study {
+// `others` is how many changes come ahead of the two that matter. Only am calls for those.
+fn small_study(others: Size = 0) -> Study {
+  ahead = List.filled_by(others, at => "other {at} | x>z | am\n").join("")
   welsh = Language(
     dictionary.parse("dant | tooth\nnant | stream\ncath | cat"),
-    changes.parse("nasal | d>n | fy\nsoft | c>g | y 'r"),
+    changes.parse(ahead + "nasal | d>n | fy\nsoft | c>g | y 'r"),
   )
 
   Study(welsh, reader.parse(""), :glossary)
 }
 
 // Returns the gloss of the story's last word, as its cue and its forms.
-fn last_gloss(story: Str) -> Text {
-  study = small_study()
+fn last_gloss(story: Str, others: Size = 0) -> Text {
+  study = small_study(others)
   var tracer = Tracer()
   tracer.read(story, study)
   last = tracer.uses().last() else panic("the story has no words")
@@ -32,6 +34,14 @@ expect last_gloss("fy nant, y nant") == "-: nant dant"
 expect last_gloss("nant, fy NANT") == "fy: dant nant"
 expect last_gloss("Mae’r gath") == "'r: cath"
 expect last_gloss("y ci") == "-: "
+
+test "a cue calls for its own changes and no others, however long the table is" {
+  others = each(31, 32, 62, 63, 64, 65, 127, 128, 300)
+  expect last_gloss("fy nant", others) == "fy: dant nant"
+  expect last_gloss("y gath", others) == "y: cath"
+  expect last_gloss("{each("am", "y")} nant", others) == "-: nant dant"
+  expect last_gloss("{each("am", "fy")} gath", others) == "-: cath"
+}
 
 test "a cue reaches across spaces and one line's end, and nothing else" {
   expect last_gloss("fy{each("  ", "\t", "\r\n", " \n ", "\u{a0}")}nant") == "fy: dant nant"
