@@ -58,6 +58,7 @@ fn count_distinct(all: [Key], edit slots: List<u32>) -> Size {
 // Returns the share that's known in tenths of a percent, rounded down.
 pub fn Score.per_mille(self) -> Int {
   claim 0 <= result <= 1000
+  claim if @words == 0 { result == 0 } else { 0 <= 1000 * @known - result * @words < @words }
 
   // Nobody is told that they know all of a story when they don't.
   claim (result == 1000) == (@words > 0 and @known == @words)
@@ -79,15 +80,27 @@ spec fn is_better_known(a: Score, b: Score) -> Bool {
   a.known * max(b.words, 1) > b.known * max(a.words, 1)
 }
 
-// A story with no words has nothing to offer, so it goes last.
-fn comes_before(a: Score, b: Score) -> Bool {
-  if a.words == 0 or b.words == 0 { return a.words > b.words }
+// Says whether two stories are in the right order, given that neither is better known.
+spec fn settles_tie(first: Scored, second: Scored) -> Bool {
+  if (first.score.words == 0) != (second.score.words == 0) { return second.score.words == 0 }
+  if first.score.to_learn != second.score.to_learn {
+    return first.score.to_learn < second.score.to_learn
+  }
 
-  (a_share, b_share) = (i128(a.known) * b.words, i128(b.known) * a.words)
-  a_share > b_share or (a_share == b_share and a.to_learn < b.to_learn)
+  first.story <= second.story
 }
 
-// Puts the best-known stories first, and then those with less to learn. Ties keep their order.
+fn comes_before(first: Scored, second: Scored) -> Bool {
+  // A story with no words has nothing to offer, so it goes last.
+  (a, b) = (first.score, second.score)
+  if (a.words == 0) != (b.words == 0) { return b.words == 0 }
+
+  (a_share, b_share) = (i128(a.known) * b.words, i128(b.known) * a.words)
+  if a_share != b_share { return a_share > b_share }
+  if a.to_learn != b.to_learn { a.to_learn < b.to_learn } else { first.story < second.story }
+}
+
+// Puts the best-known stories first, and then those with less to learn.
 pub fn reading_order(stories: [Scored]) -> List<Scored> {
   claim is_permutation(result, stories)
   claim every later in 0..result.size {
@@ -96,7 +109,16 @@ pub fn reading_order(stories: [Scored]) -> List<Scored> {
     }
   }
 
+  // Among equal shares, stories with no words go last. The rest goes by fewest to learn, and then
+  // by name.
+  claim every later in 0..result.size {
+    every earlier in 0..later {
+      is_better_known(result[earlier].score, result[later].score)
+        or settles_tie(result[earlier], result[later])
+    }
+  }
+
   var ordered = copy stories
-  ordered.sort_with((a, b) => comes_before(a.score, b.score))
+  ordered.sort_with((a, b) => comes_before(a, b))
   ordered
 }

@@ -48,3 +48,8 @@ test "the order goes by the exact share, then by what there is to learn" {
   expect reading_order(stories).map(each => each.story)
     == ["just over half", "half", "half again", "half, more to learn", "all new", "empty"]
 }
+
+test "stories that tie go by name, whatever order they come in" {
+  stories = [scored("c", 0, 0, 0), scored("b", 1, 2, 1), scored("a", 2, 4, 1), scored("B", 0, 0, 0)]
+  expect reading_order(stories).map(each => each.story) == ["a", "b", "B", "c"]
+}
