@@ -14,7 +14,11 @@ pub const padding = 32
 // `ends` has a 0 and then the end of each form's lines.
 pub type Dictionary { pub readonly forms: Spellings, senses: Text, ends: List<Size> }
 
-pub fn Dictionary.has(self, form: Str) -> Bool { @forms.number_of(form) is not none }
+pub fn Dictionary.has(self, form: Str) -> Bool {
+  claim result == @forms.all.has(form.bytes)
+
+  @forms.number_of(form) is not none
+}
 
 // Returns a line such as "Mai: May" for each of the form's senses. They're safe to print.
 pub inline fn Dictionary.senses_of(self, form: FormId) -> Str {

@@ -32,7 +32,8 @@ fn undo(change: Change, word: Str) -> Text? {
 pub fn trace_back(word: Str, dictionary: Dictionary, changes: [Change]) -> List<Candidate> {
   // A form is suggested exactly when it's in the dictionary and it gives the word.
   claim every candidate: Candidate {
-    result.has(candidate) == (dictionary.has(candidate.form) and explains(candidate, word, changes))
+    result.has(candidate)
+      == (dictionary.forms.all.has(candidate.form.bytes) and explains(candidate, word, changes))
   }
 
   var found = List<Candidate>()
