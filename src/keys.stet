@@ -1,6 +1,6 @@
 // A short word's spelling, held as two numbers so that it's quick to hash and to compare.
 import masks { bitmask_x16, first_set_bit }
-import ./words { lowest_in_word }
+import ./words { lowest_in_word, unspelled, word_at }
 
 // The most bytes that a key's spelling can have.
 pub const longest = 15
@@ -10,19 +10,99 @@ pub data Key { low: u64, high: u64 }
 
 pub const no_key = Key { low: 0, high: 0 }
 
+// Every spelling passes this test, since it's UTF-8 and has no zero byte.
+pub spec fn is_spelled(word: [u8]) -> Bool {
+  every byte in word { byte != 0 and byte != unspelled }
+}
+
+pub proof fn text_is_spelled(text: [u8]) {
+  require is_utf8(text), not text.has(0)
+  claim is_spelled(text)
+}
+
+pub spec fn Key.byte(self, at: Int) -> u8 {
+  require 0 <= at < 16
+
+  if at < 8 { byte_of(@low, at) } else { byte_of(@high, at - 8) }
+}
+
+// Says whether the key has these bytes, and then zeros.
+pub spec fn Key.holds(self, word: [u8]) -> Bool {
+  word.size <= 16 and every at in 0..16 { @byte(at) == (word.get(at) else 0) }
+}
+
+pub spec fn Key.spells(self, word: [u8]) -> Bool {
+  opaque
+
+  word.size <= longest and is_spelled(word) and @holds(word)
+}
+
+// Two spellings never share a key, and no spelling has two.
+pub proof fn one_key_for_each_spelling(a: Key, a_word: [u8], b: Key, b_word: [u8]) {
+  about a.spells(a_word), b.spells(b_word)
+
+  require a.spells(a_word), b.spells(b_word)
+
+  claim (a == b) == (a_word == b_word)
+
+  if a_word == b_word { same_bytes(a, b) }
+  if a == b {
+    prove a.byte(a_word.size) == 0 and a.byte(b_word.size) == 0
+    prove a_word.size == b_word.size
+    prove every at in 0..a_word.size { a_word[at] == a.byte(at) and b_word[at] == a.byte(at) }
+  }
+}
+
+proof fn same_bytes(a: Key, b: Key) {
+  require every at in 0..16 { a.byte(at) == b.byte(at) }
+  claim a == b
+
+  prove every at in 0..8 { byte_of(a.low, at) == byte_of(b.low, at) } by {
+    prove a.byte(at) == b.byte(at)
+  }
+
+  prove every at in 0..8 { byte_of(a.high, at) == byte_of(b.high, at) } by {
+    prove a.byte(at + 8) == b.byte(at + 8)
+  }
+
+  same_word(a.low, b.low)
+  same_word(a.high, b.high)
+}
+
+proof fn same_word(a: u64, b: u64) {
+  require every at in 0..8 { byte_of(a, at) == byte_of(b, at) }
+  claim a == b by bits
+}
+
 // Returns none if the spelling is too long.
-pub inline fn Key.of(spelling: [u8]) -> Key? { Key.of_parts([], spelling) }
+pub inline fn Key.of(spelling: [u8]) -> Key? {
+  claim (result is none) == (spelling.size > longest)
+  claim if result is some(key) and is_spelled(spelling) { key.spells(spelling) }
+
+  Key.of_parts([], spelling)
+}
 
 // Returns the key of `opening + rest`.
 pub inline fn Key.of_parts(opening: [u8], rest: [u8]) -> Key? {
+  claim (result is none) == (opening.size + rest.size > longest)
+  claim if result is some(key) and is_spelled(opening + rest) { key.spells(opening + rest) }
+
   if opening.size + rest.size > longest { return none }
 
-  var low = rest.load_le64_padded(), high = rest[min(rest.size, 8)..].load_le64_padded()
-  for byte in reverse opening {
-    (low, high) = ((low <<% 8) | byte, (high <<% 8) | (low >> 56))
+  var key = Key { low: rest.load_le64_padded(), high: rest[min(rest.size, 8)..].load_le64_padded() }
+  for at, byte in reverse opening {
+    invariant key.holds(opening[at..] + rest)
+
+    key = key.with_first(byte)
   }
 
-  Key { low, high }
+  key
+}
+
+inline fn Key.with_first(self, byte: u8) -> Key {
+  claim result.byte(0) == byte and every at in 1..16 { result.byte(at) == @byte(at - 1) } by bits
+
+  Key { low: (@low <<% 8) | byte, high: (@high <<% 8) | (@low >> 56) }
 }
 
 // For each size, this has all the bits of that many bytes.
@@ -35,17 +115,47 @@ fn low_bytes(count: Int) -> u64 { ((u64(1) << (4 * count)) <<% (4 * count)) -% 1
 
 // Returns the first 16 bytes of the word at `start` in a scan's folded text.
 pub inline fn Key.at(folded: [u8], start: Size) -> Key {
+  claim start + 16 <= folded.size and result.holds(word_at(folded, start).first_items(16))
+
   bytes = folded[start..start + 16]
 
   // The first byte may be an apostrophe.
   ends = bitmask_x16(k => bytes[k] < lowest_in_word) & ~u16(1)
-  kept = first_bytes[first_set_bit(u64(ends) | 0x1_0000)]
-  Key { low: bytes.load_le64(0) & kept.low, high: bytes.load_le64(8) & kept.high }
+  size = first_set_bit(u64(ends) | 0x1_0000)
+  prove size == min(word_at(folded, start).size, 16)
+  proof {
+    loaded_word_has_bytes(bytes, 0)
+    loaded_word_has_bytes(bytes, 8)
+  }
+
+  Key { low: bytes.load_le64(0), high: bytes.load_le64(8) }.cut_to(size)
+}
+
+inline fn Key.cut_to(self, size: Size) -> Key {
+  require size <= 16
+  claim every at in 0..16 {
+    result.byte(at) == if at < size { @byte(at) } else { 0 }
+  }
+
+  kept = first_bytes[size]
+  prove every at in 0..16 {
+    kept.byte(at) == if at < size { 0xff } else { 0 }
+  } by {
+    cases size
+  }
+
+  prove every at in 0..16 {
+    Key { low: @low & kept.low, high: @high & kept.high }.byte(at) == @byte(at) & kept.byte(at)
+  } by bits
+
+  Key { low: @low & kept.low, high: @high & kept.high }
 }
 
 // Returns false if `Key.at` found a word that's too long, or has a letter that the scan didn't
 // spell.
 pub inline fn Key.is_spelling(self) -> Bool {
+  claim result == (@byte(15) == 0 and every at in 0..16 { @byte(at) != unspelled }) by bits
+
   (unspelled_bytes(@low) | unspelled_bytes(@high) | (@high >> 56)) == 0
 }
 
@@ -61,14 +171,26 @@ pub fn Key.number(self) -> Size? {
   if @high == u64.max_value() { Int(@low) } else { none }
 }
 
-pub inline fn Key.size(self) -> Int { (@low.bit_width() + 7) / 8 + (@high.bit_width() + 7) / 8 }
+pub inline fn Key.size(self) -> Int {
+  claim every word: List<u8> {
+    if @spells(word) { result == word.size }
+  }
+
+  (@low.bit_width() + 7) / 8 + (@high.bit_width() + 7) / 8
+}
 
 pub fn Key.spelling(self) -> Text {
+  claim every word: List<u8> {
+    if @spells(word) { result.bytes == word }
+  }
+
   concat([@low.le_bytes(), @high.le_bytes()])[..@size()].utf8() else panic("the key is a spelling")
 }
 
 // Like ==, with no branch between the halves.
 pub inline fn Key.matches(self, other: Key) -> Bool {
+  claim result == (self == other)
+
   ((@low ^ other.low) | (@high ^ other.high)) == 0
 }
 

@@ -27,6 +27,33 @@ pub const unspelled: u8 = 0xff
 // 16-bit offset from any block, with no check.
 pub const overhang = 0xffff + 8
 
+pub spec fn is_word_end(folded: [u8], start: Int, end: Int) -> Bool {
+  0 <= start < end <= folded.size
+    and (every at in start + 1..end { folded[at] >= lowest_in_word })
+    and (end == folded.size or folded[end] < lowest_in_word)
+}
+
+spec fn next_gap(folded: [u8], from: Int) -> Int {
+  require 1 <= from <= folded.size
+  decreases folded.size - from
+  claim is_word_end(folded, from - 1, result)
+
+  if from == folded.size or folded[from] < lowest_in_word {
+    from
+  } else {
+    next_gap(folded, from + 1)
+  }
+}
+
+// The bytes of the word at `start` in a folded text.
+pub spec fn word_at(folded: [u8], start: Int) -> [u8] {
+  claim if 0 <= start < folded.size {
+    is_word_end(folded, start, start + result.size) and result == folded[start..start + result.size]
+  }
+
+  if 0 <= start < folded.size { folded[start..next_gap(folded, start + 1)] } else { [] }
+}
+
 // `changed` has the openings that might have changed, and `columns` the characters that take room.
 pub data Block { starts: u64 = 0, changed: u64 = 0, line_ends: u64 = 0, columns: u64 = 0 }
 
