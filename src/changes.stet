@@ -6,6 +6,7 @@ import ./rows { Row }
 // Replaces the opening `from` with `to`. Either may be empty, as when gardd loses its g or afal
 // gains an h. `cues` has the words that call for this change in the word after them.
 pub data Change { name: Text, from: Text, to: Text, cues: Set<Text> }
+  where not to.has(0) and cues.all(cue => not cue.is_empty() and not cue.has(0))
 
 pub fn Change.label(self) -> Text { "{@name} {@from}>{@to}" }
 
