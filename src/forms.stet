@@ -8,7 +8,7 @@ import ./dictionary { Dictionary }
 pub data Candidate { form: Text, change: Size? }
 
 // Says whether making the change to `form` gives `word`.
-spec fn yields(change: Change, form: [u8], word: [u8]) -> Bool {
+pub spec fn yields(change: Change, form: [u8], word: [u8]) -> Bool {
   form.starts_with(change.from.bytes) and word == change.to.bytes + form[change.from.size..]
 }
 
@@ -16,6 +16,27 @@ spec fn explains(candidate: Candidate, word: Str, changes: [Change]) -> Bool {
   match candidate.change {
     none => candidate.form == word
     some(at) => at < changes.size and yields(changes[at], candidate.form.bytes, word.bytes)
+  }
+}
+
+// Says whether the candidate is in the dictionary, and gives the word.
+pub spec fn is_form_of(
+  candidate: Candidate,
+  word: Str,
+  dictionary: Dictionary,
+  changes: [Change],
+) -> Bool {
+  dictionary.forms.all.has(candidate.form.bytes) and explains(candidate, word, changes)
+}
+
+// The word as it stands counts as coming before the table's first change.
+spec fn row(candidate: Candidate) -> Int {
+  if candidate.change is some(at) { at } else { -1 }
+}
+
+pub spec fn is_in_table_order(candidates: [Candidate]) -> Bool {
+  every later in 0..candidates.size {
+    every earlier in 0..later { row(candidates[earlier]) < row(candidates[later]) }
   }
 }
 
@@ -32,9 +53,10 @@ fn undo(change: Change, word: Str) -> Text? {
 pub fn trace_back(word: Str, dictionary: Dictionary, changes: [Change]) -> List<Candidate> {
   // A form is suggested exactly when it's in the dictionary and it gives the word.
   claim every candidate: Candidate {
-    result.has(candidate)
-      == (dictionary.forms.all.has(candidate.form.bytes) and explains(candidate, word, changes))
+    result.has(candidate) == is_form_of(candidate, word, dictionary, changes)
   }
+
+  claim is_in_table_order(result)
 
   var found = List<Candidate>()
   if dictionary.has(word) { found.push(Candidate { form: word, change: none }) }
@@ -59,8 +81,33 @@ pub fn Candidate.fit(self, before: Text?, changes: [Change]) -> Fit {
   if before is some(word) and changes[at].cues.has(word) { :called_for } else { :uncalled }
 }
 
-spec fn is_called_for(candidate: Candidate, before: Text?, changes: [Change]) -> Bool {
-  candidate.change is some(at) and before is some(word) and changes[at].cues.has(word)
+pub spec fn is_called_for(candidate: Candidate, before: Text?, changes: [Change]) -> Bool {
+  candidate.change is some(at)
+    and at < changes.size
+    and before is some(word)
+    and changes[at].cues.has(word)
+}
+
+// The claims' own measure of a fit. Lower is likelier.
+pub spec fn grade(candidate: Candidate, before: Text?, changes: [Change]) -> Int {
+  if is_called_for(candidate, before, changes) {
+    0
+  } else if candidate.change is none {
+    1
+  } else {
+    2
+  }
+}
+
+// Says whether the forms go by fit and then by the table's order, so that none is there twice.
+spec fn is_in_order(forms: [Candidate], before: Text?, changes: [Change]) -> Bool {
+  every later in 0..forms.size {
+    every earlier in 0..later {
+      (first, second) =
+        (grade(forms[earlier], before, changes), grade(forms[later], before, changes))
+      first < second or (first == second and row(forms[earlier]) < row(forms[later]))
+    }
+  }
 }
 
 // Puts the likeliest candidates first. Those that fit equally well keep their order.
@@ -83,9 +130,35 @@ pub fn rank(candidates: [Candidate], before: Text?, changes: [Change]) -> List<C
     }
   }
 
+  claim if is_in_table_order(candidates) { is_in_order(result, before, changes) }
+
   candidates.sorted_by(candidate => candidate.fit(before, changes).rank)
 }
 
 // A word's possible forms, likeliest first. The first `likeliest` of them fit equally well.
 pub data Gloss { word: Text, forms: List<Candidate>, likeliest: Size }
   where likeliest <= forms.size and (likeliest > 0 or forms.is_empty())
+
+// Says whether the gloss has all of its word's forms, and nothing else.
+pub spec fn Gloss.is_complete(self, dictionary: Dictionary, changes: [Change]) -> Bool {
+  every candidate: Candidate {
+    @forms.has(candidate) == is_form_of(candidate, @word, dictionary, changes)
+  }
+}
+
+// Says whether the forms are in order, and `likeliest` covers just those that tie with the first.
+pub spec fn Gloss.is_ranked(self, before: Text?, changes: [Change]) -> Bool {
+  is_in_order(@forms, before, changes) and every at, form in @forms {
+    (at < @likeliest) == (grade(form, before, changes) == grade(@forms[0], before, changes))
+  }
+}
+
+pub fn Gloss.of(word: Str, candidates: [Candidate], before: Text?, changes: [Change]) -> Gloss {
+  claim result.word == word and is_permutation(result.forms, candidates)
+  claim if is_in_table_order(candidates) { result.is_ranked(before, changes) }
+
+  // allow(slow-guard): the check loops over one word's few forms, once for each gloss.
+  ranked = rank(candidates, before, changes)
+  worse = ranked.find_where(form => form.fit(before, changes) != ranked[0].fit(before, changes))
+  Gloss { word, forms: ranked, likeliest: worse else ranked.size }
+}

@@ -97,13 +97,7 @@ fn Glosses.add(
   language: Language,
   reader: Reader,
 ) -> GlossId {
-  changes = language.changes
-
-  // allow(slow-guard): the check loops over one word's few forms, once for each gloss.
-  ranked = forms.rank(candidates, cue, changes)
-  likeliest = ranked.count(form => form.fit(cue, changes) == ranked[0].fit(cue, changes))
-  gloss = Gloss { word, forms: ranked, likeliest }
-
+  gloss = Gloss.of(word, candidates, cue, language.changes)
   all_forms = language.dictionary.forms
   form = if reader.to_learn(gloss) is some(spelling) { all_forms.number_of(spelling) } else { none }
   lesson = u32(form else (all_forms.count() + @all.size))

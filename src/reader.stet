@@ -35,6 +35,15 @@ pub fn Reader.to_learn(self, gloss: Gloss) -> Text? {
 
   claim if result is some(word) { not @known.has(word) }
 
+  // Where unknown forms tie, it's the first of them.
+  claim if result is some(word) and gloss.forms.is_empty() { word == gloss.word }
+  claim every at in 0..gloss.likeliest {
+    form = gloss.forms[at].form
+    if not @known.has(form) and every earlier in 0..at { @known.has(gloss.forms[earlier].form) } {
+      result == some(form)
+    }
+  }
+
   if gloss.forms.is_empty() {
     return if @known.has(gloss.word) { none } else { gloss.word }
   }
@@ -50,6 +59,10 @@ pub fn Reader.standing(self, gloss: Gloss) -> Standing {
     } else {
       every candidate in gloss.forms { @known.has(candidate.form) }
     }
+
+  // The other sections.
+  claim (result == :untraced) == (gloss.forms.is_empty() and not @known.has(gloss.word))
+  claim (result == :new) == any at in 0..gloss.likeliest { not @known.has(gloss.forms[at].form) }
 
   if @to_learn(gloss) is not none {
     return if gloss.forms.is_empty() { :untraced } else { :new }
