@@ -22,46 +22,144 @@ pub type Glosses {
   pub readonly verdicts: List<Verdict> = [],
   by_word: List<GlossId?> = [],
   by_likeness_and_word: Map<(CueId, GlossId), GlossId> = Map(),
-  numbered_words: Spellings,
+  pub readonly numbered_words: Spellings,
 }
 
-pub fn Glosses.new() -> Glosses { Glosses { numbered_words: Spellings() } }
+// Says whether the verdict is the gloss's.
+pub spec fn Verdict.is_for(self, gloss: Gloss, language: Language, reader: Reader) -> Bool {
+  opaque
+
+  forms = language.dictionary.forms.all
+  @standing == reader.standing(gloss)
+    and (every form in gloss.forms {
+      if form.change is some(at) { has_bit(@changes, at % 64) }
+    })
+    and if reader.to_learn(gloss) is some(spelling) and not gloss.forms.is_empty() {
+      @lesson < forms.size and forms[@lesson] == spelling.bytes
+    } else {
+      @lesson >= forms.size
+    }
+}
+
+// Says whether this is the gloss that `word` should have when it follows `before`.
+pub spec fn Glosses.has(self, id: GlossId, word: Str, before: Text?, language: Language) -> Bool {
+  id < @all.size and @all[id].word == word and @all[id].is_ranked(before, language.changes)
+}
+
+// Says whether all that's remembered is right for this language and reader.
+pub spec fn Glosses.is_for(self, language: Language, reader: Reader) -> Bool {
+  @verdicts.size == @all.size
+    and (every id, gloss in @all {
+      gloss.is_complete(language.dictionary, language.changes)
+        and @verdicts[id].is_for(gloss, language, reader)
+    })
+    and (every entry in @by_word {
+      if entry is some(id) {
+        id < @all.size and @all[id].is_ranked(none, language.changes)
+      }
+    })
+    and every (cue, alone), id in @by_likeness_and_word {
+      alone < @all.size and @follows(id, alone, cue, language)
+    }
+}
+
+// Says whether `id` is the gloss for `alone`'s word after the cue, and is `alone` itself just when
+// the cue calls for none of its changes.
+pub spec fn Glosses.follows(
+  self,
+  id: GlossId,
+  alone: GlossId,
+  cue: CueId,
+  language: Language,
+) -> Bool {
+  require alone < @all.size
+
+  cue < language.cues.count()
+    and @has(id, @all[alone].word, language.cues.spelling(cue), language)
+    and (id != alone)
+      == any form in @all[alone].forms { form.change is some(at) and language.cues.lists(cue, at) }
+}
+
+// The word that `alone` was given with this serial number, if there's been one.
+pub spec fn Glosses.word_of(self, serial: Int) -> Text? {
+  id = try try @by_word.get(serial)
+  (try @all.get(id)).word
+}
+
+// Says whether the key stands for this word.
+pub spec fn Glosses.names(self, key: Key, word: Str) -> Bool {
+  key.spells(word.bytes)
+    or (key.high == u64.max_value() and @numbered_words.all.get(Int(key.low)) == word.bytes)
+}
+
+pub fn Glosses.new() -> Glosses {
+  claim every language: Language {
+    every reader: Reader { result.is_for(language, reader) }
+  }
+
+  claim every serial: Size { result.word_of(serial) is none }
+
+  Glosses { numbered_words: Spellings() }
+}
 
 // Returns a number for `Key.numbered`, for a spelling of any length.
-pub fn Glosses.number(edit self, word: Str) -> Size { @numbered_words.add(word) }
+pub fn Glosses.number(edit self, word: Str) -> Size {
+  claim @numbered_words.all.get(result) == word.bytes
+    and (old @numbered_words.all).is_prefix_of(@numbered_words.all)
+
+  @numbered_words.add(word)
+}
 
 // Returns the word's gloss when it has no cue. `serial` is a small number that only this word has.
 pub inline fn Glosses.alone(
   edit self,
   serial: Size,
   key: Key,
-  may_have_changed: Bool,
   language: Language,
   reader: Reader,
 ) -> GlossId {
+  claim (old @all).is_prefix_of(@all)
+  claim if (old self).is_for(language, reader) {
+    @is_for(language, reader)
+      and result < @all.size
+      and @all[result].is_ranked(none, language.changes)
+      and @word_of(serial) == @all[result].word
+      and (every other: Size {
+        other == serial or @word_of(other) == (old self).word_of(other)
+      })
+      and if (old self).word_of(serial) is some(word) {
+        @all[result].word == word
+      } else {
+        every word: Text {
+          if @names(key, word) { @all[result].word == word }
+        }
+      }
+  }
+
   @by_word.grow_to(serial + 1, none)
   if @by_word[serial] is some(id) { return id }
 
-  id = @trace_back(key, may_have_changed, language, reader)
+  id = @trace_back(key, language, reader)
   @by_word[serial] = id
   id
 }
 
-fn Glosses.trace_back(
-  edit self,
-  key: Key,
-  may_have_changed: Bool,
-  language: Language,
-  reader: Reader,
-) -> GlossId {
+fn Glosses.trace_back(edit self, key: Key, language: Language, reader: Reader) -> GlossId {
+  claim (old @all).is_prefix_of(@all) and result < @all.size
+  claim @all[result].is_ranked(none, language.changes)
+  claim every word: Text {
+    if @names(key, word) { @all[result].word == word }
+  }
+
+  claim if (old self).is_for(language, reader) { @is_for(language, reader) }
+
   word: Text = if key.number() is some(number) {
     @numbered_words.at(number)
   } else {
     key.spelling()
   }
 
-  worth_trying = if may_have_changed { language.changes[..] } else { language.changes[..0] }
-  candidates = forms.trace_back(word, language.dictionary, worth_trying)
+  candidates = forms.trace_back(word, language.dictionary, language.changes)
   @add(word, none, candidates, language, reader)
 }
 
@@ -74,6 +172,13 @@ pub fn Glosses.after(
   language: Language,
   reader: Reader,
 ) -> GlossId {
+  claim (old @all).is_prefix_of(@all)
+  claim if (old self).is_for(language, reader)
+      and word < old @all.size
+      and (old @all)[word].is_ranked(none, language.changes) {
+    @is_for(language, reader) and @follows(result, word, cue, language)
+  }
+
   if not language.cues.may_call_for(cue, @verdicts[word].changes) { return word }
 
   likeness = language.cues.likeness(cue)
@@ -97,16 +202,45 @@ fn Glosses.add(
   language: Language,
   reader: Reader,
 ) -> GlossId {
+  claim result == old @all.size and @all.size == result + 1 and (old @all).is_prefix_of(@all)
+  claim @all[result].word == word
+  claim if forms.is_in_table_order(candidates) { @all[result].is_ranked(cue, language.changes) }
+  claim if (old self).is_for(language, reader) and every candidate: Candidate {
+    candidates.has(candidate)
+      == forms.is_form_of(candidate, word, language.dictionary, language.changes)
+  } {
+    @is_for(language, reader)
+  }
+
   gloss = Gloss.of(word, candidates, cue, language.changes)
+  @verdicts.push(Verdict.of(gloss, @all.size, language, reader))
+  @all.push(gloss)
+  u32(@all.size - 1)
+}
+
+// `id` is the gloss's GlossId.
+fn Verdict.of(gloss: Gloss, id: Size, language: Language, reader: Reader) -> Verdict {
+  claim if gloss.is_complete(language.dictionary, language.changes) {
+    result.is_for(gloss, language, reader)
+  }
+
   all_forms = language.dictionary.forms
   form = if reader.to_learn(gloss) is some(spelling) { all_forms.number_of(spelling) } else { none }
-  lesson = u32(form else (all_forms.count() + @all.size))
   var made: u64 = 0
-  for candidate in candidates {
+  for index, candidate in gloss.forms {
+    invariant every earlier in gloss.forms[..index] {
+      if earlier.change is some(at) { has_bit(made, at % 64) }
+    }
+
     if candidate.change is some(at) { made |= u64(1) << (at % 64) }
   }
 
-  @verdicts.push(Verdict { standing: reader.standing(gloss), lesson, changes: made })
-  @all.push(gloss)
-  u32(@all.size - 1)
+  // A word that's in the dictionary is one of its own forms.
+  prove if gloss.is_complete(language.dictionary, language.changes)
+      and all_forms.all.has(gloss.word.bytes) {
+    gloss.forms.has(Candidate { form: gloss.word, change: none })
+  }
+
+  lesson = u32(form else (all_forms.count() + id))
+  Verdict { standing: reader.standing(gloss), lesson, changes: made }
 }

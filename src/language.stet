@@ -13,6 +13,7 @@ pub type Language {
   pub readonly changed_count: Size,
   forms_by_first_byte: List<List<u32>>,
 }
+  claim identical(@cues.changes, @changes)
 
 pub fn Language.new(take dictionary: Dictionary, take changes: List<Change>) -> Language {
   var forms_by_first_byte = List.filled(256, List<u32>())

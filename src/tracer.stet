@@ -178,14 +178,13 @@ fn Tracer.look_up_printed(edit self, start: Size, story: [u8], study: Study) -> 
 simd fn Tracer.settle(edit self, at: Size, story: [u8], study: Study) {
   Use { start, key, entry, .. } = @found[at]
   language = study.language
-  may_have_changed = @scan.may_have_changed(start)
-  cue = if may_have_changed { @cue_before(start, story, study) } else { no_cue }
+  cue = if @scan.may_have_changed(start) { @cue_before(start, story, study) } else { no_cue }
   if entry.kind is :changed {
     @found[at].cue = cue * u32(Int(language.cues.calls_for(cue, entry.label - 1)))
     return
   }
 
-  alone = @glosses.alone(entry.lesson, key, may_have_changed, language, study.reader)
+  alone = @glosses.alone(entry.lesson, key, language, study.reader)
   gloss = @glosses.after(cue, alone, language, study.reader)
   verdict = @glosses.verdicts[gloss]
   @found[at] = Use {
