@@ -1,62 +1,92 @@
 // A dictionary and a table of changes, with what's worked out from them once for every story.
 import ./changes { Change }
 import ./cues { Cues }
-import ./dictionary { Dictionary, FormId }
+import ./dictionary { Dictionary }
 import ./openings { Openings }
 
-// `changed_count` is how many times `each_changed` calls its function.
+// `changed_count` is how many words the changes make of the forms. `groups` lists the forms that
+// start with each byte, and then all of them.
 pub type Language {
   pub readonly dictionary: Dictionary,
   pub readonly changes: List<Change>,
   pub readonly cues: Cues,
   pub readonly openings: Openings,
   pub readonly changed_count: Size,
-  forms_by_first_byte: List<List<u32>>,
+  groups: List<List<u32>>,
 }
   claim identical(@cues.changes, @changes)
+  claim are_groups(@groups, @dictionary.forms.all, @dictionary.forms.all.size)
 
-pub fn Language.new(take dictionary: Dictionary, take changes: List<Change>) -> Language {
-  var forms_by_first_byte = List.filled(256, List<u32>())
-  for form in 0..dictionary.forms.count() {
-    forms_by_first_byte[dictionary.forms.at(form)[0]].push(u32(form))
+  // The filter passes every word that a change makes of a form.
+  claim every change in @changes {
+    every form in @dictionary.forms.all { passes_changed(@openings, change, form) }
   }
 
-  var made = Language {
-    dictionary,
-    cues: Cues(changes),
-    changes,
-    openings: Openings.empty(),
-    changed_count: 0,
-    forms_by_first_byte,
+const every_form = 256
+
+spec fn are_groups(groups: [[u32]], forms: [[u8]], count: Int) -> Bool {
+  groups.size == every_form + 1 and count <= forms.size and every form in 0..count {
+    forms[form].size > 0
+      and (any each in groups[forms[form][0]] { each == form })
+      and any each in groups[every_form] { each == form }
+  }
+}
+
+spec fn passes_changed(openings: Openings, change: Change, form: [u8]) -> Bool {
+  not form.starts_with(change.from.bytes)
+    or openings.passes(change.to.bytes + form[change.from.size..])
+}
+
+pub fn Language.new(take dictionary: Dictionary, take changes: List<Change>) -> Language {
+  claim identical(result.dictionary, dictionary) and identical(result.changes, changes)
+
+  forms = dictionary.forms
+  var groups = List.filled(every_form + 1, List<u32>())
+  for form in 0..forms.count() {
+    invariant are_groups(groups, forms.all, form)
+
+    groups[forms.at(form)[0]].push(u32(form))
+    groups[every_form].push(u32(form))
   }
 
   // The changes alone aren't enough, because one that drops a letter leaves whatever came next.
   var openings = Openings.empty(), changed_count = 0
-  made.each_changed((_, at, rest) => {
-    openings.add(made.changes[at].to, rest)
-    changed_count += 1
-  })
-
-  (made.openings, made.changed_count) = (openings, changed_count)
-  made
-}
-
-// Calls `visit` with each form, the position of each change that applies to it, and the part of the
-// form that the change leaves alone.
-pub inline fn Language.each_changed(self, visit: fn(FormId, Size, [u8])) {
-  for at, change in @changes {
-    (first, last) = if change.from.is_empty() {
-      (u8(0), u8(255))
-    } else {
-      (change.from[0], change.from[0])
+  for at, change in changes {
+    invariant every done in changes[..at] {
+      every form in forms.all { passes_changed(openings, done, form) }
     }
 
-    for byte in Int(first)..=Int(last) {
-      for form in @forms_by_first_byte[byte] {
-        if @dictionary.forms.at(form).bytes.strip_prefix(change.from) is some(rest) {
-          visit(form, at, rest)
-        }
+    group = groups[group_for(change)]
+    for index, form in group {
+      invariant every done in changes[..at] {
+        every each in forms.all { passes_changed(openings, done, each) }
       }
+
+      invariant every done in group[..index] {
+        done < forms.all.size and passes_changed(openings, change, forms.all[done])
+      }
+
+      rest = forms.at(form).bytes.strip_prefix(change.from) else continue
+      openings.add(change.to, rest)
+      changed_count += 1
     }
   }
+
+  Language { dictionary, cues: Cues(changes), changes, openings, changed_count, groups }
+}
+
+inline fn group_for(change: Change) -> Size {
+  if change.from.is_empty() { every_form } else { change.from[0] }
+}
+
+// Returns the FormIds that the change might apply to.
+pub inline fn Language.forms_to_try(self, change: Change) -> [u32] {
+  from self
+  claim every id, form in @dictionary.forms.all {
+    if form.starts_with(change.from.bytes) {
+      any each in result { each == id }
+    }
+  }
+
+  @groups[group_for(change)]
 }

@@ -64,18 +64,21 @@ pub simd fn Lexicon.new(
     made.add(key, Entry { lesson: u32(form), kind: :as_printed, standing })
   }
 
-  language.each_changed((form, at, rest) => {
-    if Key.of_parts(language.changes[at].to, rest) is some(key) and key != no_key {
-      entry = Entry {
-        lesson: u32(form),
-        label: u16(at + 1),
-        kind: :changed,
-        standing: standings[form],
-      }
+  for at, change in language.changes {
+    for form in language.forms_to_try(change) {
+      rest = forms.at(form).bytes.strip_prefix(change.from) else continue
+      if Key.of_parts(change.to, rest) is some(key) and key != no_key {
+        entry = Entry {
+          lesson: form,
+          label: u16(at + 1),
+          kind: :changed,
+          standing: standings[form],
+        }
 
-      made.add(key, entry)
+        made.add(key, entry)
+      }
     }
-  })
+  }
 
   // Listing a word that has forms doesn't make them known.
   for key in formless {

@@ -27,11 +27,67 @@ fn make_group_bits() -> [u8; 32] {
 // For each first letter, this has a bit for each group that follows it in some changed form.
 pub type Openings { seconds: [u8; 32] }
 
+// Says whether the filter has this spelling's opening.
+pub spec fn Openings.passes(self, word: [u8]) -> Bool {
+  opaque
+
+  if word.size == 0 { return true }
+
+  wanted: u8 = if word.size == 1 { 0xff } else { group_bits[slot(word[1])] }
+  (@seconds[slot(word[0])] & wanted) == wanted
+}
+
+// Says whether the text at `at` might be how the spelling is printed. Either it opens with the same
+// two letters in some case, or one of its first three bytes isn't ASCII.
+pub spec fn may_print(text: [u8], at: Int, word: [u8]) -> Bool {
+  (first, second, third) = (text.get(at) else 0, text.get(at + 1) else 0, text.get(at + 2) else 0)
+  word.size > 0
+    and (first >= 0x80
+      or second >= 0x80
+      or third >= 0x80
+      or (first.lower_ascii() == word[0] and (word.size == 1 or second.lower_ascii() == word[1])))
+}
+
+// Says whether `mask` sets the bit for a word that starts with these bytes.
+pub spec fn Openings.flags(self, first: u8, second: u8, third: u8) -> Bool {
+  opaque
+
+  ((@seconds[slot(first)] & group_bits[slot(second)]) | ((first | second | third) & 0x80)) != 0
+}
+
+// A spelling that was added is flagged however it's printed.
+pub proof fn flags_what_passes(openings: Openings, text: [u8], at: Int, word: [u8]) {
+  require openings.passes(word), may_print(text, at, word)
+  claim openings.flags(text.get(at) else 0, text.get(at + 1) else 0, text.get(at + 2) else 0)
+
+  prove every index in 0..32 { group_bits[index] != 0 }
+  prove every byte: u8 { slot(byte.lower_ascii()) == slot(byte) }
+}
+
 // Passes only the words that `mask` always passes.
 pub fn Openings.empty() -> Openings { Openings { seconds: [0; 32] } }
 
+spec fn keeps(before: Openings, after: Openings) -> Bool {
+  opaque
+
+  every at in 0..32 {
+    (after.seconds[at] & before.seconds[at]) == before.seconds[at]
+  }
+}
+
+pub proof fn still_passes(before: Openings, after: Openings, word: [u8]) {
+  about keeps(before, after), before.passes(word)
+
+  require keeps(before, after), before.passes(word)
+
+  claim after.passes(word)
+}
+
 // Makes the filter pass the word that's spelled `opening + rest`, however it is printed.
 pub inline fn Openings.add(edit self, opening: [u8], rest: [u8]) {
+  claim @passes(opening + rest)
+  claim keeps(old self, self)
+
   first = opening.first() else rest.first() else return
   second = if opening.size > 1 { opening.get(1) } else { rest.get(1 - opening.size) }
 
@@ -42,6 +98,9 @@ pub inline fn Openings.add(edit self, opening: [u8], rest: [u8]) {
 // Sets bit k if a word that starts at byte k might have changed.
 pub inline fn Openings.mask(self, window: [u8]) -> u64 {
   require window.size == window_size
+  claim every k in 0..64 {
+    has_bit(result, k) == @flags(window[k], window[k + 1], window[k + 2])
+  }
 
   seconds = @seconds
   bitmask_x64(k => {
