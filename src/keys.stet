@@ -53,6 +53,16 @@ pub proof fn one_key_for_each_spelling(a: Key, a_word: [u8], b: Key, b_word: [u8
   }
 }
 
+pub proof fn spelled_key(key: Key, word: [u8]) {
+  about key.spells(word)
+
+  require key.spells(word)
+
+  claim key.is_spelling() and (key == no_key) == word.is_empty()
+
+  if word.is_empty() { same_bytes(key, no_key) } else { prove key.byte(0) != 0 }
+}
+
 proof fn same_bytes(a: Key, b: Key) {
   require every at in 0..16 { a.byte(at) == b.byte(at) }
   claim a == b

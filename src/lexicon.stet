@@ -1,7 +1,10 @@
 // A table of every short word that the dictionary and the changes can make, with how it stands with
 // one reader. It's made once, and all cores read it. It answers for a word with one form or none,
 // which is nearly every word that a reader has to learn, and leaves the rest to be traced back.
+part proofs/lexicon
+
 import masks { bitmask_x16, clear_first_set_bit, first_set_bit }
+import ./forms { Candidate, is_form_of }
 import ./keys { Key, no_key }
 import ./language { Language }
 import ./reader { Reader, Standing }
@@ -12,6 +15,39 @@ pub type Kind = formless | as_printed | changed | traced
 // change's position plus 1, or 0 for none. Of a :traced word, the table only says whether it's
 // :known, and `lesson` is a number of the word's own, which is below `traced_count`.
 pub data Entry { lesson: u32 = 0, label: u16 = 0, kind: Kind, standing: Standing }
+
+// Says whether the entry tells the truth about the word, by the same measure as tracing it back.
+pub spec fn Entry.is_for(self, word: Str, language: Language, reader: Reader) -> Bool {
+  (dictionary, changes) = (language.dictionary, language.changes)
+  match @kind {
+    :formless => (every candidate: Candidate {
+      not is_form_of(candidate, word, dictionary, changes)
+    }) and @standing == if reader.known.has(word) { Standing.known } else { :untraced }
+    :as_printed | :changed => (@kind == :as_printed) == (@label == 0)
+      and (any candidate: Candidate { is_form_of(candidate, word, dictionary, changes) })
+      and every candidate: Candidate {
+        if is_form_of(candidate, word, dictionary, changes) {
+          dictionary.forms.all.get(@lesson) == candidate.form.bytes
+            and candidate.change == Size.of(@label - 1)
+            and @standing == if reader.known.has(candidate.form) { Standing.known } else { :new }
+        }
+      }
+    :traced => @standing != :known or knows_well(word, language, reader)
+  }
+}
+
+// Says whether the word can't be new to the reader: they know all of its forms, or they list the
+// word itself if it has none.
+pub spec fn knows_well(word: Str, language: Language, reader: Reader) -> Bool {
+  (dictionary, changes) = (language.dictionary, language.changes)
+  if any candidate: Candidate { is_form_of(candidate, word, dictionary, changes) } {
+    every candidate: Candidate {
+      if is_form_of(candidate, word, dictionary, changes) { reader.known.has(candidate.form) }
+    }
+  } else {
+    reader.known.has(word)
+  }
+}
 
 // A word that isn't in a complete table.
 pub const stranger = Entry { kind: :formless, standing: :untraced }
@@ -29,13 +65,35 @@ const usual_words_per_form = 16
 
 // A word is in the first free slot from its home, which is below `homes`. A slot's tag is a byte of
 // its key's hash, or 0 if it's free, so a search seldom reads a slot that it doesn't want. The last
-// group of slots is always free.
+// group of slots is always free. `entries` is the plain map that the table stands for.
 pub type Lexicon {
+  pub readonly entries: ProofOnly<SpecMap<Key, Entry>> = proof_only(SpecMap<Key, Entry>()),
+  pub readonly traced_keys: ProofOnly<List<Key>> = proof_only([]),
   pub readonly is_complete: Bool,
   pub readonly slots: List<Slot>,
   pub readonly traced_count: Size = 0,
   tags: List<u8>,
   homes: Size,
+}
+  claim every slot in @slots { slot == empty_slot or @entries.get(slot.key) == slot.entry }
+  claim is_table(@tags, @slots, @homes, @entries)
+
+  // No two :traced words have the same number.
+  claim @traced_keys.size == @traced_count and every key, entry in @entries {
+    entry.kind is not :traced or @traced_keys.get(entry.lesson) == key
+  }
+
+pub spec fn Lexicon.entry_of(self, key: Key) -> Entry { @entries.get(key) else stranger }
+
+// Says whether the table is empty, or else has the right answer for every short word.
+pub spec fn Lexicon.is_for(self, language: Language, reader: Reader) -> Bool {
+  (every key, _ in @entries { @is_complete and key.is_spelling() }) and every key: Key {
+    every word: Text {
+      if @is_complete and key.spells(word.bytes) and word != "" {
+        @entry_of(key).is_for(word, language, reader)
+      }
+    }
+  }
 }
 
 pub simd fn Lexicon.new(
@@ -43,13 +101,87 @@ pub simd fn Lexicon.new(
   reader: Reader,
   words_per_form: Size = usual_words_per_form,
 ) -> Lexicon {
+  claim result.is_for(language, reader)
+
   forms = language.dictionary.forms
   if language.changed_count > words_per_form * forms.count() or language.changes.size > 0xffff {
     return Lexicon.with_room(0, is_complete: false)
   }
 
+  (standings, formless) = sort_known(language, reader)
+  var made = Lexicon.with_room(forms.count() + language.changed_count + formless.size, true)
+
+  // Unchanged words are the commonest, so they go in first, and stay nearest their homes.
+  for form in 0..forms.count() {
+    invariant made.is_complete and is_sound(made.entries, language, standings)
+    invariant every done in 0..form { covers(made.entries, language, standings, done, 0) }
+
+    proof keys.text_is_spelled(forms.all[form])
+    made.add_source(Key.of(forms.at(form)), form, 0, language, standings)
+  }
+
+  for at, change in language.changes {
+    invariant made.is_complete and is_sound(made.entries, language, standings)
+    invariant covers_all(made.entries, language, standings, at + 1)
+
+    tried = language.forms_to_try(change)
+    for index, form in tried {
+      invariant made.is_complete and is_sound(made.entries, language, standings)
+      invariant covers_all(made.entries, language, standings, at + 1)
+      invariant every done in tried[..index] {
+        covers(made.entries, language, standings, done, at + 1)
+      }
+
+      rest = forms.at(form).bytes.strip_prefix(change.from) else continue
+      proof changed_is_spelled(language, form, at)
+      made.add_source(Key.of_parts(change.to, rest), form, at + 1, language, standings)
+    }
+  }
+
+  // Listing a word that has forms doesn't make them known.
+  spec with_forms = made.entries
+  for index, key in formless {
+    invariant made.is_complete and adds_known(made.entries, with_forms, formless[..index])
+
+    if made.find(key) == stranger { made.add(key, listed) }
+  }
+
+  proof answers_every_word(made, with_forms, language, reader, standings, formless)
+  made
+}
+
+const listed = Entry { kind: :formless, standing: :known }
+
+// Returns each form's standing, and the keys of the short words that the reader lists but the
+// dictionary lacks.
+fn sort_known(language: Language, reader: Reader) -> (List<Standing>, List<Key>) {
+  claim are_standings(result.0, language, reader) and are_listed(result.1, language, reader)
+
+  forms = language.dictionary.forms
   var standings = List.filled(forms.count(), Standing.new), formless = List<Key>()
   for word in reader.known {
+    invariant standings.size == forms.all.size
+      and every standing in standings { standing is :new | :known }
+    invariant every id, form in forms.all {
+      every each: Text {
+        if each.bytes == form {
+          (standings[id] == :known) == (reader.known.has(each) and not _rest.has(each))
+        }
+      }
+    }
+
+    invariant every key in formless {
+      any each in reader.known { key.spells(each.bytes) }
+    }
+
+    invariant every each in reader.known {
+      _rest.has(each)
+        or forms.all.has(each.bytes)
+        or each.size > keys.longest
+        or any key in formless { key.spells(each.bytes) }
+    }
+
+    proof keys.text_is_spelled(word.bytes)
     if forms.number_of(word) is some(form) {
       standings[form] = :known
     } else if Key.of(word) is some(key) {
@@ -57,56 +189,74 @@ pub simd fn Lexicon.new(
     }
   }
 
-  // Unchanged words are the commonest, so they go in first, and stay nearest their homes.
-  var made = Lexicon.with_room(forms.count() + language.changed_count + formless.size, true)
-  for form, standing in standings {
-    key = Key.of(forms.at(form)) else continue
-    made.add(key, Entry { lesson: u32(form), kind: :as_printed, standing })
+  (standings, formless)
+}
+
+// Adds the word that's made of a form by the change with this label, if it has a key.
+inline fn Lexicon.add_source(
+  edit self,
+  key: Key?,
+  form: Size,
+  label: Size,
+  language: Language,
+  standings: [Standing],
+) {
+  proved require applies(language, form, label)
+  proved require if key is some(short) {
+    short.spells(made_word(language, form, label))
+  } else {
+    made_word(language, form, label).size > keys.longest
   }
 
-  for at, change in language.changes {
-    for form in language.forms_to_try(change) {
-      rest = forms.at(form).bytes.strip_prefix(change.from) else continue
-      if Key.of_parts(change.to, rest) is some(key) and key != no_key {
-        entry = Entry {
-          lesson: form,
-          label: u16(at + 1),
-          kind: :changed,
-          standing: standings[form],
-        }
+  proved require is_sound(@entries, language, standings)
+  claim is_sound(@entries, language, standings)
+    and covers(@entries, language, standings, form, label)
+  claim covers_more(@entries, old @entries, language, standings)
 
-        made.add(key, entry)
-      }
-    }
+  if key is some(short) and short != no_key {
+    kind: Kind = if label == 0 { :as_printed } else { :changed }
+    @add(short, Entry { lesson: u32(form), label: u16(label), kind, standing: standings[form] })
   }
-
-  // Listing a word that has forms doesn't make them known.
-  for key in formless {
-    if made.find(key) == stranger { made.add(key, Entry { kind: :formless, standing: :known }) }
-  }
-
-  made
 }
 
 fn Lexicon.with_room(words: Size, is_complete: Bool) -> Lexicon {
+  claim result.is_complete == is_complete and every key: Key { not result.entries.has(key) }
+
   homes = words + words / 4 + 1
   size = homes + 4 * group_size
   Lexicon { is_complete, slots: List.filled(size, empty_slot), tags: List.filled(size, 0), homes }
 }
 
 inline fn Lexicon.add(edit self, key: Key, entry: Entry) {
+  proved require entry.kind is not :traced
+  claim every other: Key {
+    other == key or @entries.get(other) == (old @entries).get(other)
+  }
+
+  claim @entries.has(key)
+    and if (old @entries).get(key) is some(was) {
+      @entries[key].kind is :traced
+        and (@entries[key].standing == :known)
+          == (was.standing == :known and entry.standing == :known)
+    } else {
+      @entries[key] == entry
+    }
+
   at = @position(key)
   if @tags[at] != 0 {
     edit shared = @slots[at].entry
     if shared.kind is not :traced {
       shared = Entry { lesson: u32(@traced_count), kind: :traced, standing: shared.standing }
       @traced_count += 1
+      @traced_keys = proof_only(@traced_keys + [key])
     }
 
     if entry.standing is not :known { shared.standing = :new }
+    @entries = proof_only(@entries.with_entry(key, @slots[at].entry))
     return
   }
 
+  @entries = proof_only(@entries.with_entry(key, entry))
   @tags[at] = tag_of(key.hash())
   @slots[at] = Slot { key, entry }
   @tags.grow_to(at + 1 + group_size, 0)
@@ -115,21 +265,40 @@ inline fn Lexicon.add(edit self, key: Key, entry: Entry) {
 
 inline fn tag_of(hash: u64) -> u8 { u8.wrap(hash >> 32) | 1 }
 
-inline fn Lexicon.home(self, hash: u64) -> Size { Int(hash.mul_high(u64(@homes))) }
+inline fn home_of(hash: u64, homes: Size) -> Size { Int(hash.mul_high(u64(homes))) }
 
 // Returns a bit for each slot of the group from `at` that has this tag.
 inline fn Lexicon.tagged(self, at: Size, tag: u8) -> u64 {
+  claim at + group_size <= @tags.size
+  claim every k in 0..64 {
+    has_bit(result, k) == (k < group_size and @tags[at + k] == tag)
+  }
+
   group = @tags[at..at + group_size]
   u64(bitmask_x16(k => group[k] == tag))
 }
 
 // Returns the slot that has the key, or else the free one where it belongs.
 inline fn Lexicon.position(self, key: Key) -> Size {
+  claim result < @tags.size and is_reached(@tags, home_of(key.hash(), @homes), result)
+  claim if @tags[result] == 0 { not @entries.has(key) } else { @slots[result].key == key }
+
   hash = key.hash()
-  var at = @home(hash)
+  var at = home_of(hash, @homes)
   loop {
+    invariant is_reached(@tags, home_of(hash, @homes), at)
+    invariant every passed in home_of(hash, @homes)..at { @slots[passed].key != key }
+
     var left = @tagged(at, tag_of(hash))
     while left != 0 {
+      invariant every k in 0..64 {
+        if has_bit(left, k) { k < group_size and @tags[at + k] != 0 }
+      }
+
+      invariant every k in 0..group_size {
+        has_bit(left, k) or @tags[at + k] == 0 or @slots[at + k].key != key
+      }
+
       if @slots[at + first_set_bit(left)].key.matches(key) { return at + first_set_bit(left) }
       left = clear_first_set_bit(left)
     }
@@ -141,6 +310,8 @@ inline fn Lexicon.position(self, key: Key) -> Size {
 }
 
 pub inline fn Lexicon.find(self, key: Key) -> Entry {
+  claim result == @entry_of(key)
+
   at = @position(key)
   if @tags[at] == 0 { stranger } else { @slots[at].entry }
 }
@@ -153,7 +324,7 @@ pub const no_probe = Probe { home: 0, tag: 0 }
 // Also starts to fetch the tags that `guess` will read.
 pub inline fn Lexicon.probe(self, key: Key) -> Probe {
   hash = key.hash()
-  home = @home(hash)
+  home = home_of(hash, @homes)
   @tags.prefetch(home)
   @tags.prefetch(home + group_size - 1)
   Probe { home, tag: tag_of(hash) }

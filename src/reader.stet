@@ -3,7 +3,7 @@ import ./forms { Gloss }
 import ./rows
 
 // Holds spellings: dictionary forms, and any names or other words that the dictionary lacks.
-pub type Reader { pub readonly known: Set<Text> }
+pub type Reader { pub readonly known: Set<Text> } where known.all(word => not word.has(0))
 
 // Reads words that are separated by spaces or lines.
 pub fn parse(text: Str) -> Reader {

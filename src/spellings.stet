@@ -15,6 +15,8 @@ pub type Spellings {
       and @text.bytes[@ends[number]..@ends[number + 1]] == spelling
   }
 
+  claim every spelling in @all { is_utf8(spelling) and not spelling.has(0) }
+
   // No spelling has two numbers.
   claim every later in 0..@all.size {
     every earlier in 0..later { @all[earlier] != @all[later] }
@@ -51,6 +53,7 @@ pub fn Spellings.number_of(self, spelling: Str) -> Size? {
 
 // Returns the spelling's number, whether or not it's new.
 pub fn Spellings.add(edit self, spelling: Str) -> Size {
+  require not spelling.has(0)
   claim @all == if (old @all).has(spelling.bytes) { old @all } else { old @all + [spelling.bytes] }
   claim result < @all.size and @all[result] == spelling.bytes
 
