@@ -1,23 +1,48 @@
 // Drops a story's short known words, eight at a time, before the rest are looked up. They're most
 // of its words, and only have to be counted. It may keep a known word, but it never drops another.
+part proofs/sieve
+
 import cpu/simd
 import cpu/simd512
+import ./keys { Key }
 import ./lexicon { Lexicon }
-import ./words { Block, Scan, block_size, lowest_in_word, overhang }
+import ./words {
+  Block, Scan, block_size, count_starts, is_start, lowest_in_word, overhang, word_at,
+}
 
 const hash_bits = 15
 
 // Each slot has a known word of up to seven bytes, padded with zeros, or else 0.
 pub type Sieve { slots: Box<[u64; 1 << hash_bits]> }
+  claim every at in 0..1 << hash_bits { @slots[at] < 1 << 56 }
+
+pub spec fn Sieve.has(self, key: Key) -> Bool {
+  key.high == 0 and key.low != 0 and @slots[slot_of(key.low)] == key.low
+}
 
 // Keeps every word.
-pub fn Sieve.empty() -> Sieve { Sieve { slots: Box.of([u64(0); 1 << hash_bits]) } }
+pub fn Sieve.empty() -> Sieve {
+  claim every key: Key { not result.has(key) }
+
+  Sieve { slots: Box.of([u64(0); 1 << hash_bits]) }
+}
 
 // Where two words want one slot, it goes to the one that's likely to be commoner.
 pub fn Sieve.of_known(lexicon: Lexicon) -> Sieve {
+  claim every key: Key {
+    if result.has(key) { lexicon.entry_of(key).standing is :known }
+  }
+
   var sieve = Sieve.empty(), rarities = List.filled(1 << hash_bits, u8(255))
   for slot in lexicon.slots {
-    if slot.entry.standing is not :known or slot.key.size() > 7 { continue }
+    invariant every at in 0..1 << hash_bits { sieve.slots[at] < 1 << 56 }
+    invariant every key: Key {
+      if sieve.has(key) { lexicon.entry_of(key).standing is :known }
+    }
+
+    if slot.entry.standing is not :known or slot.key.high != 0 or slot.key.low >= 1 << 56 {
+      continue
+    }
 
     at = slot_of(slot.key.low)
     rarity = u8(slot.key.size() + 4 * Int(slot.entry.kind is :changed))
@@ -60,46 +85,115 @@ pub type Sifted {
   offsets: List<u16> = List.filled(stretch_size + lanes, 0),
   verdicts: List<u8> = List.filled(stretch_size / lanes, 0),
 }
+  claim @kept_count <= @kept.size
 
 pub fn Sifted.new() -> Sifted { Sifted {} }
 
 pub fn Sifted.starts(self) -> [Size] { @kept[..@kept_count] }
 
+// Says whether the sieve has the word at `start` in a folded text.
+pub spec fn Sieve.drops(self, folded: [u8], start: Int) -> Bool {
+  opaque
+
+  0 <= start < folded.size
+    and (folded[start] == 0 or any key: Key { @has(key) and key.holds(word_at(folded, start)) })
+}
+
+// Says whether `kept` has the starts before `end` in order, and leaves out only the sieve's words.
+pub spec fn are_sifted(kept: [Size], scan: Scan, sieve: Sieve, end: Int) -> Bool {
+  (every start in kept { start < end and is_start(scan.blocks, start) })
+    and (every later in 0..kept.size {
+      every earlier in 0..later { kept[earlier] < kept[later] }
+    })
+    and every start in 0..end {
+      if is_start(scan.blocks, start) {
+        sieve.drops(scan.folded, start) or any each in kept { each == start }
+      }
+    }
+}
+
 pub simd fn Sifted.sift(edit self, scan: Scan, sieve: Sieve) {
+  claim @word_count == count_starts(scan.blocks)
+  claim are_sifted(@starts(), scan, sieve, block_size * scan.blocks.size)
+
   simd.enable_gathers()
   simd512.enable()
   (@word_count, @kept_count) = (0, 0)
   for first in 0..scan.blocks.size by stretch {
+    invariant @word_count == count_starts(scan.blocks.first_items(first))
+      and @kept_count <= @kept.size
+    invariant are_sifted(@kept[..@kept_count], scan, sieve, block_size * first)
+
     base = first * block_size
-    count = list_starts(scan.blocks[first..].first_items(stretch), edit @offsets)
+    blocks = scan.blocks[first..].first_items(stretch)
+    count = list_starts(blocks, edit @offsets)
     rows = count.ceil_div(lanes)
     offsets = @offsets[..rows * lanes]
     judge(scan.folded[base..base + overhang], offsets, sieve.slots, edit @verdicts[..rows])
     if count % lanes != 0 { @verdicts[rows - 1] &= (u8(1) << (count % lanes)) - 1 }
+    prove every at in 0..offsets.size {
+      is_set(@verdicts[..rows], at)
+        == (at < count and is_kept(scan.folded.load_le64(base + offsets[at]), sieve.slots))
+    }
 
+    spec before = @kept[..@kept_count]
     @kept.grow_to(@kept_count + rows * lanes, 0)
-    @kept_count += pack(offsets, @verdicts[..rows], base, edit @kept[@kept_count..])
+    added = pack(offsets, @verdicts[..rows], base, edit @kept[@kept_count..])
+    proof sifts_one_more_stretch(
+      before,
+      @kept[@kept_count..],
+      added,
+      offsets,
+      count,
+      @verdicts[..rows],
+      scan,
+      sieve,
+      first,
+    )
+    prove @kept[..@kept_count + added] == before + @kept[@kept_count..][..added]
+    prove scan.blocks.first_items(first + stretch) == scan.blocks.first_items(first) + blocks
+    @kept_count += added
     @word_count += count
   }
 }
 
 // Returns how many there are.
 inline fn list_starts(blocks: [Block], edit offsets: [u16]) -> Size {
+  proved require blocks.size <= stretch
+  claim result == count_starts(blocks)
+    and lists_starts(offsets, result, blocks, block_size * blocks.size)
+
   var count: Size = 0, base = [u16(0); lanes]
-  for block in blocks {
+  for index, block in blocks {
+    invariant count == count_starts(blocks[..index])
+      and every k in 0..lanes { base[k] == block_size * index }
+    invariant lists_starts(offsets, count, blocks, block_size * index)
+
     edit room = offsets[count..count + block_size + lanes]
     var used = 0
     for part in 0..block_size / lanes {
+      invariant used == count_ones(block.starts, lanes * part)
+      invariant every k in 0..lanes { base[k] == block_size * index + lanes * part }
+      invariant lists_bits(room, used, block.starts, lanes * part, block_size * index)
+
       bits = u8.wrap(block.starts >> (lanes * part))
+      spec before = room
       var row = [u16(0); lanes]
       for k in 0..lanes { row[k] = base[k] | set_bits[bits][k] }
+      prove every k in 0..lanes {
+        row[k] == block_size * index + lanes * part + set_bits[bits][k]
+      }
+
       for k in 0..lanes { room[used + k] = row[k] }
+      proof lists_one_more_byte(before, room, used, block.starts, part, block_size * index)
 
       // It never wraps, but a guard would double this loop's work.
       for k in 0..lanes { base[k] = base[k] +% lanes }
       used += bits.count_ones()
     }
 
+    prove used == block.starts.count_ones()
+    prove count_starts(blocks[..index + 1]) == count_starts(blocks[..index]) + used
     count += used
   }
 
@@ -109,8 +203,15 @@ inline fn list_starts(blocks: [Block], edit offsets: [u16]) -> Size {
 // Sets a bit of `verdicts` for each word to keep.
 inline fn judge(folded: [u8], offsets: [u16], slots: [u64; 1 << hash_bits], edit verdicts: [u8]) {
   require folded.size == overhang, offsets.size == verdicts.size * lanes
+  claim every at, offset in offsets {
+    is_set(verdicts, at) == is_kept(folded.load_le64(offset), slots)
+  }
 
   for row, edit verdict in verdicts {
+    invariant every at in 0..lanes * row {
+      is_set(verdicts, at) == is_kept(folded.load_le64(offsets[at]), slots)
+    }
+
     var found = [u64(0); lanes], known = [u64(0); lanes], at = [u64(0); lanes]
     for k in 0..lanes { at[k] = offsets[row * lanes + k] }
     for k in 0..lanes { found[k] = folded.load_le64(Int(at[k])) }
@@ -118,8 +219,15 @@ inline fn judge(folded: [u8], offsets: [u16], slots: [u64; 1 << hash_bits], edit
     for k in 0..lanes { at[k] = u64(slot_of(found[k])) }
     for k in 0..lanes { known[k] = slots[Int(at[k])] }
 
+    prove every k in 0..lanes {
+      found[k] == first_word(folded.load_le64(offsets[row * lanes + k]))
+    }
+
+    prove every k in 0..lanes { known[k] == slots[slot_of(found[k])] }
     var bits: u8 = 0
     for k in 0..lanes {
+      invariant every j in 0..lanes { has_bit(bits, j) == (j < k and known[j] != found[j]) }
+
       bits |= if known[k] != found[k] { u8(1) << k } else { 0 }
     }
 
@@ -129,6 +237,15 @@ inline fn judge(folded: [u8], offsets: [u16], slots: [u64; 1 << hash_bits], edit
 
 // Clears the bytes after the word that `bytes` starts with. Its first may be an apostrophe.
 inline fn first_word(bytes: u64) -> u64 {
+  claim every at in 0..8 {
+    byte_of(result, at)
+      == if every k in 1..8 { k > at or byte_of(bytes, k) >= lowest_in_word } {
+        byte_of(bytes, at)
+      } else {
+        0
+      }
+  } by bits
+
   ends = (bytes -% (u64(lowest_in_word) * 0x0101_0101_0101_0100)) & ~bytes & 0x8080_8080_8080_8000
   bytes & (((ends & (0 -% ends)) >> 7) -% 1)
 }
@@ -136,9 +253,13 @@ inline fn first_word(bytes: u64) -> u64 {
 // Writes the start of each word that's to be kept, and returns how many there are.
 inline fn pack(offsets: [u16], verdicts: [u8], base: Size, edit kept: [Size]) -> Size {
   require offsets.size == verdicts.size * lanes
+  claim lists_kept(kept, result, offsets, verdicts, base, offsets.size)
 
   var count: Size = 0
   for index, bits in verdicts {
+    invariant lists_kept(kept, count, offsets, verdicts, base, lanes * index)
+
+    proof set_bits_are_listed(bits)
     var all = [u16(0); lanes], row = [u16(0); lanes]
     for k in 0..lanes { all[k] = offsets[index * lanes + k] }
     for k in 0..lanes { row[k] = all[Int(set_bits[bits][k])] }

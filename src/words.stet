@@ -57,6 +57,12 @@ pub spec fn word_at(folded: [u8], start: Int) -> [u8] {
 // `changed` has the openings that might have changed, and `columns` the characters that take room.
 pub data Block { starts: u64 = 0, changed: u64 = 0, line_ends: u64 = 0, columns: u64 = 0 }
 
+pub spec fn is_start(blocks: [Block], at: Int) -> Bool {
+  0 <= at < block_size * blocks.size and has_bit(blocks[at / block_size].starts, at % block_size)
+}
+
+pub spec fn count_starts(blocks: [Block]) -> Int { blocks.sum(block => block.starts.count_ones()) }
+
 // `folded` has each byte of a word where the text has it, and zeros between words. ASCII, Latin-1,
 // ŵ and ŷ are in lower case, and apostrophes are straight. It only grows, so that it can be reused,
 // and it has at least a block of zeros after the text.
