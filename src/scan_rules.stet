@@ -76,3 +76,27 @@ pub spec fn is_folded(text: [u8], at: Int, folded: u8) -> Bool {
   if is_inner_apostrophe(text, at) { return folded == '\'' }
   if byte_at(text, at) < 0x80 { folded == byte_at(text, at).lower_ascii() } else { folded >= 0x80 }
 }
+
+// The line that the reader has got to after the bytes before `end`.
+pub spec fn line_after(text: [u8], end: Int) -> Int {
+  if end <= 0 {
+    1
+  } else {
+    line_after(text, end - 1) + Int(byte_at(text, end - 1) == '\n')
+  }
+}
+
+// How many columns of that line they've used.
+pub spec fn column_after(text: [u8], end: Int) -> Int {
+  if end <= 0 or byte_at(text, end - 1) == '\n' { return 0 }
+  column_after(text, end - 1) + Int(takes_column(text, end - 1))
+}
+
+// How many words start before `end`.
+pub spec fn words_before(text: [u8], end: Int) -> Int {
+  if end <= 0 {
+    0
+  } else {
+    words_before(text, end - 1) + Int(starts_word(text, end - 1))
+  }
+}
