@@ -2,7 +2,8 @@
 part proofs/places
 
 import ./scan_rules { byte_at, column_after, line_after, takes_column }
-import ./words { Block, block_size }
+import ./openings { Openings }
+import ./words { Block, Scan, block_size }
 
 // Both start at 1. An accented letter is one column, however it's stored.
 pub data Place { line: Int, column: Int }
@@ -26,6 +27,11 @@ spec fn is_layout(block: Block, text: [u8], at: Int) -> Bool {
     has_bit(block.line_ends, k) == (byte_at(text, at + k) == '\n')
       and has_bit(block.columns, k) == takes_column(text, at + k)
   }
+}
+
+pub proof fn scan_has_layout(scan: Scan, text: [u8], openings: Openings) {
+  require scan.is_of(text, openings)
+  claim has_layout(scan.blocks, text)
 }
 
 pub spec fn Places.is_of(self, text: [u8], blocks: Int) -> Bool {

@@ -66,6 +66,18 @@ pub spec fn starts_word(text: [u8], at: Int) -> Bool {
   is_inner_apostrophe(text, at) or (starts_letter(text, at) and not is_in_word(text, at - 1))
 }
 
+// Says whether a word that has got as far as this byte takes it in.
+pub spec fn goes_on(text: [u8], at: Int) -> Bool {
+  is_in_letter(text, at) or is_inner_hyphen(text, at)
+}
+
+pub spec fn is_whole_word(text: [u8], start: Int, end: Int) -> Bool {
+  starts_word(text, start)
+    and start < end <= text.size
+    and not goes_on(text, end)
+    and every at in start + 1..end { goes_on(text, at) }
+}
+
 pub spec fn takes_column(text: [u8], at: Int) -> Bool {
   not is_trail(text, at) and not starts_mark(text, at)
 }

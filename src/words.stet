@@ -12,8 +12,9 @@ import cpu/simd512
 import ./letters
 import ./openings { Openings }
 import ./scan_rules {
-  byte_at, ends_curly, is_folded, is_in_letter, is_in_word, is_inner_apostrophe, is_inner_hyphen,
-  is_trail, lead_of, starts_letter, starts_mark, starts_word, takes_column,
+  byte_at, ends_curly, goes_on, is_whole_word, words_before, is_folded, is_in_letter, is_in_word,
+  is_inner_apostrophe, is_inner_hyphen, is_trail, lead_of, starts_letter, starts_mark, starts_word,
+  takes_column,
 }
 
 pub const block_size = 64
@@ -96,10 +97,52 @@ pub fn Scan.new() -> Scan { Scan { blocks: [], folded: [] } }
 
 // Says whether the scan has just what the rules give for this text.
 pub spec fn Scan.is_of(self, text: [u8], openings: Openings) -> Bool {
-  @blocks.size == text.size / block_size + 1
+  is_utf8(text)
+    and @blocks.size == text.size / block_size + 1
     and @folded.size >= @blocks.size * block_size + overhang
     and (every index, block in @blocks { block.is_at(text, index * block_size, openings) })
     and every at in 0..@blocks.size * block_size { is_folded(text, at, @folded[at]) }
+}
+
+// The masks have a start for each word, and no others.
+pub proof fn counts_every_word(scan: Scan, text: [u8], openings: Openings) {
+  require scan.is_of(text, openings), text.size <= 1 << 48
+  claim every at: Int { is_start(scan.blocks, at) == starts_word(text, at) }
+  claim count_starts(scan.blocks) == words_before(text, text.size)
+
+  prove every at in 0..block_size * scan.blocks.size {
+    is_start(scan.blocks, at) == starts_word(text, at)
+  } by {
+    prove scan.blocks[at / block_size].is_at(text, at / block_size * block_size, openings)
+  }
+
+  counts_blocks(scan.blocks, text, scan.blocks.size)
+  prove every end in text.size..=block_size * scan.blocks.size {
+    words_before(text, end) == words_before(text, text.size)
+  }
+}
+
+// A word in the folded text ends where the rules end it, and is flagged by its own opening.
+pub proof fn finds_whole_word(scan: Scan, text: [u8], openings: Openings, start: Int) {
+  require scan.is_of(text, openings), is_start(scan.blocks, start), text.size <= 1 << 48
+  claim scan.folded[start] != 0
+    and is_whole_word(text, start, start + word_at(scan.folded, start).size)
+  claim scan.is_flagged(start)
+    == openings.flags(byte_at(text, start), byte_at(text, start + 1), byte_at(text, start + 2))
+
+  prove scan.blocks[start / block_size].is_at(text, start / block_size * block_size, openings)
+  prove every at in 0..=text.size {
+    (scan.folded[at] != 0) == is_in_word(text, at)
+      and (scan.folded[at] >= lowest_in_word) == goes_on(text, at)
+  } by {
+    folds_words(text, at, scan.folded[at])
+  }
+
+  prove is_in_word(text, start) and start < text.size by {
+    folds_words(text, start, scan.folded[start])
+  }
+
+  prove scan.folded[text.size] == 0
 }
 
 pub fn Scan.read(edit self, text: [u8], openings: Openings) {
@@ -413,31 +456,69 @@ pub inline fn Scan.each_start(self, visit: fn(Size)) {
   }
 }
 
+pub spec fn Scan.is_flagged(self, start: Int) -> Bool {
+  0 <= start < block_size * @blocks.size
+    and has_bit(@blocks[start / block_size].changed, start % block_size)
+}
+
 // If this returns false, no change explains the word.
 pub inline fn Scan.may_have_changed(self, start: Size) -> Bool {
+  claim result == @is_flagged(start)
+
   ((@blocks[start / block_size].changed >> (start % block_size)) & 1) == 1
 }
 
 // Returns the offsets of a word's first byte in the scanned text, and of the byte after its last.
 pub fn Scan.span(self, text: [u8], start: Size) -> (Size, Size) {
+  claim result.0 == @first_of(text, start) and result.1 == @end_of(start)
+
   var end = start + 1
   while @folded[end] >= lowest_in_word { end += 1 }
   (@first_byte(text, start), end)
 }
 
+pub spec fn Scan.first_of(self, text: [u8], start: Int) -> Int {
+  if byte_at(@folded, start) == '\'' and byte_at(text, start) != '\'' { start - 2 } else { start }
+}
+
+pub spec fn Scan.end_of(self, start: Int) -> Int { start + word_at(@folded, start).size }
+
 pub inline fn Scan.first_byte(self, text: [u8], start: Size) -> Size {
+  claim result == @first_of(text, start)
+
   is_curly = @folded[start] == '\'' and text[start] != '\''
   if is_curly { start - 2 } else { start }
 }
 
 // Returns the start of the word before this one, if there is one.
 pub inline fn Scan.start_before(self, start: Size) -> Size? {
+  claim if result is some(before) { before < start and is_start(@blocks, before) }
+  claim every at in ((result else -1) + 1)..start { not is_start(@blocks, at) }
+
   var index = start / block_size
   var earlier = @blocks[index].starts & ((u64(1) << (start % block_size)) - 1)
   while earlier == 0 {
+    invariant 0 <= index <= start / block_size
+    invariant every at in block_size * (index + 1)..start { not is_start(@blocks, at) }
+    invariant every k in 0..block_size {
+      has_bit(earlier, k)
+        == (block_size * index + k < start and is_start(@blocks, block_size * index + k))
+    }
+
+    prove every at in block_size * index..start { not is_start(@blocks, at) } by {
+      prove not has_bit(earlier, at - block_size * index)
+    }
+
     if index == 0 { return none }
     index -= 1
     earlier = @blocks[index].starts
+  }
+
+  prove has_bit(earlier, earlier.bit_width() - 1)
+  prove every at in index * block_size + earlier.bit_width()..start {
+    not is_start(@blocks, at)
+  } by {
+    prove not has_bit(earlier, at - block_size * index)
   }
 
   index * block_size + earlier.bit_width() - 1

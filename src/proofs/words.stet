@@ -374,3 +374,34 @@ proof fn folds_block(text: [u8], at: Int, window: [u8], found: Letters, in_word:
     prove has_bit(in_word, each - at) == is_in_word(text, each)
   }
 }
+
+proof fn counts_blocks(blocks: [Block], text: [u8], count: Int) {
+  require 0 <= count <= blocks.size
+  require every at in 0..block_size * blocks.size { is_start(blocks, at) == starts_word(text, at) }
+  decreases count
+  claim count_starts(blocks[..count]) == words_before(text, block_size * count)
+
+  if count > 0 {
+    counts_blocks(blocks, text, count - 1)
+    (at, starts) = (block_size * (count - 1), blocks[count - 1].starts)
+    prove every k in 0..block_size { has_bit(starts, k) == starts_word(text, at + k) } by {
+      prove is_start(blocks, at + k) == has_bit(starts, k)
+    }
+
+    prove every k in 0..=block_size {
+      words_before(text, at + k) == words_before(text, at) + count_ones(starts, k)
+    }
+
+    prove starts.count_ones() == count_ones(starts, block_size)
+  }
+}
+
+proof fn folds_words(text: [u8], at: Int, folded: u8) {
+  require is_utf8(text), text.size <= 1 << 48, is_folded(text, at, folded)
+  claim (folded != 0) == is_in_word(text, at) and (folded >= lowest_in_word) == goes_on(text, at)
+  claim if starts_word(text, at) { is_in_word(text, at) }
+  claim if is_in_word(text, at) { at < text.size }
+
+  joins_letters(text, at)
+  usual_kinds(text, at)
+}
