@@ -138,6 +138,11 @@ pub spec fn Cues.stands_for(self, id: CueId, word: Str) -> Bool {
   id < @words.size and every at, change in @changes { @lists(id, at) == change.cues.has(word) }
 }
 
+// Says whether `id` is a cue that's spelled `word`.
+pub spec fn Cues.is_spelled(self, id: CueId, word: Str) -> Bool {
+  0 < id < @words.size and @words.key_at(id) == word
+}
+
 pub inline fn Cues.id_of_key(self, key: Key) -> CueId {
   claim every word: Text {
     if key.spells(word.bytes) { result == @id_of(word) }
@@ -148,7 +153,7 @@ pub inline fn Cues.id_of_key(self, key: Key) -> CueId {
 
 pub fn Cues.id_of(self, spelling: Str) -> CueId {
   claim @stands_for(result, spelling)
-  claim result == no_cue or @spelling(result) == spelling
+  claim result == no_cue or @is_spelled(result, spelling)
 
   u32(@words.position(spelling) else 0)
 }

@@ -37,6 +37,15 @@ spec fn passes_changed(openings: Openings, change: Change, form: [u8]) -> Bool {
     or openings.passes(change.to.bytes + form[change.from.size..])
 }
 
+pub proof fn Language.passes_changed_form(self, at: Size, form: [u8]) {
+  require at < @changes.size,
+    @dictionary.forms.all.has(form),
+    form.starts_with(@changes[at].from.bytes)
+  claim @openings.passes(@changes[at].to.bytes + form[@changes[at].from.size..])
+
+  prove passes_changed(@openings, @changes[at], form)
+}
+
 pub fn Language.new(take dictionary: Dictionary, take changes: List<Change>) -> Language {
   claim identical(result.dictionary, dictionary) and identical(result.changes, changes)
 

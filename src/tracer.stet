@@ -1,15 +1,21 @@
 // Traces every word of a story. Most are looked up in the lexicon, in short loops with no branch on
 // the word, and the few that need more are set aside for loops of their own. A Tracer can be used
 // for one story after another.
+part trace_rules
+part proofs/tracer
+
 import ./cues { CueId, no_cue }
-import ./glosses { GlossId, Glosses }
+import ./forms { Candidate, Gloss, is_called_for, is_form_of }
+import ./glosses { GlossId, Glosses, Verdict }
 import ./keys { Key, no_key }
 import ./language { Language }
 import ./letters
-import ./lexicon { Entry, Lexicon, Probe, no_probe, stranger }
+import ./lexicon { Entry, Lexicon, Probe, knows_well, no_probe, stranger }
+import ./openings { may_print }
 import ./reader { Reader }
 import ./sieve { Sieve, Sifted }
-import ./words { Scan }
+import ./scan_rules { byte_at, starts_word, words_before }
+import ./words { Scan, is_start, word_at }
 
 // What a story is traced for. A score doesn't need a word's cue unless it has several forms, and
 // only a full glossary needs known words.
@@ -23,8 +29,18 @@ pub type Study {
   lexicon: Lexicon,
   sieve: Sieve,
 }
+  claim @lexicon.is_for(@language, @reader)
+  claim every key: Key {
+    if @sieve.has(key) {
+      @purpose is not :full_glossary and @lexicon.entry_of(key).standing is :known
+    }
+  }
 
 pub fn Study.new(take language: Language, take reader: Reader, purpose: Purpose) -> Study {
+  claim identical(result.language, language)
+    and identical(result.reader, reader)
+    and result.purpose == purpose
+
   lexicon = Lexicon(language, reader)
   sieve = if purpose is :full_glossary { Sieve.empty() } else { Sieve.of_known(lexicon) }
   Study { language, reader, purpose, lexicon, sieve }
@@ -51,8 +67,14 @@ pub type Tracer {
   count: Size = 0,
   unusual_words: Map<List<u8>, Unusual> = Map(),
 }
+  claim @count <= @found.size
+
+// Says whether all that the tracer remembers is right for this study.
+pub spec fn Tracer.is_for(self, study: Study) -> Bool { remembers(@glosses, @unusual_words, study) }
 
 pub fn Tracer.new() -> Tracer {
+  claim every study: Study { result.is_for(study) }
+
   Tracer { scan: Scan(), glosses: Glosses(), sifted: Sifted() }
 }
 
@@ -64,20 +86,160 @@ pub fn Tracer.uses(self) -> [Use] { @found[..@count] }
 
 // Pass the same study each time.
 pub simd fn Tracer.read(edit self, story: [u8], study: Study) {
+  claim fails == not is_utf8(story)
+  claim if succeeds {
+    @scan.is_of(story, study.language.openings) and @word_count() == words_before(story, story.size)
+  }
+
+  claim if (old self).is_for(study) { @is_for(study) and (fails or @has_read(story, study)) }
+
+  spec was_right = @is_for(study)
   @scan.read(story, study.language.openings)
   @sifted.sift(@scan, study.sieve)
 
   @count = 0
   var batch = Batch {}
   for first in 0..@sifted.starts().size by batch_size {
+    invariant @count <= @found.size
+      and picks(@found[..@count], @sifted.starts().first_items(first), @scan, story, study)
+    invariant if was_right {
+      @is_for(study) and are_traced(@found, 0, @count, @scan, story, study, @glosses)
+    }
+
+    spec earlier = @found[..@count]
     starts = @sifted.starts()[first..].first_items(batch_size)
     @found.grow_to(@count + starts.size, no_use)
     batch.guess(@scan.folded, starts, study.lexicon)
-    counts = batch.check(starts, study, edit @found[@count..@count + starts.size])
-    for at in batch.chosen[..counts.missed] { @look_again(@count + at, story, study) }
+    counts = batch.check(
+      starts,
+      study,
+      edit @found[@count..@count + starts.size],
+      proof_only(@scan),
+      proof_only(story),
+    )
+    proof picks_more(
+      earlier,
+      @found[@count..@count + counts.kept],
+      @found[..@count + counts.kept],
+      @sifted.starts(),
+      first,
+      @scan,
+      story,
+      study,
+    )
+    spec checked = @found
+    @look_up_missed(batch.chosen[..counts.missed], counts.kept, story, study)
     unsettled = batch.choose_unsettled(@found[@count..@count + counts.kept], study.purpose)
-    for at in batch.chosen[..unsettled] { @settle(@count + at, story, study) }
+    @settle_all(batch.chosen[..unsettled], counts.kept, story, study)
     @count += counts.kept
+    proof picks_same(
+      checked[..@count],
+      @found[..@count],
+      @sifted.starts().first_items(first + batch_size),
+      @scan,
+      story,
+      study,
+    )
+  }
+
+  proof {
+    words.counts_every_word(@scan, story, study.language.openings)
+    prove every start in 0..story.size {
+      if is_start(@scan.blocks, start) and study.sieve.drops(@scan.folded, start) {
+        can_skip(@scan, story, start, study)
+      }
+    } by {
+      skips_sifted(@scan, story, study, start)
+    }
+  }
+}
+
+// The batch's uses are the `kept` that follow `count`, and `missed` has positions among those.
+inline fn Tracer.look_up_missed(edit self, missed: [u8], kept: Size, story: [u8], study: Study) {
+  proved require @scan.is_of(story, study.language.openings), @count + kept <= @found.size
+  proved require are_checked(@found[@count..@count + kept], missed, @scan, study)
+  claim has_same_starts(@found, old @found)
+  claim if (old self).is_for(study)
+      and are_traced(old @found, 0, @count, @scan, story, study, old @glosses) {
+    @is_for(study)
+      and are_traced(@found, 0, @count, @scan, story, study, @glosses)
+      and every at in @count..@count + kept {
+        @found[at].is_looked_up(@scan, story, study, @glosses)
+      }
+  }
+
+  spec was_right = @is_for(study) and are_traced(@found, 0, @count, @scan, story, study, @glosses)
+  prove every at in @count..@count + kept {
+    is_chosen(missed, at - @count) or @found[at].is_looked_up(@scan, story, study, @glosses)
+  } by {
+    prove @found[@count..@count + kept][at - @count] == @found[at]
+    if not is_chosen(missed, at - @count) {
+      found_in_lexicon(@scan, story, study, @glosses, @found[at])
+    }
+  }
+
+  for index, at in missed {
+    invariant has_same_starts(@found, old @found)
+    invariant every each in index..missed.size { @found[@count + missed[each]].is_keyed(@scan) }
+    invariant if was_right {
+      @is_for(study)
+        and are_traced(@found, 0, @count, @scan, story, study, @glosses)
+        and every each in @count..@count + kept {
+          is_chosen(missed[index..], each - @count)
+            or @found[each].is_looked_up(@scan, story, study, @glosses)
+        }
+    }
+
+    spec before = @glosses
+    @look_again(@count + at, story, study)
+    proof stays_right(before, @glosses, @scan, story, study)
+  }
+}
+
+inline fn Tracer.settle_all(edit self, unsettled: [u8], kept: Size, story: [u8], study: Study) {
+  proved require @scan.is_of(story, study.language.openings), @count + kept <= @found.size
+  proved require are_unsettled(@found[@count..@count + kept], unsettled, study.purpose)
+  claim has_same_starts(@found, old @found)
+  claim if (old self).is_for(study)
+      and are_traced(old @found, 0, @count, @scan, story, study, old @glosses)
+      and every at in @count..@count + kept {
+        (old @found)[at].is_looked_up(@scan, story, study, old @glosses)
+      } {
+    @is_for(study) and are_traced(@found, 0, @count + kept, @scan, story, study, @glosses)
+  }
+
+  spec was_right = @is_for(study)
+    and are_traced(@found, 0, @count, @scan, story, study, @glosses)
+    and every at in @count..@count + kept { @found[at].is_looked_up(@scan, story, study, @glosses) }
+  prove every at in @count..@count + kept {
+    if was_right and not is_chosen(unsettled, at - @count) {
+      @found[at].is_traced(@scan, story, study, @glosses)
+    }
+  } by {
+    prove @found[@count..@count + kept][at - @count] == @found[at]
+    needs_no_cue(@scan, story, study, @glosses, @found[at])
+  }
+
+  for index, at in unsettled {
+    invariant has_same_starts(@found, old @found)
+    invariant every each in index..unsettled.size {
+      needs_cue(@found[@count + unsettled[each]].entry, study.purpose)
+    }
+
+    invariant if was_right {
+      @is_for(study)
+        and (every each in index..unsettled.size {
+          @found[@count + unsettled[each]].is_looked_up(@scan, story, study, @glosses)
+        })
+        and every each in 0..@count + kept {
+          is_chosen(unsettled[index..], each - @count)
+            or @found[each].is_traced(@scan, story, study, @glosses)
+        }
+    }
+
+    spec before = @glosses
+    @settle(@count + at, story, study)
+    proof stays_right(before, @glosses, @scan, story, study)
   }
 }
 
@@ -91,8 +253,11 @@ type Batch {
 
 inline fn Batch.guess(edit self, folded: [u8], starts: [Size], lexicon: Lexicon) {
   require starts.size <= batch_size
+  claim every at, start in starts { is_key_at(@keys[at], folded, start) }
 
   for at, start in starts {
+    invariant every done in 0..at { is_key_at(@keys[done], folded, starts[done]) }
+
     key = Key.at(folded, start)
     (@keys[at], @probes[at]) = (key, lexicon.probe(key))
   }
@@ -103,13 +268,34 @@ inline fn Batch.guess(edit self, folded: [u8], starts: [Size], lexicon: Lexicon)
 data Counts { kept: Size, missed: Size }
 
 // Fills `found` with the words that are wanted. It chooses those whose guess was wrong.
-inline fn Batch.check(edit self, starts: [Size], study: Study, edit found: [Use]) -> Counts {
+inline fn Batch.check(
+  edit self,
+  starts: [Size],
+  study: Study,
+  edit found: [Use],
+  scan: ProofOnly<Scan>,
+  story: ProofOnly<List<u8>>,
+) -> Counts {
   require starts.size <= batch_size, found.size == starts.size
+  proved require scan.is_of(story, study.language.openings),
+    story.size <= 1 << 48,
+    is_rising(starts)
+  proved require every at, start in starts {
+    is_start(scan.blocks, start) and is_key_at(@keys[at], scan.folded, start)
+  }
+
+  claim result.missed <= result.kept <= starts.size
+  claim picks(found[..result.kept], starts, scan, story, study)
+  claim are_checked(found[..result.kept], @chosen[..result.missed], scan, study)
 
   (slots, purpose) = (study.lexicon.slots[..], study.purpose)
   var kept: Size = 0, missed: Size = 0
   for at, start in starts {
-    invariant kept <= at and missed <= at
+    invariant missed <= kept <= at
+    invariant picks(found[..kept], starts[..at], scan, story, study)
+    invariant are_checked(found[..kept], @chosen[..missed], scan, study)
+
+    spec (earlier, chosen) = (found[..kept], @chosen[..missed])
 
     (key, slot) = (@keys[at], slots[@slots[at]])
     is_wrong = not slot.key.matches(key)
@@ -117,6 +303,19 @@ inline fn Batch.check(edit self, starts: [Size], study: Study, edit found: [Use]
     @chosen[missed] = u8(kept)
     missed += Int(is_wrong)
     kept += Int(is_wrong | is_wanted(slot.entry, purpose))
+    proof {
+      use = Use { start, key, entry: slot.entry }
+      if not is_wrong { key_is_not_empty(scan, story, study, start, key) }
+      if is_wrong or is_wanted(slot.entry, purpose) {
+        prove found[..kept] == earlier + [use]
+        prove @chosen[..missed] == if is_wrong { chosen + [u8(earlier.size)] } else { chosen }
+        picks_one(earlier, use, starts, at, scan, story, study)
+        checks_one(earlier, use, chosen, is_wrong, scan, study)
+      } else {
+        prove found[..kept] == earlier and @chosen[..missed] == chosen
+        skips_known(scan, story, study, start, key)
+      }
+    }
   }
 
   Counts { kept, missed }
@@ -125,10 +324,11 @@ inline fn Batch.check(edit self, starts: [Size], study: Study, edit found: [Use]
 // Chooses the words whose entry isn't the whole answer, and returns how many there are.
 inline fn Batch.choose_unsettled(edit self, found: [Use], purpose: Purpose) -> Size {
   require found.size <= batch_size
+  claim result <= found.size and are_unsettled(found, @chosen[..result], purpose)
 
   var unsettled: Size = 0
   for at, use in found {
-    invariant unsettled <= at
+    invariant unsettled <= at and are_unsettled(found[..at], @chosen[..unsettled], purpose)
 
     @chosen[unsettled] = u8(at)
     unsettled += Int(needs_cue(use.entry, purpose))
@@ -147,8 +347,16 @@ inline fn needs_cue(entry: Entry, purpose: Purpose) -> Bool {
 
 // Finds the entry of a word that wasn't in the slot that was guessed.
 inline fn Tracer.look_again(edit self, at: Size, story: [u8], study: Study) {
+  proved require @scan.is_of(story, study.language.openings)
+  claim changes_only(@found, old @found, at) and extends(@glosses, old @glosses)
+  claim if (old self).is_for(study) { @is_for(study) }
+  claim if (old self).is_for(study) and (old @found)[at].is_keyed(@scan) {
+    @found[at].is_looked_up(@scan, story, study, @glosses)
+  }
+
   key = @found[at].key
   if key.is_spelling() and study.lexicon.is_complete {
+    proof if @found[at].is_keyed(@scan) { key_reads(@scan, story, study, @found[at].start, key) }
     @found[at].entry = study.lexicon.find(key)
   } else {
     unusual = @look_up_printed(@found[at].start, story, study)
@@ -157,6 +365,13 @@ inline fn Tracer.look_again(edit self, at: Size, story: [u8], study: Study) {
 }
 
 fn Tracer.look_up_printed(edit self, start: Size, story: [u8], study: Study) -> Unusual {
+  claim extends(@glosses, old @glosses)
+  claim if (old self).is_for(study) {
+    @is_for(study) and has_serial(result.key, result.entry, study, @glosses) and every word: Text {
+      if reads_as(@scan, story, start, word) { result.is_for(word, study, @glosses) }
+    }
+  }
+
   printed = @scan.printed(story, start)
   if @unusual_words.get(printed) is some(answer) { return answer }
 
@@ -170,36 +385,109 @@ fn Tracer.look_up_printed(edit self, start: Size, story: [u8], study: Study) -> 
   }
 
   answer = Unusual { key, entry, cue: study.language.cues.id_of(spelled) }
+  prove every word: Text {
+    if is_spelling_of(word, printed) { word == spelled and answer.is_for(word, study, @glosses) }
+  } by {
+    keys.text_is_spelled(word.bytes)
+  }
+
   @unusual_words[printed] = answer
   answer
 }
 
 // Finds a word's cue, and its gloss if it's :traced.
 simd fn Tracer.settle(edit self, at: Size, story: [u8], study: Study) {
+  proved require @scan.is_of(story, study.language.openings)
+  proved require at < @found.size, needs_cue(@found[at].entry, study.purpose)
+  claim changes_only(@found, old @found, at) and extends(@glosses, old @glosses)
+  claim if (old self).is_for(study)
+      and (old @found)[at].is_looked_up(@scan, story, study, old @glosses) {
+    @is_for(study) and @found[at].is_traced(@scan, story, study, @glosses)
+  }
+
+  spec (use, first) = (@found[at], @glosses)
+  spec was_right = @is_for(study) and use.is_looked_up(@scan, story, study, @glosses)
   Use { start, key, entry, .. } = @found[at]
   language = study.language
   cue = if @scan.may_have_changed(start) { @cue_before(start, story, study) } else { no_cue }
+  proof stays_right(first, @glosses, @scan, story, study)
+  prove if was_right {
+    @is_for(study) and serves_as_cue(cue, @scan, story, start, language)
+  }
+
   if entry.kind is :changed {
     @found[at].cue = cue * u32(Int(language.cues.calls_for(cue, entry.label - 1)))
+    proof if was_right {
+      settles_changed(@scan, story, study, @glosses, use, cue, @found[at])
+    }
+
     return
   }
 
-  alone = @glosses.alone(entry.lesson, key, language, study.reader)
-  gloss = @glosses.after(cue, alone, language, study.reader)
-  verdict = @glosses.verdicts[gloss]
+  gloss = find_gloss(edit @glosses, key, entry, cue, study)
+  verdict = @glosses.verdicts[gloss.0]
   @found[at] = Use {
     start,
     key,
     entry: Entry { lesson: verdict.lesson, kind: :traced, standing: verdict.standing },
-    cue: if gloss == alone { no_cue } else { cue },
-    gloss,
+    cue: if gloss.0 == gloss.1 { no_cue } else { cue },
+    gloss: gloss.0,
+  }
+
+  proof stays_right(first, @glosses, @scan, story, study)
+  proof if was_right {
+    settles_traced(@scan, story, study, @glosses, use, cue, gloss.1, @found[at])
   }
 }
 
+// Returns a :traced word's gloss after the cue, and its gloss with no cue.
+inline fn find_gloss(
+  edit glosses: Glosses,
+  key: Key,
+  entry: Entry,
+  cue: CueId,
+  study: Study,
+) -> (GlossId, GlossId) {
+  proved require entry.kind is :traced
+  claim extends(glosses, old glosses)
+  claim if (old glosses).is_for(study.language, study.reader)
+      and has_serials(old glosses, study)
+      and has_serial(key, entry, study, old glosses) {
+    glosses.is_for(study.language, study.reader)
+      and has_serials(glosses, study)
+      and result.1 < glosses.all.size
+      and glosses.follows(result.0, result.1, cue, study.language)
+      and every word: Text {
+        if glosses.names(key, word) { glosses.all[result.1].word == word }
+      }
+  }
+
+  alone = glosses.alone(entry.lesson, key, study.language, study.reader)
+  spec with_alone = glosses
+  gloss = glosses.after(cue, alone, study.language, study.reader)
+  prove every serial: Size {
+    if with_alone.is_for(study.language, study.reader) {
+      glosses.word_of(serial) == with_alone.word_of(serial)
+    }
+  }
+
+  (gloss, alone)
+}
+
 inline fn Tracer.cue_before(edit self, start: Size, story: [u8], study: Study) -> CueId {
+  proved require @scan.is_of(story, study.language.openings)
+  claim extends(@glosses, old @glosses)
+  claim if (old self).is_for(study) {
+    @is_for(study) and every before: Text? {
+      if comes_after(@scan, story, start, before) { is_cue_of(result, before, study.language) }
+    }
+  }
+
   before = @scan.start_before(start) else return no_cue
   key = Key.at(@scan.folded, before)
+  proof if key.is_spelling() { key_reads(@scan, story, study, before, key) }
   end = if key.is_spelling() { before + key.size() } else { @scan.span(story, before).1 }
+  prove end == @scan.end_of(before)
   if not joins(story[end..@scan.first_byte(story, start)]) { return no_cue }
 
   if key.is_spelling() { return study.language.cues.id_of_key(key) }
@@ -209,10 +497,26 @@ inline fn Tracer.cue_before(edit self, start: Size, story: [u8], study: Study) -
 // A word only affects the next across spaces and a line's end. Punctuation, a number or a blank
 // line comes between them.
 inline fn joins(gap: [u8]) -> Bool {
+  claim never panics
+  claim terminates
+  claim if is_utf8(gap) {
+    result
+      == (gap.count(byte => byte == '\n') <= 1 and every at in 0..gap.size {
+        if gap.decode_char(at) is some((c, _)) { c.is_space() }
+      })
+  }
+
   if gap.size == 1 { return Char(gap[0]).is_space() }
 
   var at = 0, line_ends = 0
   while gap.decode_char(at) is some((c, size)) {
+    decreases gap.size - at
+    invariant 0 <= at <= gap.size and line_ends == gap[..at].count(byte => byte == '\n')
+    invariant if is_utf8(gap) { not scan_rules.is_trail(gap, at) }
+    invariant every done in 0..at {
+      if gap.decode_char(done) is some((c, _)) { c.is_space() }
+    }
+
     if not c.is_space() { return false }
     line_ends += Int(c == '\n')
     at += size

@@ -15,15 +15,23 @@ fn words_of(text: Str) -> List<Text> {
   found
 }
 
-// Also expects each word's folded bytes to be its spelling, unless they say that they aren't.
+// Also expects all that the tracer's proof supposes of each word, in `reads_as`. The folded bytes
+// are its spelling unless they say that they aren't, and an ASCII opening is spelled as it's
+// printed.
 fn expect_plain_edges(text: Str) {
   scan = scanned(text)
   var found = List<(Int, Int)>()
   scan.each_start(start => {
     (first, end) = scan.span(text, start)
     found.push((first, end))
-    folded = scan.folded[start..end]
-    expect folded.has(unspelled) or folded == letters.spelling(text[first..end]).bytes
+    (folded, spelling) = (scan.folded[start..end], letters.spelling(text[first..end]).bytes.list())
+    expect not spelling.is_empty() and not spelling.has(0)
+    expect folded.has(unspelled) or folded == spelling
+    if text.bytes[start..].first_items(3).is_ascii() {
+      expect every at, byte in spelling.first_items(2) {
+        byte == text.bytes[start + at].lower_ascii()
+      }
+    }
   })
 
   expect found == plain_words(text).map(word => (word.start, word.end))
@@ -53,7 +61,7 @@ test "every character up to U+2100 is read rightly, inside a word and alone" {
   var text = ""
   for code in 0..0x2100 {
     c = Char.of(u32(code)) else panic("there are no surrogates this low")
-    text.add("a{c}b {c} ")
+    text.add("a{c}b {c} Abc{c} ")
   }
 
   expect_plain_edges(text)

@@ -1,0 +1,425 @@
+// The stages that a use goes through: it's keyed, then looked up, and then traced.
+part of tracer
+
+spec fn is_key_at(key: Key, folded: [u8], start: Int) -> Bool {
+  opaque
+
+  key.holds(word_at(folded, start).first_items(16))
+}
+
+spec fn Use.is_keyed(self, scan: Scan) -> Bool {
+  is_start(scan.blocks, @start) and is_key_at(@key, scan.folded, @start) and @cue == no_cue
+}
+
+// Says whether the lexicon has this entry for the word, or else it has the word's serial number.
+spec fn is_entry_of(key: Key, entry: Entry, word: Str, study: Study, glosses: Glosses) -> Bool {
+  is_key_of(key, word, study, glosses)
+    and if study.lexicon.is_complete and word.size <= keys.longest {
+      entry == study.lexicon.entry_of(key)
+    } else {
+      entry.kind is :traced and entry.lesson == study.lexicon.traced_count + key.low
+    }
+}
+
+spec fn Use.is_looked_up(self, scan: Scan, story: [u8], study: Study, glosses: Glosses) -> Bool {
+  opaque
+
+  is_start(scan.blocks, @start)
+    and @cue == no_cue
+    and has_serial(@key, @entry, study, glosses)
+    and every word: Text {
+      if reads_as(scan, story, @start, word) { is_entry_of(@key, @entry, word, study, glosses) }
+    }
+}
+
+spec fn is_cue_of(cue: CueId, before: Text?, language: Language) -> Bool {
+  if before is some(word) {
+    language.cues.stands_for(cue, word) and (cue == no_cue or language.cues.is_spelled(cue, word))
+  } else {
+    cue == no_cue
+  }
+}
+
+spec fn Unusual.is_for(self, word: Str, study: Study, glosses: Glosses) -> Bool {
+  is_entry_of(@key, @entry, word, study, glosses) and is_cue_of(@cue, word, study.language)
+}
+
+// Says whether a :traced word's `lesson` is the serial number for its key.
+spec fn has_serial(key: Key, entry: Entry, study: Study, glosses: Glosses) -> Bool {
+  count = study.lexicon.traced_count
+  entry.kind is not :traced
+    or if key.high == u64.max_value() {
+      entry.lesson == count + key.low and key.low < glosses.numbered_words.all.size
+    } else {
+      study.lexicon.traced_keys.get(entry.lesson) == key
+    }
+}
+
+// Says whether each serial number that has a gloss is that of the gloss's word.
+spec fn has_serials(glosses: Glosses, study: Study) -> Bool {
+  (count, numbered) = (study.lexicon.traced_count, glosses.numbered_words.all)
+  every serial: Size {
+    if glosses.word_of(serial) is some(found) {
+      serial < count + numbered.size and every word: Text {
+        if if serial < count {
+          study.lexicon.traced_keys[serial].spells(word.bytes)
+        } else {
+          numbered[serial - count] == word.bytes
+        } {
+          found == word
+        }
+      }
+    }
+  }
+}
+
+spec fn remembers(glosses: Glosses, unusual_words: Map<List<u8>, Unusual>, study: Study) -> Bool {
+  glosses.is_for(study.language, study.reader)
+    and has_serials(glosses, study)
+    and every printed, answer in unusual_words {
+      has_serial(answer.key, answer.entry, study, glosses) and every word: Text {
+        if is_spelling_of(word, printed) { answer.is_for(word, study, glosses) }
+      }
+    }
+}
+
+spec fn extends(now: Glosses, before: Glosses) -> Bool {
+  before.all.is_prefix_of(now.all)
+    and before.numbered_words.all.is_prefix_of(now.numbered_words.all)
+}
+
+spec fn changes_only(now: [Use], before: [Use], at: Int) -> Bool {
+  0 <= at < now.size
+    and now.size == before.size
+    and now[at].start == before[at].start
+    and every other in 0..now.size { other == at or now[other] == before[other] }
+}
+
+// A key that has no unspelled letter, and isn't cut short, is the word's spelling.
+proof fn key_reads(scan: Scan, story: [u8], study: Study, start: Int, key: Key) {
+  require scan.is_of(story, study.language.openings),
+    story.size <= 1 << 48,
+    is_start(scan.blocks, start)
+  require is_key_at(key, scan.folded, start), key.is_spelling()
+  claim key.spells(word_at(scan.folded, start)) and key != no_key
+  claim every word: Text {
+    if reads_as(scan, story, start, word) {
+      key.spells(word.bytes) and word.size <= keys.longest and word != ""
+    }
+  }
+
+  words.finds_whole_word(scan, story, study.language.openings, start)
+  folded = word_at(scan.folded, start)
+  prove key.holds(folded.first_items(16)) and key.byte(15) == 0
+  prove folded.size <= keys.longest
+  prove every at in 0..folded.size { key.byte(at) == folded[at] }
+  prove keys.is_spelled(folded)
+}
+
+proof fn key_is_not_empty(scan: Scan, story: [u8], study: Study, start: Int, key: Key) {
+  require scan.is_of(story, study.language.openings),
+    story.size <= 1 << 48,
+    is_start(scan.blocks, start)
+  require is_key_at(key, scan.folded, start)
+  claim key != no_key
+
+  words.finds_whole_word(scan, story, study.language.openings, start)
+  prove key.byte(0) != 0
+}
+
+spec fn has_same_starts(now: [Use], before: [Use]) -> Bool {
+  now.size == before.size and every at in 0..now.size { now[at].start == before[at].start }
+}
+
+spec fn are_traced(
+  uses: [Use],
+  from: Int,
+  to: Int,
+  scan: Scan,
+  story: [u8],
+  study: Study,
+  glosses: Glosses,
+) -> Bool {
+  0 <= from
+    and to <= uses.size
+    and every at in from..to { uses[at].is_traced(scan, story, study, glosses) }
+}
+
+spec fn is_rising(starts: [Size]) -> Bool {
+  every later in 0..starts.size {
+    every earlier in 0..later { starts[earlier] < starts[later] }
+  }
+}
+
+// Says whether the uses are at some of the starts, in order, and the other starts can be skipped.
+spec fn picks(uses: [Use], starts: [Size], scan: Scan, story: [u8], study: Study) -> Bool {
+  opaque
+
+  is_in_order(uses) and (every use in uses { starts.has(use.start) }) and every start in starts {
+    can_skip(scan, story, start, study) or any use in uses { use.start == start }
+  }
+}
+
+proof fn picks_one(
+  uses: [Use],
+  use: Use,
+  starts: [Size],
+  at: Int,
+  scan: Scan,
+  story: [u8],
+  study: Study,
+) {
+  require 0 <= at < starts.size,
+    is_rising(starts),
+    use.start == starts[at],
+    picks(uses, starts[..at], scan, story, study)
+  claim picks(uses + [use], starts[..at + 1], scan, story, study)
+}
+
+proof fn picks_more(
+  earlier: [Use],
+  added: [Use],
+  all: [Use],
+  starts: [Size],
+  first: Int,
+  scan: Scan,
+  story: [u8],
+  study: Study,
+) {
+  require 0 <= first < starts.size, is_rising(starts), all == earlier + added
+  require picks(earlier, starts[..first], scan, story, study)
+  require picks(added, starts[first..].first_items(batch_size), scan, story, study)
+  claim picks(all, starts.first_items(first + batch_size), scan, story, study)
+
+  prove starts.first_items(first + batch_size)
+    == starts[..first] + starts[first..].first_items(batch_size)
+  prove every use in earlier { use.start < starts[first] }
+  prove every use in added { use.start >= starts[first] }
+}
+
+proof fn picks_same(
+  before: [Use],
+  now: [Use],
+  starts: [Size],
+  scan: Scan,
+  story: [u8],
+  study: Study,
+) {
+  require has_same_starts(now, before), picks(before, starts, scan, story, study)
+  claim picks(now, starts, scan, story, study)
+}
+
+spec fn is_chosen(chosen: [u8], at: Int) -> Bool {
+  any each in chosen { each == at }
+}
+
+spec fn are_positions(chosen: [u8], size: Int) -> Bool {
+  (every at in chosen { at < size }) and every later in 0..chosen.size {
+    every earlier in 0..later { chosen[earlier] < chosen[later] }
+  }
+}
+
+// Says whether each use has its key, and its entry too unless it was missed.
+spec fn are_checked(uses: [Use], missed: [u8], scan: Scan, study: Study) -> Bool {
+  are_positions(missed, uses.size) and every at, use in uses {
+    use.is_keyed(scan)
+      and (is_chosen(missed, at) or study.lexicon.entries.get(use.key) == use.entry)
+  }
+}
+
+proof fn checks_one(
+  uses: [Use],
+  use: Use,
+  missed: [u8],
+  is_missed: Bool,
+  scan: Scan,
+  study: Study,
+) {
+  require are_checked(uses, missed, scan, study), uses.size < batch_size, use.is_keyed(scan)
+  require is_missed or study.lexicon.entries.get(use.key) == use.entry
+  claim are_checked(
+    uses + [use],
+    if is_missed { missed + [u8(uses.size)] } else { missed },
+    scan,
+    study,
+  )
+}
+
+spec fn are_unsettled(uses: [Use], chosen: [u8], purpose: Purpose) -> Bool {
+  are_positions(chosen, uses.size)
+    and (every at in chosen { needs_cue(uses[at].entry, purpose) })
+    and every at, use in uses { is_chosen(chosen, at) or not needs_cue(use.entry, purpose) }
+}
+
+proof fn stays_right(before: Glosses, now: Glosses, scan: Scan, story: [u8], study: Study) {
+  require extends(now, before)
+  claim every use: Use {
+    if use.is_looked_up(scan, story, study, before) { use.is_looked_up(scan, story, study, now) }
+  }
+
+  claim every use: Use {
+    if use.is_traced(scan, story, study, before) { use.is_traced(scan, story, study, now) }
+  }
+}
+
+proof fn found_in_lexicon(scan: Scan, story: [u8], study: Study, glosses: Glosses, use: Use) {
+  require scan.is_of(story, study.language.openings), story.size <= 1 << 48, use.is_keyed(scan)
+  require study.lexicon.entries.get(use.key) == use.entry
+  claim use.is_looked_up(scan, story, study, glosses)
+
+  key_reads(scan, story, study, use.start, use.key)
+}
+
+proof fn skips_known(scan: Scan, story: [u8], study: Study, start: Int, key: Key) {
+  require scan.is_of(story, study.language.openings),
+    story.size <= 1 << 48,
+    is_start(scan.blocks, start)
+  require is_key_at(key, scan.folded, start), study.lexicon.entry_of(key).standing is :known
+  require study.purpose is not :full_glossary
+  claim can_skip(scan, story, start, study)
+
+  key_reads(scan, story, study, start, key)
+  prove every word: Text {
+    if reads_as(scan, story, start, word) { knows_well(word, study.language, study.reader) }
+  } by {
+    prove study.lexicon.entry_of(key).is_for(word, study.language, study.reader)
+  }
+}
+
+proof fn skips_sifted(scan: Scan, story: [u8], study: Study, start: Int) {
+  require scan.is_of(story, study.language.openings),
+    story.size <= 1 << 48,
+    is_start(scan.blocks, start)
+  require study.sieve.drops(scan.folded, start)
+  claim can_skip(scan, story, start, study)
+
+  words.finds_whole_word(scan, story, study.language.openings, start)
+  prove every key: Key {
+    if study.sieve.has(key) and key.holds(word_at(scan.folded, start)) {
+      can_skip(scan, story, start, study)
+    }
+  } by {
+    skips_known(scan, story, study, start, key)
+  }
+}
+
+proof fn needs_no_cue(scan: Scan, story: [u8], study: Study, glosses: Glosses, use: Use) {
+  require use.is_looked_up(scan, story, study, glosses), not needs_cue(use.entry, study.purpose)
+  claim use.is_traced(scan, story, study, glosses)
+}
+
+// Says whether `cue` is the word before, or else the mask says that this one can't have changed.
+spec fn serves_as_cue(cue: CueId, scan: Scan, story: [u8], start: Int, language: Language) -> Bool {
+  if not scan.is_flagged(start) { return cue == no_cue }
+
+  every before: Text? {
+    if comes_after(scan, story, start, before) { is_cue_of(cue, before, language) }
+  }
+}
+
+proof fn flags_changed(scan: Scan, story: [u8], language: Language, start: Int, word: Text) {
+  require scan.is_of(story, language.openings), story.size <= 1 << 48, is_start(scan.blocks, start)
+  require reads_as(scan, story, start, word)
+  claim every candidate: Candidate {
+    if is_form_of(candidate, word, language.dictionary, language.changes)
+        and candidate.change is not none {
+      scan.is_flagged(start)
+    }
+  } by {
+    words.finds_whole_word(scan, story, language.openings, start)
+    (form, change) = (candidate.form.bytes, language.changes[candidate.change else 0])
+    prove word.bytes == change.to.bytes + form[change.from.size..]
+    language.passes_changed_form(candidate.change else 0, form)
+    openings.flags_what_passes(language.openings, story, start, word.bytes)
+  }
+}
+
+proof fn settles_changed(
+  scan: Scan,
+  story: [u8],
+  study: Study,
+  glosses: Glosses,
+  use: Use,
+  cue: CueId,
+  settled: Use,
+) {
+  require scan.is_of(story, study.language.openings), story.size <= 1 << 48
+  require use.is_looked_up(scan, story, study, glosses),
+    use.entry.kind is :changed,
+    study.purpose is not :score
+  require serves_as_cue(cue, scan, story, use.start, study.language)
+  require settled == Use { ..use, cue: settled.cue }
+  require if 0 < use.entry.label <= study.language.changes.size {
+    settled.cue == if study.language.cues.lists(cue, use.entry.label - 1) { cue } else { no_cue }
+  }
+
+  claim settled.is_traced(scan, story, study, glosses)
+
+  prove every word: Text {
+    every before: Text? {
+      if reads_as(scan, story, use.start, word) and comes_after(scan, story, use.start, before) {
+        settled.is_for(word, before, study, glosses)
+      }
+    }
+  } by {
+    prove is_entry_of(use.key, use.entry, word, study, glosses) and word != ""
+    prove use.entry.is_for(word, study.language, study.reader)
+    flags_changed(scan, story, study.language, use.start, word)
+    prove 0 < use.entry.label <= study.language.changes.size
+    prove is_cue_of(cue, before, study.language)
+  }
+}
+
+proof fn settles_traced(
+  scan: Scan,
+  story: [u8],
+  study: Study,
+  glosses: Glosses,
+  use: Use,
+  cue: CueId,
+  alone: GlossId,
+  settled: Use,
+) {
+  require scan.is_of(story, study.language.openings), story.size <= 1 << 48
+  require use.is_looked_up(scan, story, study, glosses),
+    serves_as_cue(cue, scan, story, use.start, study.language)
+  require glosses.is_for(study.language, study.reader), alone < glosses.all.size
+  require glosses.follows(settled.gloss, alone, cue, study.language)
+  require every word: Text {
+    if glosses.names(use.key, word) { glosses.all[alone].word == word }
+  }
+
+  require settled.start == use.start, settled.key == use.key, settled.entry.kind is :traced
+  require settled.entry.standing == glosses.verdicts[settled.gloss].standing
+  require settled.entry.lesson == glosses.verdicts[settled.gloss].lesson
+  require settled.cue == if settled.gloss == alone { no_cue } else { cue }
+  claim settled.is_traced(scan, story, study, glosses)
+
+  (language, gloss) = (study.language, glosses.all[settled.gloss])
+  prove every word: Text {
+    every before: Text? {
+      if reads_as(scan, story, use.start, word) and comes_after(scan, story, use.start, before) {
+        settled.is_for(word, before, study, glosses)
+      }
+    }
+  } by {
+    prove is_key_of(use.key, word, study, glosses) and gloss.word == word
+    prove gloss.is_complete(language.dictionary, language.changes)
+    flags_changed(scan, story, language, use.start, word)
+    prove every form in gloss.forms {
+      is_called_for(form, before, language.changes)
+        == (form.change is some(at) and language.cues.lists(cue, at))
+    }
+
+    prove every form in gloss.forms {
+      forms.grade(form, before, language.changes)
+        == forms.grade(form, language.cues.spelling(cue), language.changes)
+    }
+
+    prove gloss.is_ranked(before, language.changes)
+    prove every form: Candidate { gloss.forms.has(form) == glosses.all[alone].forms.has(form) }
+    prove (settled.gloss != alone)
+      == any form in gloss.forms { is_called_for(form, before, language.changes) }
+    prove glosses.verdicts[settled.gloss].is_for(gloss, language, study.reader)
+  }
+}

@@ -1,0 +1,127 @@
+// What `Tracer.read` has to find. Only claims use this.
+part of tracer
+
+// Says whether the uses are the story's words in order, each rightly traced, and any that's left
+// out can't be new to the reader.
+pub spec fn Tracer.has_read(self, story: [u8], study: Study) -> Bool {
+  uses = @uses()
+  (every use in uses {
+    starts_word(story, use.start) and use.is_traced(@scan, story, study, @glosses)
+  })
+    and is_in_order(uses)
+    and every start in 0..story.size {
+      if starts_word(story, start) {
+        can_skip(@scan, story, start, study) or any use in uses { use.start == start }
+      }
+    }
+}
+
+pub spec fn is_in_order(uses: [Use]) -> Bool {
+  every later in 0..uses.size {
+    every earlier in 0..later { uses[earlier].start < uses[later].start }
+  }
+}
+
+// Says whether the use tells the truth about `word`, when it comes after `before`.
+pub spec fn Use.is_for(self, word: Str, before: Text?, study: Study, glosses: Glosses) -> Bool {
+  (language, reader) = (study.language, study.reader)
+  if not is_key_of(@key, word, study, glosses) { return false }
+  if @entry.kind is not :traced {
+    is_called = before is some(cue)
+      and language.changes.get(@entry.label - 1) is some(change)
+      and change.cues.has(cue)
+    needs_it = @entry.kind is :changed and study.purpose is not :score
+    return @entry.is_for(word, language, reader)
+      and is_cue(@cue, before, language, needs_it and is_called)
+  }
+
+  glosses.all.get(@gloss) is some(gloss)
+    and gloss.word == word
+    and gloss.is_complete(language.dictionary, language.changes)
+    and gloss.is_ranked(before, language.changes)
+    and is_cue(@cue, before, language, any form in gloss.forms {
+      is_called_for(form, before, language.changes)
+    })
+    and any verdict: Verdict {
+      verdict.is_for(gloss, language, reader)
+        and verdict.standing == @entry.standing
+        and verdict.lesson == @entry.lesson
+    }
+}
+
+// Each word has one key, which is its spelling if the lexicon could have it.
+pub spec fn is_key_of(key: Key, word: Str, study: Study, glosses: Glosses) -> Bool {
+  if study.lexicon.is_complete and word.size <= keys.longest {
+    key.spells(word.bytes)
+  } else {
+    key.high == u64.max_value() and glosses.numbered_words.all.get(Int(key.low)) == word.bytes
+  }
+}
+
+// Says whether `cue` is the word before if that counts, and `no_cue` if it doesn't.
+spec fn is_cue(cue: CueId, before: Text?, language: Language, counts: Bool) -> Bool {
+  if counts { before is some(word) and language.cues.is_spelled(cue, word) } else { cue == no_cue }
+}
+
+// Says whether `word` is the spelling of the story's word at `start`. Each word of a story has such
+// a spelling only if the scan and `letters.spelling` agree, and that's left to words.tests.
+pub spec fn reads_as(scan: Scan, story: [u8], start: Int, word: Str) -> Bool {
+  opaque
+
+  (first, end, folded) =
+    (scan.first_of(story, start), scan.end_of(start), word_at(scan.folded, start))
+  0 <= first <= end <= story.size
+    and is_spelling_of(word, story[first..end])
+    and may_print(story, start, word.bytes)
+    and if keys.is_spelled(folded) { folded == word.bytes }
+}
+
+spec fn is_spelling_of(word: Str, printed: [u8]) -> Bool {
+  opaque
+
+  word != ""
+    and not word.has(0)
+    and any text: Text { text.bytes == printed and letters.spelling(text) == word }
+}
+
+// Says whether `before` is the word that can affect the one at `start`, or none if there's none.
+pub spec fn comes_after(scan: Scan, story: [u8], start: Int, before: Text?) -> Bool {
+  opaque
+
+  if before is some(word) {
+    any at in 0..start {
+      is_just_before(scan, story, at, start) and reads_as(scan, story, at, word)
+    }
+  } else {
+    every at in 0..start { not is_just_before(scan, story, at, start) }
+  }
+}
+
+spec fn is_just_before(scan: Scan, story: [u8], at: Int, start: Int) -> Bool {
+  (end, first) = (scan.end_of(at), scan.first_of(story, start))
+  is_start(scan.blocks, at)
+    and (every between in at + 1..start { not is_start(scan.blocks, between) })
+    and 0 <= end <= first <= story.size <= 1 << 48
+    and joins(story[end..first])
+}
+
+pub spec fn Use.is_traced(self, scan: Scan, story: [u8], study: Study, glosses: Glosses) -> Bool {
+  opaque
+
+  every word: Text {
+    every before: Text? {
+      if reads_as(scan, story, @start, word) and comes_after(scan, story, @start, before) {
+        @is_for(word, before, study, glosses)
+      }
+    }
+  }
+}
+
+// Says whether the word at `start` may be left out, because it can't be new to the reader.
+pub spec fn can_skip(scan: Scan, story: [u8], start: Int, study: Study) -> Bool {
+  opaque
+
+  study.purpose is not :full_glossary and every word: Text {
+    if reads_as(scan, story, start, word) { knows_well(word, study.language, study.reader) }
+  }
+}
