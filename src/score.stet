@@ -1,6 +1,7 @@
 // How much of a story a reader knows, and the reading order that follows from it.
 import ./keys { Key, no_key }
-import ./tracer { Study, Tracer }
+import ./probing { home, is_between, is_full_between, next_slot }
+import ./tracer { Study, Tracer, Use }
 
 // `words` and `known` count every repeat. `to_learn` counts cath, gath and chath as one.
 pub data Score { words: Size, known: Size, to_learn: Size } where known <= words
@@ -11,8 +12,36 @@ pub type Scorer { met: List<u64> = [], strangers: List<Key> = [], slots: List<u3
 
 pub fn Scorer.new() -> Scorer { Scorer {} }
 
+spec fn is_to_learn(use: Use) -> Bool { use.entry.standing is :new | :untraced }
+
+// A word that isn't in the lexicon goes by its key, and any other by its entry's lesson.
+spec fn is_same_lesson(a: Use, b: Use) -> Bool {
+  if a.entry.kind is :formless {
+    b.entry.kind is :formless and a.key == b.key
+  } else {
+    b.entry.kind is not :formless and a.entry.lesson == b.entry.lesson
+  }
+}
+
+// How many different lessons there are among the words that the reader has to learn.
+spec fn count_lessons(uses: [Use]) -> Int {
+  last = uses.last() else return 0
+  earlier = uses[..uses.size - 1]
+  is_repeat = any use in earlier { is_to_learn(use) and is_same_lesson(use, last) }
+  count_lessons(earlier) + Int(is_to_learn(last) and not is_repeat)
+}
+
+spec fn count_keys(all: [Key]) -> Int {
+  last = all.last() else return 0
+  count_keys(all[..all.size - 1]) + Int(not all[..all.size - 1].has(last))
+}
+
 // Scores the story that the tracer read last.
 pub simd fn Scorer.score(edit self, tracer: Tracer, study: Study) -> Score {
+  claim result.words == tracer.word_count()
+  claim result.words - result.known == tracer.uses().count(use => is_to_learn(use))
+  claim result.to_learn == count_lessons(tracer.uses())
+
   found = tracer.uses()
   lessons = study.language.dictionary.forms.count() + tracer.glosses.all.size
   @met.clear()
@@ -23,7 +52,22 @@ pub simd fn Scorer.score(edit self, tracer: Tracer, study: Study) -> Score {
   edit met = @met[..]
   edit strangers = @strangers[..]
   var unknown = 0, to_learn = 0, stranger_count = 0
-  for use in found {
+  for at, use in found {
+    invariant unknown == found[..at].count(each => is_to_learn(each)) and 0 <= stranger_count <= at
+    invariant to_learn + count_keys(strangers[..stranger_count]) == count_lessons(found[..at])
+    invariant every lesson in 0..64 * met.size {
+      has_bit(met[lesson / 64], lesson % 64) == any each in found[..at] {
+        is_to_learn(each) and each.entry.kind is not :formless and each.entry.lesson == lesson
+      }
+    }
+
+    invariant every key: Key {
+      strangers[..stranger_count].has(key) == any each in found[..at] {
+        is_to_learn(each) and each.entry.kind is :formless and each.key == key
+      }
+    }
+
+    spec earlier = strangers[..stranger_count]
     is_unknown = (use.entry.standing == :new) | (use.entry.standing == :untraced)
     is_stranger = use.entry.kind == :formless
     bit = u64(Int(is_unknown & (not is_stranger))) << (use.entry.lesson % 64)
@@ -33,6 +77,9 @@ pub simd fn Scorer.score(edit self, tracer: Tracer, study: Study) -> Score {
     unknown += Int(is_unknown)
     strangers[stranger_count] = use.key
     stranger_count += Int(is_unknown & is_stranger)
+    prove strangers[..stranger_count]
+      == if is_unknown and is_stranger { earlier + [use.key] } else { earlier }
+    prove found[..at + 1] == found[..at] + [use]
   }
 
   to_learn += count_distinct(strangers[..stranger_count], edit @slots)
@@ -41,13 +88,34 @@ pub simd fn Scorer.score(edit self, tracer: Tracer, study: Study) -> Score {
 
 // `slots` becomes a hash table of positions in `all`, each plus 1.
 fn count_distinct(all: [Key], edit slots: List<u32>) -> Size {
+  claim result == count_keys(all)
+
   size = 8 << all.size.bit_width()
   slots.clear()
   slots.grow_to(size, 0)
   var count = 0
   for position, key in all {
-    var at = Int(key.hash().mul_high(u64(size)))
-    while slots[at] != 0 and not all[slots[at] - 1].matches(key) { at = (at + 1) & (size - 1) }
+    invariant count == count_keys(all[..position]) and slots.size == size
+    invariant every at, slot in slots {
+      slot == 0
+        or (slot <= position and is_full_between(slots, home(all[slot - 1].hash(), size), at))
+    }
+
+    invariant every done in all[..position] {
+      any slot in slots { slot != 0 and all[slot - 1] == done }
+    }
+
+    start = home(key.hash(), size)
+    var at = start
+    while slots[at] != 0 and not all[slots[at] - 1].matches(key) {
+      invariant every passed in 0..size {
+        if is_between(passed, start, at) { slots[passed] != 0 and all[slots[passed] - 1] != key }
+      }
+
+      at = next_slot(at, size)
+    }
+
+    prove (slots[at] != 0) == all[..position].has(key)
     count += Int(slots[at] == 0)
     slots[at] = u32(position + 1)
   }

@@ -1,5 +1,6 @@
 // A set of spellings, numbered in the order that they were added. They share one buffer, so it
 // takes a third of the memory of a Set<Text>, and adding one allocates nothing.
+import ./probing { home, is_between, is_full_between, next_slot }
 
 // `all` is the plain list that the set stands for. Each of `slots` is a spelling's number plus 1,
 // or 0 if it's empty, and at most half of them are in use.
@@ -125,27 +126,6 @@ fn hash_of(spelling: [u8]) -> u64 {
   }
 
   hash
-}
-
-inline fn home(hash: u64, size: Size) -> Size {
-  claim if size > 0 { result < size }
-
-  Int(hash.mul_high(u64(size)))
-}
-
-inline fn next_slot(at: Size, size: Size) -> Size {
-  if at + 1 == size { 0 } else { at + 1 }
-}
-
-// Says whether a search from `start` passes `slot` before it gets to `end`. It may wrap around.
-spec fn is_between(slot: Int, start: Int, end: Int) -> Bool {
-  if start <= end { start <= slot < end } else { start <= slot or slot < end }
-}
-
-spec fn is_full_between(slots: [u32], start: Int, end: Int) -> Bool {
-  every slot in 0..slots.size {
-    if is_between(slot, start, end) { slots[slot] != 0 }
-  }
 }
 
 // Says whether the table has the first `count` spellings, each where a search will get to it.
