@@ -1,11 +1,14 @@
 // Writes a story's glossary.
+part proofs/glossary
+
 import printf
 import ./cues { no_cue }
 import ./forms { Gloss }
 import ./glosses { GlossId }
 import ./language { Language }
 import ./page { Page, Pieces }
-import ./places { Place, Places }
+import ./places { Place, Places, has_layout }
+import ./probing { home, is_between, is_full_between, next_slot }
 import ./reader { Standing }
 import ./tracer { Study, Tracer, Use }
 import ./words { Block }
@@ -112,6 +115,14 @@ pub simd fn Writer.write(
 
 // Makes a listing for each word and cue, and sorts them by standing, in the order of first use.
 inline fn Writer.gather(edit self, found: [Use], blocks: [Block], language: Language) {
+  claim are_listings(@listings, found, found.size) and are_linked(@links, found, found.size)
+  claim are_sections(@by_standing, @listings, found)
+  claim every text: List<u8> {
+    if has_layout(blocks, text) {
+      every at, use in found { @links[at].place.is_after(text, use.start + 1) }
+    }
+  }
+
   @places.measure(blocks)
   @links.grow_to(found.size, Link { place: Place { line: 1, column: 1 } })
   @listings.clear()
@@ -120,13 +131,25 @@ inline fn Writer.gather(edit self, found: [Use], blocks: [Block], language: Lang
   // A long story repeats itself, so its table starts no larger than a usual one's.
   @clear_slots(4 << min(found.size.bit_width(), 12))
   for position, use in found {
+    invariant found.size <= @links.size
+    invariant are_listings(@listings, found, position) and are_linked(@links, found, position)
+    invariant are_sections(@by_standing, @listings, found)
+    invariant is_index(@slots, @listings, @listings.size, found)
+    invariant every text: List<u8> {
+      if has_layout(blocks, text) {
+        every at in 0..position { @links[at].place.is_after(text, found[at].start + 1) }
+      }
+    }
+
+    spec (listings, links) = (@listings, @links)
     @links[position].place = @places.of_word(blocks, use.start)
-    at = @slot_of(use, found)
+    at = @slot_of(use, found, proof_only(@listings.size))
     if @slots[at] != 0 {
       edit listing = @listings[@slots[at] - 1]
       @links[listing.last].next = u32(position)
       listing.last = u32(position)
       listing.count += 1
+      proof joins_listing(listings, @listings, links, @links, found, position, @slots[at] - 1)
       continue
     }
 
@@ -135,29 +158,55 @@ inline fn Writer.gather(edit self, found: [Use], blocks: [Block], language: Lang
     @by_standing[Int(use.entry.standing)].push(u32(@listings.size))
     @listings.push(Listing { first: u32(position), last: u32(position), count: 1 })
     @slots[at] = u32(@listings.size)
+    proof starts_listing(listings, @listings, links, @links, found, position)
     if 4 * @listings.size > @slots.size { @grow_slots(found) }
   }
 }
 
 fn Writer.clear_slots(edit self, size: Size) {
+  claim @slots.size == size and every slot in @slots { slot == 0 }
+
   @slots.clear()
   @slots.grow_to(size, 0)
 }
 
 fn Writer.grow_slots(edit self, found: [Use]) {
+  proved require @slots.size > 0, are_apart(@listings, found)
+  claim is_index(@slots, @listings, @listings.size, found)
+
   @clear_slots(2 * @slots.size)
   for index in 0..@listings.size {
-    @slots[@slot_of(found[@listings[index].first], found)] = u32(index + 1)
+    invariant is_index(@slots, @listings, index, found)
+
+    @slots[@slot_of(found[@listings[index].first], found, proof_only(index))] = u32(index + 1)
   }
 }
 
-// Returns the slot that has the use's listing, or else the empty one where it belongs.
-inline fn Writer.slot_of(self, use: Use, found: [Use]) -> Size {
-  var at = Int((use.key.hash() ^ (u64(use.cue) <<% 54)).mul_high(u64(@slots.size)))
+inline fn hash_of(use: Use) -> u64 { use.key.hash() ^ (u64(use.cue) <<% 54) }
+
+// Returns the slot that has the use's listing, or else the empty one where it belongs. The table
+// has the first `count` listings.
+inline fn Writer.slot_of(self, use: Use, found: [Use], count: ProofOnly<Int>) -> Size {
+  proved require is_index(@slots, @listings, count, found)
+  claim result < @slots.size and is_full_between(@slots, home(hash_of(use), @slots.size), result)
+  claim if @slots[result] == 0 {
+    every index in 0..count { not are_alike(found[@listings[index].first], use) }
+  } else {
+    are_alike(found[@listings[@slots[result] - 1].first], use)
+  }
+
+  start = home(hash_of(use), @slots.size)
+  var at = start
   while @slots[at] != 0 {
+    invariant every slot in 0..@slots.size {
+      if is_between(slot, start, at) {
+        @slots[slot] != 0 and not are_alike(found[@listings[@slots[slot] - 1].first], use)
+      }
+    }
+
     listed = found[@listings[@slots[at] - 1].first]
     if use.key.matches(listed.key) & (use.cue == listed.cue) { break }
-    at = (at + 1) & (@slots.size - 1)
+    at = next_slot(at, @slots.size)
   }
 
   at
