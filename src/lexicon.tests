@@ -1,5 +1,5 @@
 import sim
-import ./changes
+import ./changes { Change }
 import ./dictionary
 import ./forms { Gloss }
 
@@ -48,4 +48,16 @@ test "changes that make too many words leave it empty" {
   welsh = Language(dictionary.parse("ci | dog"), changes.parse("any | >a >b >c |"))
   expect Lexicon(welsh, reader.parse(""), words_per_form: 3).is_complete
   expect not Lexicon(welsh, reader.parse(""), words_per_form: 2).is_complete
+}
+
+test "more changes than a label can number leave it empty" {
+  idle = Change { name: "idle", from: "x", to: "", cues: Set() }
+  soft = Change { name: "soft", from: "c", to: "g", cues: Set() }
+  count = each(0xffff, 0x1_0000)
+  welsh = Language(dictionary.parse("cath | cat"), List.filled(count - 1, idle) + [soft])
+  lexicon = Lexicon(welsh, reader.parse(""))
+  expect lexicon.is_complete == (count == 0xffff)
+  if lexicon.is_complete {
+    expect lexicon.find(Key.of("gath") else no_key).label == count
+  }
 }

@@ -237,10 +237,88 @@ test "glossaries match the model" (with_known: Bool, _seed: u32) with scenarios 
   })
 }
 
+// Two letters for each number below 676. They sort as the numbers do.
+fn letters_for(number: Size) -> Text {
+  Text.from_chars([Char(u8(97 + number / 26)), Char(u8(97 + number % 26))])
+}
+
+test "hundreds of changes, cues, forms and repeats are all shown" with scenarios {
+  codes = List.filled_by(300, letters_for)
+
+  // Each change makes nant of one form, and a word with no other form of another.
+  made = Group {
+    forms: codes.flat_map(code => ["{code}ant", "{code}o{code}"]),
+    rules: codes.map(code => Rule { name: "change", from: code, to: "n", cues: ["y{code}"] }),
+    known: [],
+  }
+
+  (last, long) = (codes[299], "llanfairpwllgwyngyllgogerychwyrndrobwllllantysiliogogogoch")
+  story = "nant y{last} nant y{last} no{last} {long} " + "- a ".repeat(300)
+  expected = made.glossary("0", story, with_known: false)
+  scenarios.run(main, autostart: false, () => {
+    write_group(made, [story])
+    expect run_command("glossary g ann") == CommandResult { stdout: expected }
+  })
+}
+
+test "a row of the table can have hundreds of cues" with scenarios {
+  many = List.filled_by(300, letters_for)
+  made = Group {
+    forms: ["cath"],
+    rules: [Rule { name: "soft", from: "c", to: "g", cues: many }],
+    known: many,
+  }
+
+  story = many.map(cue => "{cue} gath").join(". ")
+  scenarios.run(main, autostart: false, () => {
+    write_group(made, [story])
+    expect run_command("glossary g ann").stdout == made.glossary("0", story, with_known: false)
+  })
+}
+
+test "a story's name and a change's can't send codes to the terminal" with scenarios {
+  with_group(() => {
+    write_file("g/changes.txt", "so\u{1b}ft | c>g t>d | y dy\n")
+    write_file("g/stories/c\u{1b}.txt", "dŷ")
+    glossaries = run_command("glossary g ann").stdout
+    expect glossaries.contains("== c\u{fffd}.txt") and glossaries.contains("[so\u{fffd}ft t>d]")
+    expect run_command("order g ann").stdout.contains("  c\u{fffd}.txt\n")
+  })
+}
+
 test "the order matches the model" (_seed: u32) with scenarios {
-  made = any_group()
-  stories = List.filled_by(4, _ => any_story())
-  var ranked = List.filled_by(stories.size, at => (at, made.counts(stories[at])))
+  expect_model_order(any_group(), List.filled_by(4, _ => any_story()))
+}
+
+// The cores pass their desks on, with all that those remember of other stories.
+test "a library that's shared among the cores matches the model" with scenarios {
+  made = Group {
+    forms,
+    rules: pairs.map(((from, to)) => Rule {
+      name: "change",
+      from,
+      to,
+      cues: cues[from.size..].list(),
+    }),
+    known: forms[..8].list(),
+  }
+
+  stories = List.filled_by(150, story => {
+    List.filled_by(story % 7, at => printed[(story + at * (story / 7)) % printed.size]).join(" ")
+  })
+
+  expect_model_order(made, stories)
+  names = List.filled_by(stories.size, at => ("{at}", at)).sorted()
+  expected = names.map(((name, at)) => made.glossary(name, stories[at], with_known: false))
+  scenarios.run(main, autostart: false, () => {
+    write_group(made, stories)
+    expect run_command("glossary g ann") == CommandResult { stdout: expected.join("\n") }
+  })
+}
+
+fn expect_model_order(made: Group, stories: [Text]) {
+  var ranked = List.filled_by(stories.size, at => ("{at}", made.counts(stories[at])))
+  ranked.sort_by(((name, _)) => name)
   ranked.sort_by(((_, counts)) => {
     (if counts.words == 0 { 1.0 } else { -F64(counts.known) / F64(counts.words) }, counts.to_learn)
   })
