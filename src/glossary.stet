@@ -131,15 +131,9 @@ inline fn Writer.gather(edit self, found: [Use], blocks: [Block], language: Lang
   // A long story repeats itself, so its table starts no larger than a usual one's.
   @clear_slots(4 << min(found.size.bit_width(), 12))
   for position, use in found {
-    invariant found.size <= @links.size
+    // The uses so far are gathered, and the table can find each of their listings.
     invariant are_listings(@listings, found, position) and are_linked(@links, found, position)
-    invariant are_sections(@by_standing, @listings, found)
     invariant is_index(@slots, @listings, @listings.size, found)
-    invariant every text: List<u8> {
-      if has_layout(blocks, text) {
-        every at in 0..position { @links[at].place.is_after(text, found[at].start + 1) }
-      }
-    }
 
     spec (listings, links) = (@listings, @links)
     @links[position].place = @places.of_word(blocks, use.start)
@@ -176,8 +170,6 @@ fn Writer.grow_slots(edit self, found: [Use]) {
 
   @clear_slots(2 * @slots.size)
   for index in 0..@listings.size {
-    invariant is_index(@slots, @listings, index, found)
-
     @slots[@slot_of(found[@listings[index].first], found, proof_only(index))] = u32(index + 1)
   }
 }

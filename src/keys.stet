@@ -44,13 +44,6 @@ pub proof fn one_key_for_each_spelling(a: Key, a_word: [u8], b: Key, b_word: [u8
   require a.spells(a_word), b.spells(b_word)
 
   claim (a == b) == (a_word == b_word)
-
-  if a_word == b_word { same_bytes(a, b) }
-  if a == b {
-    prove a.byte(a_word.size) == 0 and a.byte(b_word.size) == 0
-    prove a_word.size == b_word.size
-    prove every at in 0..a_word.size { a_word[at] == a.byte(at) and b_word[at] == a.byte(at) }
-  }
 }
 
 pub proof fn spelled_key(key: Key, word: [u8]) {
@@ -59,29 +52,6 @@ pub proof fn spelled_key(key: Key, word: [u8]) {
   require key.spells(word)
 
   claim key.is_spelling() and (key == no_key) == word.is_empty()
-
-  if word.is_empty() { same_bytes(key, no_key) } else { prove key.byte(0) != 0 }
-}
-
-proof fn same_bytes(a: Key, b: Key) {
-  require every at in 0..16 { a.byte(at) == b.byte(at) }
-  claim a == b
-
-  prove every at in 0..8 { byte_of(a.low, at) == byte_of(b.low, at) } by {
-    prove a.byte(at) == b.byte(at)
-  }
-
-  prove every at in 0..8 { byte_of(a.high, at) == byte_of(b.high, at) } by {
-    prove a.byte(at + 8) == b.byte(at + 8)
-  }
-
-  same_word(a.low, b.low)
-  same_word(a.high, b.high)
-}
-
-proof fn same_word(a: u64, b: u64) {
-  require every at in 0..8 { byte_of(a, at) == byte_of(b, at) }
-  claim a == b by bits
 }
 
 // Returns none if the spelling is too long.
@@ -150,8 +120,6 @@ inline fn Key.cut_to(self, size: Size) -> Key {
   kept = first_bytes[size]
   prove every at in 0..16 {
     kept.byte(at) == if at < size { 0xff } else { 0 }
-  } by {
-    cases size
   }
 
   prove every at in 0..16 {

@@ -42,8 +42,6 @@ pub proof fn Language.passes_changed_form(self, at: Size, form: [u8]) {
     @dictionary.forms.all.has(form),
     form.starts_with(@changes[at].from.bytes)
   claim @openings.passes(@changes[at].to.bytes + form[@changes[at].from.size..])
-
-  prove passes_changed(@openings, @changes[at], form)
 }
 
 pub fn Language.new(take dictionary: Dictionary, take changes: List<Change>) -> Language {
@@ -67,10 +65,6 @@ pub fn Language.new(take dictionary: Dictionary, take changes: List<Change>) -> 
 
     group = groups[group_for(change)]
     for index, form in group {
-      invariant every done in changes[..at] {
-        every each in forms.all { passes_changed(openings, done, each) }
-      }
-
       invariant every done in group[..index] {
         done < forms.all.size and passes_changed(openings, change, forms.all[done])
       }

@@ -113,7 +113,6 @@ pub simd fn Lexicon.new(
 
   // Unchanged words are the commonest, so they go in first, and stay nearest their homes.
   for form in 0..forms.count() {
-    invariant made.is_complete and is_sound(made.entries, language, standings)
     invariant every done in 0..form { covers(made.entries, language, standings, done, 0) }
 
     proof keys.text_is_spelled(forms.all[form])
@@ -121,12 +120,12 @@ pub simd fn Lexicon.new(
   }
 
   for at, change in language.changes {
+    // Every entry comes of some form, and every word that the earlier changes make has one.
     invariant made.is_complete and is_sound(made.entries, language, standings)
     invariant covers_all(made.entries, language, standings, at + 1)
 
     tried = language.forms_to_try(change)
     for index, form in tried {
-      invariant made.is_complete and is_sound(made.entries, language, standings)
       invariant covers_all(made.entries, language, standings, at + 1)
       invariant every done in tried[..index] {
         covers(made.entries, language, standings, done, at + 1)
@@ -140,9 +139,7 @@ pub simd fn Lexicon.new(
 
   // Listing a word that has forms doesn't make them known.
   spec with_forms = made.entries
-  for index, key in formless {
-    invariant made.is_complete and adds_known(made.entries, with_forms, formless[..index])
-
+  for key in formless {
     if made.find(key) == stranger { made.add(key, listed) }
   }
 

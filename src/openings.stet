@@ -59,9 +59,6 @@ pub spec fn Openings.flags(self, first: u8, second: u8, third: u8) -> Bool {
 pub proof fn flags_what_passes(openings: Openings, text: [u8], at: Int, word: [u8]) {
   require openings.passes(word), may_print(text, at, word)
   claim openings.flags(text.get(at) else 0, text.get(at + 1) else 0, text.get(at + 2) else 0)
-
-  prove every index in 0..32 { group_bits[index] != 0 }
-  prove every byte: u8 { slot(byte.lower_ascii()) == slot(byte) }
 }
 
 // Passes only the words that `mask` always passes.

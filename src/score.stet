@@ -95,7 +95,6 @@ fn count_distinct(all: [Key], edit slots: List<u32>) -> Size {
   slots.grow_to(size, 0)
   var count = 0
   for position, key in all {
-    invariant count == count_keys(all[..position]) and slots.size == size
     invariant every at, slot in slots {
       slot == 0
         or (slot <= position and is_full_between(slots, home(all[slot - 1].hash(), size), at))

@@ -35,11 +35,6 @@ pub fn Sieve.of_known(lexicon: Lexicon) -> Sieve {
 
   var sieve = Sieve.empty(), rarities = List.filled(1 << hash_bits, u8(255))
   for slot in lexicon.slots {
-    invariant every at in 0..1 << hash_bits { sieve.slots[at] < 1 << 56 }
-    invariant every key: Key {
-      if sieve.has(key) { lexicon.entry_of(key).standing is :known }
-    }
-
     if slot.entry.standing is not :known or slot.key.high != 0 or slot.key.low >= 1 << 56 {
       continue
     }
@@ -122,6 +117,8 @@ pub simd fn Sifted.sift(edit self, scan: Scan, sieve: Sieve) {
   for first in 0..scan.blocks.size by stretch {
     invariant @word_count == count_starts(scan.blocks.first_items(first))
       and @kept_count <= @kept.size
+
+    // The earlier stretches have lost only the sieve's words.
     invariant are_sifted(@kept[..@kept_count], scan, sieve, block_size * first)
 
     base = first * block_size
@@ -150,8 +147,6 @@ pub simd fn Sifted.sift(edit self, scan: Scan, sieve: Sieve) {
       sieve,
       first,
     )
-    prove @kept[..@kept_count + added] == before + @kept[@kept_count..][..added]
-    prove scan.blocks.first_items(first + stretch) == scan.blocks.first_items(first) + blocks
     @kept_count += added
     @word_count += count
   }
@@ -165,8 +160,6 @@ inline fn list_starts(blocks: [Block], edit offsets: [u16]) -> Size {
 
   var count: Size = 0, base = [u16(0); lanes]
   for index, block in blocks {
-    invariant count == count_starts(blocks[..index])
-      and every k in 0..lanes { base[k] == block_size * index }
     invariant lists_starts(offsets, count, blocks, block_size * index)
 
     edit room = offsets[count..count + block_size + lanes]
@@ -193,7 +186,6 @@ inline fn list_starts(blocks: [Block], edit offsets: [u16]) -> Size {
     }
 
     prove used == block.starts.count_ones()
-    prove count_starts(blocks[..index + 1]) == count_starts(blocks[..index]) + used
     count += used
   }
 
@@ -208,10 +200,6 @@ inline fn judge(folded: [u8], offsets: [u16], slots: [u64; 1 << hash_bits], edit
   }
 
   for row, edit verdict in verdicts {
-    invariant every at in 0..lanes * row {
-      is_set(verdicts, at) == is_kept(folded.load_le64(offsets[at]), slots)
-    }
-
     var found = [u64(0); lanes], known = [u64(0); lanes], at = [u64(0); lanes]
     for k in 0..lanes { at[k] = offsets[row * lanes + k] }
     for k in 0..lanes { found[k] = folded.load_le64(Int(at[k])) }
@@ -223,7 +211,6 @@ inline fn judge(folded: [u8], offsets: [u16], slots: [u64; 1 << hash_bits], edit
       found[k] == first_word(folded.load_le64(offsets[row * lanes + k]))
     }
 
-    prove every k in 0..lanes { known[k] == slots[slot_of(found[k])] }
     var bits: u8 = 0
     for k in 0..lanes {
       invariant every j in 0..lanes { has_bit(bits, j) == (j < k and known[j] != found[j]) }

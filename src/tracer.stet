@@ -172,14 +172,12 @@ inline fn Tracer.look_up_missed(edit self, missed: [u8], kept: Size, story: [u8]
   prove every at in @count..@count + kept {
     is_chosen(missed, at - @count) or @found[at].is_looked_up(@scan, story, study, @glosses)
   } by {
-    prove @found[@count..@count + kept][at - @count] == @found[at]
     if not is_chosen(missed, at - @count) {
       found_in_lexicon(@scan, story, study, @glosses, @found[at])
     }
   }
 
   for index, at in missed {
-    invariant has_same_starts(@found, old @found)
     invariant every each in index..missed.size { @found[@count + missed[each]].is_keyed(@scan) }
     invariant if was_right {
       @is_for(study)
@@ -215,13 +213,9 @@ inline fn Tracer.settle_all(edit self, unsettled: [u8], kept: Size, story: [u8],
     if was_right and not is_chosen(unsettled, at - @count) {
       @found[at].is_traced(@scan, story, study, @glosses)
     }
-  } by {
-    prove @found[@count..@count + kept][at - @count] == @found[at]
-    needs_no_cue(@scan, story, study, @glosses, @found[at])
   }
 
   for index, at in unsettled {
-    invariant has_same_starts(@found, old @found)
     invariant every each in index..unsettled.size {
       needs_cue(@found[@count + unsettled[each]].entry, study.purpose)
     }
@@ -256,8 +250,6 @@ inline fn Batch.guess(edit self, folded: [u8], starts: [Size], lexicon: Lexicon)
   claim every at, start in starts { is_key_at(@keys[at], folded, start) }
 
   for at, start in starts {
-    invariant every done in 0..at { is_key_at(@keys[done], folded, starts[done]) }
-
     key = Key.at(folded, start)
     (@keys[at], @probes[at]) = (key, lexicon.probe(key))
   }
@@ -291,9 +283,7 @@ inline fn Batch.check(
   (slots, purpose) = (study.lexicon.slots[..], study.purpose)
   var kept: Size = 0, missed: Size = 0
   for at, start in starts {
-    invariant missed <= kept <= at
     invariant picks(found[..kept], starts[..at], scan, story, study)
-    invariant are_checked(found[..kept], @chosen[..missed], scan, study)
 
     spec (earlier, chosen) = (found[..kept], @chosen[..missed])
 
@@ -308,9 +298,7 @@ inline fn Batch.check(
       if not is_wrong { key_is_not_empty(scan, story, study, start, key) }
       if is_wrong or is_wanted(slot.entry, purpose) {
         prove found[..kept] == earlier + [use]
-        prove @chosen[..missed] == if is_wrong { chosen + [u8(earlier.size)] } else { chosen }
         picks_one(earlier, use, starts, at, scan, story, study)
-        checks_one(earlier, use, chosen, is_wrong, scan, study)
       } else {
         prove found[..kept] == earlier and @chosen[..missed] == chosen
         skips_known(scan, story, study, start, key)
@@ -328,8 +316,6 @@ inline fn Batch.choose_unsettled(edit self, found: [Use], purpose: Purpose) -> S
 
   var unsettled: Size = 0
   for at, use in found {
-    invariant unsettled <= at and are_unsettled(found[..at], @chosen[..unsettled], purpose)
-
     @chosen[unsettled] = u8(at)
     unsettled += Int(needs_cue(use.entry, purpose))
   }
@@ -410,7 +396,6 @@ simd fn Tracer.settle(edit self, at: Size, story: [u8], study: Study) {
   Use { start, key, entry, .. } = @found[at]
   language = study.language
   cue = if @scan.may_have_changed(start) { @cue_before(start, story, study) } else { no_cue }
-  proof stays_right(first, @glosses, @scan, story, study)
   prove if was_right {
     @is_for(study) and serves_as_cue(cue, @scan, story, start, language)
   }
@@ -434,7 +419,6 @@ simd fn Tracer.settle(edit self, at: Size, story: [u8], study: Study) {
     gloss: gloss.0,
   }
 
-  proof stays_right(first, @glosses, @scan, story, study)
   proof if was_right {
     settles_traced(@scan, story, study, @glosses, use, cue, gloss.1, @found[at])
   }
@@ -463,13 +447,7 @@ inline fn find_gloss(
   }
 
   alone = glosses.alone(entry.lesson, key, study.language, study.reader)
-  spec with_alone = glosses
   gloss = glosses.after(cue, alone, study.language, study.reader)
-  prove every serial: Size {
-    if with_alone.is_for(study.language, study.reader) {
-      glosses.word_of(serial) == with_alone.word_of(serial)
-    }
-  }
 
   (gloss, alone)
 }
@@ -487,7 +465,6 @@ inline fn Tracer.cue_before(edit self, start: Size, story: [u8], study: Study) -
   key = Key.at(@scan.folded, before)
   proof if key.is_spelling() { key_reads(@scan, story, study, before, key) }
   end = if key.is_spelling() { before + key.size() } else { @scan.span(story, before).1 }
-  prove end == @scan.end_of(before)
   if not joins(story[end..@scan.first_byte(story, start)]) { return no_cue }
 
   if key.is_spelling() { return study.language.cues.id_of_key(key) }

@@ -110,12 +110,6 @@ pub proof fn counts_every_word(scan: Scan, text: [u8], openings: Openings) {
   claim every at: Int { is_start(scan.blocks, at) == starts_word(text, at) }
   claim count_starts(scan.blocks) == words_before(text, text.size)
 
-  prove every at in 0..block_size * scan.blocks.size {
-    is_start(scan.blocks, at) == starts_word(text, at)
-  } by {
-    prove scan.blocks[at / block_size].is_at(text, at / block_size * block_size, openings)
-  }
-
   counts_blocks(scan.blocks, text, scan.blocks.size)
   prove every end in text.size..=block_size * scan.blocks.size {
     words_before(text, end) == words_before(text, text.size)
@@ -130,7 +124,6 @@ pub proof fn finds_whole_word(scan: Scan, text: [u8], openings: Openings, start:
   claim scan.is_flagged(start)
     == openings.flags(byte_at(text, start), byte_at(text, start + 1), byte_at(text, start + 2))
 
-  prove scan.blocks[start / block_size].is_at(text, start / block_size * block_size, openings)
   prove every at in 0..=text.size {
     (scan.folded[at] != 0) == is_in_word(text, at)
       and (scan.folded[at] >= lowest_in_word) == goes_on(text, at)
@@ -181,6 +174,7 @@ simd fn scan_blocks(text: [u8], openings: Openings, edit blocks: [Block], edit f
   var before = Letters { all: 0, all_over: 0, trails: 0, trails_over: 0 }
   proof nothing_is_before(text, before)
   for index, edit block in blocks {
+    // `before` is right for the block before, and a misplaced byte anywhere so far was noticed.
     invariant before.is_at(text, (index - 1) * block_size, 0)
     invariant (misplaced == 0) == has_its_trails(text, index * block_size)
     invariant has_whole_others(text, index * block_size)
@@ -193,7 +187,6 @@ simd fn scan_blocks(text: [u8], openings: Openings, edit blocks: [Block], edit f
     is_inside = at >= margin and at + block_size + margin <= text.size
     if not is_inside { pad(text, at, edit padded) }
     window = if is_inside { text[at - margin..at + block_size + margin] } else { padded[..] }
-    prove is_window(window, text, at)
 
     (found, others) = Letters.usual(window, before, proof_only(text), proof_only(at))
     all = if others == 0 { found } else { found.with_others(text, at, others, before.all >> 63) }
@@ -286,7 +279,6 @@ inline fn find_words(
   starts = (in_word & ~shifted(in_word, in_word_before, 1)) | (joiners & ~hyphens)
   proof {
     if is_utf8(text) {
-      has_letter_bits(text, at, found)
       has_letter_bits(text, at - block_size, before)
       finds_joiners(
         text, at, found.all, before.all, hyphens, straight, curly, after_letter, before_letter,
@@ -409,8 +401,6 @@ inline fn fold(window: [u8], in_word: u64, unspelled_leads: u64, edit out: [u8])
 
   var row = [u8(0); block_size]
   for k in 0..block_size {
-    invariant every done in 0..k { row[done] == folded_byte(window, in_word, 0, done) }
-
     spelled = spell(window[k], window[k + 1], window[k + 2])
     row[k] = if ((in_word >> k) & 1) == 1 { spelled } else { 0 }
   }
@@ -498,27 +488,15 @@ pub inline fn Scan.start_before(self, start: Size) -> Size? {
   var index = start / block_size
   var earlier = @blocks[index].starts & ((u64(1) << (start % block_size)) - 1)
   while earlier == 0 {
-    invariant 0 <= index <= start / block_size
     invariant every at in block_size * (index + 1)..start { not is_start(@blocks, at) }
     invariant every k in 0..block_size {
       has_bit(earlier, k)
         == (block_size * index + k < start and is_start(@blocks, block_size * index + k))
     }
 
-    prove every at in block_size * index..start { not is_start(@blocks, at) } by {
-      prove not has_bit(earlier, at - block_size * index)
-    }
-
     if index == 0 { return none }
     index -= 1
     earlier = @blocks[index].starts
-  }
-
-  prove has_bit(earlier, earlier.bit_width() - 1)
-  prove every at in index * block_size + earlier.bit_width()..start {
-    not is_start(@blocks, at)
-  } by {
-    prove not has_bit(earlier, at - block_size * index)
   }
 
   index * block_size + earlier.bit_width() - 1

@@ -127,6 +127,5 @@ proof fn starts_listing(
     every other in 0..links.size { now_links[other].next == links[other].next }
   claim are_listings(now, found, at + 1) and are_linked(now_links, found, at + 1)
 
-  prove every earlier in 0..at { not are_alike(found[earlier], found[at]) }
   prove every end in 0..=at { count_alike(found, end, found[at]) == 0 }
 }

@@ -147,7 +147,6 @@ proof fn changed_is_spelled(language: Language, form: Int, at: Int) {
   require at >= 0, applies(language, form, at + 1)
   claim keys.is_spelled(made_word(language, form, at + 1))
 
-  keys.text_is_spelled(language.dictionary.forms.all[form])
   keys.text_is_spelled(language.changes[at].to.bytes)
 }
 
@@ -176,7 +175,6 @@ proof fn answers_every_word(
         answers_with_forms(with_forms, key, word, language, reader, standings)
       } else {
         has_no_forms(with_forms, key, word, language, standings)
-        prove formless.has(key) == reader.known.has(word)
       }
     }
   }

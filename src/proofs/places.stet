@@ -57,9 +57,7 @@ proof fn counts_bytes(block: Block, text: [u8], at: Int, count: Int) {
 proof fn one_more_bit(mask: u64, at: Int) {
   require 0 <= at < 64
   claim first_bits(mask, at + 1).count_ones()
-      == first_bits(mask, at).count_ones() + Int(has_bit(mask, at)) by {
-    cases at
-  }
+    == first_bits(mask, at).count_ones() + Int(has_bit(mask, at))
 }
 
 proof fn one_more_byte(line_ends: u64, columns: u64, at: Int) {

@@ -103,7 +103,6 @@ proof fn lists_one_more_byte(
 
   bits = byte_of(mask, part)
   set_bits_are_listed(bits)
-  prove every k in 0..lanes { has_bit(bits, k) == has_bit(mask, lanes * part + k) }
   prove every i in used..used + bits.count_ones() {
     now[i] == base + lanes * part + set_bits[bits][i - used]
   }
@@ -119,11 +118,8 @@ proof fn drops_what_is_not_kept(sieve: Sieve, folded: [u8], start: Int) {
 
   loaded_word_has_bytes(folded, start)
   (word, low) = (word_at(folded, start), first_word(folded.load_le64(start)))
-  prove every at in 0..8 { byte_of(low, at) == (word.get(at) else 0) } by { cases at }
-  prove byte_of(low, 7) == 0
-  prove word.size < 8
+  prove every at in 0..8 { byte_of(low, at) == (word.get(at) else 0) }
   if folded[start] != 0 {
-    prove byte_of(low, 0) != 0
     prove sieve.has(Key { low, high: 0 }) and Key { low, high: 0 }.holds(word)
   }
 }
@@ -167,15 +163,5 @@ proof fn sifts_one_more_stretch(
     if not is_set(verdicts, at) {
       drops_what_is_not_kept(sieve, scan.folded, base + offsets[at])
     }
-  }
-
-  prove every start in base..base + stretch_size {
-    if is_start(scan.blocks, start) {
-      sieve.drops(scan.folded, start) or any i in 0..added_count { added[i] == start }
-    }
-  }
-
-  prove every i in 0..added_count {
-    base <= added[i] < base + stretch_size and is_start(scan.blocks, added[i])
   }
 }

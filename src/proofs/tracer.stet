@@ -110,10 +110,7 @@ proof fn key_reads(scan: Scan, story: [u8], study: Study, start: Int, key: Key) 
 
   words.finds_whole_word(scan, story, study.language.openings, start)
   folded = word_at(scan.folded, start)
-  prove key.holds(folded.first_items(16)) and key.byte(15) == 0
   prove folded.size <= keys.longest
-  prove every at in 0..folded.size { key.byte(at) == folded[at] }
-  prove keys.is_spelled(folded)
 }
 
 proof fn key_is_not_empty(scan: Scan, story: [u8], study: Study, start: Int, key: Key) {
@@ -124,7 +121,6 @@ proof fn key_is_not_empty(scan: Scan, story: [u8], study: Study, start: Int, key
   claim key != no_key
 
   words.finds_whole_word(scan, story, study.language.openings, start)
-  prove key.byte(0) != 0
 }
 
 spec fn has_same_starts(now: [Use], before: [Use]) -> Bool {
@@ -190,11 +186,6 @@ proof fn picks_more(
   require picks(earlier, starts[..first], scan, story, study)
   require picks(added, starts[first..].first_items(batch_size), scan, story, study)
   claim picks(all, starts.first_items(first + batch_size), scan, story, study)
-
-  prove starts.first_items(first + batch_size)
-    == starts[..first] + starts[first..].first_items(batch_size)
-  prove every use in earlier { use.start < starts[first] }
-  prove every use in added { use.start >= starts[first] }
 }
 
 proof fn picks_same(
@@ -225,24 +216,6 @@ spec fn are_checked(uses: [Use], missed: [u8], scan: Scan, study: Study) -> Bool
     use.is_keyed(scan)
       and (is_chosen(missed, at) or study.lexicon.entries.get(use.key) == use.entry)
   }
-}
-
-proof fn checks_one(
-  uses: [Use],
-  use: Use,
-  missed: [u8],
-  is_missed: Bool,
-  scan: Scan,
-  study: Study,
-) {
-  require are_checked(uses, missed, scan, study), uses.size < batch_size, use.is_keyed(scan)
-  require is_missed or study.lexicon.entries.get(use.key) == use.entry
-  claim are_checked(
-    uses + [use],
-    if is_missed { missed + [u8(uses.size)] } else { missed },
-    scan,
-    study,
-  )
 }
 
 spec fn are_unsettled(uses: [Use], chosen: [u8], purpose: Purpose) -> Bool {
@@ -279,11 +252,6 @@ proof fn skips_known(scan: Scan, story: [u8], study: Study, start: Int, key: Key
   claim can_skip(scan, story, start, study)
 
   key_reads(scan, story, study, start, key)
-  prove every word: Text {
-    if reads_as(scan, story, start, word) { knows_well(word, study.language, study.reader) }
-  } by {
-    prove study.lexicon.entry_of(key).is_for(word, study.language, study.reader)
-  }
 }
 
 proof fn skips_sifted(scan: Scan, story: [u8], study: Study, start: Int) {
@@ -301,11 +269,6 @@ proof fn skips_sifted(scan: Scan, story: [u8], study: Study, start: Int) {
   } by {
     skips_known(scan, story, study, start, key)
   }
-}
-
-proof fn needs_no_cue(scan: Scan, story: [u8], study: Study, glosses: Glosses, use: Use) {
-  require use.is_looked_up(scan, story, study, glosses), not needs_cue(use.entry, study.purpose)
-  claim use.is_traced(scan, story, study, glosses)
 }
 
 // Says whether `cue` is the word before, or else the mask says that this one can't have changed.
@@ -362,10 +325,8 @@ proof fn settles_changed(
       }
     }
   } by {
-    prove is_entry_of(use.key, use.entry, word, study, glosses) and word != ""
     prove use.entry.is_for(word, study.language, study.reader)
     flags_changed(scan, story, study.language, use.start, word)
-    prove 0 < use.entry.label <= study.language.changes.size
     prove is_cue_of(cue, before, study.language)
   }
 }

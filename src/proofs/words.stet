@@ -142,10 +142,6 @@ proof fn finds_usual(
         or has_bit(punctuation, k - 1)
         or has_bit(punctuation, k - 2)
         or has_bit(before.trails_over, k))
-    prove if k < 64 {
-      has_either(before.trails, before.trails_over, 64 + k)
-        == is_wanted(text, at - block_size, 0, 64 + k)
-    }
   }
 
   prove every k in 0..64 { has_bit(others, k) or not starts_mark(text, at + k) } by {
@@ -215,12 +211,9 @@ proof fn adds_other(
       has_either(was.all, was.all_over, at - 1) == is_in_letter(text, base + at - 1)
     }
 
-    prove is_in == is_in_letter(text, base + at)
     prove every k in 0..128 {
       (lead_of(text, base + k) == base + at) == (at <= k < at + size)
     }
-
-    prove every k in at..at + size { is_in_letter(text, base + k) == is_in }
   }
 }
 
@@ -230,18 +223,6 @@ proof fn checks_trails(text: [u8], at: Int, found: Letters, trails: u64) {
     every k in 0..64 { has_bit(trails, k) == is_trail(text, at + k) }
   claim has_its_trails(text, at + block_size)
     == (has_its_trails(text, at) and (trails ^ found.trails) == 0)
-
-  prove every k in 0..64 { has_bit(found.trails, k) == wants_trail(text, at + k) } by {
-    prove has_either(found.trails, found.trails_over, k) == is_wanted(text, at, 0, k)
-  }
-
-  wrong = first_set_bit(trails ^ found.trails)
-  prove if trails != found.trails { is_trail(text, at + wrong) != wants_trail(text, at + wrong) }
-  prove every each in at..at + block_size {
-    if trails == found.trails { is_trail(text, each) == wants_trail(text, each) }
-  } by {
-    prove has_bit(trails, each - at) == wants_trail(text, each)
-  }
 }
 
 // A hyphen or an apostrophe is in no letter, so a letter after it starts there. So does one that
@@ -255,17 +236,13 @@ proof fn joins_letters(text: [u8], at: Int) {
   claim if not is_in_letter(text, at - 1) { is_in_letter(text, at) == starts_letter(text, at) }
   claim if starts_letter(text, at) { is_in_letter(text, at) }
 
-  trails_near(text, at)
   usual_kinds(text, at - 2)
   usual_kinds(text, at)
-  usual_kinds(text, at + 1)
 }
 
 proof fn has_letter_bits(text: [u8], at: Int, found: Letters) {
   require is_utf8(text), found.is_at(text, at, 0)
-  claim every k in 0..64 { has_bit(found.all, k) == is_in_letter(text, at + k) } by {
-    prove has_either(found.all, found.all_over, k) == is_in_letter(text, at + k)
-  }
+  claim every k in 0..64 { has_bit(found.all, k) == is_in_letter(text, at + k) }
 }
 
 spec fn is_joiner(text: [u8], at: Int) -> Bool {
@@ -300,8 +277,6 @@ proof fn finds_joiners(
     has_bit(after_letter & before_letter, k) == is_joiner(text, at + k)
   } by {
     joins_letters(text, at + k)
-    prove has_bit(shifted(all, before, 1), k) == is_in_letter(text, at + k - 1) by { cases k < 1 }
-    prove has_bit(shifted(all, before, 3), k) == is_in_letter(text, at + k - 3) by { cases k < 3 }
     prove if has_bit(after_letter, k) {
       has_bit(before_letter, k) == starts_letter(text, at + k + 1)
     }
@@ -333,9 +308,6 @@ proof fn finds_starts(
     }
   } by {
     joins_letters(text, at + k)
-    prove has_bit(shifted(all | joiners, in_word_before, 1), k) == is_in_word(text, at + k - 1) by {
-      cases k < 1
-    }
   }
 }
 
@@ -360,8 +332,6 @@ proof fn folds_block(text: [u8], at: Int, window: [u8], found: Letters, in_word:
     if is_utf8(text) { is_folded(text, each, out[each - at]) }
   } by {
     joins_letters(text, each)
-    trails_near(text, each)
-    usual_kinds(text, each)
     prove window[each - at] == byte_at(text, each - 2)
       and window[each - at + 1] == byte_at(text, each - 1)
       and window[each - at + 2] == byte_at(text, each)
@@ -384,15 +354,10 @@ proof fn counts_blocks(blocks: [Block], text: [u8], count: Int) {
   if count > 0 {
     counts_blocks(blocks, text, count - 1)
     (at, starts) = (block_size * (count - 1), blocks[count - 1].starts)
-    prove every k in 0..block_size { has_bit(starts, k) == starts_word(text, at + k) } by {
-      prove is_start(blocks, at + k) == has_bit(starts, k)
-    }
 
     prove every k in 0..=block_size {
       words_before(text, at + k) == words_before(text, at) + count_ones(starts, k)
     }
-
-    prove starts.count_ones() == count_ones(starts, block_size)
   }
 }
 
@@ -403,5 +368,4 @@ proof fn folds_words(text: [u8], at: Int, folded: u8) {
   claim if is_in_word(text, at) { at < text.size }
 
   joins_letters(text, at)
-  usual_kinds(text, at)
 }
