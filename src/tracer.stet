@@ -391,7 +391,7 @@ simd fn Tracer.settle(edit self, at: Size, story: [u8], study: Study) {
     @is_for(study) and @found[at].is_traced(@scan, story, study, @glosses)
   }
 
-  spec (use, first) = (@found[at], @glosses)
+  spec use = @found[at]
   spec was_right = @is_for(study) and use.is_looked_up(@scan, story, study, @glosses)
   Use { start, key, entry, .. } = @found[at]
   language = study.language
@@ -409,18 +409,18 @@ simd fn Tracer.settle(edit self, at: Size, story: [u8], study: Study) {
     return
   }
 
-  gloss = find_gloss(edit @glosses, key, entry, cue, study)
-  verdict = @glosses.verdicts[gloss.0]
+  (gloss, alone) = find_gloss(edit @glosses, key, entry, cue, study)
+  verdict = @glosses.verdicts[gloss]
   @found[at] = Use {
     start,
     key,
     entry: Entry { lesson: verdict.lesson, kind: :traced, standing: verdict.standing },
-    cue: if gloss.0 == gloss.1 { no_cue } else { cue },
-    gloss: gloss.0,
+    cue: if gloss == alone { no_cue } else { cue },
+    gloss,
   }
 
   proof if was_right {
-    settles_traced(@scan, story, study, @glosses, use, cue, gloss.1, @found[at])
+    settles_traced(@scan, story, study, @glosses, use, cue, alone, @found[at])
   }
 }
 
@@ -447,9 +447,7 @@ inline fn find_gloss(
   }
 
   alone = glosses.alone(entry.lesson, key, study.language, study.reader)
-  gloss = glosses.after(cue, alone, study.language, study.reader)
-
-  (gloss, alone)
+  (glosses.after(cue, alone, study.language, study.reader), alone)
 }
 
 inline fn Tracer.cue_before(edit self, start: Size, story: [u8], study: Study) -> CueId {

@@ -116,11 +116,12 @@ pub proof fn counts_every_word(scan: Scan, text: [u8], openings: Openings) {
   }
 }
 
-// A word in the folded text ends where the rules end it, and is flagged by its own opening.
+// A word starts and ends where the rules say, and is flagged by its own opening.
 pub proof fn finds_whole_word(scan: Scan, text: [u8], openings: Openings, start: Int) {
   require scan.is_of(text, openings), is_start(scan.blocks, start), text.size <= 1 << 48
   claim scan.folded[start] != 0
     and is_whole_word(text, start, start + word_at(scan.folded, start).size)
+  claim scan.first_of(text, start) == if ends_curly(text, start) { start - 2 } else { start }
   claim scan.is_flagged(start)
     == openings.flags(byte_at(text, start), byte_at(text, start + 1), byte_at(text, start + 2))
 
@@ -136,6 +137,9 @@ pub proof fn finds_whole_word(scan: Scan, text: [u8], openings: Openings, start:
   }
 
   prove scan.folded[text.size] == 0
+
+  joins_letters(text, start)
+  usual_kinds(text, start)
 }
 
 pub fn Scan.read(edit self, text: [u8], openings: Openings) {
@@ -188,24 +192,24 @@ simd fn scan_blocks(text: [u8], openings: Openings, edit blocks: [Block], edit f
     if not is_inside { pad(text, at, edit padded) }
     window = if is_inside { text[at - margin..at + block_size + margin] } else { padded[..] }
 
-    (found, others) = Letters.usual(window, before, proof_only(text), proof_only(at))
-    all = if others == 0 { found } else { found.with_others(text, at, others, before.all >> 63) }
+    (usual, others) = Letters.usual(window, before, proof_only(text), proof_only(at))
+    found = if others == 0 { usual } else { usual.with_others(text, at, others, before.all >> 63) }
     trails = bitmask_x64(k => (window[margin + k] & 0xc0) == 0x80)
-    proof checks_trails(text, at, all, trails)
-    misplaced |= trails ^ all.trails
+    proof checks_trails(text, at, found, trails)
+    misplaced |= trails ^ found.trails
 
-    (in_word, starts) = find_words(window, text, at, all, before, in_word_before)
+    (in_word, starts) = find_words(window, text, at, found, before, in_word_before)
     block = Block {
       starts,
       changed: openings.mask(window[margin..]),
       line_ends: bitmask_x64(k => window[margin + k] == '\n'),
-      columns: ~(trails | all.marks),
+      columns: ~(trails | found.marks),
     }
 
     prove if is_utf8(text) { block.is_at(text, at, openings) }
-    fold(window, in_word, all.unspelled, edit folded[at..at + block_size])
-    proof folds_block(text, at, window, all, in_word, folded[at..at + block_size])
-    (before, in_word_before) = (all, in_word)
+    fold(window, in_word, found.unspelled, edit folded[at..at + block_size])
+    proof folds_block(text, at, window, found, in_word, folded[at..at + block_size])
+    (before, in_word_before) = (found, in_word)
   }
 
   proof utf8_by_bytes(text, blocks.size * block_size)
