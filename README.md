@@ -53,31 +53,51 @@ usual Welsh ones. *Mae'r* is two words, `mae` and `'r`, while *mam-gu* is one.
 
 ## What's proved, and what's tested
 
-Nearly every word is looked up in a table, the lexicon, that's made from the dictionary and the
-changes. A word is traced back if it has several forms or is over 15 bytes long.
+A story is scanned, a sieve drops its short known words, and the rest are looked up in a table, the
+lexicon. A word is traced back through the changes if it has several forms or is over 15 bytes long.
+The proofs cover all of those paths, from a story's bytes to a glossary's entries. The rules that
+they go by are in src/scan_rules.stet and src/trace_rules.stet.
 
-Proved, for every input:
-- Tracing a word back through a table of changes finds exactly the forms that the dictionary says it
-  has and that give that word, as it stands or by one change.
-- Ranking loses no form and adds none, and puts them in the order that's described above.
-- A word that's traced back is classed as known, and so can be left out of a glossary, exactly when
-  the reader knows all of its forms, or lists the word itself if it has none.
+Proved, for every story, dictionary, table of changes and reader:
+- The SIMD scan finds the same words as rules that go a byte at a time, with the same count, lines
+  and columns. It refuses just the text that isn't UTF-8.
+- A word gets exactly the forms that are in the dictionary and give that word, as they stand or by
+  one change. The word before never adds a form or rules one out.
+- Forms are in the order that's described above, with ties in the table's order, and the likeliest
+  are just those that tie with the first. The mask of openings never hides a word before that counts.
+- A word is only left out, or classed as known, if the reader knows all of its forms, or lists the
+  word itself if it has none. With `--all`, none is left out. Any other word is new, not in the
+  dictionary or probably known, by the rule in NOTES.md.
+- Each word that's kept is in one entry, for its spelling and the word before that calls for a
+  change. The entry has its count and places, and is in its section in order of first use.
+- The known count is all the words, less those that are new or not in the dictionary. The count to
+  learn has each form once, and each word that the lexicon lacks.
 - Given the stories' counts, the order has each story once, and never puts one ahead of a story with
-  a larger known share. The share is 100.0% only if every word was counted as known.
+  a larger known share. Ties go as NOTES.md says. A share is rounded down, and is 100.0% only if
+  every word was counted as known.
+
+Where the proofs stop:
+- They start once the group's files have been parsed, and end before anything is printed.
+- What they say of a word's forms and class supposes that the scan's quick spelling of it is the
+  full one, which ignores case and how an accent is stored. That's tested for each character up to
+  U+2100, and on generated text.
+- A core remembers answers from one story to the next. They're proved right as long as it's given
+  the same dictionary, table and reader each time. That it is, and that each stage is handed the
+  result of the one before, is only tested.
+- They don't say that a run finishes, or that it never panics.
 
 Only tested:
-- The lexicon gives the same form and class as tracing the word back would. Most of a glossary rests
-  on this, including which words are left out as known.
-- The SIMD scan finds the same words and places as a plain scan, at every place near a block's edge,
-  and refuses just the text that isn't UTF-8.
-- The mask of openings never skips a word that has changed. It decides whether the word before is
-  looked at, and whether the changes are tried on a word that's traced back.
-- The sieve, which counts short known words without looking them up, drops no other word.
-- Reading the files, looking a form up, ignoring case, finding the word before, caching, counting,
-  positions and the printed text. Both commands are compared with a slow model on generated groups,
-  and the built program's counts and positions with a regular expression's on a million words.
+- Reading the files, and the full spelling of a word.
+- Printing: the headings, stars, senses, numbers and the order's table, and which sections are shown.
+- Sharing the stories among the cores, so that each is scored and printed once, under its own name.
+- That a word with no forms counts once to learn when it's too long for the lexicon, or when the
+  table of changes is so large that there is no lexicon.
 
-Indexes and sums that aren't proved safe are checked at run time.
+For those, both commands are compared with a slow model on generated groups and on large ones, and
+the built program's counts and positions with a regular expression's on a million words.
+
+Checked at run time: that no form, change or known word has a zero byte, and any index or sum that
+isn't proved safe.
 
 ## Speed
 
