@@ -64,23 +64,23 @@ Proved, for every story, dictionary, table of changes and reader:
 - A word gets exactly the forms that are in the dictionary and give that word, as they stand or by
   one change. The word before never adds a form or rules one out.
 - Forms are in the order that's described above, with ties in the table's order, and the likeliest
-  are just those that tie with the first. The mask of openings never hides a word before that counts.
+  are just those that tie with the first. The mask of openings never skips a changed word.
 - A word is only left out, or classed as known, if the reader knows all of its forms, or lists the
   word itself if it has none. With `--all`, none is left out. Any other word is new, not in the
   dictionary or probably known, by the rule in NOTES.md.
 - Each word that's kept is in one entry, for its spelling and the word before that calls for a
   change. The entry has its count and places, and is in its section in order of first use.
 - The known count is all the words, less those that are new or not in the dictionary. The count to
-  learn has each form once, and each word that the lexicon lacks.
+  learn has each form once, and each word that the lexicon says has none.
 - Given the stories' counts, the order has each story once, and never puts one ahead of a story with
   a larger known share. Ties go as NOTES.md says. A share is rounded down, and is 100.0% only if
   every word was counted as known.
 
 Where the proofs stop:
 - They start once the group's files have been parsed, and end before anything is printed.
-- What they say of a word's forms and class supposes that the scan's quick spelling of it is the
-  full one, which ignores case and how an accent is stored. That's tested for each character up to
-  U+2100, and on generated text.
+- What they say of a word's forms and class supposes that the scan's quick spelling of it, and of
+  its opening, agrees with the full one, which ignores case and how an accent is stored. That's
+  tested for each character up to U+2100, and on generated text.
 - A core remembers answers from one story to the next. They're proved right as long as it's given
   the same dictionary, table and reader each time. That it is, and that each stage is handed the
   result of the one before, is only tested.
@@ -88,16 +88,15 @@ Where the proofs stop:
 
 Only tested:
 - Reading the files, and the full spelling of a word.
-- Printing: the headings, stars, senses, numbers and the order's table, and which sections are shown.
+- Printing: the headings, stars, senses, numbers, the order's table, and which sections are shown.
 - Sharing the stories among the cores, so that each is scored and printed once, under its own name.
-- That a word with no forms counts once to learn when it's too long for the lexicon, or when the
-  table of changes is so large that there is no lexicon.
+- That a word which is traced back and has no forms counts once to learn.
 
 For those, both commands are compared with a slow model on generated groups and on large ones, and
 the built program's counts and positions with a regular expression's on a million words.
 
-Checked at run time: that no form, change or known word has a zero byte, and any index or sum that
-isn't proved safe.
+Checked at run time: that no spelling from the group's files has a zero byte, and any index or sum
+that isn't proved safe.
 
 ## Speed
 
