@@ -83,6 +83,19 @@ test "a mistake in a file is reported with its line" with scenarios {
   })
 }
 
+test "a file whose lines end with CR alone is refused, and not read as one line" with scenarios {
+  (file, text) = each(
+    ("dictionary.txt", "cath | cat\rtŷ | house\ry | the\r"),
+    ("changes.txt", "# The usual changes\rsoft | c>g t>d | y dy\r"),
+    ("readers/ann.txt", "# Ann's words\ry cath\r"),
+  )
+
+  with_group(() => {
+    write_file("g/{file}", text)
+    expect run_command("order g ann") == refusal(1, "{file}:1: lines should end with LF or CR LF")
+  })
+}
+
 test "a file that can't be read is named" with scenarios {
   with_group(() => {
     expect run_command("glossary g bob") == refusal(2, "g/readers/bob.txt: no such file or folder")
