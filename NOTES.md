@@ -28,7 +28,9 @@
   word in lower case.
 - A letter of any script is part of a word. A digit isn't.
 - A column is one character. A combining accent, a soft hyphen or a leading byte-order mark takes
-  none. Lines end with LF or CR LF.
+  none.
+- Lines end with LF or CR LF. In the dictionary, the table or a reader's list, any other line ending
+  inside a line, such as CR alone, is reported as a mistake.
 - The word before only counts across spaces and at most one line's end. It's matched as it's printed,
   so a table has to list ddau as well as dau.
 - A change replaces a form's opening as the table spells it, once. It doesn't treat ch or ll as one

@@ -14,14 +14,24 @@ pub type Rows { rest: Str?, line: Int = 0 }
 pub fn rows(text: Str) -> Rows { Rows { rest: text.trim_prefix("\u{feff}") } }
 
 pub Rows is Iterator {
-  fn next(edit self) -> Row? {
+  fn next(edit self) -> Row? fails Mistake {
     loop {
       (line, rest) = (try @rest).cut('\n')
       (@rest, @line) = (rest, @line + 1)
       text = line.trim()
+      if has_line_end(text) {
+        fail Mistake { line: @line, message: "lines should end with LF or CR LF" }
+      }
+
       if not text.is_empty() and text[0] != '#' { return Row { line: @line, text } }
     }
   }
+}
+
+// An editor may start a new line at any of these, so the rows after one would go unread.
+fn has_line_end(text: Str) -> Bool {
+  not letters.is_plainly_printable(text)
+    and text.chars.any(c => c is '\r' | '\u{b}' | '\u{c}' | '\u{85}' | '\u{2028}' | '\u{2029}')
 }
 
 pub fn Row.mistake(self, message: Str) -> Mistake { Mistake { line: @line, message } }
