@@ -52,6 +52,14 @@ test "glossary takes one story, and lists known words with --all" with scenarios
   })
 }
 
+test "a long story's heading writes both of its counts in the same way" with scenarios {
+  with_group(() => {
+    write_file("g/stories/b.txt", "Y gath. ".repeat(600))
+    expect run_command("glossary g ann b.txt")
+      == CommandResult { stdout: "== b.txt: 100.0% known (1200 of 1200 words), 0 to learn\n" }
+  })
+}
+
 test "order puts the best-known story first, and an empty one last" with scenarios {
   with_group(() => {
     write_file("g/stories/1.txt", "")
