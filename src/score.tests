@@ -31,6 +31,11 @@ expect Score { words: 3, known: 2, to_learn: 1 }.percent() == "66.6%"
 expect Score { words: 100_000, known: 99_999, to_learn: 1 }.percent() == "99.9%"
 expect Score { words: 0, known: 0, to_learn: 0 }.percent() == "0.0%"
 
+test "a summary has the score's counts in plain digits, whatever their size" (score: Score) {
+  counts = score.summary().words().filter_map(word => word.trim_prefix("(").to_int())
+  expect counts == [score.known, score.words, score.to_learn]
+}
+
 fn scored(story: Str, known: Size, words: Size, to_learn: Size) -> Scored {
   Scored { story, score: Score { words, known, to_learn } }
 }
