@@ -136,7 +136,8 @@ pub fn Score.per_mille(self) -> Int {
 pub fn Score.percent(self) -> Text { "{@per_mille() / 10}.{@per_mille() % 10}%" }
 
 pub fn Score.summary(self) -> Text {
-  "{@percent()} known ({@known} of {@words.with_noun("word", "words")}), {@to_learn} to learn"
+  noun = if @words == 1 { "word" } else { "words" }
+  "{@percent()} known ({@known} of {@words} {noun}), {@to_learn} to learn"
 }
 
 pub data Scored { story: Text, score: Score }
