@@ -8,7 +8,22 @@
 - **Should the order allow for words that are learned along the way?** It doesn't. The spec ranks
   by what the learner "already knows", so each story is scored by itself.
 - **Is the apostrophe in `'ma` part of the word?** It can't be told from an opening quotation mark,
-  so the word is read as `ma`, and a dictionary has to list it that way.
+  so the word is read as `ma`, and a dictionary has to list it that way. That can hide a new word:
+  in *y ci 'na* (that dog), a reader who knows *na* (no) isn't shown a dictionary's `'na`. The
+  alternative is to show the forms of both readings.
+- **Should a name that the reader lists always count as known?** It only does where it's printed
+  unchanged and has no forms. *Dai* is a new word, traced to *tai* (houses), and *Gymru* is "Not in
+  the dictionary" though the reader lists *Cymru*. Adding a name to the dictionary gets it traced.
+  The alternative is to treat the reader's names as forms.
+- **Should more kinds of apostrophe and hyphen count?** *Maeʼr* with U+02BC is one word, and
+  *mae´r* is `mae` and `r`. *Mam-gu* is two words if its hyphen is U+2010 or U+2011, or has a soft
+  hyphen after it. So is a word that's hyphenated at a line's end. The alternative is to read each
+  as the word that was meant, and so differ from a plain scan.
+- **Should CR alone end a line of a story?** It's a space, so such a story is all on line 1, and the
+  word before counts across its blank lines. The alternatives are to count it or to refuse the story.
+- **May a group's file be a symbolic link to somewhere else,** such as a dictionary that groups
+  share? It's refused, so that a folder from someone else can't get the user's other files printed.
+  package.stet could allow it.
 
 ## Rules that must always hold
 
@@ -23,9 +38,9 @@
 
 ## Other rules
 
-- Case, the shape of an apostrophe (`'`, `’` or `‘`), soft hyphens and the way that an accent is
-  stored don't matter. The accent itself does: tan isn't tân. A glossary heads each entry with the
-  word in lower case.
+- Case, the shape of an apostrophe (`'`, `’` or `‘`), a soft hyphen after a letter and the way that
+  an accent is stored don't matter. The accent itself does: tan isn't tân. A glossary heads each
+  entry with the word in lower case.
 - A letter of any script is part of a word. A digit isn't.
 - A column is one character. A combining accent, a soft hyphen or a leading byte-order mark takes
   none.

@@ -30,7 +30,9 @@ Build it with `stet build -o tmp/darllen`, and try it on the example group:
         * dant: tooth  [nasal d>n]
           nant: stream
 
-`glossary` covers every story if none is named, and `--all` adds the words that the reader knows.
+Name a story without its folder. `glossary` covers every story if none is named, and `--all` adds
+the words that the reader knows.
+
 Positions are line:column. Every possible form is listed, with a star on the likeliest: changes that
 the word before calls for come first, then the word as it stands, then any other change.
 
@@ -39,7 +41,8 @@ or a file that can't be read, and 3 if output was lost.
 
 ## The group's folder
 
-All files are UTF-8. Outside the stories, a line that starts with `#` is a comment.
+All files are UTF-8, with lines that end in LF or CR LF. Outside the stories, a line that starts
+with `#` is a comment. A file can't be a symbolic link that leads out of the folder that it's in.
 
 | File | What it holds | Example |
 |-|-|-|
