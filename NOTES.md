@@ -2,11 +2,6 @@
 
 ## Open questions about the spec
 
-- **Is a word known if the reader knows only some of its possible forms?** It counts as known when
-  the reader knows every form that ties for likeliest. If a less likely form is new to them, the
-  glossary still lists the word, under "Probably known".
-- **Should the order allow for words that are learned along the way?** It doesn't. The spec ranks
-  by what the learner "already knows", so each story is scored by itself.
 - **Is the apostrophe in `'ma` part of the word?** It can't be told from an opening quotation mark,
   so the word is read as `ma`, and a dictionary has to list it that way. That can hide a new word:
   in *y ci 'na* (that dog), a reader who knows *na* (no) isn't shown a dictionary's `'na`. The
@@ -15,15 +10,6 @@
   unchanged and has no forms. *Dai* is a new word, traced to *tai* (houses), and *Gymru* is "Not in
   the dictionary" though the reader lists *Cymru*. Adding a name to the dictionary gets it traced.
   The alternative is to treat the reader's names as forms.
-- **Should more kinds of apostrophe and hyphen count?** *Maeʼr* with U+02BC is one word, and
-  *mae´r* is `mae` and `r`. *Mam-gu* is two words if its hyphen is U+2010 or U+2011, or has a soft
-  hyphen after it. So is a word that's hyphenated at a line's end. The alternative is to read each
-  as the word that was meant, and so differ from a plain scan.
-- **Should CR alone end a line of a story?** It's a space, so such a story is all on line 1, and the
-  word before counts across its blank lines. The alternatives are to count it or to refuse the story.
-- **May a group's file be a symbolic link to somewhere else,** such as a dictionary that groups
-  share? It's refused, so that a folder from someone else can't get the user's other files printed.
-  package.stet could allow it.
 
 ## Rules that must always hold
 
@@ -41,23 +27,29 @@
 - Case, the shape of an apostrophe (`'`, `’` or `‘`), a soft hyphen after a letter and the way that
   an accent is stored don't matter. The accent itself does: tan isn't tân. A glossary heads each
   entry with the word in lower case.
-- A letter of any script is part of a word. A digit isn't.
+- A letter of any script is part of a word. A digit isn't. A soft hyphen after a hyphen ends the
+  word.
 - A column is one character. A combining accent, a soft hyphen or a leading byte-order mark takes
   none.
 - Lines end with LF or CR LF. In the dictionary, the table or a reader's list, any other line ending
-  inside a line, such as CR alone, is reported as a mistake.
+  inside a line, such as CR alone, is reported as a mistake. In a story, CR alone is a space.
 - The word before only counts across spaces and at most one line's end. It's matched as it's printed,
   so a table has to list ddau as well as dau.
 - A change replaces a form's opening as the table spells it, once. It doesn't treat ch or ll as one
   letter unless the table does.
 - Forms that fit equally well follow the table's order, and all of them get a star.
+- A word counts as known if the reader knows all of its likeliest forms. If a less likely form is new
+  to them, the glossary still lists the word, under "Probably known".
 - A word gets a separate entry for each word before it that calls for one of its changes. Within a
   section, entries are in order of first use.
 - The known share counts repeats, and is rounded down. "To learn" counts each form once, however it's
   changed, and each word that the dictionary lacks. Where unknown forms tie, it counts the first.
+- Each story is scored by itself, so the order doesn't allow for words learned along the way.
 - Stories with equal shares go by fewest to learn, and then by name. A story with no words goes last.
 - Each form, known word and word in the table's last column has to be a single word. A phrase such as
   ar ôl is reported as a mistake, since it could never match.
 - Everything in stories/ is a story, unless its name starts with a dot. One that can't be read, or a
   folder there, stops the run. `glossary` will have printed the stories before it.
+- A symbolic link out of its folder is refused, so that a folder from someone else can't get the
+  user's other files printed.
 - Control characters in a meaning, a change's name or a story's name are printed as U+FFFD.

@@ -54,6 +54,10 @@ with `#` is a comment. A file can't be a symbolic link that leads out of the fol
 Either side of a change may be empty: `g>` drops a g, and `>h` adds an h. example/changes.txt has the
 usual Welsh ones. *Mae'r* is two words, `mae` and `'r`, while *mam-gu* is one.
 
+The apostrophes are `'`, `’` and `‘`, and the hyphen is `-`. U+02BC, U+2010 and U+2011 aren't
+apostrophes or hyphens, so *maeʼr* with U+02BC is one word, and *mam-gu* with either of the others is
+two. A word that's hyphenated at a line's end is two words as well.
+
 ## What's proved, and what's tested
 
 A story is scanned, a sieve drops its short known words, and the rest are looked up in a table, the
