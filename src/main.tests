@@ -75,6 +75,66 @@ test "order puts the best-known story first, and an empty one last" with scenari
   })
 }
 
+// Replaces the group's tables and Ann's list, and makes `story` a.txt.
+fn write_welsh(dictionary_rows: Str, known: Str, story: Str) {
+  write_file("g/dictionary.txt", dictionary_rows)
+  write_file("g/changes.txt", "soft | t>d c>g g> | i y 'r dau\nnasal | c>ngh t>nh | fy yng\n")
+  write_file("g/readers/ann.txt", known)
+  write_file("g/stories/a.txt", story)
+}
+
+const few_names = "mae | is\ni | to\nyng | in\ndau | two\ntai | houses\nBangor | Bangor\n"
+
+test "a listed name is a form, which is ranked with the dictionary's" with scenarios {
+  with_group(() => {
+    write_welsh(
+      few_names,
+      "mae i yng dau\nDai Cymru\n",
+      "Mae Dai yng Nghymru.\nI Gymru! Dau dai.\n",
+    )
+    expect run_command("glossary g ann a.txt") == CommandResult {
+      stdout: """
+        == a.txt: 87.5% known (7 of 8 words), 1 to learn
+
+        New words
+          dai (after dau)  ×1 at 2:14
+            * tai: houses  [soft t>d]
+              Dai: (on your list)
+
+        Probably known
+          dai  ×1 at 1:5
+            * Dai: (on your list)
+              tai: houses  [soft t>d]
+
+        """,
+    }
+  })
+}
+
+test "a listed name has one line, as the list first has it" with scenarios {
+  with_group(() => {
+    write_welsh(few_names, "mae i yng Siân SIÂN Cymru bangor\n", "Mae siân i Gymru, Bangor.\n")
+    expect run_command("glossary g ann a.txt --all") == CommandResult {
+      stdout: """
+        == a.txt: 100.0% known (5 of 5 words), 0 to learn
+
+        Known
+          mae  ×1 at 1:1
+            * mae: is
+          siân  ×1 at 1:5
+            * Siân: (on your list)
+          i  ×1 at 1:10
+            * i: to
+          gymru (after i)  ×1 at 1:12
+            * Cymru: (on your list)  [soft c>g]
+          bangor  ×1 at 1:19
+            * Bangor: Bangor
+
+        """,
+    }
+  })
+}
+
 fn refusal(exit_code: u8, message: Str) -> CommandResult {
   CommandResult { exit_code, stderr: "darllen: {message}\n" }
 }
