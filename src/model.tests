@@ -17,11 +17,15 @@ fn key(word: PlainWord) -> Text {
   unicode.nfc(unicode.lower(word.text)).replace("’", "'").replace("‘", "'").replace("\u{ad}", "")
 }
 
+// A word on the reader's list that the dictionary lacks is a form too.
+fn Group.all_forms(self) -> List<Text> { @forms + @known.filter(word => not @forms.has(word)) }
+
 fn Group.entry(self, word: Text, before: Text) -> Entry {
+  forms = @all_forms()
   var readings = List<Reading>()
-  if @forms.has(word) { readings.push(Reading { form: word, note: "", grade: 1 }) }
+  if forms.has(word) { readings.push(Reading { form: word, note: "", grade: 1 }) }
   for rule in @rules {
-    for form in @forms {
+    for form in forms {
       if not form.starts_with(rule.from) or rule.to + form[rule.from.size..] != word { continue }
       note = "  [{rule.name} {rule.from}>{rule.to}]"
       readings.push(Reading { form, note, grade: if rule.cues.has(before) { 0 } else { 2 } })
@@ -74,7 +78,7 @@ pub fn Counts.percent(self) -> Text {
   "{tenths / 10}.{tenths % 10}%"
 }
 
-// Every form's meaning is "meaning".
+// Every meaning in the dictionary is "meaning".
 pub fn Group.glossary(self, name: Str, story: Str, with_known: Bool) -> Text {
   counts = @counts(story)
   noun = if counts.words == 1 { "word" } else { "words" }
@@ -96,7 +100,8 @@ pub fn Group.glossary(self, name: Str, story: Str, with_known: Bool) -> Text {
       out.add("  {entry.word}{after}  ×{places.size} at {places.join(" ")}\n")
       for reading in entry.readings {
         star = if entry.is_likeliest(reading) { "*" } else { " " }
-        out.add("    {star} {reading.form}: meaning{reading.note}\n")
+        meaning = if @forms.has(reading.form) { "meaning" } else { "(on your list)" }
+        out.add("    {star} {reading.form}: {meaning}{reading.note}\n")
       }
     }
   }

@@ -29,6 +29,8 @@ pub type Study {
   lexicon: Lexicon,
   sieve: Sieve,
 }
+  // Every word that the reader lists is a form, so all that's claimed of forms holds for names too.
+  claim every word in @reader.known { @language.dictionary.forms.all.has(word.bytes) }
   claim @lexicon.is_for(@language, @reader)
   claim every key: Key {
     if @sieve.has(key) {
