@@ -6,15 +6,11 @@
   so the word is read as `ma`, and a dictionary has to list it that way. That can hide a new word:
   in *y ci 'na* (that dog), a reader who knows *na* (no) isn't shown a dictionary's `'na`. The
   alternative is to show the forms of both readings.
-- **Should a name that the reader lists always count as known?** It only does where it's printed
-  unchanged and has no forms. *Dai* is a new word, traced to *tai* (houses), and *Gymru* is "Not in
-  the dictionary" though the reader lists *Cymru*. Adding a name to the dictionary gets it traced.
-  The alternative is to treat the reader's names as forms.
 
 ## Rules that must always hold
 
-1. Every form that I'm shown is in the dictionary, and gives the printed word, either as it stands
-   or by one of the group's changes.
+1. Every form that I'm shown is in the dictionary or on my list, and gives the printed word, either
+   as it stands or by one of the group's changes.
 2. If several forms are possible, I'm shown them all. The word before only changes their order.
 3. A form whose change is called for by the word before comes ahead of one whose change isn't.
 4. Words are found, counted and placed just as a plain scan, a letter at a time, would do it,
@@ -37,13 +33,14 @@
   so a table has to list ddau as well as dau.
 - A change replaces a form's opening as the table spells it, once. It doesn't treat ch or ll as one
   letter unless the table does.
+- A word on the reader's list that the dictionary lacks is written as the list first has it.
 - Forms that fit equally well follow the table's order, and all of them get a star.
 - A word counts as known if the reader knows all of its likeliest forms. If a less likely form is new
   to them, the glossary still lists the word, under "Probably known".
 - A word gets a separate entry for each word before it that calls for one of its changes. Within a
   section, entries are in order of first use.
 - The known share counts repeats, and is rounded down. "To learn" counts each form once, however it's
-  changed, and each word that the dictionary lacks. Where unknown forms tie, it counts the first.
+  changed, and each word that has no forms. Where unknown forms tie, it counts the first.
 - Each story is scored by itself, so the order doesn't allow for words learned along the way.
 - Stories with equal shares go by fewest to learn, and then by name. A story with no words goes last.
 - Each form, known word and word in the table's last column has to be a single word. A phrase such as

@@ -36,6 +36,10 @@ the words that the reader knows.
 Positions are line:column. Every possible form is listed, with a star on the likeliest: changes that
 the word before calls for come first, then the word as it stands, then any other change.
 
+A word on the reader's list that the dictionary lacks, such as a name, is a form that they know. It's
+traced, ranked and starred like any other, so *Nghymru* gets `* Cymru: (on your list)  [nasal c>ngh]`.
+The dictionary's forms are still shown, and in *dau dai*, *tai* (houses) comes ahead of *Dai*.
+
 The exit code is 1 for a mistake in a file, which is reported with its line, 2 for a wrong argument
 or a file that can't be read, and 3 if output was lost.
 

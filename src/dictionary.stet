@@ -86,6 +86,25 @@ pub simd fn parse(text: Str) -> Dictionary {
   Dictionary { forms, senses, ends }
 }
 
+// Makes a form of each word on a reader's list that the dictionary lacks. `listed` leads from each
+// spelling to how it's written.
+pub fn Dictionary.add_listed(edit self, listed: Map<Text, Text>) {
+  claim every form: Text {
+    @forms.all.has(form.bytes) == ((old @forms.all).has(form.bytes) or listed.has(form))
+  }
+
+  @senses.truncate(@senses.size - padding)
+  for spelling, written in listed {
+    if @has(spelling) { continue }
+
+    _ = @forms.add(spelling)
+    add_line(edit @senses, Sense { written, meaning: "(on your list)" })
+    @ends.push(@senses.size)
+  }
+
+  @senses.add("\0".repeat(padding))
+}
+
 fn add_line(edit out: Text, sense: Sense) {
   start = out.size
   out.add("{sense.written}: {sense.meaning}")

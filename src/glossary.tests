@@ -3,14 +3,15 @@ import ./dictionary
 import ./reader
 
 fn glossary_of(story: Str, known: Str, with_known: Bool = false) -> Text {
-  welsh = Language(
+  study = Study(
     dictionary.parse(
       "dant | tooth\nnant | stream\nnant | brook\nTŷ | a\u{1b}house\ny | the\nfy | my"
     ),
     changes.parse("nasal | d>n | fy"),
+    reader.parse(known),
+    if with_known { :full_glossary } else { :glossary },
   )
 
-  study = Study(welsh, reader.parse(known), if with_known { :full_glossary } else { :glossary })
   var tracer = Tracer()
   tracer.read(story, study)
   var writer = Writer(study.language), page = Page()

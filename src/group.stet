@@ -1,8 +1,7 @@
 // Reads a learners' group's folder: dictionary.txt, changes.txt, readers/NAME.txt and stories/.
 import io
-import ./changes
-import ./dictionary
-import ./language { Language }
+import ./changes { Change }
+import ./dictionary { Dictionary }
 import ./reader { Reader }
 import ./rows { Mistake }
 import ./words { NotUtf8 }
@@ -16,16 +15,16 @@ fn read_text(path: Path) -> Text {
   if text.strip_prefix("\u{feff}") is some(rest) { rest } else { text }
 }
 
-pub fn read_language(folder: Path) -> Language {
-  forms = dictionary.parse(read_text("{folder}/dictionary.txt")) catch Mistake(mistake) {
+pub fn read_dictionary(folder: Path) -> Dictionary {
+  dictionary.parse(read_text("{folder}/dictionary.txt")) catch Mistake(mistake) {
     fail BadFile { file: "dictionary.txt", mistake }
   }
+}
 
-  table_of_changes = changes.parse(read_text("{folder}/changes.txt")) catch Mistake(mistake) {
+pub fn read_changes(folder: Path) -> List<Change> {
+  changes.parse(read_text("{folder}/changes.txt")) catch Mistake(mistake) {
     fail BadFile { file: "changes.txt", mistake }
   }
-
-  Language(forms, table_of_changes)
 }
 
 pub fn read_reader(folder: Path, name: Str) -> Reader {

@@ -156,7 +156,7 @@ fn sort_known(language: Language, reader: Reader) -> (List<Standing>, List<Key>)
 
   forms = language.dictionary.forms
   var standings = List.filled(forms.count(), Standing.new), formless = List<Key>()
-  for word in reader.known {
+  for word, _ in reader.known {
     invariant standings.size == forms.all.size
       and every standing in standings { standing is :new | :known }
     invariant every id, form in forms.all {
@@ -168,10 +168,10 @@ fn sort_known(language: Language, reader: Reader) -> (List<Standing>, List<Key>)
     }
 
     invariant every key in formless {
-      any each in reader.known { key.spells(each.bytes) }
+      any each, _ in reader.known { key.spells(each.bytes) }
     }
 
-    invariant every each in reader.known {
+    invariant every each, _ in reader.known {
       _rest.has(each)
         or forms.all.has(each.bytes)
         or each.size > keys.longest

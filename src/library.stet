@@ -33,7 +33,12 @@ pub fn open(folder: Path, reader: Str, purpose: Purpose, chosen: [Text]) -> (Stu
 }
 
 fn read_study(folder: Path, reader: Str, purpose: Purpose) -> Study {
-  Study(group.read_language(folder), group.read_reader(folder, reader), purpose)
+  Study(
+    group.read_dictionary(folder),
+    group.read_changes(folder),
+    group.read_reader(folder, reader),
+    purpose,
+  )
 }
 
 // Handing out work costs a few microseconds, which is too much to pay for each story's score.

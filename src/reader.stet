@@ -2,14 +2,16 @@
 import ./forms { Gloss }
 import ./rows
 
-// Holds spellings: dictionary forms, and any names or other words that the dictionary lacks.
-pub type Reader { pub readonly known: Set<Text> } where known.all(word => not word.has(0))
+// `known` has the spellings of dictionary forms, and of any names or other words that the
+// dictionary lacks. Each leads to the word as the list first has it.
+pub type Reader { pub readonly known: Map<Text, Text> }
+  where known.all((word, _) => not word.has(0))
 
 // Reads words that are separated by spaces or lines.
 pub fn parse(text: Str) -> Reader {
-  var known = Set<Text>()
+  var known = Map<Text, Text>()
   for row in rows.rows(text) {
-    for word in row.text.words() { known.add(row.spelling(word)) }
+    for word in row.text.words() { _ = known.get_or_insert(row.spelling(word), word) }
   }
 
   Reader { known }

@@ -5,7 +5,9 @@ fn law(likeliest: Size) -> Gloss {
   Gloss { word: "law", forms: candidates.list(), likeliest }
 }
 
-expect parse("# Unit 1\nCi cath\n\n’r ci").known == Set.of(["ci", "cath", "'r"])
+expect parse("# Unit 1\nCi cath\n\n’r ci").known
+  == Map.of_pairs([("ci", "Ci"), ("cath", "cath"), ("'r", "’r")])
+
 expect parse("ci\nci, cath") fails rows.Mistake { line: 2, message: "\"ci,\" isn't one word" }
 
 test "a word counts as known when each of its likeliest forms is" {

@@ -4,7 +4,9 @@
 part trace_rules
 part proofs/tracer
 
+import ./changes { Change }
 import ./cues { CueId, no_cue }
+import ./dictionary { Dictionary }
 import ./forms { Candidate, Gloss, is_called_for, is_form_of }
 import ./glosses { GlossId, Glosses, Verdict }
 import ./keys { Key, no_key }
@@ -30,7 +32,7 @@ pub type Study {
   sieve: Sieve,
 }
   // Every word that the reader lists is a form, so all that's claimed of forms holds for names too.
-  claim every word in @reader.known { @language.dictionary.forms.all.has(word.bytes) }
+  claim every word, _ in @reader.known { @language.dictionary.forms.all.has(word.bytes) }
   claim @lexicon.is_for(@language, @reader)
   claim every key: Key {
     if @sieve.has(key) {
@@ -38,11 +40,25 @@ pub type Study {
     }
   }
 
-pub fn Study.new(take language: Language, take reader: Reader, purpose: Purpose) -> Study {
-  claim identical(result.language, language)
+pub fn Study.new(
+  take dictionary: Dictionary,
+  take changes: List<Change>,
+  take reader: Reader,
+  purpose: Purpose,
+) -> Study {
+  claim identical(result.language.changes, changes)
     and identical(result.reader, reader)
     and result.purpose == purpose
 
+  // The forms are the dictionary's and the reader's, and no others.
+  claim every form: Text {
+    result.language.dictionary.forms.all.has(form.bytes)
+      == (dictionary.forms.all.has(form.bytes) or reader.known.has(form))
+  }
+
+  var with_listed = dictionary
+  with_listed.add_listed(reader.known)
+  language = Language(with_listed, changes)
   lexicon = Lexicon(language, reader)
   sieve = if purpose is :full_glossary { Sieve.empty() } else { Sieve.of_known(lexicon) }
   Study { language, reader, purpose, lexicon, sieve }

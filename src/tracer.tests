@@ -1,16 +1,14 @@
-import ./changes
-import ./dictionary
 import ./reader
 
 // `others` is how many changes come ahead of the two that matter. Only am calls for those.
 fn small_study(others: Size = 0) -> Study {
   ahead = List.filled_by(others, at => "other {at} | x>z | am\n").join("")
-  welsh = Language(
+  Study(
     dictionary.parse("dant | tooth\nnant | stream\ncath | cat"),
     changes.parse(ahead + "nasal | d>n | fy\nsoft | c>g | y 'r"),
+    reader.parse(""),
+    :glossary,
   )
-
-  Study(welsh, reader.parse(""), :glossary)
 }
 
 // Returns the gloss of the story's last word, as its cue and its forms.

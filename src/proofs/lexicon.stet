@@ -134,9 +134,9 @@ spec fn are_standings(standings: [Standing], language: Language, reader: Reader)
 
 spec fn are_listed(formless: [Key], language: Language, reader: Reader) -> Bool {
   (every key in formless {
-    any word in reader.known { key.spells(word.bytes) }
+    any word, _ in reader.known { key.spells(word.bytes) }
   })
-    and every word in reader.known {
+    and every word, _ in reader.known {
       language.dictionary.forms.all.has(word.bytes)
         or word.size > keys.longest
         or any key in formless { key.spells(word.bytes) }
