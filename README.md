@@ -72,13 +72,13 @@ they go by are in src/scan_rules.stet and src/trace_rules.stet.
 Proved, for every story, dictionary, table of changes and reader:
 - The SIMD scan finds the same words as rules that go a byte at a time, with the same count, lines
   and columns. It refuses just the text that isn't UTF-8.
-- A word gets exactly the forms that are in the dictionary and give that word, as they stand or by
-  one change. The word before never adds a form or rules one out.
+- A word gets exactly the forms that are in the dictionary or on the reader's list and give that
+  word, as they stand or by one change. The word before never adds a form or rules one out.
 - Forms are in the order that's described above, with ties in the table's order, and the likeliest
   are just those that tie with the first. The mask of openings never skips a changed word.
-- A word is only left out, or classed as known, if the reader knows all of its forms, or lists the
-  word itself if it has none. With `--all`, none is left out. Any other word is new, not in the
-  dictionary or probably known, by the rule in NOTES.md.
+- A word is only left out, or classed as known, if it has forms and the reader knows them all. With
+  `--all`, none is left out. Any other word is new, not in the dictionary or probably known, by the
+  rule in NOTES.md.
 - Each word that's kept is in one entry, for its spelling and the word before that calls for a
   change. The entry has its count and places, and is in its section in order of first use.
 - The known count is all the words, less those that are new or not in the dictionary. The count to

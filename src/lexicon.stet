@@ -22,7 +22,7 @@ pub spec fn Entry.is_for(self, word: Str, language: Language, reader: Reader) ->
   match @kind {
     :formless => (every candidate: Candidate {
       not is_form_of(candidate, word, dictionary, changes)
-    }) and @standing == if reader.known.has(word) { Standing.known } else { :untraced }
+    }) and @standing == :untraced
     :as_printed | :changed => (@kind == :as_printed) == (@label == 0)
       and (any candidate: Candidate { is_form_of(candidate, word, dictionary, changes) })
       and every candidate: Candidate {
@@ -36,17 +36,13 @@ pub spec fn Entry.is_for(self, word: Str, language: Language, reader: Reader) ->
   }
 }
 
-// Says whether the word can't be new to the reader: they know all of its forms, or they list the
-// word itself if it has none.
+// Says whether the word can't be new to the reader: it has forms, and they know them all.
 pub spec fn knows_well(word: Str, language: Language, reader: Reader) -> Bool {
   (dictionary, changes) = (language.dictionary, language.changes)
-  if any candidate: Candidate { is_form_of(candidate, word, dictionary, changes) } {
-    every candidate: Candidate {
+  (any candidate: Candidate { is_form_of(candidate, word, dictionary, changes) })
+    and every candidate: Candidate {
       if is_form_of(candidate, word, dictionary, changes) { reader.known.has(candidate.form) }
     }
-  } else {
-    reader.known.has(word)
-  }
 }
 
 // A word that isn't in a complete table.
@@ -108,8 +104,8 @@ pub simd fn Lexicon.new(
     return Lexicon.with_room(0, is_complete: false)
   }
 
-  (standings, formless) = sort_known(language, reader)
-  var made = Lexicon.with_room(forms.count() + language.changed_count + formless.size, true)
+  standings = standings_of(language, reader)
+  var made = Lexicon.with_room(forms.count() + language.changed_count, true)
 
   // Unchanged words are the commonest, so they go in first, and stay nearest their homes.
   for form in 0..forms.count() {
@@ -137,25 +133,16 @@ pub simd fn Lexicon.new(
     }
   }
 
-  // Listing a word that has forms doesn't make them known.
-  spec with_forms = made.entries
-  for key in formless {
-    if made.find(key) == stranger { made.add(key, listed) }
-  }
-
-  proof answers_every_word(made, with_forms, language, reader, standings, formless)
+  proof answers_every_word(made, language, reader, standings)
   made
 }
 
-const listed = Entry { kind: :formless, standing: :known }
-
-// Returns each form's standing, and the keys of the short words that the reader lists but the
-// dictionary lacks.
-fn sort_known(language: Language, reader: Reader) -> (List<Standing>, List<Key>) {
-  claim are_standings(result.0, language, reader) and are_listed(result.1, language, reader)
+// Returns each form's standing.
+fn standings_of(language: Language, reader: Reader) -> List<Standing> {
+  claim are_standings(result, language, reader)
 
   forms = language.dictionary.forms
-  var standings = List.filled(forms.count(), Standing.new), formless = List<Key>()
+  var standings = List.filled(forms.count(), Standing.new)
   for word, _ in reader.known {
     invariant standings.size == forms.all.size
       and every standing in standings { standing is :new | :known }
@@ -167,26 +154,10 @@ fn sort_known(language: Language, reader: Reader) -> (List<Standing>, List<Key>)
       }
     }
 
-    invariant every key in formless {
-      any each, _ in reader.known { key.spells(each.bytes) }
-    }
-
-    invariant every each, _ in reader.known {
-      _rest.has(each)
-        or forms.all.has(each.bytes)
-        or each.size > keys.longest
-        or any key in formless { key.spells(each.bytes) }
-    }
-
-    proof keys.text_is_spelled(word.bytes)
-    if forms.number_of(word) is some(form) {
-      standings[form] = :known
-    } else if Key.of(word) is some(key) {
-      formless.push(key)
-    }
+    if forms.number_of(word) is some(form) { standings[form] = :known }
   }
 
-  (standings, formless)
+  standings
 }
 
 // Adds the word that's made of a form by the change with this label, if it has a key.

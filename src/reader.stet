@@ -29,16 +29,14 @@ pub table Standing | heading: Str {
 // likeliest, or the word itself if it has no forms. Returns none if it counts already.
 pub fn Reader.to_learn(self, gloss: Gloss) -> Text? {
   claim (result is none)
-    == if gloss.forms.is_empty() {
-      @known.has(gloss.word)
-    } else {
-      every at in 0..gloss.likeliest { @known.has(gloss.forms[at].form) }
-    }
+    == (not gloss.forms.is_empty()
+      and every at in 0..gloss.likeliest { @known.has(gloss.forms[at].form) })
 
-  claim if result is some(word) { not @known.has(word) }
+  claim if result is some(word) {
+    if gloss.forms.is_empty() { word == gloss.word } else { not @known.has(word) }
+  }
 
   // Where unknown forms tie, it's the first of them.
-  claim if result is some(word) and gloss.forms.is_empty() { word == gloss.word }
   claim every at in 0..gloss.likeliest {
     form = gloss.forms[at].form
     if not @known.has(form) and every earlier in 0..at { @known.has(gloss.forms[earlier].form) } {
@@ -46,9 +44,7 @@ pub fn Reader.to_learn(self, gloss: Gloss) -> Text? {
     }
   }
 
-  if gloss.forms.is_empty() {
-    return if @known.has(gloss.word) { none } else { gloss.word }
-  }
+  if gloss.forms.is_empty() { return gloss.word }
 
   gloss.forms[..gloss.likeliest].first_where(each => not @known.has(each.form))?.form
 }
@@ -56,14 +52,11 @@ pub fn Reader.to_learn(self, gloss: Gloss) -> Text? {
 pub fn Reader.standing(self, gloss: Gloss) -> Standing {
   // A glossary leaves out known words, so a word is only that if it can't be new to the reader.
   claim (result == :known)
-    == if gloss.forms.is_empty() {
-      @known.has(gloss.word)
-    } else {
-      every candidate in gloss.forms { @known.has(candidate.form) }
-    }
+    == (not gloss.forms.is_empty()
+      and every candidate in gloss.forms { @known.has(candidate.form) })
 
   // The other sections.
-  claim (result == :untraced) == (gloss.forms.is_empty() and not @known.has(gloss.word))
+  claim (result == :untraced) == gloss.forms.is_empty()
   claim (result == :new) == any at in 0..gloss.likeliest { not @known.has(gloss.forms[at].form) }
 
   if @to_learn(gloss) is not none {

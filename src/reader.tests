@@ -18,8 +18,4 @@ test "a word counts as known when each of its likeliest forms is" {
   expect parse("law").standing(law(likeliest: 2)) == :new
 }
 
-test "a word with no forms is known if the reader lists it" {
-  name = Gloss { word: "siân", forms: [], likeliest: 0 }
-  expect parse("Siân").standing(name) == :known
-  expect parse("Sian").standing(name) == :untraced
-}
+expect parse("Sian").standing(Gloss { word: "siân", forms: [], likeliest: 0 }) == :untraced

@@ -8,8 +8,11 @@ import ./reader
 const known: List<Text> = ["g", "ŷ", "'r", "gg", "g-g", "ggggggg"]
 
 fn expect_only_known_dropped(text: Str) {
-  welsh = Language(dictionary.parse(""), changes.parse(""))
-  sieve = Sieve.of_known(Lexicon(welsh, reader.parse(known.join(" ") + " gggggggg")))
+  ann = reader.parse(known.join(" ") + " gggggggg")
+  var forms = dictionary.parse("")
+  forms.add_listed(ann.known)
+  welsh = Language(forms, changes.parse(""))
+  sieve = Sieve.of_known(Lexicon(welsh, ann))
   var scan = Scan(), sifted = Sifted(), all = List<Size>()
   scan.read(text, welsh.openings)
   scan.each_start(start => all.push(start))

@@ -114,13 +114,6 @@ spec fn covers_more(
   }
 }
 
-spec fn adds_known(now: SpecMap<Key, Entry>, before: SpecMap<Key, Entry>, added: [Key]) -> Bool {
-  every key: Key {
-    now.get(key)
-      == if added.has(key) and not before.has(key) { some(listed) } else { before.get(key) }
-  }
-}
-
 spec fn are_standings(standings: [Standing], language: Language, reader: Reader) -> Bool {
   standings.size == language.dictionary.forms.all.size
     and every id, form in language.dictionary.forms.all {
@@ -129,17 +122,6 @@ spec fn are_standings(standings: [Standing], language: Language, reader: Reader)
           standings[id] == if reader.known.has(word) { Standing.known } else { :new }
         }
       }
-    }
-}
-
-spec fn are_listed(formless: [Key], language: Language, reader: Reader) -> Bool {
-  (every key in formless {
-    any word, _ in reader.known { key.spells(word.bytes) }
-  })
-    and every word, _ in reader.known {
-      language.dictionary.forms.all.has(word.bytes)
-        or word.size > keys.longest
-        or any key in formless { key.spells(word.bytes) }
     }
 }
 
@@ -152,16 +134,14 @@ proof fn changed_is_spelled(language: Language, form: Int, at: Int) {
 
 proof fn answers_every_word(
   made: Lexicon,
-  with_forms: SpecMap<Key, Entry>,
   language: Language,
   reader: Reader,
   standings: [Standing],
-  formless: [Key],
 ) {
-  require made.is_complete, adds_known(made.entries, with_forms, formless)
-  require is_sound(with_forms, language, standings)
-  require covers_all(with_forms, language, standings, language.changes.size + 1)
-  require are_standings(standings, language, reader), are_listed(formless, language, reader)
+  require made.is_complete
+  require is_sound(made.entries, language, standings)
+  require covers_all(made.entries, language, standings, language.changes.size + 1)
+  require are_standings(standings, language, reader)
   claim made.is_for(language, reader)
 
   prove every key, _ in made.entries { key.is_spelling() }
@@ -171,10 +151,10 @@ proof fn answers_every_word(
     }
   } by {
     if key.spells(word.bytes) and word != "" {
-      if with_forms.has(key) {
-        answers_with_forms(with_forms, key, word, language, reader, standings)
+      if made.entries.has(key) {
+        answers_with_forms(made.entries, key, word, language, reader, standings)
       } else {
-        has_no_forms(with_forms, key, word, language, standings)
+        has_no_forms(made.entries, key, word, language, standings)
       }
     }
   }
@@ -212,15 +192,7 @@ proof fn has_no_forms(
     not is_form_of(candidate, word, language.dictionary, language.changes)
   }
 
-  claim not language.dictionary.forms.all.has(word.bytes)
-
   forms_are_sources(language, key, word)
-  prove not is_form_of(
-    Candidate { form: word, change: none },
-    word,
-    language.dictionary,
-    language.changes,
-  )
 }
 
 spec fn label_of(candidate: Candidate) -> Int {
