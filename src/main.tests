@@ -135,6 +135,108 @@ test "a listed name has one line, as the list first has it" with scenarios {
   })
 }
 
+const few_clipped = """
+  y | the
+  ci | dog
+  cath | cat
+  na | no
+  'na | that, there
+  'ma | this, here
+  'di | after (short for wedi)
+  di | you
+  ti | you
+  'r | the
+  mae | is
+  i | to
+  """
+
+test "a clipped word is new to a reader who only knows the bare one" with scenarios {
+  with_group(() => {
+    write_welsh(few_clipped, "y ci na\n", "y ci 'na\n")
+    expect run_command("glossary g ann a.txt") == CommandResult {
+      stdout: """
+        == a.txt: 66.6% known (2 of 3 words), 1 to learn
+
+        New words
+          na (after ')  ×1 at 1:7
+            * 'na: that, there
+            * na: no
+
+        """,
+    }
+  })
+}
+
+test "a word after any apostrophe has its own entry, if it has a clipped form" with scenarios {
+  with_group(() => {
+    story = "Mae'r gath ’ma.\n‘Na,’ na, 'na. 'Ci!'\n"
+    write_welsh(few_clipped, "y ci cath na 'ma 'r mae\n", story)
+    expect run_command("glossary g ann a.txt --all") == CommandResult {
+      stdout: """
+        == a.txt: 75.0% known (6 of 8 words), 1 to learn
+
+        New words
+          na (after ')  ×2 at 2:2 2:12
+            * 'na: that, there
+            * na: no
+
+        Known
+          mae  ×1 at 1:1
+            * mae: is
+          'r  ×1 at 1:4
+            * 'r: the
+          gath (after 'r)  ×1 at 1:7
+            * cath: cat  [soft c>g]
+          ma (after ')  ×1 at 1:13
+            * 'ma: this, here
+          na  ×1 at 2:7
+            * na: no
+          ci  ×1 at 2:17
+            * ci: dog
+
+        """,
+    }
+  })
+}
+
+test "all of the bare word's forms follow the clipped one" with scenarios {
+  with_group(() => {
+    write_welsh(few_clipped, "mae di 'di\n", "'Di mae di\n")
+    expect run_command("glossary g ann a.txt") == CommandResult {
+      stdout: """
+        == a.txt: 100.0% known (3 of 3 words), 0 to learn
+
+        Probably known
+          di (after ')  ×1 at 1:2
+            * 'di: after (short for wedi)
+            * di: you
+              ti: you  [soft t>d]
+          di  ×1 at 1:9
+            * di: you
+              ti: you  [soft t>d]
+
+        """,
+    }
+  })
+}
+
+test "the order counts clipped words and listed names" with scenarios {
+  with_group(() => {
+    write_welsh(few_clipped, "y ci na i Cymru\n", "y ci 'na\n")
+    write_file("g/stories/b.txt", "i Gymru\n")
+    write_file("g/stories/c.txt", "na, y ci\n")
+    expect run_command("order g ann") == CommandResult {
+      stdout: """
+        #   Known  Words  To learn  Story
+        1  100.0%      2         0  b.txt
+        2  100.0%      3         0  c.txt
+        3   66.6%      3         1  a.txt
+
+        """,
+    }
+  })
+}
+
 fn refusal(exit_code: u8, message: Str) -> CommandResult {
   CommandResult { exit_code, stderr: "darllen: {message}\n" }
 }
