@@ -29,6 +29,9 @@ pub spec fn is_form_of(
   dictionary.forms.all.has(candidate.form.bytes) and explains(candidate, word, changes)
 }
 
+// Says whether `form` is the word with an apostrophe in front, as 'na is for na.
+pub spec fn is_clipped_form(form: [u8], word: [u8]) -> Bool { form == "'".bytes + word }
+
 // The word as it stands counts as coming before the table's first change.
 spec fn row(candidate: Candidate) -> Int {
   if candidate.change is some(at) { at } else { -1 }

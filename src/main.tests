@@ -319,6 +319,7 @@ const cues: List<Text> = ["y", "fy", "'i", "â", "dan", "llongyfarchiadau"]
 const forms: List<Text> = [
   "y", "fy", "'i", "â", "can", "cân", "gan", "tan", "dan", "llaw", "glaw", "go", "ŵy", "gŵr",
   "mam-gu", "canolbwyntiwyd", "ganolbwyntiwyd", "cyfarwyddiadau", "llongyfarchiadau", "gλ",
+  "'y", "'â", "'can", "'gan", "'law", "'sut", "'λ", "'nganolbwyntiwyd", "'llongyfarchiadau",
 ]
 
 const printed: List<Text> = [
@@ -372,6 +373,11 @@ const gaps: List<Text> = [
   "\n\n",
   ", ",
   " ‘",
+  " ’",
+  " '",
+  "''",
+  "'",
+  "’ ",
   " — ",
   "\u{a0}",
 ]
@@ -394,12 +400,13 @@ fn any_group() -> Group {
   Group {
     forms: some_of(forms),
     rules,
-    known: some_of(forms + ["sut", "law", "siân", "llanfairpwllgwyngyll"]),
+    known: some_of(forms + ["sut", "law", "siân", "llanfairpwllgwyngyll", "'o", "'dan"]),
   }
 }
 
 fn any_story() -> Text {
-  List.filled_by(Sim.below(60), _ => sim.one_of(printed) + sim.one_of(gaps)).join("")
+  sim.one_of(["", "'", "‘"])
+    + List.filled_by(Sim.below(60), _ => sim.one_of(printed) + sim.one_of(gaps)).join("")
 }
 
 fn write_group(made: Group, stories: [Text]) {

@@ -20,9 +20,15 @@ fn key(word: PlainWord) -> Text {
 // A word on the reader's list that the dictionary lacks is a form too.
 fn Group.all_forms(self) -> List<Text> { @forms + @known.filter(word => not @forms.has(word)) }
 
+// `before` is the word before, or ' for an apostrophe, or empty.
 fn Group.entry(self, word: Text, before: Text) -> Entry {
   forms = @all_forms()
   var readings = List<Reading>()
+  is_clipped = before == "'" and forms.has("'{word}")
+  if is_clipped {
+    readings.push(Reading { form: "'{word}", note: "", grade: 1 })
+  }
+
   if forms.has(word) { readings.push(Reading { form: word, note: "", grade: 1 }) }
   for rule in @rules {
     for form in forms {
@@ -35,7 +41,7 @@ fn Group.entry(self, word: Text, before: Text) -> Entry {
   readings.sort_by(reading => reading.grade)
   Entry {
     word,
-    cue: if readings.any(reading => reading.grade == 0) { before } else { none },
+    cue: if is_clipped or readings.any(reading => reading.grade == 0) { before } else { none },
     readings,
   }
 }
@@ -45,7 +51,9 @@ fn Group.entries(self, story: Str) -> List<(Entry, PlainWord)> {
   List.filled_by(found.size, at => {
     gap = if at == 0 { "." } else { story[found[at - 1].end..found[at].start] }
     is_next = unicode.trim(gap) == "" and gap.count("\n") < 2
-    (@entry(key(found[at]), if is_next { key(found[at - 1]) } else { "" }), found[at])
+    is_after_apostrophe = story[..found[at].start].char_list().last() is some('\'' | '’' | '‘')
+    before: Text = if is_after_apostrophe { "'" } else if is_next { key(found[at - 1]) } else { "" }
+    (@entry(key(found[at]), before), found[at])
   })
 }
 

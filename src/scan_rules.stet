@@ -66,6 +66,11 @@ pub spec fn starts_word(text: [u8], at: Int) -> Bool {
   is_inner_apostrophe(text, at) or (starts_letter(text, at) and not is_in_word(text, at - 1))
 }
 
+// Says whether the word at `start` comes straight after an apostrophe that isn't part of it.
+pub spec fn is_after_apostrophe(text: [u8], start: Int) -> Bool {
+  byte_at(text, start - 1) == '\'' or ends_curly(text, start - 1)
+}
+
 // Says whether a word that has got as far as this byte takes it in.
 pub spec fn goes_on(text: [u8], at: Int) -> Bool {
   is_in_letter(text, at) or is_inner_hyphen(text, at)

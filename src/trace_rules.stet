@@ -122,6 +122,14 @@ pub spec fn can_skip(scan: Scan, story: [u8], start: Int, study: Study) -> Bool 
   opaque
 
   study.purpose is not :full_glossary and every word: Text {
-    if reads_as(scan, story, start, word) { knows_well(word, study.language, study.reader) }
+    if reads_as(scan, story, start, word) {
+      knows_well(word, study.language, study.reader) and every form: Text {
+        if is_after_apostrophe(story, start)
+            and is_clipped_form(form.bytes, word.bytes)
+            and study.language.dictionary.forms.all.has(form.bytes) {
+          study.reader.known.has(form)
+        }
+      }
+    }
   }
 }

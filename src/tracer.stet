@@ -7,7 +7,7 @@ part proofs/tracer
 import ./changes { Change }
 import ./cues { CueId, no_cue }
 import ./dictionary { Dictionary }
-import ./forms { Candidate, Gloss, is_called_for, is_form_of }
+import ./forms { Candidate, Gloss, is_called_for, is_clipped_form, is_form_of }
 import ./glosses { GlossId, Glosses, Verdict }
 import ./keys { Key, no_key }
 import ./language { Language }
@@ -16,7 +16,7 @@ import ./lexicon { Entry, Lexicon, Probe, knows_well, no_probe, stranger }
 import ./openings { may_print }
 import ./reader { Reader }
 import ./sieve { Sieve, Sifted }
-import ./scan_rules { byte_at, starts_word, words_before }
+import ./scan_rules { byte_at, is_after_apostrophe, starts_word, words_before }
 import ./words { Scan, is_start, word_at }
 
 // What a story is traced for. A score doesn't need a word's cue unless it has several forms, and
