@@ -2,20 +2,18 @@
 
 ## Open questions about the spec
 
-- **Is the apostrophe in `'ma` part of the word?** It can't be told from an opening quotation mark,
-  so the word is read as `ma`, and a dictionary has to list it that way. That can hide a new word:
-  in *y ci 'na* (that dog), a reader who knows *na* (no) isn't shown a dictionary's `'na`. The
-  alternative is to show the forms of both readings.
+None.
 
 ## Rules that must always hold
 
 1. Every form that I'm shown is in the dictionary or on my list, and gives the printed word, either
-   as it stands or by one of the group's changes.
+   as it stands or by one of the group's changes. An apostrophe just before the word may count as
+   part of it.
 2. If several forms are possible, I'm shown them all. The word before only changes their order.
 3. A form whose change is called for by the word before comes ahead of one whose change isn't.
 4. Words are found, counted and placed just as a plain scan, a letter at a time, would do it,
    accented letters included.
-5. No word that may be new to me is missing from a story's glossary.
+5. No word that may be new to me is missing from a story's glossary, clipped words included.
 6. The reading order has every story once, and never puts a story ahead of one that I know more of.
 
 ## Other rules
@@ -33,6 +31,8 @@
   so a table has to list ddau as well as dau.
 - A change replaces a form's opening as the table spells it, once. It doesn't treat ch or ll as one
   letter unless the table does.
+- A word that may be clipped, such as 'na, is one word, placed at its first letter. No word before
+  counts for it, and as the word before another it's the bare word.
 - A word on the reader's list that the dictionary lacks is written as the list first has it.
 - Forms that fit equally well follow the table's order, and all of them get a star.
 - A word counts as known if the reader knows all of its likeliest forms. If a less likely form is new

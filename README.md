@@ -36,6 +36,19 @@ the words that the reader knows.
 Positions are line:column. Every possible form is listed, with a star on the likeliest: changes that
 the word before calls for come first, then the word as it stands, then any other change.
 
+A word straight after an apostrophe may be clipped, as in *y ci 'na*. If the word with the apostrophe
+in front is a form, that form comes first and ranks as a word that stands unchanged, and the bare
+word's forms follow. These uses have their own entry:
+
+      na (after ')  ×1 at 1:7
+        * 'na: that, there
+        * na: no
+
+The text can't settle whether that apostrophe is a quotation mark, so the rule doesn't try. In *‘Na,’
+meddai hi*, the word still gets both forms, and only counts as known if the reader knows both. If the
+bare word has no forms, or only changed ones, the clipped form alone is starred, even in a quotation.
+A clipped word that's neither in the dictionary nor on the reader's list is read as the bare word.
+
 A word on the reader's list that the dictionary lacks, such as a name, is a form that they know. It's
 traced, ranked and starred like any other, so *Nghymru* gets `* Cymru: (on your list)  [nasal c>ngh]`.
 The dictionary's forms are still shown, and in *dau dai*, *tai* (houses) comes ahead of *Dai*.
@@ -65,22 +78,24 @@ two. A word that's hyphenated at a line's end is two words as well.
 ## What's proved, and what's tested
 
 A story is scanned, a sieve drops its short known words, and the rest are looked up in a table, the
-lexicon. A word is traced back through the changes if it has several forms or is over 15 bytes long.
-The proofs cover all of those paths, from a story's bytes to a glossary's entries. The rules that
-they go by are in src/scan_rules.stet and src/trace_rules.stet.
+lexicon. A word is traced back through the changes if it has several forms, has a clipped form or
+is over 15 bytes long. The proofs cover all of those paths, from a story's bytes to a glossary's
+entries. The rules that they go by are in src/scan_rules.stet and src/trace_rules.stet.
 
 Proved, for every story, dictionary, table of changes and reader:
 - The SIMD scan finds the same words as rules that go a byte at a time, with the same count, lines
   and columns. It refuses just the text that isn't UTF-8.
 - A word gets exactly the forms that are in the dictionary or on the reader's list and give that
-  word, as they stand or by one change. The word before never adds a form or rules one out.
+  word, as they stand or by one change. Straight after an apostrophe, it also gets its clipped form
+  if it has one. The word before never adds a form or rules one out.
 - Forms are in the order that's described above, with ties in the table's order, and the likeliest
   are just those that tie with the first. The mask of openings never skips a changed word.
-- A word is only left out, or classed as known, if it has forms and the reader knows them all. With
-  `--all`, none is left out. Any other word is new, not in the dictionary or probably known, by the
-  rule in NOTES.md.
+- A word is only left out, or classed as known, if it has forms and the reader knows them all, a
+  clipped one included. With `--all`, none is left out. Any other word is new, not in the dictionary
+  or probably known, by the rule in NOTES.md.
 - Each word that's kept is in one entry, for its spelling and the word before that calls for a
-  change. The entry has its count and places, and is in its section in order of first use.
+  change, or the apostrophe that may clip it. The entry has its count and places, and is in its
+  section in order of first use.
 - The known count is all the words, less those that are new or not in the dictionary. The count to
   learn has each form once, and each word that the lexicon says has none.
 - Given the stories' counts, the order has each story once, and never puts one ahead of a story with
@@ -98,7 +113,7 @@ Where the proofs stop:
 - They don't say that a run finishes, or that it never panics.
 
 Only tested:
-- Reading the files, and the full spelling of a word.
+- Reading the files, the full spelling of a word, and the line that a listed word is given.
 - Printing: the headings, stars, senses, numbers, the order's table, and which sections are shown.
 - Sharing the stories among the cores, so that each is scored and printed once, under its own name.
 - That a word which is traced back and has no forms counts once to learn.

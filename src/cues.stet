@@ -7,6 +7,10 @@ pub type CueId = u32
 
 pub const no_cue: CueId = 0
 
+// The second calls for no change either. It stands for the apostrophe before a clipped word, whose
+// uses it keeps apart from the bare word's.
+pub const apostrophe: CueId = 1
+
 // `calls` has a bit for each change. `likeness` is the first cue that calls for just the same ones.
 pub data Cue { calls: List<u64>, likeness: CueId }
 
@@ -16,8 +20,12 @@ pub type Cues {
   words: Map<Text, Cue>,
   short: Map<Key, CueId>,
 }
-  claim @words.size > 0 and @words.key_at(0) == "" and has_calls(@words, @changes)
+  claim has_reserved(@words) and has_calls(@words, @changes)
   claim has_likenesses(@words, @words.size) and has_keys(@short, @words, @words.size)
+
+spec fn has_reserved(words: Map<Text, Cue>) -> Bool {
+  words.size > apostrophe and words.key_at(no_cue) == "" and words.key_at(apostrophe) == "'"
+}
 
 spec fn has_call(calls: [u64], at: Int) -> Bool {
   0 <= at < 64 * calls.size and has_bit(calls[at / 64], at % 64)
@@ -79,13 +87,14 @@ pub fn Cues.new(changes: [Change]) -> Cues {
 }
 
 fn gather_calls(changes: [Change]) -> Map<Text, Cue> {
-  claim result.size > 0 and result.key_at(0) == "" and has_calls(result, changes)
+  claim has_reserved(result) and has_calls(result, changes)
 
   silent = Cue { calls: List.filled(changes.size.ceil_div(64), 0), likeness: no_cue }
   var words = Map<Text, Cue>()
   words[""] = silent
+  words["'"] = silent
   for at, change in changes {
-    invariant words.size > 0 and words.key_at(0) == ""
+    invariant has_reserved(words)
     invariant every earlier in 0..at {
       every word in changes[earlier].cues { words.has(word) }
     }
@@ -97,7 +106,7 @@ fn gather_calls(changes: [Change]) -> Map<Text, Cue> {
     }
 
     for word in change.cues {
-      invariant words.size > 0 and words.key_at(0) == ""
+      invariant has_reserved(words)
       invariant every earlier in 0..at {
         every each in changes[earlier].cues { words.has(each) }
       }

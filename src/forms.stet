@@ -32,14 +32,27 @@ pub spec fn is_form_of(
 // Says whether `form` is the word with an apostrophe in front, as 'na is for na.
 pub spec fn is_clipped_form(form: [u8], word: [u8]) -> Bool { form == "'".bytes + word }
 
+pub spec fn has_clipped_form(word: Str, dictionary: Dictionary) -> Bool {
+  dictionary.forms.all.has("'".bytes + word.bytes)
+}
+
 // The word as it stands counts as coming before the table's first change.
 spec fn row(candidate: Candidate) -> Int {
   if candidate.change is some(at) { at } else { -1 }
 }
 
+// A clipped form comes before the bare word, and any others go by their rows.
+spec fn precedes(first: Candidate, second: Candidate) -> Bool {
+  if first.change is none and second.change is none {
+    is_clipped_form(first.form.bytes, second.form.bytes)
+  } else {
+    row(first) < row(second)
+  }
+}
+
 pub spec fn is_in_table_order(candidates: [Candidate]) -> Bool {
   every later in 0..candidates.size {
-    every earlier in 0..later { row(candidates[earlier]) < row(candidates[later]) }
+    every earlier in 0..later { precedes(candidates[earlier], candidates[later]) }
   }
 }
 
@@ -108,7 +121,7 @@ spec fn is_in_order(forms: [Candidate], before: Text?, changes: [Change]) -> Boo
     every earlier in 0..later {
       (first, second) =
         (grade(forms[earlier], before, changes), grade(forms[later], before, changes))
-      first < second or (first == second and row(forms[earlier]) < row(forms[later]))
+      first < second or (first == second and precedes(forms[earlier], forms[later]))
     }
   }
 }
@@ -139,13 +152,19 @@ pub fn rank(candidates: [Candidate], before: Text?, changes: [Change]) -> List<C
 }
 
 // A word's possible forms, likeliest first. The first `likeliest` of them fit equally well.
-pub data Gloss { word: Text, forms: List<Candidate>, likeliest: Size }
+// `is_clipped` says that an apostrophe just before the word may be part of it.
+pub data Gloss { word: Text, forms: List<Candidate>, likeliest: Size, is_clipped: Bool = false }
   where likeliest <= forms.size and (likeliest > 0 or forms.is_empty())
 
 // Says whether the gloss has all of its word's forms, and nothing else.
 pub spec fn Gloss.is_complete(self, dictionary: Dictionary, changes: [Change]) -> Bool {
   every candidate: Candidate {
-    @forms.has(candidate) == is_form_of(candidate, @word, dictionary, changes)
+    @forms.has(candidate)
+      == (is_form_of(candidate, @word, dictionary, changes)
+        or (@is_clipped
+          and candidate.change is none
+          and is_clipped_form(candidate.form.bytes, @word.bytes)
+          and dictionary.forms.all.has(candidate.form.bytes)))
   }
 }
 
@@ -157,11 +176,30 @@ pub spec fn Gloss.is_ranked(self, before: Text?, changes: [Change]) -> Bool {
 }
 
 pub fn Gloss.of(word: Str, candidates: [Candidate], before: Text?, changes: [Change]) -> Gloss {
-  claim result.word == word and is_permutation(result.forms, candidates)
+  claim result.word == word and not result.is_clipped and is_permutation(result.forms, candidates)
   claim if is_in_table_order(candidates) { result.is_ranked(before, changes) }
 
   // allow(slow-guard): the check loops over one word's few forms, once for each gloss.
   ranked = rank(candidates, before, changes)
   worse = ranked.find_where(form => form.fit(before, changes) != ranked[0].fit(before, changes))
   Gloss { word, forms: ranked, likeliest: worse else ranked.size }
+}
+
+// Returns the word's gloss when it comes straight after an apostrophe, or none if the word with one
+// in front isn't a form. Call it on the gloss that the word has with no word before.
+pub fn Gloss.clipped(self, dictionary: Dictionary, changes: [Change]) -> Gloss? {
+  claim (result is not none) == has_clipped_form(@word, dictionary)
+  claim if result is some(gloss) { gloss.word == @word and gloss.is_clipped }
+  claim if result is some(gloss)
+      and not @is_clipped
+      and @is_complete(dictionary, changes)
+      and @is_ranked(none, changes) {
+    gloss.is_complete(dictionary, changes) and gloss.is_ranked(none, changes)
+  }
+
+  form = "'" + @word
+  if not dictionary.has(form) { return none }
+
+  candidates = [Candidate { form, change: none }] + @forms
+  Gloss { ..Gloss.of(@word, candidates, none, changes), is_clipped: true }
 }

@@ -22,6 +22,7 @@ pub type Glosses {
   pub readonly verdicts: List<Verdict> = [],
   by_word: List<GlossId?> = [],
   by_likeness_and_word: Map<(CueId, GlossId), GlossId> = Map(),
+  clipped_by_word: Map<GlossId, GlossId?> = Map(),
   pub readonly numbered_words: Spellings,
 }
 
@@ -41,9 +42,28 @@ pub spec fn Verdict.is_for(self, gloss: Gloss, language: Language, reader: Reade
     }
 }
 
-// Says whether this is the gloss that `word` should have when it follows `before`.
+// Says whether this is the gloss that the bare `word` should have when it follows `before`.
 pub spec fn Glosses.has(self, id: GlossId, word: Str, before: Text?, language: Language) -> Bool {
-  id < @all.size and @all[id].word == word and @all[id].is_ranked(before, language.changes)
+  id < @all.size
+    and @all[id].word == word
+    and not @all[id].is_clipped
+    and @all[id].is_ranked(before, language.changes)
+}
+
+// Says whether this is the gloss that its word should have with nothing before it.
+pub spec fn Glosses.is_alone(self, id: GlossId, language: Language) -> Bool {
+  id < @all.size and not @all[id].is_clipped and @all[id].is_ranked(none, language.changes)
+}
+
+// Says whether `id` is the word's gloss after an apostrophe, and is none just when the word has no
+// clipped form.
+pub spec fn Glosses.clips(self, id: GlossId?, word: Str, language: Language) -> Bool {
+  clipped = id else return not forms.has_clipped_form(word, language.dictionary)
+  forms.has_clipped_form(word, language.dictionary)
+    and @all.get(clipped) is some(gloss)
+    and gloss.word == word
+    and gloss.is_clipped
+    and gloss.is_ranked(none, language.changes)
 }
 
 // Says whether all that's remembered is right for this language and reader.
@@ -54,9 +74,10 @@ pub spec fn Glosses.is_for(self, language: Language, reader: Reader) -> Bool {
         and @verdicts[id].is_for(gloss, language, reader)
     })
     and (every entry in @by_word {
-      if entry is some(id) {
-        id < @all.size and @all[id].is_ranked(none, language.changes)
-      }
+      if entry is some(id) { @is_alone(id, language) }
+    })
+    and (every alone, id in @clipped_by_word {
+      alone < @all.size and @clips(id, @all[alone].word, language)
     })
     and every (cue, alone), id in @by_likeness_and_word {
       alone < @all.size and @follows(id, alone, cue, language)
@@ -121,8 +142,7 @@ pub inline fn Glosses.alone(
   claim (old @all).is_prefix_of(@all)
   claim if (old self).is_for(language, reader) {
     @is_for(language, reader)
-      and result < @all.size
-      and @all[result].is_ranked(none, language.changes)
+      and @is_alone(result, language)
       and @word_of(serial) == @all[result].word
       and (every other: Size {
         other == serial or @word_of(other) == (old self).word_of(other)
@@ -145,8 +165,7 @@ pub inline fn Glosses.alone(
 }
 
 fn Glosses.trace_back(edit self, key: Key, language: Language, reader: Reader) -> GlossId {
-  claim (old @all).is_prefix_of(@all) and result < @all.size
-  claim @all[result].is_ranked(none, language.changes)
+  claim (old @all).is_prefix_of(@all) and @is_alone(result, language)
   claim every word: Text {
     if @names(key, word) { @all[result].word == word }
   }
@@ -160,7 +179,7 @@ fn Glosses.trace_back(edit self, key: Key, language: Language, reader: Reader) -
   }
 
   candidates = forms.trace_back(word, language.dictionary, language.changes)
-  @add(word, none, candidates, language, reader)
+  @add(Gloss.of(word, candidates, none, language.changes), language, reader)
 }
 
 // Returns the gloss for `word` when it follows `cue`. That's `word` itself if the cue calls for
@@ -173,9 +192,7 @@ pub fn Glosses.after(
   reader: Reader,
 ) -> GlossId {
   claim (old @all).is_prefix_of(@all)
-  claim if (old self).is_for(language, reader)
-      and word < old @all.size
-      and (old @all)[word].is_ranked(none, language.changes) {
+  claim if (old self).is_for(language, reader) and (old self).is_alone(word, language) {
     @is_for(language, reader) and @follows(result, word, cue, language)
   }
 
@@ -187,32 +204,43 @@ pub fn Glosses.after(
   var id = word
   if @all[word].forms.any(form => form.change is some(at) and language.cues.calls_for(cue, at)) {
     alone = @all[word]
-    id = @add(alone.word, language.cues.spelling(likeness), alone.forms, language, reader)
+    prove if alone.is_ranked(none, language.changes) { forms.is_in_table_order(alone.forms) }
+    gloss = Gloss.of(alone.word, alone.forms, language.cues.spelling(likeness), language.changes)
+    prove every form: Candidate { gloss.forms.has(form) == alone.forms.has(form) }
+    id = @add(gloss, language, reader)
   }
 
   @by_likeness_and_word[(likeness, word)] = id
   id
 }
 
-fn Glosses.add(
-  edit self,
-  word: Str,
-  cue: Text?,
-  candidates: [Candidate],
-  language: Language,
-  reader: Reader,
-) -> GlossId {
+// Returns the gloss for `word` when it comes straight after an apostrophe, or none if it has no
+// clipped form.
+pub fn Glosses.clipped(edit self, word: GlossId, language: Language, reader: Reader) -> GlossId? {
+  claim (old @all).is_prefix_of(@all)
+  claim if (old self).is_for(language, reader) and (old self).is_alone(word, language) {
+    @is_for(language, reader) and @clips(result, @all[word].word, language)
+  }
+
+  if @clipped_by_word.get(word) is some(id) { return id }
+
+  var id: GlossId? = none
+  if @all[word].clipped(language.dictionary, language.changes) is some(gloss) {
+    id = @add(gloss, language, reader)
+  }
+
+  @clipped_by_word[word] = id
+  id
+}
+
+fn Glosses.add(edit self, take gloss: Gloss, language: Language, reader: Reader) -> GlossId {
   claim result == old @all.size and @all.size == result + 1 and (old @all).is_prefix_of(@all)
-  claim @all[result].word == word
-  claim if forms.is_in_table_order(candidates) { @all[result].is_ranked(cue, language.changes) }
-  claim if (old self).is_for(language, reader) and every candidate: Candidate {
-    candidates.has(candidate)
-      == forms.is_form_of(candidate, word, language.dictionary, language.changes)
-  } {
+  claim @all[result] == gloss
+  claim if (old self).is_for(language, reader)
+      and gloss.is_complete(language.dictionary, language.changes) {
     @is_for(language, reader)
   }
 
-  gloss = Gloss.of(word, candidates, cue, language.changes)
   @verdicts.push(Verdict.of(gloss, @all.size, language, reader))
   @all.push(gloss)
   u32(@all.size - 1)

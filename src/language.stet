@@ -63,7 +63,7 @@ pub fn Language.new(take dictionary: Dictionary, take changes: List<Change>) -> 
       every form in forms.all { passes_changed(openings, done, form) }
     }
 
-    group = groups[group_for(change)]
+    group = groups[group_for(change.from)]
     for index, form in group {
       invariant every done in group[..index] {
         done < forms.all.size and passes_changed(openings, change, forms.all[done])
@@ -78,18 +78,18 @@ pub fn Language.new(take dictionary: Dictionary, take changes: List<Change>) -> 
   Language { dictionary, cues: Cues(changes), changes, openings, changed_count, groups }
 }
 
-inline fn group_for(change: Change) -> Size {
-  if change.from.is_empty() { every_form } else { change.from[0] }
+inline fn group_for(opening: Str) -> Size {
+  if opening.is_empty() { every_form } else { opening[0] }
 }
 
-// Returns the FormIds that the change might apply to.
-pub inline fn Language.forms_to_try(self, change: Change) -> [u32] {
+// Returns the FormIds that might have this opening.
+pub inline fn Language.forms_to_try(self, opening: Str) -> [u32] {
   from self
   claim every id, form in @dictionary.forms.all {
-    if form.starts_with(change.from.bytes) {
+    if form.starts_with(opening.bytes) {
       any each in result { each == id }
     }
   }
 
-  @groups[group_for(change)]
+  @groups[group_for(opening)]
 }

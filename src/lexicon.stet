@@ -1,10 +1,11 @@
 // A table of every short word that the dictionary and the changes can make, with how it stands with
 // one reader. It's made once, and all cores read it. It answers for a word with one form or none,
 // which is nearly every word that a reader has to learn, and leaves the rest to be traced back.
+// Those include any word that has a clipped form, as na has 'na, since it may follow an apostrophe.
 part proofs/lexicon
 
 import masks { bitmask_x16, clear_first_set_bit, first_set_bit }
-import ./forms { Candidate, is_form_of }
+import ./forms { Candidate, has_clipped_form, is_clipped_form, is_form_of }
 import ./keys { Key, no_key }
 import ./language { Language }
 import ./reader { Reader, Standing }
@@ -43,6 +44,21 @@ pub spec fn knows_well(word: Str, language: Language, reader: Reader) -> Bool {
     and every candidate: Candidate {
       if is_form_of(candidate, word, dictionary, changes) { reader.known.has(candidate.form) }
     }
+}
+
+// Says whether the reader knows the word's clipped form, if it has one.
+pub spec fn knows_clipped(word: Str, language: Language, reader: Reader) -> Bool {
+  every form: Text {
+    if is_clipped_form(form.bytes, word.bytes) and language.dictionary.forms.all.has(form.bytes) {
+      reader.known.has(form)
+    }
+  }
+}
+
+// Says whether the entry is still right if the word comes straight after an apostrophe.
+pub spec fn Entry.allows_for_clipping(self, word: Str, language: Language, reader: Reader) -> Bool {
+  (@kind is :traced or not has_clipped_form(word, language.dictionary))
+    and (@standing != :known or knows_clipped(word, language, reader))
 }
 
 // A word that isn't in a complete table.
@@ -87,6 +103,7 @@ pub spec fn Lexicon.is_for(self, language: Language, reader: Reader) -> Bool {
     every word: Text {
       if @is_complete and key.spells(word.bytes) and word != "" {
         @entry_of(key).is_for(word, language, reader)
+          and @entry_of(key).allows_for_clipping(word, language, reader)
       }
     }
   }
@@ -105,7 +122,8 @@ pub simd fn Lexicon.new(
   }
 
   standings = standings_of(language, reader)
-  var made = Lexicon.with_room(forms.count() + language.changed_count, true)
+  clipped = language.forms_to_try("'")
+  var made = Lexicon.with_room(forms.count() + language.changed_count + clipped.size, true)
 
   // Unchanged words are the commonest, so they go in first, and stay nearest their homes.
   for form in 0..forms.count() {
@@ -120,7 +138,7 @@ pub simd fn Lexicon.new(
     invariant made.is_complete and is_sound(made.entries, language, standings)
     invariant covers_all(made.entries, language, standings, at + 1)
 
-    tried = language.forms_to_try(change)
+    tried = language.forms_to_try(change.from)
     for index, form in tried {
       invariant covers_all(made.entries, language, standings, at + 1)
       invariant every done in tried[..index] {
@@ -133,7 +151,19 @@ pub simd fn Lexicon.new(
     }
   }
 
-  proof answers_every_word(made, language, reader, standings)
+  spec unclipped = made.entries
+  for index, form in clipped {
+    invariant made.is_complete and only_traces_more(made.entries, unclipped)
+    invariant every done in clipped[..index] {
+      covers_clipped(made.entries, language, standings, done)
+    }
+
+    bare = forms.at(form).bytes.strip_prefix("'") else continue
+    proof keys.text_is_spelled(forms.all[form])
+    if Key.of(bare) is some(key) { made.add_clipped(key, standings[form]) }
+  }
+
+  proof answers_every_word(made, unclipped, language, reader, standings)
   made
 }
 
@@ -185,6 +215,22 @@ inline fn Lexicon.add_source(
     kind: Kind = if label == 0 { :as_printed } else { :changed }
     @add(short, Entry { lesson: u32(form), label: u16(label), kind, standing: standings[form] })
   }
+}
+
+// Makes the word :traced, because it has a clipped form with this standing. It only stays :known if
+// it's known both with an apostrophe and without.
+fn Lexicon.add_clipped(edit self, key: Key, standing: Standing) {
+  claim every other: Key {
+    other == key or @entries.get(other) == (old @entries).get(other)
+  }
+
+  claim @entries.get(key) is some(entry)
+    and entry.kind is :traced
+    and (entry.standing != :known
+      or (standing == :known and (old self).entry_of(key).standing == :known))
+
+  if @find(key) == stranger { @add(key, stranger) }
+  @add(key, Entry { ..stranger, standing })
 }
 
 fn Lexicon.with_room(words: Size, is_complete: Bool) -> Lexicon {

@@ -36,12 +36,28 @@ pub spec fn Use.is_for(self, word: Str, before: Text?, study: Study, glosses: Gl
   }
 
   glosses.all.get(@gloss) is some(gloss)
-    and gloss.word == word
-    and gloss.is_complete(language.dictionary, language.changes)
-    and gloss.is_ranked(before, language.changes)
+    and not gloss.is_clipped
+    and @has_gloss(gloss, word, before, study)
     and is_cue(@cue, before, language, any form in gloss.forms {
       is_called_for(form, before, language.changes)
     })
+}
+
+// The same for a word that may be clipped. No word before counts, and its cue is an apostrophe.
+pub spec fn Use.is_for_clipped(self, word: Str, study: Study, glosses: Glosses) -> Bool {
+  is_key_of(@key, word, study, glosses)
+    and @entry.kind is :traced
+    and glosses.all.get(@gloss) is some(gloss)
+    and gloss.is_clipped
+    and @has_gloss(gloss, word, none, study)
+    and study.language.cues.is_spelled(@cue, "'")
+}
+
+spec fn Use.has_gloss(self, gloss: Gloss, word: Str, before: Text?, study: Study) -> Bool {
+  (language, reader) = (study.language, study.reader)
+  gloss.word == word
+    and gloss.is_complete(language.dictionary, language.changes)
+    and gloss.is_ranked(before, language.changes)
     and any verdict: Verdict {
       verdict.is_for(gloss, language, reader)
         and verdict.standing == @entry.standing
@@ -105,13 +121,22 @@ spec fn is_just_before(scan: Scan, story: [u8], at: Int, start: Int) -> Bool {
     and joins(story[end..first])
 }
 
+// Says whether `word`, at `start`, comes straight after an apostrophe and is a form with it.
+pub spec fn may_be_clipped(story: [u8], start: Int, word: Str, study: Study) -> Bool {
+  is_after_apostrophe(story, start) and has_clipped_form(word, study.language.dictionary)
+}
+
 pub spec fn Use.is_traced(self, scan: Scan, story: [u8], study: Study, glosses: Glosses) -> Bool {
   opaque
 
   every word: Text {
     every before: Text? {
       if reads_as(scan, story, @start, word) and comes_after(scan, story, @start, before) {
-        @is_for(word, before, study, glosses)
+        if may_be_clipped(story, @start, word, study) {
+          @is_for_clipped(word, study, glosses)
+        } else {
+          @is_for(word, before, study, glosses)
+        }
       }
     }
   }
@@ -123,13 +148,8 @@ pub spec fn can_skip(scan: Scan, story: [u8], start: Int, study: Study) -> Bool 
 
   study.purpose is not :full_glossary and every word: Text {
     if reads_as(scan, story, start, word) {
-      knows_well(word, study.language, study.reader) and every form: Text {
-        if is_after_apostrophe(story, start)
-            and is_clipped_form(form.bytes, word.bytes)
-            and study.language.dictionary.forms.all.has(form.bytes) {
-          study.reader.known.has(form)
-        }
-      }
+      knows_well(word, study.language, study.reader)
+        and knows_clipped(word, study.language, study.reader)
     }
   }
 }

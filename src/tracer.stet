@@ -5,19 +5,19 @@ part trace_rules
 part proofs/tracer
 
 import ./changes { Change }
-import ./cues { CueId, no_cue }
+import ./cues { CueId, apostrophe, no_cue }
 import ./dictionary { Dictionary }
-import ./forms { Candidate, Gloss, is_called_for, is_clipped_form, is_form_of }
+import ./forms { Candidate, Gloss, has_clipped_form, is_called_for, is_form_of }
 import ./glosses { GlossId, Glosses, Verdict }
 import ./keys { Key, no_key }
 import ./language { Language }
 import ./letters
-import ./lexicon { Entry, Lexicon, Probe, knows_well, no_probe, stranger }
+import ./lexicon { Entry, Lexicon, Probe, knows_clipped, knows_well, no_probe, stranger }
 import ./openings { may_print }
 import ./reader { Reader }
 import ./sieve { Sieve, Sifted }
 import ./scan_rules { byte_at, is_after_apostrophe, starts_word, words_before }
-import ./words { Scan, is_start, word_at }
+import ./words { Scan, follows_apostrophe, is_start, word_at }
 
 // What a story is traced for. A score doesn't need a word's cue unless it has several forms, and
 // only a full glossary needs known words.
@@ -64,8 +64,9 @@ pub fn Study.new(
   Study { language, reader, purpose, lexicon, sieve }
 }
 
-// One word of a story. `cue` is the word before, if that calls for one of its changes. A :traced
-// word has a `gloss`, and its entry has that gloss's lesson and standing.
+// One word of a story. `cue` is the word before, if that calls for one of its changes, or
+// `apostrophe` if it may be clipped. A :traced word has a `gloss`, and its entry has that gloss's
+// lesson and standing.
 pub data Use { start: Size, key: Key, entry: Entry, cue: CueId = no_cue, gloss: GlossId = 0 }
 
 const no_use = Use { start: 0, key: no_key, entry: stranger }
@@ -427,18 +428,29 @@ simd fn Tracer.settle(edit self, at: Size, story: [u8], study: Study) {
     return
   }
 
-  (gloss, alone) = find_gloss(edit @glosses, key, entry, cue, study)
+  (bare, alone) = find_gloss(edit @glosses, key, entry, cue, study)
+  clipped = if follows_apostrophe(story, start) {
+    @glosses.clipped(alone, language, study.reader)
+  } else {
+    none
+  }
+
+  gloss = clipped else bare
   verdict = @glosses.verdicts[gloss]
   @found[at] = Use {
     start,
     key,
     entry: Entry { lesson: verdict.lesson, kind: :traced, standing: verdict.standing },
-    cue: if gloss == alone { no_cue } else { cue },
+    cue: if clipped is not none { apostrophe } else if gloss == alone { no_cue } else { cue },
     gloss,
   }
 
   proof if was_right {
-    settles_traced(@scan, story, study, @glosses, use, cue, alone, @found[at])
+    if clipped is none {
+      settles_traced(@scan, story, study, @glosses, use, cue, alone, @found[at])
+    } else {
+      settles_clipped(@scan, story, study, @glosses, use, alone, @found[at])
+    }
   }
 }
 
@@ -457,7 +469,7 @@ inline fn find_gloss(
       and has_serial(key, entry, study, old glosses) {
     glosses.is_for(study.language, study.reader)
       and has_serials(glosses, study)
-      and result.1 < glosses.all.size
+      and glosses.is_alone(result.1, study.language)
       and glosses.follows(result.0, result.1, cue, study.language)
       and every word: Text {
         if glosses.names(key, word) { glosses.all[result.1].word == word }

@@ -4,7 +4,7 @@ import ./reader
 fn small_study(others: Size = 0) -> Study {
   ahead = List.filled_by(others, at => "other {at} | x>z | am\n").join("")
   Study(
-    dictionary.parse("dant | tooth\nnant | stream\ncath | cat"),
+    dictionary.parse("dant | tooth\nnant | stream\ncath | cat\n'nant | a\n'fy | b"),
     changes.parse(ahead + "nasal | d>n | fy\nsoft | c>g | y 'r"),
     reader.parse(""),
     :glossary,
@@ -32,6 +32,15 @@ expect last_gloss("fy nant, y nant") == "-: nant dant"
 expect last_gloss("nant, fy NANT") == "fy: dant nant"
 expect last_gloss("Mae’r gath") == "'r: cath"
 expect last_gloss("y ci") == "-: "
+
+test "no word before counts for a clipped word, which is the bare word to the next" {
+  mark = each("'", "’", "‘")
+  expect last_gloss("fy {mark}nant") == "': 'nant nant dant"
+  expect last_gloss("{mark}fy nant") == "fy: dant nant"
+  expect last_gloss("y {mark}gath") == "-: cath"
+  expect last_gloss("fy{mark}nant") == "-: 'nant"
+  expect last_gloss("{mark} nant") == "-: nant dant"
+}
 
 test "a cue calls for its own changes and no others, however long the table is" {
   others = each(31, 32, 62, 63, 64, 65, 127, 128, 300)

@@ -484,6 +484,14 @@ pub inline fn Scan.first_byte(self, text: [u8], start: Size) -> Size {
   if is_curly { start - 2 } else { start }
 }
 
+// Says whether the word at `start` comes straight after an apostrophe that isn't part of it.
+pub inline fn follows_apostrophe(text: [u8], start: Size) -> Bool {
+  claim result == scan_rules.is_after_apostrophe(text, start)
+
+  before = text[..start]
+  before.ends_with("'") or before.ends_with("’") or before.ends_with("‘")
+}
+
 // Returns the start of the word before this one, if there is one.
 pub inline fn Scan.start_before(self, start: Size) -> Size? {
   claim if result is some(before) { before < start and is_start(@blocks, before) }

@@ -114,6 +114,36 @@ spec fn covers_more(
   }
 }
 
+// Says whether the only differences are words that are now :traced, and no better known than
+// before.
+spec fn only_traces_more(now: SpecMap<Key, Entry>, before: SpecMap<Key, Entry>) -> Bool {
+  every key: Key {
+    now.get(key) == before.get(key)
+      or (key.is_spelling()
+        and now.get(key) is some(entry)
+        and entry.kind is :traced
+        and (entry.standing != :known or (before.get(key) else stranger).standing == :known))
+  }
+}
+
+// Says whether the bare word's entry allows for this form, if it's a clipped one.
+spec fn covers_clipped(
+  entries: SpecMap<Key, Entry>,
+  language: Language,
+  standings: [Standing],
+  form: Int,
+) -> Bool {
+  every key: Key {
+    if language.dictionary.forms.all.get(form) is some(spelling)
+        and spelling.starts_with("'".bytes)
+        and key.spells(spelling[1..]) {
+      entries.get(key) is some(entry)
+        and entry.kind is :traced
+        and (entry.standing != :known or standings.get(form) == Standing.known)
+    }
+  }
+}
+
 spec fn are_standings(standings: [Standing], language: Language, reader: Reader) -> Bool {
   standings.size == language.dictionary.forms.all.size
     and every id, form in language.dictionary.forms.all {
@@ -134,13 +164,18 @@ proof fn changed_is_spelled(language: Language, form: Int, at: Int) {
 
 proof fn answers_every_word(
   made: Lexicon,
+  unclipped: SpecMap<Key, Entry>,
   language: Language,
   reader: Reader,
   standings: [Standing],
 ) {
-  require made.is_complete
-  require is_sound(made.entries, language, standings)
-  require covers_all(made.entries, language, standings, language.changes.size + 1)
+  require made.is_complete, only_traces_more(made.entries, unclipped)
+  require is_sound(unclipped, language, standings)
+  require covers_all(unclipped, language, standings, language.changes.size + 1)
+  require every form in 0..language.dictionary.forms.all.size {
+    covers_clipped(made.entries, language, standings, form)
+  }
+
   require are_standings(standings, language, reader)
   claim made.is_for(language, reader)
 
@@ -151,11 +186,45 @@ proof fn answers_every_word(
     }
   } by {
     if key.spells(word.bytes) and word != "" {
-      if made.entries.has(key) {
-        answers_with_forms(made.entries, key, word, language, reader, standings)
+      if unclipped.has(key) {
+        answers_with_forms(unclipped, key, word, language, reader, standings)
       } else {
-        has_no_forms(made.entries, key, word, language, standings)
+        has_no_forms(unclipped, key, word, language, standings)
       }
+    }
+  }
+
+  prove every key: Key {
+    every word: Text {
+      if key.spells(word.bytes) {
+        made.entry_of(key).allows_for_clipping(word, language, reader)
+      }
+    }
+  } by {
+    if key.spells(word.bytes) {
+      answers_clipped(made.entries, key, word, language, reader, standings)
+    }
+  }
+}
+
+proof fn answers_clipped(
+  entries: SpecMap<Key, Entry>,
+  key: Key,
+  word: Text,
+  language: Language,
+  reader: Reader,
+  standings: [Standing],
+) {
+  require key.spells(word.bytes), are_standings(standings, language, reader)
+  require every form in 0..language.dictionary.forms.all.size {
+    covers_clipped(entries, language, standings, form)
+  }
+
+  claim (entries.get(key) else stranger).allows_for_clipping(word, language, reader)
+
+  prove every spelling in language.dictionary.forms.all {
+    if is_clipped_form(spelling, word.bytes) {
+      spelling.starts_with("'".bytes) and spelling[1..] == word.bytes
     }
   }
 }

@@ -322,6 +322,7 @@ proof fn settles_changed(
     every before: Text? {
       if reads_as(scan, story, use.start, word) and comes_after(scan, story, use.start, before) {
         settled.is_for(word, before, study, glosses)
+          and not may_be_clipped(story, use.start, word, study)
       }
     }
   } by {
@@ -354,6 +355,7 @@ proof fn settles_traced(
   require settled.entry.standing == glosses.verdicts[settled.gloss].standing
   require settled.entry.lesson == glosses.verdicts[settled.gloss].lesson
   require settled.cue == if settled.gloss == alone { no_cue } else { cue }
+  require not may_be_clipped(story, use.start, glosses.all[alone].word, study)
   claim settled.is_traced(scan, story, study, glosses)
 
   (language, gloss) = (study.language, glosses.all[settled.gloss])
@@ -361,6 +363,7 @@ proof fn settles_traced(
     every before: Text? {
       if reads_as(scan, story, use.start, word) and comes_after(scan, story, use.start, before) {
         settled.is_for(word, before, study, glosses)
+          and not may_be_clipped(story, use.start, word, study)
       }
     }
   } by {
@@ -382,5 +385,36 @@ proof fn settles_traced(
     prove (settled.gloss != alone)
       == any form in gloss.forms { is_called_for(form, before, language.changes) }
     prove glosses.verdicts[settled.gloss].is_for(gloss, language, study.reader)
+  }
+}
+
+proof fn settles_clipped(
+  scan: Scan,
+  story: [u8],
+  study: Study,
+  glosses: Glosses,
+  use: Use,
+  alone: GlossId,
+  settled: Use,
+) {
+  require use.is_looked_up(scan, story, study, glosses), is_after_apostrophe(story, use.start)
+  require glosses.is_for(study.language, study.reader), alone < glosses.all.size
+  require glosses.clips(settled.gloss, glosses.all[alone].word, study.language)
+  require every word: Text {
+    if glosses.names(use.key, word) { glosses.all[alone].word == word }
+  }
+
+  require settled.start == use.start, settled.key == use.key, settled.entry.kind is :traced
+  require settled.entry.standing == glosses.verdicts[settled.gloss].standing
+  require settled.entry.lesson == glosses.verdicts[settled.gloss].lesson
+  require settled.cue == apostrophe
+  claim settled.is_traced(scan, story, study, glosses)
+
+  gloss = glosses.all[settled.gloss]
+  prove glosses.verdicts[settled.gloss].is_for(gloss, study.language, study.reader)
+  prove every word: Text {
+    if reads_as(scan, story, use.start, word) {
+      is_key_of(use.key, word, study, glosses) and gloss.word == word
+    }
   }
 }
