@@ -275,6 +275,15 @@ test "a file that can't be read is named" with scenarios {
   })
 }
 
+test "naming a story or a reader with its folder says what to do" with scenarios {
+  with_group(() => {
+    expect run_command("glossary g ann g/stories/a.txt")
+      == refusal(2, "g/stories/a.txt: name the story without its folder")
+    expect run_command("order g readers/ann")
+      == refusal(2, "readers/ann: name the reader without its folder")
+  })
+}
+
 test "a mistake in a table is reported ahead of a missing folder" with scenarios {
   with_group(() => {
     write_file("h/dictionary.txt", "cath")
