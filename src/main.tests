@@ -284,6 +284,27 @@ test "naming a story or a reader with its folder says what to do" with scenarios
   })
 }
 
+// No story or reader of the group has a name that's made of these.
+table NamePiece | text: Str {
+  slash         | "/"
+  dot           | "."
+  folder        | "stories"
+  space         | " "
+  accent        | "ŷ"
+}
+
+test "any name that's refused is in the message" (pieces: List<NamePiece>) with scenarios {
+  name = pieces.first_items(6).map(piece => piece.text).join("")
+  command = each("order g '{name}'", "glossary g '{name}'", "glossary g ann '{name}'")
+  with_group(() => {
+    result = run_command(command)
+    expect result.exit_code == 2 and result.stdout == ""
+    expect ["{name}: ", "/{name}.txt: ", "\"{name}\""].any(shown => result.stderr.contains(shown))
+    expect result.stderr.contains("without its folder") == name.has('/')
+    expect not result.stderr.contains("invalid")
+  })
+}
+
 test "a mistake in a table is reported ahead of a missing folder" with scenarios {
   with_group(() => {
     write_file("h/dictionary.txt", "cath")
