@@ -30,8 +30,8 @@ Build it with `stet build -o tmp/darllen`, and try it on the example group:
         * dant: tooth  [nasal d>n]
           nant: stream
 
-Name a story without its folder. `glossary` covers every story if none is named, and `--all` adds
-the words that the reader knows.
+Name a story or a reader without its folder. `glossary` covers every story if none is named, and
+`--all` adds the words that the reader knows.
 
 Positions are line:column. Every possible form is listed, with a star on the likeliest: changes that
 the word before calls for come first, then the word as it stands, then any other change.

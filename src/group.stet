@@ -9,6 +9,17 @@ import ./words { NotUtf8 }
 // A mistake in one of the group's files. `file` is its name within the folder.
 pub data BadFile { file: Text, mistake: Mistake }
 
+// A name from the command line that can't be a file's. `kind` is "story" or "reader".
+pub data BadName { name: Text, kind: Text }
+
+pub fn BadName.message(self) -> Text {
+  if @name.has('/') {
+    "{@name}: name the {@kind} without its folder"
+  } else {
+    "\"{@name}\" can't be a {@kind}'s name"
+  }
+}
+
 // Drops any byte-order mark, which isn't a column of the first line.
 fn read_text(path: Path) -> Text {
   text = io.read_text(path)
@@ -28,7 +39,9 @@ pub fn read_changes(folder: Path) -> List<Change> {
 }
 
 pub fn read_reader(folder: Path, name: Str) -> Reader {
-  reader.parse(read_text("{folder}/readers/{name}.txt")) catch Mistake(mistake) {
+  path: Path = "{folder}/readers/{name}.txt"
+  if not path.is_valid() { fail BadName { name, kind: "reader" } }
+  reader.parse(read_text(path)) catch Mistake(mistake) {
     fail BadFile { file: "readers/{name}.txt", mistake }
   }
 }
@@ -42,6 +55,7 @@ pub fn story_names(folder: Path) -> List<Text> {
 // text.
 pub fn read_story(folder: Path, name: Str, scan: fn([u8]) fails NotUtf8) {
   path: Path = "{folder}/stories/{name}"
+  if not path.is_valid() { fail BadName { name, kind: "story" } }
   bytes = io.read(path)
   scan(bytes.strip_prefix("\u{feff}") else bytes[..]) catch NotUtf8(_) {
     fail io.error(path, :not_utf8)

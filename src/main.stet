@@ -56,6 +56,7 @@ fn main() -> u8 {
   run(command) catch failure {
     return match failure {
       group.BadFile(bad) => report(1, "{bad.file}:{bad.mistake.line}: {bad.mistake.message}")
+      group.BadName(bad) => report(2, bad.message())
       io.Error(cause) => report(2, cause.unquoted())
       OutputLost(lost) if lost.cause.reason is :closed => 141  // As after `| head`.
       OutputLost(lost) => report(3, "the output is incomplete: {lost.cause.unquoted()}")

@@ -284,6 +284,14 @@ test "naming a story or a reader with its folder says what to do" with scenarios
   })
 }
 
+test "a story can't be called nothing, . or .." with scenarios {
+  name = each("", ".", "..")
+  with_group(() => {
+    expect run_command("glossary g ann '{name}'")
+      == refusal(2, "\"{name}\" can't be a story's name")
+  })
+}
+
 // No story or reader of the group has a name that's made of these.
 table NamePiece | text: Str {
   slash         | "/"

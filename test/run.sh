@@ -37,6 +37,7 @@ diff - out <<'END'
 END
 
 expect_exit 2 "$PROGRAM" glossary g ../dictionary
+expect_text err '../dictionary: name the reader without its folder'
 
 if [ -w /dev/full ]; then
   expect_exit 3 sh -c '"$PROGRAM" glossary g ann > /dev/full'
