@@ -31,26 +31,33 @@ def softened(form):
 
 
 def write_group(folder):
-    """Returns the stories by name. Their words follow Zipf's law, as a real library's do."""
+    """Returns the stories by name, and the words that have a clipped form.
+
+    The stories' words follow Zipf's law, as a real library's do.
+    """
     lengths = [1] * 60 + [2] * 3000 + [3] * 50_000
     forms = list(dict.fromkeys(["y", "yn", "i", "'r"] + [any_form(n) for n in lengths]))
     (folder / "readers").mkdir(parents=True)
     (folder / "stories").mkdir()
-    (folder / "dictionary.txt").write_text("".join(f"{form} | meaning\n" for form in forms), "utf-8")
+    # Every tenth form has a clipped one. Of Ann's words, every seventh is only on her list.
+    known = forms[:5000]
+    clipped = {"r", *forms[::10]}
+    rows = sorted({*forms, *(f"'{word}" for word in clipped)} - {*known[::7]})
+    (folder / "dictionary.txt").write_text("".join(f"{form} | meaning\n" for form in rows), "utf-8")
     pairs = " ".join(f"{old}>{new}" for old, new in SOFT.items())
     (folder / "changes.txt").write_text(f"soft | {pairs} | y yn i 'r\n", "utf-8")
-    (folder / "readers/ann.txt").write_text("\n".join(forms[:5000]), "utf-8")
+    (folder / "readers/ann.txt").write_text("\n".join(known), "utf-8")
 
     weights = list(itertools.accumulate(1 / rank for rank in range(1, len(forms) + 1)))
     stories = {}
     for number in range(STORIES):
         chosen = rng.choices(forms, cum_weights=weights, k=WORDS_PER_STORY)
         shapes = rng.choices([str, softened, str.title], [15, 4, 1], k=WORDS_PER_STORY)
-        gaps = rng.choices([" ", ", ", ".\n", "’r "], [30, 2, 2, 1], k=WORDS_PER_STORY)
+        gaps = rng.choices([" ", ", ", ".\n", "’r ", " '", " ‘"], [30, 2, 2, 1, 1, 1], k=WORDS_PER_STORY)
         text = "".join(shape(form) + gap for form, shape, gap in zip(chosen, shapes, gaps))
         stories[f"{number}.txt"] = text
         (folder / "stories" / f"{number}.txt").write_text(text, "utf-8")
-    return stories
+    return stories, clipped
 
 
 def run(*arguments, cores=4):
@@ -69,7 +76,7 @@ def check_order(stories):
     assert shares == sorted(shares, reverse=True)
 
 
-def check_one_long_line(stories):
+def check_one_long_line(stories, clipped):
     text = " ".join(stories.values()).replace("\n", " ")
     Path("group/stories/long").write_text(text, "utf-8")
     listed = {}
@@ -81,10 +88,18 @@ def check_one_long_line(stories):
         f"1:{word.start() + 1}": word[0].lower().replace("’", "'") for word in WORD.finditer(text)
     }
 
+    after_apostrophe = re.findall(r"^  \S+ \(after '\)  ×\d+ at (.*)$", output, re.MULTILINE)
+    assert set(" ".join(after_apostrophe).split()) == {
+        f"1:{word.start() + 1}"
+        for word in WORD.finditer(text)
+        if text.endswith(("'", "‘"), 0, word.start()) and word[0].lower() in clipped
+    }
+    assert after_apostrophe and "(on your list)  [soft" in output
 
-library = write_group(Path("group"))
+
+library, clipped_words = write_group(Path("group"))
 check_order(library)
 assert len(re.findall("^== ", run("glossary", "group", "ann"), re.MULTILINE)) == STORIES
 for each in ["order", "glossary"]:
     assert run(each, "group", "ann") == run(each, "group", "ann", cores=1)
-check_one_long_line(library)
+check_one_long_line(library, clipped_words)
