@@ -153,6 +153,7 @@ pub simd fn Lexicon.new(
 
   spec unclipped = made.entries
   for index, form in clipped {
+    // What was right for a bare word still is, and the clipped forms so far are allowed for.
     invariant made.is_complete and only_traces_more(made.entries, unclipped)
     invariant every done in clipped[..index] {
       covers_clipped(made.entries, language, standings, done)

@@ -193,40 +193,6 @@ proof fn answers_every_word(
       }
     }
   }
-
-  prove every key: Key {
-    every word: Text {
-      if key.spells(word.bytes) {
-        made.entry_of(key).allows_for_clipping(word, language, reader)
-      }
-    }
-  } by {
-    if key.spells(word.bytes) {
-      answers_clipped(made.entries, key, word, language, reader, standings)
-    }
-  }
-}
-
-proof fn answers_clipped(
-  entries: SpecMap<Key, Entry>,
-  key: Key,
-  word: Text,
-  language: Language,
-  reader: Reader,
-  standings: [Standing],
-) {
-  require key.spells(word.bytes), are_standings(standings, language, reader)
-  require every form in 0..language.dictionary.forms.all.size {
-    covers_clipped(entries, language, standings, form)
-  }
-
-  claim (entries.get(key) else stranger).allows_for_clipping(word, language, reader)
-
-  prove every spelling in language.dictionary.forms.all {
-    if is_clipped_form(spelling, word.bytes) {
-      spelling.starts_with("'".bytes) and spelling[1..] == word.bytes
-    }
-  }
 }
 
 proof fn answers_with_forms(

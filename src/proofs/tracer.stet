@@ -409,12 +409,4 @@ proof fn settles_clipped(
   require settled.entry.lesson == glosses.verdicts[settled.gloss].lesson
   require settled.cue == apostrophe
   claim settled.is_traced(scan, story, study, glosses)
-
-  gloss = glosses.all[settled.gloss]
-  prove glosses.verdicts[settled.gloss].is_for(gloss, study.language, study.reader)
-  prove every word: Text {
-    if reads_as(scan, story, use.start, word) {
-      is_key_of(use.key, word, study, glosses) and gloss.word == word
-    }
-  }
 }
