@@ -44,14 +44,18 @@ word's forms follow. These uses have their own entry:
         * 'na: that, there
         * na: no
 
-The text can't settle whether that apostrophe is a quotation mark, so the rule doesn't try. In *‘Na,’
-meddai hi*, the word still gets both forms, and only counts as known if the reader knows both. If the
-bare word has no forms, or only changed ones, the clipped form alone is starred, even in a quotation.
-A clipped word that's neither in the dictionary nor on the reader's list is read as the bare word.
+That rule has a limit, since the text can't settle whether the apostrophe is a quotation mark. In
+*‘Na,’ meddai hi*, the word still gets both forms, and only counts as known if the reader knows
+both. If the bare word has no forms, or only changed ones, the clipped form alone is starred, so a
+quoted word can count as known because the reader knows the clipped one. A clipped word that's
+neither in the dictionary nor on the reader's list is read as the bare word.
 
-A word on the reader's list that the dictionary lacks, such as a name, is a form that they know. It's
-traced, ranked and starred like any other, so *Nghymru* gets `* Cymru: (on your list)  [nasal c>ngh]`.
-The dictionary's forms are still shown, and in *dau dai*, *tai* (houses) comes ahead of *Dai*.
+A word on the reader's list that the dictionary lacks, such as a name, is a form that they know.
+It's traced, ranked and starred like any other. The dictionary's forms are still shown, and in
+*dau dai*, *tai* (houses) comes ahead of *Dai*.
+
+      nghymru (after yng)  ×1 at 1:13
+        * Cymru: (on your list)  [nasal c>ngh]
 
 The exit code is 1 for a mistake in a file, which is reported with its line, 2 for a wrong argument
 or a file that can't be read, and 3 if output was lost.
@@ -90,9 +94,9 @@ Proved, for every story, dictionary, table of changes and reader:
   if it has one. The word before never adds a form or rules one out.
 - Forms are in the order that's described above, with ties in the table's order, and the likeliest
   are just those that tie with the first. The mask of openings never skips a changed word.
-- A word is only left out, or classed as known, if it has forms and the reader knows them all, a
-  clipped one included. With `--all`, none is left out. Any other word is new, not in the dictionary
-  or probably known, by the rule in NOTES.md.
+- A word is only left out, or classed as known, if it has forms and the reader knows them all,
+  including any clipped form that it gets. With `--all`, none is left out. Any other word is new,
+  not in the dictionary or probably known, by the rule in NOTES.md.
 - Each word that's kept is in one entry, for its spelling and the word before that calls for a
   change, or the apostrophe that may clip it. The entry has its count and places, and is in its
   section in order of first use.
