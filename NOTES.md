@@ -6,15 +6,19 @@ None.
 
 ## Rules that must always hold
 
-1. Every form that I'm shown is in the dictionary or on my list, and gives the printed word, either
-   as it stands or by one of the group's changes. An apostrophe just before the word may count as
-   part of it.
-2. If several forms are possible, I'm shown them all. The word before only changes their order.
+1. Every form that I'm shown is in the dictionary or on my list, and gives the printed word with the
+   ending and the change that are shown beside it: at most one of the group's endings, and then at
+   most one of its changes. An apostrophe just before the word may count as part of it, for a form
+   as it stands.
+2. If there are several ways to get a word, I'm shown them all. The word before only changes their
+   order.
 3. A form whose change is called for by the word before comes ahead of one whose change isn't.
 4. Words are found, counted and placed just as a plain scan, a letter at a time, would do it,
    accented letters included.
 5. No word that may be new to me is missing from a story's glossary, clipped words included.
 6. The reading order has every story once, and never puts a story ahead of one that I know more of.
+7. A word that may need an ending that I haven't listed is never missing from my glossary, and never
+   counts as known if that way is starred.
 
 ## Other rules
 
@@ -25,22 +29,34 @@ None.
   word.
 - A column is one character. A combining accent, a soft hyphen or a leading byte-order mark takes
   none.
-- Lines end with LF or CR LF. In the dictionary, the table or a reader's list, any other line ending
+- Lines end with LF or CR LF. In the dictionary, a table or a reader's list, any other line ending
   inside a line, such as CR alone, is reported as a mistake. In a story, CR alone is a space.
 - The word before only counts across spaces and at most one line's end. It's matched as it's printed,
   so a table has to list ddau as well as dau.
 - A change replaces a form's opening as the table spells it, once. It doesn't treat ch or ll as one
   letter unless the table does.
+- An ending replaces a form's last letters in the same way, and may replace them all. It takes off
+  the letters before its `>`, even those that it puts back. An accented letter is one letter, and ch
+  or ll is two.
+- An ending's name is one word, and is printed in lower case. A repeat of an ending under one name
+  counts once, where it first comes. Under another name it's another way.
+- A bad name, a row with no ending, anything but letters on a side, or equal sides is a mistake. So
+  is a `+name` on a reader's list that endings.txt lacks.
 - A word that may be clipped, such as 'na, is one word, placed at its first letter. No word before
   counts for it, and as the word before another it's the bare word.
 - A word on the reader's list that the dictionary lacks is written as the list first has it.
-- Forms that fit equally well follow the table's order, and all of them get a star.
-- A word counts as known if the reader knows all of its likeliest forms. If a less likely form is new
-  to them, the glossary still lists the word, under "Probably known".
+- Ways that tie follow the order of the endings, as the file has them from top to bottom, and then
+  that of the changes. All that tie with the first get a star.
+- A reader knows a way if they know its form and have listed its ending, if it has one. A word counts
+  as known if they know all of its starred ways. If they don't know an unstarred one, the glossary
+  still lists the word, under "Probably known".
+- A word is in "New words" if a starred form is new, and in "New endings" if the reader lacks only a
+  starred ending.
 - A word gets a separate entry for each word before it that calls for one of its changes. Within a
   section, entries are in order of first use.
-- The known share counts repeats, and is rounded down. "To learn" counts each form once, however it's
-  changed, and each word that has no forms. Where unknown forms tie, it counts the first.
+- The known share counts repeats, and is rounded down. "To learn" takes a word's first starred way
+  that the reader doesn't know, and counts its form if that's new and its ending's name if that's
+  new. It also counts each word that has no forms. Each is counted once in a story.
 - Each story is scored by itself, so the order doesn't allow for words learned along the way.
 - Stories with equal shares go by fewest to learn, and then by name. A story with no words goes last.
 - Each form, known word and word in the table's last column has to be a single word. A phrase such as
