@@ -1,7 +1,5 @@
 // The group's table of changes, whose rows look like `nasal | c>ngh t>nh | fy yn`.
-import unicode
-import ./letters
-import ./rows { Row }
+import ./rows
 
 // Replaces the opening `from` with `to`. Either may be empty, as when gardd loses its g or afal
 // gains an h. `cues` has the words that call for this change in the word after them.
@@ -21,21 +19,10 @@ pub fn parse(text: Str) -> List<Change> {
     if pairs.is_empty() { fail row.mistake("expected a change such as c>g") }
     cues = cue_words.words().map(cue => row.spelling(cue))
     for pair in pairs.words() {
-      (from, to) = parse_pair(row, pair)
+      (from, to) = row.sides(pair) else fail row.mistake("expected a change such as c>g")
       cues_of.get_or_insert((name, from, to), Set()).extend(cues)
     }
   }
 
   cues_of.map(((name, from, to), cues) => Change { name, from, to, cues })
-}
-
-fn parse_pair(row: Row, pair: Str) -> (Text, Text) {
-  spelled = letters.spelling(pair)
-  (from, some(to)) = spelled.cut('>') else fail row.mistake("expected a change such as c>g")
-  if not (from + to).char_list().all(unicode.is_letter) {
-    fail row.mistake("\"{pair}\" should have only letters on each side")
-  }
-
-  if from == to { fail row.mistake("\"{pair}\" changes nothing") }
-  (from, to)
 }

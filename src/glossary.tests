@@ -8,6 +8,7 @@ fn glossary_of(story: Str, known: Str, with_known: Bool = false) -> Text {
       "dant | tooth\nnant | stream\nnant | brook\nTŷ | a\u{1b}house\ny | the\nfy | my"
     ),
     changes.parse("nasal | d>n | fy"),
+    endings: [],
     reader.parse(known),
     if with_known { :full_glossary } else { :glossary },
   )

@@ -1,7 +1,9 @@
-// Reads a learners' group's folder: dictionary.txt, changes.txt, readers/NAME.txt and stories/.
+// Reads a learners' group's folder: dictionary.txt, changes.txt, any endings.txt, readers/NAME.txt
+// and stories/.
 import io
 import ./changes { Change }
 import ./dictionary { Dictionary }
+import ./endings { Ending }
 import ./reader { Reader }
 import ./rows { Mistake }
 import ./words { NotUtf8 }
@@ -36,6 +38,12 @@ pub fn read_changes(folder: Path) -> List<Change> {
   changes.parse(read_text("{folder}/changes.txt")) catch Mistake(mistake) {
     fail BadFile { file: "changes.txt", mistake }
   }
+}
+
+// A group needn't have any.
+pub fn read_endings(folder: Path) -> List<Ending> {
+  text = read_text("{folder}/endings.txt") catch io.Error { reason: :missing, .. } { return [] }
+  endings.parse(text) catch Mistake(mistake) { fail BadFile { file: "endings.txt", mistake } }
 }
 
 pub fn read_reader(folder: Path, name: Str) -> Reader {

@@ -1,7 +1,9 @@
-// A dictionary and a table of changes, with what's worked out from them once for every story.
+// A dictionary and the tables of changes and endings, with what's worked out from them once for
+// every story.
 import ./changes { Change }
 import ./cues { Cues }
 import ./dictionary { Dictionary }
+import ./endings { Ending }
 import ./openings { Openings }
 
 // `changed_count` is how many words the changes make of the forms. `groups` lists the forms that
@@ -9,6 +11,7 @@ import ./openings { Openings }
 pub type Language {
   pub readonly dictionary: Dictionary,
   pub readonly changes: List<Change>,
+  pub readonly endings: List<Ending>,
   pub readonly cues: Cues,
   pub readonly openings: Openings,
   pub readonly changed_count: Size,
@@ -44,8 +47,13 @@ pub proof fn Language.passes_changed_form(self, at: Size, form: [u8]) {
   claim @openings.passes(@changes[at].to.bytes + form[@changes[at].from.size..])
 }
 
-pub fn Language.new(take dictionary: Dictionary, take changes: List<Change>) -> Language {
+pub fn Language.new(
+  take dictionary: Dictionary,
+  take changes: List<Change>,
+  take endings: List<Ending>,
+) -> Language {
   claim identical(result.dictionary, dictionary) and identical(result.changes, changes)
+  claim result.endings == endings
 
   forms = dictionary.forms
   var groups = List.filled(every_form + 1, List<u32>())
@@ -75,7 +83,7 @@ pub fn Language.new(take dictionary: Dictionary, take changes: List<Change>) -> 
     }
   }
 
-  Language { dictionary, cues: Cues(changes), changes, openings, changed_count, groups }
+  Language { dictionary, cues: Cues(changes), changes, endings, openings, changed_count, groups }
 }
 
 inline fn group_for(opening: Str) -> Size {

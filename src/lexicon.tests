@@ -12,6 +12,7 @@ test "an entry says what tracing the word back would" (_seed: u32) {
   welsh = Language(
     dictionary.parse(List.filled_by(Sim.below(20), _ => "{any_word()} | a meaning").join("\n")),
     changes.parse("any | g> a>ŵ ga>g >a | y"),
+    endings: [],
   )
 
   ann = reader.parse(List.filled_by(Sim.below(30), _ => any_word()).join(" "))
@@ -45,7 +46,7 @@ test "words that crowd the end of the table are all found" {
 }
 
 test "changes that make too many words leave it empty" {
-  welsh = Language(dictionary.parse("ci | dog"), changes.parse("any | >a >b >c |"))
+  welsh = Language(dictionary.parse("ci | dog"), changes.parse("any | >a >b >c |"), endings: [])
   expect Lexicon(welsh, reader.parse(""), words_per_form: 3).is_complete
   expect not Lexicon(welsh, reader.parse(""), words_per_form: 2).is_complete
 }
@@ -54,7 +55,8 @@ test "more changes than a label can number leave it empty" {
   idle = Change { name: "idle", from: "x", to: "", cues: Set() }
   soft = Change { name: "soft", from: "c", to: "g", cues: Set() }
   count = each(0xffff, 0x1_0000)
-  welsh = Language(dictionary.parse("cath | cat"), List.filled(count - 1, idle) + [soft])
+  welsh =
+    Language(dictionary.parse("cath | cat"), List.filled(count - 1, idle) + [soft], endings: [])
   lexicon = Lexicon(welsh, reader.parse(""))
   expect lexicon.is_complete == (count == 0xffff)
   if lexicon.is_complete {

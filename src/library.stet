@@ -36,6 +36,7 @@ fn read_study(folder: Path, reader: Str, purpose: Purpose) -> Study {
   Study(
     group.read_dictionary(folder),
     group.read_changes(folder),
+    group.read_endings(folder),
     group.read_reader(folder, reader),
     purpose,
   )

@@ -9,7 +9,7 @@ import ./score { Scored }
 import ./tracer { Purpose }
 
 // Traces the words of Welsh stories to their dictionary forms. GROUP is a folder that holds
-// dictionary.txt, changes.txt, readers/READER.txt and stories/.
+// dictionary.txt, changes.txt, any endings.txt, readers/READER.txt and stories/.
 type Command =
   | order(group: cli.File, reader: Text)  // list the stories, best known first
   // print a glossary for each story, or just those named

@@ -246,6 +246,8 @@ test "a mistake in a file is reported with its line" with scenarios {
     write_file("g/readers/ann.txt", "y\ncath,")
     expect run_command("glossary g ann")
       == refusal(1, "readers/ann.txt:2: \"cath,\" isn't one word")
+    write_file("g/endings.txt", "plural | >od\n\npast | ed>odd u>u\n")
+    expect run_command("order g ann") == refusal(1, "endings.txt:3: \"u>u\" changes nothing")
     write_file("g/changes.txt", "soft | c>c | y")
     expect run_command("glossary g ann") == refusal(1, "changes.txt:1: \"c>c\" changes nothing")
     write_file("g/dictionary.txt", "cath")
@@ -257,6 +259,7 @@ test "a file whose lines end with CR alone is refused, and not read as one line"
   (file, text) = each(
     ("dictionary.txt", "cath | cat\rtŷ | house\ry | the\r"),
     ("changes.txt", "# The usual changes\rsoft | c>g t>d | y dy\r"),
+    ("endings.txt", "# Endings\rplural | >od\r"),
     ("readers/ann.txt", "# Ann's words\ry cath\r"),
   )
 
@@ -272,6 +275,13 @@ test "a file that can't be read is named" with scenarios {
     expect run_command("glossary g ann c") == refusal(2, "g/stories/c: no such file or folder")
     write_file("g/stories/a.txt", ['t', 0xe2, 'n'])
     expect run_command("glossary g ann") == refusal(2, "g/stories/a.txt: it isn't UTF-8 text")
+  })
+}
+
+test "a table of endings that can't be read isn't taken for a missing one" with scenarios {
+  with_group(() => {
+    write_file("g/endings.txt", [0xff])
+    expect run_command("order g ann") == refusal(2, "g/endings.txt: it isn't UTF-8 text")
   })
 }
 

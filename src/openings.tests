@@ -17,7 +17,8 @@ fn flagged(text: Str, openings: Openings) -> List<Text> {
 
 test "only the openings that a change could make are flagged" {
   known = dictionary.parse("cath | cat\ngardd | garden\ngo | quite")
-  openings = Language(known, changes.parse("soft | c>g g> | y\naspirate | c>ch | a")).openings
+  openings =
+    Language(known, changes.parse("soft | c>g g> | y\naspirate | c>ch | a"), endings: []).openings
 
   expect flagged("cath Gath CHATH sut ardd glaw o, ci", openings) == ["Gath", "CHATH", "ardd", "o"]
 }
@@ -46,5 +47,5 @@ test "a changed word is always flagged" (from: Letters, to: Letters, rest: Lette
   expect forms.trace_back(letters.spelling(printed), known, all_changes).size == 1
 
   text = " ".repeat(indent % 64) + printed + each("", " ", "'r", ".")
-  expect flagged(text, Language(known, all_changes).openings).first() == printed
+  expect flagged(text, Language(known, all_changes, endings: []).openings).first() == printed
 }

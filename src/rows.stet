@@ -1,4 +1,5 @@
 // Reads the group's tables, which have a row on each line and | between cells.
+import unicode
 import ./letters
 import ./openings { Openings }
 import ./words { Scan }
@@ -42,6 +43,18 @@ pub fn Row.spelling(self, text: Str) -> Text {
   if letters.is_plain(text) { return text }
   if not is_one_word(text) { fail @mistake("\"{text}\" isn't one word") }
   letters.spelling(text)
+}
+
+// Returns the spellings on each side of a pair such as c>g, or none if it has no >.
+pub fn Row.sides(self, pair: Str) -> (Text, Text)? {
+  spelled = letters.spelling(pair)
+  (from, some(to)) = spelled.cut('>') else return none
+  if not (from + to).char_list().all(unicode.is_letter) {
+    fail @mistake("\"{pair}\" should have only letters on each side")
+  }
+
+  if from == to { fail @mistake("\"{pair}\" changes nothing") }
+  (from, to)
 }
 
 fn is_one_word(text: Str) -> Bool {

@@ -1,8 +1,9 @@
 import ./changes
 import ./dictionary
+import ./endings
 import ./reader
 
-type File = dictionary | changes | reader
+type File = dictionary | changes | endings | reader
 type Line = row | comment | blank
 
 // Everything that Unicode says ends a line, and so that an editor may show as doing so.
@@ -21,6 +22,7 @@ fn File.row_for(self, word: Str) -> Text {
   match self {
     :dictionary => "{word} | a meaning"
     :changes => "soft | {word}>g | y"
+    :endings => "plural | {word}>od"
     :reader => word
   }
 }
@@ -33,6 +35,7 @@ fn File.words_in(self, text: Str) -> List<Text> {
       List.filled_by(forms.count(), at => "{forms.at(at)}")
     }
     :changes => changes.parse(text).map(change => change.from)
+    :endings => endings.parse(text).map(ending => ending.from)
     :reader => reader.parse(text).known.keys()
   }
 }

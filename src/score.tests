@@ -4,7 +4,7 @@ import ./reader
 
 test "repeats count toward the share, and a form is learned once" {
   forms = dictionary.parse("cath | cat\ny | the")
-  study = Study(forms, changes.parse("any | c>g c>ch | y"), reader.parse("y"), :score)
+  study = Study(forms, changes.parse("any | c>g c>ch | y"), endings: [], reader.parse("y"), :score)
   var tracer = Tracer(), scorer = Scorer()
   tracer.read("Y gath, y cath, chath Mot.", study)
   expect scorer.score(tracer, study) == Score { words: 6, known: 2, to_learn: 2 }
@@ -20,7 +20,7 @@ test "unlisted words that differ in only two letters are each one to learn" {
     each(("", "llanfairpwll"), ("llanfai", ""), ("llanfair", ""), ("n".repeat(15), ""))
   letters = "abcdefgh".char_list()
   story = letters.flat_map(a => letters.map(b => "{opening}{a}{b}{ending} ")).join("")
-  study = Study(dictionary.parse(""), changes.parse(""), reader.parse(""), :score)
+  study = Study(dictionary.parse(""), changes.parse(""), endings: [], reader.parse(""), :score)
   var tracer = Tracer(), scorer = Scorer()
   tracer.read(story + story, study)
   expect scorer.score(tracer, study) == Score { words: 128, known: 0, to_learn: 64 }

@@ -11,7 +11,7 @@ fn expect_only_known_dropped(text: Str) {
   ann = reader.parse(known.join(" ") + " gggggggg")
   var forms = dictionary.parse("")
   forms.add_listed(ann.known)
-  welsh = Language(forms, changes.parse(""))
+  welsh = Language(forms, changes.parse(""), endings: [])
   sieve = Sieve.of_known(Lexicon(welsh, ann))
   var scan = Scan(), sifted = Sifted(), all = List<Size>()
   scan.read(text, welsh.openings)

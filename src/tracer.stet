@@ -7,6 +7,7 @@ part proofs/tracer
 import ./changes { Change }
 import ./cues { CueId, apostrophe, no_cue }
 import ./dictionary { Dictionary }
+import ./endings { Ending }
 import ./forms { Candidate, Gloss, has_clipped_form, is_called_for, is_form_of }
 import ./glosses { GlossId, Glosses, Verdict }
 import ./keys { Key, no_key }
@@ -43,10 +44,12 @@ pub type Study {
 pub fn Study.new(
   take dictionary: Dictionary,
   take changes: List<Change>,
+  take endings: List<Ending>,
   take reader: Reader,
   purpose: Purpose,
 ) -> Study {
   claim identical(result.language.changes, changes)
+    and result.language.endings == endings
     and identical(result.reader, reader)
     and result.purpose == purpose
 
@@ -58,7 +61,7 @@ pub fn Study.new(
 
   var with_listed = dictionary
   with_listed.add_listed(reader.known)
-  language = Language(with_listed, changes)
+  language = Language(with_listed, changes, endings)
   lexicon = Lexicon(language, reader)
   sieve = if purpose is :full_glossary { Sieve.empty() } else { Sieve.of_known(lexicon) }
   Study { language, reader, purpose, lexicon, sieve }

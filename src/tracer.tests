@@ -6,6 +6,7 @@ fn small_study(others: Size = 0) -> Study {
   Study(
     dictionary.parse("dant | tooth\nnant | stream\ncath | cat\n'nant | a\n'fy | b"),
     changes.parse(ahead + "nasal | d>n | fy\nsoft | c>g | y 'r"),
+    endings: [],
     reader.parse(""),
     :glossary,
   )
