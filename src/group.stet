@@ -46,10 +46,10 @@ pub fn read_endings(folder: Path) -> List<Ending> {
   endings.parse(text) catch Mistake(mistake) { fail BadFile { file: "endings.txt", mistake } }
 }
 
-pub fn read_reader(folder: Path, name: Str) -> Reader {
+pub fn read_reader(folder: Path, name: Str, all_endings: [Ending]) -> Reader {
   path: Path = "{folder}/readers/{name}.txt"
   if not path.is_valid() { fail BadName { name, kind: "reader" } }
-  reader.parse(read_text(path)) catch Mistake(mistake) {
+  reader.parse(read_text(path), all_endings) catch Mistake(mistake) {
     fail BadFile { file: "readers/{name}.txt", mistake }
   }
 }

@@ -33,13 +33,11 @@ pub fn open(folder: Path, reader: Str, purpose: Purpose, chosen: [Text]) -> (Stu
 }
 
 fn read_study(folder: Path, reader: Str, purpose: Purpose) -> Study {
-  Study(
-    group.read_dictionary(folder),
-    group.read_changes(folder),
-    group.read_endings(folder),
-    group.read_reader(folder, reader),
-    purpose,
-  )
+  dictionary = group.read_dictionary(folder)
+  changes = group.read_changes(folder)
+  endings = group.read_endings(folder)
+  listed = group.read_reader(folder, reader, endings)
+  Study(dictionary, changes, endings, listed, purpose)
 }
 
 // Handing out work costs a few microseconds, which is too much to pay for each story's score.

@@ -255,6 +255,16 @@ test "a mistake in a file is reported with its line" with scenarios {
   })
 }
 
+test "a reader can only list the endings that the group has" with scenarios {
+  with_group(() => {
+    write_file("g/readers/ann.txt", "cath\n+plurals\n")
+    refused = refusal(1, "readers/ann.txt:2: \"+plurals\" isn't a name in endings.txt")
+    expect run_command("glossary g ann") == refused
+    write_file("g/endings.txt", "plural | >od >au en> ci>cŵn\npast | >odd ed>odd u>odd\n")
+    expect run_command("glossary g ann") == refused
+  })
+}
+
 test "a file whose lines end with CR alone is refused, and not read as one line" with scenarios {
   (file, text) = each(
     ("dictionary.txt", "cath | cat\rtŷ | house\ry | the\r"),

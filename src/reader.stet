@@ -1,20 +1,34 @@
 // What one reader knows, and how each word of a story stands with them.
+import ./endings { Ending }
 import ./forms { Gloss }
+import ./letters
 import ./rows
 
 // `known` has the spellings of dictionary forms, and of any names or other words that the
-// dictionary lacks. Each leads to the word as the list first has it.
-pub type Reader { pub readonly known: Map<Text, Text> }
+// dictionary lacks. Each leads to the word as the list first has it. `known_endings` has the names
+// of endings.
+pub type Reader { pub readonly known: Map<Text, Text>, pub readonly known_endings: Set<Text> }
   where known.all((word, _) => not word.has(0))
 
-// Reads words that are separated by spaces or lines.
-pub fn parse(text: Str) -> Reader {
-  var known = Map<Text, Text>()
+// Reads words that are separated by spaces or lines. One such as +plural names some of `endings`.
+pub fn parse(text: Str, endings: [Ending] = []) -> Reader {
+  var known = Map<Text, Text>(), known_endings = Set<Text>()
   for row in rows.rows(text) {
-    for word in row.text.words() { _ = known.get_or_insert(row.spelling(word), word) }
+    for word in row.text.words() {
+      if word.strip_prefix("+") is some(written) {
+        name = letters.spelling(written)
+        if not endings.any(ending => ending.name == name) {
+          fail row.mistake("\"{word}\" isn't a name in endings.txt")
+        }
+
+        known_endings.add(name)
+      } else {
+        _ = known.get_or_insert(row.spelling(word), word)
+      }
+    }
   }
 
-  Reader { known }
+  Reader { known, known_endings }
 }
 
 // A glossary has its sections in this order.

@@ -10,6 +10,21 @@ expect parse("# Unit 1\nCi cath\n\n’r ci").known
 
 expect parse("ci\nci, cath") fails rows.Mistake { line: 2, message: "\"ci,\" isn't one word" }
 
+const few_endings = [
+  Ending { name: "plural", from: "", to: "od" },
+  Ending { name: "dŵr", from: "", to: "odd" },
+]
+
+test "a name of endings may be in any case, and isn't a word" {
+  ann = parse("+Plural cath\n+DW\u{302}R +plural", few_endings)
+  expect ann.known_endings == Set.of(["plural", "dŵr"]) and ann.known.keys() == ["cath"]
+}
+
+test "a name that the group lacks is a mistake" {
+  word = each("+plurals", "+", "++plural", "+plural,", "+dwr")
+  expect parse("ci\n{word}", few_endings) fails rows.Mistake { line: 2, .. }
+}
+
 test "a word counts as known when each of its likeliest forms is" {
   expect parse("glaw llaw").standing(law(likeliest: 2)) == :known
   expect parse("glaw").standing(law(likeliest: 1)) == :probably_known
