@@ -5,6 +5,8 @@ import ./rows
 // coeden loses its en. `name` is a spelling.
 pub data Ending { name: Text, from: Text, to: Text }
 
+pub fn Ending.label(self) -> Text { "+{@name} {@from}>{@to}" }
+
 // Returns the endings in the table's order, without any that a name repeats.
 pub fn parse(text: Str) -> List<Ending> {
   var all = Set<Ending>()

@@ -2,20 +2,38 @@
 // Every word here is a spelling.
 import ./changes { Change }
 import ./dictionary { Dictionary }
+import ./endings { Ending }
 
-// A form that a word may come from. `change` is a position in the table of changes, or none if the
-// word stands as it is.
-pub data Candidate { form: Text, change: Size? }
+// A way to get a word: a form, then any ending, and then any change. `ending` and `change` are
+// positions in their tables.
+pub data Candidate { form: Text, ending: Size? = none, change: Size? }
 
 // Says whether making the change to `form` gives `word`.
 pub spec fn yields(change: Change, form: [u8], word: [u8]) -> Bool {
   form.starts_with(change.from.bytes) and word == change.to.bytes + form[change.from.size..]
 }
 
-spec fn explains(candidate: Candidate, word: Str, changes: [Change]) -> Bool {
-  match candidate.change {
-    none => candidate.form == word
-    some(at) => at < changes.size and yields(changes[at], candidate.form.bytes, word.bytes)
+// Says whether giving `form` the ending makes `word`.
+spec fn inflects(ending: Ending, form: [u8], word: [u8]) -> Bool {
+  form.ends_with(ending.from.bytes)
+    and word == form[..form.size - ending.from.size] + ending.to.bytes
+}
+
+// Says whether `word` is what this change, or none, makes of `unchanged`.
+spec fn changes_to(change: Size?, unchanged: Str, word: Str, changes: [Change]) -> Bool {
+  match change {
+    none => unchanged == word
+    some(at) => at < changes.size and yields(changes[at], unchanged.bytes, word.bytes)
+  }
+}
+
+spec fn explains(candidate: Candidate, word: Str, changes: [Change], endings: [Ending]) -> Bool {
+  match candidate.ending {
+    none => changes_to(candidate.change, candidate.form, word, changes)
+    some(at) => at < endings.size and any inflected: Text {
+      inflects(endings[at], candidate.form.bytes, inflected.bytes)
+        and changes_to(candidate.change, inflected, word, changes)
+    }
   }
 }
 
@@ -25,8 +43,9 @@ pub spec fn is_form_of(
   word: Str,
   dictionary: Dictionary,
   changes: [Change],
+  endings: [Ending],
 ) -> Bool {
-  dictionary.forms.all.has(candidate.form.bytes) and explains(candidate, word, changes)
+  dictionary.forms.all.has(candidate.form.bytes) and explains(candidate, word, changes, endings)
 }
 
 // Says whether `form` is the word with an apostrophe in front, as 'na is for na.
@@ -36,23 +55,34 @@ pub spec fn has_clipped_form(word: Str, dictionary: Dictionary) -> Bool {
   dictionary.forms.all.has("'".bytes + word.bytes)
 }
 
-// The word as it stands counts as coming before the table's first change.
-spec fn row(candidate: Candidate) -> Int {
-  if candidate.change is some(at) { at } else { -1 }
+// Says whether the candidate is its form as it stands.
+spec fn stands(candidate: Candidate) -> Bool {
+  candidate.ending is none and candidate.change is none
 }
 
-// A clipped form comes before the bare word, and any others go by their rows.
+// Having no ending, or no change, counts as coming before the table's first.
+spec fn row(position: Size?) -> Int {
+  if position is some(at) { at } else { -1 }
+}
+
+// Candidates go by their endings' rows and then by their changes'. A clipped form comes before the
+// bare word.
 spec fn precedes(first: Candidate, second: Candidate) -> Bool {
-  if first.change is none and second.change is none {
-    is_clipped_form(first.form.bytes, second.form.bytes)
-  } else {
-    row(first) < row(second)
-  }
+  if first.ending != second.ending { return row(first.ending) < row(second.ending) }
+  if first.change != second.change { return row(first.change) < row(second.change) }
+
+  stands(first) and is_clipped_form(first.form.bytes, second.form.bytes)
 }
 
-pub spec fn is_in_table_order(candidates: [Candidate]) -> Bool {
+// Says whether the candidates that could tie, after some word, are in the tables' order.
+pub spec fn is_in_table_order(candidates: [Candidate], endings: [Ending]) -> Bool {
   every later in 0..candidates.size {
-    every earlier in 0..later { precedes(candidates[earlier], candidates[later]) }
+    every earlier in 0..later {
+      (first, second) = (candidates[earlier], candidates[later])
+      is_simpler(first, second, endings)
+        or is_simpler(second, first, endings)
+        or precedes(first, second)
+    }
   }
 }
 
@@ -65,36 +95,80 @@ fn undo(change: Change, word: Str) -> Text? {
   change.from + try word.strip_prefix(change.to)
 }
 
-// Returns every form that `word` may come from: itself first, and then in the table's order.
-pub fn trace_back(word: Str, dictionary: Dictionary, changes: [Change]) -> List<Candidate> {
-  // A form is suggested exactly when it's in the dictionary and it gives the word.
-  claim every candidate: Candidate {
-    result.has(candidate) == is_form_of(candidate, word, dictionary, changes)
+// Returns the one spelling that the ending would turn into `word`, if there is one.
+fn undo_ending(ending: Ending, word: Str) -> Text? {
+  claim every form: Text {
+    inflects(ending, form.bytes, word.bytes) == (result == some(form))
   }
 
-  claim is_in_table_order(result)
+  stem = try word.strip_suffix(ending.to)
+  stem + ending.from
+}
 
-  var found = List<Candidate>()
-  if dictionary.has(word) { found.push(Candidate { form: word, change: none }) }
+// What a word may have been before its change, if it has had one. It needn't be a form.
+data Unchanged { word: Text, change: Size? }
+
+// Returns the word itself first, and then goes in the table's order.
+fn undo_changes(word: Str, changes: [Change]) -> List<Unchanged> {
+  claim every each: Unchanged {
+    result.has(each) == changes_to(each.change, each.word, word, changes)
+  }
+
+  claim every later in 0..result.size {
+    every earlier in 0..later { row(result[earlier].change) < row(result[later].change) }
+  }
+
+  var found: List<Unchanged> = [Unchanged { word, change: none }]
   for at, change in changes {
-    if undo(change, word) is some(form) and dictionary.has(form) {
-      found.push(Candidate { form, change: at })
+    if undo(change, word) is some(earlier) { found.push(Unchanged { word: earlier, change: at }) }
+  }
+
+  found
+}
+
+// Returns every way to get `word`, in the order of the endings and then of the changes.
+pub fn trace_back(
+  word: Str,
+  dictionary: Dictionary,
+  changes: [Change],
+  endings: [Ending],
+) -> List<Candidate> {
+  // A form is suggested exactly when it's in the dictionary and it gives the word.
+  claim every candidate: Candidate {
+    result.has(candidate) == is_form_of(candidate, word, dictionary, changes, endings)
+  }
+
+  claim is_in_table_order(result, endings)
+
+  unchanged = undo_changes(word, changes)
+  var found = List<Candidate>()
+  for each in unchanged {
+    if dictionary.has(each.word) {
+      found.push(Candidate { form: each.word, change: each.change })
+    }
+  }
+
+  for at, ending in endings {
+    for each in unchanged {
+      if undo_ending(ending, each.word) is some(form) and dictionary.has(form) {
+        found.push(Candidate { form, ending: at, change: each.change })
+      }
     }
   }
 
   found
 }
 
-// How well a candidate fits the word before it. A lower rank is likelier.
-pub table Fit | rank: Int {
-  called_for  | 0
-  unchanged   | 1
-  uncalled    | 2
-}
-
-pub fn Candidate.fit(self, before: Text?, changes: [Change]) -> Fit {
-  at = @change else return :unchanged
-  if before is some(word) and changes[at].cues.has(word) { :called_for } else { :uncalled }
+// How well a candidate fits the word before it. Lower is likelier, and the parts count in turn.
+fn Candidate.fit(
+  self,
+  before: Text?,
+  changes: [Change],
+  endings: [Ending],
+) -> (Bool, Bool, Bool, Int) {
+  is_called = @change is some(at) and before is some(word) and changes[at].cues.has(word)
+  taken_off = if @ending is some(at) { endings[at].from.char_count() } else { 0 }
+  (not is_called, @ending is not none, @change is not none, -taken_off)
 }
 
 pub spec fn is_called_for(candidate: Candidate, before: Text?, changes: [Change]) -> Bool {
@@ -104,32 +178,58 @@ pub spec fn is_called_for(candidate: Candidate, before: Text?, changes: [Change]
     and changes[at].cues.has(word)
 }
 
-// The claims' own measure of a fit. Lower is likelier.
-pub spec fn grade(candidate: Candidate, before: Text?, changes: [Change]) -> Int {
-  if is_called_for(candidate, before, changes) {
-    0
-  } else if candidate.change is none {
-    1
-  } else {
-    2
-  }
+spec fn letters_off(candidate: Candidate, endings: [Ending]) -> Int {
+  if candidate.ending is some(at) and at < endings.size { endings[at].from.char_count() } else { 0 }
 }
 
-// Says whether the forms go by fit and then by the table's order, so that none is there twice.
-spec fn is_in_order(forms: [Candidate], before: Text?, changes: [Change]) -> Bool {
+// No ending comes first, then no change, and then the ending that takes off more letters.
+spec fn is_simpler(first: Candidate, second: Candidate, endings: [Ending]) -> Bool {
+  if (first.ending is none) != (second.ending is none) { return first.ending is none }
+  if (first.change is none) != (second.change is none) { return first.change is none }
+
+  letters_off(first, endings) > letters_off(second, endings)
+}
+
+// The claims' own measure of a fit. A change that's called for comes before all else.
+spec fn is_likelier(
+  first: Candidate,
+  second: Candidate,
+  before: Text?,
+  changes: [Change],
+  endings: [Ending],
+) -> Bool {
+  is_called = is_called_for(first, before, changes)
+  if is_called != is_called_for(second, before, changes) { return is_called }
+
+  is_simpler(first, second, endings)
+}
+
+// Says whether the forms go by fit and then by the tables' order, so that none is there twice.
+spec fn is_in_order(
+  forms: [Candidate],
+  before: Text?,
+  changes: [Change],
+  endings: [Ending],
+) -> Bool {
   every later in 0..forms.size {
     every earlier in 0..later {
-      (first, second) =
-        (grade(forms[earlier], before, changes), grade(forms[later], before, changes))
-      first < second or (first == second and precedes(forms[earlier], forms[later]))
+      (first, second) = (forms[earlier], forms[later])
+      is_likelier(first, second, before, changes, endings)
+        or (not is_likelier(second, first, before, changes, endings) and precedes(first, second))
     }
   }
 }
 
 // Puts the likeliest candidates first. Those that fit equally well keep their order.
-pub fn rank(candidates: [Candidate], before: Text?, changes: [Change]) -> List<Candidate> {
+pub fn rank(
+  candidates: [Candidate],
+  before: Text?,
+  changes: [Change],
+  endings: [Ending],
+) -> List<Candidate> {
   require every candidate in candidates {
-    if candidate.change is some(at) { at < changes.size }
+    (if candidate.change is some(at) { at < changes.size })
+      and if candidate.ending is some(at) { at < endings.size }
   }
 
   // The word before never rules a form out.
@@ -140,15 +240,15 @@ pub fn rank(candidates: [Candidate], before: Text?, changes: [Change]) -> List<C
     every earlier in 0..later {
       if is_called_for(result[later], before, changes) {
         is_called_for(result[earlier], before, changes)
-      } else if result[later].change is none {
-        result[earlier].change is none or is_called_for(result[earlier], before, changes)
+      } else if stands(result[later]) {
+        stands(result[earlier]) or is_called_for(result[earlier], before, changes)
       }
     }
   }
 
-  claim if is_in_table_order(candidates) { is_in_order(result, before, changes) }
+  claim if is_in_table_order(candidates, endings) { is_in_order(result, before, changes, endings) }
 
-  candidates.sorted_by(candidate => candidate.fit(before, changes).rank)
+  candidates.sorted_by(candidate => candidate.fit(before, changes, endings))
 }
 
 // A word's possible forms, likeliest first. The first `likeliest` of them fit equally well.
@@ -157,49 +257,62 @@ pub data Gloss { word: Text, forms: List<Candidate>, likeliest: Size, is_clipped
   where likeliest <= forms.size and (likeliest > 0 or forms.is_empty())
 
 // Says whether the gloss has all of its word's forms, and nothing else.
-pub spec fn Gloss.is_complete(self, dictionary: Dictionary, changes: [Change]) -> Bool {
+pub spec fn Gloss.is_complete(
+  self,
+  dictionary: Dictionary,
+  changes: [Change],
+  endings: [Ending],
+) -> Bool {
   every candidate: Candidate {
     @forms.has(candidate)
-      == (is_form_of(candidate, @word, dictionary, changes)
+      == (is_form_of(candidate, @word, dictionary, changes, endings)
         or (@is_clipped
-          and candidate.change is none
+          and stands(candidate)
           and is_clipped_form(candidate.form.bytes, @word.bytes)
           and dictionary.forms.all.has(candidate.form.bytes)))
   }
 }
 
 // Says whether the forms are in order, and `likeliest` covers just those that tie with the first.
-pub spec fn Gloss.is_ranked(self, before: Text?, changes: [Change]) -> Bool {
-  is_in_order(@forms, before, changes) and every at, form in @forms {
-    (at < @likeliest) == (grade(form, before, changes) == grade(@forms[0], before, changes))
+pub spec fn Gloss.is_ranked(self, before: Text?, changes: [Change], endings: [Ending]) -> Bool {
+  is_in_order(@forms, before, changes, endings) and every at, form in @forms {
+    (at < @likeliest) == not is_likelier(@forms[0], form, before, changes, endings)
   }
 }
 
-pub fn Gloss.of(word: Str, candidates: [Candidate], before: Text?, changes: [Change]) -> Gloss {
+pub fn Gloss.of(
+  word: Str,
+  candidates: [Candidate],
+  before: Text?,
+  changes: [Change],
+  endings: [Ending],
+) -> Gloss {
   claim result.word == word and not result.is_clipped and is_permutation(result.forms, candidates)
-  claim if is_in_table_order(candidates) { result.is_ranked(before, changes) }
+  claim if is_in_table_order(candidates, endings) { result.is_ranked(before, changes, endings) }
 
   // allow(slow-guard): the check loops over one word's few forms, once for each gloss.
-  ranked = rank(candidates, before, changes)
-  worse = ranked.find_where(form => form.fit(before, changes) != ranked[0].fit(before, changes))
+  ranked = rank(candidates, before, changes, endings)
+  worse = ranked.find_where(
+    form => form.fit(before, changes, endings) != ranked[0].fit(before, changes, endings)
+  )
   Gloss { word, forms: ranked, likeliest: worse else ranked.size }
 }
 
 // Returns the word's gloss when it comes straight after an apostrophe, or none if the word with one
 // in front isn't a form. Call it on the gloss that the word has with no word before.
-pub fn Gloss.clipped(self, dictionary: Dictionary, changes: [Change]) -> Gloss? {
+pub fn Gloss.clipped(self, dictionary: Dictionary, changes: [Change], endings: [Ending]) -> Gloss? {
   claim (result is not none) == has_clipped_form(@word, dictionary)
   claim if result is some(gloss) { gloss.word == @word and gloss.is_clipped }
   claim if result is some(gloss)
       and not @is_clipped
-      and @is_complete(dictionary, changes)
-      and @is_ranked(none, changes) {
-    gloss.is_complete(dictionary, changes) and gloss.is_ranked(none, changes)
+      and @is_complete(dictionary, changes, endings)
+      and @is_ranked(none, changes, endings) {
+    gloss.is_complete(dictionary, changes, endings) and gloss.is_ranked(none, changes, endings)
   }
 
   form = "'" + @word
   if not dictionary.has(form) { return none }
 
   candidates = [Candidate { form, change: none }] + @forms
-  Gloss { ..Gloss.of(@word, candidates, none, changes), is_clipped: true }
+  Gloss { ..Gloss.of(@word, candidates, none, changes, endings), is_clipped: true }
 }

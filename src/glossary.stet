@@ -220,7 +220,9 @@ fn add_forms(edit out: Text, gloss: Gloss, language: Language) {
     star = if index < gloss.likeliest { "*" } else { " " }
     form = language.dictionary.forms.number_of(candidate.form) else panic("a candidate is a form")
     for sense in language.dictionary.senses_of(form).lines() {
-      out.add("    {star} {sense}{line_end(language, candidate.change)}")
+      out.add("    {star} {sense}")
+      if candidate.ending is some(at) { out.add("  [{language.endings[at].label()}]") }
+      out.add(line_end(language, candidate.change))
     }
   }
 }

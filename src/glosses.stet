@@ -47,12 +47,14 @@ pub spec fn Glosses.has(self, id: GlossId, word: Str, before: Text?, language: L
   id < @all.size
     and @all[id].word == word
     and not @all[id].is_clipped
-    and @all[id].is_ranked(before, language.changes)
+    and @all[id].is_ranked(before, language.changes, language.endings)
 }
 
 // Says whether this is the gloss that its word should have with nothing before it.
 pub spec fn Glosses.is_alone(self, id: GlossId, language: Language) -> Bool {
-  id < @all.size and not @all[id].is_clipped and @all[id].is_ranked(none, language.changes)
+  id < @all.size
+    and not @all[id].is_clipped
+    and @all[id].is_ranked(none, language.changes, language.endings)
 }
 
 // Says whether `id` is the word's gloss after an apostrophe, and is none just when the word has no
@@ -63,14 +65,14 @@ pub spec fn Glosses.clips(self, id: GlossId?, word: Str, language: Language) -> 
     and @all.get(clipped) is some(gloss)
     and gloss.word == word
     and gloss.is_clipped
-    and gloss.is_ranked(none, language.changes)
+    and gloss.is_ranked(none, language.changes, language.endings)
 }
 
 // Says whether all that's remembered is right for this language and reader.
 pub spec fn Glosses.is_for(self, language: Language, reader: Reader) -> Bool {
   @verdicts.size == @all.size
     and (every id, gloss in @all {
-      gloss.is_complete(language.dictionary, language.changes)
+      gloss.is_complete(language.dictionary, language.changes, language.endings)
         and @verdicts[id].is_for(gloss, language, reader)
     })
     and (every entry in @by_word {
@@ -178,8 +180,8 @@ fn Glosses.trace_back(edit self, key: Key, language: Language, reader: Reader) -
     key.spelling()
   }
 
-  candidates = forms.trace_back(word, language.dictionary, language.changes)
-  @add(Gloss.of(word, candidates, none, language.changes), language, reader)
+  candidates = forms.trace_back(word, language.dictionary, language.changes, language.endings)
+  @add(Gloss.of(word, candidates, none, language.changes, language.endings), language, reader)
 }
 
 // Returns the gloss for `word` when it follows `cue`. That's `word` itself if the cue calls for
@@ -204,8 +206,17 @@ pub fn Glosses.after(
   var id = word
   if @all[word].forms.any(form => form.change is some(at) and language.cues.calls_for(cue, at)) {
     alone = @all[word]
-    prove if alone.is_ranked(none, language.changes) { forms.is_in_table_order(alone.forms) }
-    gloss = Gloss.of(alone.word, alone.forms, language.cues.spelling(likeness), language.changes)
+    prove if alone.is_ranked(none, language.changes, language.endings) {
+      forms.is_in_table_order(alone.forms, language.endings)
+    }
+
+    gloss = Gloss.of(
+      alone.word,
+      alone.forms,
+      language.cues.spelling(likeness),
+      language.changes,
+      language.endings,
+    )
     prove every form: Candidate { gloss.forms.has(form) == alone.forms.has(form) }
     id = @add(gloss, language, reader)
   }
@@ -225,7 +236,7 @@ pub fn Glosses.clipped(edit self, word: GlossId, language: Language, reader: Rea
   if @clipped_by_word.get(word) is some(id) { return id }
 
   var id: GlossId? = none
-  if @all[word].clipped(language.dictionary, language.changes) is some(gloss) {
+  if @all[word].clipped(language.dictionary, language.changes, language.endings) is some(gloss) {
     id = @add(gloss, language, reader)
   }
 
@@ -237,7 +248,7 @@ fn Glosses.add(edit self, take gloss: Gloss, language: Language, reader: Reader)
   claim result == old @all.size and @all.size == result + 1 and (old @all).is_prefix_of(@all)
   claim @all[result] == gloss
   claim if (old self).is_for(language, reader)
-      and gloss.is_complete(language.dictionary, language.changes) {
+      and gloss.is_complete(language.dictionary, language.changes, language.endings) {
     @is_for(language, reader)
   }
 
@@ -248,7 +259,7 @@ fn Glosses.add(edit self, take gloss: Gloss, language: Language, reader: Reader)
 
 // `id` is the gloss's GlossId.
 fn Verdict.of(gloss: Gloss, id: Size, language: Language, reader: Reader) -> Verdict {
-  claim if gloss.is_complete(language.dictionary, language.changes) {
+  claim if gloss.is_complete(language.dictionary, language.changes, language.endings) {
     result.is_for(gloss, language, reader)
   }
 
@@ -264,7 +275,7 @@ fn Verdict.of(gloss: Gloss, id: Size, language: Language, reader: Reader) -> Ver
   }
 
   // A word that's in the dictionary is one of its own forms.
-  prove if gloss.is_complete(language.dictionary, language.changes)
+  prove if gloss.is_complete(language.dictionary, language.changes, language.endings)
       and all_forms.all.has(gloss.word.bytes) {
     gloss.forms.has(Candidate { form: gloss.word, change: none })
   }

@@ -83,6 +83,8 @@ pub fn Language.new(
     }
   }
 
+  // An ending can reach a short form's opening, or replace it, so then any word may have changed.
+  if not endings.is_empty() { openings = Openings.full() }
   Language { dictionary, cues: Cues(changes), changes, endings, openings, changed_count, groups }
 }
 

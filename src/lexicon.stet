@@ -2,6 +2,8 @@
 // one reader. It's made once, and all cores read it. It answers for a word with one form or none,
 // which is nearly every word that a reader has to learn, and leaves the rest to be traced back.
 // Those include any word that has a clipped form, as na has 'na, since it may follow an apostrophe.
+//
+// Endings make too many words to list, so it's left empty for a group that has any.
 part proofs/lexicon
 
 import masks { bitmask_x16, clear_first_set_bit, first_set_bit }
@@ -22,13 +24,16 @@ pub spec fn Entry.is_for(self, word: Str, language: Language, reader: Reader) ->
   (dictionary, changes) = (language.dictionary, language.changes)
   match @kind {
     :formless => (every candidate: Candidate {
-      not is_form_of(candidate, word, dictionary, changes)
+      not is_form_of(candidate, word, dictionary, changes, language.endings)
     }) and @standing == :untraced
     :as_printed | :changed => (@kind == :as_printed) == (@label == 0)
-      and (any candidate: Candidate { is_form_of(candidate, word, dictionary, changes) })
+      and (any candidate: Candidate {
+        is_form_of(candidate, word, dictionary, changes, language.endings)
+      })
       and every candidate: Candidate {
-        if is_form_of(candidate, word, dictionary, changes) {
+        if is_form_of(candidate, word, dictionary, changes, language.endings) {
           dictionary.forms.all.get(@lesson) == candidate.form.bytes
+            and candidate.ending is none
             and candidate.change == Size.of(@label - 1)
             and @standing == if reader.known.has(candidate.form) { Standing.known } else { :new }
         }
@@ -40,9 +45,13 @@ pub spec fn Entry.is_for(self, word: Str, language: Language, reader: Reader) ->
 // Says whether the word can't be new to the reader: it has forms, and they know them all.
 pub spec fn knows_well(word: Str, language: Language, reader: Reader) -> Bool {
   (dictionary, changes) = (language.dictionary, language.changes)
-  (any candidate: Candidate { is_form_of(candidate, word, dictionary, changes) })
+  (any candidate: Candidate {
+    is_form_of(candidate, word, dictionary, changes, language.endings)
+  })
     and every candidate: Candidate {
-      if is_form_of(candidate, word, dictionary, changes) { reader.known.has(candidate.form) }
+      if is_form_of(candidate, word, dictionary, changes, language.endings) {
+        reader.known.has(candidate.form)
+      }
     }
 }
 
@@ -117,7 +126,9 @@ pub simd fn Lexicon.new(
   claim result.is_for(language, reader)
 
   forms = language.dictionary.forms
-  if language.changed_count > words_per_form * forms.count() or language.changes.size > 0xffff {
+  if not language.endings.is_empty()
+      or language.changed_count > words_per_form * forms.count()
+      or language.changes.size > 0xffff {
     return Lexicon.with_room(0, is_complete: false)
   }
 

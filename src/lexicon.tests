@@ -20,7 +20,7 @@ test "an entry says what tracing the word back would" (_seed: u32) {
   for _ in 0..40 {
     word = any_word()
     entry = lexicon.find(try Key.of(word))
-    found = forms.trace_back(word, welsh.dictionary, welsh.changes)
+    found = forms.trace_back(word, welsh.dictionary, welsh.changes, endings: [])
     expect entry.standing == ann.standing(Gloss { word, forms: found, likeliest: found.size })
     match found {
       [] => expect entry.kind == :formless

@@ -1,7 +1,7 @@
 // These tests run the real main on a simulated machine.
 import sim
 import server/scenarios { CommandResult, run_command, start_command, write_file }
-import ./model { Group, Rule }
+import ./model { Group, Rule, Suffix }
 
 fn with_group(scene: fn()) {
   scenarios.run(main, autostart: false, () => {
@@ -237,6 +237,54 @@ test "the order counts clipped words and listed names" with scenarios {
   })
 }
 
+// The same, with a table of endings and a change for each of fy, a and y.
+fn write_endings(dictionary_rows: Str, ending_rows: Str, known: Str, story: Str) {
+  write_welsh(dictionary_rows, known, story)
+  write_file("g/endings.txt", ending_rows)
+  write_file(
+    "g/changes.txt",
+    """
+      soft     | p>b t>d c>g g> | am i dau dwy y
+      nasal    | c>ngh t>nh     | fy
+      aspirate | c>ch t>th      | a
+      """,
+  )
+}
+
+test "a listed word takes endings, and a clipped form doesn't" with scenarios {
+  with_group(() => {
+    write_endings(
+      "fy | my\ncath | cat\n'stafell | room\n'na | there\nn | the letter n\n",
+      "plural | o>y >od >oedd\nverb | >a\n",
+      "fy Cymro cathod 'na +plural\n",
+      "Fy Nghymry, cathod, 'stafelloedd, 'na.\n",
+    )
+    expect run_command("glossary g ann a.txt --all") == CommandResult {
+      stdout: """
+        == a.txt: 80.0% known (4 of 5 words), 1 to learn
+
+        Not in the dictionary
+          stafelloedd  ×1 at 1:22
+
+        Probably known
+          cathod  ×1 at 1:13
+            * cathod: (on your list)
+              cath: cat  [+plural >od]
+          na (after ')  ×1 at 1:36
+            * 'na: there
+              n: the letter n  [+verb >a]
+
+        Known
+          fy  ×1 at 1:1
+            * fy: my
+          nghymry (after fy)  ×1 at 1:4
+            * Cymro: (on your list)  [+plural o>y]  [nasal c>ngh]
+
+        """,
+    }
+  })
+}
+
 fn refusal(exit_code: u8, message: Str) -> CommandResult {
   CommandResult { exit_code, stderr: "darllen: {message}\n" }
 }
@@ -372,6 +420,27 @@ const pairs: List<(Text, Text)> = [
   ("g", "ng"),
 ]
 
+// These reach into the forms' openings, replace whole forms, and make words too long for a key.
+const ending_pairs: List<(Text, Text)> = [
+  ("", "n"),
+  ("", "an"),
+  ("n", ""),
+  ("o", "an"),
+  ("an", "ân"),
+  ("ân", "an"),
+  ("y", "r"),
+  ("ŵy", "can"),
+  ("fy", "tan"),
+  ("go", ""),
+  ("λ", "law"),
+  ("wyd", "odd"),
+  ("au", ""),
+  ("", "gogerych"),
+]
+
+// The last is a form too.
+const ending_names: List<Text> = ["plural", "past", "cân"]
+
 const cues: List<Text> = ["y", "fy", "'i", "â", "dan", "llongyfarchiadau"]
 
 const forms: List<Text> = [
@@ -418,6 +487,9 @@ const printed: List<Text> = [
   "Llanfairpwllgwyngyll",
   "llanfairpwllgwyngyllgogerych",
   "Λ",
+  "h",
+  "Cyfarwyddiad",
+  "ganolbwyntiodd",
 ]
 
 const gaps: List<Text> = [
@@ -442,7 +514,7 @@ const gaps: List<Text> = [
 
 fn some_of(words: [Text]) -> List<Text> { words.filter(_ => Sim.below(3) != 0) }
 
-fn any_group() -> Group {
+fn any_group(has_endings: Bool) -> Group {
   // This many prefixes are too many for the lexicon, so that every word is traced back.
   prefixes = List.filled_by(sim.one_of([0, 0, 17]), at => (Text(), "a".repeat(at) + "n"))
 
@@ -455,8 +527,14 @@ fn any_group() -> Group {
     cues: some_of(cues),
   })
 
+  suffixes = List.filled_by(if has_endings { sim.one_of([4, 16]) } else { 0 }, _ => {
+    (from, to) = sim.one_of(ending_pairs)
+    Suffix { name: sim.one_of(ending_names), from, to }
+  })
+
   Group {
     forms: some_of(forms),
+    suffixes,
     rules,
     known: some_of(forms + ["sut", "law", "siân", "llanfairpwllgwyngyll", "'o", "'dan"]),
   }
@@ -471,12 +549,14 @@ fn write_group(made: Group, stories: [Text]) {
   write_file("g/dictionary.txt", made.forms.map(form => "{form} | meaning").join("\n"))
   lines = made.rules.map(rule => "{rule.name} | {rule.from}>{rule.to} | {rule.cues.join(" ")}")
   write_file("g/changes.txt", lines.join("\n"))
+  suffix_lines = made.suffixes.map(suffix => "{suffix.name} | {suffix.from}>{suffix.to}")
+  write_file("g/endings.txt", suffix_lines.join("\n"))
   write_file("g/readers/ann.txt", made.known.join(" "))
   for index, story in stories { write_file("g/stories/{index}", story) }
 }
 
 test "glossaries match the model" (with_known: Bool, _seed: u32) with scenarios {
-  (made, first, second) = (any_group(), any_story(), any_story())
+  (made, first, second) = (any_group(has_endings: each(false, true)), any_story(), any_story())
   expected = made.glossary("0", first, with_known) + "\n" + made.glossary("1", second, with_known)
   scenarios.run(main, autostart: false, () => {
     write_group(made, [first, second])
@@ -535,7 +615,7 @@ test "a story's name and a change's can't send codes to the terminal" with scena
 }
 
 test "the order matches the model" (_seed: u32) with scenarios {
-  expect_model_order(any_group(), List.filled_by(4, _ => any_story()))
+  expect_model_order(any_group(has_endings: each(false, true)), List.filled_by(4, _ => any_story()))
 }
 
 // The cores pass their desks on, with all that those remember of other stories.

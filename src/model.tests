@@ -1,15 +1,39 @@
 // A slow model of the whole command, which uses none of the program's code. It works forward, by
-// making every change to every form, where the program works back from the word.
+// giving every form every ending and making every change to that, where the program works back from
+// the word.
 import unicode
 import ./plain_scan { PlainWord, plain_words }
 
 pub data Rule { name: Text, from: Text, to: Text, cues: List<Text> }
 
-// The forms and the known words are in lower case, with composed accents.
-pub data Group { forms: List<Text>, rules: List<Rule>, known: List<Text> }
+pub data Suffix { name: Text, from: Text, to: Text }
 
-// `grade` is 0 for a change that's called for, 1 for no change, and 2 for any other change.
-data Reading { form: Text, note: Text, grade: Int }
+// The forms and the known words are in lower case, with composed accents.
+pub data Group {
+  forms: List<Text>,
+  rules: List<Rule>,
+  known: List<Text>,
+  suffixes: List<Suffix> = [],
+}
+
+data Reading { form: Text, suffix: Suffix? = none, rule: Rule? = none, is_called: Bool = false }
+
+// This has a number for each of the ranking's four tests. Lower comes first.
+fn Reading.grade(self) -> List<Int> {
+  [
+    if @is_called { 0 } else { 1 },
+    if @suffix is none { 0 } else { 1 },
+    if @rule is none { 0 } else { 1 },
+    if @suffix is some(suffix) { -suffix.from.char_list().size } else { 0 },
+  ]
+}
+
+fn Reading.note(self) -> Text {
+  var note = ""
+  if @suffix is some(suffix) { note.add("  [+{suffix.name} {suffix.from}>{suffix.to}]") }
+  if @rule is some(rule) { note.add("  [{rule.name} {rule.from}>{rule.to}]") }
+  note
+}
 
 data Entry { word: Text, cue: Text?, readings: List<Reading> }
 
@@ -25,25 +49,35 @@ fn Group.entry(self, word: Text, before: Text) -> Entry {
   forms = @all_forms()
   var readings = List<Reading>()
   is_clipped = before == "'" and forms.has("'{word}")
-  if is_clipped {
-    readings.push(Reading { form: "'{word}", note: "", grade: 1 })
-  }
+  if is_clipped { readings.push(Reading { form: "'{word}" }) }
 
-  if forms.has(word) { readings.push(Reading { form: word, note: "", grade: 1 }) }
-  for rule in @rules {
-    for form in forms {
-      if not form.starts_with(rule.from) or rule.to + form[rule.from.size..] != word { continue }
-      note = "  [{rule.name} {rule.from}>{rule.to}]"
-      readings.push(Reading { form, note, grade: if rule.cues.has(before) { 0 } else { 2 } })
+  var suffixes: List<Suffix?> = [none]
+  for suffix in @suffixes { suffixes.push_unique(suffix) }
+  for suffix in suffixes {
+    made = forms.filter_map(form => (form, try with_suffix(form, suffix)))
+    for (form, text) in made {
+      if text == word { readings.push(Reading { form, suffix }) }
+    }
+
+    for rule in @rules {
+      for (form, text) in made {
+        if not text.starts_with(rule.from) or rule.to + text[rule.from.size..] != word { continue }
+        readings.push(Reading { form, suffix, rule, is_called: rule.cues.has(before) })
+      }
     }
   }
 
-  readings.sort_by(reading => reading.grade)
+  readings.sort_by(reading => reading.grade())
   Entry {
     word,
-    cue: if is_clipped or readings.any(reading => reading.grade == 0) { before } else { none },
+    cue: if is_clipped or readings.any(reading => reading.is_called) { before } else { none },
     readings,
   }
+}
+
+fn with_suffix(form: Text, suffix: Suffix?) -> Text? {
+  Suffix { from, to, .. } = suffix else return form
+  if form.ends_with(from) { form[..form.size - from.size] + to } else { none }
 }
 
 fn Group.entries(self, story: Str) -> List<(Entry, PlainWord)> {
@@ -57,7 +91,7 @@ fn Group.entries(self, story: Str) -> List<(Entry, PlainWord)> {
   })
 }
 
-fn Entry.is_likeliest(self, reading: Reading) -> Bool { reading.grade == @readings[0].grade }
+fn Entry.is_likeliest(self, reading: Reading) -> Bool { reading.grade() == @readings[0].grade() }
 
 fn Group.to_learn(self, entry: Entry) -> Text? {
   likeliest = entry.readings.filter(each => entry.is_likeliest(each)).map(each => each.form)
@@ -109,7 +143,7 @@ pub fn Group.glossary(self, name: Str, story: Str, with_known: Bool) -> Text {
       for reading in entry.readings {
         star = if entry.is_likeliest(reading) { "*" } else { " " }
         meaning = if @forms.has(reading.form) { "meaning" } else { "(on your list)" }
-        out.add("    {star} {reading.form}: {meaning}{reading.note}\n")
+        out.add("    {star} {reading.form}: {meaning}{reading.note()}\n")
       }
     }
   }

@@ -64,6 +64,9 @@ pub proof fn flags_what_passes(openings: Openings, text: [u8], at: Int, word: [u
 // Passes only the words that `mask` always passes.
 pub fn Openings.empty() -> Openings { Openings { seconds: [0; 32] } }
 
+// Passes every word.
+pub fn Openings.full() -> Openings { Openings { seconds: [0xff; 32] } }
+
 spec fn keeps(before: Openings, after: Openings) -> Bool {
   opaque
 

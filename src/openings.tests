@@ -44,7 +44,7 @@ test "a changed word is always flagged" (from: Letters, to: Letters, rest: Lette
 
   known = dictionary.parse("{form} | a meaning")
   all_changes = changes.parse("any | {written(from)}>{written(to)} |")
-  expect forms.trace_back(letters.spelling(printed), known, all_changes).size == 1
+  expect forms.trace_back(letters.spelling(printed), known, all_changes, endings: []).size == 1
 
   text = " ".repeat(indent % 64) + printed + each("", " ", "'r", ".")
   expect flagged(text, Language(known, all_changes, endings: []).openings).first() == printed

@@ -56,8 +56,8 @@ pub spec fn Use.is_for_clipped(self, word: Str, study: Study, glosses: Glosses) 
 spec fn Use.has_gloss(self, gloss: Gloss, word: Str, before: Text?, study: Study) -> Bool {
   (language, reader) = (study.language, study.reader)
   gloss.word == word
-    and gloss.is_complete(language.dictionary, language.changes)
-    and gloss.is_ranked(before, language.changes)
+    and gloss.is_complete(language.dictionary, language.changes, language.endings)
+    and gloss.is_ranked(before, language.changes, language.endings)
     and any verdict: Verdict {
       verdict.is_for(gloss, language, reader)
         and verdict.standing == @entry.standing

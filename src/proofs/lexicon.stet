@@ -211,7 +211,9 @@ proof fn answers_with_forms(
   (dictionary, changes, entry) = (language.dictionary, language.changes, entries[key])
   forms_are_sources(language, key, word)
   sources_are_forms(language, key, word)
-  prove any candidate: Candidate { is_form_of(candidate, word, dictionary, changes) }
+  prove any candidate: Candidate {
+    is_form_of(candidate, word, dictionary, changes, language.endings)
+  }
 }
 
 proof fn has_no_forms(
@@ -224,7 +226,7 @@ proof fn has_no_forms(
   require not entries.has(key), key.spells(word.bytes), word != ""
   require covers_all(entries, language, standings, language.changes.size + 1)
   claim every candidate: Candidate {
-    not is_form_of(candidate, word, language.dictionary, language.changes)
+    not is_form_of(candidate, word, language.dictionary, language.changes, language.endings)
   }
 
   forms_are_sources(language, key, word)
@@ -237,7 +239,7 @@ spec fn label_of(candidate: Candidate) -> Int {
 proof fn forms_are_sources(language: Language, key: Key, word: Text) {
   require key.spells(word.bytes), word != ""
   claim every candidate: Candidate {
-    if is_form_of(candidate, word, language.dictionary, language.changes) {
+    if is_form_of(candidate, word, language.dictionary, language.changes, language.endings) {
       label_of(candidate) <= language.changes.size
         and any form, spelling in language.dictionary.forms.all {
           spelling == candidate.form.bytes and makes(language, form, label_of(candidate), key)
@@ -252,14 +254,14 @@ proof fn sources_are_forms(language: Language, key: Key, word: Text) {
     every label: Size {
       if makes(language, form, label, key) {
         any candidate: Candidate {
-          is_form_of(candidate, word, language.dictionary, language.changes)
+          is_form_of(candidate, word, language.dictionary, language.changes, language.endings)
         }
       }
     }
   } by {
     if makes(language, form, label, key) {
       candidate = Candidate { form: language.dictionary.forms.at(form), change: Size.of(label - 1) }
-      prove is_form_of(candidate, word, language.dictionary, language.changes)
+      prove is_form_of(candidate, word, language.dictionary, language.changes, language.endings)
     }
   }
 }

@@ -284,7 +284,7 @@ proof fn flags_changed(scan: Scan, story: [u8], language: Language, start: Int, 
   require scan.is_of(story, language.openings), story.size <= 1 << 48, is_start(scan.blocks, start)
   require reads_as(scan, story, start, word)
   claim every candidate: Candidate {
-    if is_form_of(candidate, word, language.dictionary, language.changes)
+    if is_form_of(candidate, word, language.dictionary, language.changes, language.endings)
         and candidate.change is not none {
       scan.is_flagged(start)
     }
@@ -368,7 +368,7 @@ proof fn settles_traced(
     }
   } by {
     prove is_key_of(use.key, word, study, glosses) and gloss.word == word
-    prove gloss.is_complete(language.dictionary, language.changes)
+    prove gloss.is_complete(language.dictionary, language.changes, language.endings)
     flags_changed(scan, story, language, use.start, word)
     prove every form in gloss.forms {
       is_called_for(form, before, language.changes)
@@ -376,11 +376,11 @@ proof fn settles_traced(
     }
 
     prove every form in gloss.forms {
-      forms.grade(form, before, language.changes)
-        == forms.grade(form, language.cues.spelling(cue), language.changes)
+      is_called_for(form, before, language.changes)
+        == is_called_for(form, language.cues.spelling(cue), language.changes)
     }
 
-    prove gloss.is_ranked(before, language.changes)
+    prove gloss.is_ranked(before, language.changes, language.endings)
     prove every form: Candidate { gloss.forms.has(form) == glosses.all[alone].forms.has(form) }
     prove (settled.gloss != alone)
       == any form in gloss.forms { is_called_for(form, before, language.changes) }
