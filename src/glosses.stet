@@ -1,5 +1,6 @@
 // Traces back the words that the lexicon can't answer for, and remembers the answers.
 import ./cues { CueId }
+import ./endings { Ending }
 import ./forms { Candidate, Gloss }
 import ./keys { Key }
 import ./language { Language }
@@ -11,10 +12,13 @@ pub type GlossId = u32
 
 // What each use of a gloss needs, apart from it so that it's seldom far from the processor.
 //
-// `lesson` is what the reader has to learn, if the standing says that there's anything. It's a
-// FormId, or a larger number of its own for a word with no forms. `changes` has bit `at % 64` for
-// the change at each position that one of the forms has had.
-pub data Verdict { standing: Standing, lesson: u32, changes: u64 }
+// `lesson` is the form that the reader has to learn, as a FormId. It's `no_lesson` if there's none,
+// or a larger number of its own for a word with no forms. `ending` is the name that they have to
+// learn, as the position of the first ending that has it. `changes` has bit `at % 64` for the
+// change at each position that one of the forms has had.
+pub data Verdict { standing: Standing, lesson: u32, ending: u32?, changes: u64 }
+
+pub fn no_lesson(language: Language) -> Size { language.dictionary.forms.count() }
 
 // Pass the same language and reader to every call.
 pub type Glosses {
@@ -30,16 +34,32 @@ pub type Glosses {
 pub spec fn Verdict.is_for(self, gloss: Gloss, language: Language, reader: Reader) -> Bool {
   opaque
 
-  forms = language.dictionary.forms.all
-  @standing == reader.standing(gloss)
+  (forms, endings) = (language.dictionary.forms.all, language.endings)
+  to_learn = reader.to_learn(gloss, endings)
+  @standing == reader.standing(gloss, endings)
     and (every form in gloss.forms {
       if form.change is some(at) { has_bit(@changes, at % 64) }
     })
-    and if reader.to_learn(gloss) is some(spelling) and not gloss.forms.is_empty() {
-      @lesson < forms.size and forms[@lesson] == spelling.bytes
+    and (if to_learn is some(way) and not reader.known.has(way.form) {
+      @lesson < forms.size and forms[@lesson] == way.form.bytes
+    } else if gloss.forms.is_empty() {
+      @lesson > forms.size
     } else {
-      @lesson >= forms.size
+      @lesson == forms.size
+    })
+    and if to_learn is some(way) and reader.lacks_ending(way, endings) {
+      @ending is some(first)
+        and way.ending is some(at)
+        and is_first_named(endings, first, endings[at].name)
+    } else {
+      @ending is none
     }
+}
+
+spec fn is_first_named(endings: [Ending], first: Int, name: Str) -> Bool {
+  0 <= first < endings.size
+    and endings[first].name == name
+    and every earlier in 0..first { endings[earlier].name != name }
 }
 
 // Says whether this is the gloss that the bare `word` should have when it follows `before`.
@@ -263,8 +283,20 @@ fn Verdict.of(gloss: Gloss, id: Size, language: Language, reader: Reader) -> Ver
     result.is_for(gloss, language, reader)
   }
 
-  all_forms = language.dictionary.forms
-  form = if reader.to_learn(gloss) is some(spelling) { all_forms.number_of(spelling) } else { none }
+  endings = language.endings
+  var lesson = no_lesson(language), ending: u32? = none
+  if gloss.forms.is_empty() { lesson += 1 + id }
+  if reader.to_learn(gloss, endings) is some(way) {
+    if not reader.known.has(way.form) {
+      lesson = language.dictionary.forms.number_of(way.form) else panic("a candidate is a form")
+    }
+
+    if reader.new_ending(way, endings) is some(name) {
+      ending =
+        u32(endings.find_where(each => each.name == name) else panic("an ending has the name"))
+    }
+  }
+
   var made: u64 = 0
   for index, candidate in gloss.forms {
     invariant every earlier in gloss.forms[..index] {
@@ -274,12 +306,5 @@ fn Verdict.of(gloss: Gloss, id: Size, language: Language, reader: Reader) -> Ver
     if candidate.change is some(at) { made |= u64(1) << (at % 64) }
   }
 
-  // A word that's in the dictionary is one of its own forms.
-  prove if gloss.is_complete(language.dictionary, language.changes, language.endings)
-      and all_forms.all.has(gloss.word.bytes) {
-    gloss.forms.has(Candidate { form: gloss.word, change: none })
-  }
-
-  lesson = u32(form else (all_forms.count() + id))
-  Verdict { standing: reader.standing(gloss), lesson, changes: made }
+  Verdict { standing: reader.standing(gloss, endings), lesson: u32(lesson), ending, changes: made }
 }

@@ -42,7 +42,7 @@ pub spec fn Entry.is_for(self, word: Str, language: Language, reader: Reader) ->
   }
 }
 
-// Says whether the word can't be new to the reader: it has forms, and they know them all.
+// Says whether the word can't be new to the reader: it has forms, and they know every way.
 pub spec fn knows_well(word: Str, language: Language, reader: Reader) -> Bool {
   (dictionary, changes) = (language.dictionary, language.changes)
   (any candidate: Candidate {
@@ -50,7 +50,7 @@ pub spec fn knows_well(word: Str, language: Language, reader: Reader) -> Bool {
   })
     and every candidate: Candidate {
       if is_form_of(candidate, word, dictionary, changes, language.endings) {
-        reader.known.has(candidate.form)
+        reader.knows(candidate, language.endings)
       }
     }
 }

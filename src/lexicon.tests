@@ -21,7 +21,8 @@ test "an entry says what tracing the word back would" (_seed: u32) {
     word = any_word()
     entry = lexicon.find(try Key.of(word))
     found = forms.trace_back(word, welsh.dictionary, welsh.changes, endings: [])
-    expect entry.standing == ann.standing(Gloss { word, forms: found, likeliest: found.size })
+    expect entry.standing
+      == ann.standing(Gloss { word, forms: found, likeliest: found.size }, endings: [])
     match found {
       [] => expect entry.kind == :formless
       [only] => {

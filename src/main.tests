@@ -251,6 +251,171 @@ fn write_endings(dictionary_rows: Str, ending_rows: Str, known: Str, story: Str)
   )
 }
 
+const few_stems = """
+  a | and
+  am | about
+  y | the
+  fy | my
+  cath | cat
+  ci | dog
+  coeden | tree
+  cerdded | to walk
+  canu | to sing
+  can | hundred
+  talu | to pay
+
+  """
+
+const few_endings = """
+  # NAME | FROM>TO ...
+  plural | >od >au en> ci>cŵn
+  past   | >odd ed>odd u>odd
+
+  """
+
+test "a word whose form is known and whose ending isn't is under New endings" with scenarios {
+  with_group(() => {
+    write_endings(
+      few_stems,
+      few_endings,
+      "a am y fy cath cerdded +Plural\n",
+      "Cerddodd y cathod a fy nghŵn.\nTalodd y gath am gathod a choed.\n",
+    )
+    expect run_command("glossary g ann a.txt") == CommandResult {
+      stdout: """
+        == a.txt: 69.2% known (9 of 13 words), 4 to learn
+
+        New words
+          nghŵn (after fy)  ×1 at 1:24
+            * ci: dog  [+plural ci>cŵn]  [nasal c>ngh]
+          talodd  ×1 at 2:1
+            * talu: to pay  [+past u>odd]
+          choed (after a)  ×1 at 2:27
+            * coeden: tree  [+plural en>]  [aspirate c>ch]
+
+        New endings
+          cerddodd  ×1 at 1:1
+            * cerdded: to walk  [+past ed>odd]
+
+        """,
+    }
+  })
+}
+
+test "ways are ranked by the word before, the ending, the change and the letters taken off"
+    with scenarios {
+  more = """
+    paned | cuppa
+    pan | when
+    ban | peak
+    tai | houses
+    da | good
+    i | to
+    dau | two
+    tad | father
+    dadau | dads
+
+    """
+
+  with_group(() => {
+    write_endings(
+      few_stems + more,
+      few_endings + "Plural | >ed >i >au\n",
+      "am i dau paned canu tai tad +past\n",
+      "Canodd baned, dai, am dadau, dadau.\n",
+    )
+    expect run_command("glossary g ann a.txt --all") == CommandResult {
+      stdout: """
+        == a.txt: 66.6% known (4 of 6 words), 2 to learn
+
+        New words
+          dadau  ×1 at 1:30
+            * dadau: dads
+              tad: father  [+plural >au]  [soft t>d]
+
+        New endings
+          dadau (after am)  ×1 at 1:23
+            * tad: father  [+plural >au]  [soft t>d]
+              dadau: dads
+
+        Probably known
+          canodd  ×1 at 1:1
+            * canu: to sing  [+past u>odd]
+              can: hundred  [+past >odd]
+          baned  ×1 at 1:8
+            * paned: cuppa  [soft p>b]
+              ban: peak  [+plural >ed]
+              pan: when  [+plural >ed]  [soft p>b]
+          dai  ×1 at 1:15
+            * tai: houses  [soft t>d]
+              da: good  [+plural >i]
+
+        Known
+          am  ×1 at 1:20
+            * am: about
+
+        """,
+    }
+  })
+}
+
+test "ways that tie are all starred, in the order of the endings" with scenarios {
+  with_group(() => {
+    write_endings(
+      "rhedeg | to run\nrhed | runs\ntân | fire\ntan | until\ntanu | to spread\nto | roof\n",
+      "past | eg>on >on\nplural | >on >au ân>anau\nverb | nu>nau\n",
+      "rhedeg tân tan +plural\n",
+      "Rhedon, TANAU, toau.\n",
+    )
+    expect run_command("glossary g ann a.txt --all") == CommandResult {
+      stdout: """
+        == a.txt: 0.0% known (0 of 3 words), 4 to learn
+
+        New words
+          tanau  ×1 at 1:9
+            * tân: fire  [+plural ân>anau]
+            * tanu: to spread  [+verb nu>nau]
+              tan: until  [+plural >au]
+          toau  ×1 at 1:16
+            * to: roof  [+plural >au]
+
+        New endings
+          rhedon  ×1 at 1:1
+            * rhedeg: to run  [+past eg>on]
+              rhed: runs  [+past >on]
+              rhed: runs  [+plural >on]
+
+        """,
+    }
+  })
+}
+
+test "the order counts each new form and each new name of endings" with scenarios {
+  with_group(() => {
+    write_endings(
+      few_stems,
+      few_endings,
+      "a y cath cerdded canu +plural\n",
+      "Cerddodd y cathod a chanodd y gath.\n",
+    )
+    write_file("g/stories/b.txt", "Talodd y gath.\n")
+    write_file("g/stories/c.txt", "Y cathod a y cŵn a y ci.\n")
+    write_file("g/stories/d.txt", "Cathod a chath.\n")
+    write_file("g/stories/e.txt", "Cerddodd y gath.\n")
+    expect run_command("order g ann") == CommandResult {
+      stdout: """
+        #   Known  Words  To learn  Story
+        1  100.0%      3         0  d.txt
+        2   75.0%      8         1  c.txt
+        3   71.4%      7         1  a.txt
+        4   66.6%      3         1  e.txt
+        5   66.6%      3         2  b.txt
+
+        """,
+    }
+  })
+}
+
 test "a listed word takes endings, and a clipped form doesn't" with scenarios {
   with_group(() => {
     write_endings(
@@ -534,6 +699,9 @@ fn any_group(has_endings: Bool) -> Group {
 
   Group {
     forms: some_of(forms),
+    known_suffixes: ending_names.filter(
+      name => suffixes.any(each => each.name == name) and Sim.below(2) == 0
+    ),
     suffixes,
     rules,
     known: some_of(forms + ["sut", "law", "siân", "llanfairpwllgwyngyll", "'o", "'dan"]),
@@ -551,7 +719,10 @@ fn write_group(made: Group, stories: [Text]) {
   write_file("g/changes.txt", lines.join("\n"))
   suffix_lines = made.suffixes.map(suffix => "{suffix.name} | {suffix.from}>{suffix.to}")
   write_file("g/endings.txt", suffix_lines.join("\n"))
-  write_file("g/readers/ann.txt", made.known.join(" "))
+  write_file(
+    "g/readers/ann.txt",
+    (made.known + made.known_suffixes.map(name => "+{name}")).join(" "),
+  )
   for index, story in stories { write_file("g/stories/{index}", story) }
 }
 
@@ -620,6 +791,11 @@ test "the order matches the model" (_seed: u32) with scenarios {
 
 // The cores pass their desks on, with all that those remember of other stories.
 test "a library that's shared among the cores matches the model" with scenarios {
+  suffixes = List.filled_by(each(0, ending_pairs.size), at => {
+    (from, to) = ending_pairs[at]
+    Suffix { name: ending_names[at % ending_names.size], from, to }
+  })
+
   made = Group {
     forms,
     rules: pairs.map(((from, to)) => Rule {
@@ -629,6 +805,8 @@ test "a library that's shared among the cores matches the model" with scenarios 
       cues: cues[from.size..].list(),
     }),
     known: forms[..8].list(),
+    known_suffixes: suffixes.first_items(1).map(suffix => suffix.name),
+    suffixes,
   }
 
   stories = List.filled_by(150, story => {

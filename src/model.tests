@@ -14,6 +14,7 @@ pub data Group {
   rules: List<Rule>,
   known: List<Text>,
   suffixes: List<Suffix> = [],
+  known_suffixes: List<Text> = [],  // Their names.
 }
 
 data Reading { form: Text, suffix: Suffix? = none, rule: Rule? = none, is_called: Bool = false }
@@ -93,26 +94,44 @@ fn Group.entries(self, story: Str) -> List<(Entry, PlainWord)> {
 
 fn Entry.is_likeliest(self, reading: Reading) -> Bool { reading.grade() == @readings[0].grade() }
 
-fn Group.to_learn(self, entry: Entry) -> Text? {
-  likeliest = entry.readings.filter(each => entry.is_likeliest(each)).map(each => each.form)
-  needed: List<Text> = if likeliest.is_empty() { [entry.word] } else { likeliest }
-  needed.first_where(form => not @known.has(form))
+// Returns the reading's form if that's new, and its ending's name, with a +, if that's new.
+fn Group.lacks(self, reading: Reading) -> List<Text> {
+  var lacked = List<Text>()
+  if not @known.has(reading.form) { lacked.push(reading.form) }
+  if reading.suffix is some(suffix) and not @known_suffixes.has(suffix.name) {
+    lacked.push("+{suffix.name}")
+  }
+
+  lacked
+}
+
+// It's empty if the word counts as known.
+fn Group.to_learn(self, entry: Entry) -> List<Text> {
+  if entry.readings.is_empty() { return [entry.word] }
+
+  for reading in entry.readings {
+    if entry.is_likeliest(reading) and not @lacks(reading).is_empty() { return @lacks(reading) }
+  }
+
+  []
 }
 
 fn Group.section(self, entry: Entry) -> Text {
-  if @to_learn(entry) is not none {
-    return if entry.readings.is_empty() { "Not in the dictionary" } else { "New words" }
+  if entry.readings.is_empty() { return "Not in the dictionary" }
+  if entry.readings.any(each => entry.is_likeliest(each) and not @known.has(each.form)) {
+    return "New words"
   }
 
-  if entry.readings.all(each => @known.has(each.form)) { "Known" } else { "Probably known" }
+  if not @to_learn(entry).is_empty() { return "New endings" }
+  if entry.readings.all(each => @lacks(each).is_empty()) { "Known" } else { "Probably known" }
 }
 
 pub data Counts { words: Int, known: Int, to_learn: Int }
 
 pub fn Group.counts(self, story: Str) -> Counts {
-  all = @entries(story)
-  unknown = all.filter_map(((entry, _)) => @to_learn(entry))
-  Counts { words: all.size, known: all.size - unknown.size, to_learn: Set.of(unknown).size }
+  all = @entries(story).map(((entry, _)) => @to_learn(entry))
+  known = all.count(lacked => lacked.is_empty())
+  Counts { words: all.size, known, to_learn: Set.of(all.flat_map(lacked => lacked)).size }
 }
 
 pub fn Counts.percent(self) -> Text {
@@ -128,7 +147,7 @@ pub fn Group.glossary(self, name: Str, story: Str, with_known: Bool) -> Text {
   out.add("{counts.to_learn} to learn\n")
 
   all = @entries(story)
-  for section in ["New words", "Not in the dictionary", "Probably known", "Known"] {
+  for section in ["New words", "New endings", "Not in the dictionary", "Probably known", "Known"] {
     if section == "Known" and not with_known { continue }
     var listed = List<Entry>()
     for (entry, _) in all {

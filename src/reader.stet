@@ -1,6 +1,6 @@
 // What one reader knows, and how each word of a story stands with them.
 import ./endings { Ending }
-import ./forms { Gloss }
+import ./forms { Candidate, Gloss }
 import ./letters
 import ./rows
 
@@ -34,48 +34,75 @@ pub fn parse(text: Str, endings: [Ending] = []) -> Reader {
 // A glossary has its sections in this order.
 pub table Standing | heading: Str {
   new              | "New words"
+  new_ending       | "New endings"
   untraced         | "Not in the dictionary"
   probably_known   | "Probably known"
   known            | "Known"
 }
 
-// Returns what the reader has to learn for this word to count as known: a form that ties for
-// likeliest, or the word itself if it has no forms. Returns none if it counts already.
-pub fn Reader.to_learn(self, gloss: Gloss) -> Text? {
-  claim (result is none)
-    == (not gloss.forms.is_empty()
-      and every at in 0..gloss.likeliest { @known.has(gloss.forms[at].form) })
+// Says whether the way has an ending whose name the reader hasn't listed.
+pub spec fn Reader.lacks_ending(self, way: Candidate, endings: [Ending]) -> Bool {
+  way.ending is some(at) and at < endings.size and not @known_endings.has(endings[at].name)
+}
 
-  claim if result is some(word) {
-    if gloss.forms.is_empty() { word == gloss.word } else { not @known.has(word) }
-  }
+pub spec fn Reader.knows(self, way: Candidate, endings: [Ending]) -> Bool {
+  @known.has(way.form) and not @lacks_ending(way, endings)
+}
 
-  // Where unknown forms tie, it's the first of them.
+// Returns the name of the way's ending, if it has one that the reader hasn't listed.
+pub fn Reader.new_ending(self, way: Candidate, endings: [Ending]) -> Text? {
+  claim (result is not none) == @lacks_ending(way, endings)
+  claim if result is some(name) { way.ending is some(at) and name == endings[at].name }
+
+  name = endings[try way.ending].name
+  if @known_endings.has(name) { none } else { name }
+}
+
+fn Reader.is_new(self, way: Candidate, endings: [Ending]) -> Bool {
+  claim result == not @knows(way, endings)
+
+  not @known.has(way.form) or @new_ending(way, endings) is not none
+}
+
+// Returns the first way that ties for likeliest and that the reader doesn't know, if there is one.
+pub fn Reader.to_learn(self, gloss: Gloss, endings: [Ending]) -> Candidate? {
+  claim (result is none) == every at in 0..gloss.likeliest { @knows(gloss.forms[at], endings) }
+  claim if result is some(way) { gloss.forms.has(way) and not @knows(way, endings) }
+
+  // Where unknown ways tie, it's the first of them.
   claim every at in 0..gloss.likeliest {
-    form = gloss.forms[at].form
-    if not @known.has(form) and every earlier in 0..at { @known.has(gloss.forms[earlier].form) } {
-      result == some(form)
+    if not @knows(gloss.forms[at], endings)
+        and every earlier in 0..at { @knows(gloss.forms[earlier], endings) } {
+      result == some(gloss.forms[at])
     }
   }
 
-  if gloss.forms.is_empty() { return gloss.word }
-
-  gloss.forms[..gloss.likeliest].first_where(each => not @known.has(each.form))?.form
+  gloss.forms[..gloss.likeliest].first_where(way => @is_new(way, endings))
 }
 
-pub fn Reader.standing(self, gloss: Gloss) -> Standing {
+pub fn Reader.standing(self, gloss: Gloss, endings: [Ending]) -> Standing {
   // A glossary leaves out known words, so a word is only that if it can't be new to the reader.
   claim (result == :known)
-    == (not gloss.forms.is_empty()
-      and every candidate in gloss.forms { @known.has(candidate.form) })
+    == (not gloss.forms.is_empty() and every way in gloss.forms { @knows(way, endings) })
+
+  // A word that may need an unlisted ending is never left out, and never counts as known if that
+  // way is starred.
+  claim every index, way in gloss.forms {
+    if way.ending is some(at) and at < endings.size and not @known_endings.has(endings[at].name) {
+      result != :known and (index >= gloss.likeliest or result != :probably_known)
+    }
+  }
 
   // The other sections.
   claim (result == :untraced) == gloss.forms.is_empty()
   claim (result == :new) == any at in 0..gloss.likeliest { not @known.has(gloss.forms[at].form) }
+  claim (result is :new | :new_ending)
+    == any at in 0..gloss.likeliest { not @knows(gloss.forms[at], endings) }
 
-  if @to_learn(gloss) is not none {
-    return if gloss.forms.is_empty() { :untraced } else { :new }
-  }
+  starred = gloss.forms[..gloss.likeliest]
+  if starred.is_empty() { return :untraced }
+  if starred.any(way => not @known.has(way.form)) { return :new }
+  if starred.any(way => @is_new(way, endings)) { return :new_ending }
 
-  if gloss.forms.all(candidate => @known.has(candidate.form)) { :known } else { :probably_known }
+  if gloss.forms.any(way => @is_new(way, endings)) { :probably_known } else { :known }
 }

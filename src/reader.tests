@@ -26,11 +26,32 @@ test "a name that the group lacks is a mistake" {
 }
 
 test "a word counts as known when each of its likeliest forms is" {
-  expect parse("glaw llaw").standing(law(likeliest: 2)) == :known
-  expect parse("glaw").standing(law(likeliest: 1)) == :probably_known
-  expect parse("llaw").standing(law(likeliest: 1)) == :new
-  expect parse("glaw").to_learn(law(likeliest: 2)) == "llaw"
-  expect parse("law").standing(law(likeliest: 2)) == :new
+  expect parse("glaw llaw").standing(law(likeliest: 2), few_endings) == :known
+  expect parse("glaw").standing(law(likeliest: 1), few_endings) == :probably_known
+  expect parse("llaw").standing(law(likeliest: 1), few_endings) == :new
+  expect parse("glaw").to_learn(law(likeliest: 2), few_endings)?.form == "llaw"
+  expect parse("law").standing(law(likeliest: 2), few_endings) == :new
 }
 
-expect parse("Sian").standing(Gloss { word: "siân", forms: [], likeliest: 0 }) == :untraced
+expect parse("Sian").standing(Gloss { word: "siân", forms: [], likeliest: 0 }, few_endings)
+  == :untraced
+
+test "a way is known if its form and its ending are" {
+  ways = [
+    Candidate { form: "ci", ending: 0, change: none },
+    Candidate { form: "to", ending: 1, change: none },
+  ]
+  (known, likeliest, standing, form) = each(
+    ("ci to +plural +dŵr", 2, Standing.known, ""),
+    ("ci to +plural", 1, Standing.probably_known, ""),
+    ("ci to +plural", 2, Standing.new_ending, "to"),
+    ("ci +dŵr", 1, Standing.new_ending, "ci"),
+    // The first unknown way needn't be the one with a new form.
+    ("ci +dŵr", 2, Standing.new, "ci"),
+    ("to +plural +dŵr", 1, Standing.new, "ci"),
+  )
+
+  (ann, gloss) = (parse(known, few_endings), Gloss { word: "x", forms: ways.list(), likeliest })
+  expect ann.standing(gloss, few_endings) == standing
+  expect (ann.to_learn(gloss, few_endings)?.form else "") == form
+}

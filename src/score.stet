@@ -1,9 +1,11 @@
 // How much of a story a reader knows, and the reading order that follows from it.
+import ./glosses { Verdict }
 import ./keys { Key, no_key }
 import ./probing { home, is_between, is_full_between, next_slot }
 import ./tracer { Study, Tracer, Use }
 
-// `words` and `known` count every repeat. `to_learn` counts cath, gath and chath as one.
+// `words` and `known` count every repeat. `to_learn` counts cath, gath and chath as one, and
+// all the endings of one name as another.
 pub data Score { words: Size, known: Size, to_learn: Size } where known <= words
 
 // Scores one story after another. A lesson is a form or a word that the reader has to learn. Its
@@ -12,7 +14,12 @@ pub type Scorer { met: List<u64> = [], strangers: List<Key> = [], slots: List<u3
 
 pub fn Scorer.new() -> Scorer { Scorer {} }
 
-spec fn is_to_learn(use: Use) -> Bool { use.entry.standing is :new | :untraced }
+spec fn is_to_learn(use: Use) -> Bool { use.entry.standing is :new | :new_ending | :untraced }
+
+// A word has no lesson if all that it has to teach is an ending.
+spec fn has_lesson(use: Use, no_lesson: Int) -> Bool {
+  is_to_learn(use) and (use.entry.kind is :formless or use.entry.lesson != no_lesson)
+}
 
 // A word that isn't in the lexicon goes by its key, and any other by its entry's lesson.
 spec fn is_same_lesson(a: Use, b: Use) -> Bool {
@@ -24,11 +31,22 @@ spec fn is_same_lesson(a: Use, b: Use) -> Bool {
 }
 
 // How many different lessons there are among the words that the reader has to learn.
-spec fn count_lessons(uses: [Use]) -> Int {
+spec fn count_lessons(uses: [Use], no_lesson: Int) -> Int {
   last = uses.last() else return 0
   earlier = uses[..uses.size - 1]
-  is_repeat = any use in earlier { is_to_learn(use) and is_same_lesson(use, last) }
-  count_lessons(earlier) + Int(is_to_learn(last) and not is_repeat)
+  is_repeat = any use in earlier { has_lesson(use, no_lesson) and is_same_lesson(use, last) }
+  count_lessons(earlier, no_lesson) + Int(has_lesson(last, no_lesson) and not is_repeat)
+}
+
+// Says whether some word's verdict is to learn the name of the ending at this position.
+spec fn teaches(uses: [Use], verdicts: [Verdict], ending: Int) -> Bool {
+  any use in uses {
+    use.entry.kind is :traced and verdicts.get(use.gloss)?.ending is some(at) and at == ending
+  }
+}
+
+spec fn count_names(uses: [Use], verdicts: [Verdict], endings: Int) -> Int {
+  range_list(0, endings).count(ending => teaches(uses, verdicts, ending))
 }
 
 spec fn count_keys(all: [Key]) -> Int {
@@ -40,10 +58,13 @@ spec fn count_keys(all: [Key]) -> Int {
 pub simd fn Scorer.score(edit self, tracer: Tracer, study: Study) -> Score {
   claim result.words == tracer.word_count()
   claim result.words - result.known == tracer.uses().count(use => is_to_learn(use))
-  claim result.to_learn == count_lessons(tracer.uses())
+  claim result.to_learn
+    == count_lessons(tracer.uses(), glosses.no_lesson(study.language))
+      + count_names(tracer.uses(), tracer.glosses.verdicts, study.language.endings.size)
 
   found = tracer.uses()
-  lessons = study.language.dictionary.forms.count() + tracer.glosses.all.size
+  no_lesson = glosses.no_lesson(study.language)
+  lessons = no_lesson + 1 + tracer.glosses.all.size
   @met.clear()
   @met.grow_to(lessons / 64 + 1, 0)
   @strangers.grow_to(found.size, no_key)
@@ -54,10 +75,13 @@ pub simd fn Scorer.score(edit self, tracer: Tracer, study: Study) -> Score {
   var unknown = 0, to_learn = 0, stranger_count = 0
   for at, use in found {
     invariant unknown == found[..at].count(each => is_to_learn(each)) and 0 <= stranger_count <= at
-    invariant to_learn + count_keys(strangers[..stranger_count]) == count_lessons(found[..at])
+    invariant to_learn + count_keys(strangers[..stranger_count])
+      == count_lessons(found[..at], no_lesson)
     invariant every lesson in 0..64 * met.size {
       has_bit(met[lesson / 64], lesson % 64) == any each in found[..at] {
-        is_to_learn(each) and each.entry.kind is not :formless and each.entry.lesson == lesson
+        has_lesson(each, no_lesson)
+          and each.entry.kind is not :formless
+          and each.entry.lesson == lesson
       }
     }
 
@@ -68,9 +92,10 @@ pub simd fn Scorer.score(edit self, tracer: Tracer, study: Study) -> Score {
     }
 
     spec earlier = strangers[..stranger_count]
-    is_unknown = (use.entry.standing == :new) | (use.entry.standing == :untraced)
+    is_unknown = (use.entry.standing != :known) & (use.entry.standing != :probably_known)
     is_stranger = use.entry.kind == :formless
-    bit = u64(Int(is_unknown & (not is_stranger))) << (use.entry.lesson % 64)
+    is_numbered = is_unknown & (not is_stranger) & (use.entry.lesson != no_lesson)
+    bit = u64(Int(is_numbered)) << (use.entry.lesson % 64)
     edit bits = met[use.entry.lesson / 64]
     to_learn += Int((bit & ~bits) != 0)
     bits |= bit
@@ -83,7 +108,22 @@ pub simd fn Scorer.score(edit self, tracer: Tracer, study: Study) -> Score {
   }
 
   to_learn += count_distinct(strangers[..stranger_count], edit @slots)
+  to_learn += count_new_endings(found, tracer.glosses.verdicts, study.language.endings.size)
   Score { words: tracer.word_count(), known: tracer.word_count() - unknown, to_learn }
+}
+
+// Counts each name once. `endings` is how many the group has.
+fn count_new_endings(uses: [Use], verdicts: [Verdict], endings: Size) -> Size {
+  claim result == count_names(uses, verdicts, endings)
+
+  if endings == 0 { return 0 }
+
+  var is_needed = List.filled(endings, false)
+  for use in uses {
+    if use.entry.kind is :traced and verdicts[use.gloss].ending is some(at) { is_needed[at] = true }
+  }
+
+  is_needed.count(each => each)
 }
 
 // `slots` becomes a hash table of positions in `all`, each plus 1.

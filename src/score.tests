@@ -1,5 +1,6 @@
 import ./changes
 import ./dictionary
+import ./endings
 import ./reader
 
 test "repeats count toward the share, and a form is learned once" {
@@ -12,6 +13,17 @@ test "repeats count toward the share, and a form is learned once" {
   // What one story has to teach is still new in the next.
   tracer.read("gath Smot", study)
   expect scorer.score(tracer, study) == Score { words: 2, known: 0, to_learn: 2 }
+}
+
+test "an ending's name is learned once in each story, and apart from any form of that name" {
+  table_rows = endings.parse("cath | >od\npast | >odd\ncath | >au")
+  forms = dictionary.parse("cath | cat\nto | roof")
+  study = Study(forms, changes.parse(""), table_rows, reader.parse("to"), :score)
+  var tracer = Tracer(), scorer = Scorer()
+  for (story, to_learn) in [("toau tood to", 1), ("toau cathod to", 2), ("toodd cathod to", 3)] {
+    tracer.read(story, study)
+    expect scorer.score(tracer, study) == Score { words: 3, known: 1, to_learn }
+  }
 }
 
 test "unlisted words that differ in only two letters are each one to learn" {
