@@ -36,6 +36,25 @@ diff - out <<'END'
 3  47.7%     44        21  mam-gu.txt
 END
 
+# README.md shows this glossary of the example's endings.
+cp -R "$(dirname "$0")/../example" example
+echo 'Cysgodd y cathod wrth y tanau.' > example/stories/new.txt
+expect_exit 0 "$PROGRAM" glossary example ann new.txt
+diff - out <<'END'
+== new.txt: 50.0% known (3 of 6 words), 3 to learn
+
+New words
+  wrth  ×1 at 1:18
+    * wrth: by, near
+  tanau  ×1 at 1:25
+    * tân: fire  [+plural tân>tanau]
+      tan: until  [+plural >au]
+
+New endings
+  cysgodd  ×1 at 1:1
+    * cysgu: to sleep  [+past u>odd]
+END
+
 expect_exit 2 "$PROGRAM" glossary g ../dictionary
 expect_text err '../dictionary: name the reader without its folder'
 

@@ -4,3 +4,6 @@ bach cath ci cysgu dw gardd hapus hi hoffi mae mawr mynd nant tŷ
 
 # Names
 Siân
+
+# Endings
++plural
