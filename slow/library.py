@@ -1,7 +1,8 @@
-"""Writes a large group's library, to time the program on: python3 slow/library.py FOLDER [STORIES]
+"""Writes a large group's library, to time the program on: python3 slow/library.py FOLDER [STORIES [SHARE]]
 
 It has a dictionary of 50,000 forms, the example's table of changes, a reader called ann who knows
 the 3,000 commonest forms, and 15,000 stories of 200 to 10,000 words, about 30 million in all.
+With a SHARE, such as 0.2, it has 100 endings too, and that share of its words are given one.
 """
 import itertools
 import random
@@ -15,6 +16,8 @@ VOWELS = "a a a e e i o o u w y y ae ai ei wy".split()
 CODAS = "n r l s dd th d f ch ll".split() + [""] * 14
 ACCENTED = dict(zip("aeiouwy", "âêîôûŵŷ"))
 ENDINGS = ["'r", "'n", "'i", "'u", "'w", "'m", "'th"]
+SUFFIXES = "au iau ion on i ydd oedd od ed aid iaid ais aist odd och wyd ai ent wn wch ith iff er es est".split()
+LAST_LETTERS = ["", "u", "o", "en"]
 GAPS = {" ": 860, ", ": 60, ". ": 45, "? ": 4, "! ": 3, "; ": 3, " — ": 2, ".\n\n": 12, ": “": 3, ".” ": 3}
 
 rng = random.Random(1)
@@ -60,7 +63,12 @@ def changed(word, pairs):
     return rng.choice(fitting) if fitting and fitting[0] else word
 
 
-def write_library(folder, stories):
+def inflected(word):
+    last = next((letters for letters in LAST_LETTERS[1:] if word.endswith(letters)), "")
+    return word.removesuffix(last) + rng.choice(SUFFIXES)
+
+
+def write_library(folder, stories, share):
     called_for = read_changes()
     soft = called_for["am"]
     cues = [cue for cue in called_for if cue not in ENDINGS]
@@ -74,7 +82,12 @@ def write_library(folder, stories):
     (folder / "readers").mkdir(parents=True)
     (folder / "stories").mkdir()
     (folder / "changes.txt").write_text(CHANGES, "utf-8")
-    (folder / "readers/ann.txt").write_text("\n".join((ENDINGS + forms)[:KNOWN]) + "\n", "utf-8")
+    listed = (ENDINGS + forms)[:KNOWN]
+    if share:
+        table = [f"{new} | {old}>{new}\n" for new in SUFFIXES for old in LAST_LETTERS]
+        (folder / "endings.txt").write_text("".join(table), "utf-8")
+        listed += [f"+{name}" for name in SUFFIXES[::2]]
+    (folder / "readers/ann.txt").write_text("\n".join(listed) + "\n", "utf-8")
     english = "to the of small old river house walk make green stone light field carry quiet".split()
     rows = [form for form in ENDINGS + forms for _ in range(1 + (rng.random() < 0.1))]
     (folder / "dictionary.txt").write_text(
@@ -89,6 +102,8 @@ def write_library(folder, stories):
         gaps = rng.choices(list(GAPS), cum_weights=gap_weights, k=size)
         text, before, width, starts_sentence = [], "", 0, True
         for word, gap in zip(words, gaps):
+            if share and word not in called_for and rng.random() < share:
+                word = inflected(word)
             if rng.random() < 0.107:
                 word = rng.choices(strangers, cum_weights=stranger_weights)[0]
             elif before in called_for:
@@ -112,4 +127,5 @@ def write_library(folder, stories):
 
 
 if __name__ == "__main__":
-    write_library(Path(sys.argv[1]), int(sys.argv[2]) if len(sys.argv) > 2 else 15_000)
+    count = int(sys.argv[2]) if len(sys.argv) > 2 else 15_000
+    write_library(Path(sys.argv[1]), count, float(sys.argv[3]) if len(sys.argv) > 3 else 0)

@@ -10,6 +10,7 @@ import re
 import subprocess
 import sys
 import time
+import timeit
 from pathlib import Path
 
 STORIES = int(sys.argv[1]) if len(sys.argv) > 1 else 1000
@@ -97,9 +98,42 @@ def check_one_long_line(stories, clipped):
     assert after_apostrophe and "(on your list)  [soft" in output
 
 
+def check_endings():
+    """Adds 100 endings, and a story in which each of 50,000 forms has one, and every third a change."""
+    table = [(old, new + last) for old in ["", "a", "e", "ŵ"] for new in "aeiou" for last in "dlnst"]
+    Path("group/endings.txt").write_text("".join(f"{new} | {old}>{new}\n" for old, new in table), "utf-8")
+    with open("group/readers/ann.txt", "a", encoding="utf-8") as listed:
+        listed.write("\n+ad +el\n")
+
+    forms = re.findall(r"^\w+", Path("group/dictionary.txt").read_text("utf-8"), re.MULTILINE)
+    ways = []
+    for at, form in enumerate(forms):
+        old, new = rng.choice([(old, new) for old, new in table if form.endswith(old)])
+        word = form.removesuffix(old) + new
+        ways.append((word if at % 3 else softened(word), f"{form}: meaning  [+{new} {old}>{new}]"))
+    Path("group/stories/long").write_text(", ".join(word for word, _ in ways), "utf-8")
+
+    output = run("glossary", "group", "ann", "long", "--all")
+    shown = dict(re.findall(r"^  (\S+)  ×.*\n((?:    .*\n)*)", output, re.MULTILINE))
+    assert all(way in shown[word] for word, way in ways)
+    assert "\nNew endings\n" in output and "Not in the dictionary" not in output
+
+    # The ticket gives one story a second, and the order seconds.
+    assert seconds_for("glossary", "group", "ann", "0.txt") < 1
+    assert seconds_for("order", "group", "ann") < 10
+    for command in ["order", "glossary"]:
+        assert run(command, "group", "ann") == run(command, "group", "ann", cores=1)
+
+
+def seconds_for(*arguments):
+    """Returns the best of three runs, since the machine may be busy."""
+    return min(timeit.repeat(lambda: run(*arguments), number=1, repeat=3))
+
+
 library, clipped_words = write_group(Path("group"))
 check_order(library)
 assert len(re.findall("^== ", run("glossary", "group", "ann"), re.MULTILINE)) == STORIES
 for each in ["order", "glossary"]:
     assert run(each, "group", "ann") == run(each, "group", "ann", cores=1)
 check_one_long_line(library, clipped_words)
+check_endings()
