@@ -74,8 +74,14 @@ spec fn precedes(first: Candidate, second: Candidate) -> Bool {
   stands(first) and is_clipped_form(first.form.bytes, second.form.bytes)
 }
 
+spec fn is_in_table_order(candidates: [Candidate]) -> Bool {
+  every later in 0..candidates.size {
+    every earlier in 0..later { precedes(candidates[earlier], candidates[later]) }
+  }
+}
+
 // Says whether the candidates that could tie, after some word, are in the tables' order.
-pub spec fn is_in_table_order(candidates: [Candidate], endings: [Ending]) -> Bool {
+pub spec fn has_ties_in_order(candidates: [Candidate], endings: [Ending]) -> Bool {
   every later in 0..candidates.size {
     every earlier in 0..later {
       (first, second) = (candidates[earlier], candidates[later])
@@ -126,6 +132,12 @@ fn undo_changes(word: Str, changes: [Change]) -> List<Unchanged> {
   found
 }
 
+// Says whether the candidate's ending is before this row, or is at it with a change that's done.
+spec fn is_tried(candidate: Candidate, ending: Int, done: [Unchanged]) -> Bool {
+  row(candidate.ending) < ending
+    or (row(candidate.ending) == ending and any each in done { each.change == candidate.change })
+}
+
 // Returns every way to get `word`, in the order of the endings and then of the changes.
 pub fn trace_back(
   word: Str,
@@ -138,18 +150,36 @@ pub fn trace_back(
     result.has(candidate) == is_form_of(candidate, word, dictionary, changes, endings)
   }
 
-  claim is_in_table_order(result, endings)
+  claim is_in_table_order(result)
 
   unchanged = undo_changes(word, changes)
   var found = List<Candidate>()
-  for each in unchanged {
+  for index, each in unchanged {
+    invariant is_in_table_order(found) and every candidate: Candidate {
+      found.has(candidate)
+        == (is_form_of(candidate, word, dictionary, changes, endings)
+          and is_tried(candidate, -1, unchanged[..index]))
+    }
+
     if dictionary.has(each.word) {
       found.push(Candidate { form: each.word, change: each.change })
     }
   }
 
   for at, ending in endings {
-    for each in unchanged {
+    invariant is_in_table_order(found) and every candidate: Candidate {
+      found.has(candidate)
+        == (is_form_of(candidate, word, dictionary, changes, endings)
+          and row(candidate.ending) < at)
+    }
+
+    for index, each in unchanged {
+      invariant is_in_table_order(found) and every candidate: Candidate {
+        found.has(candidate)
+          == (is_form_of(candidate, word, dictionary, changes, endings)
+            and is_tried(candidate, at, unchanged[..index]))
+      }
+
       if undo_ending(ending, each.word) is some(form) and dictionary.has(form) {
         found.push(Candidate { form, ending: at, change: each.change })
       }
@@ -246,7 +276,7 @@ pub fn rank(
     }
   }
 
-  claim if is_in_table_order(candidates, endings) { is_in_order(result, before, changes, endings) }
+  claim if has_ties_in_order(candidates, endings) { is_in_order(result, before, changes, endings) }
 
   candidates.sorted_by(candidate => candidate.fit(before, changes, endings))
 }
@@ -288,7 +318,7 @@ pub fn Gloss.of(
   endings: [Ending],
 ) -> Gloss {
   claim result.word == word and not result.is_clipped and is_permutation(result.forms, candidates)
-  claim if is_in_table_order(candidates, endings) { result.is_ranked(before, changes, endings) }
+  claim if has_ties_in_order(candidates, endings) { result.is_ranked(before, changes, endings) }
 
   // allow(slow-guard): the check loops over one word's few forms, once for each gloss.
   ranked = rank(candidates, before, changes, endings)

@@ -227,7 +227,7 @@ pub fn Glosses.after(
   if @all[word].forms.any(form => form.change is some(at) and language.cues.calls_for(cue, at)) {
     alone = @all[word]
     prove if alone.is_ranked(none, language.changes, language.endings) {
-      forms.is_in_table_order(alone.forms, language.endings)
+      forms.has_ties_in_order(alone.forms, language.endings)
     }
 
     gloss = Gloss.of(

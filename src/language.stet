@@ -20,10 +20,12 @@ pub type Language {
   claim identical(@cues.changes, @changes)
   claim are_groups(@groups, @dictionary.forms.all, @dictionary.forms.all.size)
 
-  // The filter passes every word that a change makes of a form.
+  // The filter passes every word that a change makes of a form, or with endings, any word at all.
   claim every change in @changes {
     every form in @dictionary.forms.all { passes_changed(@openings, change, form) }
   }
+
+  claim @endings.is_empty() or @openings.is_full()
 
 const every_form = 256
 

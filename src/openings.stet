@@ -64,8 +64,23 @@ pub proof fn flags_what_passes(openings: Openings, text: [u8], at: Int, word: [u
 // Passes only the words that `mask` always passes.
 pub fn Openings.empty() -> Openings { Openings { seconds: [0; 32] } }
 
-// Passes every word.
-pub fn Openings.full() -> Openings { Openings { seconds: [0xff; 32] } }
+pub spec fn Openings.is_full(self) -> Bool {
+  every bits in @seconds { bits == 0xff }
+}
+
+pub fn Openings.full() -> Openings {
+  claim result.is_full()
+
+  Openings { seconds: [0xff; 32] }
+}
+
+pub proof fn full_passes(openings: Openings, word: [u8]) {
+  about openings.is_full(), openings.passes(word)
+
+  require openings.is_full()
+
+  claim openings.passes(word)
+}
 
 spec fn keeps(before: Openings, after: Openings) -> Bool {
   opaque

@@ -119,7 +119,10 @@ fn count_new_endings(uses: [Use], verdicts: [Verdict], endings: Size) -> Size {
   if endings == 0 { return 0 }
 
   var is_needed = List.filled(endings, false)
-  for use in uses {
+  for index, use in uses {
+    invariant is_needed.size == endings
+      and every at in 0..endings { is_needed[at] == teaches(uses[..index], verdicts, at) }
+
     if use.entry.kind is :traced and verdicts[use.gloss].ending is some(at) { is_needed[at] = true }
   }
 

@@ -169,7 +169,7 @@ proof fn answers_every_word(
   reader: Reader,
   standings: [Standing],
 ) {
-  require made.is_complete, only_traces_more(made.entries, unclipped)
+  require language.endings.is_empty(), made.is_complete, only_traces_more(made.entries, unclipped)
   require is_sound(unclipped, language, standings)
   require covers_all(unclipped, language, standings, language.changes.size + 1)
   require every form in 0..language.dictionary.forms.all.size {
@@ -203,7 +203,7 @@ proof fn answers_with_forms(
   reader: Reader,
   standings: [Standing],
 ) {
-  require entries.has(key), key.spells(word.bytes), word != ""
+  require language.endings.is_empty(), entries.has(key), key.spells(word.bytes), word != ""
   require is_sound(entries, language, standings), are_standings(standings, language, reader)
   require covers_all(entries, language, standings, language.changes.size + 1)
   claim entries[key].is_for(word, language, reader)
@@ -223,7 +223,7 @@ proof fn has_no_forms(
   language: Language,
   standings: [Standing],
 ) {
-  require not entries.has(key), key.spells(word.bytes), word != ""
+  require language.endings.is_empty(), not entries.has(key), key.spells(word.bytes), word != ""
   require covers_all(entries, language, standings, language.changes.size + 1)
   claim every candidate: Candidate {
     not is_form_of(candidate, word, language.dictionary, language.changes, language.endings)
@@ -237,7 +237,7 @@ spec fn label_of(candidate: Candidate) -> Int {
 }
 
 proof fn forms_are_sources(language: Language, key: Key, word: Text) {
-  require key.spells(word.bytes), word != ""
+  require language.endings.is_empty(), key.spells(word.bytes), word != ""
   claim every candidate: Candidate {
     if is_form_of(candidate, word, language.dictionary, language.changes, language.endings) {
       label_of(candidate) <= language.changes.size

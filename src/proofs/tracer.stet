@@ -290,9 +290,14 @@ proof fn flags_changed(scan: Scan, story: [u8], language: Language, start: Int, 
     }
   } by {
     words.finds_whole_word(scan, story, language.openings, start)
-    (form, change) = (candidate.form.bytes, language.changes[candidate.change else 0])
-    prove word.bytes == change.to.bytes + form[change.from.size..]
-    language.passes_changed_form(candidate.change else 0, form)
+    if candidate.ending is none {
+      (form, change) = (candidate.form.bytes, language.changes[candidate.change else 0])
+      prove word.bytes == change.to.bytes + form[change.from.size..]
+      language.passes_changed_form(candidate.change else 0, form)
+    } else {
+      openings.full_passes(language.openings, word.bytes)
+    }
+
     openings.flags_what_passes(language.openings, story, start, word.bytes)
   }
 }
