@@ -167,12 +167,6 @@ pub fn trace_back(
   }
 
   for at, ending in endings {
-    invariant is_in_table_order(found) and every candidate: Candidate {
-      found.has(candidate)
-        == (is_form_of(candidate, word, dictionary, changes, endings)
-          and row(candidate.ending) < at)
-    }
-
     for index, each in unchanged {
       invariant is_in_table_order(found) and every candidate: Candidate {
         found.has(candidate)
