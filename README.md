@@ -1,8 +1,9 @@
 # darllen, a Welsh reading helper
 
 Welsh words change their first letters in context, so *cath* (cat) may be printed as *gath* or
-*chath*. `darllen` traces each word of a story back to its dictionary forms, writes a glossary for a
-reader, and ranks a library by how much of each story that reader already knows.
+*chath*, and they take endings, as in *cathod* (cats). `darllen` traces each word of a story back to
+its dictionary forms, writes a glossary for a reader, and ranks a library by how much of each story
+that reader already knows.
 
 Build it with `stet build -o tmp/darllen`, and try it on the example group:
 
@@ -33,8 +34,36 @@ Build it with `stet build -o tmp/darllen`, and try it on the example group:
 Name a story or a reader without its folder. `glossary` covers every story if none is named, and
 `--all` adds the words that the reader knows.
 
-Positions are line:column. Every possible form is listed, with a star on the likeliest: changes that
-the word before calls for come first, then the word as it stands, then any other change.
+Positions are line:column. A word may be a form with at most one ending, and then at most one change
+to the result, so *gŵn* may be *ci*. Every way to get it is listed, and those that tie with the
+first have a star. They're ranked by these tests, in turn:
+
+1. A change that the word before calls for comes first.
+2. No ending comes before an ending.
+3. No change comes before a change.
+4. An ending that takes off more letters comes first, so *canodd* is *canu* before *can*.
+
+Ties are listed in the order of the endings, and then of the changes.
+
+A reader knows a way if they know its form and have listed its ending, if it has one. Ann has listed
+`+plural` and not `+past`, so this is her glossary for *Cysgodd y cathod wrth y tanau*:
+
+    == new.txt: 50.0% known (3 of 6 words), 3 to learn
+
+    New words
+      wrth  ×1 at 1:18
+        * wrth: by, near
+      tanau  ×1 at 1:25
+        * tân: fire  [+plural tân>tanau]
+          tan: until  [+plural >au]
+
+    New endings
+      cysgodd  ×1 at 1:1
+        * cysgu: to sleep  [+past u>odd]
+
+Endings have a limit: they know no parts of speech, so some suggestions will be wrong. *Tan* (until)
+has no plural, but it's offered above. A wrong way can be starred too, and so decide whether a word
+counts as known.
 
 A word straight after an apostrophe may be clipped, as in *y ci 'na*. If the word with the apostrophe
 in front is a form, that form comes first and ranks as a word that stands unchanged, and the bare
@@ -48,11 +77,12 @@ That rule has a limit, since the text can't settle whether the apostrophe is a q
 *‘Na,’ meddai hi*, the word still gets both forms, and only counts as known if the reader knows
 both. If the bare word has no forms, or only changed ones, the clipped form alone is starred, so a
 quoted word can count as known because the reader knows the clipped one. A clipped word that's
-neither in the dictionary nor on the reader's list is read as the bare word.
+neither in the dictionary nor on the reader's list is read as the bare word. So is one with an
+ending: *'stafelloedd* isn't traced to *'stafell*.
 
 A word on the reader's list that the dictionary lacks, such as a name, is a form that they know.
-It's traced, ranked and starred like any other. The dictionary's forms are still shown, and in
-*dau dai*, *tai* (houses) comes ahead of *Dai*.
+It takes endings, and is traced, ranked and starred like any other. The dictionary's forms are still
+shown, and in *dau dai*, *tai* (houses) comes ahead of *Dai*.
 
       nghymru (after yng)  ×1 at 1:13
         * Cymru: (on your list)  [nasal c>ngh]
@@ -69,11 +99,15 @@ with `#` is a comment. A file can't be a symbolic link that leads out of the fol
 |-|-|-|
 | `dictionary.txt` | One form on each line, and its meaning. A form may have several lines | `cath \| cat` |
 | `changes.txt` | A name, its changes, and the words that call for them in the next word | `nasal \| c>ngh d>n \| fy yn` |
-| `readers/NAME.txt` | The forms that a reader knows, and any names, separated by spaces or lines | `ci cath Siân` |
+| `endings.txt` | A one-word name and its endings. A name may have several lines, and a group needn't have this file | `plural \| >od en> ci>cŵn` |
+| `readers/NAME.txt` | The forms that a reader knows, any names, and `+name` for the endings of that name, separated by spaces or lines | `ci cath Siân +plural` |
 | `stories/` | One plain text file for each story | |
 
 Either side of a change may be empty: `g>` drops a g, and `>h` adds an h. example/changes.txt has the
-usual Welsh ones. *Mae'r* is two words, `mae` and `'r`, while *mam-gu* is one.
+usual Welsh ones. An ending replaces a form's last letters, or all of them, and either of its sides
+may be empty too. example/endings.txt has the common plural and past endings.
+
+*Mae'r* is two words, `mae` and `'r`, while *mam-gu* is one.
 
 The apostrophes are `'`, `’` and `‘`, and the hyphen is `-`. U+02BC, U+2010 and U+2011 aren't
 apostrophes or hyphens, so *maeʼr* with U+02BC is one word, and *mam-gu* with either of the others is
@@ -83,25 +117,31 @@ two. A word that's hyphenated at a line's end is two words as well.
 
 A story is scanned, a sieve drops its short known words, and the rest are looked up in a table, the
 lexicon. A word is traced back through the changes if it has several forms, has a clipped form or
-is over 15 bytes long. The proofs cover all of those paths, from a story's bytes to a glossary's
-entries. The rules that they go by are in src/scan_rules.stet and src/trace_rules.stet.
+is over 15 bytes long. In a group with endings, every word is traced back. The proofs cover all of
+those paths, from a story's bytes to a glossary's entries. The rules that they go by are in
+src/scan_rules.stet, src/trace_rules.stet and src/forms.stet.
 
-Proved, for every story, dictionary, table of changes and reader:
+Proved, for every story, dictionary, table of changes, table of endings and reader:
 - The SIMD scan finds the same words as rules that go a byte at a time, with the same count, lines
   and columns. It refuses just the text that isn't UTF-8.
 - A word gets exactly the forms that are in the dictionary or on the reader's list and give that
-  word, as they stand or by one change. Straight after an apostrophe, it also gets its clipped form
-  if it has one. The word before never adds a form or rules one out.
-- Forms are in the order that's described above, with ties in the table's order, and the likeliest
+  word by at most one ending and then at most one change, in each way that they do. Straight after
+  an apostrophe, it also gets its clipped form if it has one. The word before never adds a way or
+  rules one out.
+- Ways are in the order that's described above, with ties in the tables' order, and the likeliest
   are just those that tie with the first. The mask of openings never skips a changed word.
-- A word is only left out, or classed as known, if it has forms and the reader knows them all,
-  including any clipped form that it gets. With `--all`, none is left out. Any other word is new,
-  not in the dictionary or probably known, by the rule in NOTES.md.
+- A word is only left out, or classed as known, if it has forms and the reader knows every way to
+  get it, including any clipped form. With `--all`, none is left out. Any other word is new, a new
+  ending, not in the dictionary or probably known, by the rule in NOTES.md.
+- So a word that may need an ending that the reader hasn't listed is never left out, and never
+  counts as known if that way is among the likeliest.
 - Each word that's kept is in one entry, for its spelling and the word before that calls for a
   change, or the apostrophe that may clip it. The entry has its count and places, and is in its
   section in order of first use.
-- The known count is all the words, less those that are new or not in the dictionary. The count to
-  learn has each form once, and each word that the lexicon says has none.
+- The known count is all the words, less those that are new, new endings or not in the dictionary.
+  The count to learn goes by each word's first likeliest way that the reader doesn't know. It has
+  each new form once, each new name of endings once, and each word that the lexicon says has no
+  forms.
 - Given the stories' counts, the order has each story once, and never puts one ahead of a story with
   a larger known share. Ties go as NOTES.md says. A share is rounded down, and is 100.0% only if
   every word was counted as known.
@@ -112,13 +152,15 @@ Where the proofs stop:
   its opening, agrees with the full one, which ignores case and how an accent is stored. That's
   tested for each character up to U+2100, and on generated text.
 - A core remembers answers from one story to the next. They're proved right as long as it's given
-  the same dictionary, table and reader each time. That it is, and that each stage is handed the
+  the same dictionary, tables and reader each time. That it is, and that each stage is handed the
   result of the one before, is only tested.
 - They don't say that a run finishes, or that it never panics.
 
 Only tested:
-- Reading the files, the full spelling of a word, and the line that a listed word is given.
-- Printing: the headings, stars, senses, numbers, the order's table, and which sections are shown.
+- Reading the files, the full spelling of a word or an ending, and the line that a listed word is
+  given.
+- Printing: the headings, stars, senses, the endings and changes beside them, numbers, the order's
+  table, and which sections are shown.
 - Sharing the stories among the cores, so that each is scored and printed once, under its own name.
 - That a word which is traced back and has no forms counts once to learn.
 
@@ -137,3 +179,8 @@ that isn't proved safe.
 
 Stories in other scripts take several times as long, and so does a table of changes that makes more
 than 16 words of each form, since every word is then traced back.
+
+That's so with endings too, and each core remembers every different word that it has traced. With
+100 endings, one story's glossary takes about 0.02 s, and that library takes about 2 s and 370 MB to
+order. If 30% of its words are given one of 25 endings at random, so that far more of them differ,
+it takes about 5 s and 1.1 GB. `python3 slow/library.py FOLDER 15000 0.3` makes that one.
