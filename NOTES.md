@@ -47,9 +47,9 @@ None.
 - A word on the reader's list that the dictionary lacks is written as the list first has it.
 - Ways that tie follow the order of the endings, as the file has them from top to bottom, and then
   that of the changes. All that tie with the first get a star.
-- A reader knows a way if they know its form and have listed its ending, if it has one. A word counts
-  as known if they know all of its starred ways. If they don't know an unstarred one, the glossary
-  still lists the word, under "Probably known".
+- A reader knows a way if they know its form and have listed its ending, if it has one. A word
+  counts as known if they know all of its starred ways. If they don't know an unstarred one, the
+  glossary still lists the word, under "Probably known".
 - A word is in "New words" if a starred form is new, and in "New endings" if the reader lacks only a
   starred ending.
 - A word gets a separate entry for each word before it that calls for one of its changes. Within a
@@ -59,8 +59,8 @@ None.
   new. It also counts each word that has no forms. Each is counted once in a story.
 - Each story is scored by itself, so the order doesn't allow for words learned along the way.
 - Stories with equal shares go by fewest to learn, and then by name. A story with no words goes last.
-- Each form, known word and word in the table's last column has to be a single word. A phrase such as
-  ar ôl is reported as a mistake, since it could never match.
+- Each form, known word and word in the last column of changes.txt has to be a single word. A phrase
+  such as ar ôl is reported as a mistake, since it could never match.
 - Everything in stories/ is a story, unless its name starts with a dot. One that can't be read, or a
   folder there, stops the run. `glossary` will have printed the stories before it.
 - A symbolic link out of its folder is refused, so that a folder from someone else can't get the
