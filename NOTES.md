@@ -2,7 +2,14 @@
 
 ## Open questions about the spec
 
-None.
+Should `glossary --short` leave out a word's other ways? Its ticket asks for "the word's likeliest
+form", but rule 2 below and SPEC.md say that all are shown, and the ticket doesn't lift that. So a
+word with several ways has them all on its one line, likeliest first:
+
+    nant (after fy) = dant: tooth  [nasal d>n] | nant: stream
+
+If you want only the first, rule 2 needs an exception, and ties need a rule: *'na* (that) and *na*
+(no) are equally likely after an apostrophe, and the one that's left out may be the new one.
 
 ## Rules that must always hold
 
@@ -19,6 +26,7 @@ None.
 6. The reading order has every story once, and never puts a story ahead of one that I know more of.
 7. A word that may need an ending that I haven't listed is never missing from my glossary, and never
    counts as known if that way is starred.
+8. The short glossary has the same entries as the full one, in the same sections and the same order.
 
 ## Other rules
 
@@ -54,6 +62,10 @@ None.
   starred ending.
 - A word gets a separate entry for each word before it that calls for one of its changes. Within a
   section, entries are in order of first use.
+- The short glossary has one line for each entry, with no count, places or stars. A word's ways are
+  in the full glossary's order, joined by ` | `. Each has its form once, as the dictionary first has
+  it, then the form's meanings in the dictionary's order, joined by `; `, and then any ending and
+  change. A meaning that a form has twice, as under Mawrth and mawrth, is written once.
 - The known share counts repeats, and is rounded down. "To learn" takes a word's first starred way
   that the reader doesn't know, and counts its form if that's new and its ending's name if that's
   new. It also counts each word that has no forms. Each is counted once in a story.
