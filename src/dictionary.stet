@@ -25,6 +25,21 @@ pub inline fn Dictionary.senses_of(self, form: FormId) -> Str {
   @senses[@ends[form]..@ends[form + 1]]
 }
 
+// Returns the form's senses as one line with no end, such as "Mai: May; that". Rows that differ
+// only in how they write the form give one meaning.
+pub fn Dictionary.joined_senses_of(self, form: FormId) -> Text {
+  var joined = "", meanings = List<Str>()
+  for line in @senses_of(form).lines() {
+    (_, some(meaning)) = line.cut_text(": ") else panic("a sense has a form and a meaning")
+    if meanings.has(meaning) { continue }
+
+    if meanings.is_empty() { joined.add(line) } else { joined.add("; {meaning}") }
+    meanings.push(meaning)
+  }
+
+  joined
+}
+
 // Returns bytes that start with `senses_of(form)` and go on for at least `padding` more, and how
 // many of them are the senses.
 pub inline fn Dictionary.padded_senses_of(self, form: FormId) -> ([u8], Size) {
@@ -122,6 +137,12 @@ test "a form keeps each of its senses once" {
   expect dictionary.forms.count() == 2
   expect (dictionary.forms.at(0), dictionary.senses_of(0)) == ("mai", "Mai: May\nmai: that\n")
   expect (dictionary.forms.at(1), dictionary.senses_of(1)) == ("ci", "ci: dog\n")
+}
+
+test "joined senses have the form once, as it's first written, and each meaning once" {
+  dictionary = parse("Mai | May\nci | dog\nmai | that: see taw\nMAI | May\nmai | a; b")
+  expect dictionary.joined_senses_of(0) == "Mai: May; that: see taw; a; b"
+  expect dictionary.joined_senses_of(1) == "ci: dog"
 }
 
 expect parse("ci | dog\ncath") fails rows.Mistake { line: 2, message: "expected FORM | MEANING" }

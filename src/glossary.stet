@@ -3,7 +3,8 @@ part proofs/glossary
 
 import printf
 import ./cues { no_cue }
-import ./forms { Gloss }
+import ./dictionary { FormId }
+import ./forms { Candidate, Gloss }
 import ./glosses { GlossId }
 import ./language { Language }
 import ./page { Page, Pieces }
@@ -21,11 +22,16 @@ data Link { place: Place, next: u32 = 0 }
 
 data Span { start: Size = 0, end: Size = 0 }
 
-// The lines that follow each gloss's heading. A gloss's span is empty until it's needed.
+// A short glossary has the same entries as a long one, on one line each, with no counts, places or
+// stars.
+pub type Layout = long | short
+
+// What follows each gloss's heading. A gloss's span is empty until it's needed.
 type GlossLines { text: Text = "", spans: List<Span> = [] }
 
 // Writes one glossary after another, for one Tracer and one Study.
 pub type Writer {
+  layout: Layout,
   afters: Pieces,  // By CueId.
   labels: Pieces,  // By an Entry's label.
   gloss_lines: GlossLines = GlossLines {},
@@ -36,24 +42,26 @@ pub type Writer {
   by_standing: List<List<u32>>,
 }
 
-pub fn Writer.new(language: Language) -> Writer {
+pub fn Writer.new(language: Language, layout: Layout) -> Writer {
   cues = language.cues
+  times = if layout is :long { "  ×" } else { "" }
   Writer {
+    layout,
     afters: Pieces(List.filled_by(cues.count(), cue => {
-      if cue == no_cue { "  ×" } else { " (after {cues.spelling(u32(cue))})  ×" }
+      if cue == no_cue { "{times}" } else { " (after {cues.spelling(u32(cue))}){times}" }
     })),
     labels: Pieces(List.filled_by(language.changes.size + 1, label => {
-      line_end(language, Size.of(label - 1))
+      change_note(language, Size.of(label - 1)) + "\n"
     })),
     places: Places(),
     by_standing: List.filled(Standing.all.size, List<u32>()),
   }
 }
 
-// Returns what follows each sense of a form that has had this change.
-fn line_end(language: Language, change: Size?) -> Text {
-  at = change else return "\n"
-  "  [{printf.replace_control_chars(language.changes[at].label())}]\n"
+// Returns what follows the meaning of a form that has had this change.
+fn change_note(language: Language, change: Size?) -> Text {
+  at = change else return ""
+  "  [{printf.replace_control_chars(language.changes[at].label())}]"
 }
 
 // How many listings ahead a form's senses are fetched from memory.
@@ -92,18 +100,27 @@ pub simd fn Writer.write(
         page.put_word(end, use.key)
       }
 
-      end = page.put_count(page.put_piece(end, @afters, use.cue), listing.count)
-      var at = listing.first
-      for _ in 0..listing.count {
-        end = page.put_place(end, @links[at].place)
-        at = @links[at].next
+      end = page.put_piece(end, @afters, use.cue)
+      if @layout is :long {
+        end = page.put_count(end, listing.count)
+        var at = listing.first
+        for _ in 0..listing.count {
+          end = page.put_place(end, @links[at].place)
+          at = @links[at].next
+        }
+
+        end = page.put_line_end(end)
       }
 
-      end = page.put_line_end(end)
       if use.entry.kind is :traced {
-        span = @gloss_lines.span_of(use.gloss, tracer, language)
+        span = @gloss_lines.span_of(use.gloss, tracer, language, @layout)
         end = page.put(end, @gloss_lines.text.bytes[span.start..span.end])
-      } else if use.entry.kind is not :formless {
+      } else if use.entry.kind is :formless {
+        if @layout is :short { end = page.put_line_end(end) }
+      } else if @layout is :short {
+        end = page.put(page.put(end, " = "), language.dictionary.joined_senses_of(use.entry.lesson))
+        end = page.put_piece(end, @labels, use.entry.label)
+      } else {
         (senses, size) = language.dictionary.padded_senses_of(use.entry.lesson)
         end = page.put_senses(end, senses, size, @labels, use.entry.label)
       }
@@ -204,10 +221,20 @@ inline fn Writer.slot_of(self, use: Use, found: [Use], count: ProofOnly<Int>) ->
   at
 }
 
-inline fn GlossLines.span_of(edit self, id: GlossId, tracer: Tracer, language: Language) -> Span {
+inline fn GlossLines.span_of(
+  edit self,
+  id: GlossId,
+  tracer: Tracer,
+  language: Language,
+  layout: Layout,
+) -> Span {
   if @spans[id].end == 0 {
     start = @text.size
-    add_forms(edit @text, tracer.glosses.all[id], language)
+    match layout {
+      :long => add_forms(edit @text, tracer.glosses.all[id], language)
+      :short => add_short_forms(edit @text, tracer.glosses.all[id], language)
+    }
+
     @spans[id] = Span { start, end: @text.size }
   }
 
@@ -218,11 +245,32 @@ inline fn GlossLines.span_of(edit self, id: GlossId, tracer: Tracer, language: L
 fn add_forms(edit out: Text, gloss: Gloss, language: Language) {
   for index, candidate in gloss.forms {
     star = if index < gloss.likeliest { "*" } else { " " }
-    form = language.dictionary.forms.number_of(candidate.form) else panic("a candidate is a form")
-    for sense in language.dictionary.senses_of(form).lines() {
+    for sense in language.dictionary.senses_of(form_of(candidate, language)).lines() {
       out.add("    {star} {sense}")
-      if candidate.ending is some(at) { out.add("  [{language.endings[at].label()}]") }
-      out.add(line_end(language, candidate.change))
+      add_notes(edit out, candidate, language)
+      out.push('\n')
     }
   }
+}
+
+// Adds the rest of a short entry's line. It has every way, likeliest first, since the reader is
+// always shown them all (rule 2 in NOTES.md).
+fn add_short_forms(edit out: Text, gloss: Gloss, language: Language) {
+  for index, candidate in gloss.forms {
+    out.add(if index == 0 { " = " } else { " | " })
+    out.add(language.dictionary.joined_senses_of(form_of(candidate, language)))
+    add_notes(edit out, candidate, language)
+  }
+
+  out.push('\n')
+}
+
+fn form_of(candidate: Candidate, language: Language) -> FormId {
+  language.dictionary.forms.number_of(candidate.form) else panic("a candidate is a form")
+}
+
+// Adds any ending, and then any change.
+fn add_notes(edit out: Text, candidate: Candidate, language: Language) {
+  if candidate.ending is some(at) { out.add("  [{language.endings[at].label()}]") }
+  out.add(change_note(language, candidate.change))
 }

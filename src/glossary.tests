@@ -2,7 +2,7 @@ import ./changes
 import ./dictionary
 import ./reader
 
-fn glossary_of(story: Str, known: Str, with_known: Bool = false) -> Text {
+fn glossary_of(story: Str, known: Str, with_known: Bool = false, layout: Layout = :long) -> Text {
   study = Study(
     dictionary.parse(
       "dant | tooth\nnant | stream\nnant | brook\nTŷ | a\u{1b}house\ny | the\nfy | my"
@@ -15,7 +15,7 @@ fn glossary_of(story: Str, known: Str, with_known: Bool = false) -> Text {
 
   var tracer = Tracer()
   tracer.read(story, study)
-  var writer = Writer(study.language), page = Page()
+  var writer = Writer(study.language, layout), page = Page()
   end = writer.write("", tracer, study, edit page)
   page.up_to(end).utf8_lossy()
 }
@@ -41,6 +41,26 @@ test "a word has an entry for each order of its forms, and every entry shows the
     """
 }
 
+test "a short entry is one line, which has every way, likeliest first" {
+  expect glossary_of("Ŵ, y nant.\nFy nant, y Nant", known: "y fy nant", layout: :short) == """
+
+    New words
+      nant (after fy) = dant: tooth  [nasal d>n] | nant: stream; brook
+
+    Not in the dictionary
+      ŵ
+
+    Probably known
+      nant = nant: stream; brook | dant: tooth  [nasal d>n]
+
+    """
+}
+
+test "a word that's too long for the lexicon stands alone too, if it has no forms" {
+  expect glossary_of("Llanfairpwllgwyngyll ci", known: "", layout: :short)
+    == "\nNot in the dictionary\n  llanfairpwllgwyngyll\n  ci\n"
+}
+
 test "known words are listed only on request" {
   expect glossary_of("y", known: "y") == ""
   expect glossary_of("y", known: "y", with_known: true) == "\nKnown\n  y  ×1 at 1:1\n    * y: the\n"
@@ -48,6 +68,7 @@ test "known words are listed only on request" {
 
 test "a meaning can't send codes to the terminal" {
   expect glossary_of("tŷ", known: "").ends_with("* Tŷ: a\u{fffd}house\n")
+  expect glossary_of("tŷ", known: "", layout: :short).ends_with("  tŷ = Tŷ: a\u{fffd}house\n")
 }
 
 test "a story with thousands of different words lists each once" {

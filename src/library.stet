@@ -67,7 +67,7 @@ pub fn Shelf.put_back_page(edit self, take page: Page) { @pages.push(page) }
 
 fn at_a_desk<R: Owned, E>(study: Study, work: fn(edit Desk) -> R fails E) -> R fails E {
   var desk = Desks.take_desk()
-    else Desk { tracer: Tracer(), scorer: Scorer(), writer: Writer(study.language) }
+    else Desk { tracer: Tracer(), scorer: Scorer(), writer: Writer(study.language, :long) }
   result = work(edit desk)
   Desks.put_back(desk)
   result
