@@ -2,7 +2,7 @@
 import cores
 import io
 import printf
-import ./glossary { Writer }
+import ./glossary { Layout, Writer }
 import ./group
 import ./page { Page }
 import ./score { Score, Scored, Scorer }
@@ -65,9 +65,10 @@ pub fn Shelf.take_page(edit self) -> Page { @pages.pop() else Page() }
 
 pub fn Shelf.put_back_page(edit self, take page: Page) { @pages.push(page) }
 
-fn at_a_desk<R: Owned, E>(study: Study, work: fn(edit Desk) -> R fails E) -> R fails E {
+fn at_a_desk<R: Owned, E>(study: Study, layout: Layout, work: fn(edit Desk) -> R fails E) -> R
+    fails E {
   var desk = Desks.take_desk()
-    else Desk { tracer: Tracer(), scorer: Scorer(), writer: Writer(study.language, :long) }
+    else Desk { tracer: Tracer(), scorer: Scorer(), writer: Writer(study.language, layout) }
   result = work(edit desk)
   Desks.put_back(desk)
   result
@@ -80,7 +81,7 @@ pub fn scores(folder: Path, names: [Text], study: Study) -> List<Scored> {
       names.chunks(stories_per_batch).list(),
       :in_order,
       List<Scored>(),
-      batch => at_a_desk(study, (edit desk) => batch.map(name => {
+      batch => at_a_desk(study, :long, (edit desk) => batch.map(name => {
         Scored { story: name, score: desk.read(folder, name, study) }
       })),
       (edit all, take batch) => all.append(batch),
@@ -94,13 +95,13 @@ pub fn print(text: [u8]) {
   io.write_stdout(text) catch cause { fail OutputLost { cause } }
 }
 
-pub fn print_glossaries(folder: Path, names: [Text], study: Study) {
+pub fn print_glossaries(folder: Path, names: [Text], study: Study, layout: Layout) {
   with Desks = Shelf {} {
     cores.fold(
       List.filled_by(names.size, index => index),
       :in_order,
       (),
-      index => at_a_desk(study, (edit desk) => {
+      index => at_a_desk(study, layout, (edit desk) => {
         summary = desk.read(folder, names[index], study).summary()
         gap = if index == 0 { "" } else { "\n" }
         title = "{gap}== {printf.replace_control_chars(names[index])}: {summary}\n"

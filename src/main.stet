@@ -2,6 +2,7 @@
 import cli
 import io
 import system
+import ./glossary { Layout }
 import ./group
 import ./library { OutputLost }
 import ./order_table
@@ -10,22 +11,25 @@ import ./tracer { Purpose }
 
 // Traces the words of Welsh stories to their dictionary forms. GROUP is a folder that holds
 // dictionary.txt, changes.txt, any endings.txt, readers/READER.txt and stories/.
+// `glossary --short` prints each entry on one line: gath (after y) = cath: cat  [soft c>g]
 type Command =
   | order(group: cli.File, reader: Text)  // list the stories, best known first
   // print a glossary for each story, or just those named
   | glossary(group: cli.File, reader: Text, story: List<Text>, GlossaryOptions)
 
 data GlossaryOptions {
-  all: Bool,  // list known words too
+  all: Bool,    // list known words too
+  short: Bool,  // print each entry on one line, such as: gath (after y) = cath: cat  [soft c>g]
 }
 
 Command is cli.Cli
 GlossaryOptions is cli.Cli
 
-fn print_glossaries(folder: Path, reader_name: Str, chosen: [Text], with_known: Bool) {
-  purpose: Purpose = if with_known { :full_glossary } else { :glossary }
+fn print_glossaries(folder: Path, reader_name: Str, chosen: [Text], options: GlossaryOptions) {
+  purpose: Purpose = if options.all { :full_glossary } else { :glossary }
+  layout: Layout = if options.short { :short } else { :long }
   (study, names) = library.open(folder, reader_name, purpose, chosen)
-  library.print_glossaries(folder, names, study)
+  library.print_glossaries(folder, names, study, layout)
 }
 
 fn print_order(folder: Path, reader_name: Str) {
@@ -43,7 +47,7 @@ fn run(command: Command) {
   match command {
     :order(folder, reader) => print_order(folder.path(), reader)
     :glossary(folder, reader, stories, options) =>
-      print_glossaries(folder.path(), reader, stories, options.all)
+      print_glossaries(folder.path(), reader, stories, options)
   }
 }
 

@@ -450,6 +450,184 @@ test "a listed word takes endings, and a clipped form doesn't" with scenarios {
   })
 }
 
+const few_to_print = """
+  y | the
+  mae | is
+  yn | in
+  yn | (before a verb)
+  cath | cat
+  cysgu | to sleep
+  wrth | by, near
+  tân | fire
+  yng | in
+  byw | to live
+  'ma | this, here
+  Mawrth | March
+  mawrth | Tuesday
+  ci | dog
+
+  """
+
+// Runs `scene` on a group with those words, in which `story` is a.txt and the only one.
+fn with_story_to_print(story: Str, scene: fn()) {
+  scenarios.run(main, autostart: false, () => {
+    write_file("g/dictionary.txt", few_to_print)
+    write_file("g/changes.txt", "soft | c>g t>d m>f | y\nnasal | c>ngh | yng\n")
+    write_file("g/endings.txt", "plural | >od ci>cŵn\npast | u>odd\n")
+    write_file("g/readers/r.txt", "y mae cysgu Cymru +plural\n")
+    write_file("g/stories/a.txt", story)
+    scene()
+  })
+}
+
+test "--short puts each of the full glossary's entries on one line" with scenarios {
+  with_story_to_print("Cysgodd y gath wrth y tân, meddai.\n", () => {
+    expect run_command("glossary g r --short") == CommandResult {
+      stdout: """
+        == a.txt: 28.5% known (2 of 7 words), 5 to learn
+
+        New words
+          gath (after y) = cath: cat  [soft c>g]
+          wrth = wrth: by, near
+          tân = tân: fire
+
+        New endings
+          cysgodd = cysgu: to sleep  [+past u>odd]
+
+        Not in the dictionary
+          meddai
+
+        """,
+    }
+
+    expect run_command("glossary g r") == CommandResult {
+      stdout: """
+        == a.txt: 28.5% known (2 of 7 words), 5 to learn
+
+        New words
+          gath (after y)  ×1 at 1:11
+            * cath: cat  [soft c>g]
+          wrth  ×1 at 1:16
+            * wrth: by, near
+          tân  ×1 at 1:23
+            * tân: fire
+
+        New endings
+          cysgodd  ×1 at 1:1
+            * cysgu: to sleep  [+past u>odd]
+
+        Not in the dictionary
+          meddai  ×1 at 1:28
+
+        """,
+    }
+  })
+}
+
+test "a short entry joins its form's meanings, and has any ending and change" with scenarios {
+  with_story_to_print("Mae y gath yn cysgu.\nGath, gath! Cathod, gŵn.\nMawrth.\n", () => {
+    expect run_command("glossary g r --short") == CommandResult {
+      stdout: """
+        == a.txt: 30.0% known (3 of 10 words), 4 to learn
+
+        New words
+          gath (after y) = cath: cat  [soft c>g]
+          yn = yn: in; (before a verb)
+          gath = cath: cat  [soft c>g]
+          cathod = cath: cat  [+plural >od]
+          gŵn = ci: dog  [+plural ci>cŵn]  [soft c>g]
+          mawrth = Mawrth: March; Tuesday
+
+        """,
+    }
+  })
+}
+
+test "--short works with --all, clipped words and listed names" with scenarios {
+  with_story_to_print("Mae y ci 'ma yn byw yng Nghymru.\n", () => {
+    expect run_command("glossary g r --short --all") == CommandResult {
+      stdout: """
+        == a.txt: 37.5% known (3 of 8 words), 5 to learn
+
+        New words
+          ci = ci: dog
+          ma (after ') = 'ma: this, here
+          yn = yn: in; (before a verb)
+          byw = byw: to live
+          yng = yng: in
+
+        Known
+          mae = mae: is
+          y = y: the
+          nghymru (after yng) = Cymru: (on your list)  [nasal c>ngh]
+
+        """,
+    }
+  })
+}
+
+test "--short covers every story, or just those named" with scenarios {
+  with_story_to_print("Mae y gath.\n", () => {
+    write_file("g/stories/b.txt", "Mae.\n")
+    write_file("g/stories/c.txt", "123\n")
+    expect run_command("glossary g r --short") == CommandResult {
+      stdout: """
+        == a.txt: 66.6% known (2 of 3 words), 1 to learn
+
+        New words
+          gath (after y) = cath: cat  [soft c>g]
+
+        == b.txt: 100.0% known (1 of 1 word), 0 to learn
+
+        == c.txt: 0.0% known (0 of 0 words), 0 to learn
+
+        """,
+    }
+
+    write_file("g/stories/b.txt", "Mae y ci.\n")
+    expect run_command("glossary g r b.txt --short") == CommandResult {
+      stdout: """
+        == b.txt: 66.6% known (2 of 3 words), 1 to learn
+
+        New words
+          ci = ci: dog
+
+        """,
+    }
+  })
+}
+
+test "a short entry keeps a way that ties for likeliest, which may be the new one" with scenarios {
+  with_group(() => {
+    write_welsh(few_clipped, "'na\n", "‘Na!’\n")
+    expect run_command("glossary g ann a.txt --short") == CommandResult {
+      stdout: """
+        == a.txt: 0.0% known (0 of 1 word), 1 to learn
+
+        New words
+          na (after ') = 'na: that, there | na: no
+
+        """,
+    }
+  })
+}
+
+test "order refuses --short" with scenarios {
+  with_story_to_print("Mae y gath.\n", () => {
+    result = run_command("order g r --short")
+    expect result.exit_code == 2 and result.stdout == ""
+    expect result.stderr.contains("unknown option") and result.stderr.contains("--short")
+  })
+}
+
+test "the help describes --short, with an example" with scenarios {
+  command = each("--help", "glossary --help")
+  with_group(() => {
+    help = run_command(command).stdout
+    expect help.contains("--short") and help.contains("gath (after y) = cath: cat  [soft c>g]")
+  })
+}
+
 fn refusal(exit_code: u8, message: Str) -> CommandResult {
   CommandResult { exit_code, stderr: "darllen: {message}\n" }
 }
