@@ -1,5 +1,6 @@
 // These tests run the real main on a simulated machine.
 import sim
+import unicode
 import server/scenarios { CommandResult, run_command, start_command, write_file }
 import ./model { Group, Rule, Suffix }
 
@@ -875,8 +876,10 @@ fn any_group(has_endings: Bool) -> Group {
     Suffix { name: sim.one_of(ending_names), from, to }
   })
 
+  chosen = some_of(forms)
   Group {
-    forms: some_of(forms),
+    forms: chosen,
+    doubled: chosen.filter(_ => Sim.below(3) == 0),
     known_suffixes: ending_names.filter(
       name => suffixes.any(each => each.name == name) and Sim.below(2) == 0
     ),
@@ -892,7 +895,9 @@ fn any_story() -> Text {
 }
 
 fn write_group(made: Group, stories: [Text]) {
-  write_file("g/dictionary.txt", made.forms.map(form => "{form} | meaning").join("\n"))
+  first_rows = made.forms.map(form => "{form} | meaning")
+  second_rows = made.doubled.map(form => "{unicode.upper(form)} | another")
+  write_file("g/dictionary.txt", (first_rows + second_rows).join("\n"))
   lines = made.rules.map(rule => "{rule.name} | {rule.from}>{rule.to} | {rule.cues.join(" ")}")
   write_file("g/changes.txt", lines.join("\n"))
   suffix_lines = made.suffixes.map(suffix => "{suffix.name} | {suffix.from}>{suffix.to}")
@@ -906,11 +911,17 @@ fn write_group(made: Group, stories: [Text]) {
 
 test "glossaries match the model" (with_known: Bool, _seed: u32) with scenarios {
   (made, first, second) = (any_group(has_endings: each(false, true)), any_story(), any_story())
-  expected = made.glossary("0", first, with_known) + "\n" + made.glossary("1", second, with_known)
   scenarios.run(main, autostart: false, () => {
     write_group(made, [first, second])
-    expect run_command("glossary g ann {if with_known { "--all" } else { "" }}")
-      == CommandResult { stdout: expected }
+    for (option, is_short) in [("", false), ("--short", true)] {
+      expected = [
+        made.glossary("0", first, with_known, is_short),
+        made.glossary("1", second, with_known, is_short),
+      ]
+
+      expect run_command("glossary g ann {option} {if with_known { "--all" } else { "" }}")
+        == CommandResult { stdout: expected.join("\n") }
+    }
   })
 }
 
@@ -994,9 +1005,12 @@ test "a library that's shared among the cores matches the model" with scenarios 
   expect_model_order(made, stories)
   names = List.filled_by(stories.size, at => ("{at}", at)).sorted()
   expected = names.map(((name, at)) => made.glossary(name, stories[at], with_known: false))
+  short =
+    names.map(((name, at)) => made.glossary(name, stories[at], with_known: false, is_short: true))
   scenarios.run(main, autostart: false, () => {
     write_group(made, stories)
     expect run_command("glossary g ann") == CommandResult { stdout: expected.join("\n") }
+    expect run_command("glossary g ann --short") == CommandResult { stdout: short.join("\n") }
   })
 }
 

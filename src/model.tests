@@ -15,6 +15,7 @@ pub data Group {
   known: List<Text>,
   suffixes: List<Suffix> = [],
   known_suffixes: List<Text> = [],  // Their names.
+  doubled: List<Text> = [],         // Forms that have a second row in the dictionary, in capitals.
 }
 
 data Reading { form: Text, suffix: Suffix? = none, rule: Rule? = none, is_called: Bool = false }
@@ -139,8 +140,25 @@ pub fn Counts.percent(self) -> Text {
   "{tenths / 10}.{tenths % 10}%"
 }
 
-// Every meaning in the dictionary is "meaning".
-pub fn Group.glossary(self, name: Str, story: Str, with_known: Bool) -> Text {
+// Returns the form as each of its rows writes it, and that row's meaning.
+fn Group.senses(self, form: Text) -> List<(Text, Text)> {
+  if not @forms.has(form) { return [(form, "(on your list)")] }
+  if not @doubled.has(form) { return [(form, "meaning")] }
+  [(form, "meaning"), (unicode.upper(form), "another")]
+}
+
+fn Group.short_way(self, reading: Reading) -> Text {
+  senses = @senses(reading.form)
+  "{senses[0].0}: {senses.map(sense => sense.1).join("; ")}{reading.note()}"
+}
+
+pub fn Group.glossary(
+  self,
+  name: Str,
+  story: Str,
+  with_known: Bool,
+  is_short: Bool = false,
+) -> Text {
   counts = @counts(story)
   noun = if counts.words == 1 { "word" } else { "words" }
   var out = "== {name}: {counts.percent()} known ({counts.known} of {counts.words} {noun}), "
@@ -156,13 +174,20 @@ pub fn Group.glossary(self, name: Str, story: Str, with_known: Bool) -> Text {
 
     if not listed.is_empty() { out.add("\n{section}\n") }
     for entry in listed {
-      places = all.filter(each => each.0 == entry).map(each => "{each.1.line}:{each.1.column}")
       after = if entry.cue is some(cue) { " (after {cue})" } else { "" }
+      if is_short {
+        ways = entry.readings.map(reading => @short_way(reading)).join(" | ")
+        out.add("  {entry.word}{after}{if ways.is_empty() { "" } else { " = " }}{ways}\n")
+        continue
+      }
+
+      places = all.filter(each => each.0 == entry).map(each => "{each.1.line}:{each.1.column}")
       out.add("  {entry.word}{after}  ×{places.size} at {places.join(" ")}\n")
       for reading in entry.readings {
         star = if entry.is_likeliest(reading) { "*" } else { " " }
-        meaning = if @forms.has(reading.form) { "meaning" } else { "(on your list)" }
-        out.add("    {star} {reading.form}: {meaning}{reading.note()}\n")
+        for (written, meaning) in @senses(reading.form) {
+          out.add("    {star} {written}: {meaning}{reading.note()}\n")
+        }
       }
     }
   }

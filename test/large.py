@@ -98,6 +98,20 @@ def check_one_long_line(stories, clipped):
     assert after_apostrophe and "(on your list)  [soft" in output
 
 
+def check_short():
+    """The short glossary has the full one's titles, headings and entries, and all of their ways."""
+
+    def shorten(entry):
+        ways = " | ".join(line[6:] for line in entry[2].splitlines())
+        return f"{entry[1]} = {ways}\n" if ways else f"{entry[1]}\n"
+
+    for options in [[], ["--all"]]:
+        full = run("glossary", "group", "ann", *options)
+        expected = re.sub(r"^(  \S.*)  ×.*\n((?:    .*\n)*)", shorten, full, flags=re.MULTILINE)
+        assert run("glossary", "group", "ann", "--short", *options) == expected
+        assert " | " in expected
+
+
 def check_endings():
     """Adds 100 endings, and a story in which each of 50,000 forms has one, and every third a change."""
     table = [(old, new + last) for old in ["", "a", "e", "ŵ"] for new in "aeiou" for last in "dlnst"]
@@ -136,4 +150,6 @@ assert len(re.findall("^== ", run("glossary", "group", "ann"), re.MULTILINE)) ==
 for each in ["order", "glossary"]:
     assert run(each, "group", "ann") == run(each, "group", "ann", cores=1)
 check_one_long_line(library, clipped_words)
+check_short()
 check_endings()
+check_short()
