@@ -34,6 +34,26 @@ Build it with `stet build -o tmp/darllen`, and try it on the example group:
 Name a story or a reader without its folder. `glossary` covers every story if none is named, and
 `--all` adds the words that the reader knows.
 
+For a glossary on paper, `--short` prints the same entries on one line each, with no counts, places
+or stars. It works with `--all` too.
+
+    $ tmp/darllen glossary example ann fy-nant.txt --short
+    == fy-nant.txt: 66.6% known (10 of 15 words), 5 to learn
+
+    New words
+      nant (after fy) = dant: tooth  [nasal d>n] | nant: stream
+      brifo = brifo: to hurt
+      at = at: to, towards
+      deintydd = deintydd: dentist
+      wrth = wrth: by, near
+
+    Probably known
+      nant = nant: stream | dant: tooth  [nasal d>n]
+
+A form with several meanings is written once, as in `yn = yn: in; (before a verb)`. If there are
+several ways to get a word, the likeliest comes first, and the others follow, each after a `|`. A
+word that's not in the dictionary stands alone on its line.
+
 Positions are line:column. A word may be a form with at most one ending, and then at most one change
 to the result, so *gŵn* may be *ci*. Every way to get it is listed, and those that tie with the
 first have a star. They're ranked by these tests, in turn:
@@ -160,12 +180,14 @@ Only tested:
 - Reading the files, the full spelling of a word or an ending, and the line that a listed word is
   given.
 - Printing: the headings, stars, senses, the endings and changes beside them, numbers, the order's
-  table, and which sections are shown.
+  table, and which sections are shown. That includes the lines of `--short`, and that it prints the
+  same entries as the full glossary.
 - Sharing the stories among the cores, so that each is scored and printed once, under its own name.
 - That a word which is traced back and has no forms counts once to learn.
 
 For those, both commands are compared with a slow model on generated groups and on large ones, and
-the built program's counts and positions with a regular expression's on a million words.
+the built program's counts and positions with a regular expression's on a million words. The short
+glossary of those words is compared with the full one.
 
 Checked at run time: that no spelling from the group's files has a zero byte, and any index or sum
 that isn't proved safe.
@@ -174,7 +196,7 @@ that isn't proved safe.
 
 `darllen` uses every core, or as many as `STET_CORES` says. On four, a library of 30 million words
 (181 MB) with a 50,000-form dictionary takes about 0.25 s and 28 MB to order, and about 0.6 s and
-35 MB to write every glossary (513 MB, not counting the time to store it).
+35 MB to write every glossary (513 MB, not counting the time to store it), or 1 s with `--short`.
 `slow/time.sh FOLDER tmp/darllen` makes such a library and times both commands.
 
 Stories in other scripts take several times as long, and so does a table of changes that makes more

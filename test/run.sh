@@ -36,6 +36,22 @@ diff - out <<'END'
 3  47.7%     44        21  mam-gu.txt
 END
 
+# README.md shows this short glossary.
+expect_exit 0 "$PROGRAM" glossary "$(dirname "$0")/../example" ann fy-nant.txt --short
+diff - out <<'END'
+== fy-nant.txt: 66.6% known (10 of 15 words), 5 to learn
+
+New words
+  nant (after fy) = dant: tooth  [nasal d>n] | nant: stream
+  brifo = brifo: to hurt
+  at = at: to, towards
+  deintydd = deintydd: dentist
+  wrth = wrth: by, near
+
+Probably known
+  nant = nant: stream | dant: tooth  [nasal d>n]
+END
+
 # README.md shows this glossary of the example's endings.
 cp -R "$(dirname "$0")/../example" example
 echo 'Cysgodd y cathod wrth y tanau.' > example/stories/new.txt
