@@ -135,55 +135,54 @@ two. A word that's hyphenated at a line's end is two words as well.
 
 ## What's proved, and what's tested
 
-A story is scanned, a sieve drops its short known words, and the rest are looked up in a table, the
-lexicon. A word is traced back through the changes if it has several forms, has a clipped form or
-is over 15 bytes long. In a group with endings, every word is traced back. The proofs cover all of
-those paths, from a story's bytes to a glossary's entries. The rules that they go by are in
+The proofs go from a story's bytes to a glossary's entries. The rules that they go by are in
 src/scan_rules.stet, src/trace_rules.stet and src/forms.stet.
 
 Proved, for every story, dictionary, table of changes, table of endings and reader:
-- The SIMD scan finds the same words as rules that go a byte at a time, with the same count, lines
-  and columns. It refuses just the text that isn't UTF-8.
-- A word gets exactly the forms that are in the dictionary or on the reader's list and give that
-  word by at most one ending and then at most one change, in each way that they do. Straight after
-  an apostrophe, it also gets its clipped form if it has one. The word before never adds a way or
-  rules one out.
-- Ways are in the order that's described above, with ties in the tables' order, and the likeliest
-  are just those that tie with the first. The mask of openings never skips a changed word.
-- A word is only left out, or classed as known, if it has forms and the reader knows every way to
-  get it, including any clipped form. With `--all`, none is left out. Any other word is new, a new
-  ending, not in the dictionary or probably known, by the rule in NOTES.md.
-- So a word that may need an ending that the reader hasn't listed is never left out, and never
-  counts as known if that way is among the likeliest.
-- Each word that's kept is in one entry, for its spelling and the word before that calls for a
-  change, or the apostrophe that may clip it. The entry has its count and places, and is in its
-  section in order of first use.
-- The known count is all the words, less those that are new, new endings or not in the dictionary.
-  The count to learn goes by each word's first likeliest way that the reader doesn't know. It has
-  each new form once, each new name of endings once, and each word that the lexicon says has no
-  forms.
+- The SIMD scan finds the same words as a plain scan, with the same count, lines and columns. It
+  refuses a story only if it isn't UTF-8, and always refuses one that isn't.
+- A word gets every way to make it from a form in the dictionary or on the reader's list, by at most
+  one ending and then at most one change. Straight after an apostrophe, it also gets its clipped
+  form if it has one. It gets no other ways, and the word before never adds one or rules one out.
+- A word's ways are in the order that's described above, with ties in the tables' order. The
+  likeliest, which get the stars, are just those that tie with the first.
+- A word is only left out of a glossary, or put under "Known", if it has at least one way and the
+  reader knows them all. With `--all`, none is left out. Any other word is under "New words", "New
+  endings", "Not in the dictionary" or "Probably known", by the rules in NOTES.md.
+- So if one of a word's ways has an ending that the reader hasn't listed, the word is never left
+  out. If that way is among the likeliest, the word doesn't count as known.
+- Each word that isn't left out is in exactly one entry. It has a separate entry after each word
+  that calls for one of its changes, and after an apostrophe that may clip it. An entry has the
+  right count and places, and a section's entries are in order of first use.
+- The known count is all of a story's words, less those under "New words", "New endings" and "Not in
+  the dictionary". So "Probably known" words count as known.
+- The count to learn takes the first of each word's likeliest ways that the reader doesn't know. It
+  counts each new form once, and each new name of endings once. Each word under "Not in the
+  dictionary" counts once too, but that's only partly proved. In a group with endings, it's only
+  tested.
 - Given the stories' counts, the order has each story once, and never puts one ahead of a story with
   a larger known share. Ties go as NOTES.md says. A share is rounded down, and is 100.0% only if
   every word was counted as known.
 
 Where the proofs stop:
-- They start once the group's files have been parsed, and end before anything is printed.
-- What they say of a word's forms and class supposes that the scan's quick spelling of it, and of
-  its opening, agrees with the full one, which ignores case and how an accent is stored. That's
-  tested for each character up to U+2100, and on generated text.
-- A core remembers answers from one story to the next. They're proved right as long as it's given
-  the same dictionary, tables and reader each time. That it is, and that each stage is handed the
-  result of the one before, is only tested.
+- They only know the group's files, and not Welsh. A word that the dictionary lacks can look like a
+  known one with an ending or a change, and then it counts as known and is left out. In the example,
+  Ann's glossary leaves out *Iau* (Thursday) as a plural of *i*, and *hyn* (this) as *yn* with an h.
+- They start once the group's files have been read, and end before anything is printed.
 - They don't say that a run finishes, or that it never panics.
 
 Only tested:
-- Reading the files, the full spelling of a word or an ending, and the line that a listed word is
-  given.
-- Printing: the headings, stars, senses, the endings and changes beside them, numbers, the order's
+- Reading the group's files, and keeping each form with its own meanings.
+- That case, the shape of an apostrophe and the way that an accent is stored make no difference. The
+  program has a quick way and a full way to ignore them, and what's proved of a word's ways and
+  section supposes that the two agree. They're compared for each character up to U+2100, and on
+  generated text.
+- Passing each step's result to the next, and using the same dictionary, tables and reader for the
+  whole run. Answers that are remembered from one story to the next are proved right if that holds.
+- Sharing the stories among the cores, so that each is scored and printed once, under its own name.
+- Printing: the headings, stars, meanings, the endings and changes beside them, numbers, the order's
   table, and which sections are shown. That includes the lines of `--short`, and that it prints the
   same entries as the full glossary.
-- Sharing the stories among the cores, so that each is scored and printed once, under its own name.
-- That a word which is traced back and has no forms counts once to learn.
 
 For those, both commands are compared with a slow model on generated groups and on large ones, and
 the built program's counts and positions with a regular expression's on a million words. The short
@@ -199,8 +198,8 @@ that isn't proved safe.
 35 MB to write every glossary (513 MB, not counting the time to store it), or 1 s with `--short`.
 `slow/time.sh FOLDER tmp/darllen` makes such a library and times both commands.
 
-Stories in other scripts take several times as long, and so does a table of changes that makes more
-than 16 words of each form, since every word is then traced back.
+Stories in other scripts take several times as long. So does a table of changes that makes more than
+16 words of each form, since every word is then traced back, where most are usually just looked up.
 
 That's so with endings too, and each core remembers every different word that it has traced. With
 100 endings, one story's glossary takes about 0.02 s, and that library takes about 2 s and 370 MB to
