@@ -62,3 +62,58 @@ These follow the rules as they're written, but could hurt a reader.
    is accepted, and its meaning is printed as `near | prep`. A tab in a meaning is printed as U+FFFD.
 6. **`--short` prints every way, where its ticket asks for the likeliest.** That's the open question
    in NOTES.md. It agrees with SPEC.md, so I haven't counted it as a bug.
+
+## 2027-01-07, of 5dffc57
+
+One bug, which is slowness with a long table of endings. I found no new wrong answer and no panic.
+The code is as the review above saw it, and its two bugs are still there.
+
+### What I tried
+
+- A new model in Python on 800 generated groups that stress size: up to 1,500 forms in an unsorted
+  dictionary, 200 changes, 1,500 words before, 90 endings and 70 stories, on 1, 3 and 16 cores. They
+  had words on each side of 8 and 16 bytes, whole-word endings, and letters of three and four bytes.
+  Both commands matched every time, with and without `--all` and `--short`.
+- Every letter and mark of Unicode 14, in a dictionary and in a story, with and without a change.
+  The glossary matched the model, which lowers a letter at a time and so shares the bug with ς.
+- No-break and other spaces after a word before, invisible characters in meanings, and stories in
+  UTF-16, in RTF and with ligatures.
+- stories/ and readers/ as links, a name that isn't UTF-8, empty files, each table's rows twice
+  over, and one group inside another.
+- The large library with 100 to 10,100 endings.
+
+### Bugs
+
+**1. With a long table of endings, ordering the large library takes minutes.** An irregular plural
+needs an ending of its own, as `ci>cŵn` has in the example, so a dictionary of 50,000 forms can call
+for thousands. This gives one to 10,000 of the forms:
+
+    python3 slow/library.py big 15000 0.3
+    awk '$1 ~ /^[a-z]+$/ && ++n % 4 == 0 && ++k <= 10000 {print "au | " $1 ">" $1 "edd"}' \
+      big/dictionary.txt >> big/endings.txt
+    darllen order big ann
+
+- Right answer: the order in seconds. It takes 7 s here without the added rows, and each of those
+  fits about one form. The ticket for endings asked for "seconds, not minutes", though it only named
+  100 endings. No file gives a limit on their number.
+- What it did: it took 125 s on four cores. With 1,000 such rows it took 26 s, and with 5,000, 75 s.
+  With the 10,000, a library of 1,000 stories took 16 s, and one story's glossary only 0.1 s.
+
+### For the owner to decide
+
+These follow the rules as they're written, but could hurt a reader. They all use the example group.
+
+1. **A clipped word never calls for its change after a space.** Add `'y | my` to the dictionary and
+   `nasal | d>n | 'y` to the changes. The row is accepted, but in *Mae 'y nant* (my tooth), Ann gets
+   the star on *nant* (stream), and the word counts as known. *Mae'y nant* stars *dant*. Should the
+   clipped form count as the word before, when the table lists it?
+2. **A word after *f'* or *d'* gets no meaning.** *f'ardd* (my garden) and *d'afal* (your apple) give
+   *f*, *'ardd*, *d* and *'afal* under "Not in the dictionary", though *gardd* and *afal* are in it.
+   Should a word such as *'afal*, which has no forms, be read as the bare word?
+3. **A clipped word with an ending gets none either.** If Ann lists *'stafell* and `+plural`,
+   *'stafelloedd* is under "Not in the dictionary". README.md gives this limit.
+4. **A story that isn't plain UTF-8 text can be scored with no warning.** An RTF file is ranked with
+   *rtf* and *ansi* as words, and its *tân* as *t*, *e* and *n*. *Mae hi yn y cae.* in UTF-16 with no
+   byte-order mark is 11 words of one letter, and "54.5% known". Should such files be refused?
+5. **A ligature hides a word.** Text from a PDF can have one for *ff*, which is common in Welsh.
+   *Hoffi* with U+FB03 is under "Not in the dictionary" for Ann, who knows it.
