@@ -629,6 +629,65 @@ test "the help describes --short, with an example" with scenarios {
   })
 }
 
+// Runs `scene` on a group with the commonest changes, in which `story` is a.txt and the only one.
+fn with_usual_changes(dictionary_rows: Str, known: Str, story: Str, scene: fn()) {
+  scenarios.run(main, autostart: false, () => {
+    write_file("g/dictionary.txt", dictionary_rows)
+    write_file(
+      "g/changes.txt",
+      "soft | c>g t>d b>f m>f g> | y dy i\naspirate | c>ch t>th | a ei\nprefix | >h | ei\n",
+    )
+    write_file("g/readers/r.txt", known)
+    write_file("g/stories/a.txt", story)
+    scene()
+  })
+}
+
+const few_short = "mae | is\nyn | in\ni | to\nci | dog\na | and\ncath | cat\ny | the\n"
+
+test "a known word is listed if nothing calls for its change, and still counts as known"
+    with scenarios {
+  with_usual_changes(few_short, "mae yn i ci a cath y\n", "Mae hyn i chi.\nCath a chi.\n", () => {
+    expect run_command("glossary g r") == CommandResult {
+      stdout: """
+        == a.txt: 100.0% known (7 of 7 words), 0 to learn
+
+        Probably known
+          hyn  ×1 at 1:5
+            * yn: in  [prefix >h]
+          chi  ×1 at 1:11
+            * ci: dog  [aspirate c>ch]
+
+        """,
+    }
+  })
+}
+
+test "a listed ending doesn't bring a word back, and a change that isn't called for does"
+    with scenarios {
+  story = "Cathod, y gathod, gathod. I Gymru. Gymru!\n"
+  with_usual_changes(few_short, "mae yn i ci a cath y Cymru +plural\n", story, () => {
+    write_file("g/endings.txt", "plural | >od\n")
+    expect run_command("glossary g r --all --short") == CommandResult {
+      stdout: """
+        == a.txt: 100.0% known (7 of 7 words), 0 to learn
+
+        Probably known
+          gathod = cath: cat  [+plural >od]  [soft c>g]
+          gymru = Cymru: (on your list)  [soft c>g]
+
+        Known
+          cathod = cath: cat  [+plural >od]
+          y = y: the
+          gathod (after y) = cath: cat  [+plural >od]  [soft c>g]
+          i = i: to
+          gymru (after i) = Cymru: (on your list)  [soft c>g]
+
+        """,
+    }
+  })
+}
+
 fn refusal(exit_code: u8, message: Str) -> CommandResult {
   CommandResult { exit_code, stderr: "darllen: {message}\n" }
 }
