@@ -984,6 +984,25 @@ test "glossaries match the model" (with_known: Bool, _seed: u32) with scenarios 
   })
 }
 
+// This goes by the printed entries alone, and not by the model.
+test "no entry is left out if its first way has a change and it has no word before" (_seed: u32)
+    with scenarios {
+  (made, story) = (any_group(has_endings: each(false, true)), any_story())
+  scenarios.run(main, autostart: false, () => {
+    // A reader who knows everything has the most to lose.
+    names = made.suffixes.map(suffix => suffix.name)
+    write_group(Group { ..made, known: made.forms, known_suffixes: names }, [story])
+    (all, shown) =
+      (run_command("glossary g ann --short --all"), run_command("glossary g ann --short"))
+    expect all.exit_code == 0
+    for line in all.stdout.lines() {
+      if line.cut('|').0.contains("[change ") and not line.contains("(after ") {
+        expect shown.stdout.lines().has(line)
+      }
+    }
+  })
+}
+
 // Two letters for each number below 676. They sort as the numbers do.
 fn letters_for(number: Size) -> Text {
   Text.from_chars([Char(u8(97 + number / 26)), Char(u8(97 + number % 26))])

@@ -124,6 +124,10 @@ fn Group.section(self, entry: Entry) -> Text {
   }
 
   if not @to_learn(entry).is_empty() { return "New endings" }
+  if entry.readings[0].rule is not none and not entry.readings[0].is_called {
+    return "Probably known"
+  }
+
   if entry.readings.all(each => @lacks(each).is_empty()) { "Known" } else { "Probably known" }
 }
 
