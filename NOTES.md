@@ -22,11 +22,14 @@ If you want only the first, rule 2 needs an exception, and ties need a rule: *'n
 3. A form whose change is called for by the word before comes ahead of one whose change isn't.
 4. Words are found, counted and placed just as a plain scan, a letter at a time, would do it,
    accented letters included.
-5. No word that may be new to me is missing from a story's glossary, clipped words included.
+5. No word that may be new to me is missing from a story's glossary, clipped words included. The
+   limit is a word that the dictionary lacks, and that looks like one I know with an ending that I've
+   listed or a change that's called for. So *Iau* can be lost as a plural of *i*, and *chi* after *a*.
 6. The reading order has every story once, and never puts a story ahead of one that I know more of.
 7. A word that may need an ending that I haven't listed is never missing from my glossary, and never
    counts as known if that way is starred.
 8. The short glossary has the same entries as the full one, in the same sections and the same order.
+9. A word is never left out if its first way needs a change that the word before doesn't call for.
 
 ## Other rules
 
@@ -56,8 +59,9 @@ If you want only the first, rule 2 needs an exception, and ties need a rule: *'n
 - Ways that tie follow the order of the endings, as the file has them from top to bottom, and then
   that of the changes. All that tie with the first get a star.
 - A reader knows a way if they know its form and have listed its ending, if it has one. A word
-  counts as known if they know all of its starred ways. If they don't know an unstarred one, the
-  glossary still lists the word, under "Probably known".
+  counts as known if they know all of its starred ways. If they don't know an unstarred one, or the
+  first needs a change that isn't called for, the glossary still lists the word, under "Probably
+  known".
 - A word is in "New words" if a starred form is new, and in "New endings" if the reader lacks only a
   starred ending.
 - A word gets a separate entry for each word before it that calls for one of its changes. Within a

@@ -81,7 +81,13 @@ A reader knows a way if they know its form and have listed its ending, if it has
       cysgodd  ×1 at 1:1
         * cysgu: to sleep  [+past u>odd]
 
-Endings have a limit: they know no parts of speech, so some suggestions will be wrong. *Tan* (until)
+A word that the reader seems to know is still listed, under "Probably known", if its first way needs
+a change that the word before doesn't call for. It may be a new word that the dictionary lacks, as
+*chi* (you) looks like *ci* (dog). So *chi* is listed after *i*, and left out after *a*. It counts as
+known either way. A listed ending doesn't bring a word back, or every plural would be listed, so Ann
+can lose *Iau* (Thursday) as a plural of *i*.
+
+Endings have another limit: they know no parts of speech, so some suggestions will be wrong. *Tan* (until)
 has no plural, but it's offered above. A wrong way can be starred too, and so decide whether a word
 counts as known.
 
@@ -146,9 +152,10 @@ Proved, for every story, dictionary, table of changes, table of endings and read
   form if it has one. It gets no other ways, and the word before never adds one or rules one out.
 - A word's ways are in the order that's described above, with ties in the tables' order. The
   likeliest, which get the stars, are just those that tie with the first.
-- A word is only left out of a glossary, or put under "Known", if it has at least one way and the
-  reader knows them all. With `--all`, none is left out. Any other word is under "New words", "New
-  endings", "Not in the dictionary" or "Probably known", by the rules in NOTES.md.
+- A word is only left out of a glossary, or put under "Known", if it has at least one way, the
+  reader knows them all, and the first needs no change or one that the word before calls for. With
+  `--all`, none is left out. Any other word is under "New words", "New endings", "Not in the
+  dictionary" or "Probably known", by the rules in NOTES.md.
 - So if one of a word's ways has an ending that the reader hasn't listed, the word is never left
   out. If that way is among the likeliest, the word doesn't count as known.
 - Each word that isn't left out is in exactly one entry. It has a separate entry after each word
@@ -166,8 +173,8 @@ Proved, for every story, dictionary, table of changes, table of endings and read
 
 Where the proofs stop:
 - They only know the group's files, and not Welsh. A word that the dictionary lacks can look like a
-  known one with an ending or a change, and then it counts as known and is left out. In the example,
-  Ann's glossary leaves out *Iau* (Thursday) as a plural of *i*, and *hyn* (this) as *yn* with an h.
+  known one with a listed ending or a change that's called for, as *Iau* and *a chi* do, and then it
+  counts as known and is left out.
 - They start once the group's files have been read, and end before anything is printed.
 - They don't say that a run finishes, or that it never panics.
 

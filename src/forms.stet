@@ -183,6 +183,10 @@ pub fn trace_back(
   found
 }
 
+fn Candidate.is_called(self, before: Text?, changes: [Change]) -> Bool {
+  @change is some(at) and before is some(word) and changes[at].cues.has(word)
+}
+
 // How well a candidate fits the word before it. Lower is likelier, and the parts count in turn.
 fn Candidate.fit(
   self,
@@ -190,7 +194,7 @@ fn Candidate.fit(
   changes: [Change],
   endings: [Ending],
 ) -> (Bool, Bool, Bool, Int) {
-  is_called = @change is some(at) and before is some(word) and changes[at].cues.has(word)
+  is_called = @is_called(before, changes)
   taken_off = if @ending is some(at) { endings[at].from.char_count() } else { 0 }
   (not is_called, @ending is not none, @change is not none, -taken_off)
 }
@@ -200,6 +204,11 @@ pub spec fn is_called_for(candidate: Candidate, before: Text?, changes: [Change]
     and at < changes.size
     and before is some(word)
     and changes[at].cues.has(word)
+}
+
+// Says whether the candidate needs a change that the word before doesn't call for.
+spec fn is_uncalled(candidate: Candidate, before: Text?, changes: [Change]) -> Bool {
+  candidate.change is not none and not is_called_for(candidate, before, changes)
 }
 
 spec fn letters_off(candidate: Candidate, endings: [Ending]) -> Int {
@@ -276,9 +285,13 @@ pub fn rank(
 }
 
 // A word's possible forms, likeliest first. The first `likeliest` of them fit equally well.
-// `is_clipped` says that an apostrophe just before the word may be part of it.
-pub data Gloss { word: Text, forms: List<Candidate>, likeliest: Size, is_clipped: Bool = false }
-  where likeliest <= forms.size and (likeliest > 0 or forms.is_empty())
+pub data Gloss {
+  word: Text,
+  forms: List<Candidate>,
+  likeliest: Size,
+  is_clipped: Bool = false,   // An apostrophe just before the word may be part of it.
+  is_doubtful: Bool = false,  // Its first way needs a change that the word before doesn't call for.
+} where likeliest <= forms.size and (likeliest > 0 or forms.is_empty())
 
 // Says whether the gloss has all of its word's forms, and nothing else.
 pub spec fn Gloss.is_complete(
@@ -297,11 +310,14 @@ pub spec fn Gloss.is_complete(
   }
 }
 
-// Says whether the forms are in order, and `likeliest` covers just those that tie with the first.
+// Says whether the forms are in order, `likeliest` covers just those that tie with the first, and
+// `is_doubtful` is right.
 pub spec fn Gloss.is_ranked(self, before: Text?, changes: [Change], endings: [Ending]) -> Bool {
-  is_in_order(@forms, before, changes, endings) and every at, form in @forms {
-    (at < @likeliest) == not is_likelier(@forms[0], form, before, changes, endings)
-  }
+  is_in_order(@forms, before, changes, endings)
+    and @is_doubtful == (@forms.size > 0 and is_uncalled(@forms[0], before, changes))
+    and every at, form in @forms {
+      (at < @likeliest) == not is_likelier(@forms[0], form, before, changes, endings)
+    }
 }
 
 pub fn Gloss.of(
@@ -319,7 +335,9 @@ pub fn Gloss.of(
   worse = ranked.find_where(
     form => form.fit(before, changes, endings) != ranked[0].fit(before, changes, endings)
   )
-  Gloss { word, forms: ranked, likeliest: worse else ranked.size }
+  is_doubtful =
+    ranked.first() is some(way) and way.change is not none and not way.is_called(before, changes)
+  Gloss { word, forms: ranked, likeliest: worse else ranked.size, is_doubtful }
 }
 
 // Returns the word's gloss when it comes straight after an apostrophe, or none if the word with one

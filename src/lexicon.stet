@@ -15,12 +15,23 @@ import ./reader { Reader, Standing }
 pub type Kind = formless | as_printed | changed | traced
 
 // A word that's :as_printed or :changed has one form, and `lesson` is its FormId. `label` is the
-// change's position plus 1, or 0 for none. Of a :traced word, the table only says whether it's
-// :known, and `lesson` is a number of the word's own, which is below `traced_count`.
+// change's position plus 1, or 0 for none. A :traced word's `lesson` is a number of its own, which
+// is below `traced_count`.
+//
+// The table can't see the word before. So where the reader knows every way, it has the word as
+// :known if it's a form as it stands, and :probably_known if it needs a change. It says no more
+// than that of a :traced word's standing.
 pub data Entry { lesson: u32 = 0, label: u16 = 0, kind: Kind, standing: Standing }
 
 // Says whether the entry tells the truth about the word, by the same measure as tracing it back.
-pub spec fn Entry.is_for(self, word: Str, language: Language, reader: Reader) -> Bool {
+// `is_called` says that the word before calls for its one change.
+pub spec fn Entry.is_for(
+  self,
+  word: Str,
+  language: Language,
+  reader: Reader,
+  is_called: Bool,
+) -> Bool {
   (dictionary, changes) = (language.dictionary, language.changes)
   match @kind {
     :formless => (every candidate: Candidate {
@@ -35,14 +46,22 @@ pub spec fn Entry.is_for(self, word: Str, language: Language, reader: Reader) ->
           dictionary.forms.all.get(@lesson) == candidate.form.bytes
             and candidate.ending is none
             and candidate.change == Size.of(@label - 1)
-            and @standing == if reader.known.has(candidate.form) { Standing.known } else { :new }
+            and @standing
+              == if not reader.known.has(candidate.form) {
+                Standing.new
+              } else if candidate.change is none or is_called {
+                :known
+              } else {
+                :probably_known
+              }
         }
       }
-    :traced => @standing != :known or knows_well(word, language, reader)
+    :traced => (not @standing.counts_as_known() or knows_well(word, language, reader))
+      and (@standing != :known or dictionary.forms.all.has(word.bytes))
   }
 }
 
-// Says whether the word can't be new to the reader: it has forms, and they know every way.
+// Says whether the word has forms, and the reader knows every way.
 pub spec fn knows_well(word: Str, language: Language, reader: Reader) -> Bool {
   (dictionary, changes) = (language.dictionary, language.changes)
   (any candidate: Candidate {
@@ -67,7 +86,7 @@ pub spec fn knows_clipped(word: Str, language: Language, reader: Reader) -> Bool
 // Says whether the entry is still right if the word comes straight after an apostrophe.
 pub spec fn Entry.allows_for_clipping(self, word: Str, language: Language, reader: Reader) -> Bool {
   (@kind is :traced or not has_clipped_form(word, language.dictionary))
-    and (@standing != :known or knows_clipped(word, language, reader))
+    and (not @standing.counts_as_known() or knows_clipped(word, language, reader))
 }
 
 // A word that isn't in a complete table.
@@ -111,7 +130,7 @@ pub spec fn Lexicon.is_for(self, language: Language, reader: Reader) -> Bool {
   (every key, _ in @entries { @is_complete and key.is_spelling() }) and every key: Key {
     every word: Text {
       if @is_complete and key.spells(word.bytes) and word != "" {
-        @entry_of(key).is_for(word, language, reader)
+        @entry_of(key).is_for(word, language, reader, is_called: false)
           and @entry_of(key).allows_for_clipping(word, language, reader)
       }
     }
@@ -136,7 +155,8 @@ pub simd fn Lexicon.new(
   clipped = language.forms_to_try("'")
   var made = Lexicon.with_room(forms.count() + language.changed_count + clipped.size, true)
 
-  // Unchanged words are the commonest, so they go in first, and stay nearest their homes.
+  // Unchanged words go in first. They're the commonest, so they should be nearest their homes, and
+  // one that's :known stays so when a change makes it of another known form.
   for form in 0..forms.count() {
     invariant every done in 0..form { covers(made.entries, language, standings, done, 0) }
 
@@ -225,12 +245,18 @@ inline fn Lexicon.add_source(
 
   if key is some(short) and short != no_key {
     kind: Kind = if label == 0 { :as_printed } else { :changed }
-    @add(short, Entry { lesson: u32(form), label: u16(label), kind, standing: standings[form] })
+    standing: Standing = if label != 0 and standings[form] is :known {
+      :probably_known
+    } else {
+      standings[form]
+    }
+
+    @add(short, Entry { lesson: u32(form), label: u16(label), kind, standing })
   }
 }
 
-// Makes the word :traced, because it has a clipped form with this standing. It only stays :known if
-// it's known both with an apostrophe and without.
+// Makes the word :traced, because it has a clipped form with this standing. It only counts as
+// known if it does both with an apostrophe and without.
 fn Lexicon.add_clipped(edit self, key: Key, standing: Standing) {
   claim every other: Key {
     other == key or @entries.get(other) == (old @entries).get(other)
@@ -238,8 +264,8 @@ fn Lexicon.add_clipped(edit self, key: Key, standing: Standing) {
 
   claim @entries.get(key) is some(entry)
     and entry.kind is :traced
-    and (entry.standing != :known
-      or (standing == :known and (old self).entry_of(key).standing == :known))
+    and (entry.standing is :new
+      or (standing.counts_as_known() and entry.standing == (old self).entry_of(key).standing))
 
   if @find(key) == stranger { @add(key, stranger) }
   @add(key, Entry { ..stranger, standing })
@@ -262,8 +288,8 @@ inline fn Lexicon.add(edit self, key: Key, entry: Entry) {
   claim @entries.has(key)
     and if (old @entries).get(key) is some(was) {
       @entries[key].kind is :traced
-        and (@entries[key].standing == :known)
-          == (was.standing == :known and entry.standing == :known)
+        and @entries[key].standing
+          == if entry.standing.counts_as_known() { was.standing } else { :new }
     } else {
       @entries[key] == entry
     }
@@ -277,7 +303,7 @@ inline fn Lexicon.add(edit self, key: Key, entry: Entry) {
       @traced_keys = proof_only(@traced_keys + [key])
     }
 
-    if entry.standing is not :known { shared.standing = :new }
+    if not entry.standing.counts_as_known() { shared.standing = :new }
     @entries = proof_only(@entries.with_entry(key, @slots[at].entry))
     return
   }

@@ -21,8 +21,9 @@ test "an entry says what tracing the word back would" (_seed: u32) {
     word = any_word()
     entry = lexicon.find(try Key.of(word))
     found = forms.trace_back(word, welsh.dictionary, welsh.changes, endings: [])
-    expect entry.standing
-      == ann.standing(Gloss { word, forms: found, likeliest: found.size }, endings: [])
+    is_doubtful = found.first()?.change is not none
+    gloss = Gloss { word, forms: found, likeliest: found.size, is_doubtful }
+    expect entry.standing == ann.standing(gloss, endings: [])
     match found {
       [] => expect entry.kind == :formless
       [only] => {

@@ -40,6 +40,10 @@ pub table Standing | heading: Str {
   known            | "Known"
 }
 
+pub inline fn Standing.counts_as_known(self) -> Bool {
+  (self == :known) | (self == :probably_known)
+}
+
 // Says whether the way has an ending whose name the reader hasn't listed.
 pub spec fn Reader.lacks_ending(self, way: Candidate, endings: [Ending]) -> Bool {
   way.ending is some(at) and at < endings.size and not @known_endings.has(endings[at].name)
@@ -81,9 +85,12 @@ pub fn Reader.to_learn(self, gloss: Gloss, endings: [Ending]) -> Candidate? {
 }
 
 pub fn Reader.standing(self, gloss: Gloss, endings: [Ending]) -> Standing {
-  // A glossary leaves out known words, so a word is only that if it can't be new to the reader.
+  // A glossary leaves out known words, so a word is only that if the reader knows every way, and
+  // the first needs no change or one that's called for.
   claim (result == :known)
-    == (not gloss.forms.is_empty() and every way in gloss.forms { @knows(way, endings) })
+    == (not gloss.forms.is_empty()
+      and not gloss.is_doubtful
+      and every way in gloss.forms { @knows(way, endings) })
 
   // A word that may need an unlisted ending is never left out, and never counts as known if that
   // way is starred.
@@ -104,5 +111,6 @@ pub fn Reader.standing(self, gloss: Gloss, endings: [Ending]) -> Standing {
   if starred.any(way => not @known.has(way.form)) { return :new }
   if starred.any(way => @is_new(way, endings)) { return :new_ending }
 
-  if gloss.forms.any(way => @is_new(way, endings)) { :probably_known } else { :known }
+  may_be_new = gloss.is_doubtful or gloss.forms.any(way => @is_new(way, endings))
+  if may_be_new { :probably_known } else { :known }
 }

@@ -92,7 +92,7 @@ pub simd fn Scorer.score(edit self, tracer: Tracer, study: Study) -> Score {
     }
 
     spec earlier = strangers[..stranger_count]
-    is_unknown = (use.entry.standing != :known) & (use.entry.standing != :probably_known)
+    is_unknown = not use.entry.standing.counts_as_known()
     is_stranger = use.entry.kind == :formless
     is_numbered = is_unknown & (not is_stranger) & (use.entry.lesson != no_lesson)
     bit = u64(Int(is_numbered)) << (use.entry.lesson % 64)

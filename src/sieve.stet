@@ -28,16 +28,19 @@ pub fn Sieve.empty() -> Sieve {
 }
 
 // Where two words want one slot, it goes to the one that's likely to be commoner.
-pub fn Sieve.of_known(lexicon: Lexicon) -> Sieve {
+pub fn Sieve.of_known(lexicon: Lexicon, with_probably_known: Bool) -> Sieve {
   claim every key: Key {
-    if result.has(key) { lexicon.entry_of(key).standing is :known }
+    standing = lexicon.entry_of(key).standing
+    if result.has(key) {
+      standing is :known or (with_probably_known and standing is :probably_known)
+    }
   }
 
   var sieve = Sieve.empty(), rarities = List.filled(1 << hash_bits, u8(255))
   for slot in lexicon.slots {
-    if slot.entry.standing is not :known or slot.key.high != 0 or slot.key.low >= 1 << 56 {
-      continue
-    }
+    standing = slot.entry.standing
+    is_known = standing is :known or (with_probably_known and standing is :probably_known)
+    if not is_known or slot.key.high != 0 or slot.key.low >= 1 << 56 { continue }
 
     at = slot_of(slot.key.low)
     rarity = u8(slot.key.size() + 4 * Int(slot.entry.kind is :changed))

@@ -31,7 +31,7 @@ pub spec fn Use.is_for(self, word: Str, before: Text?, study: Study, glosses: Gl
       and language.changes.get(@entry.label - 1) is some(change)
       and change.cues.has(cue)
     needs_it = @entry.kind is :changed and study.purpose is not :score
-    return @entry.is_for(word, language, reader)
+    return @entry.is_for(word, language, reader, needs_it and is_called)
       and is_cue(@cue, before, language, needs_it and is_called)
   }
 
@@ -142,7 +142,8 @@ pub spec fn Use.is_traced(self, scan: Scan, story: [u8], study: Study, glosses: 
   }
 }
 
-// Says whether the word at `start` may be left out, because it can't be new to the reader.
+// Says whether the word at `start` may be left out, because the reader knows every way to get it.
+// For a glossary, it also has to be a form as it stands, so that no change comes first uncalled.
 pub spec fn can_skip(scan: Scan, story: [u8], start: Int, study: Study) -> Bool {
   opaque
 
@@ -150,6 +151,49 @@ pub spec fn can_skip(scan: Scan, story: [u8], start: Int, study: Study) -> Bool 
     if reads_as(scan, story, start, word) {
       knows_well(word, study.language, study.reader)
         and knows_clipped(word, study.language, study.reader)
+        and (study.purpose is :score or study.language.dictionary.forms.all.has(word.bytes))
+    }
+  }
+}
+
+// A word is never left out of a glossary, or put under "Known", if its first way needs a change
+// that the word before doesn't call for. `gloss` has its ways in order.
+pub proof fn lists_doubtful_word(
+  tracer: Tracer,
+  story: [u8],
+  study: Study,
+  start: Int,
+  before: Text?,
+  gloss: Gloss,
+) {
+  require tracer.has_read(story, study), study.purpose is not :score
+  require 0 <= start < story.size, starts_word(story, start)
+  require reads_as(tracer.scan, story, start, gloss.word),
+    comes_after(tracer.scan, story, start, before)
+  require not may_be_clipped(story, start, gloss.word, study), not gloss.is_clipped
+  require gloss.is_complete(
+    study.language.dictionary, study.language.changes, study.language.endings,
+  )
+  require gloss.is_ranked(before, study.language.changes, study.language.endings)
+  require gloss.forms.first() is some(way)
+    and way.change is not none
+    and not is_called_for(way, before, study.language.changes)
+  claim any use in tracer.uses() { use.start == start and use.entry.standing != :known }
+
+  language = study.language
+  as_printed = Candidate { form: gloss.word, change: none }
+  prove not gloss.forms.has(as_printed)
+  prove not can_skip(tracer.scan, story, start, study)
+  prove every use in tracer.uses() {
+    if use.start == start { use.entry.standing != :known }
+  } by {
+    prove use.is_for(gloss.word, before, study, tracer.glosses)
+    prove gloss.forms.has(gloss.forms[0])
+    if use.entry.kind is :traced {
+      own = tracer.glosses.all[use.gloss]
+      prove own.forms.has(gloss.forms[0])
+      prove gloss.forms.has(own.forms[0])
+      prove own.is_doubtful
     }
   }
 }

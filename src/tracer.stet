@@ -20,8 +20,8 @@ import ./sieve { Sieve, Sifted }
 import ./scan_rules { byte_at, is_after_apostrophe, starts_word, words_before }
 import ./words { Scan, follows_apostrophe, is_start, word_at }
 
-// What a story is traced for. A score doesn't need a word's cue unless it has several forms, and
-// only a full glossary needs known words.
+// What a story is traced for. A score doesn't need a word's cue unless it has several forms, or any
+// word that's sure to count as known. Only a full glossary needs those that are :known.
 pub type Purpose = score | glossary | full_glossary
 
 // All that tracing reads, which is the same for every story.
@@ -36,9 +36,7 @@ pub type Study {
   claim every word, _ in @reader.known { @language.dictionary.forms.all.has(word.bytes) }
   claim @lexicon.is_for(@language, @reader)
   claim every key: Key {
-    if @sieve.has(key) {
-      @purpose is not :full_glossary and @lexicon.entry_of(key).standing is :known
-    }
+    if @sieve.has(key) { not is_wanted(@lexicon.entry_of(key), @purpose) }
   }
 
 pub fn Study.new(
@@ -63,7 +61,12 @@ pub fn Study.new(
   with_listed.add_listed(reader.known)
   language = Language(with_listed, changes, endings)
   lexicon = Lexicon(language, reader)
-  sieve = if purpose is :full_glossary { Sieve.empty() } else { Sieve.of_known(lexicon) }
+  sieve = if purpose is :full_glossary {
+    Sieve.empty()
+  } else {
+    Sieve.of_known(lexicon, with_probably_known: purpose is :score)
+  }
+
   Study { language, reader, purpose, lexicon, sieve }
 }
 
@@ -346,7 +349,8 @@ inline fn Batch.choose_unsettled(edit self, found: [Use], purpose: Purpose) -> S
 }
 
 inline fn is_wanted(entry: Entry, purpose: Purpose) -> Bool {
-  (entry.standing != :known) | (purpose == :full_glossary)
+  is_listed = (entry.standing != :known) & (purpose == :glossary)
+  (not entry.standing.counts_as_known()) | is_listed | (purpose == :full_glossary)
 }
 
 inline fn needs_cue(entry: Entry, purpose: Purpose) -> Bool {
@@ -403,7 +407,7 @@ fn Tracer.look_up_printed(edit self, start: Size, story: [u8], study: Study) -> 
   answer
 }
 
-// Finds a word's cue, and its gloss if it's :traced.
+// Finds a word's cue, its standing after that, and its gloss if it's :traced.
 simd fn Tracer.settle(edit self, at: Size, story: [u8], study: Study) {
   proved require @scan.is_of(story, study.language.openings)
   proved require at < @found.size, needs_cue(@found[at].entry, study.purpose)
@@ -423,7 +427,10 @@ simd fn Tracer.settle(edit self, at: Size, story: [u8], study: Study) {
   }
 
   if entry.kind is :changed {
-    @found[at].cue = cue * u32(Int(language.cues.calls_for(cue, entry.label - 1)))
+    is_called = language.cues.calls_for(cue, entry.label - 1)
+    is_known = is_called & (entry.standing == :probably_known)
+    @found[at].cue = cue * u32(Int(is_called))
+    @found[at].entry.standing = if is_known { :known } else { entry.standing }
     proof if was_right {
       settles_changed(@scan, story, study, @glosses, use, cue, @found[at])
     }

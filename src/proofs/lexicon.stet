@@ -56,14 +56,22 @@ spec fn is_sound(entries: SpecMap<Key, Entry>, language: Language, standings: [S
   every key, entry in entries {
     if entry.kind is :traced {
       any form: Size {
-        any label: Size { makes(language, form, label, key) }
+        any label: Size {
+          makes(language, form, label, key) and (entry.standing != :known or label == 0)
+        }
       }
     } else {
       makes(language, entry.lesson, entry.label, key)
-        and standings.get(entry.lesson) == entry.standing
+        and standings.get(entry.lesson) is some(standing)
+        and entry.standing
+          == if entry.label != 0 and standing is :known { :probably_known } else { standing }
         and entry.kind == if entry.label == 0 { Kind.as_printed } else { :changed }
     }
   }
+}
+
+spec fn is_known_at(standings: [Standing], form: Int) -> Bool {
+  standings.get(form) is some(:known | :probably_known)
 }
 
 spec fn covers(
@@ -77,7 +85,7 @@ spec fn covers(
     if makes(language, form, label, key) {
       entries.get(key) is some(entry)
         and if entry.kind is :traced {
-          entry.standing != :known or standings.get(form) == Standing.known
+          not entry.standing.counts_as_known() or is_known_at(standings, form)
         } else {
           entry.lesson == form and entry.label == label
         }
@@ -122,7 +130,7 @@ spec fn only_traces_more(now: SpecMap<Key, Entry>, before: SpecMap<Key, Entry>) 
       or (key.is_spelling()
         and now.get(key) is some(entry)
         and entry.kind is :traced
-        and (entry.standing != :known or (before.get(key) else stranger).standing == :known))
+        and (entry.standing is :new or entry.standing == (before.get(key) else stranger).standing))
   }
 }
 
@@ -139,7 +147,7 @@ spec fn covers_clipped(
         and key.spells(spelling[1..]) {
       entries.get(key) is some(entry)
         and entry.kind is :traced
-        and (entry.standing != :known or standings.get(form) == Standing.known)
+        and (not entry.standing.counts_as_known() or is_known_at(standings, form))
     }
   }
 }
@@ -182,7 +190,9 @@ proof fn answers_every_word(
   prove every key, _ in made.entries { key.is_spelling() }
   prove every key: Key {
     every word: Text {
-      if key.spells(word.bytes) and word != "" { made.entry_of(key).is_for(word, language, reader) }
+      if key.spells(word.bytes) and word != "" {
+        made.entry_of(key).is_for(word, language, reader, is_called: false)
+      }
     }
   } by {
     if key.spells(word.bytes) and word != "" {
@@ -206,7 +216,7 @@ proof fn answers_with_forms(
   require language.endings.is_empty(), entries.has(key), key.spells(word.bytes), word != ""
   require is_sound(entries, language, standings), are_standings(standings, language, reader)
   require covers_all(entries, language, standings, language.changes.size + 1)
-  claim entries[key].is_for(word, language, reader)
+  claim entries[key].is_for(word, language, reader, is_called: false)
 
   (dictionary, changes, entry) = (language.dictionary, language.changes, entries[key])
   forms_are_sources(language, key, word)

@@ -247,8 +247,8 @@ proof fn skips_known(scan: Scan, story: [u8], study: Study, start: Int, key: Key
   require scan.is_of(story, study.language.openings),
     story.size <= 1 << 48,
     is_start(scan.blocks, start)
-  require is_key_at(key, scan.folded, start), study.lexicon.entry_of(key).standing is :known
-  require study.purpose is not :full_glossary
+  require is_key_at(key, scan.folded, start)
+  require not is_wanted(study.lexicon.entry_of(key), study.purpose)
   claim can_skip(scan, story, start, study)
 
   key_reads(scan, story, study, start, key)
@@ -316,9 +316,17 @@ proof fn settles_changed(
     use.entry.kind is :changed,
     study.purpose is not :score
   require serves_as_cue(cue, scan, story, use.start, study.language)
-  require settled == Use { ..use, cue: settled.cue }
+  require settled == Use {
+    ..use,
+    cue: settled.cue,
+    entry: Entry { ..use.entry, standing: settled.entry.standing },
+  }
+
   require if 0 < use.entry.label <= study.language.changes.size {
-    settled.cue == if study.language.cues.lists(cue, use.entry.label - 1) { cue } else { no_cue }
+    is_called = study.language.cues.lists(cue, use.entry.label - 1)
+    was = use.entry.standing
+    settled.cue == (if is_called { cue } else { no_cue })
+      and settled.entry.standing == if is_called and was is :probably_known { :known } else { was }
   }
 
   claim settled.is_traced(scan, story, study, glosses)
@@ -331,7 +339,7 @@ proof fn settles_changed(
       }
     }
   } by {
-    prove use.entry.is_for(word, study.language, study.reader)
+    prove use.entry.is_for(word, study.language, study.reader, is_called: false)
     flags_changed(scan, story, study.language, use.start, word)
     prove is_cue_of(cue, before, study.language)
   }
