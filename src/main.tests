@@ -688,6 +688,69 @@ test "a listed ending doesn't bring a word back, and a change that isn't called 
   })
 }
 
+const few_joined = "afal | apple\ngardd | garden\nyn | in\ni | to\na | and\nna | no\n'na | that\n"
+
+test "a word that's joined to f or d has the bare word's ways, and its own entry" with scenarios {
+  with_usual_changes(few_joined, "yn a\n", "F’afal yn d'ardd, afal.\n", () => {
+    write_file("g/changes.txt", "soft | c>g g> | dy d\n")
+    expect run_command("glossary g r") == CommandResult {
+      stdout: """
+        == a.txt: 16.6% known (1 of 6 words), 4 to learn
+
+        New words
+          'afal (after f)  ×1 at 1:2
+            * afal: apple
+          'ardd (after d)  ×1 at 1:12
+            * gardd: garden  [soft g>]
+          afal  ×1 at 1:19
+            * afal: apple
+
+        Not in the dictionary
+          f  ×1 at 1:1
+          d  ×1 at 1:11
+
+        """,
+    }
+  })
+}
+
+test "a word keeps its apostrophe if it has ways, gains none, or is joined to another word"
+    with scenarios {
+  story = "d'afalau d'ardd a'i f'na f'enw yn'afal\n"
+  with_usual_changes(few_joined, "afal gardd yn i a na +plural\n", story, () => {
+    write_file("g/endings.txt", "plural | >au\n")
+    expect run_command("glossary g r --all") == CommandResult {
+      stdout: """
+        == a.txt: 33.3% known (4 of 12 words), 6 to learn
+
+        New words
+          'na  ×1 at 1:22
+            * 'na: that
+
+        Not in the dictionary
+          d  ×2 at 1:1 1:10
+          'i  ×1 at 1:18
+          f  ×2 at 1:21 1:26
+          'enw  ×1 at 1:27
+          'afal  ×1 at 1:34
+
+        Probably known
+          'ardd (after d)  ×1 at 1:11
+            * gardd: garden  [soft g>]
+
+        Known
+          'afalau (after d)  ×1 at 1:2
+            * afal: apple  [+plural >au]
+          a  ×1 at 1:17
+            * a: and
+          yn  ×1 at 1:32
+            * yn: in
+
+        """,
+    }
+  })
+}
+
 fn refusal(exit_code: u8, message: Str) -> CommandResult {
   CommandResult { exit_code, stderr: "darllen: {message}\n" }
 }
