@@ -907,12 +907,12 @@ const ending_pairs: List<(Text, Text)> = [
 // The last is a form too.
 const ending_names: List<Text> = ["plural", "past", "cân"]
 
-const cues: List<Text> = ["y", "fy", "'i", "â", "dan", "llongyfarchiadau"]
+const cues: List<Text> = ["y", "fy", "'i", "â", "dan", "llongyfarchiadau", "d"]
 
 const forms: List<Text> = [
   "y", "fy", "'i", "â", "can", "cân", "gan", "tan", "dan", "llaw", "glaw", "go", "ŵy", "gŵr",
   "mam-gu", "canolbwyntiwyd", "ganolbwyntiwyd", "cyfarwyddiadau", "llongyfarchiadau", "gλ",
-  "'y", "'â", "'can", "'gan", "'law", "'sut", "'λ", "'nganolbwyntiwyd", "'llongyfarchiadau",
+  "'y", "'â", "'can", "'gan", "'law", "'sut", "'λ", "'nganolbwyntiwyd", "'llongyfarchiadau", "'f",
 ]
 
 const printed: List<Text> = [
@@ -956,6 +956,7 @@ const printed: List<Text> = [
   "h",
   "Cyfarwyddiad",
   "ganolbwyntiodd",
+  "d'an",
 ]
 
 const gaps: List<Text> = [
@@ -977,6 +978,24 @@ const gaps: List<Text> = [
   " — ",
   "\u{a0}",
 ]
+
+// These come straight before a word. Only some of them are just f or d, and joined to it.
+const joiners: List<Text> = [
+  "f'",
+  "F’",
+  "d'",
+  "D‘",
+  "d\u{ad}'",
+  "a'f'",
+  "ff'",
+  "mam-d'",
+  "d '",
+  "f ",
+]
+
+fn any_printed() -> Text {
+  (if Sim.below(5) == 0 { sim.one_of(joiners) } else { "" }) + sim.one_of(printed)
+}
 
 fn some_of(words: [Text]) -> List<Text> { words.filter(_ => Sim.below(3) != 0) }
 
@@ -1013,7 +1032,7 @@ fn any_group(has_endings: Bool) -> Group {
 
 fn any_story() -> Text {
   sim.one_of(["", "'", "‘"])
-    + List.filled_by(Sim.below(60), _ => sim.one_of(printed) + sim.one_of(gaps)).join("")
+    + List.filled_by(Sim.below(60), _ => any_printed() + sim.one_of(gaps)).join("")
 }
 
 fn write_group(made: Group, stories: [Text]) {

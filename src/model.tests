@@ -69,6 +69,11 @@ fn Group.entry(self, word: Text, before: Text) -> Entry {
     }
   }
 
+  if readings.is_empty() and word.starts_with("'") and before is "f" | "d" {
+    bare = @entry(word[1..], before)
+    if not bare.readings.is_empty() { return Entry { word, cue: before, readings: bare.readings } }
+  }
+
   readings.sort_by(reading => reading.grade())
   Entry {
     word,
