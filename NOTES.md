@@ -16,9 +16,9 @@ If you want only the first, rule 2 needs an exception, and ties need a rule: *'n
 1. Every form that I'm shown is in the dictionary or on my list, and gives the printed word with the
    ending and the change that are shown beside it: at most one of the group's endings, and then at
    most one of its changes. An apostrophe just before the word may count as part of it, for a form
-   as it stands.
+   as it stands. For a word that's joined to *f* or *d*, the form may give it without its apostrophe.
 2. If there are several ways to get a word, I'm shown them all. The word before only changes their
-   order.
+   order, except that *f* or *d* can give the bare word's ways to a word that has none.
 3. A form whose change is called for by the word before comes ahead of one whose change isn't.
 4. Words are found, counted and placed just as a plain scan, a letter at a time, would do it,
    accented letters included.
@@ -55,6 +55,8 @@ If you want only the first, rule 2 needs an exception, and ties need a rule: *'n
   is a `+name` on a reader's list that endings.txt lacks.
 - A word that may be clipped, such as 'na, is one word, placed at its first letter. No word before
   counts for it, and as the word before another it's the bare word.
+- In f'afal, the f is matched in either case, and ff'afal or a'f'afal isn't joined to just f. As the
+  word before another, 'afal keeps its apostrophe.
 - A word on the reader's list that the dictionary lacks is written as the list first has it.
 - Ways that tie follow the order of the endings, as the file has them from top to bottom, and then
   that of the changes. All that tie with the first get a star.

@@ -106,6 +106,15 @@ quoted word can count as known because the reader knows the clipped one. A clipp
 neither in the dictionary nor on the reader's list is read as the bare word. So is one with an
 ending: *'stafelloedd* isn't traced to *'stafell*.
 
+*Fy* and *dy* may lose their y, as in *f'afal* and *d'ardd*. So a word that begins with an apostrophe,
+has no ways, and is joined to a word that's just *f* or *d*, gets the ways of the word without its
+apostrophe, if there are any. The *f* or *d* is still a word, and is the word before, so the table of
+changes should list `d` beside `dy`. These uses have their own entry, whether or not a change is
+called for:
+
+      'ardd (after d)  ×1 at 1:2
+        * gardd: garden  [soft g>]
+
 A word on the reader's list that the dictionary lacks, such as a name, is a form that they know.
 It takes endings, and is traced, ranked and starred like any other. The dictionary's forms are still
 shown, and in *dau dai*, *tai* (houses) comes ahead of *Dai*.
@@ -149,7 +158,8 @@ Proved, for every story, dictionary, table of changes, table of endings and read
   refuses a story only if it isn't UTF-8, and always refuses one that isn't.
 - A word gets every way to make it from a form in the dictionary or on the reader's list, by at most
   one ending and then at most one change. Straight after an apostrophe, it also gets its clipped
-  form if it has one. It gets no other ways, and the word before never adds one or rules one out.
+  form if it has one. If it has none and is joined to *f* or *d*, it gets every way to make it
+  without its apostrophe. It gets no other ways, and no other word before adds one or rules one out.
 - A word's ways are in the order that's described above, with ties in the tables' order. The
   likeliest, which get the stars, are just those that tie with the first.
 - A word is only left out of a glossary, or put under "Known", if it has at least one way, the
@@ -159,8 +169,9 @@ Proved, for every story, dictionary, table of changes, table of endings and read
 - So if one of a word's ways has an ending that the reader hasn't listed, the word is never left
   out. If that way is among the likeliest, the word doesn't count as known.
 - Each word that isn't left out is in exactly one entry. It has a separate entry after each word
-  that calls for one of its changes, and after an apostrophe that may clip it. An entry has the
-  right count and places, and a section's entries are in order of first use.
+  that calls for one of its changes, after an apostrophe that may clip it, and after an *f* or *d*
+  that gives it ways. An entry has the right count and places, and a section's entries are in order
+  of first use.
 - The known count is all of a story's words, less those under "New words", "New endings" and "Not in
   the dictionary". So "Probably known" words count as known.
 - The count to learn takes the first of each word's likeliest ways that the reader doesn't know. It

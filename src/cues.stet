@@ -11,6 +11,10 @@ pub const no_cue: CueId = 0
 // uses it keeps apart from the bare word's.
 pub const apostrophe: CueId = 1
 
+// Says whether the word is fy or dy without its y, as in f'afal and d'ardd. These two are always
+// cues, even if they call for no change, since they head an entry.
+pub fn is_elided(word: Str) -> Bool { word == "f" or word == "d" }
+
 // `calls` has a bit for each change. `likeness` is the first cue that calls for just the same ones.
 pub data Cue { calls: List<u64>, likeness: CueId }
 
@@ -24,7 +28,11 @@ pub type Cues {
   claim has_likenesses(@words, @words.size) and has_keys(@short, @words, @words.size)
 
 spec fn has_reserved(words: Map<Text, Cue>) -> Bool {
-  words.size > apostrophe and words.key_at(no_cue) == "" and words.key_at(apostrophe) == "'"
+  words.size > apostrophe
+    and words.key_at(no_cue) == ""
+    and words.key_at(apostrophe) == "'"
+    and words.has("f")
+    and words.has("d")
 }
 
 spec fn has_call(calls: [u64], at: Int) -> Bool {
@@ -93,6 +101,8 @@ fn gather_calls(changes: [Change]) -> Map<Text, Cue> {
   var words = Map<Text, Cue>()
   words[""] = silent
   words["'"] = silent
+  words["f"] = silent
+  words["d"] = silent
   for at, change in changes {
     invariant has_reserved(words)
     invariant every earlier in 0..at {
@@ -162,7 +172,7 @@ pub inline fn Cues.id_of_key(self, key: Key) -> CueId {
 
 pub fn Cues.id_of(self, spelling: Str) -> CueId {
   claim @stands_for(result, spelling)
-  claim result == no_cue or @is_spelled(result, spelling)
+  claim (result == no_cue and not is_elided(spelling)) or @is_spelled(result, spelling)
 
   u32(@words.position(spelling) else 0)
 }

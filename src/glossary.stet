@@ -94,8 +94,8 @@ pub simd fn Writer.write(
 
       listing = @listings[position]
       use = found[listing.first]
-      end = if use.key.number() is not none {
-        page.put(page.put(end, "  "), tracer.glosses.all[use.gloss].word)
+      end = if use.key.number() is some(number) {
+        page.put(page.put(end, "  "), tracer.glosses.numbered_words.at(number))
       } else {
         page.put_word(end, use.key)
       }

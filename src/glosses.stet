@@ -153,6 +153,14 @@ pub fn Glosses.number(edit self, word: Str) -> Size {
   @numbered_words.add(word)
 }
 
+pub fn Glosses.spelling_of(self, key: Key) -> Text {
+  claim every word: Text {
+    if @names(key, word) { result == word }
+  }
+
+  if key.number() is some(number) { @numbered_words.at(number) } else { key.spelling() }
+}
+
 // Returns the word's gloss when it has no cue. `serial` is a small number that only this word has.
 pub inline fn Glosses.alone(
   edit self,
@@ -194,12 +202,7 @@ fn Glosses.trace_back(edit self, key: Key, language: Language, reader: Reader) -
 
   claim if (old self).is_for(language, reader) { @is_for(language, reader) }
 
-  word: Text = if key.number() is some(number) {
-    @numbered_words.at(number)
-  } else {
-    key.spelling()
-  }
-
+  word = @spelling_of(key)
   candidates = forms.trace_back(word, language.dictionary, language.changes, language.endings)
   @add(Gloss.of(word, candidates, none, language.changes, language.endings), language, reader)
 }

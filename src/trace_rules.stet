@@ -6,7 +6,7 @@ part of tracer
 pub spec fn Tracer.has_read(self, story: [u8], study: Study) -> Bool {
   uses = @uses()
   (every use in uses {
-    starts_word(story, use.start) and use.is_traced(@scan, story, study, @glosses)
+    starts_word(story, use.start) and use.is_right(@scan, story, study, @glosses)
   })
     and is_in_order(uses)
     and every start in 0..story.size {
@@ -51,6 +51,24 @@ pub spec fn Use.is_for_clipped(self, word: Str, study: Study, glosses: Glosses) 
     and gloss.is_clipped
     and @has_gloss(gloss, word, none, study)
     and study.language.cues.is_spelled(@cue, "'")
+}
+
+// The same for a word whose apostrophe belongs to the word before, which is always its cue. It has
+// the bare word's gloss.
+pub spec fn Use.is_for_joined(
+  self,
+  word: Str,
+  before: Text?,
+  study: Study,
+  glosses: Glosses,
+) -> Bool {
+  is_key_of(@key, word, study, glosses)
+    and @entry.kind is :traced
+    and glosses.all.get(@gloss) is some(gloss)
+    and is_clipped_form(word.bytes, gloss.word.bytes)
+    and not gloss.is_clipped
+    and @has_gloss(gloss, gloss.word, before, study)
+    and is_cue(@cue, before, study.language, counts: true)
 }
 
 spec fn Use.has_gloss(self, gloss: Gloss, word: Str, before: Text?, study: Study) -> Bool {
@@ -126,7 +144,23 @@ pub spec fn may_be_clipped(story: [u8], start: Int, word: Str, study: Study) -> 
   is_after_apostrophe(story, start) and has_clipped_form(word, study.language.dictionary)
 }
 
-pub spec fn Use.is_traced(self, scan: Scan, story: [u8], study: Study, glosses: Glosses) -> Bool {
+// Says whether `word`, at `start`, is joined to f or d, and only has ways without its apostrophe.
+pub spec fn is_joined(story: [u8], start: Int, word: Str, before: Text?, study: Study) -> Bool {
+  is_inner_apostrophe(story, start)
+    and (before == some("f") or before == some("d"))
+    and not has_ways(word, study.language)
+    and any bare: Text {
+      is_clipped_form(word.bytes, bare.bytes) and has_ways(bare, study.language)
+    }
+}
+
+spec fn has_ways(word: Str, language: Language) -> Bool {
+  any way: Candidate {
+    is_form_of(way, word, language.dictionary, language.changes, language.endings)
+  }
+}
+
+pub spec fn Use.is_right(self, scan: Scan, story: [u8], study: Study, glosses: Glosses) -> Bool {
   opaque
 
   every word: Text {
@@ -134,6 +168,8 @@ pub spec fn Use.is_traced(self, scan: Scan, story: [u8], study: Study, glosses: 
       if reads_as(scan, story, @start, word) and comes_after(scan, story, @start, before) {
         if may_be_clipped(story, @start, word, study) {
           @is_for_clipped(word, study, glosses)
+        } else if is_joined(story, @start, word, before, study) {
+          @is_for_joined(word, before, study, glosses)
         } else {
           @is_for(word, before, study, glosses)
         }
@@ -157,20 +193,27 @@ pub spec fn can_skip(scan: Scan, story: [u8], start: Int, study: Study) -> Bool 
 }
 
 // A word is never left out of a glossary, or put under "Known", if its first way needs a change
-// that the word before doesn't call for. `gloss` has its ways in order.
+// that the word before doesn't call for. `gloss` has its ways in order, or those of the bare word
+// if it's joined.
 pub proof fn lists_doubtful_word(
   tracer: Tracer,
   story: [u8],
   study: Study,
   start: Int,
+  word: Text,
   before: Text?,
   gloss: Gloss,
 ) {
   require tracer.has_read(story, study), study.purpose is not :score
   require 0 <= start < story.size, starts_word(story, start)
-  require reads_as(tracer.scan, story, start, gloss.word),
-    comes_after(tracer.scan, story, start, before)
-  require not may_be_clipped(story, start, gloss.word, study), not gloss.is_clipped
+  require reads_as(tracer.scan, story, start, word), comes_after(tracer.scan, story, start, before)
+  require not may_be_clipped(story, start, word, study), not gloss.is_clipped
+  require if is_joined(story, start, word, before, study) {
+    is_clipped_form(word.bytes, gloss.word.bytes)
+  } else {
+    word == gloss.word
+  }
+
   require gloss.is_complete(
     study.language.dictionary, study.language.changes, study.language.endings,
   )
@@ -187,10 +230,12 @@ pub proof fn lists_doubtful_word(
   prove every use in tracer.uses() {
     if use.start == start { use.entry.standing != :known }
   } by {
-    prove use.is_for(gloss.word, before, study, tracer.glosses)
+    prove use.is_for(word, before, study, tracer.glosses)
+      or use.is_for_joined(word, before, study, tracer.glosses)
     prove gloss.forms.has(gloss.forms[0])
     if use.entry.kind is :traced {
       own = tracer.glosses.all[use.gloss]
+      prove own.word == gloss.word
       prove own.forms.has(gloss.forms[0])
       prove gloss.forms.has(own.forms[0])
       prove own.is_doubtful

@@ -5,10 +5,10 @@ part trace_rules
 part proofs/tracer
 
 import ./changes { Change }
-import ./cues { CueId, apostrophe, no_cue }
+import ./cues { CueId, apostrophe, is_elided, no_cue }
 import ./dictionary { Dictionary }
 import ./endings { Ending }
-import ./forms { Candidate, Gloss, has_clipped_form, is_called_for, is_form_of }
+import ./forms { Candidate, Gloss, has_clipped_form, is_called_for, is_clipped_form, is_form_of }
 import ./glosses { GlossId, Glosses, Verdict }
 import ./keys { Key, no_key }
 import ./language { Language }
@@ -17,7 +17,7 @@ import ./lexicon { Entry, Lexicon, Probe, knows_clipped, knows_well, no_probe, s
 import ./openings { may_print }
 import ./reader { Reader }
 import ./sieve { Sieve, Sifted }
-import ./scan_rules { byte_at, is_after_apostrophe, starts_word, words_before }
+import ./scan_rules { byte_at, is_after_apostrophe, is_inner_apostrophe, starts_word, words_before }
 import ./words { Scan, follows_apostrophe, is_start, word_at }
 
 // What a story is traced for. A score doesn't need a word's cue unless it has several forms, or any
@@ -70,9 +70,9 @@ pub fn Study.new(
   Study { language, reader, purpose, lexicon, sieve }
 }
 
-// One word of a story. `cue` is the word before, if that calls for one of its changes, or
-// `apostrophe` if it may be clipped. A :traced word has a `gloss`, and its entry has that gloss's
-// lesson and standing.
+// One word of a story. `cue` is the word before, if that calls for one of its changes or owns its
+// apostrophe, or `apostrophe` if it may be clipped. A :traced word has a `gloss`, and its entry has
+// that gloss's lesson and standing.
 pub data Use { start: Size, key: Key, entry: Entry, cue: CueId = no_cue, gloss: GlossId = 0 }
 
 const no_use = Use { start: 0, key: no_key, entry: stranger }
@@ -167,8 +167,11 @@ pub simd fn Tracer.read(edit self, story: [u8], study: Study) {
     )
   }
 
+  proof words.counts_every_word(@scan, story, study.language.openings)
+  spec settled = @found
+  @trace_all_joined(story, study)
   proof {
-    words.counts_every_word(@scan, story, study.language.openings)
+    picks_same(settled[..@count], @found[..@count], @sifted.starts(), @scan, story, study)
     prove every start in 0..story.size {
       if is_start(@scan.blocks, start) and study.sieve.drops(@scan.folded, start) {
         can_skip(@scan, story, start, study)
@@ -259,6 +262,37 @@ inline fn Tracer.settle_all(edit self, unsettled: [u8], kept: Size, story: [u8],
     spec before = @glosses
     @settle(@count + at, story, study)
     proof stays_right(before, @glosses, @scan, story, study)
+  }
+}
+
+// Tries again with each word that has no ways and begins with an apostrophe.
+inline fn Tracer.trace_all_joined(edit self, story: [u8], study: Study) {
+  proved require @scan.is_of(story, study.language.openings)
+  proved require every at in 0..@count { is_start(@scan.blocks, @found[at].start) }
+  claim has_same_starts(@found, old @found)
+  claim if (old self).is_for(study)
+      and are_traced(old @found, 0, @count, @scan, story, study, old @glosses) {
+    @is_for(study) and every at in 0..@count { @found[at].is_right(@scan, story, study, @glosses) }
+  }
+
+  spec was_right = @is_for(study) and are_traced(@found, 0, @count, @scan, story, study, @glosses)
+  for at in 0..@count {
+    invariant has_same_starts(@found, old @found)
+    invariant if was_right {
+      @is_for(study)
+        and are_traced(@found, at, @count, @scan, story, study, @glosses)
+        and every done in 0..at { @found[done].is_right(@scan, story, study, @glosses) }
+    }
+
+    spec before = @glosses
+    Use { start, entry, .. } = @found[at]
+    proof words.finds_whole_word(@scan, story, study.language.openings, start)
+    if (entry.standing == :untraced) & @scan.begins_with_apostrophe(start) {
+      @trace_joined(at, story, study)
+      proof stays_right(before, @glosses, @scan, story, study)
+    } else {
+      proof if was_right { is_not_joined(@scan, story, study, @glosses, @found[at]) }
+    }
   }
 }
 
@@ -391,9 +425,7 @@ fn Tracer.look_up_printed(edit self, start: Size, story: [u8], study: Study) -> 
   (key, entry) = if Key.of(spelled) is some(short) and study.lexicon.is_complete {
     (short, study.lexicon.find(short))
   } else {
-    number = @glosses.number(spelled)
-    lesson = u32(study.lexicon.traced_count + number)
-    (Key.numbered(number), Entry { lesson, kind: :traced, standing: :new })
+    numbered(@glosses.number(spelled), study)
   }
 
   answer = Unusual { key, entry, cue: study.language.cues.id_of(spelled) }
@@ -405,6 +437,12 @@ fn Tracer.look_up_printed(edit self, start: Size, story: [u8], study: Study) -> 
 
   @unusual_words[printed] = answer
   answer
+}
+
+// Returns the key and the entry for a word that has this number from `Glosses.number`.
+inline fn numbered(number: Size, study: Study) -> (Key, Entry) {
+  lesson = u32(study.lexicon.traced_count + number)
+  (Key.numbered(number), Entry { lesson, kind: :traced, standing: :new })
 }
 
 // Finds a word's cue, its standing after that, and its gloss if it's :traced.
@@ -461,6 +499,60 @@ simd fn Tracer.settle(edit self, at: Size, story: [u8], study: Study) {
     } else {
       settles_clipped(@scan, story, study, @glosses, use, alone, @found[at])
     }
+  }
+}
+
+// Gives a word such as 'afal the ways of afal, if it has any and the word before is f or d.
+fn Tracer.trace_joined(edit self, at: Size, story: [u8], study: Study) {
+  proved require @scan.is_of(story, study.language.openings), at < @found.size
+  proved require @found[at].entry.standing is :untraced,
+    is_inner_apostrophe(story, @found[at].start)
+  claim changes_only(@found, old @found, at) and extends(@glosses, old @glosses)
+  claim if (old self).is_for(study)
+      and (old @found)[at].is_traced(@scan, story, study, old @glosses) {
+    @is_for(study) and @found[at].is_right(@scan, story, study, @glosses)
+  }
+
+  spec (use, earlier) = (@found[at], @glosses)
+  spec was_right = @is_for(study) and use.is_traced(@scan, story, study, @glosses)
+  Use { start, key, .. } = @found[at]
+  cue = @cue_before(start, story, study)
+  if not is_elided(study.language.cues.spelling(cue)) {
+    proof if was_right {
+      stays_right(earlier, @glosses, @scan, story, study)
+      follows_other_word(@scan, story, study, @glosses, use, cue)
+    }
+
+    return
+  }
+
+  word = @glosses.spelling_of(key)
+  bare = word.strip_prefix("'") else panic("the word begins with an apostrophe")
+  (bare_key, bare_entry) = numbered(@glosses.number(bare), study)
+  prove is_clipped_form(word.bytes, bare.bytes)
+  prove if was_right { @is_for(study) }
+  (gloss, alone) = find_gloss(edit @glosses, bare_key, bare_entry, cue, study)
+  verdict = @glosses.verdicts[gloss]
+  if verdict.standing is not :untraced {
+    entry = Entry { lesson: verdict.lesson, kind: :traced, standing: verdict.standing }
+    @found[at] = Use { start, key, entry, cue, gloss }
+  }
+
+  proof if was_right {
+    stays_right(earlier, @glosses, @scan, story, study)
+    prove @glosses.names(bare_key, bare)
+    prove @glosses.all[alone].word == bare
+    prove every each: Text {
+      every before: Text? {
+        if reads_as(@scan, story, start, each) and comes_after(@scan, story, start, before) {
+          each == word
+        }
+      }
+    } by {
+      prove is_key_of(key, each, study, earlier)
+    }
+
+    settles_joined(@scan, story, study, @glosses, use, cue, alone, gloss, @found[at])
   }
 }
 

@@ -122,6 +122,7 @@ pub proof fn finds_whole_word(scan: Scan, text: [u8], openings: Openings, start:
   claim scan.folded[start] != 0
     and is_whole_word(text, start, start + word_at(scan.folded, start).size)
   claim scan.first_of(text, start) == if ends_curly(text, start) { start - 2 } else { start }
+  claim (scan.folded[start] == '\'') == is_inner_apostrophe(text, start)
   claim scan.is_flagged(start)
     == openings.flags(byte_at(text, start), byte_at(text, start + 1), byte_at(text, start + 2))
 
@@ -483,6 +484,9 @@ pub inline fn Scan.first_byte(self, text: [u8], start: Size) -> Size {
   is_curly = @folded[start] == '\'' and text[start] != '\''
   if is_curly { start - 2 } else { start }
 }
+
+// Such a word is always joined to the one before it.
+pub inline fn Scan.begins_with_apostrophe(self, start: Size) -> Bool { @folded[start] == '\'' }
 
 // Says whether the word at `start` comes straight after an apostrophe that isn't part of it.
 pub inline fn follows_apostrophe(text: [u8], start: Size) -> Bool {

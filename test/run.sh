@@ -71,6 +71,16 @@ New endings
     * cysgu: to sleep  [+past u>odd]
 END
 
+# README.md shows this entry, whose change the example's d calls for.
+echo "D'ardd." > example/stories/new.txt
+expect_exit 0 "$PROGRAM" glossary example ann new.txt --all
+sed -n '/^Known$/,$p' out > known
+diff - known <<'END'
+Known
+  'ardd (after d)  ×1 at 1:2
+    * gardd: garden  [soft g>]
+END
+
 expect_exit 2 "$PROGRAM" glossary g ../dictionary
 expect_text err '../dictionary: name the reader without its folder'
 

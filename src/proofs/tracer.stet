@@ -1,4 +1,5 @@
-// The stages that a use goes through: it's keyed, then looked up, and then traced.
+// The stages that a use goes through: it's keyed, then looked up, and then traced. That makes it
+// right, unless it's joined to f or d.
 part of tracer
 
 spec fn is_key_at(key: Key, folded: [u8], start: Int) -> Bool {
@@ -32,9 +33,26 @@ spec fn Use.is_looked_up(self, scan: Scan, story: [u8], study: Study, glosses: G
     }
 }
 
+spec fn Use.is_traced(self, scan: Scan, story: [u8], study: Study, glosses: Glosses) -> Bool {
+  opaque
+
+  every word: Text {
+    every before: Text? {
+      if reads_as(scan, story, @start, word) and comes_after(scan, story, @start, before) {
+        if may_be_clipped(story, @start, word, study) {
+          @is_for_clipped(word, study, glosses)
+        } else {
+          @is_for(word, before, study, glosses)
+        }
+      }
+    }
+  }
+}
+
 spec fn is_cue_of(cue: CueId, before: Text?, language: Language) -> Bool {
   if before is some(word) {
-    language.cues.stands_for(cue, word) and (cue == no_cue or language.cues.is_spelled(cue, word))
+    language.cues.stands_for(cue, word)
+      and ((cue == no_cue and not is_elided(word)) or language.cues.is_spelled(cue, word))
   } else {
     cue == no_cue
   }
@@ -233,6 +251,10 @@ proof fn stays_right(before: Glosses, now: Glosses, scan: Scan, story: [u8], stu
   claim every use: Use {
     if use.is_traced(scan, story, study, before) { use.is_traced(scan, story, study, now) }
   }
+
+  claim every use: Use {
+    if use.is_right(scan, story, study, before) { use.is_right(scan, story, study, now) }
+  }
 }
 
 proof fn found_in_lexicon(scan: Scan, story: [u8], study: Study, glosses: Glosses, use: Use) {
@@ -422,4 +444,115 @@ proof fn settles_clipped(
   require settled.entry.lesson == glosses.verdicts[settled.gloss].lesson
   require settled.cue == apostrophe
   claim settled.is_traced(scan, story, study, glosses)
+}
+
+// A word that isn't clipped is :untraced just when it has no ways.
+proof fn untraced_has_no_ways(use: Use, word: Text, before: Text?, study: Study, glosses: Glosses) {
+  require use.is_for(word, before, study, glosses)
+  claim (use.entry.standing == :untraced) == not has_ways(word, study.language)
+
+  if use.entry.kind is :traced {
+    gloss = glosses.all[use.gloss]
+    prove gloss.forms.is_empty() or gloss.forms.has(gloss.forms[0])
+  }
+}
+
+proof fn is_not_joined(scan: Scan, story: [u8], study: Study, glosses: Glosses, use: Use) {
+  require use.is_traced(scan, story, study, glosses)
+  require use.entry.standing != :untraced or not is_inner_apostrophe(story, use.start)
+  claim use.is_right(scan, story, study, glosses)
+
+  prove every word: Text {
+    every before: Text? {
+      if use.is_for(word, before, study, glosses) {
+        not is_joined(story, use.start, word, before, study)
+      }
+    }
+  } by {
+    untraced_has_no_ways(use, word, before, study, glosses)
+  }
+}
+
+proof fn follows_other_word(
+  scan: Scan,
+  story: [u8],
+  study: Study,
+  glosses: Glosses,
+  use: Use,
+  cue: CueId,
+) {
+  require use.is_traced(scan, story, study, glosses)
+  require every before: Text? {
+    if comes_after(scan, story, use.start, before) { is_cue_of(cue, before, study.language) }
+  }
+
+  require not study.language.cues.is_spelled(cue, "f"), not study.language.cues.is_spelled(cue, "d")
+  claim use.is_right(scan, story, study, glosses)
+}
+
+proof fn settles_joined(
+  scan: Scan,
+  story: [u8],
+  study: Study,
+  glosses: Glosses,
+  use: Use,
+  cue: CueId,
+  alone: GlossId,
+  id: GlossId,
+  settled: Use,
+) {
+  require use.is_traced(scan, story, study, glosses), use.entry.standing is :untraced
+  require is_inner_apostrophe(story, use.start)
+  require every before: Text? {
+    if comes_after(scan, story, use.start, before) { is_cue_of(cue, before, study.language) }
+  }
+
+  require study.language.cues.is_spelled(cue, "f") or study.language.cues.is_spelled(cue, "d")
+  require glosses.is_for(study.language, study.reader), alone < glosses.all.size
+  require glosses.follows(id, alone, cue, study.language)
+  require every word: Text {
+    every before: Text? {
+      if reads_as(scan, story, use.start, word) and comes_after(scan, story, use.start, before) {
+        is_clipped_form(word.bytes, glosses.all[alone].word.bytes)
+      }
+    }
+  }
+
+  require settled
+    == if glosses.verdicts[id].standing is :untraced {
+      use
+    } else {
+      Verdict { lesson, standing, .. } = glosses.verdicts[id]
+      Use { ..use, entry: Entry { lesson, kind: :traced, standing }, cue, gloss: id }
+    }
+
+  claim settled.is_right(scan, story, study, glosses)
+
+  (language, gloss) = (study.language, glosses.all[id])
+  prove glosses.verdicts[id].is_for(gloss, language, study.reader)
+  prove gloss.is_complete(language.dictionary, language.changes, language.endings)
+  prove gloss.forms.is_empty() or gloss.forms.has(gloss.forms[0])
+  prove (glosses.verdicts[id].standing == :untraced) == not has_ways(gloss.word, language)
+  prove every word: Text {
+    every before: Text? {
+      if reads_as(scan, story, use.start, word) and comes_after(scan, story, use.start, before) {
+        not may_be_clipped(story, use.start, word, study)
+          and if is_joined(story, use.start, word, before, study) {
+            settled.is_for_joined(word, before, study, glosses)
+          } else {
+            settled.is_for(word, before, study, glosses)
+          }
+      }
+    }
+  } by {
+    clipped = Candidate { form: "'" + word, change: none }
+    if may_be_clipped(story, use.start, word, study) {
+      prove glosses.all[use.gloss].forms.has(clipped)
+    }
+
+    prove not may_be_clipped(story, use.start, word, study)
+    untraced_has_no_ways(use, word, before, study, glosses)
+    prove before == some(language.cues.spelling(cue))
+    prove is_joined(story, use.start, word, before, study) == has_ways(gloss.word, language)
+  }
 }
