@@ -81,6 +81,27 @@ Known
     * gardd: garden  [soft g>]
 END
 
+# A link that works is followed. One that doesn't stops the run, even for a file that's optional.
+for file in changes.txt endings.txt; do
+  mv example/$file example/renamed.txt
+  ln -s renamed.txt example/$file
+  expect_exit 0 "$PROGRAM" order example ann
+
+  for target in gone.txt gone/$file ../gone.txt dictionary.txt/$file $file; do
+    rm example/$file
+    ln -s $target example/$file
+    for command in order glossary; do
+      for reader in huw ann; do
+        expect_exit 2 "$PROGRAM" $command example $reader
+        expect_text err example/$file
+      done
+    done
+  done
+
+  rm example/$file
+  mv example/renamed.txt example/$file
+done
+
 expect_exit 2 "$PROGRAM" glossary g ../dictionary
 expect_text err '../dictionary: name the reader without its folder'
 
