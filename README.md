@@ -123,7 +123,8 @@ shown, and in *dau dai*, *tai* (houses) comes ahead of *Dai*.
         * Cymru: (on your list)  [nasal c>ngh]
 
 The exit code is 1 for a mistake in a file, which is reported with its line, 2 for a wrong argument
-or a file that can't be read, and 3 if output was lost.
+or a file that can't be read, and 3 if output was lost. A link that leads nowhere can't be read, even
+at endings.txt.
 
 ## The group's folder
 

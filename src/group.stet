@@ -40,10 +40,13 @@ pub fn read_changes(folder: Path) -> List<Change> {
   }
 }
 
-// A group needn't have any.
+// A group needn't have any, but a link that leads nowhere is a file that can't be read.
 pub fn read_endings(folder: Path) -> List<Ending> {
-  text = read_text("{folder}/endings.txt") catch io.Error { reason: :missing, .. } { return [] }
-  endings.parse(text) catch Mistake(mistake) { fail BadFile { file: "endings.txt", mistake } }
+  path: Path = "{folder}/endings.txt"
+  if not io.exists(path) { return [] }
+  endings.parse(read_text(path)) catch Mistake(mistake) {
+    fail BadFile { file: "endings.txt", mistake }
+  }
 }
 
 pub fn read_reader(folder: Path, name: Str, all_endings: [Ending]) -> Reader {
