@@ -7,6 +7,7 @@ import itertools
 import os
 import random
 import re
+import resource
 import subprocess
 import sys
 import time
@@ -139,6 +140,28 @@ def check_endings():
         assert run(command, "group", "ann") == run(command, "group", "ann", cores=1)
 
 
+def check_many_endings():
+    """Adds 10,000 endings that each fit one form, which should make little difference to the time."""
+    forms = re.findall(r"^\w+", Path("group/dictionary.txt").read_text("utf-8"), re.MULTILINE)[::4][:10_000]
+    assert len(forms) == 10_000
+    table = Path("group/endings.txt")
+    few = table.read_text("utf-8")
+    usual = work_for_order()
+
+    table.write_text(few + "".join(f"ad | {form}>{form}edd\n" for form in forms), "utf-8")
+    assert work_for_order() < 3 * usual
+    table.write_text(few, "utf-8")
+
+
+def work_for_order():
+    """Returns the least processor time of three runs, which a busy machine affects less than the clock's."""
+
+    def spent():
+        return sum(resource.getrusage(resource.RUSAGE_CHILDREN)[:2])
+
+    return min(timeit.repeat(lambda: run("order", "group", "ann", cores=1), timer=spent, number=1, repeat=3))
+
+
 def seconds_for(*arguments):
     """Returns the best of three runs, since the machine may be busy."""
     return min(timeit.repeat(lambda: run(*arguments), number=1, repeat=3))
@@ -153,3 +176,4 @@ check_one_long_line(library, clipped_words)
 check_short()
 check_endings()
 check_short()
+check_many_endings()
