@@ -144,13 +144,23 @@ def check_many_endings():
     """Adds 10,000 endings that each fit one form, which should make little difference to the time."""
     forms = re.findall(r"^\w+", Path("group/dictionary.txt").read_text("utf-8"), re.MULTILINE)[::4][:10_000]
     assert len(forms) == 10_000
-    table = Path("group/endings.txt")
-    few = table.read_text("utf-8")
+    table, reader = Path("group/endings.txt"), Path("group/readers/ann.txt")
+    few, known = table.read_text("utf-8"), reader.read_text("utf-8")
+    Path("group/stories/plurals").write_text(", ".join(f"{form}edd" for form in forms), "utf-8")
     usual = work_for_order()
 
-    table.write_text(few + "".join(f"ad | {form}>{form}edd\n" for form in forms), "utf-8")
-    assert work_for_order() < 3 * usual
-    table.write_text(few, "utf-8")
+    # They may come before the others or after them, and share a name or each have one. Ann lists them.
+    slow = []
+    for are_first, names in itertools.product([False, True], [["ad"] * len(forms), forms]):
+        many = "".join(f"{name} | {form}>{form}edd\n" for name, form in zip(names, forms))
+        table.write_text(many + few if are_first else few + many, "utf-8")
+        reader.write_text(known + " ".join(f"+{name}" for name in dict.fromkeys(names)), "utf-8")
+        if (work := work_for_order()) >= 3 * usual:
+            slow.append(f"{work / usual:.0f} times")
+
+        output = run("glossary", "group", "ann", "plurals", "--all")
+        assert set(re.findall(r"\[\+(\w+) (\w+)>\2edd\]", output)) == set(zip(names, forms))
+    assert not slow, slow
 
 
 def work_for_order():
