@@ -224,3 +224,6 @@ That's so with endings too, and each core remembers every different word that it
 100 endings, one story's glossary takes about 0.02 s, and that library takes about 2 s and 370 MB to
 order. If 30% of its words are given one of 25 endings at random, so that far more of them differ,
 it takes about 5 s and 1.1 GB. `python3 slow/library.py FOLDER 15000 0.3` makes that one.
+
+A word is only tried against the endings that put on its last letters. So adding 10,000 whole-word
+endings to that library, one for each irregular plural, makes little difference to its time.

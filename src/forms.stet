@@ -2,6 +2,7 @@
 // Every word here is a spelling.
 import ./changes { Change }
 import ./dictionary { Dictionary }
+import ./ending_index { EndingIndex }
 import ./endings { Ending }
 
 // A way to get a word: a form, then any ending, and then any change. `ending` and `change` are
@@ -132,6 +133,38 @@ fn undo_changes(word: Str, changes: [Change]) -> List<Unchanged> {
   found
 }
 
+// Returns the positions of the endings that may have made one of the words, in the table's order.
+fn endings_to_try(unchanged: [Unchanged], index: EndingIndex) -> List<Size> {
+  claim every at in result { at < index.endings.size }
+  claim every later in 0..result.size {
+    every earlier in 0..later { result[earlier] < result[later] }
+  }
+
+  claim has_fitting(result, unchanged, index.endings)
+
+  var found = List<Size>()
+  for done, each in unchanged {
+    invariant every at in found { at < index.endings.size }
+    invariant has_fitting(found, unchanged[..done], index.endings)
+
+    found.append(index.fitting(each.word))
+  }
+
+  found.sort()
+  found.dedup()
+  found
+}
+
+spec fn has_fitting(positions: [Size], unchanged: [Unchanged], endings: [Ending]) -> Bool {
+  every each in unchanged {
+    every at, ending in endings {
+      if each.word.bytes.ends_with(ending.to.bytes) {
+        any position in positions { position == at }
+      }
+    }
+  }
+}
+
 // Says whether the candidate's ending is before this row, or is at it with a change that's done.
 spec fn is_tried(candidate: Candidate, ending: Int, done: [Unchanged]) -> Bool {
   row(candidate.ending) < ending
@@ -144,7 +177,10 @@ pub fn trace_back(
   dictionary: Dictionary,
   changes: [Change],
   endings: [Ending],
+  ending_index: EndingIndex,
 ) -> List<Candidate> {
+  proved require ending_index.endings == endings
+
   // A form is suggested exactly when it's in the dictionary and it gives the word.
   claim every candidate: Candidate {
     result.has(candidate) == is_form_of(candidate, word, dictionary, changes, endings)
@@ -166,7 +202,20 @@ pub fn trace_back(
     }
   }
 
-  for at, ending in endings {
+  to_try = endings_to_try(unchanged, ending_index)
+  prove every candidate: Candidate {
+    if is_form_of(candidate, word, dictionary, changes, endings) and candidate.ending is some(at) {
+      to_try.has(at)
+    }
+  }
+
+  for done, at in to_try {
+    invariant is_in_table_order(found) and every candidate: Candidate {
+      found.has(candidate)
+        == (is_form_of(candidate, word, dictionary, changes, endings)
+          and row(candidate.ending) < (to_try.get(done) else endings.size))
+    }
+
     for index, each in unchanged {
       invariant is_in_table_order(found) and every candidate: Candidate {
         found.has(candidate)
@@ -174,7 +223,7 @@ pub fn trace_back(
             and is_tried(candidate, at, unchanged[..index]))
       }
 
-      if undo_ending(ending, each.word) is some(form) and dictionary.has(form) {
+      if undo_ending(endings[at], each.word) is some(form) and dictionary.has(form) {
         found.push(Candidate { form, ending: at, change: each.change })
       }
     }

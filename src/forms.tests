@@ -16,7 +16,7 @@ fn ranked(before: Text?, word: Str, ending_rows: Str = "") -> List<Text> {
   known = dictionary.parse(forms.map(form => "{form} | a meaning").join("\n"))
   all_changes = changes.parse(table_text)
   all_endings = endings.parse(ending_rows)
-  found = trace_back(word, known, all_changes, all_endings)
+  found = trace_back(word, known, all_changes, all_endings, EndingIndex(all_endings))
   rank(found, before, all_changes, all_endings).map(candidate => candidate.form)
 }
 

@@ -1,6 +1,6 @@
 // Traces back the words that the lexicon can't answer for, and remembers the answers.
 import ./cues { CueId }
-import ./endings { Ending }
+import ./ending_index { is_first_named }
 import ./forms { Candidate, Gloss }
 import ./keys { Key }
 import ./language { Language }
@@ -54,12 +54,6 @@ pub spec fn Verdict.is_for(self, gloss: Gloss, language: Language, reader: Reade
     } else {
       @ending is none
     }
-}
-
-spec fn is_first_named(endings: [Ending], first: Int, name: Str) -> Bool {
-  0 <= first < endings.size
-    and endings[first].name == name
-    and every earlier in 0..first { endings[earlier].name != name }
 }
 
 // Says whether this is the gloss that the bare `word` should have when it follows `before`.
@@ -203,7 +197,9 @@ fn Glosses.trace_back(edit self, key: Key, language: Language, reader: Reader) -
   claim if (old self).is_for(language, reader) { @is_for(language, reader) }
 
   word = @spelling_of(key)
-  candidates = forms.trace_back(word, language.dictionary, language.changes, language.endings)
+  candidates = forms.trace_back(
+    word, language.dictionary, language.changes, language.endings, language.ending_index,
+  )
   @add(Gloss.of(word, candidates, none, language.changes, language.endings), language, reader)
 }
 
@@ -295,8 +291,7 @@ fn Verdict.of(gloss: Gloss, id: Size, language: Language, reader: Reader) -> Ver
     }
 
     if reader.new_ending(way, endings) is some(name) {
-      ending =
-        u32(endings.find_where(each => each.name == name) else panic("an ending has the name"))
+      ending = u32(language.ending_index.first_named(name) else panic("an ending has the name"))
     }
   }
 

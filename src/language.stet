@@ -3,6 +3,7 @@
 import ./changes { Change }
 import ./cues { Cues }
 import ./dictionary { Dictionary }
+import ./ending_index { EndingIndex }
 import ./endings { Ending }
 import ./openings { Openings }
 
@@ -12,12 +13,13 @@ pub type Language {
   pub readonly dictionary: Dictionary,
   pub readonly changes: List<Change>,
   pub readonly endings: List<Ending>,
+  pub readonly ending_index: EndingIndex,
   pub readonly cues: Cues,
   pub readonly openings: Openings,
   pub readonly changed_count: Size,
   groups: List<List<u32>>,
 }
-  claim identical(@cues.changes, @changes)
+  claim identical(@cues.changes, @changes) and @ending_index.endings == @endings
   claim are_groups(@groups, @dictionary.forms.all, @dictionary.forms.all.size)
 
   // The filter passes every word that a change makes of a form, or with endings, any word at all.
@@ -87,7 +89,8 @@ pub fn Language.new(
 
   // An ending can reach a short form's opening, or replace it, so then any word may have changed.
   if not endings.is_empty() { openings = Openings.full() }
-  Language { dictionary, cues: Cues(changes), changes, endings, openings, changed_count, groups }
+  (cues, ending_index) = (Cues(changes), EndingIndex(endings))
+  Language { dictionary, changes, endings, ending_index, cues, openings, changed_count, groups }
 }
 
 inline fn group_for(opening: Str) -> Size {

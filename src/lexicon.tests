@@ -20,7 +20,8 @@ test "an entry says what tracing the word back would" (_seed: u32) {
   for _ in 0..40 {
     word = any_word()
     entry = lexicon.find(try Key.of(word))
-    found = forms.trace_back(word, welsh.dictionary, welsh.changes, endings: [])
+    found =
+      forms.trace_back(word, welsh.dictionary, welsh.changes, welsh.endings, welsh.ending_index)
     is_doubtful = found.first()?.change is not none
     gloss = Gloss { word, forms: found, likeliest: found.size, is_doubtful }
     expect entry.standing == ann.standing(gloss, endings: [])

@@ -13,13 +13,12 @@ pub type Reader { pub readonly known: Map<Text, Text>, pub readonly known_ending
 // Reads words that are separated by spaces or lines. One such as +plural names some of `endings`.
 pub fn parse(text: Str, endings: [Ending] = []) -> Reader {
   var known = Map<Text, Text>(), known_endings = Set<Text>()
+  names = Set.of(endings.map(ending => ending.name))
   for row in rows.rows(text) {
     for word in row.text.words() {
       if word.strip_prefix("+") is some(written) {
         name = letters.spelling(written)
-        if not endings.any(ending => ending.name == name) {
-          fail row.mistake("\"{word}\" isn't a name in endings.txt")
-        }
+        if not names.has(name) { fail row.mistake("\"{word}\" isn't a name in endings.txt") }
 
         known_endings.add(name)
       } else {
