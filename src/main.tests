@@ -751,6 +751,55 @@ test "a word keeps its apostrophe if it has ways, gains none, or is joined to an
   })
 }
 
+test "a ligature is its plain letters, and takes one column" with scenarios {
+  dictionary_rows = "hoffi | to like\nceﬀyl | horse\nmi | me\ni | to\n"
+  with_usual_changes(dictionary_rows, "i hoﬃ\n", "Hoﬃ ceffyl, hoffi Ceﬀyl i ﬁ. ﬂ\n", () => {
+    expect run_command("glossary g r --all") == CommandResult {
+      stdout: """
+        == a.txt: 42.8% known (3 of 7 words), 3 to learn
+
+        New words
+          ceffyl  ×2 at 1:5 1:19
+            * ceﬀyl: horse
+          fi (after i)  ×1 at 1:27
+            * mi: me  [soft m>f]
+
+        Not in the dictionary
+          fl  ×1 at 1:30
+
+        Known
+          hoffi  ×2 at 1:1 1:13
+            * hoffi: to like
+          i  ×1 at 1:25
+            * i: to
+
+        """,
+    }
+  })
+}
+
+test "the order counts ligatures, joined words and changes that aren't called for" with scenarios {
+  dictionary_rows = few_short + "afal | apple\nhoffi | to like\n"
+  with_usual_changes(
+    dictionary_rows,
+    "mae yn i ci a cath y afal hoffi\n",
+    "Mae hyn i chi.\n",
+    () => {
+      write_file("g/stories/b.txt", "Hoﬃ f'afal.\n")
+      write_file("g/stories/c.txt", "Hoﬃ caws.\n")
+      expect run_command("order g r") == CommandResult {
+        stdout: """
+          #   Known  Words  To learn  Story
+          1  100.0%      4         0  a.txt
+          2   66.6%      3         1  b.txt
+          3   50.0%      2         1  c.txt
+
+          """,
+      }
+    },
+  )
+}
+
 fn refusal(exit_code: u8, message: Str) -> CommandResult {
   CommandResult { exit_code, stderr: "darllen: {message}\n" }
 }
