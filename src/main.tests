@@ -2,7 +2,7 @@
 import sim
 import unicode
 import server/scenarios { CommandResult, run_command, start_command, write_file }
-import ./model { Group, Rule, Suffix }
+import ./model { Group, Rule, Suffix, in_plain_letters, ligatures }
 
 fn with_group(scene: fn()) {
   scenarios.run(main, autostart: false, () => {
@@ -960,8 +960,8 @@ const cues: List<Text> = ["y", "fy", "'i", "â", "dan", "llongyfarchiadau", "d"]
 
 const forms: List<Text> = [
   "y", "fy", "'i", "â", "can", "cân", "gan", "tan", "dan", "llaw", "glaw", "go", "ŵy", "gŵr",
-  "mam-gu", "canolbwyntiwyd", "ganolbwyntiwyd", "cyfarwyddiadau", "llongyfarchiadau", "gλ",
-  "'y", "'â", "'can", "'gan", "'law", "'sut", "'λ", "'nganolbwyntiwyd", "'llongyfarchiadau", "'f",
+  "mam-gu", "canolbwyntiwyd", "ganolbwyntiwyd", "cyfarwyddiadau", "llongyfarchiadau", "gλ", "'y",
+  "'â", "'can", "'gan", "'law", "'sut", "'λ", "'nganolbwyntiwyd", "'llongyfarchiadau", "'f", "offi",
 ]
 
 const printed: List<Text> = [
@@ -1006,6 +1006,9 @@ const printed: List<Text> = [
   "Cyfarwyddiad",
   "ganolbwyntiodd",
   "d'an",
+  "ﬀy",
+  "ffy",
+  "Oﬃ",
 ]
 
 const gaps: List<Text> = [
@@ -1037,6 +1040,7 @@ const joiners: List<Text> = [
   "d\u{ad}'",
   "a'f'",
   "ff'",
+  "ﬀ'",
   "mam-d'",
   "d '",
   "f ",
@@ -1130,6 +1134,50 @@ test "no entry is left out if its first way has a change and it has no word befo
       if line.cut('|').0.contains("[change ") and not line.contains("(after ") {
         expect shown.stdout.lines().has(line)
       }
+    }
+  })
+}
+
+// Every kind of cell in every file has letters that a ligature can stand for.
+const files_with_f: List<(Text, Text)> = [
+  (
+    "dictionary.txt",
+    "hoffi | to like\nfflam | flame\nmi | me\nceffyl | horse\n'fi | I\nffîn | edge",
+  ),
+  ("changes.txt", "soft | m>f | fi\nprefix | ff>fl | hoffi\nprefix | ff>fl | ceffyl"),
+  ("endings.txt", "first | i>ffi >fl\nfirst | ffyl>fi >fl"),
+  ("readers/ann.txt", "hoffi Ffion mi +first"),
+  (
+    "stories/a",
+    "Hoffi fllam, ceffyl fllam fi fi 'fi f'fflam ff'mi cefi mffi mifl ffi\u{302}n ffion",
+  ),
+]
+
+// Writes some of the text's ff, fi, fl, ffi and ffl as ligatures.
+fn typeset(text: Str) -> Text {
+  var out = "", rest = text
+  while rest.char_list().first() is some(first) {
+    fitting = ligatures.filter(((_, plain)) => rest.starts_with(plain))
+    (written, plain) = sim.one_of(fitting + [("{first}", "{first}")])
+    out.add(written)
+    rest = rest[plain.size..]
+  }
+
+  out
+}
+
+test "ligatures in any file only change how a form is printed" (_seed: u32) with scenarios {
+  scenarios.run(main, autostart: false, () => {
+    for (name, text) in files_with_f { write_file("g/{name}", text) }
+    expected = run_command("glossary g ann --all --short")
+    expect expected.exit_code == 0
+
+    for (name, text) in files_with_f { write_file("g/{name}", typeset(text)) }
+    found = run_command("glossary g ann --all --short")
+    expect CommandResult { ..found, stdout: in_plain_letters(found.stdout) } == expected
+    for line in found.stdout.lines() {
+      heading = line.cut('=').0
+      expect in_plain_letters(heading) == heading
     }
   })
 }

@@ -39,8 +39,23 @@ fn Reading.note(self) -> Text {
 
 data Entry { word: Text, cue: Text?, readings: List<Reading> }
 
+pub const ligatures: List<(Text, Text)> = [
+  ("ﬀ", "ff"),
+  ("ﬁ", "fi"),
+  ("ﬂ", "fl"),
+  ("ﬃ", "ffi"),
+  ("ﬄ", "ffl"),
+]
+
+pub fn in_plain_letters(text: Str) -> Text {
+  var out: Text = text
+  for (ligature, plain) in ligatures { out = out.replace(ligature, plain) }
+  out
+}
+
 fn key(word: PlainWord) -> Text {
-  unicode.nfc(unicode.lower(word.text)).replace("’", "'").replace("‘", "'").replace("\u{ad}", "")
+  lower = unicode.lower(in_plain_letters(word.text))
+  unicode.nfc(lower).replace("’", "'").replace("‘", "'").replace("\u{ad}", "")
 }
 
 // A word on the reader's list that the dictionary lacks is a form too.

@@ -40,6 +40,7 @@ pub table Piece | text: Str {
   roofed_y      | "ŷ"
   grave_w       | "ẁ"
   greek         | "λ"
+  ligature      | "ﬃ"
   wide_letter   | "𐐷"
   accent        | "\u{302}"
   soft_hyphen   | "\u{ad}"
