@@ -36,6 +36,8 @@ If you want only the first, rule 2 needs an exception, and ties need a rule: *'n
 - Case, the shape of an apostrophe (`'`, `’` or `‘`), a soft hyphen after a letter and the way that
   an accent is stored don't matter. The accent itself does: tan isn't tân. A glossary heads each
   entry with the word in lower case.
+- A ligature in the name of a change or an ending is printed as plain letters. One in a meaning is
+  printed as it is. In an ending, it counts as the letters that it stands for.
 - A letter of any script is part of a word. A digit isn't. A soft hyphen after a hyphen ends the
   word.
 - A column is one character. A combining accent, a soft hyphen or a leading byte-order mark takes

@@ -143,6 +143,10 @@ Either side of a change may be empty: `g>` drops a g, and `>h` adds an h. exampl
 usual Welsh ones. An ending replaces a form's last letters, or all of them, and either of its sides
 may be empty too. example/endings.txt has the common plural and past endings.
 
+In every file, the ligatures U+FB00 to U+FB04, which text from a PDF can have, are read as ff, fi, fl,
+ffi and ffl. A ligature takes one column. An entry's heading has the plain letters, and a form is
+printed as its file has it.
+
 *Mae'r* is two words, `mae` and `'r`, while *mam-gu* is one.
 
 The apostrophes are `'`, `’` and `‘`, and the hyphen is `-`. U+02BC, U+2010 and U+2011 aren't
@@ -192,10 +196,10 @@ Where the proofs stop:
 
 Only tested:
 - Reading the group's files, and keeping each form with its own meanings.
-- That case, the shape of an apostrophe and the way that an accent is stored make no difference. The
-  program has a quick way and a full way to ignore them, and what's proved of a word's ways and
-  section supposes that the two agree. They're compared for each character up to U+2100, and on
-  generated text.
+- That case, ligatures, the shape of an apostrophe and the way that an accent is stored make no
+  difference. The program has a quick way and a full way to ignore them, and what's proved of a
+  word's ways and section supposes that the two agree. They're compared for each character up to
+  U+2100, and on generated text.
 - Passing each step's result to the next, and using the same dictionary, tables and reader for the
   whole run. Answers that are remembered from one story to the next are proved right if that holds.
 - Sharing the stories among the cores, so that each is scored and printed once, under its own name.

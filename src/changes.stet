@@ -1,4 +1,5 @@
 // The group's table of changes, whose rows look like `nasal | c>ngh t>nh | fy yn`.
+import ./letters
 import ./rows
 
 // Replaces the opening `from` with `to`. Either may be empty, as when gardd loses its g or afal
@@ -12,10 +13,11 @@ pub fn Change.label(self) -> Text { "{@name} {@from}>{@to}" }
 pub fn parse(text: Str) -> List<Change> {
   var cues_of = Map<(Text, Text, Text), Set<Text>>()
   for row in rows.rows(text) {
-    [name, pairs, cue_words] = row.text.split('|').map(cell => cell.trim())
+    [written, pairs, cue_words] = row.text.split('|').map(cell => cell.trim())
       else fail row.mistake("expected NAME | FROM>TO ... | WORDS BEFORE")
 
-    if name.is_empty() { fail row.mistake("the change's name is missing") }
+    if written.is_empty() { fail row.mistake("the change's name is missing") }
+    name = letters.without_ligatures(written)
     if pairs.is_empty() { fail row.mistake("expected a change such as c>g") }
     cues = cue_words.words().map(cue => row.spelling(cue))
     for pair in pairs.words() {

@@ -10,14 +10,27 @@ pub fn is_mark(c: Char) -> Bool {
   c == '\u{ad}' or unicode.category(c) is :nonspacing_mark | :spacing_mark | :enclosing_mark
 }
 
+// Text from a PDF may have U+FB00 to U+FB04. Each starts with the byte EF, which other text seldom
+// has.
+pub fn without_ligatures(take text: Text) -> Text {
+  if not text.bytes.has(0xef) { return text }
+
+  text
+    .replace("ﬀ", "ff")
+    .replace("ﬁ", "fi")
+    .replace("ﬂ", "fl")
+    .replace("ﬃ", "ffi")
+    .replace("ﬄ", "ffl")
+}
+
 // Returns the spelling by which a word is looked up. It ignores case, the shape of an apostrophe,
-// soft hyphens, and whether an accent is stored apart from its letter. The accent itself counts,
-// since tan (until) isn't tân (fire).
+// soft hyphens, ligatures, and whether an accent is stored apart from its letter. The accent itself
+// counts, since tan (until) isn't tân (fire).
 pub fn spelling(word: Str) -> Text {
   if word.bytes.is_ascii() { return word.lower_ascii() }
 
   plain = word.replace("’", "'").replace("‘", "'").replace(soft_hyphen, "")
-  unicode.nfc(unicode.lower_simple(unicode.nfd(plain)))
+  unicode.nfc(unicode.lower_simple(unicode.nfd(without_ligatures(plain))))
 }
 
 // A quick test that most of a dictionary passes. If it does, the text is one word, and is its own
@@ -56,4 +69,6 @@ expect spelling("TŶ") == "tŷ"
 expect spelling("Ty\u{302}") == "tŷ"
 expect spelling("’R") == "'r"
 expect spelling("ys\u{ad}gol") == "ysgol"
+expect spelling("ﬀ-ﬁ-ﬂ-ﬃ-ﬄ") == "ff-fi-fl-ffi-ffl" and spelling("ﬃ\u{302}n") == "ffîn"
+expect spelling("ﬅ") == "ﬅ"
 expect spelling("tân") != spelling("tan")
