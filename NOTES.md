@@ -2,14 +2,7 @@
 
 ## Open questions about the spec
 
-Should `glossary --short` leave out a word's other ways? Its ticket asks for "the word's likeliest
-form", but rule 2 below and SPEC.md say that all are shown, and the ticket doesn't lift that. So a
-word with several ways has them all on its one line, likeliest first:
-
-    nant (after fy) = dant: tooth  [nasal d>n] | nant: stream
-
-If you want only the first, rule 2 needs an exception, and ties need a rule: *'na* (that) and *na*
-(no) are equally likely after an apostrophe, and the one that's left out may be the new one.
+None.
 
 ## Rules that must always hold
 
@@ -34,8 +27,8 @@ If you want only the first, rule 2 needs an exception, and ties need a rule: *'n
 ## Other rules
 
 - Case, the shape of an apostrophe (`'`, `’` or `‘`), a soft hyphen after a letter and the way that
-  an accent is stored don't matter. The accent itself does: tan isn't tân. A glossary heads each
-  entry with the word in lower case.
+  an accent is stored don't matter. The accent itself does: tan isn't tân, and Greek ς isn't σ or
+  Σ. A glossary heads each entry with the word in lower case.
 - A ligature in the name of a change or an ending is printed as plain letters. One in a meaning is
   printed as it is. In an ending, it counts as the letters that it stands for.
 - A letter of any script is part of a word. A digit isn't. A soft hyphen after a hyphen ends the

@@ -153,6 +153,11 @@ The apostrophes are `'`, `’` and `‘`, and the hyphen is `-`. U+02BC, U+2010 
 apostrophes or hyphens, so *maeʼr* with U+02BC is one word, and *mam-gu* with either of the others is
 two. A word that's hyphenated at a line's end is two words as well.
 
+There are three more limits:
+- Greek ς differs from σ and Σ, so *ΟΔΟΣ* isn't *οδος*.
+- Any story that's valid UTF-8, even RTF, is read as plain text, so its markup counts as words.
+- A `|` in a meaning is printed as it is, so in a short glossary it can look like another way.
+
 ## What's proved, and what's tested
 
 The proofs go from a story's bytes to a glossary's entries. The rules that they go by are in
