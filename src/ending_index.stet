@@ -69,7 +69,6 @@ pub fn EndingIndex.fitting(self, word: [u8]) -> List<Size> {
 
   var found = List<Size>()
   for index, size in @sizes {
-    invariant every at in found { at < @endings.size }
     invariant every at, ending in @endings {
       if word.ends_with(ending.to.bytes)
           and any done in @sizes[..index] { done == ending.to.size } {

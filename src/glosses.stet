@@ -217,6 +217,7 @@ pub fn Glosses.after(
     @is_for(language, reader) and @follows(result, word, cue, language)
   }
 
+  spec was_right = @is_for(language, reader) and @is_alone(word, language)
   if not language.cues.may_call_for(cue, @verdicts[word].changes) { return word }
 
   likeness = language.cues.likeness(cue)
@@ -240,8 +241,29 @@ pub fn Glosses.after(
     id = @add(gloss, language, reader)
   }
 
+  proof if was_right {
+    prove @is_for(language, reader)
+    prove (id != word)
+      == any form in @all[word].forms { form.change is some(at) and language.cues.lists(cue, at) }
+
+    // The gloss was ranked after the likeness, or else after no word, and the cue is no different.
+    ranked_after: Text? = if id == word { none } else { language.cues.spelling(likeness) }
+    ranks_alike(@all[id], ranked_after, cue, language)
+    ranks_alike(@all[id], ranked_after, likeness, language)
+  }
+
   @by_likeness_and_word[(likeness, word)] = id
   id
+}
+
+proof fn ranks_alike(gloss: Gloss, before: Text?, cue: CueId, language: Language) {
+  require cue < language.cues.count(), gloss.is_ranked(before, language.changes, language.endings)
+  require every form in gloss.forms {
+    forms.is_called_for(form, before, language.changes)
+      == (form.change is some(at) and language.cues.lists(cue, at))
+  }
+
+  claim gloss.is_ranked(language.cues.spelling(cue), language.changes, language.endings)
 }
 
 // Returns the gloss for `word` when it comes straight after an apostrophe, or none if it has no

@@ -176,6 +176,8 @@ inline fn list_starts(blocks: [Block], edit offsets: [u16]) -> Size {
       spec before = room
       var row = [u16(0); lanes]
       for k in 0..lanes { row[k] = base[k] | set_bits[bits][k] }
+
+      // The base's low three bits are 0, so the | adds.
       prove every k in 0..lanes {
         row[k] == block_size * index + lanes * part + set_bits[bits][k]
       }
@@ -210,6 +212,7 @@ inline fn judge(folded: [u8], offsets: [u16], slots: [u64; 1 << hash_bits], edit
     for k in 0..lanes { at[k] = u64(slot_of(found[k])) }
     for k in 0..lanes { known[k] = slots[Int(at[k])] }
 
+    // Each lane has the word at its offset.
     prove every k in 0..lanes {
       found[k] == first_word(folded.load_le64(offsets[row * lanes + k]))
     }

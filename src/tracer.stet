@@ -356,7 +356,6 @@ inline fn Batch.check(
       use = Use { start, key, entry: slot.entry }
       if not is_wrong { key_is_not_empty(scan, story, study, start, key) }
       if is_wrong or is_wanted(slot.entry, purpose) {
-        prove found[..kept] == earlier + [use]
         picks_one(earlier, use, starts, at, scan, story, study)
       } else {
         prove found[..kept] == earlier and @chosen[..missed] == chosen
@@ -418,6 +417,7 @@ fn Tracer.look_up_printed(edit self, start: Size, story: [u8], study: Study) -> 
     }
   }
 
+  spec was_right = @is_for(study)
   printed = @scan.printed(story, start)
   if @unusual_words.get(printed) is some(answer) { return answer }
 
@@ -427,6 +427,9 @@ fn Tracer.look_up_printed(edit self, start: Size, story: [u8], study: Study) -> 
   } else {
     numbered(@glosses.number(spelled), study)
   }
+
+  // A new number leaves the earlier answers right.
+  prove if was_right { @is_for(study) and has_serial(key, entry, study, @glosses) }
 
   answer = Unusual { key, entry, cue: study.language.cues.id_of(spelled) }
   prove every word: Text {

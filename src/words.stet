@@ -138,9 +138,6 @@ pub proof fn finds_whole_word(scan: Scan, text: [u8], openings: Openings, start:
   }
 
   prove scan.folded[text.size] == 0
-
-  joins_letters(text, start)
-  usual_kinds(text, start)
 }
 
 pub fn Scan.read(edit self, text: [u8], openings: Openings) {

@@ -127,8 +127,6 @@ proof fn key_reads(scan: Scan, story: [u8], study: Study, start: Int, key: Key) 
   }
 
   words.finds_whole_word(scan, story, study.language.openings, start)
-  folded = word_at(scan.folded, start)
-  prove folded.size <= keys.longest
 }
 
 proof fn key_is_not_empty(scan: Scan, story: [u8], study: Study, start: Int, key: Key) {

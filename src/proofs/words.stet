@@ -277,9 +277,6 @@ proof fn finds_joiners(
     has_bit(after_letter & before_letter, k) == is_joiner(text, at + k)
   } by {
     joins_letters(text, at + k)
-    prove if has_bit(after_letter, k) {
-      has_bit(before_letter, k) == starts_letter(text, at + k + 1)
-    }
   }
 }
 
