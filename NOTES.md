@@ -9,15 +9,17 @@ None.
 1. Every form that I'm shown is in the dictionary or on my list, and gives the printed word with the
    ending and the change that are shown beside it: at most one of the group's endings, and then at
    most one of its changes. An apostrophe just before the word may count as part of it, for a form
-   as it stands. For a word that's joined to *f* or *d*, the form may give it without its apostrophe.
+   as it stands. For a word that's joined to *f* or *d*, the form may give it without its
+   apostrophe.
 2. If there are several ways to get a word, I'm shown them all. The word before only changes their
    order, except that *f* or *d* can give the bare word's ways to a word that has none.
 3. A form whose change is called for by the word before comes ahead of one whose change isn't.
 4. Words are found, counted and placed just as a plain scan, a letter at a time, would do it,
    accented letters included.
 5. No word that may be new to me is missing from a story's glossary, clipped words included. The
-   limit is a word that the dictionary lacks, and that looks like one I know with an ending that I've
-   listed or a change that's called for. So *Iau* can be lost as a plural of *i*, and *chi* after *a*.
+   limit is a word that the dictionary lacks, and that looks like one I know with an ending that
+   I've listed or a change that's called for. So *Iau* can be lost as a plural of *i*, and *chi*
+   after *a*.
 6. The reading order has every story once, and never puts a story ahead of one that I know more of.
 7. A word that may need an ending that I haven't listed is never missing from my glossary, and never
    counts as known if that way is starred.
@@ -37,8 +39,8 @@ None.
   none.
 - Lines end with LF or CR LF. In the dictionary, a table or a reader's list, any other line ending
   inside a line, such as CR alone, is reported as a mistake. In a story, CR alone is a space.
-- The word before only counts across spaces and at most one line's end. It's matched as it's printed,
-  so a table has to list ddau as well as dau.
+- The word before only counts across spaces and at most one line's end. It's matched as it's
+  printed, so a table has to list ddau as well as dau.
 - A change replaces a form's opening as the table spells it, once. It doesn't treat ch or ll as one
   letter unless the table does.
 - An ending replaces a form's last letters in the same way, and may replace them all. It takes off
@@ -71,7 +73,8 @@ None.
   that the reader doesn't know, and counts its form if that's new and its ending's name if that's
   new. It also counts each word that has no forms. Each is counted once in a story.
 - Each story is scored by itself, so the order doesn't allow for words learned along the way.
-- Stories with equal shares go by fewest to learn, and then by name. A story with no words goes last.
+- Stories with equal shares go by fewest to learn, and then by name. A story with no words goes
+  last.
 - Each form, known word and word in the last column of changes.txt has to be a single word. A phrase
   such as ar ôl is reported as a mistake, since it could never match.
 - Everything in stories/ is a story, unless its name starts with a dot. One that can't be read, or a

@@ -83,17 +83,17 @@ A reader knows a way if they know its form and have listed its ending, if it has
 
 A word that the reader seems to know is still listed, under "Probably known", if its first way needs
 a change that the word before doesn't call for. It may be a new word that the dictionary lacks, as
-*chi* (you) looks like *ci* (dog). So *chi* is listed after *i*, and left out after *a*. It counts as
-known either way. A listed ending doesn't bring a word back, or every plural would be listed, so Ann
-can lose *Iau* (Thursday) as a plural of *i*.
+*chi* (you) looks like *ci* (dog). So *chi* is listed after *i*, and left out after *a*. It counts
+as known either way. A listed ending doesn't bring a word back, or every plural would be listed, so
+Ann can lose *Iau* (Thursday) as a plural of *i*.
 
-Endings have another limit: they know no parts of speech, so some suggestions will be wrong. *Tan* (until)
-has no plural, but it's offered above. A wrong way can be starred too, and so decide whether a word
-counts as known.
+Endings have another limit: they know no parts of speech, so some suggestions will be wrong. *Tan*
+(until) has no plural, but it's offered above. A wrong way can be starred too, and so decide whether
+a word counts as known.
 
-A word straight after an apostrophe may be clipped, as in *y ci 'na*. If the word with the apostrophe
-in front is a form, that form comes first and ranks as a word that stands unchanged, and the bare
-word's forms follow. These uses have their own entry:
+A word straight after an apostrophe may be clipped, as in *y ci 'na*. If the word with the
+apostrophe in front is a form, that form comes first and ranks as a word that stands unchanged, and
+the bare word's forms follow. These uses have their own entry:
 
       na (after ')  ×1 at 1:7
         * 'na: that, there
@@ -106,11 +106,11 @@ quoted word can count as known because the reader knows the clipped one. A clipp
 neither in the dictionary nor on the reader's list is read as the bare word. So is one with an
 ending: *'stafelloedd* isn't traced to *'stafell*.
 
-*Fy* and *dy* may lose their y, as in *f'afal* and *d'ardd*. So a word that begins with an apostrophe,
-has no ways, and is joined to a word that's just *f* or *d*, gets the ways of the word without its
-apostrophe, if there are any. The *f* or *d* is still a word, and is the word before, so the table of
-changes should list `d` beside `dy`. These uses have their own entry, whether or not a change is
-called for:
+*Fy* and *dy* may lose their y, as in *f'afal* and *d'ardd*. So a word that begins with an
+apostrophe, has no ways, and is joined to a word that's just *f* or *d*, gets the ways of the word
+without its apostrophe, if there are any. The *f* or *d* is still a word, and is the word before, so
+the table of changes should list `d` beside `dy`. These uses have their own entry, whether or not a
+change is called for:
 
       'ardd (after d)  ×1 at 1:2
         * gardd: garden  [soft g>]
@@ -123,8 +123,8 @@ shown, and in *dau dai*, *tai* (houses) comes ahead of *Dai*.
         * Cymru: (on your list)  [nasal c>ngh]
 
 The exit code is 1 for a mistake in a file, which is reported with its line, 2 for a wrong argument
-or a file that can't be read, and 3 if output was lost. A link that leads nowhere can't be read, even
-at endings.txt.
+or a file that can't be read, and 3 if output was lost. A link that leads nowhere can't be read,
+even at endings.txt.
 
 ## The group's folder
 
@@ -139,19 +139,19 @@ with `#` is a comment. A file can't be a symbolic link that leads out of the fol
 | `readers/NAME.txt` | The forms that a reader knows, any names, and `+name` for the endings of that name, separated by spaces or lines | `ci cath Siân +plural` |
 | `stories/` | One plain text file for each story | |
 
-Either side of a change may be empty: `g>` drops a g, and `>h` adds an h. example/changes.txt has the
-usual Welsh ones. An ending replaces a form's last letters, or all of them, and either of its sides
-may be empty too. example/endings.txt has the common plural and past endings.
+Either side of a change may be empty: `g>` drops a g, and `>h` adds an h. example/changes.txt has
+the usual Welsh ones. An ending replaces a form's last letters, or all of them, and either of its
+sides may be empty too. example/endings.txt has the common plural and past endings.
 
-In every file, the ligatures U+FB00 to U+FB04, which text from a PDF can have, are read as ff, fi, fl,
-ffi and ffl. A ligature takes one column. An entry's heading has the plain letters, and a form is
-printed as its file has it.
+In every file, the ligatures U+FB00 to U+FB04, which text from a PDF can have, are read as ff, fi,
+fl, ffi and ffl. A ligature takes one column. An entry's heading has the plain letters, and a form
+is printed as its file has it.
 
 *Mae'r* is two words, `mae` and `'r`, while *mam-gu* is one.
 
 The apostrophes are `'`, `’` and `‘`, and the hyphen is `-`. U+02BC, U+2010 and U+2011 aren't
-apostrophes or hyphens, so *maeʼr* with U+02BC is one word, and *mam-gu* with either of the others is
-two. A word that's hyphenated at a line's end is two words as well.
+apostrophes or hyphens, so *maeʼr* with U+02BC is one word, and *mam-gu* with either of the others
+is two. A word that's hyphenated at a line's end is two words as well.
 
 There are three more limits:
 - Greek ς differs from σ and Σ, so *ΟΔΟΣ* isn't *οδος*.
@@ -222,8 +222,8 @@ that isn't proved safe.
 ## Speed
 
 `darllen` uses every core, or as many as `STET_CORES` says. On four, a library of 30 million words
-(181 MB) with a 50,000-form dictionary takes about 0.25 s and 28 MB to order, and about 0.6 s and
-35 MB to write every glossary (513 MB, not counting the time to store it), or 1 s with `--short`.
+(181 MB) with a 50,000-form dictionary takes about 0.25 s and 28 MB to order, and about 0.6 s and 35
+MB to write every glossary (about 550 MB, not counting the time to store it), or 1 s with `--short`.
 `slow/time.sh FOLDER tmp/darllen` makes such a library and times both commands.
 
 Stories in other scripts take several times as long. So does a table of changes that makes more than
