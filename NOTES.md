@@ -19,7 +19,7 @@ None.
 5. No word that may be new to me is missing from a story's glossary, clipped words included. The
    limit is a word that the dictionary lacks, and that looks like one I know with an ending that
    I've listed or a change that's called for. So *Iau* can be lost as a plural of *i*, and *chi*
-   after *a*.
+   after *a*. So can a quoted word that looks like a clipped one that I know.
 6. The reading order has every story once, and never puts a story ahead of one that I know more of.
 7. A word that may need an ending that I haven't listed is never missing from my glossary, and never
    counts as known if that way is starred.
