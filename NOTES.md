@@ -1,9 +1,5 @@
 # Notes
 
-## Open questions about the spec
-
-None.
-
 ## Rules that must always hold
 
 1. Every form that I'm shown is in the dictionary or on my list, and gives the printed word with the
@@ -16,36 +12,33 @@ None.
 3. A form whose change is called for by the word before comes ahead of one whose change isn't.
 4. Words are found, counted and placed just as a plain scan, a letter at a time, would do it,
    accented letters included.
-5. No word that may be new to me is missing from a story's glossary, clipped words included. The
-   limit is a word that the dictionary lacks, and that looks like one I know with an ending that
-   I've listed or a change that's called for. So *Iau* can be lost as a plural of *i*, and *chi*
-   after *a*. So can a quoted word that looks like a clipped one that I know.
+5. No word that may be new to me is missing from a story's glossary, clipped words included. A word
+   is only left out if I know every way to get it, and the first needs no change or one that the
+   word before calls for. So a way with an ending that I haven't listed keeps the word in, and if
+   that way is starred, the word doesn't count as known. README.md's limits say when a new word can
+   still pass for one that I know.
 6. The reading order has every story once, and never puts a story ahead of one that I know more of.
-7. A word that may need an ending that I haven't listed is never missing from my glossary, and never
-   counts as known if that way is starred.
-8. The short glossary has the same entries as the full one, in the same sections and the same order.
-9. A word is never left out if its first way needs a change that the word before doesn't call for.
+7. The short glossary has the same entries as the full one, in the same sections and the same order.
 
 ## Other rules
 
-- Case, the shape of an apostrophe (`'`, `’` or `‘`), a soft hyphen after a letter and the way that
-  an accent is stored don't matter. The accent itself does: tan isn't tân, and Greek ς isn't σ or
-  Σ. A glossary heads each entry with the word in lower case.
+- A soft hyphen after a letter doesn't matter, and nor do case, the shape of an apostrophe and the
+  way that an accent is stored. The accent itself does: tan isn't tân. A glossary heads each entry
+  with the word in lower case.
 - A ligature in the name of a change or an ending is printed as plain letters. One in a meaning is
   printed as it is. In an ending, it counts as the letters that it stands for.
 - A letter of any script is part of a word. A digit isn't. A soft hyphen after a hyphen ends the
   word.
 - A column is one character. A combining accent, a soft hyphen or a leading byte-order mark takes
   none.
-- Lines end with LF or CR LF. In the dictionary, a table or a reader's list, any other line ending
-  inside a line, such as CR alone, is reported as a mistake. In a story, CR alone is a space.
+- In the dictionary, a table or a reader's list, a line ending other than LF or CR LF, such as CR
+  alone, is reported as a mistake. In a story, CR alone is a space.
 - The word before only counts across spaces and at most one line's end. It's matched as it's
   printed, so a table has to list ddau as well as dau.
 - A change replaces a form's opening as the table spells it, once. It doesn't treat ch or ll as one
   letter unless the table does.
-- An ending replaces a form's last letters in the same way, and may replace them all. It takes off
-  the letters before its `>`, even those that it puts back. An accented letter is one letter, and ch
-  or ll is two.
+- An ending replaces a form's last letters in the same way. It takes off the letters before its `>`,
+  even those that it puts back. An accented letter is one letter, and ch or ll is two.
 - An ending's name is one word, and is printed in lower case. A repeat of an ending under one name
   counts once, where it first comes. Under another name it's another way.
 - A bad name, a row with no ending, anything but letters on a side, or equal sides is a mistake. So
@@ -55,20 +48,15 @@ None.
 - In f'afal, the f is matched in either case, and ff'afal or a'f'afal isn't joined to just f. As the
   word before another, 'afal keeps its apostrophe.
 - A word on the reader's list that the dictionary lacks is written as the list first has it.
-- Ways that tie follow the order of the endings, as the file has them from top to bottom, and then
-  that of the changes. All that tie with the first get a star.
-- A reader knows a way if they know its form and have listed its ending, if it has one. A word
-  counts as known if they know all of its starred ways. If they don't know an unstarred one, or the
-  first needs a change that isn't called for, the glossary still lists the word, under "Probably
-  known".
+- A word counts as known if the reader knows all of its starred ways. If rule 5 keeps it in the
+  glossary, it's under "Probably known".
 - A word is in "New words" if a starred form is new, and in "New endings" if the reader lacks only a
   starred ending.
 - A word gets a separate entry for each word before it that calls for one of its changes. Within a
   section, entries are in order of first use.
-- The short glossary has one line for each entry, with no count, places or stars. A word's ways are
-  in the full glossary's order, joined by ` | `. Each has its form once, as the dictionary first has
-  it, then the form's meanings in the dictionary's order, joined by `; `, and then any ending and
-  change. A meaning that a form has twice, as under Mawrth and mawrth, is written once.
+- In the short glossary, a word's ways are in the full glossary's order. A form is written as the
+  dictionary first has it, with its meanings in the dictionary's order. A meaning that a form has
+  twice, as under Mawrth and mawrth, is written once.
 - The known share counts repeats, and is rounded down. "To learn" takes a word's first starred way
   that the reader doesn't know, and counts its form if that's new and its ending's name if that's
   new. It also counts each word that has no forms. Each is counted once in a story.
@@ -79,6 +67,4 @@ None.
   such as ar ôl is reported as a mistake, since it could never match.
 - Everything in stories/ is a story, unless its name starts with a dot. One that can't be read, or a
   folder there, stops the run. `glossary` will have printed the stories before it.
-- A symbolic link out of its folder is refused, so that a folder from someone else can't get the
-  user's other files printed.
 - Control characters in a meaning, a change's name or a story's name are printed as U+FFFD.

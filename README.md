@@ -129,7 +129,8 @@ even at endings.txt.
 ## The group's folder
 
 All files are UTF-8, with lines that end in LF or CR LF. Outside the stories, a line that starts
-with `#` is a comment. A file can't be a symbolic link that leads out of the folder that it's in.
+with `#` is a comment. A file can't be a symbolic link that leads out of the folder that it's in,
+so that a folder from someone else can't get your other files printed.
 
 | File | What it holds | Example |
 |-|-|-|
