@@ -800,6 +800,156 @@ test "the order counts ligatures, joined words and changes that aren't called fo
   )
 }
 
+const three_changes =
+  "soft | c>g t>d b>f m>f g> ll>l | y dy d\nnasal | c>ngh d>n | fy\naspirate | c>ch | a\n"
+
+const cat_and_dog = "y | the\nfy | my\ndy | your\na | and\ncath | cat\nci | dog\n"
+
+test "an accent tells words apart, and a soft hyphen or a byte-order mark takes no column"
+    with scenarios {
+  more = "tân | fire\ntan | until\nysgol | school\nmam-gu | grandmother\n"
+  story = "\u{feff}Y tân, tan, TÂN.\r\nYs\u{ad}gol a mam-gu.\r\n"
+  with_usual_changes(cat_and_dog + more, "y a\n", story, () => {
+    write_file("g/changes.txt", three_changes)
+    expect run_command("glossary g r") == CommandResult {
+      stdout: """
+        == a.txt: 28.5% known (2 of 7 words), 4 to learn
+
+        New words
+          tân  ×2 at 1:3 1:13
+            * tân: fire
+          tan  ×1 at 1:8
+            * tan: until
+          ysgol  ×1 at 2:1
+            * ysgol: school
+          mam-gu  ×1 at 2:9
+            * mam-gu: grandmother
+
+        """,
+    }
+  })
+}
+
+test "the word before reaches across spaces and one line's end, and no further" with scenarios {
+  story = "Fy\nnant, fy\n\nnant, fy, nant, fy 2 nant, FY  nant.\n"
+  with_usual_changes(cat_and_dog + "dant | tooth\nnant | stream\n", "fy y nant\n", story, () => {
+    write_file("g/changes.txt", three_changes)
+    expect run_command("glossary g r") == CommandResult {
+      stdout: """
+        == a.txt: 80.0% known (8 of 10 words), 1 to learn
+
+        New words
+          nant (after fy)  ×2 at 2:1 4:32
+            * dant: tooth  [nasal d>n]
+              nant: stream
+
+        Probably known
+          nant  ×3 at 4:1 4:11 4:22
+            * nant: stream
+              dant: tooth  [nasal d>n]
+
+        """,
+    }
+  })
+}
+
+test "changes that tie go in the table's order" with scenarios {
+  more = "ban | peak\nman | place\nfan | van\nllaw | hand\nglaw | rain\n"
+  with_usual_changes(cat_and_dog + more, "dy ban glaw\n", "Dy fan, fan, dy law.\n", () => {
+    write_file("g/changes.txt", three_changes)
+    expect run_command("glossary g r --short") == CommandResult {
+      stdout: """
+        == a.txt: 40.0% known (2 of 5 words), 3 to learn
+
+        New words
+          fan (after dy) = ban: peak  [soft b>f] | man: place  [soft m>f] | fan: van
+          fan = fan: van | ban: peak  [soft b>f] | man: place  [soft m>f]
+          law (after dy) = glaw: rain  [soft g>] | llaw: hand  [soft ll>l]
+
+        """,
+    }
+  })
+}
+
+test "a long word is traced like any other" with scenarios {
+  more = "camddealltwriaeth | misunderstanding\ngwrthgyferbyniadol | contrasting\nd | your\n"
+  story = """
+    Y gamddealltwriaeth a chamddealltwriaeth, camddealltwriaeth.
+    D'wrthgyferbyniadol. Llanfairpwllgwyngyll, LLANFAIRPWLLGWYNGYLL.
+
+    """
+
+  with_usual_changes(cat_and_dog + more, "y a fy d\n", story, () => {
+    write_file("g/changes.txt", three_changes)
+    expect run_command("glossary g r") == CommandResult {
+      stdout: """
+        == a.txt: 33.3% known (3 of 9 words), 3 to learn
+
+        New words
+          gamddealltwriaeth (after y)  ×1 at 1:3
+            * camddealltwriaeth: misunderstanding  [soft c>g]
+          chamddealltwriaeth (after a)  ×1 at 1:23
+            * camddealltwriaeth: misunderstanding  [aspirate c>ch]
+          camddealltwriaeth  ×1 at 1:43
+            * camddealltwriaeth: misunderstanding
+          'wrthgyferbyniadol (after d)  ×1 at 2:2
+            * gwrthgyferbyniadol: contrasting  [soft g>]
+
+        Not in the dictionary
+          llanfairpwllgwyngyll  ×2 at 2:22 2:44
+
+        """,
+    }
+  })
+}
+
+test "equal shares go by fewest to learn, and then by name" with scenarios {
+  with_usual_changes(cat_and_dog, "y a\n", "123\n", () => {
+    write_file("g/changes.txt", three_changes)
+    write_file("g/stories/b.txt", "Y gath a ci.\n")
+    write_file("g/stories/c.txt", "Y gath a chath.\n")
+    write_file("g/stories/d.txt", "Y ci.\n")
+    write_file("g/stories/e.txt", "Mot.\n")
+    write_file("g/stories/.notes", "y y y\n")
+    expect run_command("order g r") == CommandResult {
+      stdout: """
+        #  Known  Words  To learn  Story
+        1  50.0%      4         1  c.txt
+        2  50.0%      2         1  d.txt
+        3  50.0%      4         2  b.txt
+        4   0.0%      1         1  e.txt
+        5   0.0%      0         0  a.txt
+
+        """,
+    }
+  })
+}
+
+test "a phrase in the dictionary is a mistake" with scenarios {
+  with_usual_changes("y | the\nar ôl | after\n", "y\n", "Y.\n", () => {
+    write_file("g/changes.txt", three_changes)
+    expect run_command("order g r") == refusal(1, "dictionary.txt:2: \"ar ôl\" isn't one word")
+  })
+}
+
+test "a named story that's missing stops the run after those before it" with scenarios {
+  with_usual_changes(cat_and_dog, "y\n", "Y gath.\n", () => {
+    write_file("g/changes.txt", three_changes)
+    write_file("g/stories/c.txt", "Y ci.\n")
+    expect run_command("glossary g r a.txt b.txt c.txt") == CommandResult {
+      ..refusal(2, "g/stories/b.txt: no such file or folder"),
+      stdout: """
+        == a.txt: 50.0% known (1 of 2 words), 1 to learn
+
+        New words
+          gath (after y)  ×1 at 1:3
+            * cath: cat  [soft c>g]
+
+        """,
+    }
+  })
+}
+
 fn refusal(exit_code: u8, message: Str) -> CommandResult {
   CommandResult { exit_code, stderr: "darllen: {message}\n" }
 }
