@@ -12,13 +12,10 @@ pub type GlossId = u32
 
 // What each use of a gloss needs, apart from it so that it's seldom far from the processor.
 //
-// `lesson` is the form that the reader has to learn, as a FormId. It's `no_lesson` if there's none,
-// or a larger number of its own for a word with no forms. `ending` is the name that they have to
-// learn, as the position of the first ending that has it. `changes` has bit `at % 64` for the
-// change at each position that one of the forms has had.
-pub data Verdict { standing: Standing, lesson: u32, ending: u32?, changes: u64 }
-
-pub fn no_lesson(language: Language) -> Size { language.dictionary.forms.count() }
+// `new_form` and `new_ending` are what the reader has to learn for it, if anything: a form, as a
+// FormId, and a name of endings, as the position of the first ending that has it. `changes` has bit
+// `at % 64` for the change at each position that one of the forms has had.
+pub data Verdict { standing: Standing, new_form: u32?, new_ending: u32?, changes: u64 }
 
 // Pass the same language and reader to every call.
 pub type Glosses {
@@ -41,18 +38,16 @@ pub spec fn Verdict.is_for(self, gloss: Gloss, language: Language, reader: Reade
       if form.change is some(at) { has_bit(@changes, at % 64) }
     })
     and (if to_learn is some(way) and not reader.known.has(way.form) {
-      @lesson < forms.size and forms[@lesson] == way.form.bytes
-    } else if gloss.forms.is_empty() {
-      @lesson > forms.size
+      @new_form is some(id) and id < forms.size and forms[id] == way.form.bytes
     } else {
-      @lesson == forms.size
+      @new_form is none
     })
     and if to_learn is some(way) and reader.lacks_ending(way, endings) {
-      @ending is some(first)
+      @new_ending is some(first)
         and way.ending is some(at)
         and is_first_named(endings, first, endings[at].name)
     } else {
-      @ending is none
+      @new_ending is none
     }
 }
 
@@ -293,27 +288,25 @@ fn Glosses.add(edit self, take gloss: Gloss, language: Language, reader: Reader)
     @is_for(language, reader)
   }
 
-  @verdicts.push(Verdict.of(gloss, @all.size, language, reader))
+  @verdicts.push(Verdict.of(gloss, language, reader))
   @all.push(gloss)
   u32(@all.size - 1)
 }
 
-// `id` is the gloss's GlossId.
-fn Verdict.of(gloss: Gloss, id: Size, language: Language, reader: Reader) -> Verdict {
+fn Verdict.of(gloss: Gloss, language: Language, reader: Reader) -> Verdict {
   claim if gloss.is_complete(language.dictionary, language.changes, language.endings) {
     result.is_for(gloss, language, reader)
   }
 
   endings = language.endings
-  var lesson = no_lesson(language), ending: u32? = none
-  if gloss.forms.is_empty() { lesson += 1 + id }
+  var new_form: u32? = none, new_ending: u32? = none
   if reader.to_learn(gloss, endings) is some(way) {
     if not reader.known.has(way.form) {
-      lesson = language.dictionary.forms.number_of(way.form) else panic("a candidate is a form")
+      new_form = u32(language.dictionary.forms.number_of(way.form) else panic("a way has a form"))
     }
 
     if reader.new_ending(way, endings) is some(name) {
-      ending = u32(language.ending_index.first_named(name) else panic("an ending has the name"))
+      new_ending = u32(language.ending_index.first_named(name) else panic("an ending has the name"))
     }
   }
 
@@ -326,5 +319,5 @@ fn Verdict.of(gloss: Gloss, id: Size, language: Language, reader: Reader) -> Ver
     if candidate.change is some(at) { made |= u64(1) << (at % 64) }
   }
 
-  Verdict { standing: reader.standing(gloss, endings), lesson: u32(lesson), ending, changes: made }
+  Verdict { standing: reader.standing(gloss, endings), new_form, new_ending, changes: made }
 }

@@ -15,8 +15,7 @@ import ./reader { Reader, Standing }
 pub type Kind = formless | as_printed | changed | traced
 
 // A word that's :as_printed or :changed has one form, and `lesson` is its FormId. `label` is the
-// change's position plus 1, or 0 for none. A :traced word's `lesson` is a number of its own, which
-// is below `traced_count`.
+// change's position plus 1, or 0 for none. A :traced word's `lesson` is a number of its own.
 //
 // The table can't see the word before. So where the reader knows every way, it has the word as
 // :known if it's a form as it stands, and :probably_known if it needs a change. It says no more

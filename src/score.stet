@@ -8,40 +8,33 @@ import ./tracer { Study, Tracer, Use }
 // all the endings of one name as another.
 pub data Score { words: Size, known: Size, to_learn: Size } where known <= words
 
-// Scores one story after another. A lesson is a form or a word that the reader has to learn. Its
-// lists are only scratch space.
-pub type Scorer { met: List<u64> = [], strangers: List<Key> = [], slots: List<u32> = [] }
+// Scores one story after another. Its lists are only scratch space.
+pub type Scorer { met: List<u64> = [], untraced: List<Key> = [], slots: List<u32> = [] }
 
 pub fn Scorer.new() -> Scorer { Scorer {} }
 
 spec fn is_to_learn(use: Use) -> Bool { use.entry.standing is :new | :new_ending | :untraced }
 
-// A word has no lesson if all that it has to teach is an ending.
-spec fn has_lesson(use: Use, no_lesson: Int) -> Bool {
-  is_to_learn(use) and (use.entry.kind is :formless or use.entry.lesson != no_lesson)
-}
-
-// A word that isn't in the lexicon goes by its key, and any other by its entry's lesson.
-spec fn is_same_lesson(a: Use, b: Use) -> Bool {
-  if a.entry.kind is :formless {
-    b.entry.kind is :formless and a.key == b.key
-  } else {
-    b.entry.kind is not :formless and a.entry.lesson == b.entry.lesson
-  }
-}
-
-// How many different lessons there are among the words that the reader has to learn.
-spec fn count_lessons(uses: [Use], no_lesson: Int) -> Int {
+// How many different forms the words have for the reader to learn.
+spec fn count_new_forms(uses: [Use]) -> Int {
   last = uses.last() else return 0
   earlier = uses[..uses.size - 1]
-  is_repeat = any use in earlier { has_lesson(use, no_lesson) and is_same_lesson(use, last) }
-  count_lessons(earlier, no_lesson) + Int(has_lesson(last, no_lesson) and not is_repeat)
+  is_repeat = any use in earlier { use.new_form == last.new_form }
+  count_new_forms(earlier) + Int(last.new_form is not none and not is_repeat)
+}
+
+// How many different words have no ways. Each word has a key of its own.
+spec fn count_untraced(uses: [Use]) -> Int {
+  last = uses.last() else return 0
+  earlier = uses[..uses.size - 1]
+  is_repeat = any use in earlier { use.entry.standing is :untraced and use.key == last.key }
+  count_untraced(earlier) + Int(last.entry.standing is :untraced and not is_repeat)
 }
 
 // Says whether some word's verdict is to learn the name of the ending at this position.
 spec fn teaches(uses: [Use], verdicts: [Verdict], ending: Int) -> Bool {
   any use in uses {
-    use.entry.kind is :traced and verdicts.get(use.gloss)?.ending is some(at) and at == ending
+    use.entry.kind is :traced and verdicts.get(use.gloss)?.new_ending is some(at) and at == ending
   }
 }
 
@@ -59,55 +52,51 @@ pub simd fn Scorer.score(edit self, tracer: Tracer, study: Study) -> Score {
   claim result.words == tracer.word_count()
   claim result.words - result.known == tracer.uses().count(use => is_to_learn(use))
   claim result.to_learn
-    == count_lessons(tracer.uses(), glosses.no_lesson(study.language))
+    == count_new_forms(tracer.uses())
+      + count_untraced(tracer.uses())
       + count_names(tracer.uses(), tracer.glosses.verdicts, study.language.endings.size)
 
   found = tracer.uses()
-  no_lesson = glosses.no_lesson(study.language)
-  lessons = no_lesson + 1 + tracer.glosses.all.size
   @met.clear()
-  @met.grow_to(lessons / 64 + 1, 0)
-  @strangers.grow_to(found.size, no_key)
+  @met.grow_to(study.language.dictionary.forms.count() / 64 + 1, 0)
+  @untraced.grow_to(found.size, no_key)
 
-  // This loop has no branch on the word. `met` has a bit for each numbered lesson.
+  // This loop has no branch on the word. `met` has a bit for each new form so far.
   edit met = @met[..]
-  edit strangers = @strangers[..]
-  var unknown = 0, to_learn = 0, stranger_count = 0
+  edit untraced = @untraced[..]
+  var unknown = 0, new_forms = 0, untraced_count = 0
   for at, use in found {
-    invariant unknown == found[..at].count(each => is_to_learn(each)) and 0 <= stranger_count <= at
-    invariant to_learn + count_keys(strangers[..stranger_count])
-      == count_lessons(found[..at], no_lesson)
-    invariant every lesson in 0..64 * met.size {
-      has_bit(met[lesson / 64], lesson % 64) == any each in found[..at] {
-        has_lesson(each, no_lesson)
-          and each.entry.kind is not :formless
-          and each.entry.lesson == lesson
-      }
+    invariant unknown == found[..at].count(each => is_to_learn(each)) and 0 <= untraced_count <= at
+    invariant new_forms == count_new_forms(found[..at])
+    invariant count_keys(untraced[..untraced_count]) == count_untraced(found[..at])
+    invariant every form in 0..64 * met.size {
+      has_bit(met[form / 64], form % 64)
+        == any each in found[..at] { each.new_form is some(id) and id == form }
     }
 
     invariant every key: Key {
-      strangers[..stranger_count].has(key) == any each in found[..at] {
-        is_to_learn(each) and each.entry.kind is :formless and each.key == key
-      }
+      untraced[..untraced_count].has(key)
+        == any each in found[..at] { each.entry.standing is :untraced and each.key == key }
     }
 
-    spec earlier = strangers[..stranger_count]
-    is_unknown = not use.entry.standing.counts_as_known()
-    is_stranger = use.entry.kind == :formless
-    is_numbered = is_unknown & (not is_stranger) & (use.entry.lesson != no_lesson)
-    bit = u64(Int(is_numbered)) << (use.entry.lesson % 64)
-    edit bits = met[use.entry.lesson / 64]
-    to_learn += Int((bit & ~bits) != 0)
+    spec earlier = untraced[..untraced_count]
+    unknown += Int(not use.entry.standing.counts_as_known())
+
+    // A word with no new form sets no bit, so any position will do.
+    form = use.new_form else 0
+    bit = u64(Int(use.new_form is not none)) << (form % 64)
+    edit bits = met[form / 64]
+    new_forms += Int((bit & ~bits) != 0)
     bits |= bit
-    unknown += Int(is_unknown)
-    strangers[stranger_count] = use.key
-    stranger_count += Int(is_unknown & is_stranger)
-    prove strangers[..stranger_count]
-      == if is_unknown and is_stranger { earlier + [use.key] } else { earlier }
+
+    is_untraced = use.entry.standing == :untraced
+    untraced[untraced_count] = use.key
+    untraced_count += Int(is_untraced)
+    prove untraced[..untraced_count] == if is_untraced { earlier + [use.key] } else { earlier }
     prove found[..at + 1] == found[..at] + [use]
   }
 
-  to_learn += count_distinct(strangers[..stranger_count], edit @slots)
+  var to_learn = new_forms + count_distinct(untraced[..untraced_count], edit @slots)
   to_learn += count_new_endings(found, tracer.glosses.verdicts, study.language.endings.size)
   Score { words: tracer.word_count(), known: tracer.word_count() - unknown, to_learn }
 }
@@ -123,7 +112,9 @@ fn count_new_endings(uses: [Use], verdicts: [Verdict], endings: Size) -> Size {
     invariant is_needed.size == endings
       and every at in 0..endings { is_needed[at] == teaches(uses[..index], verdicts, at) }
 
-    if use.entry.kind is :traced and verdicts[use.gloss].ending is some(at) { is_needed[at] = true }
+    if use.entry.kind is :traced and verdicts[use.gloss].new_ending is some(at) {
+      is_needed[at] = true
+    }
   }
 
   is_needed.count(each => each)

@@ -32,6 +32,7 @@ pub spec fn Use.is_for(self, word: Str, before: Text?, study: Study, glosses: Gl
       and change.cues.has(cue)
     needs_it = @entry.kind is :changed and study.purpose is not :score
     return @entry.is_for(word, language, reader, needs_it and is_called)
+      and @new_form == (if @entry.standing is :new { some(@entry.lesson) } else { none })
       and is_cue(@cue, before, language, needs_it and is_called)
   }
 
@@ -79,7 +80,7 @@ spec fn Use.has_gloss(self, gloss: Gloss, word: Str, before: Text?, study: Study
     and any verdict: Verdict {
       verdict.is_for(gloss, language, reader)
         and verdict.standing == @entry.standing
-        and verdict.lesson == @entry.lesson
+        and verdict.new_form == @new_form
     }
 }
 

@@ -72,10 +72,23 @@ pub fn Study.new(
 
 // One word of a story. `cue` is the word before, if that calls for one of its changes or owns its
 // apostrophe, or `apostrophe` if it may be clipped. A :traced word has a `gloss`, and its entry has
-// that gloss's lesson and standing.
-pub data Use { start: Size, key: Key, entry: Entry, cue: CueId = no_cue, gloss: GlossId = 0 }
+// that gloss's standing.
+pub data Use {
+  start: Size,
+  key: Key,
+  entry: Entry,
+  new_form: u32?,  // The FormId that the reader has to learn for it, if any.
+  cue: CueId = no_cue,
+  gloss: GlossId = 0,
+}
 
-const no_use = Use { start: 0, key: no_key, entry: stranger }
+// Returns the use as far as its entry can tell.
+inline fn Use.of(start: Size, key: Key, entry: Entry) -> Use {
+  has_new_form = (entry.standing == :new) & (entry.kind != :traced)
+  Use { start, key, entry, new_form: if has_new_form { entry.lesson } else { none } }
+}
+
+const no_use = Use.of(0, no_key, stranger)
 
 // What's known of a word whose spelling the scan can't give. `cue` is its own CueId.
 data Unusual { key: Key, entry: Entry, cue: CueId }
@@ -348,12 +361,12 @@ inline fn Batch.check(
 
     (key, slot) = (@keys[at], slots[@slots[at]])
     is_wrong = not slot.key.matches(key)
-    found[kept] = Use { start, key, entry: slot.entry }
+    found[kept] = Use.of(start, key, slot.entry)
     @chosen[missed] = u8(kept)
     missed += Int(is_wrong)
     kept += Int(is_wrong | is_wanted(slot.entry, purpose))
     proof {
-      use = Use { start, key, entry: slot.entry }
+      use = Use.of(start, key, slot.entry)
       if not is_wrong { key_is_not_empty(scan, story, study, start, key) }
       if is_wrong or is_wanted(slot.entry, purpose) {
         picks_one(earlier, use, starts, at, scan, story, study)
@@ -399,13 +412,13 @@ inline fn Tracer.look_again(edit self, at: Size, story: [u8], study: Study) {
     @found[at].is_looked_up(@scan, story, study, @glosses)
   }
 
-  key = @found[at].key
+  Use { start, key, .. } = @found[at]
   if key.is_spelling() and study.lexicon.is_complete {
-    proof if @found[at].is_keyed(@scan) { key_reads(@scan, story, study, @found[at].start, key) }
-    @found[at].entry = study.lexicon.find(key)
+    proof if @found[at].is_keyed(@scan) { key_reads(@scan, story, study, start, key) }
+    @found[at] = Use.of(start, key, study.lexicon.find(key))
   } else {
-    unusual = @look_up_printed(@found[at].start, story, study)
-    (@found[at].key, @found[at].entry) = (unusual.key, unusual.entry)
+    unusual = @look_up_printed(start, story, study)
+    @found[at] = Use.of(start, unusual.key, unusual.entry)
   }
 }
 
@@ -491,7 +504,8 @@ simd fn Tracer.settle(edit self, at: Size, story: [u8], study: Study) {
   @found[at] = Use {
     start,
     key,
-    entry: Entry { lesson: verdict.lesson, kind: :traced, standing: verdict.standing },
+    entry: Entry { ..entry, standing: verdict.standing },
+    new_form: verdict.new_form,
     cue: if clipped is not none { apostrophe } else if gloss == alone { no_cue } else { cue },
     gloss,
   }
@@ -537,8 +551,8 @@ fn Tracer.trace_joined(edit self, at: Size, story: [u8], study: Study) {
   (gloss, alone) = find_gloss(edit @glosses, bare_key, bare_entry, cue, study)
   verdict = @glosses.verdicts[gloss]
   if verdict.standing is not :untraced {
-    entry = Entry { lesson: verdict.lesson, kind: :traced, standing: verdict.standing }
-    @found[at] = Use { start, key, entry, cue, gloss }
+    entry = Entry { ..bare_entry, standing: verdict.standing }
+    @found[at] = Use { start, key, entry, new_form: verdict.new_form, cue, gloss }
   }
 
   proof if was_right {

@@ -9,7 +9,9 @@ spec fn is_key_at(key: Key, folded: [u8], start: Int) -> Bool {
 }
 
 spec fn Use.is_keyed(self, scan: Scan) -> Bool {
-  is_start(scan.blocks, @start) and is_key_at(@key, scan.folded, @start) and @cue == no_cue
+  is_start(scan.blocks, @start)
+    and is_key_at(@key, scan.folded, @start)
+    and self == Use.of(@start, @key, @entry)
 }
 
 // Says whether the lexicon has this entry for the word, or else it has the word's serial number.
@@ -26,7 +28,7 @@ spec fn Use.is_looked_up(self, scan: Scan, story: [u8], study: Study, glosses: G
   opaque
 
   is_start(scan.blocks, @start)
-    and @cue == no_cue
+    and self == Use.of(@start, @key, @entry)
     and has_serial(@key, @entry, study, glosses)
     and every word: Text {
       if reads_as(scan, story, @start, word) { is_entry_of(@key, @entry, word, study, glosses) }
@@ -386,7 +388,7 @@ proof fn settles_traced(
 
   require settled.start == use.start, settled.key == use.key, settled.entry.kind is :traced
   require settled.entry.standing == glosses.verdicts[settled.gloss].standing
-  require settled.entry.lesson == glosses.verdicts[settled.gloss].lesson
+  require settled.new_form == glosses.verdicts[settled.gloss].new_form
   require settled.cue == if settled.gloss == alone { no_cue } else { cue }
   require not may_be_clipped(story, use.start, glosses.all[alone].word, study)
   claim settled.is_traced(scan, story, study, glosses)
@@ -439,7 +441,7 @@ proof fn settles_clipped(
 
   require settled.start == use.start, settled.key == use.key, settled.entry.kind is :traced
   require settled.entry.standing == glosses.verdicts[settled.gloss].standing
-  require settled.entry.lesson == glosses.verdicts[settled.gloss].lesson
+  require settled.new_form == glosses.verdicts[settled.gloss].new_form
   require settled.cue == apostrophe
   claim settled.is_traced(scan, story, study, glosses)
 }
@@ -520,8 +522,14 @@ proof fn settles_joined(
     == if glosses.verdicts[id].standing is :untraced {
       use
     } else {
-      Verdict { lesson, standing, .. } = glosses.verdicts[id]
-      Use { ..use, entry: Entry { lesson, kind: :traced, standing }, cue, gloss: id }
+      Verdict { new_form, standing, .. } = glosses.verdicts[id]
+      Use {
+        ..use,
+        entry: Entry { ..settled.entry, kind: :traced, standing },
+        new_form,
+        cue,
+        gloss: id,
+      }
     }
 
   claim settled.is_right(scan, story, study, glosses)
