@@ -2,6 +2,7 @@
 part proofs/glossary
 
 import printf
+import ./changes { Change }
 import ./cues { no_cue }
 import ./dictionary { FormId }
 import ./forms { Candidate, Gloss }
@@ -33,7 +34,7 @@ type GlossLines { text: Text = "", spans: List<Span> = [] }
 pub type Writer {
   layout: Layout,
   afters: Pieces,  // By CueId.
-  labels: Pieces,  // By an Entry's label.
+  notes: Pieces,   // What ends the line of a form that has had each change, and then of any other.
   gloss_lines: GlossLines = GlossLines {},
   places: Places,
   slots: List<u32> = [],   // A hash table of positions in `listings`, each plus 1.
@@ -50,19 +51,14 @@ pub fn Writer.new(language: Language, layout: Layout) -> Writer {
     afters: Pieces(List.filled_by(cues.count(), cue => {
       if cue == no_cue { "{times}" } else { " (after {cues.spelling(u32(cue))}){times}" }
     })),
-    labels: Pieces(List.filled_by(language.changes.size + 1, label => {
-      change_note(language, Size.of(label - 1)) + "\n"
-    })),
+    notes: Pieces(language.changes.map(change => change_note(change) + "\n") + ["\n"]),
     places: Places(),
     by_standing: List.filled(Standing.all.size, List<u32>()),
   }
 }
 
 // Returns what follows the meaning of a form that has had this change.
-fn change_note(language: Language, change: Size?) -> Text {
-  at = change else return ""
-  "  [{printf.replace_control_chars(language.changes[at].label())}]"
-}
+fn change_note(change: Change) -> Text { "  [{printf.replace_control_chars(change.label())}]" }
 
 // How many listings ahead a form's senses are fetched from memory.
 const lookahead = 8
@@ -89,7 +85,7 @@ pub simd fn Writer.write(
     end = page.put(end, "\n{standing.heading}\n")
     for index, position in section {
       ahead = found[@listings[section[min(index + lookahead, section.size - 1)]].first]
-      language.dictionary.prefetch_senses(ahead.entry.lesson)
+      language.dictionary.prefetch_senses(ahead.entry.kind.form() else 0)
       @gloss_lines.text.bytes.prefetch(@gloss_lines.spans[ahead.gloss].start)
 
       listing = @listings[position]
@@ -112,17 +108,25 @@ pub simd fn Writer.write(
         end = page.put_line_end(end)
       }
 
-      if use.entry.kind is :traced {
+      if use.entry.kind is :traced(_) {
         span = @gloss_lines.span_of(use.gloss, tracer, language, @layout)
         end = page.put(end, @gloss_lines.text.bytes[span.start..span.end])
-      } else if use.entry.kind is :formless {
-        if @layout is :short { end = page.put_line_end(end) }
+      } else if use.entry.kind.form() is some(form) {
+        note = if use.entry.kind is :changed(_, change) {
+          Size(change)
+        } else {
+          language.changes.size
+        }
+
+        if @layout is :short {
+          end = page.put(page.put(end, " = "), language.dictionary.joined_senses_of(form))
+          end = page.put_piece(end, @notes, note)
+        } else {
+          (senses, size) = language.dictionary.padded_senses_of(form)
+          end = page.put_senses(end, senses, size, @notes, note)
+        }
       } else if @layout is :short {
-        end = page.put(page.put(end, " = "), language.dictionary.joined_senses_of(use.entry.lesson))
-        end = page.put_piece(end, @labels, use.entry.label)
-      } else {
-        (senses, size) = language.dictionary.padded_senses_of(use.entry.lesson)
-        end = page.put_senses(end, senses, size, @labels, use.entry.label)
+        end = page.put_line_end(end)
       }
     }
   }
@@ -164,7 +168,7 @@ inline fn Writer.gather(edit self, found: [Use], blocks: [Block], language: Lang
       continue
     }
 
-    language.dictionary.prefetch_form(use.entry.lesson)
+    language.dictionary.prefetch_form(use.entry.kind.form() else 0)
     @gloss_lines.spans.prefetch(use.gloss)
     @by_standing[Int(use.entry.standing)].push(u32(@listings.size))
     @listings.push(Listing { first: u32(position), last: u32(position), count: 1 })
@@ -272,5 +276,5 @@ fn form_of(candidate: Candidate, language: Language) -> FormId {
 // Adds any ending, and then any change.
 fn add_notes(edit out: Text, candidate: Candidate, language: Language) {
   if candidate.ending is some(at) { out.add("  [{language.endings[at].label()}]") }
-  out.add(change_note(language, candidate.change))
+  if candidate.change is some(at) { out.add(change_note(language.changes[at])) }
 }

@@ -12,15 +12,25 @@ import ./keys { Key, no_key }
 import ./language { Language }
 import ./reader { Reader, Standing }
 
-pub type Kind = formless | as_printed | changed | traced
+// `form` is a FormId, and `change` is a position in the table of changes.
+pub type Kind =
+  | formless                         // The word has no ways.
+  | as_printed(form: u32)            // Its one way is a form as it stands.
+  | changed(form: u32, change: u16)  // Its one way is a form with a change.
+  | traced(serial: u32)              // It has to be traced back. No other word has this number.
 
-// A word that's :as_printed or :changed has one form, and `lesson` is its FormId. `label` is the
-// change's position plus 1, or 0 for none. A :traced word's `lesson` is a number of its own.
-//
+// Returns the form of a word that has just one way.
+pub inline fn Kind.form(self) -> u32? {
+  match self {
+    :as_printed(form) | :changed(form, _) => form
+    :formless | :traced(_) => none
+  }
+}
+
 // The table can't see the word before. So where the reader knows every way, it has the word as
 // :known if it's a form as it stands, and :probably_known if it needs a change. It says no more
 // than that of a :traced word's standing.
-pub data Entry { lesson: u32 = 0, label: u16 = 0, kind: Kind, standing: Standing }
+pub data Entry { kind: Kind, standing: Standing }
 
 // Says whether the entry tells the truth about the word, by the same measure as tracing it back.
 // `is_called` says that the word before calls for its one change.
@@ -36,15 +46,14 @@ pub spec fn Entry.is_for(
     :formless => (every candidate: Candidate {
       not is_form_of(candidate, word, dictionary, changes, language.endings)
     }) and @standing == :untraced
-    :as_printed | :changed => (@kind == :as_printed) == (@label == 0)
-      and (any candidate: Candidate {
-        is_form_of(candidate, word, dictionary, changes, language.endings)
-      })
+    :as_printed(form) | :changed(form, _) => (any candidate: Candidate {
+      is_form_of(candidate, word, dictionary, changes, language.endings)
+    })
       and every candidate: Candidate {
         if is_form_of(candidate, word, dictionary, changes, language.endings) {
-          dictionary.forms.all.get(@lesson) == candidate.form.bytes
+          dictionary.forms.all.get(form) == candidate.form.bytes
             and candidate.ending is none
-            and candidate.change == Size.of(@label - 1)
+            and @kind.is_source(form, candidate.change)
             and @standing
               == if not reader.known.has(candidate.form) {
                 Standing.new
@@ -55,8 +64,17 @@ pub spec fn Entry.is_for(
               }
         }
       }
-    :traced => (not @standing.counts_as_known() or knows_well(word, language, reader))
+    :traced(_) => (not @standing.counts_as_known() or knows_well(word, language, reader))
       and (@standing != :known or dictionary.forms.all.has(word.bytes))
+  }
+}
+
+// Says whether the word's one way is this form with this change, or with none.
+spec fn Kind.is_source(self, form: Int, change: Size?) -> Bool {
+  match self {
+    :as_printed(own) => own == form and change is none
+    :changed(own, own_change) => own == form and change is some(at) and at == own_change
+    :formless | :traced(_) => false
   }
 }
 
@@ -84,7 +102,7 @@ pub spec fn knows_clipped(word: Str, language: Language, reader: Reader) -> Bool
 
 // Says whether the entry is still right if the word comes straight after an apostrophe.
 pub spec fn Entry.allows_for_clipping(self, word: Str, language: Language, reader: Reader) -> Bool {
-  (@kind is :traced or not has_clipped_form(word, language.dictionary))
+  (@kind is :traced(_) or not has_clipped_form(word, language.dictionary))
     and (not @standing.counts_as_known() or knows_clipped(word, language, reader))
 }
 
@@ -119,7 +137,7 @@ pub type Lexicon {
 
   // No two :traced words have the same number.
   claim @traced_keys.size == @traced_count and every key, entry in @entries {
-    entry.kind is not :traced or @traced_keys.get(entry.lesson) == key
+    if entry.kind is :traced(serial) { @traced_keys.get(serial) == key }
   }
 
 pub spec fn Lexicon.entry_of(self, key: Key) -> Entry { @entries.get(key) else stranger }
@@ -157,27 +175,25 @@ pub simd fn Lexicon.new(
   // Unchanged words go in first. They're the commonest, so they should be nearest their homes, and
   // one that's :known stays so when a change makes it of another known form.
   for form in 0..forms.count() {
-    invariant every done in 0..form { covers(made.entries, language, standings, done, 0) }
+    invariant every done in 0..form { covers(made.entries, language, standings, done, none) }
 
     proof keys.text_is_spelled(forms.all[form])
-    made.add_source(Key.of(forms.at(form)), form, 0, language, standings)
+    made.add_source(Key.of(forms.at(form)), form, none, language, standings)
   }
 
   for at, change in language.changes {
     // Every entry comes of some form, and every word that the earlier changes make has one.
     invariant made.is_complete and is_sound(made.entries, language, standings)
-    invariant covers_all(made.entries, language, standings, at + 1)
+    invariant covers_all(made.entries, language, standings, at)
 
     tried = language.forms_to_try(change.from)
     for index, form in tried {
-      invariant covers_all(made.entries, language, standings, at + 1)
-      invariant every done in tried[..index] {
-        covers(made.entries, language, standings, done, at + 1)
-      }
+      invariant covers_all(made.entries, language, standings, at)
+      invariant every done in tried[..index] { covers(made.entries, language, standings, done, at) }
 
       rest = forms.at(form).bytes.strip_prefix(change.from) else continue
       proof changed_is_spelled(language, form, at)
-      made.add_source(Key.of_parts(change.to, rest), form, at + 1, language, standings)
+      made.add_source(Key.of_parts(change.to, rest), form, at, language, standings)
     }
   }
 
@@ -221,36 +237,41 @@ fn standings_of(language: Language, reader: Reader) -> List<Standing> {
   standings
 }
 
-// Adds the word that's made of a form by the change with this label, if it has a key.
+// Adds the word that's made of a form by this change, or by none, if it has a key.
 inline fn Lexicon.add_source(
   edit self,
   key: Key?,
   form: Size,
-  label: Size,
+  change: Size?,
   language: Language,
   standings: [Standing],
 ) {
-  proved require applies(language, form, label)
+  proved require applies(language, form, change)
   proved require if key is some(short) {
-    short.spells(made_word(language, form, label))
+    short.spells(made_word(language, form, change))
   } else {
-    made_word(language, form, label).size > keys.longest
+    made_word(language, form, change).size > keys.longest
   }
 
   proved require is_sound(@entries, language, standings)
   claim is_sound(@entries, language, standings)
-    and covers(@entries, language, standings, form, label)
+    and covers(@entries, language, standings, form, change)
   claim covers_more(@entries, old @entries, language, standings)
 
   if key is some(short) and short != no_key {
-    kind: Kind = if label == 0 { :as_printed } else { :changed }
-    standing: Standing = if label != 0 and standings[form] is :known {
+    kind: Kind = if change is some(at) {
+      :changed(u32(form), u16(at))
+    } else {
+      :as_printed(u32(form))
+    }
+
+    standing: Standing = if change is not none and standings[form] is :known {
       :probably_known
     } else {
       standings[form]
     }
 
-    @add(short, Entry { lesson: u32(form), label: u16(label), kind, standing })
+    @add(short, Entry { kind, standing })
   }
 }
 
@@ -262,7 +283,7 @@ fn Lexicon.add_clipped(edit self, key: Key, standing: Standing) {
   }
 
   claim @entries.get(key) is some(entry)
-    and entry.kind is :traced
+    and entry.kind is :traced(_)
     and (entry.standing is :new
       or (standing.counts_as_known() and entry.standing == (old self).entry_of(key).standing))
 
@@ -279,14 +300,14 @@ fn Lexicon.with_room(words: Size, is_complete: Bool) -> Lexicon {
 }
 
 inline fn Lexicon.add(edit self, key: Key, entry: Entry) {
-  proved require entry.kind is not :traced
+  proved require entry.kind is not :traced(_)
   claim every other: Key {
     other == key or @entries.get(other) == (old @entries).get(other)
   }
 
   claim @entries.has(key)
     and if (old @entries).get(key) is some(was) {
-      @entries[key].kind is :traced
+      @entries[key].kind is :traced(_)
         and @entries[key].standing
           == if entry.standing.counts_as_known() { was.standing } else { :new }
     } else {
@@ -296,8 +317,8 @@ inline fn Lexicon.add(edit self, key: Key, entry: Entry) {
   at = @position(key)
   if @tags[at] != 0 {
     edit shared = @slots[at].entry
-    if shared.kind is not :traced {
-      shared = Entry { lesson: u32(@traced_count), kind: :traced, standing: shared.standing }
+    if shared.kind is not :traced(_) {
+      shared = Entry { kind: :traced(u32(@traced_count)), standing: shared.standing }
       @traced_count += 1
       @traced_keys = proof_only(@traced_keys + [key])
     }

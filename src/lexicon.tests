@@ -28,11 +28,11 @@ test "an entry says what tracing the word back would" (_seed: u32) {
     match found {
       [] => expect entry.kind == :formless
       [only] => {
-        expect entry.kind == if only.change is none { Kind.as_printed } else { :changed }
-        expect welsh.dictionary.forms.at(entry.lesson) == only.form
-        expect entry.label == (only.change else -1) + 1
+        form = u32(try welsh.dictionary.forms.number_of(only.form))
+        expect entry.kind
+          == if only.change is some(at) { Kind.changed(form, u16(at)) } else { :as_printed(form) }
       }
-      else => expect entry.kind == :traced
+      else => expect entry.kind is :traced(_)
     }
   }
 }
@@ -41,10 +41,10 @@ test "words that crowd the end of the table are all found" {
   var lexicon = Lexicon.with_room(0, true)
   all = List.filled_by(200, at => Key { low: u64(at + 1), high: 0 })
   for at, key in all {
-    lexicon.add(key, Entry { lesson: u32(at), kind: :changed, standing: :new })
+    lexicon.add(key, Entry { kind: :as_printed(u32(at)), standing: :new })
   }
 
-  for at, key in all { expect lexicon.find(key).lesson == at }
+  for at, key in all { expect lexicon.find(key).kind == :as_printed(u32(at)) }
   expect lexicon.find(Key { low: 999, high: 0 }) == stranger
 }
 
@@ -54,7 +54,7 @@ test "changes that make too many words leave it empty" {
   expect not Lexicon(welsh, reader.parse(""), words_per_form: 2).is_complete
 }
 
-test "more changes than a label can number leave it empty" {
+test "more changes than an entry can number leave it empty" {
   idle = Change { name: "idle", from: "x", to: "", cues: Set() }
   soft = Change { name: "soft", from: "c", to: "g", cues: Set() }
   count = each(0xffff, 0x1_0000)
@@ -63,6 +63,6 @@ test "more changes than a label can number leave it empty" {
   lexicon = Lexicon(welsh, reader.parse(""))
   expect lexicon.is_complete == (count == 0xffff)
   if lexicon.is_complete {
-    expect lexicon.find(Key.of("gath") else no_key).label == count
+    expect lexicon.find(Key.of("gath") else no_key).kind == :changed(0, u16(count - 1))
   }
 }

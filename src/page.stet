@@ -121,14 +121,14 @@ pub inline fn Page.put_line_end(edit self, end: Size) -> Size {
 }
 
 // Puts each line in the first `size` bytes of `senses`, with a star before it, and the piece
-// numbered `label` in place of its line end.
+// numbered `note` in place of its line end.
 pub inline fn Page.put_senses(
   edit self,
   start: Size,
   senses: [u8],
   size: Size,
-  labels: Pieces,
-  label: Size,
+  notes: Pieces,
+  note: Size,
 ) -> Size {
   var end = start, at: Size = 0
   while at < size {
@@ -143,7 +143,7 @@ pub inline fn Page.put_senses(
       if line_ends != 0 { break }
     }
 
-    end = @put_piece(end, labels, label)
+    end = @put_piece(end, notes, note)
     at += 1
   }
 
@@ -158,10 +158,10 @@ test "numbers of every length are written in full" {
   expect page.up_to(end) == "{line} at {line}:{column}".bytes
 }
 
-test "senses and labels of every length are written in full" {
-  (sense, label) = ("s".repeat(each(1..70)), "l".repeat(each(0, 31, 32, 70)) + "\n")
+test "senses and notes of every length are written in full" {
+  (sense, note) = ("s".repeat(each(1..70)), "l".repeat(each(0, 31, 32, 70)) + "\n")
   senses = concat(["{sense}\nb\n", [u8(0); padding]])
   var page = Page()
-  end = page.put_senses(0, senses, sense.size + 3, Pieces(["", label]), 1)
-  expect page.up_to(end) == "    * {sense}{label}    * b{label}".bytes
+  end = page.put_senses(0, senses, sense.size + 3, Pieces(["", note]), 1)
+  expect page.up_to(end) == "    * {sense}{note}    * b{note}".bytes
 }

@@ -34,7 +34,9 @@ spec fn count_untraced(uses: [Use]) -> Int {
 // Says whether some word's verdict is to learn the name of the ending at this position.
 spec fn teaches(uses: [Use], verdicts: [Verdict], ending: Int) -> Bool {
   any use in uses {
-    use.entry.kind is :traced and verdicts.get(use.gloss)?.new_ending is some(at) and at == ending
+    use.entry.kind is :traced(_)
+      and verdicts.get(use.gloss)?.new_ending is some(at)
+      and at == ending
   }
 }
 
@@ -112,7 +114,7 @@ fn count_new_endings(uses: [Use], verdicts: [Verdict], endings: Size) -> Size {
     invariant is_needed.size == endings
       and every at in 0..endings { is_needed[at] == teaches(uses[..index], verdicts, at) }
 
-    if use.entry.kind is :traced and verdicts[use.gloss].new_ending is some(at) {
+    if use.entry.kind is :traced(_) and verdicts[use.gloss].new_ending is some(at) {
       is_needed[at] = true
     }
   }

@@ -43,7 +43,7 @@ pub fn Sieve.of_known(lexicon: Lexicon, with_probably_known: Bool) -> Sieve {
     if not is_known or slot.key.high != 0 or slot.key.low >= 1 << 56 { continue }
 
     at = slot_of(slot.key.low)
-    rarity = u8(slot.key.size() + 4 * Int(slot.entry.kind is :changed))
+    rarity = u8(slot.key.size() + 4 * Int(slot.entry.kind is :changed(..)))
     if rarity < rarities[at] { (sieve.slots[at], rarities[at]) = (slot.key.low, rarity) }
   }
 

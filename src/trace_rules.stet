@@ -26,13 +26,18 @@ pub spec fn is_in_order(uses: [Use]) -> Bool {
 pub spec fn Use.is_for(self, word: Str, before: Text?, study: Study, glosses: Glosses) -> Bool {
   (language, reader) = (study.language, study.reader)
   if not is_key_of(@key, word, study, glosses) { return false }
-  if @entry.kind is not :traced {
+  if @entry.kind is not :traced(_) {
     is_called = before is some(cue)
-      and language.changes.get(@entry.label - 1) is some(change)
+      and @entry.kind is :changed(_, at)
+      and language.changes.get(at) is some(change)
       and change.cues.has(cue)
-    needs_it = @entry.kind is :changed and study.purpose is not :score
+    needs_it = @entry.kind is :changed(..) and study.purpose is not :score
     return @entry.is_for(word, language, reader, needs_it and is_called)
-      and @new_form == (if @entry.standing is :new { some(@entry.lesson) } else { none })
+      and (if @entry.standing is :new and @entry.kind is :as_printed(form) | :changed(form, _) {
+        @new_form == some(form)
+      } else {
+        @new_form is none
+      })
       and is_cue(@cue, before, language, needs_it and is_called)
   }
 
@@ -47,7 +52,7 @@ pub spec fn Use.is_for(self, word: Str, before: Text?, study: Study, glosses: Gl
 // The same for a word that may be clipped. No word before counts, and its cue is an apostrophe.
 pub spec fn Use.is_for_clipped(self, word: Str, study: Study, glosses: Glosses) -> Bool {
   is_key_of(@key, word, study, glosses)
-    and @entry.kind is :traced
+    and @entry.kind is :traced(_)
     and glosses.all.get(@gloss) is some(gloss)
     and gloss.is_clipped
     and @has_gloss(gloss, word, none, study)
@@ -64,7 +69,7 @@ pub spec fn Use.is_for_joined(
   glosses: Glosses,
 ) -> Bool {
   is_key_of(@key, word, study, glosses)
-    and @entry.kind is :traced
+    and @entry.kind is :traced(_)
     and glosses.all.get(@gloss) is some(gloss)
     and is_clipped_form(word.bytes, gloss.word.bytes)
     and not gloss.is_clipped
@@ -234,7 +239,7 @@ pub proof fn lists_doubtful_word(
     prove use.is_for(word, before, study, tracer.glosses)
       or use.is_for_joined(word, before, study, tracer.glosses)
     prove gloss.forms.has(gloss.forms[0])
-    if use.entry.kind is :traced {
+    if use.entry.kind is :traced(_) {
       own = tracer.glosses.all[use.gloss]
       prove own.word == gloss.word
       prove own.forms.has(gloss.forms[0])

@@ -84,8 +84,7 @@ pub data Use {
 
 // Returns the use as far as its entry can tell.
 inline fn Use.of(start: Size, key: Key, entry: Entry) -> Use {
-  has_new_form = (entry.standing == :new) & (entry.kind != :traced)
-  Use { start, key, entry, new_form: if has_new_form { entry.lesson } else { none } }
+  Use { start, key, entry, new_form: if entry.standing == :new { entry.kind.form() } else { none } }
 }
 
 const no_use = Use.of(0, no_key, stranger)
@@ -400,7 +399,7 @@ inline fn is_wanted(entry: Entry, purpose: Purpose) -> Bool {
 }
 
 inline fn needs_cue(entry: Entry, purpose: Purpose) -> Bool {
-  (entry.kind == :traced) | ((entry.kind == :changed) & (purpose != :score))
+  (entry.kind is :traced(_)) | ((entry.kind is :changed(..)) & (purpose != :score))
 }
 
 // Finds the entry of a word that wasn't in the slot that was guessed.
@@ -457,8 +456,8 @@ fn Tracer.look_up_printed(edit self, start: Size, story: [u8], study: Study) -> 
 
 // Returns the key and the entry for a word that has this number from `Glosses.number`.
 inline fn numbered(number: Size, study: Study) -> (Key, Entry) {
-  lesson = u32(study.lexicon.traced_count + number)
-  (Key.numbered(number), Entry { lesson, kind: :traced, standing: :new })
+  serial = u32(study.lexicon.traced_count + number)
+  (Key.numbered(number), Entry { kind: :traced(serial), standing: :new })
 }
 
 // Finds a word's cue, its standing after that, and its gloss if it's :traced.
@@ -480,8 +479,8 @@ simd fn Tracer.settle(edit self, at: Size, story: [u8], study: Study) {
     @is_for(study) and serves_as_cue(cue, @scan, story, start, language)
   }
 
-  if entry.kind is :changed {
-    is_called = language.cues.calls_for(cue, entry.label - 1)
+  if entry.kind is :changed(_, change) {
+    is_called = language.cues.calls_for(cue, change)
     is_known = is_called & (entry.standing == :probably_known)
     @found[at].cue = cue * u32(Int(is_called))
     @found[at].entry.standing = if is_known { :known } else { entry.standing }
@@ -581,7 +580,7 @@ inline fn find_gloss(
   cue: CueId,
   study: Study,
 ) -> (GlossId, GlossId) {
-  proved require entry.kind is :traced
+  proved require entry.kind is :traced(_)
   claim extends(glosses, old glosses)
   claim if (old glosses).is_for(study.language, study.reader)
       and has_serials(old glosses, study)
@@ -595,7 +594,8 @@ inline fn find_gloss(
       }
   }
 
-  alone = glosses.alone(entry.lesson, key, study.language, study.reader)
+  :traced(serial) = entry.kind else panic("only a :traced word has a gloss")
+  alone = glosses.alone(serial, key, study.language, study.reader)
   (glosses.after(cue, alone, study.language, study.reader), alone)
 }
 

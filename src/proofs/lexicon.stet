@@ -1,6 +1,6 @@
-// Why the lexicon is right. A source is a form and a label, which is 0 for no change. The table is
-// sound if each entry has a source, and it covers a source if that source's word has an entry that
-// allows for it.
+// Why the lexicon is right. A source is a form with a change, or with none. The table is sound if
+// each entry has a source, and it covers a source if that source's word has an entry that allows
+// for it.
 part of lexicon
 
 // Says whether a search from `home` gets as far as `at`.
@@ -29,43 +29,44 @@ spec fn is_table(tags: [u8], slots: [Slot], homes: Size, entries: SpecMap<Key, E
     }
 }
 
-spec fn applies(language: Language, form: Int, label: Int) -> Bool {
+spec fn applies(language: Language, form: Int, change: Size?) -> Bool {
   0 <= form < language.dictionary.forms.all.size
-    and 0 <= label <= language.changes.size
-    and (label == 0
-      or language.dictionary.forms.all[form].starts_with(language.changes[label - 1].from.bytes))
+    and if change is some(at) {
+      at < language.changes.size
+        and language.dictionary.forms.all[form].starts_with(language.changes[at].from.bytes)
+    }
 }
 
-spec fn made_word(language: Language, form: Int, label: Int) -> [u8] {
-  require applies(language, form, label)
+spec fn made_word(language: Language, form: Int, change: Size?) -> [u8] {
+  require applies(language, form, change)
 
   spelling = language.dictionary.forms.all[form]
-  if label == 0 { return spelling }
-
-  change = language.changes[label - 1]
-  change.to.bytes + spelling[change.from.size..]
+  at = change else return spelling
+  language.changes[at].to.bytes + spelling[language.changes[at].from.size..]
 }
 
-spec fn makes(language: Language, form: Int, label: Int, key: Key) -> Bool {
+spec fn makes(language: Language, form: Int, change: Size?, key: Key) -> Bool {
   opaque
 
-  applies(language, form, label) and key != no_key and key.spells(made_word(language, form, label))
+  applies(language, form, change)
+    and key != no_key
+    and key.spells(made_word(language, form, change))
 }
 
 spec fn is_sound(entries: SpecMap<Key, Entry>, language: Language, standings: [Standing]) -> Bool {
   every key, entry in entries {
-    if entry.kind is :traced {
-      any form: Size {
-        any label: Size {
-          makes(language, form, label, key) and (entry.standing != :known or label == 0)
+    match entry.kind {
+      :formless => false
+      :as_printed(form) =>
+        makes(language, form, none, key) and standings.get(form) == entry.standing
+      :changed(form, change) => makes(language, form, Size(change), key)
+        and standings.get(form) is some(standing)
+        and entry.standing == if standing is :known { :probably_known } else { standing }
+      :traced(_) => any form: Size {
+        any change: Size? {
+          makes(language, form, change, key) and (entry.standing != :known or change is none)
         }
       }
-    } else {
-      makes(language, entry.lesson, entry.label, key)
-        and standings.get(entry.lesson) is some(standing)
-        and entry.standing
-          == if entry.label != 0 and standing is :known { :probably_known } else { standing }
-        and entry.kind == if entry.label == 0 { Kind.as_printed } else { :changed }
     }
   }
 }
@@ -79,30 +80,30 @@ spec fn covers(
   language: Language,
   standings: [Standing],
   form: Int,
-  label: Int,
+  change: Size?,
 ) -> Bool {
   every key: Key {
-    if makes(language, form, label, key) {
+    if makes(language, form, change, key) {
       entries.get(key) is some(entry)
-        and if entry.kind is :traced {
+        and if entry.kind is :traced(_) {
           not entry.standing.counts_as_known() or is_known_at(standings, form)
         } else {
-          entry.lesson == form and entry.label == label
+          entry.kind.is_source(form, change)
         }
     }
   }
 }
 
-// Says whether every source with a label below `labels` is covered.
+// Says whether every source with no change, or one of the first `count`, is covered.
 spec fn covers_all(
   entries: SpecMap<Key, Entry>,
   language: Language,
   standings: [Standing],
-  labels: Int,
+  count: Int,
 ) -> Bool {
-  every label in 0..labels {
+  every change: Size? {
     every form in 0..language.dictionary.forms.all.size {
-      covers(entries, language, standings, form, label)
+      if (change else -1) < count { covers(entries, language, standings, form, change) }
     }
   }
 }
@@ -114,9 +115,9 @@ spec fn covers_more(
   standings: [Standing],
 ) -> Bool {
   every form: Size {
-    every label: Size {
-      if covers(before, language, standings, form, label) {
-        covers(now, language, standings, form, label)
+    every change: Size? {
+      if covers(before, language, standings, form, change) {
+        covers(now, language, standings, form, change)
       }
     }
   }
@@ -129,7 +130,7 @@ spec fn only_traces_more(now: SpecMap<Key, Entry>, before: SpecMap<Key, Entry>) 
     now.get(key) == before.get(key)
       or (key.is_spelling()
         and now.get(key) is some(entry)
-        and entry.kind is :traced
+        and entry.kind is :traced(_)
         and (entry.standing is :new or entry.standing == (before.get(key) else stranger).standing))
   }
 }
@@ -146,7 +147,7 @@ spec fn covers_clipped(
         and spelling.starts_with("'".bytes)
         and key.spells(spelling[1..]) {
       entries.get(key) is some(entry)
-        and entry.kind is :traced
+        and entry.kind is :traced(_)
         and (not entry.standing.counts_as_known() or is_known_at(standings, form))
     }
   }
@@ -163,9 +164,9 @@ spec fn are_standings(standings: [Standing], language: Language, reader: Reader)
     }
 }
 
-proof fn changed_is_spelled(language: Language, form: Int, at: Int) {
-  require at >= 0, applies(language, form, at + 1)
-  claim keys.is_spelled(made_word(language, form, at + 1))
+proof fn changed_is_spelled(language: Language, form: Int, at: Size) {
+  require applies(language, form, at)
+  claim keys.is_spelled(made_word(language, form, at))
 
   keys.text_is_spelled(language.changes[at].to.bytes)
 }
@@ -179,7 +180,7 @@ proof fn answers_every_word(
 ) {
   require language.endings.is_empty(), made.is_complete, only_traces_more(made.entries, unclipped)
   require is_sound(unclipped, language, standings)
-  require covers_all(unclipped, language, standings, language.changes.size + 1)
+  require covers_all(unclipped, language, standings, language.changes.size)
   require every form in 0..language.dictionary.forms.all.size {
     covers_clipped(made.entries, language, standings, form)
   }
@@ -215,7 +216,7 @@ proof fn answers_with_forms(
 ) {
   require language.endings.is_empty(), entries.has(key), key.spells(word.bytes), word != ""
   require is_sound(entries, language, standings), are_standings(standings, language, reader)
-  require covers_all(entries, language, standings, language.changes.size + 1)
+  require covers_all(entries, language, standings, language.changes.size)
   claim entries[key].is_for(word, language, reader, is_called: false)
 
   (dictionary, changes, entry) = (language.dictionary, language.changes, entries[key])
@@ -234,7 +235,7 @@ proof fn has_no_forms(
   standings: [Standing],
 ) {
   require language.endings.is_empty(), not entries.has(key), key.spells(word.bytes), word != ""
-  require covers_all(entries, language, standings, language.changes.size + 1)
+  require covers_all(entries, language, standings, language.changes.size)
   claim every candidate: Candidate {
     not is_form_of(candidate, word, language.dictionary, language.changes, language.endings)
   }
@@ -242,17 +243,13 @@ proof fn has_no_forms(
   forms_are_sources(language, key, word)
 }
 
-spec fn label_of(candidate: Candidate) -> Int {
-  if candidate.change is some(at) { at + 1 } else { 0 }
-}
-
 proof fn forms_are_sources(language: Language, key: Key, word: Text) {
   require language.endings.is_empty(), key.spells(word.bytes), word != ""
   claim every candidate: Candidate {
     if is_form_of(candidate, word, language.dictionary, language.changes, language.endings) {
-      label_of(candidate) <= language.changes.size
+      (candidate.change else -1) < language.changes.size
         and any form, spelling in language.dictionary.forms.all {
-          spelling == candidate.form.bytes and makes(language, form, label_of(candidate), key)
+          spelling == candidate.form.bytes and makes(language, form, candidate.change, key)
         }
     }
   }
@@ -261,16 +258,16 @@ proof fn forms_are_sources(language: Language, key: Key, word: Text) {
 proof fn sources_are_forms(language: Language, key: Key, word: Text) {
   require key.spells(word.bytes)
   claim every form: Size {
-    every label: Size {
-      if makes(language, form, label, key) {
+    every change: Size? {
+      if makes(language, form, change, key) {
         any candidate: Candidate {
           is_form_of(candidate, word, language.dictionary, language.changes, language.endings)
         }
       }
     }
   } by {
-    if makes(language, form, label, key) {
-      candidate = Candidate { form: language.dictionary.forms.at(form), change: Size.of(label - 1) }
+    if makes(language, form, change, key) {
+      candidate = Candidate { form: language.dictionary.forms.at(form), change }
       prove is_form_of(candidate, word, language.dictionary, language.changes, language.endings)
     }
   }

@@ -20,7 +20,7 @@ spec fn is_entry_of(key: Key, entry: Entry, word: Str, study: Study, glosses: Gl
     and if study.lexicon.is_complete and word.size <= keys.longest {
       entry == study.lexicon.entry_of(key)
     } else {
-      entry.kind is :traced and entry.lesson == study.lexicon.traced_count + key.low
+      entry.kind is :traced(serial) and serial == study.lexicon.traced_count + key.low
     }
 }
 
@@ -64,15 +64,15 @@ spec fn Unusual.is_for(self, word: Str, study: Study, glosses: Glosses) -> Bool 
   is_entry_of(@key, @entry, word, study, glosses) and is_cue_of(@cue, word, study.language)
 }
 
-// Says whether a :traced word's `lesson` is the serial number for its key.
+// Says whether a :traced word's serial number is the one for its key.
 spec fn has_serial(key: Key, entry: Entry, study: Study, glosses: Glosses) -> Bool {
   count = study.lexicon.traced_count
-  entry.kind is not :traced
-    or if key.high == u64.max_value() {
-      entry.lesson == count + key.low and key.low < glosses.numbered_words.all.size
-    } else {
-      study.lexicon.traced_keys.get(entry.lesson) == key
-    }
+  :traced(serial) = entry.kind else return true
+  if key.high == u64.max_value() {
+    serial == count + key.low and key.low < glosses.numbered_words.all.size
+  } else {
+    study.lexicon.traced_keys.get(serial) == key
+  }
 }
 
 // Says whether each serial number that has a gloss is that of the gloss's word.
@@ -335,7 +335,7 @@ proof fn settles_changed(
 ) {
   require scan.is_of(story, study.language.openings), story.size <= 1 << 48
   require use.is_looked_up(scan, story, study, glosses),
-    use.entry.kind is :changed,
+    use.entry.kind is :changed(..),
     study.purpose is not :score
   require serves_as_cue(cue, scan, story, use.start, study.language)
   require settled == Use {
@@ -344,8 +344,8 @@ proof fn settles_changed(
     entry: Entry { ..use.entry, standing: settled.entry.standing },
   }
 
-  require if 0 < use.entry.label <= study.language.changes.size {
-    is_called = study.language.cues.lists(cue, use.entry.label - 1)
+  require if use.entry.kind is :changed(_, change) and change < study.language.changes.size {
+    is_called = study.language.cues.lists(cue, change)
     was = use.entry.standing
     settled.cue == (if is_called { cue } else { no_cue })
       and settled.entry.standing == if is_called and was is :probably_known { :known } else { was }
@@ -386,7 +386,7 @@ proof fn settles_traced(
     if glosses.names(use.key, word) { glosses.all[alone].word == word }
   }
 
-  require settled.start == use.start, settled.key == use.key, settled.entry.kind is :traced
+  require settled.start == use.start, settled.key == use.key, settled.entry.kind is :traced(_)
   require settled.entry.standing == glosses.verdicts[settled.gloss].standing
   require settled.new_form == glosses.verdicts[settled.gloss].new_form
   require settled.cue == if settled.gloss == alone { no_cue } else { cue }
@@ -439,7 +439,7 @@ proof fn settles_clipped(
     if glosses.names(use.key, word) { glosses.all[alone].word == word }
   }
 
-  require settled.start == use.start, settled.key == use.key, settled.entry.kind is :traced
+  require settled.start == use.start, settled.key == use.key, settled.entry.kind is :traced(_)
   require settled.entry.standing == glosses.verdicts[settled.gloss].standing
   require settled.new_form == glosses.verdicts[settled.gloss].new_form
   require settled.cue == apostrophe
@@ -451,7 +451,7 @@ proof fn untraced_has_no_ways(use: Use, word: Text, before: Text?, study: Study,
   require use.is_for(word, before, study, glosses)
   claim (use.entry.standing == :untraced) == not has_ways(word, study.language)
 
-  if use.entry.kind is :traced {
+  if use.entry.kind is :traced(_) {
     gloss = glosses.all[use.gloss]
     prove gloss.forms.is_empty() or gloss.forms.has(gloss.forms[0])
   }
@@ -523,15 +523,10 @@ proof fn settles_joined(
       use
     } else {
       Verdict { new_form, standing, .. } = glosses.verdicts[id]
-      Use {
-        ..use,
-        entry: Entry { ..settled.entry, kind: :traced, standing },
-        new_form,
-        cue,
-        gloss: id,
-      }
+      Use { ..use, entry: Entry { ..settled.entry, standing }, new_form, cue, gloss: id }
     }
 
+  require settled == use or settled.entry.kind is :traced(_)
   claim settled.is_right(scan, story, study, glosses)
 
   (language, gloss) = (study.language, glosses.all[id])
