@@ -1,7 +1,8 @@
-// A table of every short word that the dictionary and the changes can make, with how it stands with
-// one reader. It's made once, and all cores read it. It answers for a word with one form or none,
-// which is nearly every word that a reader has to learn, and leaves the rest to be traced back.
-// Those include any word that has a clipped form, as na has 'na, since it may follow an apostrophe.
+// A table of every short word that the dictionary and the changes can make, with how well one
+// reader knows it. It's made once, and all cores read it. It answers for a word with one form or
+// none, which is nearly every word that a reader has to learn, and leaves the rest to be traced
+// back. Those include any word that has a clipped form, as na has 'na, since it may follow an
+// apostrophe.
 //
 // Endings make too many words to list, so it's left empty for a group that has any.
 part proofs/lexicon
@@ -21,31 +22,27 @@ pub type Kind =
 
 // Returns the form of a word that has just one way.
 pub inline fn Kind.form(self) -> u32? {
-  match self {
-    :as_printed(form) | :changed(form, _) => form
-    :formless | :traced(_) => none
-  }
+  if self is :as_printed(form) | :changed(form, _) { form } else { none }
 }
 
-// The table can't see the word before. So where the reader knows every way, it has the word as
-// :known if it's a form as it stands, and :probably_known if it needs a change. It says no more
-// than that of a :traced word's standing.
-pub data Entry { kind: Kind, standing: Standing }
+// How well the reader knows a word, whatever comes before it. `standing` is that of a word with one
+// way, unless the word before calls for its change.
+pub table Familiarity | standing: Standing {
+  may_be_new          | :new             // It has no ways, or one that the reader may not know.
+  known_changed       | :probably_known  // They know every way, but the first may need a change.
+  known_as_printed    | :known           // They know every way, and one is the word as it stands.
+}
 
-// Says whether the entry tells the truth about the word, by the same measure as tracing it back.
-// `is_called` says that the word before calls for its one change.
-pub spec fn Entry.is_for(
-  self,
-  word: Str,
-  language: Language,
-  reader: Reader,
-  is_called: Bool,
-) -> Bool {
+// What can be told of a word from its spelling alone.
+pub data Lookup { kind: Kind, familiarity: Familiarity }
+
+// Says whether the kind tells the truth about the word, by the same measure as tracing it back.
+pub spec fn Kind.is_for(self, word: Str, language: Language) -> Bool {
   (dictionary, changes) = (language.dictionary, language.changes)
-  match @kind {
-    :formless => (every candidate: Candidate {
+  match self {
+    :formless => every candidate: Candidate {
       not is_form_of(candidate, word, dictionary, changes, language.endings)
-    }) and @standing == :untraced
+    }
     :as_printed(form) | :changed(form, _) => (any candidate: Candidate {
       is_form_of(candidate, word, dictionary, changes, language.endings)
     })
@@ -53,19 +50,21 @@ pub spec fn Entry.is_for(
         if is_form_of(candidate, word, dictionary, changes, language.endings) {
           dictionary.forms.all.get(form) == candidate.form.bytes
             and candidate.ending is none
-            and @kind.is_source(form, candidate.change)
-            and @standing
-              == if not reader.known.has(candidate.form) {
-                Standing.new
-              } else if candidate.change is none or is_called {
-                :known
-              } else {
-                :probably_known
-              }
+            and @is_source(form, candidate.change)
         }
       }
-    :traced(_) => (not @standing.counts_as_known() or knows_well(word, language, reader))
-      and (@standing != :known or dictionary.forms.all.has(word.bytes))
+    :traced(_) => true
+  }
+}
+
+// The same for a lookup. Its familiarity is exact, except that a :traced word's may be too low.
+pub spec fn Lookup.is_for(self, word: Str, language: Language, reader: Reader) -> Bool {
+  is_known = knows_well(word, language, reader)
+  @kind.is_for(word, language) and match @familiarity {
+    :may_be_new => not is_known or @kind is :traced(_)
+    :known_changed => is_known and @kind is not :as_printed(_)
+    :known_as_printed =>
+      is_known and @kind is not :changed(_, _) and language.dictionary.forms.all.has(word.bytes)
   }
 }
 
@@ -100,18 +99,23 @@ pub spec fn knows_clipped(word: Str, language: Language, reader: Reader) -> Bool
   }
 }
 
-// Says whether the entry is still right if the word comes straight after an apostrophe.
-pub spec fn Entry.allows_for_clipping(self, word: Str, language: Language, reader: Reader) -> Bool {
+// Says whether the lookup is still right if the word comes straight after an apostrophe.
+pub spec fn Lookup.allows_for_clipping(
+  self,
+  word: Str,
+  language: Language,
+  reader: Reader,
+) -> Bool {
   (@kind is :traced(_) or not has_clipped_form(word, language.dictionary))
-    and (not @standing.counts_as_known() or knows_clipped(word, language, reader))
+    and (@familiarity is :may_be_new or knows_clipped(word, language, reader))
 }
 
 // A word that isn't in a complete table.
-pub const stranger = Entry { kind: :formless, standing: :untraced }
+pub const stranger = Lookup { kind: :formless, familiarity: :may_be_new }
 
-pub data Slot { key: Key, entry: Entry }
+pub data Slot { key: Key, lookup: Lookup }
 
-const empty_slot = Slot { key: no_key, entry: stranger }
+const empty_slot = Slot { key: no_key, lookup: stranger }
 
 // How many tags are compared at once.
 const group_size = 16
@@ -122,9 +126,9 @@ const usual_words_per_form = 16
 
 // A word is in the first free slot from its home, which is below `homes`. A slot's tag is a byte of
 // its key's hash, or 0 if it's free, so a search seldom reads a slot that it doesn't want. The last
-// group of slots is always free. `entries` is the plain map that the table stands for.
+// group of slots is always free. `lookups` is the plain map that the table stands for.
 pub type Lexicon {
-  pub readonly entries: ProofOnly<SpecMap<Key, Entry>> = proof_only(SpecMap<Key, Entry>()),
+  pub readonly lookups: ProofOnly<SpecMap<Key, Lookup>> = proof_only(SpecMap<Key, Lookup>()),
   pub readonly traced_keys: ProofOnly<List<Key>> = proof_only([]),
   pub readonly is_complete: Bool,
   pub readonly slots: List<Slot>,
@@ -132,23 +136,23 @@ pub type Lexicon {
   tags: List<u8>,
   homes: Size,
 }
-  claim every slot in @slots { slot == empty_slot or @entries.get(slot.key) == slot.entry }
-  claim is_table(@tags, @slots, @homes, @entries)
+  claim every slot in @slots { slot == empty_slot or @lookups.get(slot.key) == slot.lookup }
+  claim is_table(@tags, @slots, @homes, @lookups)
 
-  // No two :traced words have the same number.
-  claim @traced_keys.size == @traced_count and every key, entry in @entries {
-    if entry.kind is :traced(serial) { @traced_keys.get(serial) == key }
+  // No two :traced words have the same serial number, and each is below `traced_count`.
+  claim @traced_keys.size == @traced_count and every key, lookup in @lookups {
+    if lookup.kind is :traced(serial) { @traced_keys.get(serial) == key }
   }
 
-pub spec fn Lexicon.entry_of(self, key: Key) -> Entry { @entries.get(key) else stranger }
+pub spec fn Lexicon.lookup_of(self, key: Key) -> Lookup { @lookups.get(key) else stranger }
 
 // Says whether the table is empty, or else has the right answer for every short word.
 pub spec fn Lexicon.is_for(self, language: Language, reader: Reader) -> Bool {
-  (every key, _ in @entries { @is_complete and key.is_spelling() }) and every key: Key {
+  (every key, _ in @lookups { @is_complete and key.is_spelling() }) and every key: Key {
     every word: Text {
       if @is_complete and key.spells(word.bytes) and word != "" {
-        @entry_of(key).is_for(word, language, reader, is_called: false)
-          and @entry_of(key).allows_for_clipping(word, language, reader)
+        @lookup_of(key).is_for(word, language, reader)
+          and @lookup_of(key).allows_for_clipping(word, language, reader)
       }
     }
   }
@@ -168,73 +172,70 @@ pub simd fn Lexicon.new(
     return Lexicon.with_room(0, is_complete: false)
   }
 
-  standings = standings_of(language, reader)
+  known = known_forms(language, reader)
   clipped = language.forms_to_try("'")
   var made = Lexicon.with_room(forms.count() + language.changed_count + clipped.size, true)
 
   // Unchanged words go in first. They're the commonest, so they should be nearest their homes, and
-  // one that's :known stays so when a change makes it of another known form.
+  // one that's :known_as_printed stays so when a change makes it of another known form.
   for form in 0..forms.count() {
-    invariant every done in 0..form { covers(made.entries, language, standings, done, none) }
+    invariant every done in 0..form { covers(made.lookups, language, known, done, none) }
 
     proof keys.text_is_spelled(forms.all[form])
-    made.add_source(Key.of(forms.at(form)), form, none, language, standings)
+    made.add_source(Key.of(forms.at(form)), form, none, language, known)
   }
 
   for at, change in language.changes {
-    // Every entry comes of some form, and every word that the earlier changes make has one.
-    invariant made.is_complete and is_sound(made.entries, language, standings)
-    invariant covers_all(made.entries, language, standings, at)
+    // Every word comes of some form, and every word that the earlier changes make is there.
+    invariant made.is_complete and is_sound(made.lookups, language, known)
+    invariant covers_all(made.lookups, language, known, at)
 
     tried = language.forms_to_try(change.from)
     for index, form in tried {
-      invariant covers_all(made.entries, language, standings, at)
-      invariant every done in tried[..index] { covers(made.entries, language, standings, done, at) }
+      invariant covers_all(made.lookups, language, known, at)
+      invariant every done in tried[..index] { covers(made.lookups, language, known, done, at) }
 
       rest = forms.at(form).bytes.strip_prefix(change.from) else continue
       proof changed_is_spelled(language, form, at)
-      made.add_source(Key.of_parts(change.to, rest), form, at, language, standings)
+      made.add_source(Key.of_parts(change.to, rest), form, at, language, known)
     }
   }
 
-  spec unclipped = made.entries
+  spec unclipped = made.lookups
   for index, form in clipped {
     // What was right for a bare word still is, and the clipped forms so far are allowed for.
-    invariant made.is_complete and only_traces_more(made.entries, unclipped)
-    invariant every done in clipped[..index] {
-      covers_clipped(made.entries, language, standings, done)
-    }
+    invariant made.is_complete and only_traces_more(made.lookups, unclipped)
+    invariant every done in clipped[..index] { covers_clipped(made.lookups, language, known, done) }
 
     bare = forms.at(form).bytes.strip_prefix("'") else continue
     proof keys.text_is_spelled(forms.all[form])
-    if Key.of(bare) is some(key) { made.add_clipped(key, standings[form]) }
+    if Key.of(bare) is some(key) { made.add_clipped(key, known[form]) }
   }
 
-  proof answers_every_word(made, unclipped, language, reader, standings)
+  proof answers_every_word(made, unclipped, language, reader, known)
   made
 }
 
-// Returns each form's standing.
-fn standings_of(language: Language, reader: Reader) -> List<Standing> {
-  claim are_standings(result, language, reader)
+// Returns whether the reader knows each form.
+fn known_forms(language: Language, reader: Reader) -> List<Bool> {
+  claim are_known_forms(result, language, reader)
 
   forms = language.dictionary.forms
-  var standings = List.filled(forms.count(), Standing.new)
+  var known = List.filled(forms.count(), false)
   for word, _ in reader.known {
-    invariant standings.size == forms.all.size
-      and every standing in standings { standing is :new | :known }
+    invariant known.size == forms.all.size
     invariant every id, form in forms.all {
       every each: Text {
         if each.bytes == form {
-          (standings[id] == :known) == (reader.known.has(each) and not _rest.has(each))
+          known[id] == (reader.known.has(each) and not _rest.has(each))
         }
       }
     }
 
-    if forms.number_of(word) is some(form) { standings[form] = :known }
+    if forms.number_of(word) is some(form) { known[form] = true }
   }
 
-  standings
+  known
 }
 
 // Adds the word that's made of a form by this change, or by none, if it has a key.
@@ -244,7 +245,7 @@ inline fn Lexicon.add_source(
   form: Size,
   change: Size?,
   language: Language,
-  standings: [Standing],
+  known: [Bool],
 ) {
   proved require applies(language, form, change)
   proved require if key is some(short) {
@@ -253,84 +254,79 @@ inline fn Lexicon.add_source(
     made_word(language, form, change).size > keys.longest
   }
 
-  proved require is_sound(@entries, language, standings)
-  claim is_sound(@entries, language, standings)
-    and covers(@entries, language, standings, form, change)
-  claim covers_more(@entries, old @entries, language, standings)
+  proved require is_sound(@lookups, language, known)
+  claim is_sound(@lookups, language, known) and covers(@lookups, language, known, form, change)
+  claim covers_more(@lookups, old @lookups, language, known)
 
   if key is some(short) and short != no_key {
-    kind: Kind = if change is some(at) {
-      :changed(u32(form), u16(at))
-    } else {
-      :as_printed(u32(form))
+    (kind, if_known) = match change {
+      none => (Kind.as_printed(u32(form)), Familiarity.known_as_printed)
+      some(at) => (Kind.changed(u32(form), u16(at)), Familiarity.known_changed)
     }
 
-    standing: Standing = if change is not none and standings[form] is :known {
-      :probably_known
-    } else {
-      standings[form]
-    }
-
-    @add(short, Entry { kind, standing })
+    @add(short, Lookup { kind, familiarity: if known[form] { if_known } else { :may_be_new } })
   }
 }
 
-// Makes the word :traced, because it has a clipped form with this standing. It only counts as
-// known if it does both with an apostrophe and without.
-fn Lexicon.add_clipped(edit self, key: Key, standing: Standing) {
+// Makes the word :traced, because it has a clipped form. It only stays known if that form is too.
+fn Lexicon.add_clipped(edit self, key: Key, is_known: Bool) {
   claim every other: Key {
-    other == key or @entries.get(other) == (old @entries).get(other)
+    other == key or @lookups.get(other) == (old @lookups).get(other)
   }
 
-  claim @entries.get(key) is some(entry)
-    and entry.kind is :traced(_)
-    and (entry.standing is :new
-      or (standing.counts_as_known() and entry.standing == (old self).entry_of(key).standing))
+  claim @lookups.get(key) is some(lookup)
+    and lookup.kind is :traced(_)
+    and (lookup.familiarity is :may_be_new
+      or (is_known and lookup.familiarity == (old self).lookup_of(key).familiarity))
 
   if @find(key) == stranger { @add(key, stranger) }
-  @add(key, Entry { ..stranger, standing })
+  @add(key, Lookup {
+    ..stranger,
+    familiarity: if is_known { :known_as_printed } else { :may_be_new },
+  })
 }
 
 fn Lexicon.with_room(words: Size, is_complete: Bool) -> Lexicon {
-  claim result.is_complete == is_complete and every key: Key { not result.entries.has(key) }
+  claim result.is_complete == is_complete and every key: Key { not result.lookups.has(key) }
 
   homes = words + words / 4 + 1
   size = homes + 4 * group_size
   Lexicon { is_complete, slots: List.filled(size, empty_slot), tags: List.filled(size, 0), homes }
 }
 
-inline fn Lexicon.add(edit self, key: Key, entry: Entry) {
-  proved require entry.kind is not :traced(_)
+// A word that's added twice becomes :traced.
+inline fn Lexicon.add(edit self, key: Key, lookup: Lookup) {
+  proved require lookup.kind is not :traced(_)
   claim every other: Key {
-    other == key or @entries.get(other) == (old @entries).get(other)
+    other == key or @lookups.get(other) == (old @lookups).get(other)
   }
 
-  claim @entries.has(key)
-    and if (old @entries).get(key) is some(was) {
-      @entries[key].kind is :traced(_)
-        and @entries[key].standing
-          == if entry.standing.counts_as_known() { was.standing } else { :new }
+  claim @lookups.has(key)
+    and if (old @lookups).get(key) is some(was) {
+      @lookups[key].kind is :traced(_)
+        and @lookups[key].familiarity
+          == if lookup.familiarity is :may_be_new { :may_be_new } else { was.familiarity }
     } else {
-      @entries[key] == entry
+      @lookups[key] == lookup
     }
 
   at = @position(key)
   if @tags[at] != 0 {
-    edit shared = @slots[at].entry
+    edit shared = @slots[at].lookup
     if shared.kind is not :traced(_) {
-      shared = Entry { kind: :traced(u32(@traced_count)), standing: shared.standing }
+      shared.kind = :traced(u32(@traced_count))
       @traced_count += 1
       @traced_keys = proof_only(@traced_keys + [key])
     }
 
-    if not entry.standing.counts_as_known() { shared.standing = :new }
-    @entries = proof_only(@entries.with_entry(key, @slots[at].entry))
+    if lookup.familiarity is :may_be_new { shared.familiarity = :may_be_new }
+    @lookups = proof_only(@lookups.with_entry(key, @slots[at].lookup))
     return
   }
 
-  @entries = proof_only(@entries.with_entry(key, entry))
+  @lookups = proof_only(@lookups.with_entry(key, lookup))
   @tags[at] = tag_of(key.hash())
-  @slots[at] = Slot { key, entry }
+  @slots[at] = Slot { key, lookup }
   @tags.grow_to(at + 1 + group_size, 0)
   @slots.grow_to(at + 1 + group_size, empty_slot)
 }
@@ -353,7 +349,7 @@ inline fn Lexicon.tagged(self, at: Size, tag: u8) -> u64 {
 // Returns the slot that has the key, or else the free one where it belongs.
 inline fn Lexicon.position(self, key: Key) -> Size {
   claim result < @tags.size and is_reached(@tags, home_of(key.hash(), @homes), result)
-  claim if @tags[result] == 0 { not @entries.has(key) } else { @slots[result].key == key }
+  claim if @tags[result] == 0 { not @lookups.has(key) } else { @slots[result].key == key }
 
   hash = key.hash()
   var at = home_of(hash, @homes)
@@ -381,11 +377,17 @@ inline fn Lexicon.position(self, key: Key) -> Size {
   }
 }
 
-pub inline fn Lexicon.find(self, key: Key) -> Entry {
-  claim result == @entry_of(key)
+pub inline fn Lexicon.find(self, key: Key) -> Lookup {
+  claim result == @lookup_of(key)
 
   at = @position(key)
-  if @tags[at] == 0 { stranger } else { @slots[at].entry }
+  if @tags[at] == 0 { stranger } else { @slots[at].lookup }
+}
+
+// Returns the lookup for a word that the table can't have, given its number among such words. Their
+// serial numbers follow the table's own.
+pub inline fn Lexicon.numbered(self, number: Size) -> Lookup {
+  Lookup { kind: :traced(u32(@traced_count + number)), familiarity: :may_be_new }
 }
 
 // Where a search for a key starts, and the tag that it looks for.

@@ -8,7 +8,7 @@ fn any_word() -> Text {
   List.filled_by(1 + Sim.below(3), _ => sim.one_of(["a", "g", "ŵ"])).join("")
 }
 
-test "an entry says what tracing the word back would" (_seed: u32) {
+test "a lookup says what tracing the word back would" (_seed: u32) {
   welsh = Language(
     dictionary.parse(List.filled_by(Sim.below(20), _ => "{any_word()} | a meaning").join("\n")),
     changes.parse("any | g> a>ŵ ga>g >a | y"),
@@ -19,20 +19,25 @@ test "an entry says what tracing the word back would" (_seed: u32) {
   lexicon = Lexicon(welsh, ann)
   for _ in 0..40 {
     word = any_word()
-    entry = lexicon.find(try Key.of(word))
+    lookup = lexicon.find(try Key.of(word))
     found =
       forms.trace_back(word, welsh.dictionary, welsh.changes, welsh.endings, welsh.ending_index)
     is_doubtful = found.first()?.change is not none
     gloss = Gloss { word, forms: found, likeliest: found.size, is_doubtful }
-    expect entry.standing == ann.standing(gloss, endings: [])
+    expect lookup.familiarity == match ann.standing(gloss, endings: []) {
+      :known => Familiarity.known_as_printed
+      :probably_known => :known_changed
+      :new | :new_ending | :untraced => :may_be_new
+    }
+
     match found {
-      [] => expect entry.kind == :formless
+      [] => expect lookup.kind == :formless
       [only] => {
         form = u32(try welsh.dictionary.forms.number_of(only.form))
-        expect entry.kind
+        expect lookup.kind
           == if only.change is some(at) { Kind.changed(form, u16(at)) } else { :as_printed(form) }
       }
-      else => expect entry.kind is :traced(_)
+      else => expect lookup.kind is :traced(_)
     }
   }
 }
@@ -41,7 +46,7 @@ test "words that crowd the end of the table are all found" {
   var lexicon = Lexicon.with_room(0, true)
   all = List.filled_by(200, at => Key { low: u64(at + 1), high: 0 })
   for at, key in all {
-    lexicon.add(key, Entry { kind: :as_printed(u32(at)), standing: :new })
+    lexicon.add(key, Lookup { kind: :as_printed(u32(at)), familiarity: :may_be_new })
   }
 
   for at, key in all { expect lexicon.find(key).kind == :as_printed(u32(at)) }
@@ -54,7 +59,7 @@ test "changes that make too many words leave it empty" {
   expect not Lexicon(welsh, reader.parse(""), words_per_form: 2).is_complete
 }
 
-test "more changes than an entry can number leave it empty" {
+test "more changes than a lookup can number leave it empty" {
   idle = Change { name: "idle", from: "x", to: "", cues: Set() }
   soft = Change { name: "soft", from: "c", to: "g", cues: Set() }
   count = each(0xffff, 0x1_0000)

@@ -13,7 +13,7 @@ pub type Scorer { met: List<u64> = [], untraced: List<Key> = [], slots: List<u32
 
 pub fn Scorer.new() -> Scorer { Scorer {} }
 
-spec fn is_to_learn(use: Use) -> Bool { use.entry.standing is :new | :new_ending | :untraced }
+spec fn is_to_learn(use: Use) -> Bool { use.standing is :new | :new_ending | :untraced }
 
 // How many different forms the words have for the reader to learn.
 spec fn count_new_forms(uses: [Use]) -> Int {
@@ -27,16 +27,14 @@ spec fn count_new_forms(uses: [Use]) -> Int {
 spec fn count_untraced(uses: [Use]) -> Int {
   last = uses.last() else return 0
   earlier = uses[..uses.size - 1]
-  is_repeat = any use in earlier { use.entry.standing is :untraced and use.key == last.key }
-  count_untraced(earlier) + Int(last.entry.standing is :untraced and not is_repeat)
+  is_repeat = any use in earlier { use.standing is :untraced and use.key == last.key }
+  count_untraced(earlier) + Int(last.standing is :untraced and not is_repeat)
 }
 
 // Says whether some word's verdict is to learn the name of the ending at this position.
 spec fn teaches(uses: [Use], verdicts: [Verdict], ending: Int) -> Bool {
   any use in uses {
-    use.entry.kind is :traced(_)
-      and verdicts.get(use.gloss)?.new_ending is some(at)
-      and at == ending
+    use.kind is :traced(_) and verdicts.get(use.gloss)?.new_ending is some(at) and at == ending
   }
 }
 
@@ -78,11 +76,11 @@ pub simd fn Scorer.score(edit self, tracer: Tracer, study: Study) -> Score {
 
     invariant every key: Key {
       untraced[..untraced_count].has(key)
-        == any each in found[..at] { each.entry.standing is :untraced and each.key == key }
+        == any each in found[..at] { each.standing is :untraced and each.key == key }
     }
 
     spec earlier = untraced[..untraced_count]
-    unknown += Int(not use.entry.standing.counts_as_known())
+    unknown += Int(not use.standing.counts_as_known())
 
     // A word with no new form sets no bit, so any position will do.
     form = use.new_form else 0
@@ -91,7 +89,7 @@ pub simd fn Scorer.score(edit self, tracer: Tracer, study: Study) -> Score {
     new_forms += Int((bit & ~bits) != 0)
     bits |= bit
 
-    is_untraced = use.entry.standing == :untraced
+    is_untraced = use.standing == :untraced
     untraced[untraced_count] = use.key
     untraced_count += Int(is_untraced)
     prove untraced[..untraced_count] == if is_untraced { earlier + [use.key] } else { earlier }
@@ -114,7 +112,7 @@ fn count_new_endings(uses: [Use], verdicts: [Verdict], endings: Size) -> Size {
     invariant is_needed.size == endings
       and every at in 0..endings { is_needed[at] == teaches(uses[..index], verdicts, at) }
 
-    if use.entry.kind is :traced(_) and verdicts[use.gloss].new_ending is some(at) {
+    if use.kind is :traced(_) and verdicts[use.gloss].new_ending is some(at) {
       is_needed[at] = true
     }
   }

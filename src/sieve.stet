@@ -30,20 +30,21 @@ pub fn Sieve.empty() -> Sieve {
 // Where two words want one slot, it goes to the one that's likely to be commoner.
 pub fn Sieve.of_known(lexicon: Lexicon, with_probably_known: Bool) -> Sieve {
   claim every key: Key {
-    standing = lexicon.entry_of(key).standing
+    familiarity = lexicon.lookup_of(key).familiarity
     if result.has(key) {
-      standing is :known or (with_probably_known and standing is :probably_known)
+      familiarity is :known_as_printed or (with_probably_known and familiarity is :known_changed)
     }
   }
 
   var sieve = Sieve.empty(), rarities = List.filled(1 << hash_bits, u8(255))
   for slot in lexicon.slots {
-    standing = slot.entry.standing
-    is_known = standing is :known or (with_probably_known and standing is :probably_known)
+    familiarity = slot.lookup.familiarity
+    is_known =
+      familiarity is :known_as_printed or (with_probably_known and familiarity is :known_changed)
     if not is_known or slot.key.high != 0 or slot.key.low >= 1 << 56 { continue }
 
     at = slot_of(slot.key.low)
-    rarity = u8(slot.key.size() + 4 * Int(slot.entry.kind is :changed(..)))
+    rarity = u8(slot.key.size() + 4 * Int(slot.lookup.kind is :changed(..)))
     if rarity < rarities[at] { (sieve.slots[at], rarities[at]) = (slot.key.low, rarity) }
   }
 

@@ -26,19 +26,15 @@ pub spec fn is_in_order(uses: [Use]) -> Bool {
 pub spec fn Use.is_for(self, word: Str, before: Text?, study: Study, glosses: Glosses) -> Bool {
   (language, reader) = (study.language, study.reader)
   if not is_key_of(@key, word, study, glosses) { return false }
-  if @entry.kind is not :traced(_) {
-    is_called = before is some(cue)
-      and @entry.kind is :changed(_, at)
+  if @kind is not :traced(_) {
+    is_called = study.purpose is not :score
+      and before is some(cue)
+      and @kind is :changed(_, at)
       and language.changes.get(at) is some(change)
       and change.cues.has(cue)
-    needs_it = @entry.kind is :changed(..) and study.purpose is not :score
-    return @entry.is_for(word, language, reader, needs_it and is_called)
-      and (if @entry.standing is :new and @entry.kind is :as_printed(form) | :changed(form, _) {
-        @new_form == some(form)
-      } else {
-        @new_form is none
-      })
-      and is_cue(@cue, before, language, needs_it and is_called)
+    return @kind.is_for(word, language)
+      and @has_plain_verdict(knows_well(word, language, reader), is_called)
+      and is_cue(@cue, before, language, is_called)
   }
 
   glosses.all.get(@gloss) is some(gloss)
@@ -52,7 +48,7 @@ pub spec fn Use.is_for(self, word: Str, before: Text?, study: Study, glosses: Gl
 // The same for a word that may be clipped. No word before counts, and its cue is an apostrophe.
 pub spec fn Use.is_for_clipped(self, word: Str, study: Study, glosses: Glosses) -> Bool {
   is_key_of(@key, word, study, glosses)
-    and @entry.kind is :traced(_)
+    and @kind is :traced(_)
     and glosses.all.get(@gloss) is some(gloss)
     and gloss.is_clipped
     and @has_gloss(gloss, word, none, study)
@@ -69,12 +65,24 @@ pub spec fn Use.is_for_joined(
   glosses: Glosses,
 ) -> Bool {
   is_key_of(@key, word, study, glosses)
-    and @entry.kind is :traced(_)
+    and @kind is :traced(_)
     and glosses.all.get(@gloss) is some(gloss)
     and is_clipped_form(word.bytes, gloss.word.bytes)
     and not gloss.is_clipped
     and @has_gloss(gloss, gloss.word, before, study)
     and is_cue(@cue, before, study.language, counts: true)
+}
+
+// Says whether a word with one way or none has the right standing and new form. `is_known` says
+// that the reader knows its way, and `is_called` that the word before calls for its change.
+spec fn Use.has_plain_verdict(self, is_known: Bool, is_called: Bool) -> Bool {
+  match @kind {
+    :as_printed(form) | :changed(form, _) if not is_known => @standing is :new and @new_form == form
+    :as_printed(_) => @standing is :known and @new_form is none
+    :changed(_, _) => @new_form is none
+      and @standing == if is_called { :known } else { :probably_known }
+    else => @standing is :untraced and @new_form is none
+  }
 }
 
 spec fn Use.has_gloss(self, gloss: Gloss, word: Str, before: Text?, study: Study) -> Bool {
@@ -84,7 +92,7 @@ spec fn Use.has_gloss(self, gloss: Gloss, word: Str, before: Text?, study: Study
     and gloss.is_ranked(before, language.changes, language.endings)
     and any verdict: Verdict {
       verdict.is_for(gloss, language, reader)
-        and verdict.standing == @entry.standing
+        and verdict.standing == @standing
         and verdict.new_form == @new_form
     }
 }
@@ -227,19 +235,19 @@ pub proof fn lists_doubtful_word(
   require gloss.forms.first() is some(way)
     and way.change is not none
     and not is_called_for(way, before, study.language.changes)
-  claim any use in tracer.uses() { use.start == start and use.entry.standing != :known }
+  claim any use in tracer.uses() { use.start == start and use.standing != :known }
 
   language = study.language
   as_printed = Candidate { form: gloss.word, change: none }
   prove not gloss.forms.has(as_printed)
   prove not can_skip(tracer.scan, story, start, study)
   prove every use in tracer.uses() {
-    if use.start == start { use.entry.standing != :known }
+    if use.start == start { use.standing != :known }
   } by {
     prove use.is_for(word, before, study, tracer.glosses)
       or use.is_for_joined(word, before, study, tracer.glosses)
     prove gloss.forms.has(gloss.forms[0])
-    if use.entry.kind is :traced(_) {
+    if use.kind is :traced(_) {
       own = tracer.glosses.all[use.gloss]
       prove own.word == gloss.word
       prove own.forms.has(gloss.forms[0])

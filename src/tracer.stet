@@ -13,9 +13,9 @@ import ./glosses { GlossId, Glosses, Verdict }
 import ./keys { Key, no_key }
 import ./language { Language }
 import ./letters
-import ./lexicon { Entry, Lexicon, Probe, knows_clipped, knows_well, no_probe, stranger }
+import ./lexicon { Kind, Lexicon, Lookup, Probe, knows_clipped, knows_well, no_probe, stranger }
 import ./openings { may_print }
-import ./reader { Reader }
+import ./reader { Reader, Standing }
 import ./sieve { Sieve, Sifted }
 import ./scan_rules { byte_at, is_after_apostrophe, is_inner_apostrophe, starts_word, words_before }
 import ./words { Scan, follows_apostrophe, is_start, word_at }
@@ -36,7 +36,7 @@ pub type Study {
   claim every word, _ in @reader.known { @language.dictionary.forms.all.has(word.bytes) }
   claim @lexicon.is_for(@language, @reader)
   claim every key: Key {
-    if @sieve.has(key) { not is_wanted(@lexicon.entry_of(key), @purpose) }
+    if @sieve.has(key) { not is_wanted(@lexicon.lookup_of(key), @purpose) }
   }
 
 pub fn Study.new(
@@ -71,26 +71,36 @@ pub fn Study.new(
 }
 
 // One word of a story. `cue` is the word before, if that calls for one of its changes or owns its
-// apostrophe, or `apostrophe` if it may be clipped. A :traced word has a `gloss`, and its entry has
-// that gloss's standing.
+// apostrophe, or `apostrophe` if it may be clipped.
 pub data Use {
   start: Size,
   key: Key,
-  entry: Entry,
-  new_form: u32?,  // The FormId that the reader has to learn for it, if any.
+  kind: Kind,
+  standing: Standing,  // Its section of the glossary.
+  new_form: u32?,      // The FormId that the reader has to learn for it, if any.
   cue: CueId = no_cue,
-  gloss: GlossId = 0,
+  gloss: GlossId = 0,  // Only a :traced word has one.
 }
 
-// Returns the use as far as its entry can tell.
-inline fn Use.of(start: Size, key: Key, entry: Entry) -> Use {
-  Use { start, key, entry, new_form: if entry.standing == :new { entry.kind.form() } else { none } }
+// Returns the use as far as the lookup can tell. That's the whole answer, unless it `needs_cue`.
+inline fn Use.of(start: Size, key: Key, lookup: Lookup) -> Use {
+  Lookup { kind, familiarity } = lookup
+
+  // These are worked out for every word, so that choosing between them needs no branch.
+  (standing, form) = (familiarity.standing, kind.form())
+  Use {
+    start,
+    key,
+    kind,
+    standing: if kind is :formless { :untraced } else { standing },
+    new_form: if familiarity is :may_be_new { form } else { none },
+  }
 }
 
 const no_use = Use.of(0, no_key, stranger)
 
 // What's known of a word whose spelling the scan can't give. `cue` is its own CueId.
-data Unusual { key: Key, entry: Entry, cue: CueId }
+data Unusual { key: Key, lookup: Lookup, cue: CueId }
 
 // How many words' slots are fetched from memory before the first is read.
 const batch_size = 128
@@ -257,7 +267,7 @@ inline fn Tracer.settle_all(edit self, unsettled: [u8], kept: Size, story: [u8],
 
   for index, at in unsettled {
     invariant every each in index..unsettled.size {
-      needs_cue(@found[@count + unsettled[each]].entry, study.purpose)
+      needs_cue(@found[@count + unsettled[each]].kind, study.purpose)
     }
 
     invariant if was_right {
@@ -297,9 +307,9 @@ inline fn Tracer.trace_all_joined(edit self, story: [u8], study: Study) {
     }
 
     spec before = @glosses
-    Use { start, entry, .. } = @found[at]
+    Use { start, standing, .. } = @found[at]
     proof words.finds_whole_word(@scan, story, study.language.openings, start)
-    if (entry.standing == :untraced) & @scan.begins_with_apostrophe(start) {
+    if (standing == :untraced) & @scan.begins_with_apostrophe(start) {
       @trace_joined(at, story, study)
       proof stays_right(before, @glosses, @scan, story, study)
     } else {
@@ -360,14 +370,14 @@ inline fn Batch.check(
 
     (key, slot) = (@keys[at], slots[@slots[at]])
     is_wrong = not slot.key.matches(key)
-    found[kept] = Use.of(start, key, slot.entry)
+    found[kept] = Use.of(start, key, slot.lookup)
     @chosen[missed] = u8(kept)
     missed += Int(is_wrong)
-    kept += Int(is_wrong | is_wanted(slot.entry, purpose))
+    kept += Int(is_wrong | is_wanted(slot.lookup, purpose))
     proof {
-      use = Use.of(start, key, slot.entry)
+      use = Use.of(start, key, slot.lookup)
       if not is_wrong { key_is_not_empty(scan, story, study, start, key) }
-      if is_wrong or is_wanted(slot.entry, purpose) {
+      if is_wrong or is_wanted(slot.lookup, purpose) {
         picks_one(earlier, use, starts, at, scan, story, study)
       } else {
         prove found[..kept] == earlier and @chosen[..missed] == chosen
@@ -379,7 +389,7 @@ inline fn Batch.check(
   Counts { kept, missed }
 }
 
-// Chooses the words whose entry isn't the whole answer, and returns how many there are.
+// Chooses the words whose lookup isn't the whole answer, and returns how many there are.
 inline fn Batch.choose_unsettled(edit self, found: [Use], purpose: Purpose) -> Size {
   require found.size <= batch_size
   claim result <= found.size and are_unsettled(found, @chosen[..result], purpose)
@@ -387,22 +397,22 @@ inline fn Batch.choose_unsettled(edit self, found: [Use], purpose: Purpose) -> S
   var unsettled: Size = 0
   for at, use in found {
     @chosen[unsettled] = u8(at)
-    unsettled += Int(needs_cue(use.entry, purpose))
+    unsettled += Int(needs_cue(use.kind, purpose))
   }
 
   unsettled
 }
 
-inline fn is_wanted(entry: Entry, purpose: Purpose) -> Bool {
-  is_listed = (entry.standing != :known) & (purpose == :glossary)
-  (not entry.standing.counts_as_known()) | is_listed | (purpose == :full_glossary)
+inline fn is_wanted(lookup: Lookup, purpose: Purpose) -> Bool {
+  is_listed = (lookup.familiarity != :known_as_printed) & (purpose == :glossary)
+  (lookup.familiarity == :may_be_new) | is_listed | (purpose == :full_glossary)
 }
 
-inline fn needs_cue(entry: Entry, purpose: Purpose) -> Bool {
-  (entry.kind is :traced(_)) | ((entry.kind is :changed(..)) & (purpose != :score))
+inline fn needs_cue(kind: Kind, purpose: Purpose) -> Bool {
+  (kind is :traced(_)) | ((kind is :changed(_, _)) & (purpose != :score))
 }
 
-// Finds the entry of a word that wasn't in the slot that was guessed.
+// Looks up a word that wasn't in the slot that was guessed.
 inline fn Tracer.look_again(edit self, at: Size, story: [u8], study: Study) {
   proved require @scan.is_of(story, study.language.openings)
   claim changes_only(@found, old @found, at) and extends(@glosses, old @glosses)
@@ -417,16 +427,18 @@ inline fn Tracer.look_again(edit self, at: Size, story: [u8], study: Study) {
     @found[at] = Use.of(start, key, study.lexicon.find(key))
   } else {
     unusual = @look_up_printed(start, story, study)
-    @found[at] = Use.of(start, unusual.key, unusual.entry)
+    @found[at] = Use.of(start, unusual.key, unusual.lookup)
   }
 }
 
 fn Tracer.look_up_printed(edit self, start: Size, story: [u8], study: Study) -> Unusual {
   claim extends(@glosses, old @glosses)
   claim if (old self).is_for(study) {
-    @is_for(study) and has_serial(result.key, result.entry, study, @glosses) and every word: Text {
-      if reads_as(@scan, story, start, word) { result.is_for(word, study, @glosses) }
-    }
+    @is_for(study)
+      and has_serial(result.key, result.lookup.kind, study, @glosses)
+      and every word: Text {
+        if reads_as(@scan, story, start, word) { result.is_for(word, study, @glosses) }
+      }
   }
 
   spec was_right = @is_for(study)
@@ -434,16 +446,19 @@ fn Tracer.look_up_printed(edit self, start: Size, story: [u8], study: Study) -> 
   if @unusual_words.get(printed) is some(answer) { return answer }
 
   spelled = letters.spelling(printed.utf8() else panic("the scan checked the text"))
-  (key, entry) = if Key.of(spelled) is some(short) and study.lexicon.is_complete {
+  (key, lookup) = if Key.of(spelled) is some(short) and study.lexicon.is_complete {
     (short, study.lexicon.find(short))
   } else {
-    numbered(@glosses.number(spelled), study)
+    number = @glosses.number(spelled)
+    (Key.numbered(number), study.lexicon.numbered(number))
   }
 
   // A new number leaves the earlier answers right.
-  prove if was_right { @is_for(study) and has_serial(key, entry, study, @glosses) }
+  prove if was_right {
+    @is_for(study) and has_serial(key, lookup.kind, study, @glosses)
+  }
 
-  answer = Unusual { key, entry, cue: study.language.cues.id_of(spelled) }
+  answer = Unusual { key, lookup, cue: study.language.cues.id_of(spelled) }
   prove every word: Text {
     if is_spelling_of(word, printed) { word == spelled and answer.is_for(word, study, @glosses) }
   } by {
@@ -454,16 +469,10 @@ fn Tracer.look_up_printed(edit self, start: Size, story: [u8], study: Study) -> 
   answer
 }
 
-// Returns the key and the entry for a word that has this number from `Glosses.number`.
-inline fn numbered(number: Size, study: Study) -> (Key, Entry) {
-  serial = u32(study.lexicon.traced_count + number)
-  (Key.numbered(number), Entry { kind: :traced(serial), standing: :new })
-}
-
 // Finds a word's cue, its standing after that, and its gloss if it's :traced.
 simd fn Tracer.settle(edit self, at: Size, story: [u8], study: Study) {
   proved require @scan.is_of(story, study.language.openings)
-  proved require at < @found.size, needs_cue(@found[at].entry, study.purpose)
+  proved require at < @found.size, needs_cue(@found[at].kind, study.purpose)
   claim changes_only(@found, old @found, at) and extends(@glosses, old @glosses)
   claim if (old self).is_for(study)
       and (old @found)[at].is_looked_up(@scan, story, study, old @glosses) {
@@ -472,18 +481,18 @@ simd fn Tracer.settle(edit self, at: Size, story: [u8], study: Study) {
 
   spec use = @found[at]
   spec was_right = @is_for(study) and use.is_looked_up(@scan, story, study, @glosses)
-  Use { start, key, entry, .. } = @found[at]
+  Use { start, key, kind, standing, .. } = @found[at]
   language = study.language
   cue = if @scan.may_have_changed(start) { @cue_before(start, story, study) } else { no_cue }
   prove if was_right {
     @is_for(study) and serves_as_cue(cue, @scan, story, start, language)
   }
 
-  if entry.kind is :changed(_, change) {
+  if kind is :changed(_, change) {
     is_called = language.cues.calls_for(cue, change)
-    is_known = is_called & (entry.standing == :probably_known)
+    is_known = is_called & (standing == :probably_known)
     @found[at].cue = cue * u32(Int(is_called))
-    @found[at].entry.standing = if is_known { :known } else { entry.standing }
+    @found[at].standing = if is_known { :known } else { standing }
     proof if was_right {
       settles_changed(@scan, story, study, @glosses, use, cue, @found[at])
     }
@@ -491,7 +500,7 @@ simd fn Tracer.settle(edit self, at: Size, story: [u8], study: Study) {
     return
   }
 
-  (bare, alone) = find_gloss(edit @glosses, key, entry, cue, study)
+  (bare, alone) = find_gloss(edit @glosses, key, kind, cue, study)
   clipped = if follows_apostrophe(story, start) {
     @glosses.clipped(alone, language, study.reader)
   } else {
@@ -503,7 +512,8 @@ simd fn Tracer.settle(edit self, at: Size, story: [u8], study: Study) {
   @found[at] = Use {
     start,
     key,
-    entry: Entry { ..entry, standing: verdict.standing },
+    kind,
+    standing: verdict.standing,
     new_form: verdict.new_form,
     cue: if clipped is not none { apostrophe } else if gloss == alone { no_cue } else { cue },
     gloss,
@@ -521,8 +531,7 @@ simd fn Tracer.settle(edit self, at: Size, story: [u8], study: Study) {
 // Gives a word such as 'afal the ways of afal, if it has any and the word before is f or d.
 fn Tracer.trace_joined(edit self, at: Size, story: [u8], study: Study) {
   proved require @scan.is_of(story, study.language.openings), at < @found.size
-  proved require @found[at].entry.standing is :untraced,
-    is_inner_apostrophe(story, @found[at].start)
+  proved require @found[at].standing is :untraced, is_inner_apostrophe(story, @found[at].start)
   claim changes_only(@found, old @found, at) and extends(@glosses, old @glosses)
   claim if (old self).is_for(study)
       and (old @found)[at].is_traced(@scan, story, study, old @glosses) {
@@ -544,14 +553,22 @@ fn Tracer.trace_joined(edit self, at: Size, story: [u8], study: Study) {
 
   word = @glosses.spelling_of(key)
   bare = word.strip_prefix("'") else panic("the word begins with an apostrophe")
-  (bare_key, bare_entry) = numbered(@glosses.number(bare), study)
+  number = @glosses.number(bare)
+  (bare_key, kind) = (Key.numbered(number), study.lexicon.numbered(number).kind)
   prove is_clipped_form(word.bytes, bare.bytes)
   prove if was_right { @is_for(study) }
-  (gloss, alone) = find_gloss(edit @glosses, bare_key, bare_entry, cue, study)
+  (gloss, alone) = find_gloss(edit @glosses, bare_key, kind, cue, study)
   verdict = @glosses.verdicts[gloss]
   if verdict.standing is not :untraced {
-    entry = Entry { ..bare_entry, standing: verdict.standing }
-    @found[at] = Use { start, key, entry, new_form: verdict.new_form, cue, gloss }
+    @found[at] = Use {
+      start,
+      key,
+      kind,
+      standing: verdict.standing,
+      new_form: verdict.new_form,
+      cue,
+      gloss,
+    }
   }
 
   proof if was_right {
@@ -576,15 +593,15 @@ fn Tracer.trace_joined(edit self, at: Size, story: [u8], study: Study) {
 inline fn find_gloss(
   edit glosses: Glosses,
   key: Key,
-  entry: Entry,
+  kind: Kind,
   cue: CueId,
   study: Study,
 ) -> (GlossId, GlossId) {
-  proved require entry.kind is :traced(_)
+  proved require kind is :traced(_)
   claim extends(glosses, old glosses)
   claim if (old glosses).is_for(study.language, study.reader)
       and has_serials(old glosses, study)
-      and has_serial(key, entry, study, old glosses) {
+      and has_serial(key, kind, study, old glosses) {
     glosses.is_for(study.language, study.reader)
       and has_serials(glosses, study)
       and glosses.is_alone(result.1, study.language)
@@ -594,7 +611,7 @@ inline fn find_gloss(
       }
   }
 
-  :traced(serial) = entry.kind else panic("only a :traced word has a gloss")
+  :traced(serial) = kind else panic("only a :traced word has a gloss")
   alone = glosses.alone(serial, key, study.language, study.reader)
   (glosses.after(cue, alone, study.language, study.reader), alone)
 }

@@ -18,7 +18,7 @@ fn last_gloss(story: Str, others: Size = 0) -> Text {
   var tracer = Tracer()
   tracer.read(story, study)
   last = tracer.uses().last() else panic("the story has no words")
-  found: Text = match last.entry.kind {
+  found: Text = match last.kind {
     :formless => ""
     :as_printed(form) | :changed(form, _) => study.language.dictionary.forms.at(form)
     :traced(_) => tracer.glosses.all[last.gloss].forms.map(each => each.form).join(" ")

@@ -55,12 +55,12 @@ spec fn are_linked(links: [Link], found: [Use], end: Int) -> Bool {
 spec fn are_sections(sections: [[u32]], listings: [Listing], found: [Use]) -> Bool {
   (every index, listing in listings {
     listing.first < found.size
-      and sections.get(Int(found[listing.first].entry.standing)) is some(section)
+      and sections.get(Int(found[listing.first].standing)) is some(section)
       and any each in section { each == index }
   })
     and every standing, section in sections {
       (every index in section {
-        index < listings.size and Int(found[listings[index].first].entry.standing) == standing
+        index < listings.size and Int(found[listings[index].first].standing) == standing
       })
         and every later in 0..section.size {
           every earlier in 0..later { section[earlier] < section[later] }

@@ -1,5 +1,5 @@
 // Why the lexicon is right. A source is a form with a change, or with none. The table is sound if
-// each entry has a source, and it covers a source if that source's word has an entry that allows
+// each word has a source, and it covers a source if that source's word has a lookup that allows
 // for it.
 part of lexicon
 
@@ -8,13 +8,13 @@ spec fn is_reached(tags: [u8], home: Int, at: Int) -> Bool {
   0 <= home <= at and every passed in home..at { passed < tags.size and tags[passed] != 0 }
 }
 
-spec fn is_table(tags: [u8], slots: [Slot], homes: Size, entries: SpecMap<Key, Entry>) -> Bool {
+spec fn is_table(tags: [u8], slots: [Slot], homes: Size, lookups: SpecMap<Key, Lookup>) -> Bool {
   tags.size == slots.size
     and (every at, slot in slots {
       if tags[at] == 0 {
         slot == empty_slot
       } else {
-        entries.get(slot.key) == slot.entry
+        lookups.get(slot.key) == slot.lookup
           and tags[at] == tag_of(slot.key.hash())
           and is_reached(tags, home_of(slot.key.hash(), homes), at)
       }
@@ -24,7 +24,7 @@ spec fn is_table(tags: [u8], slots: [Slot], homes: Size, entries: SpecMap<Key, E
         tags[earlier] == 0 or tags[later] == 0 or slots[earlier].key != slots[later].key
       }
     })
-    and every key, _ in entries {
+    and every key, _ in lookups {
       any at, slot in slots { tags[at] != 0 and slot.key == key }
     }
 }
@@ -53,42 +53,40 @@ spec fn makes(language: Language, form: Int, change: Size?, key: Key) -> Bool {
     and key.spells(made_word(language, form, change))
 }
 
-spec fn is_sound(entries: SpecMap<Key, Entry>, language: Language, standings: [Standing]) -> Bool {
-  every key, entry in entries {
-    match entry.kind {
+spec fn is_sound(lookups: SpecMap<Key, Lookup>, language: Language, known: [Bool]) -> Bool {
+  every key, lookup in lookups {
+    match lookup.kind {
       :formless => false
-      :as_printed(form) =>
-        makes(language, form, none, key) and standings.get(form) == entry.standing
+      :as_printed(form) => makes(language, form, none, key)
+        and known.get(form) is some(is_known)
+        and lookup.familiarity == if is_known { :known_as_printed } else { :may_be_new }
       :changed(form, change) => makes(language, form, Size(change), key)
-        and standings.get(form) is some(standing)
-        and entry.standing == if standing is :known { :probably_known } else { standing }
+        and known.get(form) is some(is_known)
+        and lookup.familiarity == if is_known { :known_changed } else { :may_be_new }
       :traced(_) => any form: Size {
         any change: Size? {
-          makes(language, form, change, key) and (entry.standing != :known or change is none)
+          makes(language, form, change, key)
+            and (lookup.familiarity != :known_as_printed or change is none)
         }
       }
     }
   }
 }
 
-spec fn is_known_at(standings: [Standing], form: Int) -> Bool {
-  standings.get(form) is some(:known | :probably_known)
-}
-
 spec fn covers(
-  entries: SpecMap<Key, Entry>,
+  lookups: SpecMap<Key, Lookup>,
   language: Language,
-  standings: [Standing],
+  known: [Bool],
   form: Int,
   change: Size?,
 ) -> Bool {
   every key: Key {
     if makes(language, form, change, key) {
-      entries.get(key) is some(entry)
-        and if entry.kind is :traced(_) {
-          not entry.standing.counts_as_known() or is_known_at(standings, form)
+      lookups.get(key) is some(lookup)
+        and if lookup.kind is :traced(_) {
+          lookup.familiarity is :may_be_new or known.get(form) == true
         } else {
-          entry.kind.is_source(form, change)
+          lookup.kind.is_source(form, change)
         }
     }
   }
@@ -96,28 +94,28 @@ spec fn covers(
 
 // Says whether every source with no change, or one of the first `count`, is covered.
 spec fn covers_all(
-  entries: SpecMap<Key, Entry>,
+  lookups: SpecMap<Key, Lookup>,
   language: Language,
-  standings: [Standing],
+  known: [Bool],
   count: Int,
 ) -> Bool {
   every change: Size? {
     every form in 0..language.dictionary.forms.all.size {
-      if (change else -1) < count { covers(entries, language, standings, form, change) }
+      if (change else -1) < count { covers(lookups, language, known, form, change) }
     }
   }
 }
 
 spec fn covers_more(
-  now: SpecMap<Key, Entry>,
-  before: SpecMap<Key, Entry>,
+  now: SpecMap<Key, Lookup>,
+  before: SpecMap<Key, Lookup>,
   language: Language,
-  standings: [Standing],
+  known: [Bool],
 ) -> Bool {
   every form: Size {
     every change: Size? {
-      if covers(before, language, standings, form, change) {
-        covers(now, language, standings, form, change)
+      if covers(before, language, known, form, change) {
+        covers(now, language, known, form, change)
       }
     }
   }
@@ -125,41 +123,40 @@ spec fn covers_more(
 
 // Says whether the only differences are words that are now :traced, and no better known than
 // before.
-spec fn only_traces_more(now: SpecMap<Key, Entry>, before: SpecMap<Key, Entry>) -> Bool {
+spec fn only_traces_more(now: SpecMap<Key, Lookup>, before: SpecMap<Key, Lookup>) -> Bool {
   every key: Key {
     now.get(key) == before.get(key)
       or (key.is_spelling()
-        and now.get(key) is some(entry)
-        and entry.kind is :traced(_)
-        and (entry.standing is :new or entry.standing == (before.get(key) else stranger).standing))
+        and now.get(key) is some(lookup)
+        and lookup.kind is :traced(_)
+        and (lookup.familiarity is :may_be_new
+          or lookup.familiarity == (before.get(key) else stranger).familiarity))
   }
 }
 
-// Says whether the bare word's entry allows for this form, if it's a clipped one.
+// Says whether the bare word's lookup allows for this form, if it's a clipped one.
 spec fn covers_clipped(
-  entries: SpecMap<Key, Entry>,
+  lookups: SpecMap<Key, Lookup>,
   language: Language,
-  standings: [Standing],
+  known: [Bool],
   form: Int,
 ) -> Bool {
   every key: Key {
     if language.dictionary.forms.all.get(form) is some(spelling)
         and spelling.starts_with("'".bytes)
         and key.spells(spelling[1..]) {
-      entries.get(key) is some(entry)
-        and entry.kind is :traced(_)
-        and (not entry.standing.counts_as_known() or is_known_at(standings, form))
+      lookups.get(key) is some(lookup)
+        and lookup.kind is :traced(_)
+        and (lookup.familiarity is :may_be_new or known.get(form) == true)
     }
   }
 }
 
-spec fn are_standings(standings: [Standing], language: Language, reader: Reader) -> Bool {
-  standings.size == language.dictionary.forms.all.size
+spec fn are_known_forms(known: [Bool], language: Language, reader: Reader) -> Bool {
+  known.size == language.dictionary.forms.all.size
     and every id, form in language.dictionary.forms.all {
       every word: Text {
-        if word.bytes == form {
-          standings[id] == if reader.known.has(word) { Standing.known } else { :new }
-        }
+        if word.bytes == form { known[id] == reader.known.has(word) }
       }
     }
 }
@@ -173,53 +170,53 @@ proof fn changed_is_spelled(language: Language, form: Int, at: Size) {
 
 proof fn answers_every_word(
   made: Lexicon,
-  unclipped: SpecMap<Key, Entry>,
+  unclipped: SpecMap<Key, Lookup>,
   language: Language,
   reader: Reader,
-  standings: [Standing],
+  known: [Bool],
 ) {
-  require language.endings.is_empty(), made.is_complete, only_traces_more(made.entries, unclipped)
-  require is_sound(unclipped, language, standings)
-  require covers_all(unclipped, language, standings, language.changes.size)
+  require language.endings.is_empty(), made.is_complete, only_traces_more(made.lookups, unclipped)
+  require is_sound(unclipped, language, known)
+  require covers_all(unclipped, language, known, language.changes.size)
   require every form in 0..language.dictionary.forms.all.size {
-    covers_clipped(made.entries, language, standings, form)
+    covers_clipped(made.lookups, language, known, form)
   }
 
-  require are_standings(standings, language, reader)
+  require are_known_forms(known, language, reader)
   claim made.is_for(language, reader)
 
-  prove every key, _ in made.entries { key.is_spelling() }
+  prove every key, _ in made.lookups { key.is_spelling() }
   prove every key: Key {
     every word: Text {
       if key.spells(word.bytes) and word != "" {
-        made.entry_of(key).is_for(word, language, reader, is_called: false)
+        made.lookup_of(key).is_for(word, language, reader)
       }
     }
   } by {
     if key.spells(word.bytes) and word != "" {
       if unclipped.has(key) {
-        answers_with_forms(unclipped, key, word, language, reader, standings)
+        answers_with_forms(unclipped, key, word, language, reader, known)
       } else {
-        has_no_forms(unclipped, key, word, language, standings)
+        has_no_forms(unclipped, key, word, language, known)
       }
     }
   }
 }
 
 proof fn answers_with_forms(
-  entries: SpecMap<Key, Entry>,
+  lookups: SpecMap<Key, Lookup>,
   key: Key,
   word: Text,
   language: Language,
   reader: Reader,
-  standings: [Standing],
+  known: [Bool],
 ) {
-  require language.endings.is_empty(), entries.has(key), key.spells(word.bytes), word != ""
-  require is_sound(entries, language, standings), are_standings(standings, language, reader)
-  require covers_all(entries, language, standings, language.changes.size)
-  claim entries[key].is_for(word, language, reader, is_called: false)
+  require language.endings.is_empty(), lookups.has(key), key.spells(word.bytes), word != ""
+  require is_sound(lookups, language, known), are_known_forms(known, language, reader)
+  require covers_all(lookups, language, known, language.changes.size)
+  claim lookups[key].is_for(word, language, reader)
 
-  (dictionary, changes, entry) = (language.dictionary, language.changes, entries[key])
+  (dictionary, changes, lookup) = (language.dictionary, language.changes, lookups[key])
   forms_are_sources(language, key, word)
   sources_are_forms(language, key, word)
   prove any candidate: Candidate {
@@ -228,14 +225,14 @@ proof fn answers_with_forms(
 }
 
 proof fn has_no_forms(
-  entries: SpecMap<Key, Entry>,
+  lookups: SpecMap<Key, Lookup>,
   key: Key,
   word: Text,
   language: Language,
-  standings: [Standing],
+  known: [Bool],
 ) {
-  require language.endings.is_empty(), not entries.has(key), key.spells(word.bytes), word != ""
-  require covers_all(entries, language, standings, language.changes.size)
+  require language.endings.is_empty(), not lookups.has(key), key.spells(word.bytes), word != ""
+  require covers_all(lookups, language, known, language.changes.size)
   claim every candidate: Candidate {
     not is_form_of(candidate, word, language.dictionary, language.changes, language.endings)
   }

@@ -9,30 +9,32 @@ spec fn is_key_at(key: Key, folded: [u8], start: Int) -> Bool {
 }
 
 spec fn Use.is_keyed(self, scan: Scan) -> Bool {
-  is_start(scan.blocks, @start)
-    and is_key_at(@key, scan.folded, @start)
-    and self == Use.of(@start, @key, @entry)
+  is_start(scan.blocks, @start) and is_key_at(@key, scan.folded, @start)
 }
 
-// Says whether the lexicon has this entry for the word, or else it has the word's serial number.
-spec fn is_entry_of(key: Key, entry: Entry, word: Str, study: Study, glosses: Glosses) -> Bool {
+// Says whether the lexicon has this lookup for the word, or else it has the word's serial number.
+spec fn is_lookup_of(key: Key, lookup: Lookup, word: Str, study: Study, glosses: Glosses) -> Bool {
   is_key_of(key, word, study, glosses)
     and if study.lexicon.is_complete and word.size <= keys.longest {
-      entry == study.lexicon.entry_of(key)
+      lookup == study.lexicon.lookup_of(key)
     } else {
-      entry.kind is :traced(serial) and serial == study.lexicon.traced_count + key.low
+      lookup.kind is :traced(serial) and serial == study.lexicon.traced_count + key.low
     }
 }
 
 spec fn Use.is_looked_up(self, scan: Scan, story: [u8], study: Study, glosses: Glosses) -> Bool {
   opaque
 
-  is_start(scan.blocks, @start)
-    and self == Use.of(@start, @key, @entry)
-    and has_serial(@key, @entry, study, glosses)
-    and every word: Text {
-      if reads_as(scan, story, @start, word) { is_entry_of(@key, @entry, word, study, glosses) }
+  is_start(scan.blocks, @start) and has_serial(@key, @kind, study, glosses) and any lookup: Lookup {
+    self == Use.of(@start, @key, lookup) and every word: Text {
+      if reads_as(scan, story, @start, word) { is_lookup_of(@key, lookup, word, study, glosses) }
     }
+  }
+}
+
+// Says whether the use is just what the lexicon's slot for its key makes of it.
+spec fn Use.is_from(self, lexicon: Lexicon) -> Bool {
+  lexicon.lookups.get(@key) is some(lookup) and self == Use.of(@start, @key, lookup)
 }
 
 spec fn Use.is_traced(self, scan: Scan, story: [u8], study: Study, glosses: Glosses) -> Bool {
@@ -61,13 +63,13 @@ spec fn is_cue_of(cue: CueId, before: Text?, language: Language) -> Bool {
 }
 
 spec fn Unusual.is_for(self, word: Str, study: Study, glosses: Glosses) -> Bool {
-  is_entry_of(@key, @entry, word, study, glosses) and is_cue_of(@cue, word, study.language)
+  is_lookup_of(@key, @lookup, word, study, glosses) and is_cue_of(@cue, word, study.language)
 }
 
 // Says whether a :traced word's serial number is the one for its key.
-spec fn has_serial(key: Key, entry: Entry, study: Study, glosses: Glosses) -> Bool {
+spec fn has_serial(key: Key, kind: Kind, study: Study, glosses: Glosses) -> Bool {
   count = study.lexicon.traced_count
-  :traced(serial) = entry.kind else return true
+  :traced(serial) = kind else return true
   if key.high == u64.max_value() {
     serial == count + key.low and key.low < glosses.numbered_words.all.size
   } else {
@@ -97,7 +99,7 @@ spec fn remembers(glosses: Glosses, unusual_words: Map<List<u8>, Unusual>, study
   glosses.is_for(study.language, study.reader)
     and has_serials(glosses, study)
     and every printed, answer in unusual_words {
-      has_serial(answer.key, answer.entry, study, glosses) and every word: Text {
+      has_serial(answer.key, answer.lookup.kind, study, glosses) and every word: Text {
         if is_spelling_of(word, printed) { answer.is_for(word, study, glosses) }
       }
     }
@@ -228,18 +230,17 @@ spec fn are_positions(chosen: [u8], size: Int) -> Bool {
   }
 }
 
-// Says whether each use has its key, and its entry too unless it was missed.
+// Says whether each use has its key, and has been looked up too unless it was missed.
 spec fn are_checked(uses: [Use], missed: [u8], scan: Scan, study: Study) -> Bool {
   are_positions(missed, uses.size) and every at, use in uses {
-    use.is_keyed(scan)
-      and (is_chosen(missed, at) or study.lexicon.entries.get(use.key) == use.entry)
+    use.is_keyed(scan) and (is_chosen(missed, at) or use.is_from(study.lexicon))
   }
 }
 
 spec fn are_unsettled(uses: [Use], chosen: [u8], purpose: Purpose) -> Bool {
   are_positions(chosen, uses.size)
-    and (every at in chosen { needs_cue(uses[at].entry, purpose) })
-    and every at, use in uses { is_chosen(chosen, at) or not needs_cue(use.entry, purpose) }
+    and (every at in chosen { needs_cue(uses[at].kind, purpose) })
+    and every at, use in uses { is_chosen(chosen, at) or not needs_cue(use.kind, purpose) }
 }
 
 proof fn stays_right(before: Glosses, now: Glosses, scan: Scan, story: [u8], study: Study) {
@@ -259,7 +260,7 @@ proof fn stays_right(before: Glosses, now: Glosses, scan: Scan, story: [u8], stu
 
 proof fn found_in_lexicon(scan: Scan, story: [u8], study: Study, glosses: Glosses, use: Use) {
   require scan.is_of(story, study.language.openings), story.size <= 1 << 48, use.is_keyed(scan)
-  require study.lexicon.entries.get(use.key) == use.entry
+  require use.is_from(study.lexicon)
   claim use.is_looked_up(scan, story, study, glosses)
 
   key_reads(scan, story, study, use.start, use.key)
@@ -270,7 +271,7 @@ proof fn skips_known(scan: Scan, story: [u8], study: Study, start: Int, key: Key
     story.size <= 1 << 48,
     is_start(scan.blocks, start)
   require is_key_at(key, scan.folded, start)
-  require not is_wanted(study.lexicon.entry_of(key), study.purpose)
+  require not is_wanted(study.lexicon.lookup_of(key), study.purpose)
   claim can_skip(scan, story, start, study)
 
   key_reads(scan, story, study, start, key)
@@ -335,20 +336,16 @@ proof fn settles_changed(
 ) {
   require scan.is_of(story, study.language.openings), story.size <= 1 << 48
   require use.is_looked_up(scan, story, study, glosses),
-    use.entry.kind is :changed(..),
+    use.kind is :changed(..),
     study.purpose is not :score
   require serves_as_cue(cue, scan, story, use.start, study.language)
-  require settled == Use {
-    ..use,
-    cue: settled.cue,
-    entry: Entry { ..use.entry, standing: settled.entry.standing },
-  }
+  require settled == Use { ..use, cue: settled.cue, standing: settled.standing }
 
-  require if use.entry.kind is :changed(_, change) and change < study.language.changes.size {
+  require if use.kind is :changed(_, change) and change < study.language.changes.size {
     is_called = study.language.cues.lists(cue, change)
-    was = use.entry.standing
+    was = use.standing
     settled.cue == (if is_called { cue } else { no_cue })
-      and settled.entry.standing == if is_called and was is :probably_known { :known } else { was }
+      and settled.standing == if is_called and was is :probably_known { :known } else { was }
   }
 
   claim settled.is_traced(scan, story, study, glosses)
@@ -361,7 +358,7 @@ proof fn settles_changed(
       }
     }
   } by {
-    prove use.entry.is_for(word, study.language, study.reader, is_called: false)
+    prove use.kind.is_for(word, study.language)
     flags_changed(scan, story, study.language, use.start, word)
     prove is_cue_of(cue, before, study.language)
   }
@@ -386,8 +383,8 @@ proof fn settles_traced(
     if glosses.names(use.key, word) { glosses.all[alone].word == word }
   }
 
-  require settled.start == use.start, settled.key == use.key, settled.entry.kind is :traced(_)
-  require settled.entry.standing == glosses.verdicts[settled.gloss].standing
+  require settled.start == use.start, settled.key == use.key, settled.kind is :traced(_)
+  require settled.standing == glosses.verdicts[settled.gloss].standing
   require settled.new_form == glosses.verdicts[settled.gloss].new_form
   require settled.cue == if settled.gloss == alone { no_cue } else { cue }
   require not may_be_clipped(story, use.start, glosses.all[alone].word, study)
@@ -439,8 +436,8 @@ proof fn settles_clipped(
     if glosses.names(use.key, word) { glosses.all[alone].word == word }
   }
 
-  require settled.start == use.start, settled.key == use.key, settled.entry.kind is :traced(_)
-  require settled.entry.standing == glosses.verdicts[settled.gloss].standing
+  require settled.start == use.start, settled.key == use.key, settled.kind is :traced(_)
+  require settled.standing == glosses.verdicts[settled.gloss].standing
   require settled.new_form == glosses.verdicts[settled.gloss].new_form
   require settled.cue == apostrophe
   claim settled.is_traced(scan, story, study, glosses)
@@ -449,9 +446,9 @@ proof fn settles_clipped(
 // A word that isn't clipped is :untraced just when it has no ways.
 proof fn untraced_has_no_ways(use: Use, word: Text, before: Text?, study: Study, glosses: Glosses) {
   require use.is_for(word, before, study, glosses)
-  claim (use.entry.standing == :untraced) == not has_ways(word, study.language)
+  claim (use.standing == :untraced) == not has_ways(word, study.language)
 
-  if use.entry.kind is :traced(_) {
+  if use.kind is :traced(_) {
     gloss = glosses.all[use.gloss]
     prove gloss.forms.is_empty() or gloss.forms.has(gloss.forms[0])
   }
@@ -459,7 +456,7 @@ proof fn untraced_has_no_ways(use: Use, word: Text, before: Text?, study: Study,
 
 proof fn is_not_joined(scan: Scan, story: [u8], study: Study, glosses: Glosses, use: Use) {
   require use.is_traced(scan, story, study, glosses)
-  require use.entry.standing != :untraced or not is_inner_apostrophe(story, use.start)
+  require use.standing != :untraced or not is_inner_apostrophe(story, use.start)
   claim use.is_right(scan, story, study, glosses)
 
   prove every word: Text {
@@ -501,7 +498,7 @@ proof fn settles_joined(
   id: GlossId,
   settled: Use,
 ) {
-  require use.is_traced(scan, story, study, glosses), use.entry.standing is :untraced
+  require use.is_traced(scan, story, study, glosses), use.standing is :untraced
   require is_inner_apostrophe(story, use.start)
   require every before: Text? {
     if comes_after(scan, story, use.start, before) { is_cue_of(cue, before, study.language) }
@@ -523,10 +520,10 @@ proof fn settles_joined(
       use
     } else {
       Verdict { new_form, standing, .. } = glosses.verdicts[id]
-      Use { ..use, entry: Entry { ..settled.entry, standing }, new_form, cue, gloss: id }
+      Use { ..use, kind: settled.kind, standing, new_form, cue, gloss: id }
     }
 
-  require settled == use or settled.entry.kind is :traced(_)
+  require settled == use or settled.kind is :traced(_)
   claim settled.is_right(scan, story, study, glosses)
 
   (language, gloss) = (study.language, glosses.all[id])
