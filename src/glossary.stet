@@ -12,7 +12,8 @@ import ./page { Page, Pieces }
 import ./places { Place, Places, has_layout }
 import ./probing { home, is_between, is_full_between, next_slot }
 import ./reader { Standing }
-import ./tracer { Study, Tracer, Use }
+import ./study { Study }
+import ./tracer { Tracer, Use }
 import ./words { Block }
 
 // The uses of one word with one cue. `first` and `last` are positions in the story's uses.

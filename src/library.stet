@@ -5,8 +5,10 @@ import printf
 import ./glossary { Layout, Writer }
 import ./group
 import ./page { Page }
+import ./purpose { Purpose }
 import ./score { Score, Scored, Scorer }
-import ./tracer { Purpose, Study, Tracer }
+import ./study { Study }
+import ./tracer { Tracer }
 
 type Part = study | names
 type Opened { study: Study? = none, names: List<Text> = [] }

@@ -6,8 +6,8 @@ import ./glossary { Layout }
 import ./group
 import ./library { OutputLost }
 import ./order_table
+import ./purpose { Purpose }
 import ./score { Scored }
-import ./tracer { Purpose }
 
 // Traces the words of Welsh stories to their dictionary forms. GROUP is a folder that holds
 // dictionary.txt, changes.txt, any endings.txt, readers/READER.txt and stories/.

@@ -2,7 +2,8 @@
 import ./glosses { Verdict }
 import ./keys { Key, no_key }
 import ./probing { home, is_between, is_full_between, next_slot }
-import ./tracer { Study, Tracer, Use }
+import ./study { Study }
+import ./tracer { Tracer, Use }
 
 // `words` and `known` count every repeat. `to_learn` counts cath, gath and chath as one, and
 // all the endings of one name as another.

@@ -5,7 +5,8 @@ part proofs/sieve
 import cpu/simd
 import cpu/simd512
 import ./keys { Key }
-import ./lexicon { Lexicon }
+import ./lexicon { Familiarity, Lexicon }
+import ./purpose { Purpose }
 import ./words {
   Block, Scan, block_size, count_starts, is_start, lowest_in_word, overhang, word_at,
 }
@@ -21,27 +22,26 @@ pub spec fn Sieve.has(self, key: Key) -> Bool {
 }
 
 // Keeps every word.
-pub fn Sieve.empty() -> Sieve {
+fn Sieve.empty() -> Sieve {
   claim every key: Key { not result.has(key) }
 
   Sieve { slots: Box.of([u64(0); 1 << hash_bits]) }
 }
 
-// Where two words want one slot, it goes to the one that's likely to be commoner.
-pub fn Sieve.of_known(lexicon: Lexicon, with_probably_known: Bool) -> Sieve {
+// Drops words that the purpose may skip. Where two want one slot, it goes to the one that's likely
+// to be commoner.
+pub fn Sieve.new(lexicon: Lexicon, purpose: Purpose) -> Sieve {
   claim every key: Key {
-    familiarity = lexicon.lookup_of(key).familiarity
-    if result.has(key) {
-      familiarity is :known_as_printed or (with_probably_known and familiarity is :known_changed)
-    }
+    if result.has(key) { purpose.may_skip(lexicon.lookup_of(key).familiarity) }
   }
 
-  var sieve = Sieve.empty(), rarities = List.filled(1 << hash_bits, u8(255))
+  var sieve = Sieve.empty()
+  if not Familiarity.all.any(familiarity => purpose.may_skip(familiarity)) { return sieve }
+
+  var rarities = List.filled(1 << hash_bits, u8(255))
   for slot in lexicon.slots {
-    familiarity = slot.lookup.familiarity
-    is_known =
-      familiarity is :known_as_printed or (with_probably_known and familiarity is :known_changed)
-    if not is_known or slot.key.high != 0 or slot.key.low >= 1 << 56 { continue }
+    if not purpose.may_skip(slot.lookup.familiarity) { continue }
+    if slot.key.high != 0 or slot.key.low >= 1 << 56 { continue }
 
     at = slot_of(slot.key.low)
     rarity = u8(slot.key.size() + 4 * Int(slot.lookup.kind is :changed(..)))

@@ -12,7 +12,7 @@ fn expect_only_known_dropped(text: Str) {
   var forms = dictionary.parse("")
   forms.add_listed(ann.known)
   welsh = Language(forms, changes.parse(""), endings: [])
-  sieve = Sieve.of_known(Lexicon(welsh, ann), with_probably_known: false)
+  sieve = Sieve(Lexicon(welsh, ann), :glossary)
   var scan = Scan(), sifted = Sifted(), all = List<Size>()
   scan.read(text, welsh.openings)
   scan.each_start(start => all.push(start))

@@ -4,10 +4,7 @@
 part trace_rules
 part proofs/tracer
 
-import ./changes { Change }
 import ./cues { CueId, apostrophe, is_elided, no_cue }
-import ./dictionary { Dictionary }
-import ./endings { Ending }
 import ./forms { Candidate, Gloss, has_clipped_form, is_called_for, is_clipped_form, is_form_of }
 import ./glosses { GlossId, Glosses, Verdict }
 import ./keys { Key, no_key }
@@ -15,60 +12,12 @@ import ./language { Language }
 import ./letters
 import ./lexicon { Kind, Lexicon, Lookup, Probe, knows_clipped, knows_well, no_probe, stranger }
 import ./openings { may_print }
-import ./reader { Reader, Standing }
-import ./sieve { Sieve, Sifted }
+import ./purpose { Purpose }
+import ./reader { Standing }
+import ./sieve { Sifted }
+import ./study { Study }
 import ./scan_rules { byte_at, is_after_apostrophe, is_inner_apostrophe, starts_word, words_before }
 import ./words { Scan, follows_apostrophe, is_start, word_at }
-
-// What a story is traced for. A score doesn't need a word's cue unless it has several forms, or any
-// word that's sure to count as known. Only a full glossary needs those that are :known.
-pub type Purpose = score | glossary | full_glossary
-
-// All that tracing reads, which is the same for every story.
-pub type Study {
-  pub readonly language: Language,
-  pub readonly reader: Reader,
-  pub readonly purpose: Purpose,
-  lexicon: Lexicon,
-  sieve: Sieve,
-}
-  // Every word that the reader lists is a form, so all that's claimed of forms holds for names too.
-  claim every word, _ in @reader.known { @language.dictionary.forms.all.has(word.bytes) }
-  claim @lexicon.is_for(@language, @reader)
-  claim every key: Key {
-    if @sieve.has(key) { not is_wanted(@lexicon.lookup_of(key), @purpose) }
-  }
-
-pub fn Study.new(
-  take dictionary: Dictionary,
-  take changes: List<Change>,
-  take endings: List<Ending>,
-  take reader: Reader,
-  purpose: Purpose,
-) -> Study {
-  claim identical(result.language.changes, changes)
-    and result.language.endings == endings
-    and identical(result.reader, reader)
-    and result.purpose == purpose
-
-  // The forms are the dictionary's and the reader's, and no others.
-  claim every form: Text {
-    result.language.dictionary.forms.all.has(form.bytes)
-      == (dictionary.forms.all.has(form.bytes) or reader.known.has(form))
-  }
-
-  var with_listed = dictionary
-  with_listed.add_listed(reader.known)
-  language = Language(with_listed, changes, endings)
-  lexicon = Lexicon(language, reader)
-  sieve = if purpose is :full_glossary {
-    Sieve.empty()
-  } else {
-    Sieve.of_known(lexicon, with_probably_known: purpose is :score)
-  }
-
-  Study { language, reader, purpose, lexicon, sieve }
-}
 
 // One word of a story. `cue` is the word before, if that calls for one of its changes or owns its
 // apostrophe, or `apostrophe` if it may be clipped.
@@ -127,8 +76,7 @@ pub fn Tracer.new() -> Tracer {
 
 pub fn Tracer.word_count(self) -> Size { @sifted.word_count }
 
-// Returns the latest story's words in order. Known ones may be left out, except for a full
-// glossary.
+// Returns the latest story's words in order. It may leave out any that the purpose may skip.
 pub fn Tracer.uses(self) -> [Use] { @found[..@count] }
 
 // Pass the same study each time.
@@ -267,7 +215,7 @@ inline fn Tracer.settle_all(edit self, unsettled: [u8], kept: Size, story: [u8],
 
   for index, at in unsettled {
     invariant every each in index..unsettled.size {
-      needs_cue(@found[@count + unsettled[each]].kind, study.purpose)
+      study.purpose.needs_cue(@found[@count + unsettled[each]].kind)
     }
 
     invariant if was_right {
@@ -340,7 +288,7 @@ inline fn Batch.guess(edit self, folded: [u8], starts: [Size], lexicon: Lexicon)
 
 data Counts { kept: Size, missed: Size }
 
-// Fills `found` with the words that are wanted. It chooses those whose guess was wrong.
+// Fills `found` with the words that can't be skipped. It chooses those whose guess was wrong.
 inline fn Batch.check(
   edit self,
   starts: [Size],
@@ -373,11 +321,11 @@ inline fn Batch.check(
     found[kept] = Use.of(start, key, slot.lookup)
     @chosen[missed] = u8(kept)
     missed += Int(is_wrong)
-    kept += Int(is_wrong | is_wanted(slot.lookup, purpose))
+    kept += Int(is_wrong | (not purpose.may_skip(slot.lookup.familiarity)))
     proof {
       use = Use.of(start, key, slot.lookup)
       if not is_wrong { key_is_not_empty(scan, story, study, start, key) }
-      if is_wrong or is_wanted(slot.lookup, purpose) {
+      if is_wrong or not purpose.may_skip(slot.lookup.familiarity) {
         picks_one(earlier, use, starts, at, scan, story, study)
       } else {
         prove found[..kept] == earlier and @chosen[..missed] == chosen
@@ -397,19 +345,10 @@ inline fn Batch.choose_unsettled(edit self, found: [Use], purpose: Purpose) -> S
   var unsettled: Size = 0
   for at, use in found {
     @chosen[unsettled] = u8(at)
-    unsettled += Int(needs_cue(use.kind, purpose))
+    unsettled += Int(purpose.needs_cue(use.kind))
   }
 
   unsettled
-}
-
-inline fn is_wanted(lookup: Lookup, purpose: Purpose) -> Bool {
-  is_listed = (lookup.familiarity != :known_as_printed) & (purpose == :glossary)
-  (lookup.familiarity == :may_be_new) | is_listed | (purpose == :full_glossary)
-}
-
-inline fn needs_cue(kind: Kind, purpose: Purpose) -> Bool {
-  (kind is :traced(_)) | ((kind is :changed(_, _)) & (purpose != :score))
 }
 
 // Looks up a word that wasn't in the slot that was guessed.
@@ -472,7 +411,7 @@ fn Tracer.look_up_printed(edit self, start: Size, story: [u8], study: Study) -> 
 // Finds a word's cue, its standing after that, and its gloss if it's :traced.
 simd fn Tracer.settle(edit self, at: Size, story: [u8], study: Study) {
   proved require @scan.is_of(story, study.language.openings)
-  proved require at < @found.size, needs_cue(@found[at].kind, study.purpose)
+  proved require at < @found.size, study.purpose.needs_cue(@found[at].kind)
   claim changes_only(@found, old @found, at) and extends(@glosses, old @glosses)
   claim if (old self).is_for(study)
       and (old @found)[at].is_looked_up(@scan, story, study, old @glosses) {

@@ -1,3 +1,5 @@
+import ./changes
+import ./dictionary
 import ./reader
 
 // `others` is how many changes come ahead of the two that matter. Only am calls for those.

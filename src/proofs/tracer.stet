@@ -239,8 +239,8 @@ spec fn are_checked(uses: [Use], missed: [u8], scan: Scan, study: Study) -> Bool
 
 spec fn are_unsettled(uses: [Use], chosen: [u8], purpose: Purpose) -> Bool {
   are_positions(chosen, uses.size)
-    and (every at in chosen { needs_cue(uses[at].kind, purpose) })
-    and every at, use in uses { is_chosen(chosen, at) or not needs_cue(use.kind, purpose) }
+    and (every at in chosen { purpose.needs_cue(uses[at].kind) })
+    and every at, use in uses { is_chosen(chosen, at) or not purpose.needs_cue(use.kind) }
 }
 
 proof fn stays_right(before: Glosses, now: Glosses, scan: Scan, story: [u8], study: Study) {
@@ -271,7 +271,7 @@ proof fn skips_known(scan: Scan, story: [u8], study: Study, start: Int, key: Key
     story.size <= 1 << 48,
     is_start(scan.blocks, start)
   require is_key_at(key, scan.folded, start)
-  require not is_wanted(study.lexicon.lookup_of(key), study.purpose)
+  require study.purpose.may_skip(study.lexicon.lookup_of(key).familiarity)
   claim can_skip(scan, story, start, study)
 
   key_reads(scan, story, study, start, key)
