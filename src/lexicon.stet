@@ -384,11 +384,9 @@ pub inline fn Lexicon.find(self, key: Key) -> Lookup {
   if @tags[at] == 0 { stranger } else { @slots[at].lookup }
 }
 
-// Returns the lookup for a word that the table can't have, given its number among such words. Their
-// serial numbers follow the table's own.
-pub inline fn Lexicon.numbered(self, number: Size) -> Lookup {
-  Lookup { kind: :traced(u32(@traced_count + number)), familiarity: :may_be_new }
-}
+// Returns the serial number for a word that the table can't have, given its number among such
+// words. Theirs follow the table's own.
+pub inline fn Lexicon.serial_for(self, number: Size) -> u32 { u32(@traced_count + number) }
 
 // Where a search for a key starts, and the tag that it looks for.
 pub type Probe { home: Size, tag: u8 }

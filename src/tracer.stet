@@ -34,7 +34,7 @@ pub data Use {
   gloss: GlossId = 0,  // Only a :traced word has one.
 }
 
-// Returns the use as far as the lookup can tell. That's the whole answer, unless it `needs_cue`.
+// Returns the use as far as the lookup can tell. For most words, that's the whole answer.
 inline fn Use.of(start: Size, key: Key, lookup: Lookup) -> Use {
   Lookup { kind, familiarity } = lookup
 
@@ -95,7 +95,7 @@ pub simd fn Tracer.read(edit self, story: [u8], study: Study) {
     invariant @count <= @found.size
       and picks(@found[..@count], @sifted.starts().first_items(first), @scan, story, study)
     invariant if was_right {
-      @is_for(study) and are_traced(@found, 0, @count, @scan, story, study, @glosses)
+      @is_for(study) and are_right(@found, @count, @scan, story, study, @glosses)
     }
 
     spec earlier = @found[..@count]
@@ -121,7 +121,7 @@ pub simd fn Tracer.read(edit self, story: [u8], study: Study) {
     )
     spec checked = @found
     @look_up_missed(batch.chosen[..counts.missed], counts.kept, story, study)
-    unsettled = batch.choose_unsettled(@found[@count..@count + counts.kept], study.purpose)
+    unsettled = batch.choose_unsettled(@found[@count..@count + counts.kept], @scan, study.purpose)
     @settle_all(batch.chosen[..unsettled], counts.kept, story, study)
     @count += counts.kept
     proof picks_same(
@@ -135,10 +135,7 @@ pub simd fn Tracer.read(edit self, story: [u8], study: Study) {
   }
 
   proof words.counts_every_word(@scan, story, study.language.openings)
-  spec settled = @found
-  @trace_all_joined(story, study)
   proof {
-    picks_same(settled[..@count], @found[..@count], @sifted.starts(), @scan, story, study)
     prove every start in 0..story.size {
       if is_start(@scan.blocks, start) and study.sieve.drops(@scan.folded, start) {
         can_skip(@scan, story, start, study)

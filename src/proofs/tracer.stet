@@ -37,6 +37,23 @@ spec fn Use.is_from(self, lexicon: Lexicon) -> Bool {
   lexicon.lookups.get(@key) is some(lookup) and self == Use.of(@start, @key, lookup)
 }
 
+// Says whether the use is of a :traced word, whose gloss with no word before is `alone`.
+spec fn Use.has_alone(
+  self,
+  alone: GlossId,
+  scan: Scan,
+  story: [u8],
+  study: Study,
+  glosses: Glosses,
+) -> Bool {
+  @is_looked_up(scan, story, study, glosses)
+    and @kind is :traced(_)
+    and glosses.is_alone(alone, study.language)
+    and every word: Text {
+      if glosses.names(@key, word) { glosses.all[alone].word == word }
+    }
+}
+
 spec fn Use.is_traced(self, scan: Scan, story: [u8], study: Study, glosses: Glosses) -> Bool {
   opaque
 
@@ -147,18 +164,16 @@ spec fn has_same_starts(now: [Use], before: [Use]) -> Bool {
   now.size == before.size and every at in 0..now.size { now[at].start == before[at].start }
 }
 
-spec fn are_traced(
+// Says whether the first `count` uses are right.
+spec fn are_right(
   uses: [Use],
-  from: Int,
-  to: Int,
+  count: Int,
   scan: Scan,
   story: [u8],
   study: Study,
   glosses: Glosses,
 ) -> Bool {
-  0 <= from
-    and to <= uses.size
-    and every at in from..to { uses[at].is_traced(scan, story, study, glosses) }
+  count <= uses.size and every at in 0..count { uses[at].is_right(scan, story, study, glosses) }
 }
 
 spec fn is_rising(starts: [Size]) -> Bool {
@@ -237,10 +252,11 @@ spec fn are_checked(uses: [Use], missed: [u8], scan: Scan, study: Study) -> Bool
   }
 }
 
-spec fn are_unsettled(uses: [Use], chosen: [u8], purpose: Purpose) -> Bool {
+spec fn are_unsettled(uses: [Use], chosen: [u8], scan: Scan, purpose: Purpose) -> Bool {
   are_positions(chosen, uses.size)
-    and (every at in chosen { purpose.needs_cue(uses[at].kind) })
-    and every at, use in uses { is_chosen(chosen, at) or not purpose.needs_cue(use.kind) }
+    and (every use in uses { use.start < scan.folded.size })
+    and (every at in chosen { uses[at].is_unsettled(scan, purpose) })
+    and every at, use in uses { is_chosen(chosen, at) or not use.is_unsettled(scan, purpose) }
 }
 
 proof fn stays_right(before: Glosses, now: Glosses, scan: Scan, story: [u8], study: Study) {
@@ -325,6 +341,11 @@ proof fn flags_changed(scan: Scan, story: [u8], language: Language, start: Int, 
   }
 }
 
+proof fn needs_no_cue(scan: Scan, story: [u8], study: Study, glosses: Glosses, use: Use) {
+  require use.is_looked_up(scan, story, study, glosses), not study.purpose.needs_cue(use.kind)
+  claim use.is_traced(scan, story, study, glosses)
+}
+
 proof fn settles_changed(
   scan: Scan,
   story: [u8],
@@ -364,7 +385,7 @@ proof fn settles_changed(
   }
 }
 
-proof fn settles_traced(
+proof fn settles_bare(
   scan: Scan,
   story: [u8],
   study: Study,

@@ -82,15 +82,15 @@ inline fn Tracer.look_up_missed(edit self, missed: [u8], kept: Size, story: [u8]
   proved require are_checked(@found[@count..@count + kept], missed, @scan, study)
   claim has_same_starts(@found, old @found)
   claim if (old self).is_for(study)
-      and are_traced(old @found, 0, @count, @scan, story, study, old @glosses) {
+      and are_right(old @found, @count, @scan, story, study, old @glosses) {
     @is_for(study)
-      and are_traced(@found, 0, @count, @scan, story, study, @glosses)
+      and are_right(@found, @count, @scan, story, study, @glosses)
       and every at in @count..@count + kept {
         @found[at].is_looked_up(@scan, story, study, @glosses)
       }
   }
 
-  spec was_right = @is_for(study) and are_traced(@found, 0, @count, @scan, story, study, @glosses)
+  spec was_right = @is_for(study) and are_right(@found, @count, @scan, story, study, @glosses)
   prove every at in @count..@count + kept {
     is_chosen(missed, at - @count) or @found[at].is_looked_up(@scan, story, study, @glosses)
   } by {
@@ -103,7 +103,7 @@ inline fn Tracer.look_up_missed(edit self, missed: [u8], kept: Size, story: [u8]
     invariant every each in index..missed.size { @found[@count + missed[each]].is_keyed(@scan) }
     invariant if was_right {
       @is_for(study)
-        and are_traced(@found, 0, @count, @scan, story, study, @glosses)
+        and are_right(@found, @count, @scan, story, study, @glosses)
         and every each in @count..@count + kept {
           is_chosen(missed[index..], each - @count)
             or @found[each].is_looked_up(@scan, story, study, @glosses)
@@ -158,7 +158,8 @@ fn Tracer.look_up_printed(edit self, start: Size, story: [u8], study: Study) -> 
     (short, study.lexicon.find(short))
   } else {
     number = @glosses.number(spelled)
-    (Key.numbered(number), study.lexicon.numbered(number))
+    kind = Kind.traced(study.lexicon.serial_for(number))
+    (Key.numbered(number), Lookup { kind, familiarity: :may_be_new })
   }
 
   // A new number leaves the earlier answers right.

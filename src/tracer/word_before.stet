@@ -1,6 +1,17 @@
 // Finds the word before, which may call for a change.
 part of tracer
 
+// Returns the word before, but only looks for it if this word's opening may have changed.
+inline fn Tracer.cue_for_change(edit self, start: Size, story: [u8], study: Study) -> CueId {
+  proved require @scan.is_of(story, study.language.openings)
+  claim extends(@glosses, old @glosses)
+  claim if (old self).is_for(study) {
+    @is_for(study) and serves_as_cue(result, @scan, story, start, study.language)
+  }
+
+  if @scan.may_have_changed(start) { @cue_before(start, story, study) } else { no_cue }
+}
+
 // Returns `no_cue` if there's no word just before, or if it calls for nothing and isn't f or d.
 inline fn Tracer.cue_before(edit self, start: Size, story: [u8], study: Study) -> CueId {
   proved require @scan.is_of(story, study.language.openings)
