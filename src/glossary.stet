@@ -86,7 +86,7 @@ pub simd fn Writer.write(
     end = page.put(end, "\n{standing.heading}\n")
     for index, position in section {
       ahead = found[@listings[section[min(index + lookahead, section.size - 1)]].first]
-      language.dictionary.prefetch_senses(ahead.kind.form() else 0)
+      language.dictionary.prefetch_senses(ahead.form)
       @gloss_lines.text.bytes.prefetch(@gloss_lines.spans[ahead.gloss].start)
 
       listing = @listings[position]
@@ -109,17 +109,16 @@ pub simd fn Writer.write(
         end = page.put_line_end(end)
       }
 
-      if use.kind is :traced(_) {
+      if use.kind is :traced {
         span = @gloss_lines.span_of(use.gloss, tracer, language, @layout)
         end = page.put(end, @gloss_lines.text.bytes[span.start..span.end])
-      } else if use.kind.form() is some(form) {
-        note = if use.kind is :changed(_, change) { Size(change) } else { language.changes.size }
-
+      } else if use.kind is not :formless {
+        note = if use.kind is :changed { Size(use.change) } else { language.changes.size }
         if @layout is :short {
-          end = page.put(page.put(end, " = "), language.dictionary.joined_senses_of(form))
+          end = page.put(page.put(end, " = "), language.dictionary.joined_senses_of(use.form))
           end = page.put_piece(end, @notes, note)
         } else {
-          (senses, size) = language.dictionary.padded_senses_of(form)
+          (senses, size) = language.dictionary.padded_senses_of(use.form)
           end = page.put_senses(end, senses, size, @notes, note)
         }
       } else if @layout is :short {
@@ -165,7 +164,7 @@ inline fn Writer.gather(edit self, found: [Use], blocks: [Block], language: Lang
       continue
     }
 
-    language.dictionary.prefetch_form(use.kind.form() else 0)
+    language.dictionary.prefetch_form(use.form)
     @gloss_lines.spans.prefetch(use.gloss)
     @by_standing[Int(use.standing)].push(u32(@listings.size))
     @listings.push(Listing { first: u32(position), last: u32(position), count: 1 })

@@ -13,17 +13,11 @@ import ./keys { Key, no_key }
 import ./language { Language }
 import ./reader { Reader, Standing }
 
-// `form` is a FormId, and `change` is a position in the table of changes.
 pub type Kind =
-  | formless                         // The word has no ways.
-  | as_printed(form: u32)            // Its one way is a form as it stands.
-  | changed(form: u32, change: u16)  // Its one way is a form with a change.
-  | traced(serial: u32)              // It has to be traced back. No other word has this number.
-
-// Returns the form of a word that has just one way.
-pub inline fn Kind.form(self) -> u32? {
-  if self is :as_printed(form) | :changed(form, _) { form } else { none }
-}
+  | formless    // The word has no ways.
+  | as_printed  // Its one way is a form as it stands.
+  | changed     // Its one way is a form with a change.
+  | traced      // It has to be traced back.
 
 // How well the reader knows a word, whatever comes before it. `standing` is that of a word with one
 // way, unless the word before calls for its change.
@@ -33,47 +27,51 @@ pub table Familiarity | standing: Standing {
   known_as_printed    | :known           // They know every way, and one is the word as it stands.
 }
 
-// What can be told of a word from its spelling alone.
-pub data Lookup { kind: Kind, familiarity: Familiarity }
+// What can be told of a word from its spelling alone. The form and the change aren't held in the
+// kind, since taking a variant apart would put branches in the loops over every word.
+pub data Lookup {
+  kind: Kind,
+  familiarity: Familiarity,
+  form: u32 = 0,    // The FormId of a word that's :as_printed or :changed.
+  change: u16 = 0,  // A :changed word's change, as a position in the table of changes.
+}
 
-// Says whether the kind tells the truth about the word, by the same measure as tracing it back.
-pub spec fn Kind.is_for(self, word: Str, language: Language) -> Bool {
+// Says whether a kind, a form and a change tell the truth about the word, by the same measure as
+// tracing it back.
+pub spec fn is_kind_of(kind: Kind, form: Int, change: Int, word: Str, language: Language) -> Bool {
   (dictionary, changes) = (language.dictionary, language.changes)
-  match self {
+  match kind {
     :formless => every candidate: Candidate {
       not is_form_of(candidate, word, dictionary, changes, language.endings)
     }
-    :as_printed(form) | :changed(form, _) => (any candidate: Candidate {
+    :as_printed | :changed => (any candidate: Candidate {
       is_form_of(candidate, word, dictionary, changes, language.endings)
     })
       and every candidate: Candidate {
         if is_form_of(candidate, word, dictionary, changes, language.endings) {
           dictionary.forms.all.get(form) == candidate.form.bytes
             and candidate.ending is none
-            and @is_source(form, candidate.change)
+            and is_change_of(kind, change, candidate.change)
         }
       }
-    :traced(_) => true
+    :traced => true
   }
 }
 
-// The same for a lookup. Its familiarity is exact, except that a :traced word's may be too low.
+// Says whether a word with one way has the change `expected`, or has none if that's none.
+spec fn is_change_of(kind: Kind, change: Int, expected: Size?) -> Bool {
+  if expected is some(at) { kind is :changed and change == at } else { kind is :as_printed }
+}
+
+// Says whether the lookup is right. Its familiarity is exact, except that a :traced word's may be
+// too low.
 pub spec fn Lookup.is_for(self, word: Str, language: Language, reader: Reader) -> Bool {
   is_known = knows_well(word, language, reader)
-  @kind.is_for(word, language) and match @familiarity {
-    :may_be_new => not is_known or @kind is :traced(_)
-    :known_changed => is_known and @kind is not :as_printed(_)
+  is_kind_of(@kind, @form, @change, word, language) and match @familiarity {
+    :may_be_new => not is_known or @kind is :traced
+    :known_changed => is_known and @kind is not :as_printed
     :known_as_printed =>
-      is_known and @kind is not :changed(_, _) and language.dictionary.forms.all.has(word.bytes)
-  }
-}
-
-// Says whether the word's one way is this form with this change, or with none.
-spec fn Kind.is_source(self, form: Int, change: Size?) -> Bool {
-  match self {
-    :as_printed(own) => own == form and change is none
-    :changed(own, own_change) => own == form and change is some(at) and at == own_change
-    :formless | :traced(_) => false
+      is_known and @kind is not :changed and language.dictionary.forms.all.has(word.bytes)
   }
 }
 
@@ -106,12 +104,15 @@ pub spec fn Lookup.allows_for_clipping(
   language: Language,
   reader: Reader,
 ) -> Bool {
-  (@kind is :traced(_) or not has_clipped_form(word, language.dictionary))
+  (@kind is :traced or not has_clipped_form(word, language.dictionary))
     and (@familiarity is :may_be_new or knows_clipped(word, language, reader))
 }
 
 // A word that isn't in a complete table.
 pub const stranger = Lookup { kind: :formless, familiarity: :may_be_new }
+
+// A word that the table can't have, because it's too long or the table was left empty.
+pub const to_trace = Lookup { kind: :traced, familiarity: :may_be_new }
 
 pub data Slot { key: Key, lookup: Lookup }
 
@@ -129,20 +130,13 @@ const usual_words_per_form = 16
 // group of slots is always free. `lookups` is the plain map that the table stands for.
 pub type Lexicon {
   pub readonly lookups: ProofOnly<SpecMap<Key, Lookup>> = proof_only(SpecMap<Key, Lookup>()),
-  pub readonly traced_keys: ProofOnly<List<Key>> = proof_only([]),
   pub readonly is_complete: Bool,
   pub readonly slots: List<Slot>,
-  pub readonly traced_count: Size = 0,
   tags: List<u8>,
   homes: Size,
 }
   claim every slot in @slots { slot == empty_slot or @lookups.get(slot.key) == slot.lookup }
   claim is_table(@tags, @slots, @homes, @lookups)
-
-  // No two :traced words have the same serial number, and each is below `traced_count`.
-  claim @traced_keys.size == @traced_count and every key, lookup in @lookups {
-    if lookup.kind is :traced(serial) { @traced_keys.get(serial) == key }
-  }
 
 pub spec fn Lexicon.lookup_of(self, key: Key) -> Lookup { @lookups.get(key) else stranger }
 
@@ -260,11 +254,12 @@ inline fn Lexicon.add_source(
 
   if key is some(short) and short != no_key {
     (kind, if_known) = match change {
-      none => (Kind.as_printed(u32(form)), Familiarity.known_as_printed)
-      some(at) => (Kind.changed(u32(form), u16(at)), Familiarity.known_changed)
+      none => (Kind.as_printed, Familiarity.known_as_printed)
+      some(_) => (Kind.changed, Familiarity.known_changed)
     }
 
-    @add(short, Lookup { kind, familiarity: if known[form] { if_known } else { :may_be_new } })
+    familiarity: Familiarity = if known[form] { if_known } else { :may_be_new }
+    @add(short, Lookup { kind, familiarity, form: u32(form), change: u16(change else 0) })
   }
 }
 
@@ -275,7 +270,7 @@ fn Lexicon.add_clipped(edit self, key: Key, is_known: Bool) {
   }
 
   claim @lookups.get(key) is some(lookup)
-    and lookup.kind is :traced(_)
+    and lookup.kind is :traced
     and (lookup.familiarity is :may_be_new
       or (is_known and lookup.familiarity == (old self).lookup_of(key).familiarity))
 
@@ -296,14 +291,13 @@ fn Lexicon.with_room(words: Size, is_complete: Bool) -> Lexicon {
 
 // A word that's added twice becomes :traced.
 inline fn Lexicon.add(edit self, key: Key, lookup: Lookup) {
-  proved require lookup.kind is not :traced(_)
   claim every other: Key {
     other == key or @lookups.get(other) == (old @lookups).get(other)
   }
 
   claim @lookups.has(key)
     and if (old @lookups).get(key) is some(was) {
-      @lookups[key].kind is :traced(_)
+      @lookups[key].kind is :traced
         and @lookups[key].familiarity
           == if lookup.familiarity is :may_be_new { :may_be_new } else { was.familiarity }
     } else {
@@ -313,12 +307,7 @@ inline fn Lexicon.add(edit self, key: Key, lookup: Lookup) {
   at = @position(key)
   if @tags[at] != 0 {
     edit shared = @slots[at].lookup
-    if shared.kind is not :traced(_) {
-      shared.kind = :traced(u32(@traced_count))
-      @traced_count += 1
-      @traced_keys = proof_only(@traced_keys + [key])
-    }
-
+    shared.kind = :traced
     if lookup.familiarity is :may_be_new { shared.familiarity = :may_be_new }
     @lookups = proof_only(@lookups.with_entry(key, @slots[at].lookup))
     return
@@ -383,10 +372,6 @@ pub inline fn Lexicon.find(self, key: Key) -> Lookup {
   at = @position(key)
   if @tags[at] == 0 { stranger } else { @slots[at].lookup }
 }
-
-// Returns the serial number for a word that the table can't have, given its number among such
-// words. Theirs follow the table's own.
-pub inline fn Lexicon.serial_for(self, number: Size) -> u32 { u32(@traced_count + number) }
 
 // Where a search for a key starts, and the tag that it looks for.
 pub type Probe { home: Size, tag: u8 }

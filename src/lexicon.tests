@@ -33,11 +33,11 @@ test "a lookup says what tracing the word back would" (_seed: u32) {
     match found {
       [] => expect lookup.kind == :formless
       [only] => {
-        form = u32(try welsh.dictionary.forms.number_of(only.form))
-        expect lookup.kind
-          == if only.change is some(at) { Kind.changed(form, u16(at)) } else { :as_printed(form) }
+        expect lookup.kind == if only.change is none { Kind.as_printed } else { :changed }
+        expect welsh.dictionary.forms.at(lookup.form) == only.form
+        if only.change is some(at) { expect lookup.change == at }
       }
-      else => expect lookup.kind is :traced(_)
+      else => expect lookup.kind is :traced
     }
   }
 }
@@ -46,10 +46,10 @@ test "words that crowd the end of the table are all found" {
   var lexicon = Lexicon.with_room(0, true)
   all = List.filled_by(200, at => Key { low: u64(at + 1), high: 0 })
   for at, key in all {
-    lexicon.add(key, Lookup { kind: :as_printed(u32(at)), familiarity: :may_be_new })
+    lexicon.add(key, Lookup { kind: :as_printed, familiarity: :may_be_new, form: u32(at) })
   }
 
-  for at, key in all { expect lexicon.find(key).kind == :as_printed(u32(at)) }
+  for at, key in all { expect lexicon.find(key).form == at }
   expect lexicon.find(Key { low: 999, high: 0 }) == stranger
 }
 
@@ -68,6 +68,7 @@ test "more changes than a lookup can number leave it empty" {
   lexicon = Lexicon(welsh, reader.parse(""))
   expect lexicon.is_complete == (count == 0xffff)
   if lexicon.is_complete {
-    expect lexicon.find(Key.of("gath") else no_key).kind == :changed(0, u16(count - 1))
+    gath = lexicon.find(Key.of("gath") else no_key)
+    expect gath.kind == :changed and gath.change == count - 1
   }
 }

@@ -16,6 +16,8 @@ pub inline table Purpose.may_skip(self, familiarity: Familiarity) -> Bool {
 
 // Says whether the word before can make a difference. For a word with one way, it only affects the
 // entry and the choice between "Known" and "Probably known", which a score doesn't show.
-pub inline fn Purpose.needs_cue(self, kind: Kind) -> Bool {
-  (kind is :traced(_)) | ((kind is :changed(_, _)) & (self != :score))
+pub inline table Purpose.needs_cue(self, kind: Kind) -> Bool {
+  _                           | :traced  => true
+  :glossary or :full_glossary | :changed => true
+  _                           | _        => false
 }

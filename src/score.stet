@@ -16,12 +16,18 @@ pub fn Scorer.new() -> Scorer { Scorer {} }
 
 spec fn is_to_learn(use: Use) -> Bool { use.standing is :new | :new_ending | :untraced }
 
+// The form that the reader has to learn for a word, if there is one.
+spec fn new_form_of(use: Use, verdicts: [Verdict]) -> u32? {
+  if use.kind is :traced { return (try verdicts.get(use.gloss)).new_form }
+  if use.standing is :new { use.form } else { none }
+}
+
 // How many different forms the words have for the reader to learn.
-spec fn count_new_forms(uses: [Use]) -> Int {
+spec fn count_new_forms(uses: [Use], verdicts: [Verdict]) -> Int {
   last = uses.last() else return 0
-  earlier = uses[..uses.size - 1]
-  is_repeat = any use in earlier { use.new_form == last.new_form }
-  count_new_forms(earlier) + Int(last.new_form is not none and not is_repeat)
+  (earlier, form) = (uses[..uses.size - 1], new_form_of(last, verdicts))
+  is_repeat = any use in earlier { new_form_of(use, verdicts) == form }
+  count_new_forms(earlier, verdicts) + Int(form is not none and not is_repeat)
 }
 
 // How many different words have no ways. Each word has a key of its own.
@@ -35,7 +41,7 @@ spec fn count_untraced(uses: [Use]) -> Int {
 // Says whether some word's verdict is to learn the name of the ending at this position.
 spec fn teaches(uses: [Use], verdicts: [Verdict], ending: Int) -> Bool {
   any use in uses {
-    use.kind is :traced(_) and verdicts.get(use.gloss)?.new_ending is some(at) and at == ending
+    use.kind is :traced and verdicts.get(use.gloss)?.new_ending is some(at) and at == ending
   }
 }
 
@@ -53,26 +59,26 @@ pub simd fn Scorer.score(edit self, tracer: Tracer, study: Study) -> Score {
   claim result.words == tracer.word_count()
   claim result.words - result.known == tracer.uses().count(use => is_to_learn(use))
   claim result.to_learn
-    == count_new_forms(tracer.uses())
+    == count_new_forms(tracer.uses(), tracer.glosses.verdicts)
       + count_untraced(tracer.uses())
       + count_names(tracer.uses(), tracer.glosses.verdicts, study.language.endings.size)
 
-  found = tracer.uses()
+  (found, verdicts) = (tracer.uses(), tracer.glosses.verdicts[..])
   @met.clear()
   @met.grow_to(study.language.dictionary.forms.count() / 64 + 1, 0)
   @untraced.grow_to(found.size, no_key)
 
-  // This loop has no branch on the word. `met` has a bit for each new form so far.
+  // This loop only branches for a :traced word. `met` has a bit for each new form so far.
   edit met = @met[..]
   edit untraced = @untraced[..]
   var unknown = 0, new_forms = 0, untraced_count = 0
   for at, use in found {
     invariant unknown == found[..at].count(each => is_to_learn(each)) and 0 <= untraced_count <= at
-    invariant new_forms == count_new_forms(found[..at])
+    invariant new_forms == count_new_forms(found[..at], verdicts)
     invariant count_keys(untraced[..untraced_count]) == count_untraced(found[..at])
     invariant every form in 0..64 * met.size {
       has_bit(met[form / 64], form % 64)
-        == any each in found[..at] { each.new_form is some(id) and id == form }
+        == any each in found[..at] { new_form_of(each, verdicts) is some(id) and id == form }
     }
 
     invariant every key: Key {
@@ -83,9 +89,8 @@ pub simd fn Scorer.score(edit self, tracer: Tracer, study: Study) -> Score {
     spec earlier = untraced[..untraced_count]
     unknown += Int(not use.standing.counts_as_known())
 
-    // A word with no new form sets no bit, so any position will do.
-    form = use.new_form else 0
-    bit = u64(Int(use.new_form is not none)) << (form % 64)
+    (form, is_new) = form_to_learn(use, verdicts)
+    bit = u64(Int(is_new)) << (form % 64)
     edit bits = met[form / 64]
     new_forms += Int((bit & ~bits) != 0)
     bits |= bit
@@ -98,8 +103,16 @@ pub simd fn Scorer.score(edit self, tracer: Tracer, study: Study) -> Score {
   }
 
   var to_learn = new_forms + count_distinct(untraced[..untraced_count], edit @slots)
-  to_learn += count_new_endings(found, tracer.glosses.verdicts, study.language.endings.size)
+  to_learn += count_new_endings(found, verdicts, study.language.endings.size)
   Score { words: tracer.word_count(), known: tracer.word_count() - unknown, to_learn }
+}
+
+// Returns a FormId, and whether the word has it to teach. If it hasn't, the FormId may be any.
+inline fn form_to_learn(use: Use, verdicts: [Verdict]) -> (u32, Bool) {
+  if use.kind is not :traced { return (use.form, use.standing == :new) }
+
+  new_form = verdicts[use.gloss].new_form
+  (new_form else 0, new_form is not none)
 }
 
 // Counts each name once. `endings` is how many the group has.
@@ -113,9 +126,7 @@ fn count_new_endings(uses: [Use], verdicts: [Verdict], endings: Size) -> Size {
     invariant is_needed.size == endings
       and every at in 0..endings { is_needed[at] == teaches(uses[..index], verdicts, at) }
 
-    if use.kind is :traced(_) and verdicts[use.gloss].new_ending is some(at) {
-      is_needed[at] = true
-    }
+    if use.kind is :traced and verdicts[use.gloss].new_ending is some(at) { is_needed[at] = true }
   }
 
   is_needed.count(each => each)

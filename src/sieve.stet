@@ -44,7 +44,7 @@ pub fn Sieve.new(lexicon: Lexicon, purpose: Purpose) -> Sieve {
     if slot.key.high != 0 or slot.key.low >= 1 << 56 { continue }
 
     at = slot_of(slot.key.low)
-    rarity = u8(slot.key.size() + 4 * Int(slot.lookup.kind is :changed(..)))
+    rarity = u8(slot.key.size() + 4 * Int(slot.lookup.kind is :changed))
     if rarity < rarities[at] { (sieve.slots[at], rarities[at]) = (slot.key.low, rarity) }
   }
 

@@ -26,14 +26,14 @@ pub spec fn is_in_order(uses: [Use]) -> Bool {
 pub spec fn Use.is_for(self, word: Str, before: Text?, study: Study, glosses: Glosses) -> Bool {
   (language, reader) = (study.language, study.reader)
   if not is_key_of(@key, word, study, glosses) { return false }
-  if @kind is not :traced(_) {
+  if @kind is not :traced {
     is_called = study.purpose is not :score
       and before is some(cue)
-      and @kind is :changed(_, at)
-      and language.changes.get(at) is some(change)
+      and @kind is :changed
+      and language.changes.get(@change) is some(change)
       and change.cues.has(cue)
-    return @kind.is_for(word, language)
-      and @has_plain_verdict(knows_well(word, language, reader), is_called)
+    return is_kind_of(@kind, @form, @change, word, language)
+      and @standing == plain_standing(@kind, knows_well(word, language, reader), is_called)
       and is_cue(@cue, before, language, is_called)
   }
 
@@ -48,7 +48,7 @@ pub spec fn Use.is_for(self, word: Str, before: Text?, study: Study, glosses: Gl
 // The same for a word that may be clipped. No word before counts, and its cue is an apostrophe.
 pub spec fn Use.is_for_clipped(self, word: Str, study: Study, glosses: Glosses) -> Bool {
   is_key_of(@key, word, study, glosses)
-    and @kind is :traced(_)
+    and @kind is :traced
     and glosses.all.get(@gloss) is some(gloss)
     and gloss.is_clipped
     and @has_gloss(gloss, word, none, study)
@@ -65,7 +65,7 @@ pub spec fn Use.is_for_joined(
   glosses: Glosses,
 ) -> Bool {
   is_key_of(@key, word, study, glosses)
-    and @kind is :traced(_)
+    and @kind is :traced
     and glosses.all.get(@gloss) is some(gloss)
     and is_clipped_form(word.bytes, gloss.word.bytes)
     and not gloss.is_clipped
@@ -73,16 +73,13 @@ pub spec fn Use.is_for_joined(
     and is_cue(@cue, before, study.language, counts: true)
 }
 
-// Says whether a word with one way or none has the right standing and new form. `is_known` says
-// that the reader knows its way, and `is_called` that the word before calls for its change.
-spec fn Use.has_plain_verdict(self, is_known: Bool, is_called: Bool) -> Bool {
-  match @kind {
-    :as_printed(form) | :changed(form, _) if not is_known => @standing is :new and @new_form == form
-    :as_printed(_) => @standing is :known and @new_form is none
-    :changed(_, _) => @new_form is none
-      and @standing == if is_called { :known } else { :probably_known }
-    else => @standing is :untraced and @new_form is none
-  }
+// The standing of a word with one way or none. `is_known` says that the reader knows its way, and
+// `is_called` that the word before calls for its change.
+spec fn plain_standing(kind: Kind, is_known: Bool, is_called: Bool) -> Standing {
+  if kind is :formless { return :untraced }
+  if not is_known { return :new }
+
+  if kind is :as_printed or is_called { :known } else { :probably_known }
 }
 
 spec fn Use.has_gloss(self, gloss: Gloss, word: Str, before: Text?, study: Study) -> Bool {
@@ -91,9 +88,7 @@ spec fn Use.has_gloss(self, gloss: Gloss, word: Str, before: Text?, study: Study
     and gloss.is_complete(language.dictionary, language.changes, language.endings)
     and gloss.is_ranked(before, language.changes, language.endings)
     and any verdict: Verdict {
-      verdict.is_for(gloss, language, reader)
-        and verdict.standing == @standing
-        and verdict.new_form == @new_form
+      verdict.is_for(gloss, language, reader) and verdict.standing == @standing
     }
 }
 
@@ -247,7 +242,7 @@ pub proof fn lists_doubtful_word(
     prove use.is_for(word, before, study, tracer.glosses)
       or use.is_for_joined(word, before, study, tracer.glosses)
     prove gloss.forms.has(gloss.forms[0])
-    if use.kind is :traced(_) {
+    if use.kind is :traced {
       own = tracer.glosses.all[use.gloss]
       prove own.word == gloss.word
       prove own.forms.has(gloss.forms[0])

@@ -13,7 +13,9 @@ import ./glosses { GlossId, Glosses, Verdict }
 import ./keys { Key, no_key }
 import ./language { Language }
 import ./letters
-import ./lexicon { Kind, Lexicon, Lookup, Probe, knows_clipped, knows_well, no_probe, stranger }
+import ./lexicon {
+  Kind, Lexicon, Lookup, Probe, is_kind_of, knows_clipped, knows_well, no_probe, stranger, to_trace,
+}
 import ./openings { may_print }
 import ./purpose { Purpose }
 import ./reader { Standing }
@@ -29,23 +31,23 @@ pub data Use {
   key: Key,
   kind: Kind,
   standing: Standing,  // Its section of the glossary.
-  new_form: u32?,      // The FormId that the reader has to learn for it, if any.
+  change: u16,         // A :changed word's change, as a position in the table of changes.
+  form: u32,           // The FormId of a word that's :as_printed or :changed.
+  gloss: GlossId = 0,  // A :traced word's ways.
   cue: CueId = no_cue,
-  gloss: GlossId = 0,  // Only a :traced word has one.
 }
 
 // Returns the use as far as the lookup can tell. For most words, that's the whole answer.
 inline fn Use.of(start: Size, key: Key, lookup: Lookup) -> Use {
-  Lookup { kind, familiarity } = lookup
-
-  // These are worked out for every word, so that choosing between them needs no branch.
-  (standing, form) = (familiarity.standing, kind.form())
+  Lookup { kind, familiarity, form, change } = lookup
+  standing = familiarity.standing  // It's read for every word, so that the choice needs no branch.
   Use {
     start,
     key,
     kind,
     standing: if kind is :formless { :untraced } else { standing },
-    new_form: if familiarity is :may_be_new { form } else { none },
+    change,
+    form,
   }
 }
 

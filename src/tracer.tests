@@ -22,8 +22,8 @@ fn last_gloss(story: Str, others: Size = 0) -> Text {
   last = tracer.uses().last() else panic("the story has no words")
   found: Text = match last.kind {
     :formless => ""
-    :as_printed(form) | :changed(form, _) => study.language.dictionary.forms.at(form)
-    :traced(_) => tracer.glosses.all[last.gloss].forms.map(each => each.form).join(" ")
+    :as_printed | :changed => study.language.dictionary.forms.at(last.form)
+    :traced => tracer.glosses.all[last.gloss].forms.map(each => each.form).join(" ")
   }
 
   "{if last.cue == no_cue { "-" } else { study.language.cues.spelling(last.cue) }}: {found}"

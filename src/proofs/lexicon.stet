@@ -57,13 +57,13 @@ spec fn is_sound(lookups: SpecMap<Key, Lookup>, language: Language, known: [Bool
   every key, lookup in lookups {
     match lookup.kind {
       :formless => false
-      :as_printed(form) => makes(language, form, none, key)
-        and known.get(form) is some(is_known)
+      :as_printed => makes(language, lookup.form, none, key)
+        and known.get(lookup.form) is some(is_known)
         and lookup.familiarity == if is_known { :known_as_printed } else { :may_be_new }
-      :changed(form, change) => makes(language, form, Size(change), key)
-        and known.get(form) is some(is_known)
+      :changed => makes(language, lookup.form, Size(lookup.change), key)
+        and known.get(lookup.form) is some(is_known)
         and lookup.familiarity == if is_known { :known_changed } else { :may_be_new }
-      :traced(_) => any form: Size {
+      :traced => any form: Size {
         any change: Size? {
           makes(language, form, change, key)
             and (lookup.familiarity != :known_as_printed or change is none)
@@ -83,10 +83,10 @@ spec fn covers(
   every key: Key {
     if makes(language, form, change, key) {
       lookups.get(key) is some(lookup)
-        and if lookup.kind is :traced(_) {
+        and if lookup.kind is :traced {
           lookup.familiarity is :may_be_new or known.get(form) == true
         } else {
-          lookup.kind.is_source(form, change)
+          lookup.form == form and is_change_of(lookup.kind, lookup.change, change)
         }
     }
   }
@@ -128,7 +128,7 @@ spec fn only_traces_more(now: SpecMap<Key, Lookup>, before: SpecMap<Key, Lookup>
     now.get(key) == before.get(key)
       or (key.is_spelling()
         and now.get(key) is some(lookup)
-        and lookup.kind is :traced(_)
+        and lookup.kind is :traced
         and (lookup.familiarity is :may_be_new
           or lookup.familiarity == (before.get(key) else stranger).familiarity))
   }
@@ -146,7 +146,7 @@ spec fn covers_clipped(
         and spelling.starts_with("'".bytes)
         and key.spells(spelling[1..]) {
       lookups.get(key) is some(lookup)
-        and lookup.kind is :traced(_)
+        and lookup.kind is :traced
         and (lookup.familiarity is :may_be_new or known.get(form) == true)
     }
   }

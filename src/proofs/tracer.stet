@@ -12,20 +12,20 @@ spec fn Use.is_keyed(self, scan: Scan) -> Bool {
   is_start(scan.blocks, @start) and is_key_at(@key, scan.folded, @start)
 }
 
-// Says whether the lexicon has this lookup for the word, or else it has the word's serial number.
+// Says whether the lexicon has this lookup for the word, or else can't have the word.
 spec fn is_lookup_of(key: Key, lookup: Lookup, word: Str, study: Study, glosses: Glosses) -> Bool {
   is_key_of(key, word, study, glosses)
     and if study.lexicon.is_complete and word.size <= keys.longest {
       lookup == study.lexicon.lookup_of(key)
     } else {
-      lookup.kind is :traced(serial) and serial == study.lexicon.traced_count + key.low
+      lookup.kind is :traced
     }
 }
 
 spec fn Use.is_looked_up(self, scan: Scan, story: [u8], study: Study, glosses: Glosses) -> Bool {
   opaque
 
-  is_start(scan.blocks, @start) and has_serial(@key, @kind, study, glosses) and any lookup: Lookup {
+  is_start(scan.blocks, @start) and any lookup: Lookup {
     self == Use.of(@start, @key, lookup) and every word: Text {
       if reads_as(scan, story, @start, word) { is_lookup_of(@key, lookup, word, study, glosses) }
     }
@@ -47,11 +47,8 @@ spec fn Use.has_alone(
   glosses: Glosses,
 ) -> Bool {
   @is_looked_up(scan, story, study, glosses)
-    and @kind is :traced(_)
-    and glosses.is_alone(alone, study.language)
-    and every word: Text {
-      if glosses.names(@key, word) { glosses.all[alone].word == word }
-    }
+    and @kind is :traced
+    and glosses.is_alone_for(alone, @key, study.language)
 }
 
 spec fn Use.is_traced(self, scan: Scan, story: [u8], study: Study, glosses: Glosses) -> Bool {
@@ -83,43 +80,12 @@ spec fn Unusual.is_for(self, word: Str, study: Study, glosses: Glosses) -> Bool 
   is_lookup_of(@key, @lookup, word, study, glosses) and is_cue_of(@cue, word, study.language)
 }
 
-// Says whether a :traced word's serial number is the one for its key.
-spec fn has_serial(key: Key, kind: Kind, study: Study, glosses: Glosses) -> Bool {
-  count = study.lexicon.traced_count
-  :traced(serial) = kind else return true
-  if key.high == u64.max_value() {
-    serial == count + key.low and key.low < glosses.numbered_words.all.size
-  } else {
-    study.lexicon.traced_keys.get(serial) == key
-  }
-}
-
-// Says whether each serial number that has a gloss is that of the gloss's word.
-spec fn has_serials(glosses: Glosses, study: Study) -> Bool {
-  (count, numbered) = (study.lexicon.traced_count, glosses.numbered_words.all)
-  every serial: Size {
-    if glosses.word_of(serial) is some(found) {
-      serial < count + numbered.size and every word: Text {
-        if if serial < count {
-          study.lexicon.traced_keys[serial].spells(word.bytes)
-        } else {
-          numbered[serial - count] == word.bytes
-        } {
-          found == word
-        }
-      }
-    }
-  }
-}
-
 spec fn remembers(glosses: Glosses, unusual_words: Map<List<u8>, Unusual>, study: Study) -> Bool {
-  glosses.is_for(study.language, study.reader)
-    and has_serials(glosses, study)
-    and every printed, answer in unusual_words {
-      has_serial(answer.key, answer.lookup.kind, study, glosses) and every word: Text {
-        if is_spelling_of(word, printed) { answer.is_for(word, study, glosses) }
-      }
+  glosses.is_for(study.language, study.reader) and every printed, answer in unusual_words {
+    every word: Text {
+      if is_spelling_of(word, printed) { answer.is_for(word, study, glosses) }
     }
+  }
 }
 
 spec fn extends(now: Glosses, before: Glosses) -> Bool {
@@ -357,13 +323,13 @@ proof fn settles_changed(
 ) {
   require scan.is_of(story, study.language.openings), story.size <= 1 << 48
   require use.is_looked_up(scan, story, study, glosses),
-    use.kind is :changed(..),
+    use.kind is :changed,
     study.purpose is not :score
   require serves_as_cue(cue, scan, story, use.start, study.language)
   require settled == Use { ..use, cue: settled.cue, standing: settled.standing }
 
-  require if use.kind is :changed(_, change) and change < study.language.changes.size {
-    is_called = study.language.cues.lists(cue, change)
+  require if use.change < study.language.changes.size {
+    is_called = study.language.cues.lists(cue, use.change)
     was = use.standing
     settled.cue == (if is_called { cue } else { no_cue })
       and settled.standing == if is_called and was is :probably_known { :known } else { was }
@@ -379,7 +345,7 @@ proof fn settles_changed(
       }
     }
   } by {
-    prove use.kind.is_for(word, study.language)
+    prove is_kind_of(use.kind, use.form, use.change, word, study.language)
     flags_changed(scan, story, study.language, use.start, word)
     prove is_cue_of(cue, before, study.language)
   }
@@ -404,9 +370,8 @@ proof fn settles_bare(
     if glosses.names(use.key, word) { glosses.all[alone].word == word }
   }
 
-  require settled.start == use.start, settled.key == use.key, settled.kind is :traced(_)
+  require settled.start == use.start, settled.key == use.key, settled.kind is :traced
   require settled.standing == glosses.verdicts[settled.gloss].standing
-  require settled.new_form == glosses.verdicts[settled.gloss].new_form
   require settled.cue == if settled.gloss == alone { no_cue } else { cue }
   require not may_be_clipped(story, use.start, glosses.all[alone].word, study)
   claim settled.is_traced(scan, story, study, glosses)
@@ -457,9 +422,8 @@ proof fn settles_clipped(
     if glosses.names(use.key, word) { glosses.all[alone].word == word }
   }
 
-  require settled.start == use.start, settled.key == use.key, settled.kind is :traced(_)
+  require settled.start == use.start, settled.key == use.key, settled.kind is :traced
   require settled.standing == glosses.verdicts[settled.gloss].standing
-  require settled.new_form == glosses.verdicts[settled.gloss].new_form
   require settled.cue == apostrophe
   claim settled.is_traced(scan, story, study, glosses)
 }
@@ -469,7 +433,7 @@ proof fn untraced_has_no_ways(use: Use, word: Text, before: Text?, study: Study,
   require use.is_for(word, before, study, glosses)
   claim (use.standing == :untraced) == not has_ways(word, study.language)
 
-  if use.kind is :traced(_) {
+  if use.kind is :traced {
     gloss = glosses.all[use.gloss]
     prove gloss.forms.is_empty() or gloss.forms.has(gloss.forms[0])
   }
@@ -540,11 +504,9 @@ proof fn settles_joined(
     == if glosses.verdicts[id].standing is :untraced {
       use
     } else {
-      Verdict { new_form, standing, .. } = glosses.verdicts[id]
-      Use { ..use, kind: settled.kind, standing, new_form, cue, gloss: id }
+      Use { ..use, kind: :traced, standing: glosses.verdicts[id].standing, cue, gloss: id }
     }
 
-  require settled == use or settled.kind is :traced(_)
   claim settled.is_right(scan, story, study, glosses)
 
   (language, gloss) = (study.language, glosses.all[id])

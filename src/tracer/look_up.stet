@@ -142,11 +142,9 @@ data Unusual { key: Key, lookup: Lookup, cue: CueId }
 fn Tracer.look_up_printed(edit self, start: Size, story: [u8], study: Study) -> Unusual {
   claim extends(@glosses, old @glosses)
   claim if (old self).is_for(study) {
-    @is_for(study)
-      and has_serial(result.key, result.lookup.kind, study, @glosses)
-      and every word: Text {
-        if reads_as(@scan, story, start, word) { result.is_for(word, study, @glosses) }
-      }
+    @is_for(study) and every word: Text {
+      if reads_as(@scan, story, start, word) { result.is_for(word, study, @glosses) }
+    }
   }
 
   spec was_right = @is_for(study)
@@ -157,15 +155,11 @@ fn Tracer.look_up_printed(edit self, start: Size, story: [u8], study: Study) -> 
   (key, lookup) = if Key.of(spelled) is some(short) and study.lexicon.is_complete {
     (short, study.lexicon.find(short))
   } else {
-    number = @glosses.number(spelled)
-    kind = Kind.traced(study.lexicon.serial_for(number))
-    (Key.numbered(number), Lookup { kind, familiarity: :may_be_new })
+    (Key.numbered(@glosses.number(spelled)), to_trace)
   }
 
   // A new number leaves the earlier answers right.
-  prove if was_right {
-    @is_for(study) and has_serial(key, lookup.kind, study, @glosses)
-  }
+  prove if was_right { @is_for(study) }
 
   answer = Unusual { key, lookup, cue: study.language.cues.id_of(spelled) }
   prove every word: Text {

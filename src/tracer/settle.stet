@@ -91,10 +91,10 @@ simd fn Tracer.settle(edit self, use: Use, story: [u8], study: Study) -> Use {
   }
 
   traced = match use.kind {
-    :formless | :as_printed(_) => use
-    :changed(_, change) => @settle_changed(use, change, story, study)
-    :traced(serial) => {
-      alone = gloss_alone(edit @glosses, use.key, serial, study)
+    :formless | :as_printed => use
+    :changed => @settle_changed(use, story, study)
+    :traced => {
+      alone = @glosses.alone(use.key, study.language, study.reader)
       proof stays_right(earlier, @glosses, @scan, story, study)
       @settle_clipped(use, alone, story, study) else @settle_bare(use, alone, story, study)
     }
@@ -112,17 +112,10 @@ simd fn Tracer.settle(edit self, use: Use, story: [u8], study: Study) -> Use {
   traced
 }
 
-// A word whose one way has this change is known, and has a cue, if the word before calls for it.
-inline fn Tracer.settle_changed(
-  edit self,
-  use: Use,
-  change: Size,
-  story: [u8],
-  study: Study,
-) -> Use {
+// A word whose one way has a change is known, and has a cue, if the word before calls for it.
+inline fn Tracer.settle_changed(edit self, use: Use, story: [u8], study: Study) -> Use {
   proved require @scan.is_of(story, study.language.openings)
-  proved require use.kind is :changed(_, own) and own == change,
-    use.is_unsettled(@scan, study.purpose)
+  proved require use.kind is :changed, use.is_unsettled(@scan, study.purpose)
   claim result.start == use.start and extends(@glosses, old @glosses)
   claim if (old self).is_for(study) and use.is_looked_up(@scan, story, study, old @glosses) {
     @is_for(study) and result.is_traced(@scan, story, study, @glosses)
@@ -131,7 +124,7 @@ inline fn Tracer.settle_changed(
   spec earlier = @glosses
   spec was_right = @is_for(study) and use.is_looked_up(@scan, story, study, @glosses)
   cue = @cue_for_change(use.start, story, study)
-  is_called = study.language.cues.calls_for(cue, change)
+  is_called = study.language.cues.calls_for(cue, use.change)
   is_known = is_called & (use.standing == :probably_known)
   settled = Use {
     ..use,
@@ -236,17 +229,16 @@ fn Tracer.settle_joined(edit self, use: Use, story: [u8], study: Study) -> Use {
 
   word = @glosses.spelling_of(use.key)
   bare = word.strip_prefix("'") else panic("the word begins with an apostrophe")
-  number = @glosses.number(bare)
-  serial = study.lexicon.serial_for(number)
+  bare_key = Key.numbered(@glosses.number(bare))
   prove is_clipped_form(word.bytes, bare.bytes)
   prove if was_right { @is_for(study) }
-  alone = gloss_alone(edit @glosses, Key.numbered(number), serial, study)
+  alone = @glosses.alone(bare_key, study.language, study.reader)
   gloss = @glosses.after(cue, alone, study.language, study.reader)
-  joined = Use { ..use, kind: :traced(serial) }.with_gloss(gloss, cue, @glosses)
+  joined = use.with_gloss(gloss, cue, @glosses)
   settled = if joined.standing is :untraced { use } else { joined }
   proof if was_right {
     stays_right(earlier, @glosses, @scan, story, study)
-    prove @glosses.names(Key.numbered(number), bare)
+    prove @glosses.names(bare_key, bare)
     prove @glosses.all[alone].word == bare
     prove every each: Text {
       every before: Text? {
@@ -266,23 +258,5 @@ fn Tracer.settle_joined(edit self, use: Use, story: [u8], study: Study) -> Use {
 }
 
 inline fn Use.with_gloss(self, gloss: GlossId, cue: CueId, glosses: Glosses) -> Use {
-  Verdict { standing, new_form, .. } = glosses.verdicts[gloss]
-  Use { ..self, standing, new_form, cue, gloss }
-}
-
-// Returns a :traced word's gloss with no word before.
-inline fn gloss_alone(edit glosses: Glosses, key: Key, serial: u32, study: Study) -> GlossId {
-  claim extends(glosses, old glosses)
-  claim if (old glosses).is_for(study.language, study.reader)
-      and has_serials(old glosses, study)
-      and has_serial(key, :traced(serial), study, old glosses) {
-    glosses.is_for(study.language, study.reader)
-      and has_serials(glosses, study)
-      and glosses.is_alone(result, study.language)
-      and every word: Text {
-        if glosses.names(key, word) { glosses.all[result].word == word }
-      }
-  }
-
-  glosses.alone(serial, key, study.language, study.reader)
+  Use { ..self, kind: :traced, standing: glosses.verdicts[gloss].standing, gloss, cue }
 }
