@@ -162,7 +162,7 @@ There are three more limits:
 ## What's proved, and what's tested
 
 The proofs go from a story's bytes to a glossary's entries. The rules that they go by are in
-src/scan_rules.stet, src/trace_rules.stet and src/forms.stet.
+src/scan_rules.stet, src/trace_rules.stet and src/ways.stet.
 
 Proved, for every story, dictionary, table of changes, table of endings and reader:
 - The SIMD scan finds the same words as a plain scan, with the same count, lines and columns. It

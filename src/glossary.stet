@@ -5,7 +5,6 @@ import printf
 import ./changes { Change }
 import ./cues { no_cue }
 import ./dictionary { FormId }
-import ./forms { Candidate, Gloss }
 import ./glosses { GlossId }
 import ./language { Language }
 import ./page { Page, Pieces }
@@ -14,6 +13,7 @@ import ./probing { home, is_between, is_full_between, next_slot }
 import ./reader { Standing }
 import ./study { Study }
 import ./tracer { Tracer, Use }
+import ./ways { Gloss, Way }
 import ./words { Block }
 
 // The uses of one word with one cue. `first` and `last` are positions in the story's uses.
@@ -231,8 +231,8 @@ inline fn GlossLines.span_of(
   if @spans[id].end == 0 {
     start = @text.size
     match layout {
-      :long => add_forms(edit @text, tracer.glosses.all[id], language)
-      :short => add_short_forms(edit @text, tracer.glosses.all[id], language)
+      :long => add_ways(edit @text, tracer.glosses.all[id], language)
+      :short => add_short_ways(edit @text, tracer.glosses.all[id], language)
     }
 
     @spans[id] = Span { start, end: @text.size }
@@ -241,13 +241,13 @@ inline fn GlossLines.span_of(
   @spans[id]
 }
 
-// Adds a line for each sense of each form, with a star on the likeliest.
-fn add_forms(edit out: Text, gloss: Gloss, language: Language) {
-  for index, candidate in gloss.forms {
+// Adds a line for each sense of each way's form, with a star on the likeliest.
+fn add_ways(edit out: Text, gloss: Gloss, language: Language) {
+  for index, way in gloss.ways {
     star = if index < gloss.likeliest { "*" } else { " " }
-    for sense in language.dictionary.senses_of(form_of(candidate, language)).lines() {
+    for sense in language.dictionary.senses_of(form_of(way, language)).lines() {
       out.add("    {star} {sense}")
-      add_notes(edit out, candidate, language)
+      add_notes(edit out, way, language)
       out.push('\n')
     }
   }
@@ -255,22 +255,22 @@ fn add_forms(edit out: Text, gloss: Gloss, language: Language) {
 
 // Adds the rest of a short entry's line. It has every way, likeliest first, since the reader is
 // always shown them all (rule 2 in NOTES.md).
-fn add_short_forms(edit out: Text, gloss: Gloss, language: Language) {
-  for index, candidate in gloss.forms {
+fn add_short_ways(edit out: Text, gloss: Gloss, language: Language) {
+  for index, way in gloss.ways {
     out.add(if index == 0 { " = " } else { " | " })
-    out.add(language.dictionary.joined_senses_of(form_of(candidate, language)))
-    add_notes(edit out, candidate, language)
+    out.add(language.dictionary.joined_senses_of(form_of(way, language)))
+    add_notes(edit out, way, language)
   }
 
   out.push('\n')
 }
 
-fn form_of(candidate: Candidate, language: Language) -> FormId {
-  language.dictionary.forms.number_of(candidate.form) else panic("a candidate is a form")
+fn form_of(way: Way, language: Language) -> FormId {
+  language.dictionary.forms.number_of(way.form) else panic("a way is a form")
 }
 
 // Adds any ending, and then any change.
-fn add_notes(edit out: Text, candidate: Candidate, language: Language) {
-  if candidate.ending is some(at) { out.add("  [{language.endings[at].label()}]") }
-  if candidate.change is some(at) { out.add(change_note(language.changes[at])) }
+fn add_notes(edit out: Text, way: Way, language: Language) {
+  if way.ending is some(at) { out.add("  [{language.endings[at].label()}]") }
+  if way.change is some(at) { out.add(change_note(language.changes[at])) }
 }

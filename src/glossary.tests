@@ -20,7 +20,7 @@ fn glossary_of(story: Str, known: Str, with_known: Bool = false, layout: Layout 
   page.up_to(end).utf8_lossy()
 }
 
-test "a word has an entry for each order of its forms, and every entry shows them all" {
+test "a word has an entry for each order of its ways, and every entry shows them all" {
   expect glossary_of("Ŵ, y nant.\nFy nant, y Nant", known: "y fy nant") == """
 
     New words
@@ -56,7 +56,7 @@ test "a short entry is one line, which has every way, likeliest first" {
     """
 }
 
-test "a word that's too long for the lexicon stands alone too, if it has no forms" {
+test "a word that's too long for the lexicon stands alone too, if it has no ways" {
   expect glossary_of("Llanfairpwllgwyngyll ci", known: "", layout: :short)
     == "\nNot in the dictionary\n  llanfairpwllgwyngyll\n  ci\n"
 }

@@ -1,11 +1,11 @@
 // Traces back the words that the lexicon can't answer for, and remembers the answers.
 import ./cues { CueId }
 import ./ending_index { is_first_named }
-import ./forms { Candidate, Gloss }
 import ./keys { Key }
 import ./language { Language }
 import ./reader { Reader, Standing }
 import ./spellings { Spellings }
+import ./ways { Gloss, Way }
 
 // A position in `Glosses.all`.
 pub type GlossId = u32
@@ -14,7 +14,7 @@ pub type GlossId = u32
 //
 // `new_form` and `new_ending` are what the reader has to learn for it, if anything: a form, as a
 // FormId, and a name of endings, as the position of the first ending that has it. `changes` has bit
-// `at % 64` for the change at each position that one of the forms has had.
+// `at % 64` for the change at each position that one of the ways has.
 pub data Verdict { standing: Standing, new_form: u32?, new_ending: u32?, changes: u64 }
 
 // Pass the same language and reader to every call.
@@ -35,8 +35,8 @@ pub spec fn Verdict.is_for(self, gloss: Gloss, language: Language, reader: Reade
   (forms, endings) = (language.dictionary.forms.all, language.endings)
   to_learn = reader.to_learn(gloss, endings)
   @standing == reader.standing(gloss, endings)
-    and (every form in gloss.forms {
-      if form.change is some(at) { has_bit(@changes, at % 64) }
+    and (every way in gloss.ways {
+      if way.change is some(at) { has_bit(@changes, at % 64) }
     })
     and (if to_learn is some(way) and not reader.known.has(way.form) {
       @new_form is some(id) and id < forms.size and forms[id] == way.form.bytes
@@ -70,8 +70,8 @@ pub spec fn Glosses.is_alone(self, id: GlossId, language: Language) -> Bool {
 // Says whether `id` is the word's gloss after an apostrophe, and is none just when the word has no
 // clipped form.
 pub spec fn Glosses.clips(self, id: GlossId?, word: Str, language: Language) -> Bool {
-  clipped = id else return not forms.has_clipped_form(word, language.dictionary)
-  forms.has_clipped_form(word, language.dictionary)
+  clipped = id else return not ways.has_clipped_form(word, language.dictionary)
+  ways.has_clipped_form(word, language.dictionary)
     and @all.get(clipped) is some(gloss)
     and gloss.word == word
     and gloss.is_clipped
@@ -115,7 +115,7 @@ pub spec fn Glosses.follows(
   cue < language.cues.count()
     and @has(id, @all[alone].word, language.cues.spelling(cue), language)
     and (id != alone)
-      == any form in @all[alone].forms { form.change is some(at) and language.cues.lists(cue, at) }
+      == any way in @all[alone].ways { way.change is some(at) and language.cues.lists(cue, at) }
 }
 
 // The same as `is_alone`, for the word that the key stands for.
@@ -191,10 +191,10 @@ fn Glosses.trace_back(edit self, key: Key, language: Language, reader: Reader) -
   claim if (old self).is_for(language, reader) { @is_for(language, reader) }
 
   word = @spelling_of(key)
-  candidates = forms.trace_back(
+  found = ways.trace_back(
     word, language.dictionary, language.changes, language.endings, language.ending_index,
   )
-  @add(Gloss.of(word, candidates, none, language.changes, language.endings), language, reader)
+  @add(Gloss.of(word, found, none, language.changes, language.endings), language, reader)
 }
 
 // Returns the gloss for `word` when it follows `cue`. That's `word` itself if the cue calls for
@@ -218,27 +218,27 @@ pub fn Glosses.after(
   if @by_likeness_and_word.get((likeness, word)) is some(id) { return id }
 
   var id = word
-  if @all[word].forms.any(form => form.change is some(at) and language.cues.calls_for(cue, at)) {
+  if @all[word].ways.any(way => way.change is some(at) and language.cues.calls_for(cue, at)) {
     alone = @all[word]
     prove if alone.is_ranked(none, language.changes, language.endings) {
-      forms.has_ties_in_order(alone.forms, language.endings)
+      ways.has_ties_in_order(alone.ways, language.endings)
     }
 
     gloss = Gloss.of(
       alone.word,
-      alone.forms,
+      alone.ways,
       language.cues.spelling(likeness),
       language.changes,
       language.endings,
     )
-    prove every form: Candidate { gloss.forms.has(form) == alone.forms.has(form) }
+    prove every way: Way { gloss.ways.has(way) == alone.ways.has(way) }
     id = @add(gloss, language, reader)
   }
 
   proof if was_right {
     prove @is_for(language, reader)
     prove (id != word)
-      == any form in @all[word].forms { form.change is some(at) and language.cues.lists(cue, at) }
+      == any way in @all[word].ways { way.change is some(at) and language.cues.lists(cue, at) }
 
     // The gloss was ranked after the likeness, or else after no word, and the cue is no different.
     ranked_after: Text? = if id == word { none } else { language.cues.spelling(likeness) }
@@ -252,9 +252,9 @@ pub fn Glosses.after(
 
 proof fn ranks_alike(gloss: Gloss, before: Text?, cue: CueId, language: Language) {
   require cue < language.cues.count(), gloss.is_ranked(before, language.changes, language.endings)
-  require every form in gloss.forms {
-    forms.is_called_for(form, before, language.changes)
-      == (form.change is some(at) and language.cues.lists(cue, at))
+  require every way in gloss.ways {
+    ways.is_called_for(way, before, language.changes)
+      == (way.change is some(at) and language.cues.lists(cue, at))
   }
 
   claim gloss.is_ranked(language.cues.spelling(cue), language.changes, language.endings)
@@ -310,12 +310,12 @@ fn Verdict.of(gloss: Gloss, language: Language, reader: Reader) -> Verdict {
   }
 
   var made: u64 = 0
-  for index, candidate in gloss.forms {
-    invariant every earlier in gloss.forms[..index] {
+  for index, way in gloss.ways {
+    invariant every earlier in gloss.ways[..index] {
       if earlier.change is some(at) { has_bit(made, at % 64) }
     }
 
-    if candidate.change is some(at) { made |= u64(1) << (at % 64) }
+    if way.change is some(at) { made |= u64(1) << (at % 64) }
   }
 
   Verdict { standing: reader.standing(gloss, endings), new_form, new_ending, changes: made }

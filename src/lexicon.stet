@@ -1,5 +1,5 @@
 // A table of every short word that the dictionary and the changes can make, with how well one
-// reader knows it. It's made once, and all cores read it. It answers for a word with one form or
+// reader knows it. It's made once, and all cores read it. It answers for a word with one way or
 // none, which is nearly every word that a reader has to learn, and leaves the rest to be traced
 // back. Those include any word that has a clipped form, as na has 'na, since it may follow an
 // apostrophe.
@@ -8,10 +8,10 @@
 part proofs/lexicon
 
 import masks { bitmask_x16, clear_first_set_bit, first_set_bit }
-import ./forms { Candidate, has_clipped_form, is_clipped_form, is_form_of }
 import ./keys { Key, no_key }
 import ./language { Language }
 import ./reader { Reader, Standing }
+import ./ways { Way, has_clipped_form, is_clipped_form, is_way_of }
 
 pub type Kind =
   | formless    // The word has no ways.
@@ -41,17 +41,17 @@ pub data Lookup {
 pub spec fn is_kind_of(kind: Kind, form: Int, change: Int, word: Str, language: Language) -> Bool {
   (dictionary, changes) = (language.dictionary, language.changes)
   match kind {
-    :formless => every candidate: Candidate {
-      not is_form_of(candidate, word, dictionary, changes, language.endings)
+    :formless => every way: Way {
+      not is_way_of(way, word, dictionary, changes, language.endings)
     }
-    :as_printed | :changed => (any candidate: Candidate {
-      is_form_of(candidate, word, dictionary, changes, language.endings)
+    :as_printed | :changed => (any way: Way {
+      is_way_of(way, word, dictionary, changes, language.endings)
     })
-      and every candidate: Candidate {
-        if is_form_of(candidate, word, dictionary, changes, language.endings) {
-          dictionary.forms.all.get(form) == candidate.form.bytes
-            and candidate.ending is none
-            and is_change_of(kind, change, candidate.change)
+      and every way: Way {
+        if is_way_of(way, word, dictionary, changes, language.endings) {
+          dictionary.forms.all.get(form) == way.form.bytes
+            and way.ending is none
+            and is_change_of(kind, change, way.change)
         }
       }
     :traced => true
@@ -75,15 +75,13 @@ pub spec fn Lookup.is_for(self, word: Str, language: Language, reader: Reader) -
   }
 }
 
-// Says whether the word has forms, and the reader knows every way.
+// Says whether the word has ways, and the reader knows them all.
 pub spec fn knows_well(word: Str, language: Language, reader: Reader) -> Bool {
   (dictionary, changes) = (language.dictionary, language.changes)
-  (any candidate: Candidate {
-    is_form_of(candidate, word, dictionary, changes, language.endings)
-  })
-    and every candidate: Candidate {
-      if is_form_of(candidate, word, dictionary, changes, language.endings) {
-        reader.knows(candidate, language.endings)
+  (any way: Way { is_way_of(way, word, dictionary, changes, language.endings) })
+    and every way: Way {
+      if is_way_of(way, word, dictionary, changes, language.endings) {
+        reader.knows(way, language.endings)
       }
     }
 }

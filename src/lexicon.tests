@@ -1,9 +1,9 @@
 import sim
 import ./changes { Change }
 import ./dictionary
-import ./forms { Gloss }
+import ./ways { Gloss }
 
-// Few letters, so that words often have several forms.
+// Few letters, so that words often have several ways.
 fn any_word() -> Text {
   List.filled_by(1 + Sim.below(3), _ => sim.one_of(["a", "g", "ŵ"])).join("")
 }
@@ -21,9 +21,9 @@ test "a lookup says what tracing the word back would" (_seed: u32) {
     word = any_word()
     lookup = lexicon.find(try Key.of(word))
     found =
-      forms.trace_back(word, welsh.dictionary, welsh.changes, welsh.endings, welsh.ending_index)
+      ways.trace_back(word, welsh.dictionary, welsh.changes, welsh.endings, welsh.ending_index)
     is_doubtful = found.first()?.change is not none
-    gloss = Gloss { word, forms: found, likeliest: found.size, is_doubtful }
+    gloss = Gloss { word, ways: found, likeliest: found.size, is_doubtful }
     expect lookup.familiarity == match ann.standing(gloss, endings: []) {
       :known => Familiarity.known_as_printed
       :probably_known => :known_changed

@@ -1,9 +1,9 @@
 import ./changes
 import ./dictionary
 import ./ending_index { EndingIndex }
-import ./forms
 import ./language { Language }
 import ./letters
+import ./ways
 import ./words { Scan }
 
 fn flagged(text: Str, openings: Openings) -> List<Text> {
@@ -45,8 +45,8 @@ test "a changed word is always flagged" (from: Letters, to: Letters, rest: Lette
 
   known = dictionary.parse("{form} | a meaning")
   all_changes = changes.parse("any | {written(from)}>{written(to)} |")
-  ways = forms.trace_back(letters.spelling(printed), known, all_changes, [], EndingIndex([]))
-  expect ways.size == 1
+  found = ways.trace_back(letters.spelling(printed), known, all_changes, [], EndingIndex([]))
+  expect found.size == 1
 
   text = " ".repeat(indent % 64) + printed + each("", " ", "'r", ".")
   expect flagged(text, Language(known, all_changes, endings: []).openings).first() == printed

@@ -1,8 +1,8 @@
 // Turns the starts of words into the lines and columns that a reader would count.
 part proofs/places
 
-import ./scan_rules { byte_at, column_after, line_after, takes_column }
 import ./openings { Openings }
+import ./scan_rules { byte_at, column_after, line_after, takes_column }
 import ./words { Block, Scan, block_size }
 
 // Both start at 1. An accented letter is one column, however it's stored.

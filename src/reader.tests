@@ -1,8 +1,8 @@
-import ./forms { Candidate }
+import ./ways { Way }
 
 fn law(likeliest: Size) -> Gloss {
-  candidates = [Candidate { form: "glaw", change: 0 }, Candidate { form: "llaw", change: 1 }]
-  Gloss { word: "law", forms: candidates.list(), likeliest }
+  ways = [Way { form: "glaw", change: 0 }, Way { form: "llaw", change: 1 }]
+  Gloss { word: "law", ways: ways.list(), likeliest }
 }
 
 expect parse("# Unit 1\nCi cath\n\n’r ci").known
@@ -25,7 +25,7 @@ test "a name that the group lacks is a mistake" {
   expect parse("ci\n{word}", few_endings) fails rows.Mistake { line: 2, .. }
 }
 
-test "a word counts as known when each of its likeliest forms is" {
+test "a word counts as known when each of its likeliest ways is" {
   expect parse("glaw llaw").standing(law(likeliest: 2), few_endings) == :known
   expect parse("glaw").standing(law(likeliest: 1), few_endings) == :probably_known
   expect parse("llaw").standing(law(likeliest: 1), few_endings) == :new
@@ -33,14 +33,11 @@ test "a word counts as known when each of its likeliest forms is" {
   expect parse("law").standing(law(likeliest: 2), few_endings) == :new
 }
 
-expect parse("Sian").standing(Gloss { word: "siân", forms: [], likeliest: 0 }, few_endings)
+expect parse("Sian").standing(Gloss { word: "siân", ways: [], likeliest: 0 }, few_endings)
   == :untraced
 
 test "a way is known if its form and its ending are" {
-  ways = [
-    Candidate { form: "ci", ending: 0, change: none },
-    Candidate { form: "to", ending: 1, change: none },
-  ]
+  ways = [Way { form: "ci", ending: 0, change: none }, Way { form: "to", ending: 1, change: none }]
   (known, likeliest, standing, form) = each(
     ("ci to +plural +dŵr", 2, Standing.known, ""),
     ("ci to +plural", 1, Standing.probably_known, ""),
@@ -51,7 +48,7 @@ test "a way is known if its form and its ending are" {
     ("to +plural +dŵr", 1, Standing.new, "ci"),
   )
 
-  (ann, gloss) = (parse(known, few_endings), Gloss { word: "x", forms: ways.list(), likeliest })
+  (ann, gloss) = (parse(known, few_endings), Gloss { word: "x", ways: ways.list(), likeliest })
   expect ann.standing(gloss, few_endings) == standing
   expect (ann.to_learn(gloss, few_endings)?.form else "") == form
 }

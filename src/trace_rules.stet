@@ -40,8 +40,8 @@ pub spec fn Use.is_for(self, word: Str, before: Text?, study: Study, glosses: Gl
   glosses.all.get(@gloss) is some(gloss)
     and not gloss.is_clipped
     and @has_gloss(gloss, word, before, study)
-    and is_cue(@cue, before, language, any form in gloss.forms {
-      is_called_for(form, before, language.changes)
+    and is_cue(@cue, before, language, any way in gloss.ways {
+      is_called_for(way, before, language.changes)
     })
 }
 
@@ -164,8 +164,8 @@ pub spec fn is_joined(story: [u8], start: Int, word: Str, before: Text?, study: 
 }
 
 spec fn has_ways(word: Str, language: Language) -> Bool {
-  any way: Candidate {
-    is_form_of(way, word, language.dictionary, language.changes, language.endings)
+  any way: Way {
+    is_way_of(way, word, language.dictionary, language.changes, language.endings)
   }
 }
 
@@ -227,26 +227,26 @@ pub proof fn lists_doubtful_word(
     study.language.dictionary, study.language.changes, study.language.endings,
   )
   require gloss.is_ranked(before, study.language.changes, study.language.endings)
-  require gloss.forms.first() is some(way)
+  require gloss.ways.first() is some(way)
     and way.change is not none
     and not is_called_for(way, before, study.language.changes)
   claim any use in tracer.uses() { use.start == start and use.standing != :known }
 
   language = study.language
-  as_printed = Candidate { form: gloss.word, change: none }
-  prove not gloss.forms.has(as_printed)
+  as_printed = Way { form: gloss.word, change: none }
+  prove not gloss.ways.has(as_printed)
   prove not can_skip(tracer.scan, story, start, study)
   prove every use in tracer.uses() {
     if use.start == start { use.standing != :known }
   } by {
     prove use.is_for(word, before, study, tracer.glosses)
       or use.is_for_joined(word, before, study, tracer.glosses)
-    prove gloss.forms.has(gloss.forms[0])
+    prove gloss.ways.has(gloss.ways[0])
     if use.kind is :traced {
       own = tracer.glosses.all[use.gloss]
       prove own.word == gloss.word
-      prove own.forms.has(gloss.forms[0])
-      prove gloss.forms.has(own.forms[0])
+      prove own.ways.has(gloss.ways[0])
+      prove gloss.ways.has(own.ways[0])
       prove own.is_doubtful
     }
   }

@@ -8,7 +8,6 @@ part trace_rules
 part proofs/tracer
 
 import ./cues { CueId, apostrophe, is_elided, no_cue }
-import ./forms { Candidate, Gloss, has_clipped_form, is_called_for, is_clipped_form, is_form_of }
 import ./glosses { GlossId, Glosses, Verdict }
 import ./keys { Key, no_key }
 import ./language { Language }
@@ -19,9 +18,10 @@ import ./lexicon {
 import ./openings { may_print }
 import ./purpose { Purpose }
 import ./reader { Standing }
+import ./scan_rules { byte_at, is_after_apostrophe, is_inner_apostrophe, starts_word, words_before }
 import ./sieve { Sifted }
 import ./study { Study }
-import ./scan_rules { byte_at, is_after_apostrophe, is_inner_apostrophe, starts_word, words_before }
+import ./ways { Gloss, Way, has_clipped_form, is_called_for, is_clipped_form, is_way_of }
 import ./words { Scan, follows_apostrophe, is_start, word_at }
 
 // One word of a story. `cue` is the word before, if that calls for one of its changes or owns its

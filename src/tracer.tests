@@ -14,7 +14,7 @@ fn small_study(others: Size = 0) -> Study {
   )
 }
 
-// Returns the gloss of the story's last word, as its cue and its forms.
+// Returns the gloss of the story's last word, as its cue and its ways' forms.
 fn last_gloss(story: Str, others: Size = 0) -> Text {
   study = small_study(others)
   var tracer = Tracer()
@@ -23,7 +23,7 @@ fn last_gloss(story: Str, others: Size = 0) -> Text {
   found: Text = match last.kind {
     :formless => ""
     :as_printed | :changed => study.language.dictionary.forms.at(last.form)
-    :traced => tracer.glosses.all[last.gloss].forms.map(each => each.form).join(" ")
+    :traced => tracer.glosses.all[last.gloss].ways.map(each => each.form).join(" ")
   }
 
   "{if last.cue == no_cue { "-" } else { study.language.cues.spelling(last.cue) }}: {found}"

@@ -195,15 +195,15 @@ proof fn answers_every_word(
   } by {
     if key.spells(word.bytes) and word != "" {
       if unclipped.has(key) {
-        answers_with_forms(unclipped, key, word, language, reader, known)
+        answers_with_ways(unclipped, key, word, language, reader, known)
       } else {
-        has_no_forms(unclipped, key, word, language, known)
+        has_no_ways(unclipped, key, word, language, known)
       }
     }
   }
 }
 
-proof fn answers_with_forms(
+proof fn answers_with_ways(
   lookups: SpecMap<Key, Lookup>,
   key: Key,
   word: Text,
@@ -217,14 +217,12 @@ proof fn answers_with_forms(
   claim lookups[key].is_for(word, language, reader)
 
   (dictionary, changes, lookup) = (language.dictionary, language.changes, lookups[key])
-  forms_are_sources(language, key, word)
-  sources_are_forms(language, key, word)
-  prove any candidate: Candidate {
-    is_form_of(candidate, word, dictionary, changes, language.endings)
-  }
+  ways_are_sources(language, key, word)
+  sources_are_ways(language, key, word)
+  prove any way: Way { is_way_of(way, word, dictionary, changes, language.endings) }
 }
 
-proof fn has_no_forms(
+proof fn has_no_ways(
   lookups: SpecMap<Key, Lookup>,
   key: Key,
   word: Text,
@@ -233,39 +231,39 @@ proof fn has_no_forms(
 ) {
   require language.endings.is_empty(), not lookups.has(key), key.spells(word.bytes), word != ""
   require covers_all(lookups, language, known, language.changes.size)
-  claim every candidate: Candidate {
-    not is_form_of(candidate, word, language.dictionary, language.changes, language.endings)
+  claim every way: Way {
+    not is_way_of(way, word, language.dictionary, language.changes, language.endings)
   }
 
-  forms_are_sources(language, key, word)
+  ways_are_sources(language, key, word)
 }
 
-proof fn forms_are_sources(language: Language, key: Key, word: Text) {
+proof fn ways_are_sources(language: Language, key: Key, word: Text) {
   require language.endings.is_empty(), key.spells(word.bytes), word != ""
-  claim every candidate: Candidate {
-    if is_form_of(candidate, word, language.dictionary, language.changes, language.endings) {
-      (candidate.change else -1) < language.changes.size
+  claim every way: Way {
+    if is_way_of(way, word, language.dictionary, language.changes, language.endings) {
+      (way.change else -1) < language.changes.size
         and any form, spelling in language.dictionary.forms.all {
-          spelling == candidate.form.bytes and makes(language, form, candidate.change, key)
+          spelling == way.form.bytes and makes(language, form, way.change, key)
         }
     }
   }
 }
 
-proof fn sources_are_forms(language: Language, key: Key, word: Text) {
+proof fn sources_are_ways(language: Language, key: Key, word: Text) {
   require key.spells(word.bytes)
   claim every form: Size {
     every change: Size? {
       if makes(language, form, change, key) {
-        any candidate: Candidate {
-          is_form_of(candidate, word, language.dictionary, language.changes, language.endings)
+        any way: Way {
+          is_way_of(way, word, language.dictionary, language.changes, language.endings)
         }
       }
     }
   } by {
     if makes(language, form, change, key) {
-      candidate = Candidate { form: language.dictionary.forms.at(form), change }
-      prove is_form_of(candidate, word, language.dictionary, language.changes, language.endings)
+      way = Way { form: language.dictionary.forms.at(form), change }
+      prove is_way_of(way, word, language.dictionary, language.changes, language.endings)
     }
   }
 }

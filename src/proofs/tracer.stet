@@ -288,17 +288,17 @@ spec fn serves_as_cue(cue: CueId, scan: Scan, story: [u8], start: Int, language:
 proof fn flags_changed(scan: Scan, story: [u8], language: Language, start: Int, word: Text) {
   require scan.is_of(story, language.openings), story.size <= 1 << 48, is_start(scan.blocks, start)
   require reads_as(scan, story, start, word)
-  claim every candidate: Candidate {
-    if is_form_of(candidate, word, language.dictionary, language.changes, language.endings)
-        and candidate.change is not none {
+  claim every way: Way {
+    if is_way_of(way, word, language.dictionary, language.changes, language.endings)
+        and way.change is not none {
       scan.is_flagged(start)
     }
   } by {
     words.finds_whole_word(scan, story, language.openings, start)
-    if candidate.ending is none {
-      (form, change) = (candidate.form.bytes, language.changes[candidate.change else 0])
+    if way.ending is none {
+      (form, change) = (way.form.bytes, language.changes[way.change else 0])
       prove word.bytes == change.to.bytes + form[change.from.size..]
-      language.passes_changed_form(candidate.change else 0, form)
+      language.passes_changed_form(way.change else 0, form)
     } else {
       openings.full_passes(language.openings, word.bytes)
     }
@@ -388,20 +388,20 @@ proof fn settles_bare(
     prove is_key_of(use.key, word, study, glosses) and gloss.word == word
     prove gloss.is_complete(language.dictionary, language.changes, language.endings)
     flags_changed(scan, story, language, use.start, word)
-    prove every form in gloss.forms {
-      is_called_for(form, before, language.changes)
-        == (form.change is some(at) and language.cues.lists(cue, at))
+    prove every way in gloss.ways {
+      is_called_for(way, before, language.changes)
+        == (way.change is some(at) and language.cues.lists(cue, at))
     }
 
-    prove every form in gloss.forms {
-      is_called_for(form, before, language.changes)
-        == is_called_for(form, language.cues.spelling(cue), language.changes)
+    prove every way in gloss.ways {
+      is_called_for(way, before, language.changes)
+        == is_called_for(way, language.cues.spelling(cue), language.changes)
     }
 
     prove gloss.is_ranked(before, language.changes, language.endings)
-    prove every form: Candidate { gloss.forms.has(form) == glosses.all[alone].forms.has(form) }
+    prove every way: Way { gloss.ways.has(way) == glosses.all[alone].ways.has(way) }
     prove (settled.gloss != alone)
-      == any form in gloss.forms { is_called_for(form, before, language.changes) }
+      == any way in gloss.ways { is_called_for(way, before, language.changes) }
     prove glosses.verdicts[settled.gloss].is_for(gloss, language, study.reader)
   }
 }
@@ -435,7 +435,7 @@ proof fn untraced_has_no_ways(use: Use, word: Text, before: Text?, study: Study,
 
   if use.kind is :traced {
     gloss = glosses.all[use.gloss]
-    prove gloss.forms.is_empty() or gloss.forms.has(gloss.forms[0])
+    prove gloss.ways.is_empty() or gloss.ways.has(gloss.ways[0])
   }
 }
 
@@ -512,7 +512,7 @@ proof fn settles_joined(
   (language, gloss) = (study.language, glosses.all[id])
   prove glosses.verdicts[id].is_for(gloss, language, study.reader)
   prove gloss.is_complete(language.dictionary, language.changes, language.endings)
-  prove gloss.forms.is_empty() or gloss.forms.has(gloss.forms[0])
+  prove gloss.ways.is_empty() or gloss.ways.has(gloss.ways[0])
   prove (glosses.verdicts[id].standing == :untraced) == not has_ways(gloss.word, language)
   prove every word: Text {
     every before: Text? {
@@ -526,9 +526,9 @@ proof fn settles_joined(
       }
     }
   } by {
-    clipped = Candidate { form: "'" + word, change: none }
+    clipped = Way { form: "'" + word, change: none }
     if may_be_clipped(story, use.start, word, study) {
-      prove glosses.all[use.gloss].forms.has(clipped)
+      prove glosses.all[use.gloss].ways.has(clipped)
     }
 
     prove not may_be_clipped(story, use.start, word, study)

@@ -1,4 +1,4 @@
-// Traces a word back to its possible dictionary forms, and ranks them by the word before it.
+// Finds every way to get a word from the dictionary's forms, and ranks them by the word before it.
 // Every word here is a spelling.
 import ./changes { Change }
 import ./dictionary { Dictionary }
@@ -7,7 +7,7 @@ import ./endings { Ending }
 
 // A way to get a word: a form, then any ending, and then any change. `ending` and `change` are
 // positions in their tables.
-pub data Candidate { form: Text, ending: Size? = none, change: Size? }
+pub data Way { form: Text, ending: Size? = none, change: Size? }
 
 // Says whether making the change to `form` gives `word`.
 pub spec fn yields(change: Change, form: [u8], word: [u8]) -> Bool {
@@ -28,25 +28,25 @@ spec fn changes_to(change: Size?, unchanged: Str, word: Str, changes: [Change]) 
   }
 }
 
-spec fn explains(candidate: Candidate, word: Str, changes: [Change], endings: [Ending]) -> Bool {
-  match candidate.ending {
-    none => changes_to(candidate.change, candidate.form, word, changes)
+spec fn explains(way: Way, word: Str, changes: [Change], endings: [Ending]) -> Bool {
+  match way.ending {
+    none => changes_to(way.change, way.form, word, changes)
     some(at) => at < endings.size and any inflected: Text {
-      inflects(endings[at], candidate.form.bytes, inflected.bytes)
-        and changes_to(candidate.change, inflected, word, changes)
+      inflects(endings[at], way.form.bytes, inflected.bytes)
+        and changes_to(way.change, inflected, word, changes)
     }
   }
 }
 
-// Says whether the candidate is in the dictionary, and gives the word.
-pub spec fn is_form_of(
-  candidate: Candidate,
+// Says whether the way's form is in the dictionary, and the way gives the word.
+pub spec fn is_way_of(
+  way: Way,
   word: Str,
   dictionary: Dictionary,
   changes: [Change],
   endings: [Ending],
 ) -> Bool {
-  dictionary.forms.all.has(candidate.form.bytes) and explains(candidate, word, changes, endings)
+  dictionary.forms.all.has(way.form.bytes) and explains(way, word, changes, endings)
 }
 
 // Says whether `form` is the word with an apostrophe in front, as 'na is for na.
@@ -56,36 +56,34 @@ pub spec fn has_clipped_form(word: Str, dictionary: Dictionary) -> Bool {
   dictionary.forms.all.has("'".bytes + word.bytes)
 }
 
-// Says whether the candidate is its form as it stands.
-spec fn stands(candidate: Candidate) -> Bool {
-  candidate.ending is none and candidate.change is none
-}
+// Says whether the way is its form as it stands.
+spec fn stands(way: Way) -> Bool { way.ending is none and way.change is none }
 
 // Having no ending, or no change, counts as coming before the table's first.
 spec fn row(position: Size?) -> Int {
   if position is some(at) { at } else { -1 }
 }
 
-// Candidates go by their endings' rows and then by their changes'. A clipped form comes before the
+// Ways go by their endings' rows and then by their changes'. A clipped form comes before the
 // bare word.
-spec fn precedes(first: Candidate, second: Candidate) -> Bool {
+spec fn precedes(first: Way, second: Way) -> Bool {
   if first.ending != second.ending { return row(first.ending) < row(second.ending) }
   if first.change != second.change { return row(first.change) < row(second.change) }
 
   stands(first) and is_clipped_form(first.form.bytes, second.form.bytes)
 }
 
-spec fn is_in_table_order(candidates: [Candidate]) -> Bool {
-  every later in 0..candidates.size {
-    every earlier in 0..later { precedes(candidates[earlier], candidates[later]) }
+spec fn is_in_table_order(ways: [Way]) -> Bool {
+  every later in 0..ways.size {
+    every earlier in 0..later { precedes(ways[earlier], ways[later]) }
   }
 }
 
-// Says whether the candidates that could tie, after some word, are in the tables' order.
-pub spec fn has_ties_in_order(candidates: [Candidate], endings: [Ending]) -> Bool {
-  every later in 0..candidates.size {
+// Says whether the ways that could tie, after some word, are in the tables' order.
+pub spec fn has_ties_in_order(ways: [Way], endings: [Ending]) -> Bool {
+  every later in 0..ways.size {
     every earlier in 0..later {
-      (first, second) = (candidates[earlier], candidates[later])
+      (first, second) = (ways[earlier], ways[later])
       is_simpler(first, second, endings)
         or is_simpler(second, first, endings)
         or precedes(first, second)
@@ -165,10 +163,10 @@ spec fn has_fitting(positions: [Size], unchanged: [Unchanged], endings: [Ending]
   }
 }
 
-// Says whether the candidate's ending is before this row, or is at it with a change that's done.
-spec fn is_tried(candidate: Candidate, ending: Int, done: [Unchanged]) -> Bool {
-  row(candidate.ending) < ending
-    or (row(candidate.ending) == ending and any each in done { each.change == candidate.change })
+// Says whether the way's ending is before this row, or is at it with a change that's done.
+spec fn is_tried(way: Way, ending: Int, done: [Unchanged]) -> Bool {
+  row(way.ending) < ending
+    or (row(way.ending) == ending and any each in done { each.change == way.change })
 }
 
 // Returns every way to get `word`, in the order of the endings and then of the changes.
@@ -178,53 +176,51 @@ pub fn trace_back(
   changes: [Change],
   endings: [Ending],
   ending_index: EndingIndex,
-) -> List<Candidate> {
+) -> List<Way> {
   proved require ending_index.endings == endings
 
-  // A form is suggested exactly when it's in the dictionary and it gives the word.
-  claim every candidate: Candidate {
-    result.has(candidate) == is_form_of(candidate, word, dictionary, changes, endings)
+  // A way is suggested exactly when its form is in the dictionary and it gives the word.
+  claim every way: Way {
+    result.has(way) == is_way_of(way, word, dictionary, changes, endings)
   }
 
   claim is_in_table_order(result)
 
   unchanged = undo_changes(word, changes)
-  var found = List<Candidate>()
+  var found = List<Way>()
   for index, each in unchanged {
-    invariant is_in_table_order(found) and every candidate: Candidate {
-      found.has(candidate)
-        == (is_form_of(candidate, word, dictionary, changes, endings)
-          and is_tried(candidate, -1, unchanged[..index]))
+    invariant is_in_table_order(found) and every way: Way {
+      found.has(way)
+        == (is_way_of(way, word, dictionary, changes, endings)
+          and is_tried(way, -1, unchanged[..index]))
     }
 
-    if dictionary.has(each.word) {
-      found.push(Candidate { form: each.word, change: each.change })
-    }
+    if dictionary.has(each.word) { found.push(Way { form: each.word, change: each.change }) }
   }
 
   to_try = endings_to_try(unchanged, ending_index)
-  prove every candidate: Candidate {
-    if is_form_of(candidate, word, dictionary, changes, endings) and candidate.ending is some(at) {
+  prove every way: Way {
+    if is_way_of(way, word, dictionary, changes, endings) and way.ending is some(at) {
       to_try.has(at)
     }
   }
 
   for done, at in to_try {
-    invariant is_in_table_order(found) and every candidate: Candidate {
-      found.has(candidate)
-        == (is_form_of(candidate, word, dictionary, changes, endings)
-          and row(candidate.ending) < (to_try.get(done) else endings.size))
+    invariant is_in_table_order(found) and every way: Way {
+      found.has(way)
+        == (is_way_of(way, word, dictionary, changes, endings)
+          and row(way.ending) < (to_try.get(done) else endings.size))
     }
 
     for index, each in unchanged {
-      invariant is_in_table_order(found) and every candidate: Candidate {
-        found.has(candidate)
-          == (is_form_of(candidate, word, dictionary, changes, endings)
-            and is_tried(candidate, at, unchanged[..index]))
+      invariant is_in_table_order(found) and every way: Way {
+        found.has(way)
+          == (is_way_of(way, word, dictionary, changes, endings)
+            and is_tried(way, at, unchanged[..index]))
       }
 
       if undo_ending(endings[at], each.word) is some(form) and dictionary.has(form) {
-        found.push(Candidate { form, ending: at, change: each.change })
+        found.push(Way { form, ending: at, change: each.change })
       }
     }
   }
@@ -232,40 +228,35 @@ pub fn trace_back(
   found
 }
 
-fn Candidate.is_called(self, before: Text?, changes: [Change]) -> Bool {
+fn Way.is_called(self, before: Text?, changes: [Change]) -> Bool {
   @change is some(at) and before is some(word) and changes[at].cues.has(word)
 }
 
-// How well a candidate fits the word before it. Lower is likelier, and the parts count in turn.
-fn Candidate.fit(
-  self,
-  before: Text?,
-  changes: [Change],
-  endings: [Ending],
-) -> (Bool, Bool, Bool, Int) {
+// How well a way fits the word before it. Lower is likelier, and the parts count in turn.
+fn Way.fit(self, before: Text?, changes: [Change], endings: [Ending]) -> (Bool, Bool, Bool, Int) {
   is_called = @is_called(before, changes)
   taken_off = if @ending is some(at) { endings[at].from.char_count() } else { 0 }
   (not is_called, @ending is not none, @change is not none, -taken_off)
 }
 
-pub spec fn is_called_for(candidate: Candidate, before: Text?, changes: [Change]) -> Bool {
-  candidate.change is some(at)
+pub spec fn is_called_for(way: Way, before: Text?, changes: [Change]) -> Bool {
+  way.change is some(at)
     and at < changes.size
     and before is some(word)
     and changes[at].cues.has(word)
 }
 
-// Says whether the candidate needs a change that the word before doesn't call for.
-spec fn is_uncalled(candidate: Candidate, before: Text?, changes: [Change]) -> Bool {
-  candidate.change is not none and not is_called_for(candidate, before, changes)
+// Says whether the way needs a change that the word before doesn't call for.
+spec fn is_uncalled(way: Way, before: Text?, changes: [Change]) -> Bool {
+  way.change is not none and not is_called_for(way, before, changes)
 }
 
-spec fn letters_off(candidate: Candidate, endings: [Ending]) -> Int {
-  if candidate.ending is some(at) and at < endings.size { endings[at].from.char_count() } else { 0 }
+spec fn letters_off(way: Way, endings: [Ending]) -> Int {
+  if way.ending is some(at) and at < endings.size { endings[at].from.char_count() } else { 0 }
 }
 
 // No ending comes first, then no change, and then the ending that takes off more letters.
-spec fn is_simpler(first: Candidate, second: Candidate, endings: [Ending]) -> Bool {
+spec fn is_simpler(first: Way, second: Way, endings: [Ending]) -> Bool {
   if (first.ending is none) != (second.ending is none) { return first.ending is none }
   if (first.change is none) != (second.change is none) { return first.change is none }
 
@@ -274,8 +265,8 @@ spec fn is_simpler(first: Candidate, second: Candidate, endings: [Ending]) -> Bo
 
 // The claims' own measure of a fit. A change that's called for comes before all else.
 spec fn is_likelier(
-  first: Candidate,
-  second: Candidate,
+  first: Way,
+  second: Way,
   before: Text?,
   changes: [Change],
   endings: [Ending],
@@ -286,36 +277,26 @@ spec fn is_likelier(
   is_simpler(first, second, endings)
 }
 
-// Says whether the forms go by fit and then by the tables' order, so that none is there twice.
-spec fn is_in_order(
-  forms: [Candidate],
-  before: Text?,
-  changes: [Change],
-  endings: [Ending],
-) -> Bool {
-  every later in 0..forms.size {
+// Says whether the ways go by fit and then by the tables' order, so that none is there twice.
+spec fn is_in_order(ways: [Way], before: Text?, changes: [Change], endings: [Ending]) -> Bool {
+  every later in 0..ways.size {
     every earlier in 0..later {
-      (first, second) = (forms[earlier], forms[later])
+      (first, second) = (ways[earlier], ways[later])
       is_likelier(first, second, before, changes, endings)
         or (not is_likelier(second, first, before, changes, endings) and precedes(first, second))
     }
   }
 }
 
-// Puts the likeliest candidates first. Those that fit equally well keep their order.
-pub fn rank(
-  candidates: [Candidate],
-  before: Text?,
-  changes: [Change],
-  endings: [Ending],
-) -> List<Candidate> {
-  require every candidate in candidates {
-    (if candidate.change is some(at) { at < changes.size })
-      and if candidate.ending is some(at) { at < endings.size }
+// Puts the likeliest ways first. Those that fit equally well keep their order.
+pub fn rank(ways: [Way], before: Text?, changes: [Change], endings: [Ending]) -> List<Way> {
+  require every way in ways {
+    (if way.change is some(at) { at < changes.size })
+      and if way.ending is some(at) { at < endings.size }
   }
 
-  // The word before never rules a form out.
-  claim is_permutation(result, candidates)
+  // The word before never rules a way out.
+  claim is_permutation(result, ways)
 
   // Changes that it calls for come first, and then the word as it stands.
   claim every later in 0..result.size {
@@ -328,65 +309,65 @@ pub fn rank(
     }
   }
 
-  claim if has_ties_in_order(candidates, endings) { is_in_order(result, before, changes, endings) }
+  claim if has_ties_in_order(ways, endings) { is_in_order(result, before, changes, endings) }
 
-  candidates.sorted_by(candidate => candidate.fit(before, changes, endings))
+  ways.sorted_by(way => way.fit(before, changes, endings))
 }
 
-// A word's possible forms, likeliest first. The first `likeliest` of them fit equally well.
+// A word's ways, likeliest first. The first `likeliest` of them fit equally well.
 pub data Gloss {
   word: Text,
-  forms: List<Candidate>,
+  ways: List<Way>,
   likeliest: Size,
   is_clipped: Bool = false,   // An apostrophe just before the word may be part of it.
   is_doubtful: Bool = false,  // Its first way needs a change that the word before doesn't call for.
-} where likeliest <= forms.size and (likeliest > 0 or forms.is_empty())
+} where likeliest <= ways.size and (likeliest > 0 or ways.is_empty())
 
-// Says whether the gloss has all of its word's forms, and nothing else.
+// Says whether the gloss has all of its word's ways, and nothing else.
 pub spec fn Gloss.is_complete(
   self,
   dictionary: Dictionary,
   changes: [Change],
   endings: [Ending],
 ) -> Bool {
-  every candidate: Candidate {
-    @forms.has(candidate)
-      == (is_form_of(candidate, @word, dictionary, changes, endings)
+  every way: Way {
+    @ways.has(way)
+      == (is_way_of(way, @word, dictionary, changes, endings)
         or (@is_clipped
-          and stands(candidate)
-          and is_clipped_form(candidate.form.bytes, @word.bytes)
-          and dictionary.forms.all.has(candidate.form.bytes)))
+          and stands(way)
+          and is_clipped_form(way.form.bytes, @word.bytes)
+          and dictionary.forms.all.has(way.form.bytes)))
   }
 }
 
-// Says whether the forms are in order, `likeliest` covers just those that tie with the first, and
+// Says whether the ways are in order, `likeliest` covers just those that tie with the first, and
 // `is_doubtful` is right.
 pub spec fn Gloss.is_ranked(self, before: Text?, changes: [Change], endings: [Ending]) -> Bool {
-  is_in_order(@forms, before, changes, endings)
-    and @is_doubtful == (@forms.size > 0 and is_uncalled(@forms[0], before, changes))
-    and every at, form in @forms {
-      (at < @likeliest) == not is_likelier(@forms[0], form, before, changes, endings)
+  is_in_order(@ways, before, changes, endings)
+    and @is_doubtful == (@ways.size > 0 and is_uncalled(@ways[0], before, changes))
+    and every at, way in @ways {
+      (at < @likeliest) == not is_likelier(@ways[0], way, before, changes, endings)
     }
 }
 
 pub fn Gloss.of(
   word: Str,
-  candidates: [Candidate],
+  ways: [Way],
   before: Text?,
   changes: [Change],
   endings: [Ending],
 ) -> Gloss {
-  claim result.word == word and not result.is_clipped and is_permutation(result.forms, candidates)
-  claim if has_ties_in_order(candidates, endings) { result.is_ranked(before, changes, endings) }
+  claim result.word == word and not result.is_clipped and is_permutation(result.ways, ways)
+  claim if has_ties_in_order(ways, endings) { result.is_ranked(before, changes, endings) }
 
-  // allow(slow-guard): the check loops over one word's few forms, once for each gloss.
-  ranked = rank(candidates, before, changes, endings)
+  // allow(slow-guard): the check loops over one word's few ways, once for each gloss.
+  ranked = rank(ways, before, changes, endings)
   worse = ranked.find_where(
-    form => form.fit(before, changes, endings) != ranked[0].fit(before, changes, endings)
+    way => way.fit(before, changes, endings) != ranked[0].fit(before, changes, endings)
   )
   is_doubtful =
     ranked.first() is some(way) and way.change is not none and not way.is_called(before, changes)
-  Gloss { word, forms: ranked, likeliest: worse else ranked.size, is_doubtful }
+  Gloss { word, ways: ranked, likeliest: worse else ranked.size, is_doubtful }
 }
 
 // Returns the word's gloss when it comes straight after an apostrophe, or none if the word with one
@@ -404,6 +385,6 @@ pub fn Gloss.clipped(self, dictionary: Dictionary, changes: [Change], endings: [
   form = "'" + @word
   if not dictionary.has(form) { return none }
 
-  candidates = [Candidate { form, change: none }] + @forms
-  Gloss { ..Gloss.of(@word, candidates, none, changes, endings), is_clipped: true }
+  ways = [Way { form, change: none }] + @ways
+  Gloss { ..Gloss.of(@word, ways, none, changes, endings), is_clipped: true }
 }

@@ -17,7 +17,7 @@ fn ranked(before: Text?, word: Str, ending_rows: Str = "") -> List<Text> {
   all_changes = changes.parse(table_text)
   all_endings = endings.parse(ending_rows)
   found = trace_back(word, known, all_changes, all_endings, EndingIndex(all_endings))
-  rank(found, before, all_changes, all_endings).map(candidate => candidate.form)
+  rank(found, before, all_changes, all_endings).map(way => way.form)
 }
 
 expect ["cath", "gath", "chath", "nghath"].all(word => ranked(none, word) == ["cath"])
@@ -26,7 +26,7 @@ expect ranked("y", "dân") == ["tân"]
 expect ranked("y", "dan").is_empty()
 expect ranked("y", "ath").is_empty()
 
-test "the word before changes the order, but not the forms" {
+test "the word before changes the order, but not the ways" {
   expect ranked("fy", "nant") == ["dant", "nant"]
   expect ranked("y", "nant") == ["nant", "dant"]
   expect ranked(none, "fan") == ["fan", "ban", "man"]
