@@ -17,9 +17,9 @@ import ./ways { Gloss, Way }
 import ./words { Block }
 
 // The uses of one word with one cue. `first` and `last` are positions in the story's uses.
-data Listing { first: u32, last: u32, count: u32 }
+data Entry { first: u32, last: u32, count: u32 }
 
-// Where a use is, and the position of the next one in its listing.
+// Where a use is, and the position of the next one in its entry.
 data Link { place: Place, next: u32 = 0 }
 
 data Span { start: Size = 0, end: Size = 0 }
@@ -38,9 +38,9 @@ pub type Writer {
   notes: Pieces,   // What ends the line of a form that has had each change, and then of any other.
   gloss_lines: GlossLines = GlossLines {},
   places: Places,
-  slots: List<u32> = [],   // A hash table of positions in `listings`, each plus 1.
+  slots: List<u32> = [],   // A hash table of positions in `entries`, each plus 1.
   links: List<Link> = [],  // One for each use.
-  listings: List<Listing> = [],
+  entries: List<Entry> = [],
   by_standing: List<List<u32>>,
 }
 
@@ -61,7 +61,7 @@ pub fn Writer.new(language: Language, layout: Layout) -> Writer {
 // Returns what follows the meaning of a form that has had this change.
 fn change_note(change: Change) -> Text { "  [{printf.replace_control_chars(change.label())}]" }
 
-// How many listings ahead a form's senses are fetched from memory.
+// How many entries ahead a form's senses are fetched from memory.
 const lookahead = 8
 
 // Writes `title`, and then a section for each standing that has any words, for the story that the
@@ -85,12 +85,12 @@ pub simd fn Writer.write(
 
     end = page.put(end, "\n{standing.heading}\n")
     for index, position in section {
-      ahead = found[@listings[section[min(index + lookahead, section.size - 1)]].first]
+      ahead = found[@entries[section[min(index + lookahead, section.size - 1)]].first]
       language.dictionary.prefetch_senses(ahead.form)
       @gloss_lines.text.bytes.prefetch(@gloss_lines.spans[ahead.gloss].start)
 
-      listing = @listings[position]
-      use = found[listing.first]
+      entry = @entries[position]
+      use = found[entry.first]
       end = if use.key.number() is some(number) {
         page.put(page.put(end, "  "), tracer.glosses.numbered_words.at(number))
       } else {
@@ -99,9 +99,9 @@ pub simd fn Writer.write(
 
       end = page.put_piece(end, @afters, use.cue)
       if @layout is :long {
-        end = page.put_count(end, listing.count)
-        var at = listing.first
-        for _ in 0..listing.count {
+        end = page.put_count(end, entry.count)
+        var at = entry.first
+        for _ in 0..entry.count {
           end = page.put_place(end, @links[at].place)
           at = @links[at].next
         }
@@ -130,10 +130,10 @@ pub simd fn Writer.write(
   end
 }
 
-// Makes a listing for each word and cue, and sorts them by standing, in the order of first use.
+// Makes an entry for each word and cue, and sorts them by standing, in the order of first use.
 inline fn Writer.gather(edit self, found: [Use], blocks: [Block], language: Language) {
-  claim are_listings(@listings, found, found.size) and are_linked(@links, found, found.size)
-  claim are_sections(@by_standing, @listings, found)
+  claim are_entries(@entries, found, found.size) and are_linked(@links, found, found.size)
+  claim are_sections(@by_standing, @entries, found)
   claim every text: List<u8> {
     if has_layout(blocks, text) {
       every at, use in found { @links[at].place.is_after(text, use.start + 1) }
@@ -142,35 +142,35 @@ inline fn Writer.gather(edit self, found: [Use], blocks: [Block], language: Lang
 
   @places.measure(blocks)
   @links.grow_to(found.size, Link { place: Place { line: 1, column: 1 } })
-  @listings.clear()
+  @entries.clear()
   for edit section in @by_standing { section.clear() }
 
   // A long story repeats itself, so its table starts no larger than a usual one's.
   @clear_slots(4 << min(found.size.bit_width(), 12))
   for position, use in found {
-    // The uses so far are gathered, and the table can find each of their listings.
-    invariant are_listings(@listings, found, position) and are_linked(@links, found, position)
-    invariant is_index(@slots, @listings, @listings.size, found)
+    // The uses so far are gathered, and the table can find each of their entries.
+    invariant are_entries(@entries, found, position) and are_linked(@links, found, position)
+    invariant is_index(@slots, @entries, @entries.size, found)
 
-    spec (listings, links) = (@listings, @links)
+    spec (entries, links) = (@entries, @links)
     @links[position].place = @places.of_word(blocks, use.start)
-    at = @slot_of(use, found, proof_only(@listings.size))
+    at = @slot_of(use, found, proof_only(@entries.size))
     if @slots[at] != 0 {
-      edit listing = @listings[@slots[at] - 1]
-      @links[listing.last].next = u32(position)
-      listing.last = u32(position)
-      listing.count += 1
-      proof joins_listing(listings, @listings, links, @links, found, position, @slots[at] - 1)
+      edit entry = @entries[@slots[at] - 1]
+      @links[entry.last].next = u32(position)
+      entry.last = u32(position)
+      entry.count += 1
+      proof adds_to_entry(entries, @entries, links, @links, found, position, @slots[at] - 1)
       continue
     }
 
     language.dictionary.prefetch_form(use.form)
     @gloss_lines.spans.prefetch(use.gloss)
-    @by_standing[Int(use.standing)].push(u32(@listings.size))
-    @listings.push(Listing { first: u32(position), last: u32(position), count: 1 })
-    @slots[at] = u32(@listings.size)
-    proof starts_listing(listings, @listings, links, @links, found, position)
-    if 4 * @listings.size > @slots.size { @grow_slots(found) }
+    @by_standing[Int(use.standing)].push(u32(@entries.size))
+    @entries.push(Entry { first: u32(position), last: u32(position), count: 1 })
+    @slots[at] = u32(@entries.size)
+    proof starts_entry(entries, @entries, links, @links, found, position)
+    if 4 * @entries.size > @slots.size { @grow_slots(found) }
   }
 }
 
@@ -182,26 +182,26 @@ fn Writer.clear_slots(edit self, size: Size) {
 }
 
 fn Writer.grow_slots(edit self, found: [Use]) {
-  proved require @slots.size > 0, are_apart(@listings, found)
-  claim is_index(@slots, @listings, @listings.size, found)
+  proved require @slots.size > 0, are_apart(@entries, found)
+  claim is_index(@slots, @entries, @entries.size, found)
 
   @clear_slots(2 * @slots.size)
-  for index in 0..@listings.size {
-    @slots[@slot_of(found[@listings[index].first], found, proof_only(index))] = u32(index + 1)
+  for index in 0..@entries.size {
+    @slots[@slot_of(found[@entries[index].first], found, proof_only(index))] = u32(index + 1)
   }
 }
 
 inline fn hash_of(use: Use) -> u64 { use.key.hash() ^ (u64(use.cue) <<% 54) }
 
-// Returns the slot that has the use's listing, or else the empty one where it belongs. The table
-// has the first `count` listings.
+// Returns the slot that has the use's entry, or else the empty one where it belongs. The table
+// has the first `count` entries.
 inline fn Writer.slot_of(self, use: Use, found: [Use], count: ProofOnly<Int>) -> Size {
-  proved require is_index(@slots, @listings, count, found)
+  proved require is_index(@slots, @entries, count, found)
   claim result < @slots.size and is_full_between(@slots, home(hash_of(use), @slots.size), result)
   claim if @slots[result] == 0 {
-    every index in 0..count { not are_alike(found[@listings[index].first], use) }
+    every index in 0..count { not are_alike(found[@entries[index].first], use) }
   } else {
-    are_alike(found[@listings[@slots[result] - 1].first], use)
+    are_alike(found[@entries[@slots[result] - 1].first], use)
   }
 
   start = home(hash_of(use), @slots.size)
@@ -209,12 +209,12 @@ inline fn Writer.slot_of(self, use: Use, found: [Use], count: ProofOnly<Int>) ->
   while @slots[at] != 0 {
     invariant every slot in 0..@slots.size {
       if is_between(slot, start, at) {
-        @slots[slot] != 0 and not are_alike(found[@listings[@slots[slot] - 1].first], use)
+        @slots[slot] != 0 and not are_alike(found[@entries[@slots[slot] - 1].first], use)
       }
     }
 
-    listed = found[@listings[@slots[at] - 1].first]
-    if use.key.matches(listed.key) & (use.cue == listed.cue) { break }
+    first = found[@entries[@slots[at] - 1].first]
+    if use.key.matches(first.key) & (use.cue == first.cue) { break }
     at = next_slot(at, @slots.size)
   }
 

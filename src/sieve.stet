@@ -82,7 +82,7 @@ pub type Sifted {
   kept: List<Size> = [],
   kept_count: Size = 0,
   offsets: List<u16> = List.filled(stretch_size + lanes, 0),
-  verdicts: List<u8> = List.filled(stretch_size / lanes, 0),
+  keep_bits: List<u8> = List.filled(stretch_size / lanes, 0),  // One for each of `offsets`.
 }
   claim @kept_count <= @kept.size
 
@@ -130,23 +130,23 @@ pub simd fn Sifted.sift(edit self, scan: Scan, sieve: Sieve) {
     count = list_starts(blocks, edit @offsets)
     rows = count.ceil_div(lanes)
     offsets = @offsets[..rows * lanes]
-    judge(scan.folded[base..base + overhang], offsets, sieve.slots, edit @verdicts[..rows])
-    if count % lanes != 0 { @verdicts[rows - 1] &= (u8(1) << (count % lanes)) - 1 }
+    mark_kept(scan.folded[base..base + overhang], offsets, sieve.slots, edit @keep_bits[..rows])
+    if count % lanes != 0 { @keep_bits[rows - 1] &= (u8(1) << (count % lanes)) - 1 }
     prove every at in 0..offsets.size {
-      is_set(@verdicts[..rows], at)
+      is_set(@keep_bits[..rows], at)
         == (at < count and is_kept(scan.folded.load_le64(base + offsets[at]), sieve.slots))
     }
 
     spec before = @kept[..@kept_count]
     @kept.grow_to(@kept_count + rows * lanes, 0)
-    added = pack(offsets, @verdicts[..rows], base, edit @kept[@kept_count..])
+    added = pack(offsets, @keep_bits[..rows], base, edit @kept[@kept_count..])
     proof sifts_one_more_stretch(
       before,
       @kept[@kept_count..],
       added,
       offsets,
       count,
-      @verdicts[..rows],
+      @keep_bits[..rows],
       scan,
       sieve,
       first,
@@ -198,14 +198,19 @@ inline fn list_starts(blocks: [Block], edit offsets: [u16]) -> Size {
   count
 }
 
-// Sets a bit of `verdicts` for each word to keep.
-inline fn judge(folded: [u8], offsets: [u16], slots: [u64; 1 << hash_bits], edit verdicts: [u8]) {
-  require folded.size == overhang, offsets.size == verdicts.size * lanes
+// Sets a bit of `keep_bits` for each word to keep.
+inline fn mark_kept(
+  folded: [u8],
+  offsets: [u16],
+  slots: [u64; 1 << hash_bits],
+  edit keep_bits: [u8],
+) {
+  require folded.size == overhang, offsets.size == keep_bits.size * lanes
   claim every at, offset in offsets {
-    is_set(verdicts, at) == is_kept(folded.load_le64(offset), slots)
+    is_set(keep_bits, at) == is_kept(folded.load_le64(offset), slots)
   }
 
-  for row, edit verdict in verdicts {
+  for row, edit row_bits in keep_bits {
     var found = [u64(0); lanes], known = [u64(0); lanes], at = [u64(0); lanes]
     for k in 0..lanes { at[k] = offsets[row * lanes + k] }
     for k in 0..lanes { found[k] = folded.load_le64(Int(at[k])) }
@@ -225,7 +230,7 @@ inline fn judge(folded: [u8], offsets: [u16], slots: [u64; 1 << hash_bits], edit
       bits |= if known[k] != found[k] { u8(1) << k } else { 0 }
     }
 
-    verdict = bits
+    row_bits = bits
   }
 }
 
@@ -245,13 +250,13 @@ inline fn first_word(bytes: u64) -> u64 {
 }
 
 // Writes the start of each word that's to be kept, and returns how many there are.
-inline fn pack(offsets: [u16], verdicts: [u8], base: Size, edit kept: [Size]) -> Size {
-  require offsets.size == verdicts.size * lanes
-  claim lists_kept(kept, result, offsets, verdicts, base, offsets.size)
+inline fn pack(offsets: [u16], keep_bits: [u8], base: Size, edit kept: [Size]) -> Size {
+  require offsets.size == keep_bits.size * lanes
+  claim lists_kept(kept, result, offsets, keep_bits, base, offsets.size)
 
   var count: Size = 0
-  for index, bits in verdicts {
-    invariant lists_kept(kept, count, offsets, verdicts, base, lanes * index)
+  for index, bits in keep_bits {
+    invariant lists_kept(kept, count, offsets, keep_bits, base, lanes * index)
 
     proof set_bits_are_listed(bits)
     var all = [u16(0); lanes], row = [u16(0); lanes]

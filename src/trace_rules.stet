@@ -145,7 +145,7 @@ spec fn is_just_before(scan: Scan, story: [u8], at: Int, start: Int) -> Bool {
   is_start(scan.blocks, at)
     and (every between in at + 1..start { not is_start(scan.blocks, between) })
     and 0 <= end <= first <= story.size <= 1 << 48
-    and joins(story[end..first])
+    and cue_crosses(story[end..first])
 }
 
 // Says whether `word`, at `start`, comes straight after an apostrophe and is a form with it.

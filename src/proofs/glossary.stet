@@ -1,4 +1,4 @@
-// What it is for a story's uses to be gathered into a glossary's listings and sections.
+// What it is for a story's uses to be gathered into a glossary's entries and sections.
 part of glossary
 
 spec fn are_alike(a: Use, b: Use) -> Bool { a.key == b.key and a.cue == b.cue }
@@ -13,30 +13,30 @@ spec fn count_alike(found: [Use], end: Int, use: Use) -> Int {
   }
 }
 
-// Says whether the listings are of different words or cues, in the order of first use.
-spec fn are_apart(listings: [Listing], found: [Use]) -> Bool {
-  (every listing in listings { listing.first < found.size }) and every later in 0..listings.size {
+// Says whether the entries are of different words or cues, in the order of first use.
+spec fn are_apart(entries: [Entry], found: [Use]) -> Bool {
+  (every entry in entries { entry.first < found.size }) and every later in 0..entries.size {
     every earlier in 0..later {
-      listings[earlier].first < listings[later].first
-        and not are_alike(found[listings[earlier].first], found[listings[later].first])
+      entries[earlier].first < entries[later].first
+        and not are_alike(found[entries[earlier].first], found[entries[later].first])
     }
   }
 }
 
-// Says whether each use before `end` has a listing, which spans and counts all those like it.
-spec fn are_listings(listings: [Listing], found: [Use], end: Int) -> Bool {
+// Says whether each use before `end` has an entry, which spans and counts all those like it.
+spec fn are_entries(entries: [Entry], found: [Use], end: Int) -> Bool {
   0 <= end <= found.size
-    and are_apart(listings, found)
-    and (every listing in listings {
-      listing.first <= listing.last < end
-        and are_alike(found[listing.last], found[listing.first])
-        and listing.count == count_alike(found, end, found[listing.first])
+    and are_apart(entries, found)
+    and (every entry in entries {
+      entry.first <= entry.last < end
+        and are_alike(found[entry.last], found[entry.first])
+        and entry.count == count_alike(found, end, found[entry.first])
         and every at in 0..end {
-          if are_alike(found[at], found[listing.first]) { listing.first <= at <= listing.last }
+          if are_alike(found[at], found[entry.first]) { entry.first <= at <= entry.last }
         }
     })
     and every at in 0..end {
-      any listing in listings { are_alike(found[at], found[listing.first]) }
+      any entry in entries { are_alike(found[at], found[entry.first]) }
     }
 }
 
@@ -51,16 +51,16 @@ spec fn are_linked(links: [Link], found: [Use], end: Int) -> Bool {
   }
 }
 
-// Says whether each standing's section has just the listings with that standing, in order.
-spec fn are_sections(sections: [[u32]], listings: [Listing], found: [Use]) -> Bool {
-  (every index, listing in listings {
-    listing.first < found.size
-      and sections.get(Int(found[listing.first].standing)) is some(section)
+// Says whether each standing's section has just the entries with that standing, in order.
+spec fn are_sections(sections: [[u32]], entries: [Entry], found: [Use]) -> Bool {
+  (every index, entry in entries {
+    entry.first < found.size
+      and sections.get(Int(found[entry.first].standing)) is some(section)
       and any each in section { each == index }
   })
     and every standing, section in sections {
       (every index in section {
-        index < listings.size and Int(found[listings[index].first].standing) == standing
+        index < entries.size and Int(found[entries[index].first].standing) == standing
       })
         and every later in 0..section.size {
           every earlier in 0..later { section[earlier] < section[later] }
@@ -68,35 +68,31 @@ spec fn are_sections(sections: [[u32]], listings: [Listing], found: [Use]) -> Bo
     }
 }
 
-// Says whether the table has the first `count` listings, each where a search will get to it.
-spec fn is_index(slots: [u32], listings: [Listing], count: Int, found: [Use]) -> Bool {
+// Says whether the table has the first `count` entries, each where a search will get to it.
+spec fn is_index(slots: [u32], entries: [Entry], count: Int, found: [Use]) -> Bool {
   0 < slots.size <= 1 << 48
-    and count <= listings.size
-    and (every listing in listings { listing.first < found.size })
+    and count <= entries.size
+    and (every entry in entries { entry.first < found.size })
     and (every at, slot in slots {
       slot == 0
         or (slot <= count
-          and is_full_between(
-            slots,
-            home(hash_of(found[listings[slot - 1].first]), slots.size),
-            at,
-          ))
+          and is_full_between(slots, home(hash_of(found[entries[slot - 1].first]), slots.size), at))
     })
     and every index in 0..count {
       any slot in slots { slot == index + 1 }
     }
 }
 
-proof fn joins_listing(
-  before: [Listing],
-  now: [Listing],
+proof fn adds_to_entry(
+  before: [Entry],
+  now: [Entry],
   links: [Link],
   now_links: [Link],
   found: [Use],
   at: Int,
   index: Int,
 ) {
-  require at < found.size, are_listings(before, found, at), are_linked(links, found, at)
+  require at < found.size, are_entries(before, found, at), are_linked(links, found, at)
   require 0 <= index < before.size, are_alike(found[before[index].first], found[at])
   require now.size == before.size,
     every other in 0..now.size { other == index or now[other] == before[other] }
@@ -108,24 +104,24 @@ proof fn joins_listing(
     other == before[index].last or now_links[other].next == links[other].next
   }
 
-  claim are_listings(now, found, at + 1) and are_linked(now_links, found, at + 1)
+  claim are_entries(now, found, at + 1) and are_linked(now_links, found, at + 1)
 }
 
-proof fn starts_listing(
-  before: [Listing],
-  now: [Listing],
+proof fn starts_entry(
+  before: [Entry],
+  now: [Entry],
   links: [Link],
   now_links: [Link],
   found: [Use],
   at: Int,
 ) {
-  require at < found.size, are_listings(before, found, at), are_linked(links, found, at)
-  require every listing in before { not are_alike(found[listing.first], found[at]) }
+  require at < found.size, are_entries(before, found, at), are_linked(links, found, at)
+  require every entry in before { not are_alike(found[entry.first], found[at]) }
   require now.size == before.size + 1, every other in 0..before.size { now[other] == before[other] }
   require now[before.size].first == at, now[before.size].last == at, now[before.size].count == 1
   require now_links.size == links.size,
     every other in 0..links.size { now_links[other].next == links[other].next }
-  claim are_listings(now, found, at + 1) and are_linked(now_links, found, at + 1)
+  claim are_entries(now, found, at + 1) and are_linked(now_links, found, at + 1)
 
   prove every end in 0..=at { count_alike(found, end, found[at]) == 0 }
 }

@@ -45,8 +45,8 @@ proof fn set_bits_are_listed(bits: u8) {
   }
 }
 
-spec fn is_set(verdicts: [u8], at: Int) -> Bool {
-  0 <= at < lanes * verdicts.size and has_bit(verdicts[at / lanes], at % lanes)
+spec fn is_set(keep_bits: [u8], at: Int) -> Bool {
+  0 <= at < lanes * keep_bits.size and has_bit(keep_bits[at / lanes], at % lanes)
 }
 
 spec fn is_kept(bytes: u64, slots: [u64; 1 << hash_bits]) -> Bool {
@@ -58,23 +58,23 @@ spec fn lists_kept(
   kept: [Size],
   count: Int,
   offsets: [u16],
-  verdicts: [u8],
+  keep_bits: [u8],
   base: Int,
   end: Int,
 ) -> Bool {
   0 <= count <= kept.size
     and 0 <= end <= offsets.size
     and (every i in 0..count {
-      any at in 0..end { is_set(verdicts, at) and kept[i] == base + offsets[at] }
+      any at in 0..end { is_set(keep_bits, at) and kept[i] == base + offsets[at] }
     })
     and (every at in 0..end {
-      if is_set(verdicts, at) {
+      if is_set(keep_bits, at) {
         any i in 0..count { kept[i] == base + offsets[at] }
       }
     })
     and if (every later in 0..offsets.size {
       every earlier in 0..later {
-        not is_set(verdicts, later) or offsets[earlier] < offsets[later]
+        not is_set(keep_bits, later) or offsets[earlier] < offsets[later]
       }
     }) {
       every later in 0..count {
@@ -130,7 +130,7 @@ proof fn sifts_one_more_stretch(
   added_count: Int,
   offsets: [u16],
   count: Int,
-  verdicts: [u8],
+  keep_bits: [u8],
   scan: Scan,
   sieve: Sieve,
   first: Int,
@@ -144,12 +144,12 @@ proof fn sifts_one_more_stretch(
     block_size * min(stretch, scan.blocks.size - first),
   )
   require every at in 0..offsets.size {
-    is_set(verdicts, at)
+    is_set(keep_bits, at)
       == (at < count
         and is_kept(scan.folded.load_le64(block_size * first + offsets[at]), sieve.slots))
   }
 
-  require lists_kept(added, added_count, offsets, verdicts, block_size * first, offsets.size)
+  require lists_kept(added, added_count, offsets, keep_bits, block_size * first, offsets.size)
   claim are_sifted(before + added[..added_count], scan, sieve, block_size * (first + stretch))
 
   (base, blocks) = (block_size * first, scan.blocks[first..].first_items(stretch))
@@ -158,9 +158,9 @@ proof fn sifts_one_more_stretch(
   }
 
   prove every at in 0..count {
-    is_set(verdicts, at) or sieve.drops(scan.folded, base + offsets[at])
+    is_set(keep_bits, at) or sieve.drops(scan.folded, base + offsets[at])
   } by {
-    if not is_set(verdicts, at) {
+    if not is_set(keep_bits, at) {
       drops_what_is_not_kept(sieve, scan.folded, base + offsets[at])
     }
   }

@@ -227,7 +227,7 @@ proof fn checks_trails(text: [u8], at: Int, found: Letters, trails: u64) {
 
 // A hyphen or an apostrophe is in no letter, so a letter after it starts there. So does one that
 // comes after no letter.
-proof fn joins_letters(text: [u8], at: Int) {
+proof fn starts_letter_after_gap(text: [u8], at: Int) {
   require is_utf8(text), text.size <= 1 << 48
   claim if byte_at(text, at) is '-' | '\'' or ends_curly(text, at) {
     not is_in_letter(text, at) and is_in_letter(text, at + 1) == starts_letter(text, at + 1)
@@ -276,7 +276,7 @@ proof fn finds_joiners(
   claim every k in 0..64 {
     has_bit(after_letter & before_letter, k) == is_joiner(text, at + k)
   } by {
-    joins_letters(text, at + k)
+    starts_letter_after_gap(text, at + k)
   }
 }
 
@@ -304,7 +304,7 @@ proof fn finds_starts(
       ) == starts_word(text, at + k)
     }
   } by {
-    joins_letters(text, at + k)
+    starts_letter_after_gap(text, at + k)
   }
 }
 
@@ -328,7 +328,7 @@ proof fn folds_block(text: [u8], at: Int, window: [u8], found: Letters, in_word:
   claim every each in at..at + block_size {
     if is_utf8(text) { is_folded(text, each, out[each - at]) }
   } by {
-    joins_letters(text, each)
+    starts_letter_after_gap(text, each)
     prove window[each - at] == byte_at(text, each - 2)
       and window[each - at + 1] == byte_at(text, each - 1)
       and window[each - at + 2] == byte_at(text, each)
@@ -364,5 +364,5 @@ proof fn folds_words(text: [u8], at: Int, folded: u8) {
   claim if starts_word(text, at) { is_in_word(text, at) }
   claim if is_in_word(text, at) { at < text.size }
 
-  joins_letters(text, at)
+  starts_letter_after_gap(text, at)
 }

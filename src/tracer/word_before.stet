@@ -26,7 +26,7 @@ inline fn Tracer.cue_before(edit self, start: Size, story: [u8], study: Study) -
   key = Key.at(@scan.folded, before)
   proof if key.is_spelling() { key_reads(@scan, story, study, before, key) }
   end = if key.is_spelling() { before + key.size() } else { @scan.span(story, before).1 }
-  if not joins(story[end..@scan.first_byte(story, start)]) { return no_cue }
+  if not cue_crosses(story[end..@scan.first_byte(story, start)]) { return no_cue }
 
   if key.is_spelling() { return study.language.cues.id_of_key(key) }
   @look_up_printed(before, story, study).cue
@@ -34,7 +34,7 @@ inline fn Tracer.cue_before(edit self, start: Size, story: [u8], study: Study) -
 
 // A word only affects the next across spaces and a line's end. Punctuation, a number or a blank
 // line comes between them.
-inline fn joins(gap: [u8]) -> Bool {
+inline fn cue_crosses(gap: [u8]) -> Bool {
   claim never panics
   claim terminates
   claim if is_utf8(gap) {
