@@ -1,4 +1,6 @@
 // Writes a story's glossary.
+part glossary/long
+part glossary/short
 part proofs/glossary
 
 import printf
@@ -24,19 +26,33 @@ data Link { place: Place, next: u32 = 0 }
 
 data Span { start: Size = 0, end: Size = 0 }
 
-// A short glossary has the same entries as a long one, on one line each, with no counts, places or
-// stars.
+// Both layouts have the same entries.
 pub type Layout = long | short
 
 // What follows each gloss's heading. A gloss's span is empty until it's needed.
 type GlossLines { text: Text = "", spans: List<Span> = [] }
 
+// The text that entries share, which is made once and then copied.
+type Printer {
+  afters: Pieces,  // What follows the word in a heading, by CueId.
+  notes: Pieces,   // What ends the line of a form that has had each change, and then of any other.
+  gloss_lines: GlossLines = GlossLines {},
+}
+
+fn Printer.new(language: Language) -> Printer {
+  cues = language.cues
+  Printer {
+    afters: Pieces(List.filled_by(cues.count(), cue => {
+      if cue == no_cue { "" } else { " (after {cues.spelling(u32(cue))})" }
+    })),
+    notes: Pieces(language.changes.map(change => change_note(change) + "\n") + ["\n"]),
+  }
+}
+
 // Writes one glossary after another, for one Tracer and one Study.
 pub type Writer {
   layout: Layout,
-  afters: Pieces,  // By CueId.
-  notes: Pieces,   // What ends the line of a form that has had each change, and then of any other.
-  gloss_lines: GlossLines = GlossLines {},
+  printer: Printer,
   places: Places,
   slots: List<u32> = [],   // A hash table of positions in `entries`, each plus 1.
   links: List<Link> = [],  // One for each use.
@@ -45,14 +61,9 @@ pub type Writer {
 }
 
 pub fn Writer.new(language: Language, layout: Layout) -> Writer {
-  cues = language.cues
-  times = if layout is :long { "  ×" } else { "" }
   Writer {
     layout,
-    afters: Pieces(List.filled_by(cues.count(), cue => {
-      if cue == no_cue { "{times}" } else { " (after {cues.spelling(u32(cue))}){times}" }
-    })),
-    notes: Pieces(language.changes.map(change => change_note(change) + "\n") + ["\n"]),
+    printer: Printer(language),
     places: Places(),
     by_standing: List.filled(Standing.all.size, List<u32>()),
   }
@@ -74,7 +85,7 @@ pub simd fn Writer.write(
   edit page: Page,
 ) -> Size {
   (found, language) = (tracer.uses(), study.language)
-  @gloss_lines.spans.grow_to(tracer.glosses.all.size + 1, Span {})
+  @printer.gloss_lines.spans.grow_to(tracer.glosses.all.size + 1, Span {})
   @gather(found, tracer.scan.blocks, language)
   var end = page.put(0, title)
   for standing in Standing.all {
@@ -87,47 +98,39 @@ pub simd fn Writer.write(
     for index, position in section {
       ahead = found[@entries[section[min(index + lookahead, section.size - 1)]].first]
       language.dictionary.prefetch_senses(ahead.form)
-      @gloss_lines.text.bytes.prefetch(@gloss_lines.spans[ahead.gloss].start)
+      @printer.gloss_lines.text.bytes.prefetch(@printer.gloss_lines.spans[ahead.gloss].start)
 
       entry = @entries[position]
-      use = found[entry.first]
-      end = if use.key.number() is some(number) {
-        page.put(page.put(end, "  "), tracer.glosses.numbered_words.at(number))
-      } else {
-        page.put_word(end, use.key)
-      }
-
-      end = page.put_piece(end, @afters, use.cue)
-      if @layout is :long {
-        end = page.put_count(end, entry.count)
-        var at = entry.first
-        for _ in 0..entry.count {
-          end = page.put_place(end, @links[at].place)
-          at = @links[at].next
-        }
-
-        end = page.put_line_end(end)
-      }
-
-      if use.kind is :traced {
-        span = @gloss_lines.span_of(use.gloss, tracer, language, @layout)
-        end = page.put(end, @gloss_lines.text.bytes[span.start..span.end])
-      } else if use.kind is not :formless {
-        note = if use.kind is :changed { Size(use.change) } else { language.changes.size }
-        if @layout is :short {
-          end = page.put(page.put(end, " = "), language.dictionary.joined_senses_of(use.form))
-          end = page.put_piece(end, @notes, note)
-        } else {
-          (senses, size) = language.dictionary.padded_senses_of(use.form)
-          end = page.put_senses(end, senses, size, @notes, note)
-        }
-      } else if @layout is :short {
-        end = page.put_line_end(end)
+      end = match @layout {
+        :long => @printer.put_long_entry(edit page, end, entry, @links, tracer, language)
+        :short => @printer.put_short_entry(edit page, end, found[entry.first], tracer, language)
       }
     }
   }
 
   end
+}
+
+// Puts "  gath (after y)".
+inline fn Printer.put_heading(
+  self,
+  edit page: Page,
+  start: Size,
+  use: Use,
+  tracer: Tracer,
+) -> Size {
+  end = if use.key.number() is some(number) {
+    page.put(page.put(start, "  "), tracer.glosses.numbered_words.at(number))
+  } else {
+    page.put_word(start, use.key)
+  }
+
+  page.put_piece(end, @afters, use.cue)
+}
+
+// Returns the position in `Printer.notes` for a word that has one way.
+inline fn note_of(use: Use, language: Language) -> Size {
+  if use.kind is :changed { use.change } else { language.changes.size }
 }
 
 // Makes an entry for each word and cue, and sorts them by standing, in the order of first use.
@@ -165,7 +168,7 @@ inline fn Writer.gather(edit self, found: [Use], blocks: [Block], language: Lang
     }
 
     language.dictionary.prefetch_form(use.form)
-    @gloss_lines.spans.prefetch(use.gloss)
+    @printer.gloss_lines.spans.prefetch(use.gloss)
     @by_standing[Int(use.standing)].push(u32(@entries.size))
     @entries.push(Entry { first: u32(position), last: u32(position), count: 1 })
     @slots[at] = u32(@entries.size)
@@ -221,48 +224,21 @@ inline fn Writer.slot_of(self, use: Use, found: [Use], count: ProofOnly<Int>) ->
   at
 }
 
-inline fn GlossLines.span_of(
+// Puts the gloss's text, which `make` is only asked for the first time.
+inline fn GlossLines.put(
   edit self,
+  edit page: Page,
+  end: Size,
   id: GlossId,
-  tracer: Tracer,
-  language: Language,
-  layout: Layout,
-) -> Span {
+  make: fn(edit Text),
+) -> Size {
   if @spans[id].end == 0 {
     start = @text.size
-    match layout {
-      :long => add_ways(edit @text, tracer.glosses.all[id], language)
-      :short => add_short_ways(edit @text, tracer.glosses.all[id], language)
-    }
-
+    make(edit @text)
     @spans[id] = Span { start, end: @text.size }
   }
 
-  @spans[id]
-}
-
-// Adds a line for each sense of each way's form, with a star on the likeliest.
-fn add_ways(edit out: Text, gloss: Gloss, language: Language) {
-  for index, way in gloss.ways {
-    star = if index < gloss.likeliest { "*" } else { " " }
-    for sense in language.dictionary.senses_of(form_of(way, language)).lines() {
-      out.add("    {star} {sense}")
-      add_notes(edit out, way, language)
-      out.push('\n')
-    }
-  }
-}
-
-// Adds the rest of a short entry's line. It has every way, likeliest first, since the reader is
-// always shown them all (rule 2 in NOTES.md).
-fn add_short_ways(edit out: Text, gloss: Gloss, language: Language) {
-  for index, way in gloss.ways {
-    out.add(if index == 0 { " = " } else { " | " })
-    out.add(language.dictionary.joined_senses_of(form_of(way, language)))
-    add_notes(edit out, way, language)
-  }
-
-  out.push('\n')
+  page.put(end, @text.bytes[@spans[id].start..@spans[id].end])
 }
 
 fn form_of(way: Way, language: Language) -> FormId {

@@ -13,6 +13,7 @@ const stride = padding
 
 // These are stored as numbers, since copying a few bytes is a call.
 const spaces = "  ".bytes.load_le64_padded()
+const times = "  ×".bytes.load_le64_padded()
 const at_word = " at".bytes.load_le64_padded()
 const star = "    * ".bytes.load_le64_padded()
 
@@ -67,12 +68,13 @@ pub inline fn Page.put_word(edit self, end: Size, word: Key) -> Size {
   end + 2 + word.size()
 }
 
-// Puts "2 at".
+// Puts "  ×2 at".
 pub inline fn Page.put_count(edit self, end: Size, count: Size) -> Size {
-  if count >= numerals.size { return @put(end, "{count} at") }
+  if count >= numerals.size { return @put(end, "  ×{count} at") }
 
   edit room = @room(end, 16)
-  size = write_numeral(edit room, 0, count)
+  room.store_le32(0, u32.wrap(times))
+  size = write_numeral(edit room, 4, count)
   room.store_le64(size, at_word)
   end + size + 3
 }
@@ -155,7 +157,7 @@ test "numbers of every length are written in full" {
   (line, column) = (each(numbers), each(numbers))
   var page = Page()
   end = page.put_place(page.put_count(0, line), Place { line, column })
-  expect page.up_to(end) == "{line} at {line}:{column}".bytes
+  expect page.up_to(end) == "  ×{line} at {line}:{column}".bytes
 }
 
 test "senses and notes of every length are written in full" {
