@@ -10,9 +10,17 @@ pub type FormId = Size
 // How many zeros follow the last sense, so that any sense can be read this many bytes at a time.
 pub const padding = 32
 
+pub data Span { start: Size = 0, end: Size = 0 }
+
 // A form may have several rows, as de does for south and right. `senses` has a line for each, and
-// `ends` has a 0 and then the end of each form's lines.
-pub type Dictionary { pub readonly forms: Spellings, senses: Text, ends: List<Size> }
+// `ends` has a 0 and then the end of each form's lines. For the few forms with more than one line,
+// `meanings` says where in `senses` each meaning is.
+pub type Dictionary {
+  pub readonly forms: Spellings,
+  senses: Text,
+  ends: List<Size>,
+  meanings: Map<FormId, List<Span>>,
+}
 
 pub fn Dictionary.has(self, form: Str) -> Bool {
   claim result == @forms.all.has(form.bytes)
@@ -27,17 +35,13 @@ pub inline fn Dictionary.senses_of(self, form: FormId) -> Str {
 
 // Returns the form's senses as one line with no end, such as "Mai: May; that". Rows that differ
 // only in how they write the form give one meaning.
-pub fn Dictionary.joined_senses_of(self, form: FormId) -> Text {
-  var joined = "", meanings = List<Str>()
-  for line in @senses_of(form).lines() {
-    (_, some(meaning)) = line.cut_text(": ") else panic("a sense has a form and a meaning")
-    if meanings.has(meaning) { continue }
+pub fn Dictionary.short_senses_of(self, form: FormId) -> Text {
+  spans = @meanings.get(form) else return @senses[@ends[form]..@ends[form + 1] - 1]
 
-    if meanings.is_empty() { joined.add(line) } else { joined.add("; {meaning}") }
-    meanings.push(meaning)
-  }
-
-  joined
+  var line: Text = @senses[@ends[form]..spans[0].start], meanings = List<Str>()
+  for span in spans { meanings.push_unique(@senses[span.start..span.end]) }
+  line.add(meanings.join("; "))
+  line
 }
 
 // Returns bytes that start with `senses_of(form)` and go on for at least `padding` more, and how
@@ -86,6 +90,7 @@ pub simd fn parse(text: Str) -> Dictionary {
   if not all.is_sorted_by(row => row.0) { all.sort_by_int(row => row.0) }
 
   var senses = "", ends = List<Size>.filled(forms.count() + 1, 0), of_form = List<Sense>()
+  var meanings = Map<FormId, List<Span>>(), first = Span {}
   senses.reserve(text.size + padding)
   for (form, row) in all {
     sense = Sense.of(row) else panic("the row was read above")
@@ -93,12 +98,17 @@ pub simd fn parse(text: Str) -> Dictionary {
     if of_form.has(sense) { continue }
 
     of_form.push(sense)
-    add_line(edit senses, sense)
+    meaning = add_line(edit senses, sense)
     ends[form + 1] = senses.size
+    if of_form.size == 1 {
+      first = meaning
+    } else {
+      meanings.get_or_insert_by(form, () => [first]).push(meaning)
+    }
   }
 
   senses.add("\0".repeat(padding))
-  Dictionary { forms, senses, ends }
+  Dictionary { forms, senses, ends, meanings }
 }
 
 // Makes a form of each word on a reader's list that the dictionary lacks. `listed` leads from each
@@ -113,23 +123,26 @@ pub fn Dictionary.add_listed(edit self, listed: Map<Text, Text>) {
     if @has(spelling) { continue }
 
     _ = @forms.add(spelling)
-    add_line(edit @senses, Sense { written, meaning: "(on your list)" })
+    _ = add_line(edit @senses, Sense { written, meaning: "(on your list)" })
     @ends.push(@senses.size)
   }
 
   @senses.add("\0".repeat(padding))
 }
 
-fn add_line(edit out: Text, sense: Sense) {
+// Returns where the meaning is. A form is one word, so only the meaning can be unsafe to print.
+fn add_line(edit out: Text, sense: Sense) -> Span {
+  out.add("{sense.written}: ")
   start = out.size
-  out.add("{sense.written}: {sense.meaning}")
-  if not letters.is_plainly_printable(out[start..]) {
-    safe = printf.replace_control_chars(out[start..])
-    out.truncate(start)
-    out.add(safe)
+  if letters.is_plainly_printable(sense.meaning) {
+    out.add(sense.meaning)
+  } else {
+    out.add(printf.replace_control_chars(sense.meaning))
   }
 
+  end = out.size
   out.push('\n')
+  Span { start, end }
 }
 
 test "a form keeps each of its senses once" {
@@ -139,10 +152,23 @@ test "a form keeps each of its senses once" {
   expect (dictionary.forms.at(1), dictionary.senses_of(1)) == ("ci", "ci: dog\n")
 }
 
-test "joined senses have the form once, as it's first written, and each meaning once" {
+test "short senses have the form once, as it's first written, and each meaning once" {
   dictionary = parse("Mai | May\nci | dog\nmai | that: see taw\nMAI | May\nmai | a; b")
-  expect dictionary.joined_senses_of(0) == "Mai: May; that: see taw; a; b"
-  expect dictionary.joined_senses_of(1) == "ci: dog"
+  expect dictionary.short_senses_of(0) == "Mai: May; that: see taw; a; b"
+  expect dictionary.short_senses_of(1) == "ci: dog"
+}
+
+test "meanings that are printed alike are one in the short senses" {
+  expect parse("ci | a\u{1}\nci | a\u{2}").short_senses_of(0) == "ci: a\u{fffd}"
+}
+
+test "no form is unsafe to print" {
+  for code in 0..0x2100 {
+    c = Char.of(u32(code)) else panic("there are no surrogates this low")
+    if c.is_unsafe_to_print() {
+      expect parse("c{c}i | dog") fails rows.Mistake { line: 1, .. }
+    }
+  }
 }
 
 expect parse("ci | dog\ncath") fails rows.Mistake { line: 2, message: "expected FORM | MEANING" }

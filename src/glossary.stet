@@ -6,7 +6,7 @@ part proofs/glossary
 import printf
 import ./changes { Change }
 import ./cues { no_cue }
-import ./dictionary { FormId }
+import ./dictionary { FormId, Span }
 import ./glosses { GlossId }
 import ./language { Language }
 import ./page { Page, Pieces }
@@ -23,8 +23,6 @@ data Entry { first: u32, last: u32, count: u32 }
 
 // Where a use is, and the position of the next one in its entry.
 data Link { place: Place, next: u32 = 0 }
-
-data Span { start: Size = 0, end: Size = 0 }
 
 // Both layouts have the same entries.
 pub type Layout = long | short

@@ -13,7 +13,7 @@ inline fn Printer.put_short_entry(
   match use.kind {
     :formless => page.put_line_end(end)
     :as_printed | :changed => {
-      senses = language.dictionary.joined_senses_of(use.form)
+      senses = language.dictionary.short_senses_of(use.form)
       page.put_piece(page.put(page.put(end, " = "), senses), @notes, note_of(use, language))
     }
     :traced => @gloss_lines.put(edit page, end, use.gloss, (edit out) => {
@@ -27,7 +27,7 @@ inline fn Printer.put_short_entry(
 fn add_short_ways(edit out: Text, gloss: Gloss, language: Language) {
   for index, way in gloss.ways {
     out.add(if index == 0 { " = " } else { " | " })
-    out.add(language.dictionary.joined_senses_of(form_of(way, language)))
+    out.add(language.dictionary.short_senses_of(form_of(way, language)))
     add_notes(edit out, way, language)
   }
 
