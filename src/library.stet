@@ -45,12 +45,19 @@ fn read_study(folder: Path, reader: Str, purpose: Purpose) -> Study {
 // Handing out work costs a few microseconds, which is too much to pay for each story's score.
 const stories_per_batch = 16
 
-// What a core keeps from one story to the next.
-type Desk { tracer: Tracer, scorer: Scorer, writer: Writer }
+// What a core keeps from one story to the next. It only has a writer once it's written a glossary.
+type Desk { tracer: Tracer, scorer: Scorer, writer: Writer? = none }
 
 fn Desk.read(edit self, folder: Path, name: Str, study: Study) -> Score {
   group.read_story(folder, name, story => @tracer.read(story, study))
   @scorer.score(@tracer, study)
+}
+
+// Writes the glossary of the story that was read last, and returns where the page ends.
+fn Desk.write(edit self, title: Str, study: Study, layout: Layout, edit page: Page) -> Size {
+  if @writer is none { @writer = Writer(study.language, layout) }
+  edit writer = @writer else panic("it was made above")
+  writer.write(title, @tracer, study, edit page)
 }
 
 // The desks and pages that aren't in use. There are never more desks than cores. A page leaves its
@@ -67,10 +74,8 @@ pub fn Shelf.take_page(edit self) -> Page { @pages.pop() else Page() }
 
 pub fn Shelf.put_back_page(edit self, take page: Page) { @pages.push(page) }
 
-fn at_a_desk<R: Owned, E>(study: Study, layout: Layout, work: fn(edit Desk) -> R fails E) -> R
-    fails E {
-  var desk = Desks.take_desk()
-    else Desk { tracer: Tracer(), scorer: Scorer(), writer: Writer(study.language, layout) }
+fn at_a_desk<R: Owned, E>(work: fn(edit Desk) -> R fails E) -> R fails E {
+  var desk = Desks.take_desk() else Desk { tracer: Tracer(), scorer: Scorer() }
   result = work(edit desk)
   Desks.put_back(desk)
   result
@@ -83,7 +88,7 @@ pub fn scores(folder: Path, names: [Text], study: Study) -> List<Scored> {
       names.chunks(stories_per_batch).list(),
       :in_order,
       List<Scored>(),
-      batch => at_a_desk(study, :long, (edit desk) => batch.map(name => {
+      batch => at_a_desk((edit desk) => batch.map(name => {
         Scored { story: name, score: desk.read(folder, name, study) }
       })),
       (edit all, take batch) => all.append(batch),
@@ -103,12 +108,12 @@ pub fn print_glossaries(folder: Path, names: [Text], study: Study, layout: Layou
       List.filled_by(names.size, index => index),
       :in_order,
       (),
-      index => at_a_desk(study, layout, (edit desk) => {
+      index => at_a_desk((edit desk) => {
         summary = desk.read(folder, names[index], study).summary()
         gap = if index == 0 { "" } else { "\n" }
         title = "{gap}== {printf.replace_control_chars(names[index])}: {summary}\n"
         var page = Desks.take_page()
-        end = desk.writer.write(title, desk.tracer, study, edit page)
+        end = desk.write(title, study, layout, edit page)
         (page, end)
       }),
       (edit _, take written) => {
