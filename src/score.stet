@@ -18,8 +18,8 @@ spec fn is_to_learn(use: Use) -> Bool { use.standing is :new | :new_ending | :un
 
 // The form that the reader has to learn for a word, if there is one.
 spec fn new_form_of(use: Use, verdicts: [Verdict]) -> u32? {
-  if use.kind is :traced { return (try verdicts.get(use.gloss)).new_form }
-  if use.standing is :new { use.form } else { none }
+  if use.standing is not :new { return none }
+  if use.kind is :traced { (try verdicts.get(use.gloss)).new_form } else { use.form }
 }
 
 // How many different forms the words have for the reader to learn.
@@ -68,7 +68,8 @@ pub simd fn Scorer.score(edit self, tracer: Tracer, study: Study) -> Score {
   @met.grow_to(study.language.dictionary.forms.count() / 64 + 1, 0)
   @untraced.grow_to(found.size, no_key)
 
-  // This loop only branches for a :traced word. `met` has a bit for each new form so far.
+  // This loop only branches for a new word that's :traced. `met` has a bit for each new form so
+  // far.
   edit met = @met[..]
   edit untraced = @untraced[..]
   var unknown = 0, new_forms = 0, untraced_count = 0
@@ -109,7 +110,8 @@ pub simd fn Scorer.score(edit self, tracer: Tracer, study: Study) -> Score {
 
 // Returns a FormId, and whether the word has it to teach. If it hasn't, the FormId may be any.
 inline fn form_to_learn(use: Use, verdicts: [Verdict]) -> (u32, Bool) {
-  if use.kind is not :traced { return (use.form, use.standing == :new) }
+  is_new = use.standing == :new
+  if not (is_new & (use.kind == :traced)) { return (use.form, is_new) }
 
   new_form = verdicts[use.gloss].new_form
   (new_form else 0, new_form is not none)
