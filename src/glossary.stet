@@ -99,9 +99,10 @@ pub simd fn Writer.write(
       @printer.gloss_lines.text.bytes.prefetch(@printer.gloss_lines.spans[ahead.gloss].start)
 
       entry = @entries[position]
+      use = found[entry.first]
       end = match @layout {
-        :long => @printer.put_long_entry(edit page, end, entry, @links, tracer, language)
-        :short => @printer.put_short_entry(edit page, end, found[entry.first], tracer, language)
+        :long => @printer.put_long_entry(edit page, end, use, entry, @links, tracer, language)
+        :short => @printer.put_short_entry(edit page, end, use, tracer, language)
       }
     }
   }

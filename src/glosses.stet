@@ -21,8 +21,7 @@ pub data Verdict { standing: Standing, new_form: u32?, new_ending: u32?, changes
 pub type Glosses {
   pub readonly all: List<Gloss> = [],
   pub readonly verdicts: List<Verdict> = [],
-  by_key: Map<Key, GlossId> = Map(),  // These two lead to a word's gloss when it has no cue.
-  by_number: List<GlossId?> = [],
+  by_serial: List<GlossId?> = [],
   by_likeness_and_word: Map<(CueId, GlossId), GlossId> = Map(),
   clipped_by_word: Map<GlossId, GlossId?> = Map(),
   pub readonly numbered_words: Spellings,
@@ -85,13 +84,8 @@ pub spec fn Glosses.is_for(self, language: Language, reader: Reader) -> Bool {
       gloss.is_complete(language.dictionary, language.changes, language.endings)
         and @verdicts[id].is_for(gloss, language, reader)
     })
-    and (every key, id in @by_key {
-      key.high != u64.max_value() and @is_alone_for(id, key, language)
-    })
-    and (every number, found in @by_number {
-      if found is some(id) {
-        @is_alone(id, language) and @numbered_words.all.get(number) == @all[id].word.bytes
-      }
+    and (every found in @by_serial {
+      if found is some(id) { @is_alone(id, language) }
     })
     and (every alone, id in @clipped_by_word {
       alone < @all.size and @clips(id, @all[alone].word, language)
@@ -127,6 +121,12 @@ pub spec fn Glosses.is_alone_for(self, id: GlossId, key: Key, language: Language
     }
 }
 
+// The word that `alone` was given with this serial number, if there's been one.
+pub spec fn Glosses.word_of(self, serial: Int) -> Text? {
+  id = try try @by_serial.get(serial)
+  (try @all.get(id)).word
+}
+
 // Says whether the key stands for this word.
 pub spec fn Glosses.names(self, key: Key, word: Str) -> Bool {
   key.spells(word.bytes)
@@ -138,6 +138,8 @@ pub fn Glosses.new() -> Glosses {
     every reader: Reader { result.is_for(language, reader) }
   }
 
+  claim every serial: Size { result.word_of(serial) is none }
+
   Glosses { numbered_words: Spellings() }
 }
 
@@ -145,11 +147,6 @@ pub fn Glosses.new() -> Glosses {
 pub fn Glosses.number(edit self, word: Str) -> Size {
   claim @numbered_words.all.get(result) == word.bytes
     and (old @numbered_words.all).is_prefix_of(@numbered_words.all)
-  claim every language: Language {
-    every reader: Reader {
-      if (old self).is_for(language, reader) { @is_for(language, reader) }
-    }
-  }
 
   @numbered_words.add(word)
 }
@@ -162,28 +159,37 @@ pub fn Glosses.spelling_of(self, key: Key) -> Text {
   if key.number() is some(number) { @numbered_words.at(number) } else { key.spelling() }
 }
 
-// Returns the word's gloss when it has no cue.
-pub inline fn Glosses.alone(edit self, key: Key, language: Language, reader: Reader) -> GlossId {
+// Returns the word's gloss when it has no cue. `serial` is a small number that only this word has.
+pub inline fn Glosses.alone(
+  edit self,
+  serial: Size,
+  key: Key,
+  language: Language,
+  reader: Reader,
+) -> GlossId {
   claim (old @all).is_prefix_of(@all)
   claim if (old self).is_for(language, reader) {
-    @is_for(language, reader) and @is_alone_for(result, key, language)
+    @is_for(language, reader)
+      and @is_alone(result, language)
+      and @word_of(serial) == @all[result].word
+      and (every other: Size {
+        other == serial or @word_of(other) == (old self).word_of(other)
+      })
+      and if (old self).word_of(serial) is some(word) {
+        @all[result].word == word
+      } else {
+        every word: Text {
+          if @names(key, word) { @all[result].word == word }
+        }
+      }
   }
 
-  if @remembered(key) is some(id) { return id }
+  @by_serial.grow_to(serial + 1, none)
+  if @by_serial[serial] is some(id) { return id }
 
   id = @trace_back(key, language, reader)
-  if key.number() is some(number) {
-    @by_number.grow_to(number + 1, none)
-    @by_number[number] = id
-  } else {
-    @by_key[key] = id
-  }
-
+  @by_serial[serial] = id
   id
-}
-
-inline fn Glosses.remembered(self, key: Key) -> GlossId? {
-  if key.number() is some(number) { try @by_number.get(number) } else { @by_key.get(key) }
 }
 
 fn Glosses.trace_back(edit self, key: Key, language: Language, reader: Reader) -> GlossId {
@@ -199,7 +205,7 @@ fn Glosses.trace_back(edit self, key: Key, language: Language, reader: Reader) -
 
 // Returns the gloss for `word` when it follows `cue`. That's `word` itself if the cue calls for
 // none of its changes. Cues that are alike share a gloss.
-pub fn Glosses.after(
+pub inline fn Glosses.after(
   edit self,
   cue: CueId,
   word: GlossId,

@@ -27,13 +27,14 @@ pub table Familiarity | standing: Standing {
   known_as_printed    | :known           // They know every way, and one is the word as it stands.
 }
 
-// What can be told of a word from its spelling alone. The form and the change aren't held in the
+// What can be told of a word from its spelling alone. The last three fields aren't held in the
 // kind, since taking a variant apart would put branches in the loops over every word.
 pub data Lookup {
   kind: Kind,
   familiarity: Familiarity,
   form: u32 = 0,    // The FormId of a word that's :as_printed or :changed.
   change: u16 = 0,  // A :changed word's change, as a position in the table of changes.
+  serial: u32 = 0,  // Which of the table's :traced words it is, if it's one of them.
 }
 
 // Says whether a kind, a form and a change tell the truth about the word, by the same measure as
@@ -128,13 +129,20 @@ const usual_words_per_form = 16
 // group of slots is always free. `lookups` is the plain map that the table stands for.
 pub type Lexicon {
   pub readonly lookups: ProofOnly<SpecMap<Key, Lookup>> = proof_only(SpecMap<Key, Lookup>()),
+  pub readonly traced_keys: ProofOnly<List<Key>> = proof_only([]),
   pub readonly is_complete: Bool,
   pub readonly slots: List<Slot>,
+  pub readonly traced_count: Size = 0,
   tags: List<u8>,
   homes: Size,
 }
   claim every slot in @slots { slot == empty_slot or @lookups.get(slot.key) == slot.lookup }
   claim is_table(@tags, @slots, @homes, @lookups)
+
+  // No two :traced words have the same serial number.
+  claim @traced_keys.size == @traced_count and every key, lookup in @lookups {
+    lookup.kind is not :traced or @traced_keys.get(lookup.serial) == key
+  }
 
 pub spec fn Lexicon.lookup_of(self, key: Key) -> Lookup { @lookups.get(key) else stranger }
 
@@ -289,6 +297,7 @@ fn Lexicon.with_room(words: Size, is_complete: Bool) -> Lexicon {
 
 // A word that's added twice becomes :traced.
 inline fn Lexicon.add(edit self, key: Key, lookup: Lookup) {
+  proved require lookup.kind is not :traced
   claim every other: Key {
     other == key or @lookups.get(other) == (old @lookups).get(other)
   }
@@ -305,7 +314,12 @@ inline fn Lexicon.add(edit self, key: Key, lookup: Lookup) {
   at = @position(key)
   if @tags[at] != 0 {
     edit shared = @slots[at].lookup
-    shared.kind = :traced
+    if shared.kind is not :traced {
+      shared = Lookup { kind: :traced, familiarity: shared.familiarity, serial: u32(@traced_count) }
+      @traced_count += 1
+      @traced_keys = proof_only(@traced_keys + [key])
+    }
+
     if lookup.familiarity is :may_be_new { shared.familiarity = :may_be_new }
     @lookups = proof_only(@lookups.with_entry(key, @slots[at].lookup))
     return
@@ -369,6 +383,18 @@ pub inline fn Lexicon.find(self, key: Key) -> Lookup {
 
   at = @position(key)
   if @tags[at] == 0 { stranger } else { @slots[at].lookup }
+}
+
+// Returns a small number that only this :traced word has. The table's own words come first, and
+// then those whose key is a number.
+pub inline fn Lexicon.serial_of(self, key: Key) -> Size {
+  claim if key.high == u64.max_value() {
+    result == @traced_count + key.low
+  } else {
+    @lookup_of(key).kind is not :traced or @traced_keys.get(result) == key
+  }
+
+  if key.number() is some(number) { @traced_count + number } else { @find(key).serial }
 }
 
 // Where a search for a key starts, and the tag that it looks for.

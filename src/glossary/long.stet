@@ -5,12 +5,12 @@ inline fn Printer.put_long_entry(
   edit self,
   edit page: Page,
   start: Size,
+  use: Use,
   entry: Entry,
   links: [Link],
   tracer: Tracer,
   language: Language,
 ) -> Size {
-  use = tracer.uses()[entry.first]
   var end = page.put_count(@put_heading(edit page, start, use, tracer), entry.count)
   var at = entry.first
   for _ in 0..entry.count {

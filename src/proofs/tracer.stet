@@ -25,7 +25,7 @@ spec fn is_lookup_of(key: Key, lookup: Lookup, word: Str, study: Study, glosses:
 spec fn Use.is_looked_up(self, scan: Scan, story: [u8], study: Study, glosses: Glosses) -> Bool {
   opaque
 
-  is_start(scan.blocks, @start) and any lookup: Lookup {
+  is_start(scan.blocks, @start) and has_serial(@key, @kind, study, glosses) and any lookup: Lookup {
     self == Use.of(@start, @key, lookup) and every word: Text {
       if reads_as(scan, story, @start, word) { is_lookup_of(@key, lookup, word, study, glosses) }
     }
@@ -80,12 +80,42 @@ spec fn Unusual.is_for(self, word: Str, study: Study, glosses: Glosses) -> Bool 
   is_lookup_of(@key, @lookup, word, study, glosses) and is_cue_of(@cue, word, study.language)
 }
 
-spec fn remembers(glosses: Glosses, unusual_words: Map<List<u8>, Unusual>, study: Study) -> Bool {
-  glosses.is_for(study.language, study.reader) and every printed, answer in unusual_words {
-    every word: Text {
-      if is_spelling_of(word, printed) { answer.is_for(word, study, glosses) }
+// Says whether a :traced word's key is one that has a serial number.
+spec fn has_serial(key: Key, kind: Kind, study: Study, glosses: Glosses) -> Bool {
+  kind is not :traced
+    or if key.high == u64.max_value() {
+      key.low < glosses.numbered_words.all.size
+    } else {
+      study.lexicon.lookup_of(key).kind is :traced
+    }
+}
+
+// Says whether each serial number that has a gloss is that of the gloss's word.
+spec fn has_serials(glosses: Glosses, study: Study) -> Bool {
+  (count, numbered) = (study.lexicon.traced_count, glosses.numbered_words.all)
+  every serial: Size {
+    if glosses.word_of(serial) is some(found) {
+      serial < count + numbered.size and every word: Text {
+        if if serial < count {
+          study.lexicon.traced_keys[serial].spells(word.bytes)
+        } else {
+          numbered[serial - count] == word.bytes
+        } {
+          found == word
+        }
+      }
     }
   }
+}
+
+spec fn remembers(glosses: Glosses, unusual_words: Map<List<u8>, Unusual>, study: Study) -> Bool {
+  glosses.is_for(study.language, study.reader)
+    and has_serials(glosses, study)
+    and every printed, answer in unusual_words {
+      has_serial(answer.key, answer.lookup.kind, study, glosses) and every word: Text {
+        if is_spelling_of(word, printed) { answer.is_for(word, study, glosses) }
+      }
+    }
 }
 
 spec fn extends(now: Glosses, before: Glosses) -> Bool {

@@ -142,9 +142,11 @@ data Unusual { key: Key, lookup: Lookup, cue: CueId }
 fn Tracer.look_up_printed(edit self, start: Size, story: [u8], study: Study) -> Unusual {
   claim extends(@glosses, old @glosses)
   claim if (old self).is_for(study) {
-    @is_for(study) and every word: Text {
-      if reads_as(@scan, story, start, word) { result.is_for(word, study, @glosses) }
-    }
+    @is_for(study)
+      and has_serial(result.key, result.lookup.kind, study, @glosses)
+      and every word: Text {
+        if reads_as(@scan, story, start, word) { result.is_for(word, study, @glosses) }
+      }
   }
 
   spec was_right = @is_for(study)
@@ -159,7 +161,9 @@ fn Tracer.look_up_printed(edit self, start: Size, story: [u8], study: Study) -> 
   }
 
   // A new number leaves the earlier answers right.
-  prove if was_right { @is_for(study) }
+  prove if was_right {
+    @is_for(study) and has_serial(key, lookup.kind, study, @glosses)
+  }
 
   answer = Unusual { key, lookup, cue: study.language.cues.id_of(spelled) }
   prove every word: Text {

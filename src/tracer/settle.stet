@@ -91,10 +91,10 @@ simd fn Tracer.settle(edit self, use: Use, story: [u8], study: Study) -> Use {
   }
 
   traced = match use.kind {
+    :changed => return @settle_changed(use, story, study)
     :formless | :as_printed => use
-    :changed => @settle_changed(use, story, study)
     :traced => {
-      alone = @glosses.alone(use.key, study.language, study.reader)
+      alone = gloss_alone(edit @glosses, use.key, study)
       proof stays_right(earlier, @glosses, @scan, story, study)
       @settle_clipped(use, alone, story, study) else @settle_bare(use, alone, story, study)
     }
@@ -118,7 +118,7 @@ inline fn Tracer.settle_changed(edit self, use: Use, story: [u8], study: Study) 
   proved require use.kind is :changed, use.is_unsettled(@scan, study.purpose)
   claim result.start == use.start and extends(@glosses, old @glosses)
   claim if (old self).is_for(study) and use.is_looked_up(@scan, story, study, old @glosses) {
-    @is_for(study) and result.is_traced(@scan, story, study, @glosses)
+    @is_for(study) and result.is_right(@scan, story, study, @glosses)
   }
 
   spec earlier = @glosses
@@ -135,6 +135,8 @@ inline fn Tracer.settle_changed(edit self, use: Use, story: [u8], study: Study) 
   proof if was_right {
     stays_right(earlier, @glosses, @scan, story, study)
     settles_changed(@scan, story, study, @glosses, use, cue, settled)
+    prove settled.standing != :untraced
+    is_not_joined(@scan, story, study, @glosses, settled)
   }
 
   settled
@@ -232,7 +234,7 @@ fn Tracer.settle_joined(edit self, use: Use, story: [u8], study: Study) -> Use {
   bare_key = Key.numbered(@glosses.number(bare))
   prove is_clipped_form(word.bytes, bare.bytes)
   prove if was_right { @is_for(study) }
-  alone = @glosses.alone(bare_key, study.language, study.reader)
+  alone = gloss_alone(edit @glosses, bare_key, study)
   gloss = @glosses.after(cue, alone, study.language, study.reader)
   joined = use.with_gloss(gloss, cue, @glosses)
   settled = if joined.standing is :untraced { use } else { joined }
@@ -259,4 +261,23 @@ fn Tracer.settle_joined(edit self, use: Use, story: [u8], study: Study) -> Use {
 
 inline fn Use.with_gloss(self, gloss: GlossId, cue: CueId, glosses: Glosses) -> Use {
   Use { ..self, kind: :traced, standing: glosses.verdicts[gloss].standing, gloss, cue }
+}
+
+// Returns a :traced word's gloss with no word before.
+inline fn gloss_alone(edit glosses: Glosses, key: Key, study: Study) -> GlossId {
+  claim extends(glosses, old glosses)
+  claim if (old glosses).is_for(study.language, study.reader)
+      and has_serials(old glosses, study)
+      and has_serial(key, :traced, study, old glosses) {
+    glosses.is_for(study.language, study.reader)
+      and has_serials(glosses, study)
+      and glosses.is_alone_for(result, key, study.language)
+  }
+
+  prove if key.high == u64.max_value() and key.low < glosses.numbered_words.all.size {
+    word: Text = glosses.numbered_words.at(Int(key.low))
+    glosses.names(key, word)
+  }
+
+  glosses.alone(study.lexicon.serial_of(key), key, study.language, study.reader)
 }
