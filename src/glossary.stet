@@ -148,7 +148,7 @@ inline fn Writer.gather(edit self, found: [Use], blocks: [Block], language: Lang
   for edit section in @by_standing { section.clear() }
 
   // A long story repeats itself, so its table starts no larger than a usual one's.
-  @clear_slots(4 << min(found.size.bit_width(), 12))
+  @clear_slots(8 << min(found.size.bit_width(), 11))
   for position, use in found {
     // The uses so far are gathered, and the table can find each of their entries.
     invariant are_entries(@entries, found, position) and are_linked(@links, found, position)
