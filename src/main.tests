@@ -4,20 +4,37 @@ import unicode
 import server/scenarios { CommandResult, run_command, start_command, write_file }
 import ./model { Group, Rule, Suffix, in_plain_letters, ligatures }
 
-fn with_group(scene: fn()) {
+// What's in the group g, whose one reader is Ann. The stories are called a.txt, b.txt and so on.
+pub data Files {
+  dictionary: Text,
+  changes: Text,
+  endings: Text? = none,
+  known: Text,
+  stories: List<Text>,
+}
+
+pub fn with_group(files: Files, scene: fn()) {
   scenarios.run(main, autostart: false, () => {
-    write_file("g/dictionary.txt", "\u{feff}cath | cat\ntŷ | house\ny | the\n")
-    write_file("g/changes.txt", "soft | c>g t>d | y dy\n")
-    write_file("g/readers/ann.txt", "y cath\n")
-    write_file("g/stories/a.txt", "\u{feff}Dy dŷ.")
-    write_file("g/stories/b.txt", "Y gath")
-    write_file("g/stories/.DS_Store", [0xff])
+    write_file("g/dictionary.txt", files.dictionary)
+    write_file("g/changes.txt", files.changes)
+    if files.endings is some(rows) { write_file("g/endings.txt", rows) }
+    write_file("g/readers/ann.txt", files.known)
+    for at, story in files.stories { write_file("g/stories/{Char(u8(97 + at))}.txt", story) }
     scene()
   })
 }
 
-test "glossary covers every story" with scenarios {
-  with_group(() => {
+// Two of its files start with a byte-order mark.
+pub const two_stories = Files {
+  dictionary: "\u{feff}cath | cat\ntŷ | house\ny | the\n",
+  changes: "soft | c>g t>d | y dy\n",
+  known: "y cath\n",
+  stories: ["\u{feff}Dy dŷ.", "Y gath"],
+}
+
+test "glossary covers every story, and a hidden file isn't one" with scenarios {
+  with_group(two_stories, () => {
+    write_file("g/stories/.DS_Store", [0xff])
     expect run_command("glossary g ann") == CommandResult {
       stdout: """
         == a.txt: 0.0% known (0 of 2 words), 2 to learn
@@ -37,7 +54,7 @@ test "glossary covers every story" with scenarios {
 }
 
 test "glossary takes one story, and lists known words with --all" with scenarios {
-  with_group(() => {
+  with_group(two_stories, () => {
     expect run_command("glossary g ann b.txt --all") == CommandResult {
       stdout: """
         == b.txt: 100.0% known (2 of 2 words), 0 to learn
@@ -54,7 +71,7 @@ test "glossary takes one story, and lists known words with --all" with scenarios
 }
 
 test "a long story's heading writes both of its counts in the same way" with scenarios {
-  with_group(() => {
+  with_group(two_stories, () => {
     write_file("g/stories/b.txt", "Y gath. ".repeat(600))
     expect run_command("glossary g ann b.txt")
       == CommandResult { stdout: "== b.txt: 100.0% known (1200 of 1200 words), 0 to learn\n" }
@@ -62,8 +79,9 @@ test "a long story's heading writes both of its counts in the same way" with sce
 }
 
 test "order puts the best-known story first, and an empty one last" with scenarios {
-  with_group(() => {
+  with_group(two_stories, () => {
     write_file("g/stories/1.txt", "")
+    write_file("g/stories/.DS_Store", [0xff])
     expect run_command("order g ann") == CommandResult {
       stdout: """
         #   Known  Words  To learn  Story
@@ -76,23 +94,19 @@ test "order puts the best-known story first, and an empty one last" with scenari
   })
 }
 
-// Replaces the group's tables and Ann's list, and makes `story` a.txt.
-fn write_welsh(dictionary_rows: Str, known: Str, story: Str) {
-  write_file("g/dictionary.txt", dictionary_rows)
-  write_file("g/changes.txt", "soft | t>d c>g g> | i y 'r dau\nnasal | c>ngh t>nh | fy yng\n")
-  write_file("g/readers/ann.txt", known)
-  write_file("g/stories/a.txt", story)
-}
+const soft_and_nasal = "soft | t>d c>g g> | i y 'r dau\nnasal | c>ngh t>nh | fy yng\n"
 
-const few_names = "mae | is\ni | to\nyng | in\ndau | two\ntai | houses\nBangor | Bangor\n"
+const words_around_names = "mae | is\ni | to\nyng | in\ndau | two\ntai | houses\nBangor | Bangor\n"
 
 test "a listed name is a form, which is ranked with the dictionary's" with scenarios {
-  with_group(() => {
-    write_welsh(
-      few_names,
-      "mae i yng dau\nDai Cymru\n",
-      "Mae Dai yng Nghymru.\nI Gymru! Dau dai.\n",
-    )
+  files = Files {
+    dictionary: words_around_names,
+    changes: soft_and_nasal,
+    known: "mae i yng dau\nDai Cymru\n",
+    stories: ["Mae Dai yng Nghymru.\nI Gymru! Dau dai.\n"],
+  }
+
+  with_group(files, () => {
     expect run_command("glossary g ann a.txt") == CommandResult {
       stdout: """
         == a.txt: 87.5% known (7 of 8 words), 1 to learn
@@ -113,8 +127,14 @@ test "a listed name is a form, which is ranked with the dictionary's" with scena
 }
 
 test "a listed name has one line, as the list first has it" with scenarios {
-  with_group(() => {
-    write_welsh(few_names, "mae i yng Siân SIÂN Cymru bangor\n", "Mae siân i Gymru, Bangor.\n")
+  files = Files {
+    dictionary: words_around_names,
+    changes: soft_and_nasal,
+    known: "mae i yng Siân SIÂN Cymru bangor\n",
+    stories: ["Mae siân i Gymru, Bangor.\n"],
+  }
+
+  with_group(files, () => {
     expect run_command("glossary g ann a.txt --all") == CommandResult {
       stdout: """
         == a.txt: 100.0% known (5 of 5 words), 0 to learn
@@ -136,7 +156,7 @@ test "a listed name has one line, as the list first has it" with scenarios {
   })
 }
 
-const few_clipped = """
+const clipped_and_bare_words = """
   y | the
   ci | dog
   cath | cat
@@ -152,8 +172,14 @@ const few_clipped = """
   """
 
 test "a clipped word is new to a reader who only knows the bare one" with scenarios {
-  with_group(() => {
-    write_welsh(few_clipped, "y ci na\n", "y ci 'na\n")
+  files = Files {
+    dictionary: clipped_and_bare_words,
+    changes: soft_and_nasal,
+    known: "y ci na\n",
+    stories: ["y ci 'na\n"],
+  }
+
+  with_group(files, () => {
     expect run_command("glossary g ann a.txt") == CommandResult {
       stdout: """
         == a.txt: 66.6% known (2 of 3 words), 1 to learn
@@ -169,9 +195,14 @@ test "a clipped word is new to a reader who only knows the bare one" with scenar
 }
 
 test "a word after any apostrophe has its own entry, if it has a clipped form" with scenarios {
-  with_group(() => {
-    story = "Mae'r gath ’ma.\n‘Na,’ na, 'na. 'Ci!'\n"
-    write_welsh(few_clipped, "y ci cath na 'ma 'r mae\n", story)
+  files = Files {
+    dictionary: clipped_and_bare_words,
+    changes: soft_and_nasal,
+    known: "y ci cath na 'ma 'r mae\n",
+    stories: ["Mae'r gath ’ma.\n‘Na,’ na, 'na. 'Ci!'\n"],
+  }
+
+  with_group(files, () => {
     expect run_command("glossary g ann a.txt --all") == CommandResult {
       stdout: """
         == a.txt: 75.0% known (6 of 8 words), 1 to learn
@@ -201,8 +232,14 @@ test "a word after any apostrophe has its own entry, if it has a clipped form" w
 }
 
 test "all of the bare word's forms follow the clipped one" with scenarios {
-  with_group(() => {
-    write_welsh(few_clipped, "mae di 'di\n", "'Di mae di\n")
+  files = Files {
+    dictionary: clipped_and_bare_words,
+    changes: soft_and_nasal,
+    known: "mae di 'di\n",
+    stories: ["'Di mae di\n"],
+  }
+
+  with_group(files, () => {
     expect run_command("glossary g ann a.txt") == CommandResult {
       stdout: """
         == a.txt: 100.0% known (3 of 3 words), 0 to learn
@@ -222,10 +259,14 @@ test "all of the bare word's forms follow the clipped one" with scenarios {
 }
 
 test "the order counts clipped words and listed names" with scenarios {
-  with_group(() => {
-    write_welsh(few_clipped, "y ci na i Cymru\n", "y ci 'na\n")
-    write_file("g/stories/b.txt", "i Gymru\n")
-    write_file("g/stories/c.txt", "na, y ci\n")
+  files = Files {
+    dictionary: clipped_and_bare_words,
+    changes: soft_and_nasal,
+    known: "y ci na i Cymru\n",
+    stories: ["y ci 'na\n", "i Gymru\n", "na, y ci\n"],
+  }
+
+  with_group(files, () => {
     expect run_command("order g ann") == CommandResult {
       stdout: """
         #   Known  Words  To learn  Story
@@ -238,21 +279,13 @@ test "the order counts clipped words and listed names" with scenarios {
   })
 }
 
-// The same, with a table of endings and a change for each of fy, a and y.
-fn write_endings(dictionary_rows: Str, ending_rows: Str, known: Str, story: Str) {
-  write_welsh(dictionary_rows, known, story)
-  write_file("g/endings.txt", ending_rows)
-  write_file(
-    "g/changes.txt",
-    """
-      soft     | p>b t>d c>g g> | am i dau dwy y
-      nasal    | c>ngh t>nh     | fy
-      aspirate | c>ch t>th      | a
-      """,
-  )
-}
+const three_kinds_of_change = """
+  soft     | p>b t>d c>g g> | am i dau dwy y
+  nasal    | c>ngh t>nh     | fy
+  aspirate | c>ch t>th      | a
+  """
 
-const few_stems = """
+const words_that_take_endings = """
   a | and
   am | about
   y | the
@@ -267,7 +300,7 @@ const few_stems = """
 
   """
 
-const few_endings = """
+const plural_and_past = """
   # NAME | FROM>TO ...
   plural | >od >au en> ci>cŵn
   past   | >odd ed>odd u>odd
@@ -275,13 +308,15 @@ const few_endings = """
   """
 
 test "a word whose form is known and whose ending isn't is under New endings" with scenarios {
-  with_group(() => {
-    write_endings(
-      few_stems,
-      few_endings,
-      "a am y fy cath cerdded +Plural\n",
-      "Cerddodd y cathod a fy nghŵn.\nTalodd y gath am gathod a choed.\n",
-    )
+  files = Files {
+    dictionary: words_that_take_endings,
+    changes: three_kinds_of_change,
+    endings: plural_and_past,
+    known: "a am y fy cath cerdded +Plural\n",
+    stories: ["Cerddodd y cathod a fy nghŵn.\nTalodd y gath am gathod a choed.\n"],
+  }
+
+  with_group(files, () => {
     expect run_command("glossary g ann a.txt") == CommandResult {
       stdout: """
         == a.txt: 69.2% known (9 of 13 words), 4 to learn
@@ -318,13 +353,15 @@ test "ways are ranked by the word before, the ending, the change and the letters
 
     """
 
-  with_group(() => {
-    write_endings(
-      few_stems + more,
-      few_endings + "Plural | >ed >i >au\n",
-      "am i dau paned canu tai tad +past\n",
-      "Canodd baned, dai, am dadau, dadau.\n",
-    )
+  files = Files {
+    dictionary: words_that_take_endings + more,
+    changes: three_kinds_of_change,
+    endings: plural_and_past + "Plural | >ed >i >au\n",
+    known: "am i dau paned canu tai tad +past\n",
+    stories: ["Canodd baned, dai, am dadau, dadau.\n"],
+  }
+
+  with_group(files, () => {
     expect run_command("glossary g ann a.txt --all") == CommandResult {
       stdout: """
         == a.txt: 66.6% known (4 of 6 words), 2 to learn
@@ -361,13 +398,15 @@ test "ways are ranked by the word before, the ending, the change and the letters
 }
 
 test "ways that tie are all starred, in the order of the endings" with scenarios {
-  with_group(() => {
-    write_endings(
-      "rhedeg | to run\nrhed | runs\ntân | fire\ntan | until\ntanu | to spread\nto | roof\n",
-      "past | eg>on >on\nplural | >on >au ân>anau\nverb | nu>nau\n",
-      "rhedeg tân tan +plural\n",
-      "Rhedon, TANAU, toau.\n",
-    )
+  files = Files {
+    dictionary: "rhedeg | to run\nrhed | runs\ntân | fire\ntan | until\ntanu | to spread\nto | roof\n",
+    changes: three_kinds_of_change,
+    endings: "past | eg>on >on\nplural | >on >au ân>anau\nverb | nu>nau\n",
+    known: "rhedeg tân tan +plural\n",
+    stories: ["Rhedon, TANAU, toau.\n"],
+  }
+
+  with_group(files, () => {
     expect run_command("glossary g ann a.txt --all") == CommandResult {
       stdout: """
         == a.txt: 0.0% known (0 of 3 words), 4 to learn
@@ -392,17 +431,21 @@ test "ways that tie are all starred, in the order of the endings" with scenarios
 }
 
 test "the order counts each new form and each new name of endings" with scenarios {
-  with_group(() => {
-    write_endings(
-      few_stems,
-      few_endings,
-      "a y cath cerdded canu +plural\n",
+  files = Files {
+    dictionary: words_that_take_endings,
+    changes: three_kinds_of_change,
+    endings: plural_and_past,
+    known: "a y cath cerdded canu +plural\n",
+    stories: [
       "Cerddodd y cathod a chanodd y gath.\n",
-    )
-    write_file("g/stories/b.txt", "Talodd y gath.\n")
-    write_file("g/stories/c.txt", "Y cathod a y cŵn a y ci.\n")
-    write_file("g/stories/d.txt", "Cathod a chath.\n")
-    write_file("g/stories/e.txt", "Cerddodd y gath.\n")
+      "Talodd y gath.\n",
+      "Y cathod a y cŵn a y ci.\n",
+      "Cathod a chath.\n",
+      "Cerddodd y gath.\n",
+    ],
+  }
+
+  with_group(files, () => {
     expect run_command("order g ann") == CommandResult {
       stdout: """
         #   Known  Words  To learn  Story
@@ -418,13 +461,15 @@ test "the order counts each new form and each new name of endings" with scenario
 }
 
 test "a listed word takes endings, and a clipped form doesn't" with scenarios {
-  with_group(() => {
-    write_endings(
-      "fy | my\ncath | cat\n'stafell | room\n'na | there\nn | the letter n\n",
-      "plural | o>y >od >oedd\nverb | >a\n",
-      "fy Cymro cathod 'na +plural\n",
-      "Fy Nghymry, cathod, 'stafelloedd, 'na.\n",
-    )
+  files = Files {
+    dictionary: "fy | my\ncath | cat\n'stafell | room\n'na | there\nn | the letter n\n",
+    changes: three_kinds_of_change,
+    endings: "plural | o>y >od >oedd\nverb | >a\n",
+    known: "fy Cymro cathod 'na +plural\n",
+    stories: ["Fy Nghymry, cathod, 'stafelloedd, 'na.\n"],
+  }
+
+  with_group(files, () => {
     expect run_command("glossary g ann a.txt --all") == CommandResult {
       stdout: """
         == a.txt: 80.0% known (4 of 5 words), 1 to learn
@@ -451,7 +496,7 @@ test "a listed word takes endings, and a clipped form doesn't" with scenarios {
   })
 }
 
-const few_to_print = """
+const words_to_print = """
   y | the
   mae | is
   yn | in
@@ -469,21 +514,19 @@ const few_to_print = """
 
   """
 
-// Runs `scene` on a group with those words, in which `story` is a.txt and the only one.
-fn with_story_to_print(story: Str, scene: fn()) {
-  scenarios.run(main, autostart: false, () => {
-    write_file("g/dictionary.txt", few_to_print)
-    write_file("g/changes.txt", "soft | c>g t>d m>f | y\nnasal | c>ngh | yng\n")
-    write_file("g/endings.txt", "plural | >od ci>cŵn\npast | u>odd\n")
-    write_file("g/readers/r.txt", "y mae cysgu Cymru +plural\n")
-    write_file("g/stories/a.txt", story)
-    scene()
-  })
+const group_to_print = Files {
+  dictionary: words_to_print,
+  changes: "soft | c>g t>d m>f | y\nnasal | c>ngh | yng\n",
+  endings: "plural | >od ci>cŵn\npast | u>odd\n",
+  known: "y mae cysgu Cymru +plural\n",
+  stories: [],
 }
 
 test "--short puts each of the full glossary's entries on one line" with scenarios {
-  with_story_to_print("Cysgodd y gath wrth y tân, meddai.\n", () => {
-    expect run_command("glossary g r --short") == CommandResult {
+  files = Files { ..group_to_print, stories: ["Cysgodd y gath wrth y tân, meddai.\n"] }
+
+  with_group(files, () => {
+    expect run_command("glossary g ann --short") == CommandResult {
       stdout: """
         == a.txt: 28.5% known (2 of 7 words), 5 to learn
 
@@ -501,7 +544,7 @@ test "--short puts each of the full glossary's entries on one line" with scenari
         """,
     }
 
-    expect run_command("glossary g r") == CommandResult {
+    expect run_command("glossary g ann") == CommandResult {
       stdout: """
         == a.txt: 28.5% known (2 of 7 words), 5 to learn
 
@@ -526,8 +569,13 @@ test "--short puts each of the full glossary's entries on one line" with scenari
 }
 
 test "a short entry joins its form's meanings, and has any ending and change" with scenarios {
-  with_story_to_print("Mae y gath yn cysgu.\nGath, gath! Cathod, gŵn.\nMawrth.\n", () => {
-    expect run_command("glossary g r --short") == CommandResult {
+  files = Files {
+    ..group_to_print,
+    stories: ["Mae y gath yn cysgu.\nGath, gath! Cathod, gŵn.\nMawrth.\n"],
+  }
+
+  with_group(files, () => {
+    expect run_command("glossary g ann --short") == CommandResult {
       stdout: """
         == a.txt: 30.0% known (3 of 10 words), 4 to learn
 
@@ -545,8 +593,10 @@ test "a short entry joins its form's meanings, and has any ending and change" wi
 }
 
 test "--short works with --all, clipped words and listed names" with scenarios {
-  with_story_to_print("Mae y ci 'ma yn byw yng Nghymru.\n", () => {
-    expect run_command("glossary g r --short --all") == CommandResult {
+  files = Files { ..group_to_print, stories: ["Mae y ci 'ma yn byw yng Nghymru.\n"] }
+
+  with_group(files, () => {
+    expect run_command("glossary g ann --short --all") == CommandResult {
       stdout: """
         == a.txt: 37.5% known (3 of 8 words), 5 to learn
 
@@ -568,10 +618,10 @@ test "--short works with --all, clipped words and listed names" with scenarios {
 }
 
 test "--short covers every story, or just those named" with scenarios {
-  with_story_to_print("Mae y gath.\n", () => {
-    write_file("g/stories/b.txt", "Mae.\n")
-    write_file("g/stories/c.txt", "123\n")
-    expect run_command("glossary g r --short") == CommandResult {
+  files = Files { ..group_to_print, stories: ["Mae y gath.\n", "Mae.\n", "123\n"] }
+
+  with_group(files, () => {
+    expect run_command("glossary g ann --short") == CommandResult {
       stdout: """
         == a.txt: 66.6% known (2 of 3 words), 1 to learn
 
@@ -586,7 +636,7 @@ test "--short covers every story, or just those named" with scenarios {
     }
 
     write_file("g/stories/b.txt", "Mae y ci.\n")
-    expect run_command("glossary g r b.txt --short") == CommandResult {
+    expect run_command("glossary g ann b.txt --short") == CommandResult {
       stdout: """
         == b.txt: 66.6% known (2 of 3 words), 1 to learn
 
@@ -599,8 +649,14 @@ test "--short covers every story, or just those named" with scenarios {
 }
 
 test "a short entry keeps a way that ties for likeliest, which may be the new one" with scenarios {
-  with_group(() => {
-    write_welsh(few_clipped, "'na\n", "‘Na!’\n")
+  files = Files {
+    dictionary: clipped_and_bare_words,
+    changes: soft_and_nasal,
+    known: "'na\n",
+    stories: ["‘Na!’\n"],
+  }
+
+  with_group(files, () => {
     expect run_command("glossary g ann a.txt --short") == CommandResult {
       stdout: """
         == a.txt: 0.0% known (0 of 1 word), 1 to learn
@@ -614,8 +670,10 @@ test "a short entry keeps a way that ties for likeliest, which may be the new on
 }
 
 test "order refuses --short" with scenarios {
-  with_story_to_print("Mae y gath.\n", () => {
-    result = run_command("order g r --short")
+  files = Files { ..group_to_print, stories: ["Mae y gath.\n"] }
+
+  with_group(files, () => {
+    result = run_command("order g ann --short")
     expect result.exit_code == 2 and result.stdout == ""
     expect result.stderr.contains("unknown option") and result.stderr.contains("--short")
   })
@@ -623,32 +681,28 @@ test "order refuses --short" with scenarios {
 
 test "the help describes --short, with an example" with scenarios {
   command = each("--help", "glossary --help")
-  with_group(() => {
+  with_group(two_stories, () => {
     help = run_command(command).stdout
     expect help.contains("--short") and help.contains("gath (after y) = cath: cat  [soft c>g]")
   })
 }
 
-// Runs `scene` on a group with the commonest changes, in which `story` is a.txt and the only one.
-fn with_usual_changes(dictionary_rows: Str, known: Str, story: Str, scene: fn()) {
-  scenarios.run(main, autostart: false, () => {
-    write_file("g/dictionary.txt", dictionary_rows)
-    write_file(
-      "g/changes.txt",
-      "soft | c>g t>d b>f m>f g> | y dy i\naspirate | c>ch t>th | a ei\nprefix | >h | ei\n",
-    )
-    write_file("g/readers/r.txt", known)
-    write_file("g/stories/a.txt", story)
-    scene()
-  })
-}
+const soft_aspirate_and_h =
+  "soft | c>g t>d b>f m>f g> | y dy i\naspirate | c>ch t>th | a ei\nprefix | >h | ei\n"
 
-const few_short = "mae | is\nyn | in\ni | to\nci | dog\na | and\ncath | cat\ny | the\n"
+const common_words = "mae | is\nyn | in\ni | to\nci | dog\na | and\ncath | cat\ny | the\n"
 
 test "a known word is listed if nothing calls for its change, and still counts as known"
     with scenarios {
-  with_usual_changes(few_short, "mae yn i ci a cath y\n", "Mae hyn i chi.\nCath a chi.\n", () => {
-    expect run_command("glossary g r") == CommandResult {
+  files = Files {
+    dictionary: common_words,
+    changes: soft_aspirate_and_h,
+    known: "mae yn i ci a cath y\n",
+    stories: ["Mae hyn i chi.\nCath a chi.\n"],
+  }
+
+  with_group(files, () => {
+    expect run_command("glossary g ann") == CommandResult {
       stdout: """
         == a.txt: 100.0% known (7 of 7 words), 0 to learn
 
@@ -665,10 +719,16 @@ test "a known word is listed if nothing calls for its change, and still counts a
 
 test "a listed ending doesn't bring a word back, and a change that isn't called for does"
     with scenarios {
-  story = "Cathod, y gathod, gathod. I Gymru. Gymru!\n"
-  with_usual_changes(few_short, "mae yn i ci a cath y Cymru +plural\n", story, () => {
-    write_file("g/endings.txt", "plural | >od\n")
-    expect run_command("glossary g r --all --short") == CommandResult {
+  files = Files {
+    dictionary: common_words,
+    changes: soft_aspirate_and_h,
+    endings: "plural | >od\n",
+    known: "mae yn i ci a cath y Cymru +plural\n",
+    stories: ["Cathod, y gathod, gathod. I Gymru. Gymru!\n"],
+  }
+
+  with_group(files, () => {
+    expect run_command("glossary g ann --all --short") == CommandResult {
       stdout: """
         == a.txt: 100.0% known (7 of 7 words), 0 to learn
 
@@ -688,12 +748,19 @@ test "a listed ending doesn't bring a word back, and a change that isn't called 
   })
 }
 
-const few_joined = "afal | apple\ngardd | garden\nyn | in\ni | to\na | and\nna | no\n'na | that\n"
+const words_to_join =
+  "afal | apple\ngardd | garden\nyn | in\ni | to\na | and\nna | no\n'na | that\n"
 
 test "a word that's joined to f or d has the bare word's ways, and its own entry" with scenarios {
-  with_usual_changes(few_joined, "yn a\n", "F’afal yn d'ardd, afal.\n", () => {
-    write_file("g/changes.txt", "soft | c>g g> | dy d\n")
-    expect run_command("glossary g r") == CommandResult {
+  files = Files {
+    dictionary: words_to_join,
+    changes: "soft | c>g g> | dy d\n",
+    known: "yn a\n",
+    stories: ["F’afal yn d'ardd, afal.\n"],
+  }
+
+  with_group(files, () => {
+    expect run_command("glossary g ann") == CommandResult {
       stdout: """
         == a.txt: 16.6% known (1 of 6 words), 4 to learn
 
@@ -716,10 +783,16 @@ test "a word that's joined to f or d has the bare word's ways, and its own entry
 
 test "a word keeps its apostrophe if it has ways, gains none, or is joined to another word"
     with scenarios {
-  story = "d'afalau d'ardd a'i f'na f'enw yn'afal\n"
-  with_usual_changes(few_joined, "afal gardd yn i a na +plural\n", story, () => {
-    write_file("g/endings.txt", "plural | >au\n")
-    expect run_command("glossary g r --all") == CommandResult {
+  files = Files {
+    dictionary: words_to_join,
+    changes: soft_aspirate_and_h,
+    endings: "plural | >au\n",
+    known: "afal gardd yn i a na +plural\n",
+    stories: ["d'afalau d'ardd a'i f'na f'enw yn'afal\n"],
+  }
+
+  with_group(files, () => {
+    expect run_command("glossary g ann --all") == CommandResult {
       stdout: """
         == a.txt: 33.3% known (4 of 12 words), 6 to learn
 
@@ -752,9 +825,15 @@ test "a word keeps its apostrophe if it has ways, gains none, or is joined to an
 }
 
 test "a ligature is its plain letters, and takes one column" with scenarios {
-  dictionary_rows = "hoffi | to like\nceﬀyl | horse\nmi | me\ni | to\n"
-  with_usual_changes(dictionary_rows, "i hoﬃ\n", "Hoﬃ ceffyl, hoffi Ceﬀyl i ﬁ. ﬂ\n", () => {
-    expect run_command("glossary g r --all") == CommandResult {
+  files = Files {
+    dictionary: "hoffi | to like\nceﬀyl | horse\nmi | me\ni | to\n",
+    changes: soft_aspirate_and_h,
+    known: "i hoﬃ\n",
+    stories: ["Hoﬃ ceffyl, hoffi Ceﬀyl i ﬁ. ﬂ\n"],
+  }
+
+  with_group(files, () => {
+    expect run_command("glossary g ann --all") == CommandResult {
       stdout: """
         == a.txt: 42.8% known (3 of 7 words), 3 to learn
 
@@ -779,28 +858,27 @@ test "a ligature is its plain letters, and takes one column" with scenarios {
 }
 
 test "the order counts ligatures, joined words and changes that aren't called for" with scenarios {
-  dictionary_rows = few_short + "afal | apple\nhoffi | to like\n"
-  with_usual_changes(
-    dictionary_rows,
-    "mae yn i ci a cath y afal hoffi\n",
-    "Mae hyn i chi.\n",
-    () => {
-      write_file("g/stories/b.txt", "Hoﬃ f'afal.\n")
-      write_file("g/stories/c.txt", "Hoﬃ caws.\n")
-      expect run_command("order g r") == CommandResult {
-        stdout: """
-          #   Known  Words  To learn  Story
-          1  100.0%      4         0  a.txt
-          2   66.6%      3         1  b.txt
-          3   50.0%      2         1  c.txt
+  files = Files {
+    dictionary: common_words + "afal | apple\nhoffi | to like\n",
+    changes: soft_aspirate_and_h,
+    known: "mae yn i ci a cath y afal hoffi\n",
+    stories: ["Mae hyn i chi.\n", "Hoﬃ f'afal.\n", "Hoﬃ caws.\n"],
+  }
 
-          """,
-      }
-    },
-  )
+  with_group(files, () => {
+    expect run_command("order g ann") == CommandResult {
+      stdout: """
+        #   Known  Words  To learn  Story
+        1  100.0%      4         0  a.txt
+        2   66.6%      3         1  b.txt
+        3   50.0%      2         1  c.txt
+
+        """,
+    }
+  })
 }
 
-const three_changes =
+const soft_nasal_and_aspirate =
   "soft | c>g t>d b>f m>f g> ll>l | y dy d\nnasal | c>ngh d>n | fy\naspirate | c>ch | a\n"
 
 const cat_and_dog = "y | the\nfy | my\ndy | your\na | and\ncath | cat\nci | dog\n"
@@ -808,10 +886,15 @@ const cat_and_dog = "y | the\nfy | my\ndy | your\na | and\ncath | cat\nci | dog\
 test "an accent tells words apart, and a soft hyphen or a byte-order mark takes no column"
     with scenarios {
   more = "tân | fire\ntan | until\nysgol | school\nmam-gu | grandmother\n"
-  story = "\u{feff}Y tân, tan, TÂN.\r\nYs\u{ad}gol a mam-gu.\r\n"
-  with_usual_changes(cat_and_dog + more, "y a\n", story, () => {
-    write_file("g/changes.txt", three_changes)
-    expect run_command("glossary g r") == CommandResult {
+  files = Files {
+    dictionary: cat_and_dog + more,
+    changes: soft_nasal_and_aspirate,
+    known: "y a\n",
+    stories: ["\u{feff}Y tân, tan, TÂN.\r\nYs\u{ad}gol a mam-gu.\r\n"],
+  }
+
+  with_group(files, () => {
+    expect run_command("glossary g ann") == CommandResult {
       stdout: """
         == a.txt: 28.5% known (2 of 7 words), 4 to learn
 
@@ -831,10 +914,15 @@ test "an accent tells words apart, and a soft hyphen or a byte-order mark takes 
 }
 
 test "the word before reaches across spaces and one line's end, and no further" with scenarios {
-  story = "Fy\nnant, fy\n\nnant, fy, nant, fy 2 nant, FY  nant.\n"
-  with_usual_changes(cat_and_dog + "dant | tooth\nnant | stream\n", "fy y nant\n", story, () => {
-    write_file("g/changes.txt", three_changes)
-    expect run_command("glossary g r") == CommandResult {
+  files = Files {
+    dictionary: cat_and_dog + "dant | tooth\nnant | stream\n",
+    changes: soft_nasal_and_aspirate,
+    known: "fy y nant\n",
+    stories: ["Fy\nnant, fy\n\nnant, fy, nant, fy 2 nant, FY  nant.\n"],
+  }
+
+  with_group(files, () => {
+    expect run_command("glossary g ann") == CommandResult {
       stdout: """
         == a.txt: 80.0% known (8 of 10 words), 1 to learn
 
@@ -855,9 +943,15 @@ test "the word before reaches across spaces and one line's end, and no further" 
 
 test "changes that tie go in the table's order" with scenarios {
   more = "ban | peak\nman | place\nfan | van\nllaw | hand\nglaw | rain\n"
-  with_usual_changes(cat_and_dog + more, "dy ban glaw\n", "Dy fan, fan, dy law.\n", () => {
-    write_file("g/changes.txt", three_changes)
-    expect run_command("glossary g r --short") == CommandResult {
+  files = Files {
+    dictionary: cat_and_dog + more,
+    changes: soft_nasal_and_aspirate,
+    known: "dy ban glaw\n",
+    stories: ["Dy fan, fan, dy law.\n"],
+  }
+
+  with_group(files, () => {
+    expect run_command("glossary g ann --short") == CommandResult {
       stdout: """
         == a.txt: 40.0% known (2 of 5 words), 3 to learn
 
@@ -879,9 +973,15 @@ test "a long word is traced like any other" with scenarios {
 
     """
 
-  with_usual_changes(cat_and_dog + more, "y a fy d\n", story, () => {
-    write_file("g/changes.txt", three_changes)
-    expect run_command("glossary g r") == CommandResult {
+  files = Files {
+    dictionary: cat_and_dog + more,
+    changes: soft_nasal_and_aspirate,
+    known: "y a fy d\n",
+    stories: [story],
+  }
+
+  with_group(files, () => {
+    expect run_command("glossary g ann") == CommandResult {
       stdout: """
         == a.txt: 33.3% known (3 of 9 words), 3 to learn
 
@@ -904,14 +1004,16 @@ test "a long word is traced like any other" with scenarios {
 }
 
 test "equal shares go by fewest to learn, and then by name" with scenarios {
-  with_usual_changes(cat_and_dog, "y a\n", "123\n", () => {
-    write_file("g/changes.txt", three_changes)
-    write_file("g/stories/b.txt", "Y gath a ci.\n")
-    write_file("g/stories/c.txt", "Y gath a chath.\n")
-    write_file("g/stories/d.txt", "Y ci.\n")
-    write_file("g/stories/e.txt", "Mot.\n")
+  files = Files {
+    dictionary: cat_and_dog,
+    changes: soft_nasal_and_aspirate,
+    known: "y a\n",
+    stories: ["123\n", "Y gath a ci.\n", "Y gath a chath.\n", "Y ci.\n", "Mot.\n"],
+  }
+
+  with_group(files, () => {
     write_file("g/stories/.notes", "y y y\n")
-    expect run_command("order g r") == CommandResult {
+    expect run_command("order g ann") == CommandResult {
       stdout: """
         #  Known  Words  To learn  Story
         1  50.0%      4         1  c.txt
@@ -926,17 +1028,29 @@ test "equal shares go by fewest to learn, and then by name" with scenarios {
 }
 
 test "a phrase in the dictionary is a mistake" with scenarios {
-  with_usual_changes("y | the\nar ôl | after\n", "y\n", "Y.\n", () => {
-    write_file("g/changes.txt", three_changes)
-    expect run_command("order g r") == refusal(1, "dictionary.txt:2: \"ar ôl\" isn't one word")
+  files = Files {
+    dictionary: "y | the\nar ôl | after\n",
+    changes: soft_nasal_and_aspirate,
+    known: "y\n",
+    stories: ["Y.\n"],
+  }
+
+  with_group(files, () => {
+    expect run_command("order g ann") == refusal(1, "dictionary.txt:2: \"ar ôl\" isn't one word")
   })
 }
 
 test "a named story that's missing stops the run after those before it" with scenarios {
-  with_usual_changes(cat_and_dog, "y\n", "Y gath.\n", () => {
-    write_file("g/changes.txt", three_changes)
+  files = Files {
+    dictionary: cat_and_dog,
+    changes: soft_nasal_and_aspirate,
+    known: "y\n",
+    stories: ["Y gath.\n"],
+  }
+
+  with_group(files, () => {
     write_file("g/stories/c.txt", "Y ci.\n")
-    expect run_command("glossary g r a.txt b.txt c.txt") == CommandResult {
+    expect run_command("glossary g ann a.txt b.txt c.txt") == CommandResult {
       ..refusal(2, "g/stories/b.txt: no such file or folder"),
       stdout: """
         == a.txt: 50.0% known (1 of 2 words), 1 to learn
@@ -955,7 +1069,7 @@ fn refusal(exit_code: u8, message: Str) -> CommandResult {
 }
 
 test "a mistake in a file is reported with its line" with scenarios {
-  with_group(() => {
+  with_group(two_stories, () => {
     write_file("g/readers/ann.txt", "y\ncath,")
     expect run_command("glossary g ann")
       == refusal(1, "readers/ann.txt:2: \"cath,\" isn't one word")
@@ -969,7 +1083,7 @@ test "a mistake in a file is reported with its line" with scenarios {
 }
 
 test "a reader can only list the endings that the group has" with scenarios {
-  with_group(() => {
+  with_group(two_stories, () => {
     write_file("g/readers/ann.txt", "cath\n+plurals\n")
     refused = refusal(1, "readers/ann.txt:2: \"+plurals\" isn't a name in endings.txt")
     expect run_command("glossary g ann") == refused
@@ -986,14 +1100,14 @@ test "a file whose lines end with CR alone is refused, and not read as one line"
     ("readers/ann.txt", "# Ann's words\ry cath\r"),
   )
 
-  with_group(() => {
+  with_group(two_stories, () => {
     write_file("g/{file}", text)
     expect run_command("order g ann") == refusal(1, "{file}:1: lines should end with LF or CR LF")
   })
 }
 
 test "a file that can't be read is named" with scenarios {
-  with_group(() => {
+  with_group(two_stories, () => {
     expect run_command("glossary g bob") == refusal(2, "g/readers/bob.txt: no such file or folder")
     expect run_command("glossary g ann c") == refusal(2, "g/stories/c: no such file or folder")
     write_file("g/stories/a.txt", ['t', 0xe2, 'n'])
@@ -1002,14 +1116,14 @@ test "a file that can't be read is named" with scenarios {
 }
 
 test "a table of endings that can't be read isn't taken for a missing one" with scenarios {
-  with_group(() => {
+  with_group(two_stories, () => {
     write_file("g/endings.txt", [0xff])
     expect run_command("order g ann") == refusal(2, "g/endings.txt: it isn't UTF-8 text")
   })
 }
 
 test "naming a story or a reader with its folder says what to do" with scenarios {
-  with_group(() => {
+  with_group(two_stories, () => {
     expect run_command("glossary g ann g/stories/a.txt")
       == refusal(2, "g/stories/a.txt: name the story without its folder")
     expect run_command("order g readers/ann")
@@ -1019,7 +1133,7 @@ test "naming a story or a reader with its folder says what to do" with scenarios
 
 test "a story can't be called nothing, . or .." with scenarios {
   name = each("", ".", "..")
-  with_group(() => {
+  with_group(two_stories, () => {
     expect run_command("glossary g ann '{name}'")
       == refusal(2, "\"{name}\" can't be a story's name")
   })
@@ -1037,7 +1151,7 @@ table NamePiece | text: Str {
 test "any name that's refused is in the message" (pieces: List<NamePiece>) with scenarios {
   name = pieces.first_items(6).map(piece => piece.text).join("")
   command = each("order g '{name}'", "glossary g '{name}'", "glossary g ann '{name}'")
-  with_group(() => {
+  with_group(two_stories, () => {
     result = run_command(command)
     expect result.exit_code == 2 and result.stdout == ""
     expect ["{name}: ", "/{name}.txt: ", "\"{name}\""].any(shown => result.stderr.contains(shown))
@@ -1047,14 +1161,14 @@ test "any name that's refused is in the message" (pieces: List<NamePiece>) with 
 }
 
 test "a mistake in a table is reported ahead of a missing folder" with scenarios {
-  with_group(() => {
+  with_group(two_stories, () => {
     write_file("h/dictionary.txt", "cath")
     expect run_command("order h ann") == refusal(1, "dictionary.txt:1: expected FORM | MEANING")
   })
 }
 
 test "of many stories, the first that can't be read is named" with scenarios {
-  with_group(() => {
+  with_group(two_stories, () => {
     for number in 10..90 { write_file("g/stories/{number}", "y") }
     for number in [41, 42, 80] { write_file("g/stories/{number}", [0xff]) }
     stopped = refusal(2, "g/stories/41: it isn't UTF-8 text")
@@ -1066,7 +1180,7 @@ test "of many stories, the first that can't be read is named" with scenarios {
 }
 
 test "a reader of the output who goes away ends the tool with 141" with scenarios {
-  with_group(() => {
+  with_group(two_stories, () => {
     process = start_command("glossary g ann")
     process.close_output()
     expect process.wait_for_exit(1m) == 141
@@ -1372,7 +1486,7 @@ test "a row of the table can have hundreds of cues" with scenarios {
 }
 
 test "a story's name and a change's can't send codes to the terminal" with scenarios {
-  with_group(() => {
+  with_group(two_stories, () => {
     write_file("g/changes.txt", "so\u{1b}ft | c>g t>d | y dy\n")
     write_file("g/stories/c\u{1b}.txt", "dŷ")
     glossaries = run_command("glossary g ann").stdout
