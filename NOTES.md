@@ -25,12 +25,13 @@
 - A soft hyphen after a letter doesn't matter, and nor do case, the shape of an apostrophe and the
   way that an accent is stored. The accent itself does: tan isn't tân. A glossary heads each entry
   with the word in lower case.
-- A ligature in the name of a change or an ending is printed as plain letters. One in a meaning is
-  printed as it is. In an ending, it counts as the letters that it stands for.
+- In every file, the ligatures U+FB00 to U+FB04, which text from a PDF can have, are read as ff, fi,
+  fl, ffi and ffl, and count as those letters in an ending. A form or a meaning is printed as its
+  file has it. An entry's heading and the name of a change or an ending have the plain letters.
 - A letter of any script is part of a word. A digit isn't. A soft hyphen after a hyphen ends the
   word.
-- A column is one character. A combining accent, a soft hyphen or a leading byte-order mark takes
-  none.
+- A column is one character, even a ligature. A combining accent, a soft hyphen or a leading
+  byte-order mark takes none.
 - In the dictionary, a table or a reader's list, a line ending other than LF or CR LF, such as CR
   alone, is reported as a mistake. In a story, CR alone is a space.
 - The word before only counts across spaces and at most one line's end. It's matched as it's
@@ -39,8 +40,8 @@
   letter unless the table does.
 - An ending replaces a form's last letters in the same way. It takes off the letters before its `>`,
   even those that it puts back. An accented letter is one letter, and ch or ll is two.
-- An ending's name is one word, and is printed in lower case. A repeat of an ending under one name
-  counts once, where it first comes. Under another name it's another way.
+- An ending's name is printed in lower case. A repeat of an ending under one name counts once, where
+  it first comes. Under another name it's another way.
 - A bad name, a row with no ending, anything but letters on a side, or equal sides is a mistake. So
   is a `+name` on a reader's list that endings.txt lacks.
 - A word that may be clipped, such as 'na, is one word, placed at its first letter. No word before
@@ -48,18 +49,10 @@
 - In f'afal, the f is matched in either case, and ff'afal or a'f'afal isn't joined to just f. As the
   word before another, 'afal keeps its apostrophe.
 - A word on the reader's list that the dictionary lacks is written as the list first has it.
-- A word counts as known if the reader knows all of its starred ways. If rule 5 keeps it in the
-  glossary, it's under "Probably known".
-- A word is in "New words" if a starred form is new, and in "New endings" if the reader lacks only a
-  starred ending.
-- A word gets a separate entry for each word before it that calls for one of its changes. Within a
-  section, entries are in order of first use.
 - In the short glossary, a word's ways are in the full glossary's order. A form is written as the
   dictionary first has it, with its meanings in the dictionary's order. A meaning that a form has
   twice, as under Mawrth and mawrth, is written once.
-- The known share counts repeats, and is rounded down. "To learn" takes a word's first starred way
-  that the reader doesn't know, and counts its form if that's new and its ending's name if that's
-  new. It also counts each word that has no forms. Each is counted once in a story.
+- The known share counts a word each time that it's used.
 - Each story is scored by itself, so the order doesn't allow for words learned along the way.
 - Stories with equal shares go by fewest to learn, and then by name. A story with no words goes
   last.
