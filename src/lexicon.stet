@@ -223,7 +223,6 @@ fn known_forms(language: Language, reader: Reader) -> List<Bool> {
   forms = language.dictionary.forms
   var known = List.filled(forms.count(), false)
   for word, _ in reader.known {
-    invariant known.size == forms.all.size
     invariant every id, form in forms.all {
       every each: Text {
         if each.bytes == form {

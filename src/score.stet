@@ -87,7 +87,6 @@ pub simd fn Scorer.score(edit self, tracer: Tracer, study: Study) -> Score {
         == any each in found[..at] { each.standing is :untraced and each.key == key }
     }
 
-    spec earlier = untraced[..untraced_count]
     unknown += Int(not use.standing.counts_as_known())
 
     (form, is_new) = form_to_learn(use, verdicts)
@@ -99,7 +98,6 @@ pub simd fn Scorer.score(edit self, tracer: Tracer, study: Study) -> Score {
     is_untraced = use.standing == :untraced
     untraced[untraced_count] = use.key
     untraced_count += Int(is_untraced)
-    prove untraced[..untraced_count] == if is_untraced { earlier + [use.key] } else { earlier }
     prove found[..at + 1] == found[..at] + [use]
   }
 

@@ -377,7 +377,6 @@ proof fn settles_changed(
   } by {
     prove is_kind_of(use.kind, use.form, use.change, word, study.language)
     flags_changed(scan, story, study.language, use.start, word)
-    prove is_cue_of(cue, before, study.language)
   }
 }
 

@@ -47,12 +47,10 @@ inline fn Tracer.settle_all(edit self, unsettled: [u8], kept: Size, story: [u8],
     }
   } by {
     needs_no_cue(@scan, story, study, @glosses, @found[at])
-    words.finds_whole_word(@scan, story, study.language.openings, @found[at].start)
     is_not_joined(@scan, story, study, @glosses, @found[at])
   }
 
   for index, at in unsettled {
-    invariant has_same_starts(@found, old @found)
     invariant every each in index..unsettled.size {
       @found[@count + unsettled[each]] == (old @found)[@count + unsettled[each]]
     }
@@ -121,7 +119,6 @@ inline fn Tracer.settle_changed(edit self, use: Use, story: [u8], study: Study) 
     @is_for(study) and result.is_right(@scan, story, study, @glosses)
   }
 
-  spec earlier = @glosses
   spec was_right = @is_for(study) and use.is_looked_up(@scan, story, study, @glosses)
   cue = @cue_for_change(use.start, story, study)
   is_called = study.language.cues.calls_for(cue, use.change)
@@ -133,10 +130,7 @@ inline fn Tracer.settle_changed(edit self, use: Use, story: [u8], study: Study) 
   }
 
   proof if was_right {
-    stays_right(earlier, @glosses, @scan, story, study)
     settles_changed(@scan, story, study, @glosses, use, cue, settled)
-    prove settled.standing != :untraced
-    is_not_joined(@scan, story, study, @glosses, settled)
   }
 
   settled
@@ -165,10 +159,8 @@ inline fn Tracer.settle_clipped(
 
   if not follows_apostrophe(story, use.start) { return none }
 
-  spec earlier = @glosses
   spec was_right = @is_for(study) and use.has_alone(alone, @scan, story, study, @glosses)
   clipped = @glosses.clipped(alone, study.language, study.reader)
-  proof stays_right(earlier, @glosses, @scan, story, study)
   settled = use.with_gloss(try clipped, apostrophe, @glosses)
   proof if was_right {
     settles_clipped(@scan, story, study, @glosses, use, alone, settled)
@@ -193,7 +185,6 @@ inline fn Tracer.settle_bare(
     @is_for(study) and result.is_traced(@scan, story, study, @glosses)
   }
 
-  spec earlier = @glosses
   spec was_right = @is_for(study)
     and use.has_alone(alone, @scan, story, study, @glosses)
     and not may_be_clipped(story, use.start, @glosses.all[alone].word, study)
@@ -201,7 +192,6 @@ inline fn Tracer.settle_bare(
   gloss = @glosses.after(cue, alone, study.language, study.reader)
   settled = use.with_gloss(gloss, if gloss == alone { no_cue } else { cue }, @glosses)
   proof if was_right {
-    stays_right(earlier, @glosses, @scan, story, study)
     settles_bare(@scan, story, study, @glosses, use, cue, alone, settled)
   }
 
