@@ -74,6 +74,7 @@ inline fn Tracer.settle_all(edit self, unsettled: [u8], kept: Size, story: [u8],
   }
 }
 
+// Passes the use to the function for its kind of word.
 simd fn Tracer.settle(edit self, use: Use, story: [u8], study: Study) -> Use {
   proved require @scan.is_of(story, study.language.openings), is_start(@scan.blocks, use.start)
   proved require use.is_unsettled(@scan, study.purpose)
@@ -88,7 +89,7 @@ simd fn Tracer.settle(edit self, use: Use, story: [u8], study: Study) -> Use {
     needs_no_cue(@scan, story, study, @glosses, use)
   }
 
-  traced = match use.kind {
+  settled = match use.kind {
     :changed => return @settle_changed(use, story, study)
     :formless | :as_printed => use
     :traced => {
@@ -98,19 +99,21 @@ simd fn Tracer.settle(edit self, use: Use, story: [u8], study: Study) -> Use {
     }
   }
 
-  // This comes last, since a word is only joined if it has turned out to have no ways of its own.
   prove if was_right {
-    @is_for(study) and traced.is_traced(@scan, story, study, @glosses)
+    @is_for(study) and settled.is_traced(@scan, story, study, @glosses)
   }
 
   proof words.finds_whole_word(@scan, story, study.language.openings, use.start)
-  if traced.may_be_joined(@scan) { return @settle_joined(traced, story, study) }
 
-  proof if was_right { is_not_joined(@scan, story, study, @glosses, traced) }
-  traced
+  // This comes last, since a word is only joined if it has turned out to have no ways of its own.
+  if settled.may_be_joined(@scan) { return @settle_joined(settled, story, study) }
+
+  proof if was_right { is_not_joined(@scan, story, study, @glosses, settled) }
+  settled
 }
 
-// A word whose one way has a change is known, and has a cue, if the word before calls for it.
+// If the word before calls for this word's one change, that's its cue, and "Probably known" becomes
+// "Known".
 inline fn Tracer.settle_changed(edit self, use: Use, story: [u8], study: Study) -> Use {
   proved require @scan.is_of(story, study.language.openings)
   proved require use.kind is :changed, use.is_unsettled(@scan, study.purpose)
