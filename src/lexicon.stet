@@ -27,14 +27,21 @@ pub table Familiarity | standing: Standing {
   known_as_printed    | :known           // They know every way, and one is the word as it stands.
 }
 
-// What can be told of a word from its spelling alone. The last three fields aren't held in the
-// kind, since taking a variant apart would put branches in the loops over every word.
-pub data Lookup {
-  kind: Kind,
-  familiarity: Familiarity,
-  form: u32 = 0,    // The FormId of a word that's :as_printed or :changed.
-  change: u16 = 0,  // A :changed word's change, as a position in the table of changes.
-  serial: u32 = 0,  // Which of the table's :traced words it is, if it's one of them.
+// What can be told of a word from its spelling alone. It isn't a variant, since taking one apart
+// would put branches in the loops over every word.
+pub type Lookup {
+  pub readonly kind: Kind,
+  pub readonly familiarity: Familiarity,
+  pub readonly change: u16 = 0,  // A :changed word's change, as a position in the table of changes.
+
+  // A :traced word's serial number, or any other's FormId. No word needs both, and a wider slot
+  // makes the table slower to build and to read.
+  form_or_serial: u32 = 0,
+}
+
+// Returns the FormId of a word that's :as_printed or :changed.
+pub inline fn Lookup.form(self) -> u32 {
+  if @kind is :traced { 0 } else { @form_or_serial }
 }
 
 // Says whether a kind, a form and a change tell the truth about the word, by the same measure as
@@ -68,7 +75,7 @@ spec fn is_change_of(kind: Kind, change: Int, expected: Size?) -> Bool {
 // too low.
 pub spec fn Lookup.is_for(self, word: Str, language: Language, reader: Reader) -> Bool {
   is_known = knows_well(word, language, reader)
-  is_kind_of(@kind, @form, @change, word, language) and match @familiarity {
+  is_kind_of(@kind, @form(), @change, word, language) and match @familiarity {
     :may_be_new => not is_known or @kind is :traced
     :known_changed => is_known and @kind is not :as_printed
     :known_as_printed =>
@@ -141,7 +148,7 @@ pub type Lexicon {
 
   // No two :traced words have the same serial number.
   claim @traced_keys.size == @traced_count and every key, lookup in @lookups {
-    lookup.kind is not :traced or @traced_keys.get(lookup.serial) == key
+    lookup.kind is not :traced or @traced_keys.get(lookup.form_or_serial) == key
   }
 
 pub spec fn Lexicon.lookup_of(self, key: Key) -> Lookup { @lookups.get(key) else stranger }
@@ -264,7 +271,7 @@ inline fn Lexicon.add_source(
     }
 
     familiarity: Familiarity = if known[form] { if_known } else { :may_be_new }
-    @add(short, Lookup { kind, familiarity, form: u32(form), change: u16(change else 0) })
+    @add(short, Lookup { kind, familiarity, form_or_serial: u32(form), change: u16(change else 0) })
   }
 }
 
@@ -314,7 +321,12 @@ inline fn Lexicon.add(edit self, key: Key, lookup: Lookup) {
   if @tags[at] != 0 {
     edit shared = @slots[at].lookup
     if shared.kind is not :traced {
-      shared = Lookup { kind: :traced, familiarity: shared.familiarity, serial: u32(@traced_count) }
+      shared = Lookup {
+        kind: :traced,
+        familiarity: shared.familiarity,
+        form_or_serial: u32(@traced_count),
+      }
+
       @traced_count += 1
       @traced_keys = proof_only(@traced_keys + [key])
     }
@@ -393,7 +405,7 @@ pub inline fn Lexicon.serial_of(self, key: Key) -> Size {
     @lookup_of(key).kind is not :traced or @traced_keys.get(result) == key
   }
 
-  if key.number() is some(number) { @traced_count + number } else { @find(key).serial }
+  if key.number() is some(number) { @traced_count + number } else { @find(key).form_or_serial }
 }
 
 // Where a search for a key starts, and the tag that it looks for.

@@ -34,7 +34,7 @@ test "a lookup says what tracing the word back would" (_seed: u32) {
       [] => expect lookup.kind == :formless
       [only] => {
         expect lookup.kind == if only.change is none { Kind.as_printed } else { :changed }
-        expect welsh.dictionary.forms.at(lookup.form) == only.form
+        expect welsh.dictionary.forms.at(lookup.form()) == only.form
         if only.change is some(at) { expect lookup.change == at }
       }
       else => expect lookup.kind is :traced
@@ -46,10 +46,14 @@ test "words that crowd the end of the table are all found" {
   var lexicon = Lexicon.with_room(0, true)
   all = List.filled_by(200, at => Key { low: u64(at + 1), high: 0 })
   for at, key in all {
-    lexicon.add(key, Lookup { kind: :as_printed, familiarity: :may_be_new, form: u32(at) })
+    lexicon.add(key, Lookup {
+      kind: :as_printed,
+      familiarity: :may_be_new,
+      form_or_serial: u32(at),
+    })
   }
 
-  for at, key in all { expect lexicon.find(key).form == at }
+  for at, key in all { expect lexicon.find(key).form() == at }
   expect lexicon.find(Key { low: 999, high: 0 }) == stranger
 }
 

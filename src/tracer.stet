@@ -39,7 +39,7 @@ pub data Use {
 
 // Returns the use as far as the lookup can tell. For most words, that's the whole answer.
 inline fn Use.of(start: Size, key: Key, lookup: Lookup) -> Use {
-  Lookup { kind, familiarity, form, change, .. } = lookup
+  Lookup { kind, familiarity, change, .. } = lookup
   standing = familiarity.standing  // It's read for every word, so that the choice needs no branch.
   Use {
     start,
@@ -47,7 +47,7 @@ inline fn Use.of(start: Size, key: Key, lookup: Lookup) -> Use {
     kind,
     standing: if kind is :formless { :untraced } else { standing },
     change,
-    form,
+    form: lookup.form(),
   }
 }
 

@@ -57,11 +57,11 @@ spec fn is_sound(lookups: SpecMap<Key, Lookup>, language: Language, known: [Bool
   every key, lookup in lookups {
     match lookup.kind {
       :formless => false
-      :as_printed => makes(language, lookup.form, none, key)
-        and known.get(lookup.form) is some(is_known)
+      :as_printed => makes(language, lookup.form(), none, key)
+        and known.get(lookup.form()) is some(is_known)
         and lookup.familiarity == if is_known { :known_as_printed } else { :may_be_new }
-      :changed => makes(language, lookup.form, Size(lookup.change), key)
-        and known.get(lookup.form) is some(is_known)
+      :changed => makes(language, lookup.form(), Size(lookup.change), key)
+        and known.get(lookup.form()) is some(is_known)
         and lookup.familiarity == if is_known { :known_changed } else { :may_be_new }
       :traced => any form: Size {
         any change: Size? {
@@ -86,7 +86,7 @@ spec fn covers(
         and if lookup.kind is :traced {
           lookup.familiarity is :may_be_new or known.get(form) == true
         } else {
-          lookup.form == form and is_change_of(lookup.kind, lookup.change, change)
+          lookup.form() == form and is_change_of(lookup.kind, lookup.change, change)
         }
     }
   }
