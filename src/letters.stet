@@ -43,15 +43,11 @@ pub fn is_plain(text: Str) -> Bool {
   not text.is_empty()
 }
 
-// A quick test for ASCII and accented Latin letters. Text that passes has no control characters.
-pub fn is_plainly_printable(text: Str) -> Bool {
-  var is_doubtful = false
-  for byte in text.bytes {
-    is_doubtful |= (byte < ' ') | (byte == 0x7f) | (byte == 0xc2) | (byte > 0xc5)
-  }
+// Whether each byte may be part of a character that's unsafe to print.
+const doubtful_bytes = List.filled_by(256, byte => byte < ' ' or byte is 0x7f | 0xc2 or byte > 0xc5)
 
-  not is_doubtful
-}
+// A quick test for ASCII and accented Latin letters. Text that passes has no control characters.
+pub fn is_plainly_printable(text: Str) -> Bool { not text.bytes.any(byte => doubtful_bytes[byte]) }
 
 test "the quick tests only pass what the full ones would" {
   for code in 0..0x2100 {
